@@ -1,0 +1,87 @@
+// The minimum curvature method: two readings are joined by the one circular arc that leaves along
+// the first one's heading, arrives along the second's, and is as long as the hole between them.
+import ./heading { Vector }
+import ./reading { Distance, Length, Reading }
+
+// A place, or the move from one place to another. Depth is an exact decimal, so that the rule about
+// it holds exactly however many moves are added up.
+pub data Position { north: F64 = 0.0, east: F64 = 0.0, depth: Length = 0 }
+
+pub fn Position.plus(self, move: Position) -> Position {
+  Position { north: @north + move.north, east: @east + move.east, depth: @depth + move.depth }
+}
+
+// How far it is sideways from the wellhead.
+pub fn Position.offset(self) -> F64 { @north.hypot(@east) }
+
+pub fn Position.bearing(self) -> F64 { heading.bearing(@north, @east) }
+
+pub fn Position.distance_to(self, other: Position) -> F64 {
+  (@north - other.north).hypot(@east - other.east).hypot(F64(@depth - other.depth))
+}
+
+// Degrees of bend in a standard length of hole, which drillers call dogleg severity. It's rounded
+// to what the page shows, so a bend that's shown as equal to the limit is never over it.
+pub type Sharpness = Decimal(2)
+
+// `bend` is in radians. `forward` is the heading at the start, and `inward` points from there to
+// the middle of the circle.
+pub type Arc {
+  pub readonly from: Reading,
+  pub readonly to: Reading,
+  pub readonly bend: F64,
+  forward: Vector,
+  inward: Vector,
+}
+
+// Headings that differ by less than this don't say which plane the arc lies in.
+const least_sideways = 1e-12
+
+pub fn Arc.new(from: Reading, to: Reading) -> Arc {
+  (forward, end) = (heading.of(from), heading.of(to))
+  sideways = end - forward * forward.dot(end)
+
+  // A straight hole needs no plane. One that turns right round fits any, so it's turned to the
+  // right.
+  inward = if sideways.length() < least_sideways {
+    heading.right_of(from)
+  } else {
+    sideways / sideways.length()
+  }
+
+  Arc { from, to, bend: heading.angle_between(from, to), forward, inward }
+}
+
+pub fn Arc.length(self) -> Length { @to.distance - @from.distance }
+
+// Whether the hole ends up pointing back the way that it came.
+pub fn Arc.is_reversal(self) -> Bool { @bend.to_degrees() > 179.9999 }
+
+pub fn Arc.sharpness(self, standard_length: Int) -> Sharpness {
+  if @length() <= 0 { return 0 }
+  degrees = @bend.to_degrees() * F64(standard_length) / F64(@length())
+  Sharpness.from_float(degrees, :half_up) else panic("a bend is at most 180 degrees")
+}
+
+fn Arc.bend_after(self, along: Distance) -> F64 {
+  if @length() <= 0 { 0.0 } else { @bend * F64(along) / F64(@length()) }
+}
+
+pub fn Arc.heading_after(self, along: Distance) -> Vector {
+  angle = @bend_after(along)
+  @forward * angle.cos() + @inward * angle.sin()
+}
+
+// The move from the start of the arc to the point that's `along` it.
+pub fn Arc.move_after(self, along: Distance) -> Position {
+  claim -along <= result.depth <= along
+
+  // The chord of an arc points the way that its middle does, and is a little shorter than it.
+  half = @bend_after(along) / 2.0
+  shortening = if half == 0.0 { 1.0 } else { half.sin() / half }
+  chord = (@forward * half.cos() + @inward * half.sin()) * (F64(along) * shortening)
+
+  // No chord is longer than its arc, so this limit only ever takes away rounding.
+  depth = Length.from_float(chord.down, :half_even) else panic("a chord is no longer than its arc")
+  Position { north: chord.north, east: chord.east, depth: depth.clamp(-along, along) }
+}

@@ -1,0 +1,44 @@
+// Directions in space, and the angles that a survey uses for them.
+import ./reading { Reading }
+
+pub data Vector { north: F64 = 0.0, east: F64 = 0.0, down: F64 = 0.0 }
+pub Vector is vector
+
+pub fn Vector.dot(self, other: Vector) -> F64 {
+  @north * other.north + @east * other.east + @down * other.down
+}
+
+pub fn Vector.length(self) -> F64 { @dot(self).sqrt() }
+
+// Degrees from straight down.
+pub fn Vector.tilt(self) -> F64 { @north.hypot(@east).atan2(@down).to_degrees() }
+
+pub fn Vector.azimuth(self) -> F64 { bearing(@north, @east) }
+
+// The compass direction, in degrees from 0 to 360, of a point that's so far north and east.
+pub fn bearing(north: F64, east: F64) -> F64 { east.atan2(north).to_degrees().floor_mod(360.0) }
+
+// The way that the hole points at a reading, as a vector of length 1.
+pub fn of(at: Reading) -> Vector {
+  (tilt, azimuth) = (F64(at.tilt).to_radians(), F64(at.azimuth).to_radians())
+  Vector { north: tilt.sin() * azimuth.cos(), east: tilt.sin() * azimuth.sin(), down: tilt.cos() }
+}
+
+// The level direction to the right of the hole, as a vector of length 1.
+pub fn right_of(at: Reading) -> Vector {
+  azimuth = F64(at.azimuth).to_radians()
+  Vector { north: -azimuth.sin(), east: azimuth.cos() }
+}
+
+// The angle in radians between two readings' headings, which drillers call the dogleg. This is the
+// haversine formula, which stays accurate for the tiny angles where an arc cosine doesn't.
+pub fn angle_between(from: Reading, to: Reading) -> F64 {
+  lean = F64(from.tilt).to_radians().sin() * F64(to.tilt).to_radians().sin()
+  turn = reading.turn(from.azimuth, to.azimuth)
+  total = haversine(F64(to.tilt) - F64(from.tilt)) + lean * haversine(F64(turn))
+
+  // Rounding can take the total a hair past 1 when the headings are opposite.
+  2.0 * total.clamp(0.0, 1.0).sqrt().asin()
+}
+
+fn haversine(degrees: F64) -> F64 { (degrees.to_radians() / 2.0).sin().powi(2) }

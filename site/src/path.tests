@@ -1,0 +1,86 @@
+import math { pi }
+import ./helpers { Leg, Row, path_of, rows_of }
+import ./reading { Azimuth }
+
+fn is_at(position: Position, north: F64, east: F64, depth: F64) -> Bool {
+  position.north.is_near(north, 0.001)
+    and position.east.is_near(east, 0.001)
+    and F64(position.depth).is_near(depth, 0.001)
+}
+
+fn bottom(rows: [Row]) -> Station { path_of(rows).stations[rows.size - 1] }
+
+test "a vertical well is exactly as deep as it's long, whatever its compass says" {
+  position = bottom([(0, 0, 0), (0.1, 0, 200), (1234.5, 0, 77)]).position
+  expect position.depth == 1234.5 and position.offset() == 0.0
+}
+
+test "a straight slanted well is the long side of a triangle" {
+  expect is_at(bottom([(0, 60, 90), (200, 60, 90)]).position, 0.0, 173.205, 100.0)
+}
+
+test "a bend from vertical to level is a quarter of a circle" {
+  station = bottom([(0, 0, 0), (300, 90, 180)])
+  expect is_at(station.position, -600.0 / pi, 0.0, 600.0 / pi)
+  expect station.arc.sharpness(30) == 9 and station.arc.sharpness(100) == 30
+}
+
+test "a survey that begins underground is joined to a vertical wellhead" {
+  expect is_at(bottom([(300, 90, 90)]).position, 0.0, 600.0 / pi, 600.0 / pi)
+}
+
+test "from 359 degrees to 1 is a bend of two degrees, and heads north" {
+  station = bottom([(0, 90, 359), (30, 90, 1)])
+  expect station.arc.sharpness(30) == 2
+  expect is_at(station.position, 29.998, 0.0, 0.0)
+}
+
+test "a well that's tilted past level climbs" {
+  expect is_at(bottom([(0, 120, 0), (100, 120, 0)]).position, 86.603, 0.0, -50.0)
+}
+
+test "a hole that turns right round makes a half circle to its right" {
+  station = bottom([(0, 90, 0), (100, 90, 180)])
+  expect station.arc.is_reversal()
+  expect is_at(station.position, 0.0, 200.0 / pi, 0.0)
+  expect is_at(bottom([(0, 0, 0), (100, 180, 0)]).position, 0.0, 200.0 / pi, 0.0)
+}
+
+// The method as the drilling handbooks print it, which shares nothing with arc.stet. It gives the
+// move north, east and down, or none for a reversal, where its ratio factor is infinite.
+fn handbook_move(from: Row, to: Row) -> (F64, F64, F64)? {
+  (i1, a1) = (F64(from.1) * pi / 180.0, F64(from.2) * pi / 180.0)
+  (i2, a2) = (F64(to.1) * pi / 180.0, F64(to.2) * pi / 180.0)
+  dogleg = ((i2 - i1).cos() - i1.sin() * i2.sin() * (1.0 - (a2 - a1).cos())).clamp(-1.0, 1.0).acos()
+  if dogleg > pi - 1e-6 { return none }
+  ratio = if dogleg < 1e-6 { 1.0 } else { 2.0 / dogleg * (dogleg / 2.0).tan() }
+  scale = (F64(to.0) - F64(from.0)) / 2.0 * ratio
+  (
+    scale * (i1.sin() * a1.cos() + i2.sin() * a2.cos()),
+    scale * (i1.sin() * a1.sin() + i2.sin() * a2.sin()),
+    scale * (i1.cos() + i2.cos()),
+  )
+}
+
+test "every station is where the handbook's formula puts it" (legs: List<Leg>) {
+  rows = rows_of(legs)
+  var above: Row = (0, 0, 0), north = 0.0, east = 0.0, depth = 0.0
+  for i, station in path_of(rows).stations {
+    move = handbook_move(above, rows[i]) else return
+    (north, east, depth) = (north + move.0, east + move.1, depth + move.2)
+    expect is_at(station.position, north, east, depth)
+    above = rows[i]
+  }
+}
+
+test "turning the compass changes no depth and no bend, wherever north falls" (
+  legs: List<Leg>,
+  by: u8,
+) {
+  turned = legs.map(leg => Leg { ..leg, azimuth: (leg.azimuth + by) % 360 })
+  others = path_of(rows_of(turned)).stations
+  for i, station in path_of(rows_of(legs)).stations {
+    expect F64(station.position.depth).is_near(F64(others[i].position.depth), 0.001)
+    expect station.arc.bend.is_near(others[i].arc.bend, 1e-6)
+  }
+}
