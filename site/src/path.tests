@@ -1,6 +1,6 @@
 import math { pi }
 import ./helpers { Leg, Row, path_of, rows_of }
-import ./reading { Azimuth }
+import ./reading { Degrees }
 
 fn is_at(position: Position, north: F64, east: F64, depth: F64) -> Bool {
   position.north.is_near(north, 0.001)
@@ -83,4 +83,47 @@ test "turning the compass changes no depth and no bend, wherever north falls" (
     expect F64(station.position.depth).is_near(F64(others[i].position.depth), 0.001)
     expect station.arc.bend.is_near(others[i].arc.bend, 1e-6)
   }
+}
+
+test "a point between two stations is on their arc, and not on the straight line between them" {
+  spot = path_of([(0, 0, 0), (100, 0, 0), (400, 90, 90)]).locate(200) else panic("it's in the well")
+
+  // A third of the way round a quarter circle is 30 degrees.
+  radius = 600.0 / pi
+  expect is_at(spot.position, 0.0, radius * (1.0 - 0.75.sqrt()), 100.0 + radius / 2.0)
+  expect spot.heading.tilt().is_near(30.0, 1e-9) and spot.heading.azimuth().is_near(90.0, 1e-9)
+  expect spot.station == 2
+}
+
+test "halfway from 359 degrees to 1, the hole heads north and not south" {
+  spot = path_of([(0, 90, 359), (30, 90, 1)]).locate(15) else panic("it's in the well")
+  expect spot.heading.north.is_near(1.0, 1e-9)
+}
+
+test "the wellhead and the last reading can be found, but nothing beyond" {
+  path = path_of([(50, 0, 0), (100, 0, 0)])
+  expect path.locate(0)?.position.depth == 0
+  expect path.locate(100)?.position.depth == 100
+  expect path.locate(100.000001) is none
+  expect path_of([]).locate(0) is none
+}
+
+test "a reading added at a located point doesn't move the well" (
+  first: Leg,
+  second: Leg,
+  share: u8,
+) {
+  rows = rows_of([first, second])
+  path = path_of(rows)
+
+  // Near a reversal, rounding an angle swings the arc.
+  if path.stations[1].arc.bend > 3.0 { return }
+  distance = rows[0].0 + (Length(second.length) * (1 + Int(share))).div(257, :down)
+  spot = path.locate(distance) else panic("it's in the well")
+  tilt = Degrees.from_float(spot.heading.tilt(), :half_even) else panic("it's an angle")
+  azimuth = Degrees.from_float(spot.heading.azimuth(), :half_even) else panic("it's an angle")
+
+  finer = path_of([rows[0], (distance, tilt, azimuth), rows[1]]).stations
+  expect finer[1].position.distance_to(spot.position) < 0.001
+  expect finer[2].position.distance_to(path.stations[1].position) < 0.001
 }
