@@ -1,0 +1,90 @@
+import ./helpers { Row, path_of }
+import ./reading { Azimuth, Distance, Tilt }
+
+const gauge = Gauge { limit: 5, standard_length: 30 }
+
+// A letter for each row: . is smooth, # is sharp, S is suspect and r is a rebound.
+fn sketch(rows: [Row]) -> Text {
+  letters = judge_all(path_of(rows), gauge).map(verdict => match verdict {
+    :smooth => "."
+    :sharp => "#"
+    :suspect => "S"
+    :rebound => "r"
+  })
+
+  letters.join("")
+}
+
+// Readings every 30 m, all in one compass direction.
+fn tilts(values: [Tilt]) -> List<Row> {
+  List.filled_by(values.size, i => (Distance(i * 30), values[i], Azimuth(45)))
+}
+
+fn azimuths(values: [Azimuth]) -> List<Row> {
+  List.filled_by(values.size, i => (Distance(i * 30), Tilt(60), values[i]))
+}
+
+test "one stray tilt or direction is suspect, and its neighbours aren't" {
+  expect sketch(tilts([20, 20, 20, 32, 20, 20])) == "...Sr."
+  expect sketch(azimuths([47, 47, 74, 47, 47])) == "..Sr."
+}
+
+test "a stray reading is found in the middle of a steady curve" {
+  expect sketch(tilts([10, 13, 16, 9, 22, 25, 28])) == "...Sr.."
+  expect sketch(tilts([10, 13, 16, 26, 22, 25, 28])) == "...S..."
+}
+
+test "a spike is found on a curve that's itself over the limit" {
+  expect sketch(tilts([0, 7, 14, 61, 28, 35])) == ".##Sr#"
+}
+
+test "a real corner is sharp but not suspect, though leaving out a row would halve its sharpness" {
+  expect sketch(tilts([10, 10, 10, 18, 18, 18])) == "...#.."
+}
+
+test "two stray readings in a row aren't isolated, so neither is blamed" {
+  expect sketch(tilts([20, 20, 35, 35, 20, 20])) == "..#.#."
+}
+
+test "the good reading between two stray ones isn't blamed" {
+  expect sketch(tilts([20, 20, 35, 20, 35, 20, 20])) == "..####."
+}
+
+test "two stray readings that are well apart are both found" {
+  expect sketch(tilts([20, 20, 35, 20, 20, 35, 20, 20])) == "..Sr.Sr."
+}
+
+test "a small error shows when its reading is close to another" {
+  expect sketch([(0, 20, 0), (30, 20, 0), (33, 22, 0), (63, 20, 0), (93, 20, 0)]) == "..S.."
+}
+
+test "crossing north is no kink, and nor is a wandering compass in a vertical hole" {
+  expect sketch(azimuths([357, 359, 1, 359, 1, 3])) == "......"
+  expect sketch([(0, 0, 0), (30, 0.4, 10), (60, 0.3, 200), (90, 0.4, 20)]) == "...."
+}
+
+test "a bend of exactly the limit is smooth" {
+  expect sketch(tilts([0, 5, 10, 15, 20, 25, 30.01])) == "......#"
+}
+
+test "the ends of the well have a neighbour on one side only, so they're never suspect" {
+  expect sketch(tilts([20, 20, 20, 40])) == "...#"
+  expect sketch(tilts([40, 20, 20, 20])) == ".#.."
+  expect sketch([]) == "" and sketch([(0, 9, 9)]) == "."
+}
+
+test "the first reading underground has the wellhead for its neighbour" {
+  expect sketch([(30, 15, 0), (60, 0, 0), (90, 0, 0)]) == "Sr."
+}
+
+test "a large spike anywhere on a gentle curve is the only suspect" {
+  (at, rate, spike) = (each(1..9), each(0..4), each(-15, 15, 60))
+  values = List.filled_by(10, i => Tilt(20 + i * rate + (if i == at { spike } else { 0 })))
+  expect sketch(tilts(values)) == ".".repeat(at) + "Sr" + ".".repeat(8 - at)
+}
+
+test "the path for comparison has every other reading, and no kink" {
+  without = path_without(path_of(tilts([20, 20, 32, 20])), [3])
+  expect without.readings().map(reading => reading.line) == [1, 2, 4]
+  expect judge_all(without, gauge) == [:smooth, :smooth, :smooth]
+}
