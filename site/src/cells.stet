@@ -1,0 +1,60 @@
+// Splits a pasted line into cells, and reads the numbers in them as people write them.
+import csv
+
+// Tabs come from spreadsheets, commas and semicolons from CSV files, and spaces from reports.
+pub fn split(line: Str) -> List<Text> {
+  if line.has('\t') { return split_at(line, '\t') }
+  if line.has(';') { return split_at(line, ';') }
+
+  // In "30,5 1,2 45,0" the commas are decimal marks, and splitting at them leaves "5 1".
+  by_commas = split_at(line, ',')
+  if by_commas.size > 1 and not by_commas.any(is_several_numbers) { by_commas } else { words(line) }
+}
+
+fn split_at(line: Str, separator: csv.Separator) -> List<Text> {
+  // A line with a stray quote isn't CSV, but its numbers can still be read.
+  rows = csv.rows(line, separator) catch _ {
+    [line.split(separator).list().map(cell => Text(cell))]
+  }
+
+  rows.flat_map(row => row.map(cell => Text(cell.trim())))
+}
+
+fn words(line: Str) -> List<Text> { line.words().list().map(word => Text(word)) }
+
+fn is_several_numbers(cell: Text) -> Bool {
+  words(cell).size > 1 and words(cell).all(word => number(word) is not none)
+}
+
+// Takes a decimal point or a decimal comma, "1,250.5", and a degree sign.
+pub fn number(cell: Str) -> F64? {
+  digits = cell.strip_suffix("°") else cell
+  (whole, fraction) = digits.cut('.')
+  plain = if fraction is not none and is_in_thousands(whole) {
+    digits.replace(",", "")
+  } else {
+    digits.replace(",", ".")
+  }
+
+  value = try plain.to_float()
+  if value.is_finite() { value } else { none }
+}
+
+// "1,250" is over a thousand in some countries, and one and a quarter in others.
+pub fn is_ambiguous(cell: Str) -> Bool { not cell.has('.') and is_in_thousands(cell) }
+
+fn is_in_thousands(digits: Str) -> Bool {
+  (first, some(rest)) = digits.cut(',') else return false
+  1 <= first.size <= 3 and first[0] != '0' and rest.size == 3
+}
+
+expect split("30\t1.5\t\t45") == ["30", "1.5", "", "45"]
+expect split("30,5; 1,2; 45") == ["30,5", "1,2", "45"]
+expect split("30, 1.5, 45, lost mud") == ["30", "1.5", "45", "lost mud"]
+expect split("  30,5   1,2 45,0") == ["30,5", "1,2", "45,0"]
+expect split(`"1,250.5",2,3`) == ["1,250.5", "2", "3"]
+expect split(`30,1,45,9" casing`) == ["30", "1", "45", `9" casing`]
+
+expect number("12,5°") == 12.5 and number("1,250.5") == 1250.5 and number("1e3") == 1000.0
+expect ["", "x", "1.2.3", "1,2.5", "NaN", "inf", "1e999"].all(cell => number(cell) is none)
+expect is_ambiguous("1,250") and not ["0,250", "1250,000", "1,25"].any(is_ambiguous)

@@ -1,0 +1,80 @@
+import ./helpers { Leg, Row, rows_of }
+
+fn rows_in(text: Str) -> List<Row> {
+  read(text).survey.readings.map(reading => (reading.distance, reading.tilt, reading.azimuth))
+}
+
+fn faults_in(text: Str) -> List<(Int, Fault)> {
+  read(text).problems.map(problem => (problem.line, problem.fault))
+}
+
+test "rows read back the same, whatever separates their cells and ends their lines" (
+  legs: List<Leg>,
+) {
+  (separator, ending) = (each("\t", ",", ", ", ";", " ", "   "), each("\n", "\r\n"))
+  rows = rows_of(legs)
+  text = rows.map(row => "{row.0}{separator}{row.1}{separator}{row.2}").join(ending)
+  expect rows_in(text) == rows and faults_in(text).is_empty()
+}
+
+test "titles, comments and blank lines aren't rows, but they count as lines" {
+  sheet = read("\u{feff}Well 7\nMD (ft),Inc,Azi\n\n0,0,0\n# new tool\n,,\n30,1,45")
+  expect sheet.survey.readings.map(reading => reading.line) == [4, 7]
+  expect sheet.headers == [1, 2] and sheet.layout.unit == :feet and sheet.problems.is_empty()
+}
+
+test "a header says which columns to read" {
+  expect rows_in("Well\tTVD\tAzimuth\tMD\tInc\nHG-7\t29\t200\t30\t4") == [(30, 4, 200)]
+}
+
+test "without a header, columns after the third are ignored" {
+  expect rows_in("0 0 0 0 0\n30 4 200 29.9 1.0") == [(0, 0, 0), (30, 4, 200)]
+}
+
+test "decimal commas are read, but a distance that could be thousands is refused" {
+  expect rows_in("30,5;1,250;45,0") == [(30.5, 1.25, 45)]
+  expect faults_in("1,250\t3\t45") == [(1, :ambiguous("1,250"))]
+}
+
+test "a number that's cut in two isn't read as two columns" {
+  expect faults_in("0,0,0\n30,1,5,45\n60,2,45,casing shoe") == [(2, :extra_number)]
+}
+
+test "only a vertical row may leave out its direction" {
+  expect rows_in("0,0\n30,0,-") == [(0, 0, 0), (30, 0, 0)]
+  expect faults_in("30,2") == [(1, :missing(:direction))]
+}
+
+test "every bad row is named, in the order of the lines" {
+  expect faults_in("O 0 0\n30\n-5 0 0\n60 181 0\n90 5 360.1\n1e300 0 0\nend") == [
+    (1, :not_a_number(:distance, "O")),
+    (2, :missing(:tilt)),
+    (3, :out_of_range(:distance, "-5")),
+    (4, :out_of_range(:tilt, "181")),
+    (5, :out_of_range(:direction, "360.1")),
+    (6, :out_of_range(:distance, "1e300")),
+    (7, :not_a_number(:distance, "end")),
+  ]
+}
+
+test "the survey stops above the first problem, of either kind" {
+  expect rows_in("0 0 0\n30 x 0\n60 0 0") == [(0, 0, 0)]
+  text = "0 0 0\n60 0 0\n30 0 0\n90 x 0\n20 0 0"
+  expect rows_in(text) == [(0, 0, 0), (60, 0, 0)]
+  expect faults_in(text).map(fault => fault.0) == [3, 4, 5]
+}
+
+test "the lines that are named are just those that don't increase" (distances: List<u8>) {
+  sheet = read(distances.map(distance => "{distance} 0 0").join("\n"))
+  var offending = List<Int>()
+  for i in 1..distances.size {
+    if distances[i] <= distances[i - 1] { offending.push(i + 1) }
+  }
+
+  expect sheet.problems.map(problem => problem.line) == offending
+  kept = (offending.first() else distances.size + 1) - 1
+  expect sheet.survey.readings.map(reading => reading.distance)
+    == distances[..kept].map(it => Distance(it))
+}
+
+test "no text makes the reader panic" (text: Text) { _ = read(text) }
