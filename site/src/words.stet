@@ -1,0 +1,57 @@
+// How numbers and problems are put into words.
+import ./columns { Field }
+import ./reading { Length }
+import ./sheet { Fault, Sheet }
+import ./unit { Unit }
+
+// With commas between the thousands, and no minus sign before a zero.
+pub fn number(value: F64, places: Int) -> Text {
+  digits = value.abs().to_fixed(places)
+  (whole, fraction) = digits.cut('.')
+  sign = if value < 0.0 and digits.to_float() != 0.0 { "−" } else { "" }
+  grouped = (whole.to_int() else panic("a figure is finite")).with_commas()
+  if fraction is some(decimals) { "{sign}{grouped}.{decimals}" } else { "{sign}{grouped}" }
+}
+
+// With all of the decimals that it has, and no more.
+pub fn exact(value: Length) -> Text { F64(value).without_exponent() }
+
+pub fn length(value: F64, unit: Unit) -> Text { "{number(value, 1)} {unit.symbol}" }
+
+pub fn per_length(unit: Unit) -> Text { "per {unit.standard_length} {unit.symbol}" }
+
+pub fn fault(what: Fault) -> Text {
+  match what {
+    :missing(field) => "The {field.name} is missing."
+    :not_a_number(field, cell) => "The {field.name} “{shortened(cell)}” isn't a number."
+    :out_of_range(field, cell) => "The {field.name} {shortened(cell)} isn't {allowed(field)}."
+    :ambiguous(cell) => "“{cell}” could be {cell.replace(",", "")} or {cell.replace(",", ".")}. Write it without the comma."
+    :extra_number => "There's a fourth number. Has a comma or a space cut one in two?"
+    :out_of_order(step) => "The distance {exact(step.reading.distance)} isn't more than the {exact(step.above.distance)} on line {step.above.line}."
+  }
+}
+
+table allowed(field: Field) -> Str {
+  :distance  => "from 0 to 100,000"
+  :tilt      => "from 0° to 180°"
+  :direction => "from 0° to 360°"
+}
+
+fn shortened(cell: Str) -> Text {
+  if cell.size > 20 { "{cell.first_bytes(16)}…" } else { cell }
+}
+
+// Says what was made of the text, so that a wrong guess about a header doesn't go unseen.
+pub fn how_read(pasted: Sheet) -> Text {
+  layout = pasted.layout
+  columns = "Distance, tilt and direction are from columns {layout.distance + 1}, {layout.tilt + 1} and {layout.direction + 1}."
+  match pasted.headers[..] {
+    [] => columns
+    [line] => "Line {line} is a header. {columns}"
+    [first, .., last] => "Lines {first} to {last} are a header. {columns}"
+  }
+}
+
+expect number(1234.56, 1) == "1,234.6" and number(-1999.96, 1) == "−2,000.0"
+expect number(-0.04, 1) == "0.0" and number(500.0, 0) == "500"
+expect exact(1200) == "1200" and exact(0.000001) == "0.000001"
