@@ -42,3 +42,42 @@ main section {
 .problems li { padding-top: 4px }
 
 #station-rows { max-height: 24rem }
+
+/* The drawings */
+
+:root {
+  --hole: light-dark(#20302f, #f1ebe0);
+  --land: light-dark(#eef0e2, #1e231d);
+  --sky: light-dark(#e2f0f4, #17232b);
+  --shallow-rock: light-dark(#f5ebd5, #2a241c);
+  --deep-rock: light-dark(#efc4a2, #4d2417);
+  --grid: light-dark(#5b451f22, #ffffff18);
+}
+
+.drawings { display: grid; grid-template-columns: repeat(2, minmax(0, 1fr)); gap: 14px }
+.drawings figure { display: grid; gap: 8px; align-content: start }
+figcaption { display: flex; flex-wrap: wrap; align-items: baseline; justify-content: space-between; gap: 0 10px; margin: 0; color: inherit }
+
+.drawing { position: relative; overflow: hidden; border-radius: var(--radius) }
+.drawing > svg { display: block; width: 100%; font-size: 12px; user-select: none; stroke-linejoin: round; stroke-linecap: round }
+
+.land { fill: var(--land) }
+.sky { fill: var(--sky) }
+.shallow { stop-color: var(--shallow-rock) }
+.deep { stop-color: var(--deep-rock) }
+.surface { stroke: light-dark(#8a9a5b, #667545); stroke-width: 2 }
+.grid { stroke: var(--grid) }
+.tick, .facing, .north { fill: light-dark(#62564a, #b9ad9f); font-variant-numeric: tabular-nums }
+.tick.across, .north { text-anchor: middle }
+.facing { text-anchor: end }
+.facing, .north { font-weight: 600 }
+.section-line { stroke: var(--muted-foreground); stroke-dasharray: 10 5 1 5; opacity: 0.45 }
+
+.hole { fill: none; stroke: var(--hole); stroke-width: 2.2 }
+.dots { stroke: var(--hole); stroke-width: 4.4 }
+.wellhead { fill: none; stroke: var(--hole); stroke-width: 1.4 }
+.from-above .wellhead { fill: var(--card) }
+
+.turner { display: flex; align-items: center; gap: 8px }
+.turner input { flex: 1; min-width: 0 }
+.turner span { min-width: 4.4rem; font-variant-numeric: tabular-nums }

@@ -1,4 +1,5 @@
 // The page's frame. well.stet has its state, and each panel has a file of its own.
+import ./drawings { Drawings }
 import ./editor { Editor }
 import ./station_table { StationTable }
 import ./well
@@ -19,7 +20,7 @@ view Page() {
           <p>"The well is drawn as soon as its first row can be read."</p>
         </div>
       } else {
-        <div class="results"><StationTable/></div>
+        <div class="results"><Drawings/><StationTable/></div>
       }
     </main>
   </div>

@@ -15,3 +15,15 @@ pub fn table_rows(tab: BrowserTab) -> List<Text> {
   cells = tab.texts(css(".stations tbody td.figure"))
   cells.chunks(7).list().map(row => row.join(" | "))
 }
+
+// The points of an SVG path that's made of M and L, or of a transform that's one translate.
+pub fn points_of(tab: BrowserTab, selector: Str, attribute: Str = "d") -> List<(F64, F64)> {
+  var text = tab.attribute(css(selector), attribute) else panic("it has no such attribute")
+  for mark in ["translate(", ")", "h0", "M", "L"] { text = text.replace(mark, " ") }
+  numbers = text.words().list().map(word => word.to_float() else panic("that isn't a number"))
+  numbers.chunks(2).list().map(pair => (pair[0], pair[1]))
+}
+
+pub fn is_near(point: (F64, F64), x: F64, y: F64) -> Bool {
+  point.0.is_near(x, 0.05) and point.1.is_near(y, 0.05)
+}

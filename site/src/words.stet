@@ -20,6 +20,21 @@ pub fn length(value: F64, unit: Unit) -> Text { "{number(value, 1)} {unit.symbol
 
 pub fn per_length(unit: Unit) -> Text { "per {unit.standard_length} {unit.symbol}" }
 
+// A signed figure as its size and a word, as in "200 W".
+pub fn either_way(value: F64, places: Int, positive: Str, negative: Str) -> Text {
+  size = number(value.abs(), places)
+  if value == 0.0 { size } else { "{size} {if value > 0.0 { positive } else { negative }}" }
+}
+
+const compass_points = [
+  "N", "NNE", "NE", "ENE", "E", "ESE", "SE", "SSE", "S", "SSW", "SW", "WSW", "W", "WNW", "NW",
+  "NNW",
+]
+
+pub fn compass_point(bearing: F64) -> Str {
+  compass_points[(bearing / 22.5).round().to_int_clamped(0, 16) % 16]
+}
+
 pub fn fault(what: Fault) -> Text {
   match what {
     :missing(field) => "The {field.name} is missing."
@@ -55,3 +70,4 @@ pub fn how_read(pasted: Sheet) -> Text {
 expect number(1234.56, 1) == "1,234.6" and number(-1999.96, 1) == "−2,000.0"
 expect number(-0.04, 1) == "0.0" and number(500.0, 0) == "500"
 expect exact(1200) == "1200" and exact(0.000001) == "0.000001"
+expect [0.0, 11.0, 12.0, 225.0, 349.0].map(it => compass_point(it)) == ["N", "N", "NNE", "SW", "N"]

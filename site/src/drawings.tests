@@ -1,0 +1,35 @@
+import test_tabs { css }
+import ./browsing { elbow, is_near, open_with, points_of }
+
+with test_tabs
+
+// The elbow is 290.99 m wide and as deep. That fills the 296 units from x = 52 to 348, at 1.0172
+// units to the metre, and from the side it runs from y = 72 to 368.
+
+test "from the side, the elbow goes down, curves and runs level" {
+  tab = open_with(elbow)
+  dots = points_of(tab, ".from-side .dots")
+  expect dots.size == 4 and is_near(dots[0], 52.0, 72.0) and is_near(dots[1], 52.0, 173.72)
+  expect is_near(dots[2], 246.28, 368.0) and is_near(dots[3], 348.0, 368.0)
+
+  // Halfway round the bend, it's 55.94 m across and 235.05 m down.
+  expect points_of(tab, ".from-side .hole").any(point => is_near(point, 108.9, 311.1))
+  expect tab.texts(css(".from-side .tick.down")) == ["0", "100", "200", "300"]
+  expect tab.is_visible("Along 90°") and tab.is_visible("E →")
+}
+
+test "from above, a well that heads south-west goes down and to the left" {
+  tab = open_with("0 90 225\n400 90 225")
+  dots = points_of(tab, ".from-above .dots")
+  expect is_near(dots[0], 348.0, 72.0) and is_near(dots[1], 52.0, 368.0)
+  expect tab.texts(css(".from-above .tick.across")) == ["300 W", "200 W", "100 W", "0"]
+  expect tab.texts(css(".from-above .tick.down")) == ["0", "100 S", "200 S", "300 S"]
+}
+
+test "the side view can be turned, and turned back" {
+  tab = open_with(elbow)
+  tab.type("Turn the side view", "270")
+  expect is_near(points_of(tab, ".from-side .dots")[3], 52.0, 368.0) and tab.is_visible("W →")
+  tab.click("Widest")
+  expect is_near(points_of(tab, ".from-side .dots")[3], 348.0, 368.0)
+}

@@ -1,0 +1,115 @@
+// Flattens the path for a drawing, and fits it to the drawing's frame.
+import ./arc { Position }
+import ./path { Path, Station }
+
+// x runs to the right, and y runs down the screen.
+pub data Point { x: F64 = 0.0, y: F64 = 0.0 }
+pub Point is vector
+
+pub fn Point.length(self) -> F64 { @x.hypot(@y) }
+
+// From above, north is up. From the side, `bearing` is the compass direction that's to the right.
+pub type Viewpoint = above | side(bearing: Int)
+
+pub fn Viewpoint.flatten(self, position: Position) -> Point {
+  match self {
+    :above => Point { x: position.east, y: -position.north }
+    :side(bearing) => {
+      angle = F64(bearing).to_radians()
+      Point {
+        x: position.north * angle.cos() + position.east * angle.sin(),
+        y: F64(position.depth),
+      }
+    }
+  }
+}
+
+// The bearing of the station that's furthest sideways, along which the well looks widest.
+pub fn widest_bearing(course: Path) -> Int {
+  furthest = course.stations.max_by(station => station.position.offset()) else return 0
+  furthest.position.bearing().round().to_int_clamped(0, 360) % 360
+}
+
+// Points along the arc to a station, from end to end, with one for each degree of bend.
+pub fn trace_arc(station: Station) -> List<Position> {
+  pieces = station.arc.bend.to_degrees().ceil().to_int_clamped(1, 180)
+  List.filled_by(
+    pieces + 1,
+    i => station.position_after((station.arc.length() * i).div(pieces, :down)),
+  )
+}
+
+pub fn trace_path(course: Path) -> List<Position> {
+  course.stations.flat_map(station => trace_arc(station))
+}
+
+// A drawing's size, and the room that's kept round the well for labels, in the drawing's units.
+pub const width = 400.0
+pub const height = 440.0
+const margin = Point { x: 52.0, y: 50.0 }
+
+// A vertical well is a dot from above, so a drawing always spans at least this much ground.
+const least_span = 10.0
+
+// Where things are drawn. The one `scale` serves both ways, so that angles look as they really are.
+pub data Frame { viewpoint: Viewpoint, wellhead: Point, scale: F64 }
+
+// The closest frame that shows the wellhead and all of these positions.
+pub fn Frame.around(positions: [Position], viewpoint: Viewpoint) -> Frame {
+  var low = Point {}, high = Point {}
+  for position in positions {
+    point = viewpoint.flatten(position)
+    low = Point { x: min(low.x, point.x), y: min(low.y, point.y) }
+    high = Point { x: max(high.x, point.x), y: max(high.y, point.y) }
+  }
+
+  size = Point { x: width, y: height }
+  (room, span) = (size - margin * 2.0, high - low)
+  scale = min(room.x / max(span.x, least_span), room.y / max(span.y, least_span))
+  Frame { viewpoint, wellhead: size / 2.0 - (low + high) * (scale / 2.0), scale }
+}
+
+pub fn Frame.place(self, position: Position) -> Point {
+  @wellhead + @viewpoint.flatten(position) * @scale
+}
+
+// An SVG path through the positions.
+pub fn Frame.line(self, positions: [Position]) -> Text {
+  if positions.is_empty() { return "" }
+  "M" + positions.map(position => @place(position).coordinates()).join("L")
+}
+
+// An SVG path with a stroke of no length at each position, which a round cap shows as a dot.
+pub fn Frame.dots(self, positions: [Position]) -> Text {
+  positions.map(position => "M{@place(position).coordinates()}h0").join("")
+}
+
+pub fn Point.coordinates(self) -> Text { "{@x.to_fixed(2)} {@y.to_fixed(2)}" }
+
+// A line of the grid. `value` is how far it is from the wellhead, and `at` is where it's drawn.
+pub data Tick { key index: Int, value: F64, at: F64 }
+
+const least_grid_gap = 56.0
+
+// The ground between two lines of the grid, which is 1, 2 or 5 times a power of ten.
+pub fn Frame.grid_step(self) -> F64 {
+  least = least_grid_gap / @scale
+  power = (10.0).pow(least.log10().floor())
+  power * ([1.0, 2.0, 5.0].first_where(factor => factor * power >= least) else 10.0)
+}
+
+pub fn Frame.ticks_across(self) -> List<Tick> { @ticks(@wellhead.x, width) }
+pub fn Frame.ticks_down(self) -> List<Tick> { @ticks(@wellhead.y, height) }
+
+fn Frame.ticks(self, zero: F64, extent: F64) -> List<Tick> {
+  step = @grid_step()
+  gap = step * @scale
+  (first, last) =
+    ((-zero / gap).ceil().to_int_clamped(), ((extent - zero) / gap).floor().to_int_clamped())
+  var ticks = List<Tick>()
+  for index in first..=last {
+    ticks.push(Tick { index, value: F64(index) * step, at: zero + F64(index) * gap })
+  }
+
+  ticks
+}
