@@ -23,7 +23,7 @@ h1, h2, h3, p, ul, dl, dd, figure { margin: 0 }
 .masthead hgroup { display: flex; flex-wrap: wrap; align-items: baseline; gap: 0 14px; margin: 0 auto 0 0 }
 .masthead p { color: var(--muted-foreground) }
 
-main { display: grid; grid-template-columns: 300px minmax(0, 1fr); gap: 14px; align-items: start }
+main { display: grid; grid-template-columns: 290px minmax(0, 1fr) 330px; gap: 14px; align-items: start }
 .inputs, .results { display: grid; grid-template-columns: minmax(0, 1fr); gap: 14px }
 
 main section {
@@ -41,7 +41,32 @@ main section {
 .problems ul { max-height: 12rem; overflow: auto; padding: 0; list-style: none }
 .problems li { padding-top: 4px }
 
-#station-rows { max-height: 24rem }
+main header.row { justify-content: space-between; gap: 4px 6px }
+
+#station-rows { --row-background: var(--card); max-height: 24rem }
+#station-rows :is(td, th) { height: 2rem; padding-block: 0 }
+#station-rows tbody tr { cursor: pointer }
+#station-rows tr:has([aria-current="true"]) { --row-background: var(--selected) }
+
+/* The explanation */
+
+.details { position: sticky; top: 14px }
+.details hgroup { margin: 0 auto 0 0 }
+
+.dials { display: grid; grid-template-columns: 1fr 1.25fr }
+.dials > div { display: flex; align-items: center; gap: 10px }
+.dials svg { width: 48px; flex: none }
+.dials circle { fill: var(--muted); stroke: var(--input) }
+.dials .marks { stroke: var(--border) }
+.dials p { display: grid; line-height: 1.3 }
+.needle { stroke: var(--primary-text); stroke-width: 2.5; stroke-linecap: round }
+.needle.earlier { stroke: var(--input); stroke-width: 1.5 }
+
+.facts { display: grid; grid-template-columns: minmax(0, 1fr); gap: 10px }
+.facts > div { display: grid; grid-template-columns: 1fr auto; align-items: baseline; gap: 2px 8px; padding-top: 10px; border-top: 1px solid var(--border) }
+.facts dt { color: inherit; font-weight: 600 }
+.facts .amount { color: var(--primary-text); font-size: 1.15rem; font-weight: 600; font-variant-numeric: tabular-nums }
+.facts .why { grid-column: 1 / -1; color: var(--muted-foreground) }
 
 /* The drawings */
 
@@ -77,6 +102,10 @@ figcaption { display: flex; flex-wrap: wrap; align-items: baseline; justify-cont
 .dots { stroke: var(--hole); stroke-width: 4.4 }
 .wellhead { fill: none; stroke: var(--hole); stroke-width: 1.4 }
 .from-above .wellhead { fill: var(--card) }
+
+.measure { stroke: var(--primary-text); stroke-width: 1.3; stroke-dasharray: 4 4 }
+.measure-label { fill: var(--primary-text); font-size: 1.1em; font-weight: 600 }
+.ring { fill: none; stroke: var(--primary-text); stroke-width: 2 }
 
 .turner { display: flex; align-items: center; gap: 8px }
 .turner input { flex: 1; min-width: 0 }

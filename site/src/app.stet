@@ -1,4 +1,5 @@
 // The page's frame. well.stet has its state, and each panel has a file of its own.
+import ./details { Details }
 import ./drawings { Drawings }
 import ./editor { Editor }
 import ./station_table { StationTable }
@@ -21,6 +22,7 @@ view Page() {
         </div>
       } else {
         <div class="results"><Drawings/><StationTable/></div>
+        <Details/>
       }
     </main>
   </div>

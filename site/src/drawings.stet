@@ -1,6 +1,8 @@
 // The well from above and from the side.
 import ./backdrop { Axes, Backdrop, SectionLine, Wellhead }
+import ./marks { Measure }
 import ./plot { Frame, Viewpoint }
+import ./selection
 import ./well
 import ./words
 
@@ -61,6 +63,9 @@ view Drawing(viewpoint: Viewpoint, label: Str) {
         <path class="dots" d={@frame.dots(well.course.stations.map(station => station.position))}/>
       }
       <Wellhead frame={@frame}/>
+      if selection.station is some(station) {
+        <Measure frame={@frame} position={station.position}/>
+      }
     </svg>
   </div>
 }

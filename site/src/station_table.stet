@@ -1,7 +1,9 @@
 // Every station, in the order that it was pasted. No column sorts, since rows are never reordered.
 import fields
+import page
 import extra/data_table
 import ./path { Station }
+import ./selection
 import ./well
 import ./words
 
@@ -30,22 +32,36 @@ fn row_for(station: Station) -> Row {
   }
 }
 
-fn figures(field: Str, label: Str) -> data_table.Column {
-  data_table.column(field, label, sortable: false, numeric: true, cell_class: "figure")
+fn figures(field: Str, label: Str, width: data_table.Width) -> data_table.Column {
+  data_table.column(
+    field,
+    label,
+    sortable: false,
+    width: width,
+    numeric: true,
+    cell_class: "figure",
+  )
 }
 
 pub view StationTable() {
   live rows = well.course.stations.map(station => row_for(station))
   live columns = [
-    figures("line", "Line"),
-    figures("distance", "Distance"),
-    figures("tilt", "Tilt"),
-    figures("direction", "Direction"),
-    figures("depth", "True depth"),
-    figures("offset", "Offset"),
-    figures("bend", "Bend"),
+    figures("line", "Line", 52),
+    figures("distance", "Distance", 88),
+    figures("tilt", "Tilt", 68),
+    figures("direction", "Direction", 80),
+    figures("depth", "True depth", 92),
+    figures("offset", "Offset", 86),
+    figures("bend", "Bend", 70),
   ]
   live table = data_table.table(@rows, row => "{row.line}", @columns, is_paged: false)
+
+  task follow_selection {
+    restart on selection.station?.reading().line
+
+    await next_draw()
+    if selection.station is some(station) { bring_into_view(station.reading().line) }
+  }
 
   <section class="stations stack" aria-labelledby="stations-title">
     <header class="row">
@@ -54,6 +70,61 @@ pub view StationTable() {
         "Lengths in {well.unit.name}, angles in degrees, bends in degrees {words.per_length(well.unit)}"
       </p>
     </header>
-    <data_table.Table table={@table} label="Stations" cards={false} id="station-rows"/>
+    <data_table.Table
+      table={@table}
+      label="Stations"
+      cards={false}
+      id="station-rows"
+      on.keydown.up.prevent={step(-1)}
+      on.keydown.down.prevent={step(1)}
+    >
+      view row(index, row) {
+        <data_table.TableRow
+          table={@table}
+          index={index}
+          row={row}
+          on.click={selection.choose(index)}
+        >
+          view cell(record, field) {
+            if field == "line" {
+              <LineButton line={record.line}/>
+            } else {
+              "{@table.cell_text(record, field)}"
+            }
+          }
+        </data_table.TableRow>
+      }
+    </data_table.Table>
   </section>
+}
+
+// Its click goes on to the row. Tab stops only at the selected one, and the arrows reach the rest.
+view LineButton(line: Int) {
+  live is_selected = selection.station?.reading().line == line
+
+  <button
+    class="plain row-link"
+    id="line-{line}"
+    aria-label="Explain line {line}"
+    aria-current={@is_selected}
+    tabindex={if @is_selected { 0 } else { -1 }}
+  >
+    "{line}"
+  </button>
+}
+
+fn step(by: Int) {
+  selection.step(by)
+  if selection.station is some(station) { Window.focus("line-{station.reading().line}") }
+}
+
+// Scrolls the table to a row that's out of sight, and leaves the page where it is.
+fn bring_into_view(line: Int) {
+  box = page.rect("#station-rows") else return
+  if page.rect("#station-rows tr:has(#line-{line})") is some(row)
+      and box.y + row.height <= row.y <= box.y + box.height - row.height {
+    return
+  }
+
+  Window.scroll_to_row("station-rows", "{line}", -box.height / 2.0)
 }

@@ -1,6 +1,7 @@
 // How numbers and problems are put into words.
+import ./arc { Sharpness }
 import ./columns { Field }
-import ./reading { Length }
+import ./reading { Degrees, Length }
 import ./sheet { Fault, Sheet }
 import ./unit { Unit }
 
@@ -16,9 +17,19 @@ pub fn number(value: F64, places: Int) -> Text {
 // With all of the decimals that it has, and no more.
 pub fn exact(value: Length) -> Text { F64(value).without_exponent() }
 
-pub fn length(value: F64, unit: Unit) -> Text { "{number(value, 1)} {unit.symbol}" }
+// The space doesn't break, so that a figure stays on one line with its unit.
+pub fn length(value: F64, unit: Unit) -> Text { "{number(value, 1)}\u{a0}{unit.symbol}" }
 
 pub fn per_length(unit: Unit) -> Text { "per {unit.standard_length} {unit.symbol}" }
+
+pub fn sharpness(value: Sharpness, unit: Unit) -> Text { "{value}° {per_length(unit)}" }
+
+pub fn degrees(angle: Degrees) -> Text { "{F64(angle).without_exponent()}°" }
+
+// As in "347° (NNW)".
+pub fn bearing(angle: F64) -> Text {
+  "{angle.round().to_int_clamped(0, 360) % 360}° ({compass_point(angle)})"
+}
 
 // A signed figure as its size and a word, as in "200 W".
 pub fn either_way(value: F64, places: Int, positive: Str, negative: Str) -> Text {

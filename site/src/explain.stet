@@ -1,0 +1,71 @@
+// The sentences that explain a station.
+import ./arc { Arc, Position }
+import ./path { Station }
+import ./reading { Degrees, Reading }
+import ./unit { Unit }
+import ./words { degrees, length }
+
+// A length under this is shown as 0.0, so a sentence treats it as nothing.
+const negligible = 0.05
+
+pub fn depth(station: Station, unit: Unit) -> Text {
+  if station.distance() == 0 {
+    return "This is the wellhead, which every depth is measured from."
+  }
+
+  (drilled, reached) = (F64(station.distance()), F64(station.position.depth))
+  gained = F64(station.position.depth - station.start.depth)
+  course = if gained.abs() < negligible {
+    "stayed level"
+  } else {
+    "{if gained > 0.0 { "went down" } else { "climbed" }} {length(gained.abs(), unit)}"
+  }
+
+  "{length(drilled, unit)} of hole ends {length(reached.abs(), unit)} {if reached > -negligible { "below" } else { "above" }} the wellhead."
+    + " The last {length(F64(station.arc.length()), unit)} of it {course}."
+}
+
+pub fn offset(position: Position, unit: Unit) -> Text {
+  if position.offset() < negligible { return "It hasn't moved sideways from the wellhead." }
+  "It's {coordinates(position, unit)} of the wellhead, on a bearing of {words.bearing(position.bearing())}."
+}
+
+// As in "30.0 m north and 4.5 m west".
+pub fn coordinates(position: Position, unit: Unit) -> Text {
+  north = "{length(position.north.abs(), unit)} {if position.north > -negligible { "north" } else { "south" }}"
+  east = "{length(position.east.abs(), unit)} {if position.east > -negligible { "east" } else { "west" }}"
+  "{north} and {east}"
+}
+
+pub fn bend(arc: Arc, unit: Unit) -> Text {
+  if arc.length() == 0 { return "There's no hole above it to bend." }
+  stretch = "the {length(F64(arc.length()), unit)} from {source(arc.from)}"
+  angle = arc.bend.to_degrees()
+  if angle < 0.005 { return "The hole runs straight for {stretch}." }
+
+  radius = length(F64(arc.length()) / arc.bend, unit)
+  "The hole bends {words.number(angle, 2)}° in {stretch}, on a circle of radius {radius}."
+    + " {tilt_change(arc.to.tilt - arc.from.tilt)}{direction_change(arc.from, arc.to)}."
+    + (if arc.is_reversal() {
+      " It turns right round, so which side it swings to is a guess."
+    } else {
+      ""
+    })
+}
+
+pub fn source(from: Reading) -> Text {
+  if from.line == 0 { "the wellhead (taken as vertical)" } else { "line {from.line}" }
+}
+
+fn tilt_change(change: Degrees) -> Text {
+  if change == 0 { return "Its tilt holds" }
+  "Its tilt {if change > 0 { "grows" } else { "eases" }} by {degrees(change.abs())}"
+}
+
+fn direction_change(from: Reading, to: Reading) -> Text {
+  if from.is_vertical() or to.is_vertical() { return "" }
+  turn = reading.turn(from.azimuth, to.azimuth)
+  if turn == 0 { return ", and its direction holds" }
+  crossing = if from.azimuth + turn == to.azimuth { "" } else { ", across north" }
+  ", and it turns {degrees(turn.abs())} to the {if turn > 0 { "right" } else { "left" }}{crossing}"
+}
