@@ -48,6 +48,28 @@ main header.row { justify-content: space-between; gap: 4px 6px }
 #station-rows tbody tr { cursor: pointer }
 #station-rows tr:has([aria-current="true"]) { --row-background: var(--selected) }
 
+#station-rows td.finding { color: var(--tone); font-weight: 600 }
+#station-rows tr.suspect:not(:has([aria-current="true"])) { --row-background: var(--tone-soft) }
+
+/* Findings. A verdict's class sets the tone of whatever shows it. */
+
+:root { --suspect: light-dark(#c4184c, #ff7a9c); --sharp: light-dark(#d97a00, #ffb84d) }
+
+.suspect { --tone: var(--suspect); --tone-soft: var(--destructive-soft) }
+.sharp { --tone: var(--warning); --tone-soft: var(--warning-soft) }
+.rebound, .smooth { --tone: var(--muted-foreground); --tone-soft: var(--muted) }
+
+.findings .row { --gap: 6px }
+.findings :is(h2, h3) { margin-right: 4px }
+.flag { background: var(--tone-soft); color: var(--tone) }
+.flag[aria-pressed="true"] { background: var(--tone); color: var(--card) }
+.limit { display: flex; align-items: center; gap: 8px; font-weight: 400; font-variant-numeric: tabular-nums }
+.limit input { width: 7rem }
+
+.opinion { display: grid; gap: 5px; justify-items: start; padding: 10px 12px; border-radius: var(--radius); background: var(--tone-soft) }
+.opinion h3 { color: var(--tone) }
+.opinion button { margin-top: 2px; background: var(--card) }
+
 /* The explanation */
 
 .details { position: sticky; top: 14px }
@@ -106,6 +128,19 @@ figcaption { display: flex; flex-wrap: wrap; align-items: baseline; justify-cont
 .measure { stroke: var(--primary-text); stroke-width: 1.3; stroke-dasharray: 4 4 }
 .measure-label { fill: var(--primary-text); font-size: 1.1em; font-weight: 600 }
 .ring { fill: none; stroke: var(--primary-text); stroke-width: 2 }
+
+.sharp-arcs, .suspect-arcs { fill: none; stroke-width: 4.6 }
+.sharp-arcs { stroke: var(--sharp) }
+.suspect-arcs { stroke: var(--suspect) }
+.diamond { fill: var(--suspect); stroke: var(--card); stroke-width: 1.4 }
+.comparison { fill: none; stroke: var(--suspect); stroke-width: 1.8; stroke-dasharray: 0 4 }
+
+.legend { display: flex; flex-wrap: wrap; gap: 2px 14px; min-height: 1.75rem; padding: 0; list-style: none }
+.legend li { display: flex; align-items: center; gap: 6px }
+.legend li::before { content: "" }
+.legend .suspect::before { width: 8px; height: 8px; rotate: 45deg; background: var(--suspect) }
+.legend .sharp::before { width: 14px; height: 4px; border-radius: 2px; background: var(--sharp) }
+.legend .section::before { width: 16px; border-top: 1px dashed }
 
 .turner { display: flex; align-items: center; gap: 8px }
 .turner input { flex: 1; min-width: 0 }

@@ -2,6 +2,7 @@
 import ./details { Details }
 import ./drawings { Drawings }
 import ./editor { Editor }
+import ./findings { Findings }
 import ./station_table { StationTable }
 import ./well
 
@@ -21,7 +22,7 @@ view Page() {
           <p>"The well is drawn as soon as its first row can be read."</p>
         </div>
       } else {
-        <div class="results"><Drawings/><StationTable/></div>
+        <div class="results"><Findings/><Drawings/><StationTable/></div>
         <Details/>
       }
     </main>

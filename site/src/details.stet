@@ -2,6 +2,7 @@
 import icons { Icon }
 import ./dials { Dials }
 import ./explain
+import ./opinion { Opinion }
 import ./path { Station }
 import ./selection
 import ./well
@@ -37,6 +38,7 @@ view StationDetails(station: Station) {
     </button>
   </header>
   <Dials arc={station.arc}/>
+  if selection.index is some(at) { <Opinion station={station} at={at}/> }
   <dl class="facts">
     <Fact
       name="True depth"

@@ -50,8 +50,8 @@ test "the selection stays with its station when lines are added, and survives it
 
 test "the table scrolls to the selected row, and the page stays where it is" {
   tab = open_tab("/")
-  for _ in 0..2 {
-    for _ in 0..15 { tab.click("Station above") }
+  for line in ["Line 61", "Line 43"] {
+    tab.click(css(".flag", text: line))
     box = tab.bounding_box(css("#station-rows"))
     row = tab.bounding_box(css("#station-rows [aria-current=true]"))
     expect box.y < row.y < box.y + box.height

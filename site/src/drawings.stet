@@ -1,6 +1,6 @@
 // The well from above and from the side.
 import ./backdrop { Axes, Backdrop, SectionLine, Wellhead }
-import ./marks { Measure }
+import ./marks { Kinks, Measure }
 import ./plot { Frame, Viewpoint }
 import ./selection
 import ./well
@@ -14,6 +14,7 @@ var chosen_bearing: Int? = none
 
 live bearing = @chosen_bearing else plot.widest_bearing(well.course)
 live outline = plot.trace_path(well.course)
+live comparison = if selection.comparison is some(without) { plot.trace_path(without) } else { [] }
 
 pub view Drawings() {
   <section class="drawings" aria-label="Drawings">
@@ -22,6 +23,11 @@ pub view Drawings() {
         <h2>"From above"</h2><span class="hint">"{well.unit.name} from the wellhead"</span>
       </figcaption>
       <Drawing viewpoint={:above} label="The well from above"/>
+      <ul class="legend hint">
+        <li class="suspect">"Suspect"</li>
+        <li class="sharp">"Sharp bend"</li>
+        <li class="section">"Side view"</li>
+      </ul>
     </figure>
     <figure class="from-side">
       <figcaption>
@@ -58,10 +64,12 @@ view Drawing(viewpoint: Viewpoint, label: Str) {
       <Backdrop frame={@frame}/>
       if viewpoint == :above { <SectionLine frame={@frame} bearing={@bearing}/> }
       <Axes frame={@frame}/>
+      <path class="comparison" d={@frame.line(@comparison)}/>
       <path class="hole" d={@frame.line(@outline)}/>
       if well.course.stations.size <= most_dots {
         <path class="dots" d={@frame.dots(well.course.stations.map(station => station.position))}/>
       }
+      <Kinks frame={@frame}/>
       <Wellhead frame={@frame}/>
       if selection.station is some(station) {
         <Measure frame={@frame} position={station.position}/>

@@ -1,5 +1,6 @@
 // The sentences that explain a station.
 import ./arc { Arc, Position }
+import ./kinks { Trial }
 import ./path { Station }
 import ./reading { Degrees, Reading }
 import ./unit { Unit }
@@ -68,4 +69,20 @@ fn direction_change(from: Reading, to: Reading) -> Text {
   if turn == 0 { return ", and its direction holds" }
   crossing = if from.azimuth + turn == to.azimuth { "" } else { ", across north" }
   ", and it turns {degrees(turn.abs())} to the {if turn > 0 { "right" } else { "left" }}{crossing}"
+}
+
+pub fn kink(trial: Trial, unit: Unit) -> Text {
+  left = trial.bypass.sharpness(unit.standard_length)
+  "The hole swings out to this reading and back. Leaving it out would ease the bend from {trial.peak}° to {words.sharpness(left, unit)}."
+}
+
+// What a reading would say if it lay on the arc that joins its neighbours.
+pub fn expected(bypass: Arc, suspect: Reading) -> Text {
+  heading = bypass.heading_after(suspect.distance - bypass.from.distance)
+  (tilt, direction) = (words.number(heading.tilt(), 1), words.number(heading.azimuth(), 1))
+  if tilt == "0.0" {
+    return "Its neighbours suggest that the hole is vertical here."
+  }
+
+  "Its neighbours suggest a tilt of {tilt}° and a direction of {direction}°."
 }

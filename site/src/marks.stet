@@ -1,5 +1,6 @@
 // What's drawn on top of the well to point things out.
 import ./arc { Position }
+import ./kinks { Verdict }
 import ./plot { Frame, Point }
 import ./well
 import ./words
@@ -24,4 +25,27 @@ pub view Measure(frame: Frame, position: Position) {
     </text>
   }
   <circle class="ring" r="10" transform="translate({point.coordinates()})"/>
+}
+
+// Colors the arcs that are over the limit, and puts a diamond on each suspect reading.
+pub view Kinks(frame: Frame) {
+  <path class="sharp-arcs" d={arcs_where(frame, it => it == :sharp)}/>
+  <path class="suspect-arcs" d={arcs_where(frame, it => it is :suspect | :rebound)}/>
+  for at in well.suspects {
+    station = well.course.stations.get(at) else continue
+    <path
+      class="diamond"
+      d="M0 -6l6 6l-6 6l-6 -6z"
+      transform="translate({frame.place(station.position).coordinates()})"
+    />
+  }
+}
+
+fn arcs_where(frame: Frame, is_wanted: fn(Verdict) -> Bool) -> Text {
+  var lines = ""
+  for at, station in well.course.stations {
+    if is_wanted(well.verdicts[at]) { lines.add(frame.line(plot.trace_arc(station))) }
+  }
+
+  lines
 }

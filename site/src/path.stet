@@ -117,3 +117,6 @@ pub fn Station.position_after(self, along: Distance) -> Position {
     depth: position.depth.clamp(@position.depth - left, @position.depth + left),
   }
 }
+
+// Where the last reading is, or the wellhead if there are none.
+pub fn Path.end(self) -> Position { @stations.last()?.position else Position {} }

@@ -2,6 +2,7 @@
 import fields
 import page
 import extra/data_table
+import ./kinks { Verdict }
 import ./path { Station }
 import ./selection
 import ./well
@@ -15,11 +16,12 @@ data Row {
   depth: Text,
   offset: Text,
   bend: Text,
+  verdict: Text,
 }
 
 Row is fields.Fields
 
-fn row_for(station: Station) -> Row {
+fn row_for(station: Station, verdict: Verdict) -> Row {
   reading = station.reading()
   Row {
     line: reading.line,
@@ -29,7 +31,15 @@ fn row_for(station: Station) -> Row {
     depth: words.number(F64(station.position.depth), 2),
     offset: words.number(station.position.offset(), 2),
     bend: "{well.gauge.measure(station.arc)}",
+    verdict: label_for(verdict),
   }
+}
+
+table label_for(verdict: Verdict) -> Str {
+  :smooth  => ""
+  :sharp   => "Sharp bend"
+  :suspect => "Suspect"
+  :rebound => "Bends back"
 }
 
 fn figures(field: Str, label: Str, width: data_table.Width) -> data_table.Column {
@@ -44,7 +54,8 @@ fn figures(field: Str, label: Str, width: data_table.Width) -> data_table.Column
 }
 
 pub view StationTable() {
-  live rows = well.course.stations.map(station => row_for(station))
+  live rows =
+    List.filled_by(well.verdicts.size, at => row_for(well.course.stations[at], well.verdicts[at]))
   live columns = [
     figures("line", "Line", 52),
     figures("distance", "Distance", 88),
@@ -53,6 +64,7 @@ pub view StationTable() {
     figures("depth", "True depth", 92),
     figures("offset", "Offset", 86),
     figures("bend", "Bend", 70),
+    data_table.column("verdict", "Finding", sortable: false, width: 110, cell_class: "finding"),
   ]
   live table = data_table.table(@rows, row => "{row.line}", @columns, is_paged: false)
 
@@ -83,6 +95,7 @@ pub view StationTable() {
           table={@table}
           index={index}
           row={row}
+          class={well.verdicts.get(index)?.name else ""}
           on.click={selection.choose(index)}
         >
           view cell(record, field) {

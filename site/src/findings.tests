@@ -1,0 +1,71 @@
+import test_tabs { css, open_tab }
+import ./browsing { elbow, is_near, open_with, points_of, table_rows }
+
+with test_tabs
+
+// A level hole that heads east, but for line 3, which says south. The two quarter circles that this
+// makes have a radius of 60/π = 19.10 m. So they go 38.20 m east and as far south, in place of 60 m
+// east, which moves the rest of the well by 43.98 m.
+const stray = "0 90 90\n30 90 90\n60 90 180\n90 90 90\n120 90 90"
+
+test "a stray reading is singled out and explained, and stays in the calculation" {
+  tab = open_with(stray)
+  expect tab.texts(css(".findings h2")) == ["1 suspect reading"]
+  expect tab.texts(css(".flag")) == ["Line 3"]
+  expect tab.texts(css("td.finding")) == ["", "", "Suspect", "Bends back", ""]
+  expect tab.texts(css(".opinion p")) == [
+    "The hole swings out to this reading and back. Leaving it out would ease the bend from 90.00° to 0.00° per 30 m.",
+    "Its neighbours suggest a tilt of 90.0° and a direction of 90.0°.",
+    "It stays in the calculation. Without it, the path would end 44.0 m away, as the dotted line shows.",
+  ]
+
+  // The end is 98.20 m east and 38.20 m south. Without the reading, it would be 120 m east.
+  expect table_rows(tab)[4] == "5 | 120.00 | 90.00 | 90.00 | 0.00 | 105.36 | 0.00"
+}
+
+test "the drawing marks the suspect, and shows the path without it only while it's selected" {
+  tab = open_with(stray)
+  dots = points_of(tab, ".from-above .dots")
+  expect points_of(tab, ".from-above .diamond", "transform") == [dots[2]]
+  arcs = points_of(tab, ".from-above .suspect-arcs")
+  expect arcs.first() == dots[1] and arcs.last() == dots[3]
+
+  // The path without it goes due east, four times as far as the second station.
+  without = points_of(tab, ".from-above .comparison")
+  expect is_near(without[without.size - 1], dots[0].0 + 4.0 * (dots[1].0 - dots[0].0), dots[0].1)
+
+  tab.click("Explain line 4")
+  expect tab.texts(css(".opinion h3")) == ["Bends back from a suspect reading"]
+  expect points_of(tab, ".from-above .comparison").is_empty()
+}
+
+test "correcting the reading clears the finding" {
+  tab = open_with(stray)
+  tab.click("Edit this line")
+  expect tab.is_focused("Survey rows")
+  tab.type("Survey rows", stray.replace("180", "90"))
+  expect tab.is_visible("No suspect readings") and tab.count(css(".diamond")) == 0
+  expect tab.texts(css("#details-title")) == ["Line 3"]
+}
+
+test "a real bend is sharp and not suspect, until the limit is raised to meet it" {
+  tab = open_with(elbow)
+  expect tab.is_visible("No suspect readings") and tab.is_visible("1 sharp bend")
+  tab.click(css(".flag.sharp"))
+  expect tab.texts(css(".opinion h3")) == ["Sharp bend"]
+  tab.type("Limit for a sharp bend", "8.5")
+  expect tab.is_visible("1 sharp bend") and tab.is_visible("8.50° per 30 m")
+  tab.type("Limit for a sharp bend", "9")
+  expect tab.count(css(".flag")) == 0
+}
+
+test "a path that stops at a bad row says so" {
+  tab = open_with(elbow)
+  expect tab.count(css(".cut-short")) == 0
+  tab.type("Survey rows", "0 0 0\n30 0 0\n30 0 0\n90 0 0")
+  expect tab.has_text(css(".cut-short"), "The path stops above line 3")
+}
+
+test "the two readings that were planted in the first example are found" {
+  expect open_tab("/").texts(css(".flag")) == ["Line 43", "Line 61"]
+}
