@@ -66,6 +66,18 @@ main header.row { justify-content: space-between; gap: 4px 6px }
 .limit { display: flex; align-items: center; gap: 8px; font-weight: 400; font-variant-numeric: tabular-nums }
 .limit input { width: 7rem }
 
+.bend-chart { display: grid; grid-template-columns: auto minmax(0, 1fr); gap: 2px 6px }
+.bend-chart svg { width: 100%; height: 56px; cursor: pointer }
+.bend-chart path { vector-effect: non-scaling-stroke }
+.bend-chart .scale { display: grid; align-content: space-between; line-height: 1; text-align: end }
+.bend-chart .extent { display: flex; grid-column: 2; justify-content: space-between; gap: 8px }
+.bend-chart .selected { fill: var(--selected); stroke: var(--primary-text); stroke-width: 3 }
+.bars { fill: light-dark(#a9b8b4, #5b6a67) }
+.bars.sharp { fill: var(--sharp); stroke: var(--sharp); stroke-width: 0.5 }
+.bars.suspect { fill: var(--suspect); stroke: var(--suspect); stroke-width: 0.5 }
+.bars.rebound { fill: var(--suspect); opacity: 0.45 }
+.limit-line { stroke: var(--sharp); stroke-dasharray: 4 3 }
+
 .opinion { display: grid; gap: 5px; justify-items: start; padding: 10px 12px; border-radius: var(--radius); background: var(--tone-soft) }
 .opinion h3 { color: var(--tone) }
 .opinion button { margin-top: 2px; background: var(--card) }

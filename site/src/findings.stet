@@ -1,4 +1,5 @@
 // The headline: which readings are suspect, and which bends are sharp.
+import ./bend_chart { BendChart }
 import ./kinks { Verdict }
 import ./selection
 import ./well
@@ -44,6 +45,7 @@ pub view Findings() {
         />
       </label>
     </header>
+    <BendChart/>
   </section>
 }
 

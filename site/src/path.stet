@@ -120,3 +120,5 @@ pub fn Station.position_after(self, along: Distance) -> Position {
 
 // Where the last reading is, or the wellhead if there are none.
 pub fn Path.end(self) -> Position { @stations.last()?.position else Position {} }
+
+pub fn Path.length(self) -> Distance { @stations.last()?.distance() else 0 }

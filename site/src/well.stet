@@ -21,7 +21,7 @@ pub live verdicts = kinks.judge_all(@course, @gauge)
 pub live suspects = judged(:suspect)
 pub live sharp_bends = judged(:sharp)
 
-fn judged(wanted: Verdict) -> List<Size> {
+pub fn judged(wanted: Verdict) -> List<Size> {
   var found = List<Size>()
   for at, verdict in @verdicts {
     if verdict == wanted { found.push(at) }
