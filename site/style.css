@@ -67,11 +67,11 @@ main header.row { justify-content: space-between; gap: 4px 6px }
 .limit input { width: 7rem }
 
 .bend-chart { display: grid; grid-template-columns: auto minmax(0, 1fr); gap: 2px 6px }
-.bend-chart svg { width: 100%; height: 56px; cursor: pointer }
+.bend-chart svg { width: 100%; height: 48px; overflow: visible; cursor: pointer }
 .bend-chart path { vector-effect: non-scaling-stroke }
 .bend-chart .scale { display: grid; align-content: space-between; line-height: 1; text-align: end }
 .bend-chart .extent { display: flex; grid-column: 2; justify-content: space-between; gap: 8px }
-.bend-chart .selected { fill: var(--selected); stroke: var(--primary-text); stroke-width: 3 }
+.bend-chart .selected { fill: none; stroke: var(--primary-text); stroke-width: 2 }
 .bars { fill: light-dark(#a9b8b4, #5b6a67) }
 .bars.sharp { fill: var(--sharp); stroke: var(--sharp); stroke-width: 0.5 }
 .bars.suspect { fill: var(--suspect); stroke: var(--suspect); stroke-width: 0.5 }
@@ -114,11 +114,14 @@ main header.row { justify-content: space-between; gap: 4px 6px }
 }
 
 .drawings { display: grid; grid-template-columns: repeat(2, minmax(0, 1fr)); gap: 14px }
-.drawings figure { display: grid; gap: 8px; align-content: start }
-figcaption { display: flex; flex-wrap: wrap; align-items: baseline; justify-content: space-between; gap: 0 10px; margin: 0; color: inherit }
+.drawings figure { position: relative; display: grid; gap: 8px; align-content: start }
+figcaption { display: grid; margin: 0; color: inherit }
 
-.drawing { position: relative; overflow: hidden; border-radius: var(--radius) }
-.drawing > svg { display: block; width: 100%; font-size: 12px; user-select: none; stroke-linejoin: round; stroke-linecap: round }
+.drawings .zoomable-buttons { inset: 2px 0 auto auto }
+
+.drawing > svg { display: block; width: 100%; border-radius: var(--radius); font-size: 12px; user-select: none; stroke-linejoin: round; stroke-linecap: round }
+.drawing > svg { cursor: crosshair; touch-action: pan-y; outline-offset: -2px }
+.drawing.zoomed > svg { cursor: grab; touch-action: none }
 
 .land { fill: var(--land) }
 .sky { fill: var(--sky) }

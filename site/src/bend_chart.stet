@@ -55,9 +55,9 @@ pub view BendChart() {
       on.keydown.right.prevent={selection.step(1)}
       on.click={choose_at(event.x / event.width)}
     >
-      if selection.station is some(station) { <path class="selected" d={bar(station, @top)}/> }
       for verdict in Verdict.all { <path class="bars {verdict.name}" d={bars(verdict)}/> }
       <path class="limit-line" d="M0 {up(F64(well.limit))}L100 {up(F64(well.limit))}"/>
+      if selection.station is some(station) { <path class="selected" d={bar(station, @top)}/> }
     </svg>
     <div class="extent">
       <span>"Wellhead"</span>

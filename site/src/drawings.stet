@@ -1,18 +1,21 @@
 // The well from above and from the side.
+import ./arc { Position }
 import ./backdrop { Axes, Backdrop, SectionLine, Wellhead }
 import ./marks { Kinks, Measure }
 import ./plot { Frame, Viewpoint }
 import ./selection
+import ./viewport { Viewport }
 import ./well
 import ./words
 
-// More dots than this would run together into a thicker line.
-const most_dots = 150
+// Dots that are closer than this would run together into a thicker line.
+const least_dot_gap = 4.0
 
 // It's none until the person turns the side view, which meanwhile follows the well.
 var chosen_bearing: Int? = none
 
 live bearing = @chosen_bearing else plot.widest_bearing(well.course)
+live stations = well.course.stations.map(station => station.position)
 live outline = plot.trace_path(well.course)
 live comparison = if selection.comparison is some(without) { plot.trace_path(without) } else { [] }
 
@@ -57,23 +60,28 @@ pub view Drawings() {
 }
 
 view Drawing(viewpoint: Viewpoint, label: Str) {
-  live frame = Frame.around(@outline, viewpoint)
+  live whole = Frame.around(@outline, viewpoint)
 
-  <div class="drawing">
-    <svg viewBox="0 0 {plot.width} {plot.height}" role="img" aria-label={label}>
-      <Backdrop frame={@frame}/>
-      if viewpoint == :above { <SectionLine frame={@frame} bearing={@bearing}/> }
-      <Axes frame={@frame}/>
-      <path class="comparison" d={@frame.line(@comparison)}/>
-      <path class="hole" d={@frame.line(@outline)}/>
-      if well.course.stations.size <= most_dots {
-        <path class="dots" d={@frame.dots(well.course.stations.map(station => station.position))}/>
-      }
-      <Kinks frame={@frame}/>
-      <Wellhead frame={@frame}/>
-      if selection.station is some(station) {
-        <Measure frame={@frame} position={station.position}/>
-      }
-    </svg>
-  </div>
+  <Viewport
+    label={label}
+    whole={@whole}
+    focus={selection.station?.position else Position {}}
+    on.tap={if value.0.nearest(@stations, value.1) is some(at) { selection.choose(at) }}
+  >
+    view picture(frame) { <Picture frame={frame}/> }
+  </Viewport>
+}
+
+view Picture(frame: Frame) {
+  <Backdrop frame={frame}/>
+  if frame.viewpoint == :above { <SectionLine frame={frame} bearing={@bearing}/> }
+  <Axes frame={frame}/>
+  <path class="comparison" d={frame.line(@comparison)}/>
+  <path class="hole" d={frame.line(@outline)}/>
+  if F64(well.course.length()) * frame.scale >= least_dot_gap * F64(@stations.size) {
+    <path class="dots" d={frame.dots(@stations)}/>
+  }
+  <Kinks frame={frame}/>
+  <Wellhead frame={frame}/>
+  if selection.station is some(station) { <Measure frame={frame} position={station.position}/> }
 }

@@ -1,4 +1,4 @@
-import test_tabs { css }
+import test_tabs { BrowserTab, css }
 import ./browsing { elbow, is_near, open_with, points_of }
 
 with test_tabs
@@ -31,5 +31,45 @@ test "the side view can be turned, and turned back" {
   tab.type("Turn the side view", "270")
   expect is_near(points_of(tab, ".from-side .dots")[3], 52.0, 368.0) and tab.is_visible("W →")
   tab.click("Widest")
+  expect is_near(points_of(tab, ".from-side .dots")[3], 348.0, 368.0)
+}
+
+// Moves the pointer to a point of the side view, in the drawing's own units.
+fn point_in_side_view(tab: BrowserTab, x: F64, y: F64) {
+  tab.point_at(css(".from-side .drawing > svg"), x, y)
+}
+
+fn tap_side_view(tab: BrowserTab, x: F64, y: F64) {
+  point_in_side_view(tab, x, y)
+  tab.pointer_down()
+  tab.pointer_up()
+}
+
+test "a tap selects the station near it, and a tap on bare rock selects nothing" {
+  tab = open_with(elbow)
+  tap_side_view(tab, 60.0, 180.0)
+  expect tab.texts(css("#details-title")) == ["Line 2"]
+  tap_side_view(tab, 250.0, 200.0)
+  expect tab.texts(css("#details-title")) == ["Line 2"]
+}
+
+test "zooming centres the selected station and refines the grid, and a drag pans but doesn't select" {
+  tab = open_with(elbow)
+  tab.click("Explain line 3")
+  for _ in 0..2 { tab.click(css(".from-side [aria-label='Zoom in']")) }
+  dots = points_of(tab, ".from-side .dots")
+  expect is_near(dots[2], 200.0, 220.0) and is_near(dots[3], 606.89, 220.0)
+  expect tab.texts(css(".from-side .tick.down")) == ["260", "280", "300", "320"]
+
+  point_in_side_view(tab, 380.0, 220.0)
+  tab.pointer_down()
+  point_in_side_view(tab, 30.0, 220.0)
+  tab.pointer_up()
+  expect points_of(tab, ".from-side .dots")[3].0.is_near(256.89, 2.0)
+  expect tab.texts(css("#details-title")) == ["Line 3"]
+  tap_side_view(tab, 257.0, 220.0)
+  expect tab.texts(css("#details-title")) == ["Line 4"]
+
+  tab.press("0")
   expect is_near(points_of(tab, ".from-side .dots")[3], 348.0, 368.0)
 }

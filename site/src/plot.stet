@@ -46,6 +46,7 @@ pub fn trace_path(course: Path) -> List<Position> {
 // A drawing's size, and the room that's kept round the well for labels, in the drawing's units.
 pub const width = 400.0
 pub const height = 440.0
+const size = Point { x: width, y: height }
 const margin = Point { x: 52.0, y: 50.0 }
 
 // A vertical well is a dot from above, so a drawing always spans at least this much ground.
@@ -63,7 +64,6 @@ pub fn Frame.around(positions: [Position], viewpoint: Viewpoint) -> Frame {
     high = Point { x: max(high.x, point.x), y: max(high.y, point.y) }
   }
 
-  size = Point { x: width, y: height }
   (room, span) = (size - margin * 2.0, high - low)
   scale = min(room.x / max(span.x, least_span), room.y / max(span.y, least_span))
   Frame { viewpoint, wellhead: size / 2.0 - (low + high) * (scale / 2.0), scale }
@@ -71,6 +71,21 @@ pub fn Frame.around(positions: [Position], viewpoint: Viewpoint) -> Frame {
 
 pub fn Frame.place(self, position: Position) -> Point {
   @wellhead + @viewpoint.flatten(position) * @scale
+}
+
+// Enlarges the drawing by a factor, and brings one point of it to the middle.
+pub fn Frame.enlarged(self, factor: F64, middle: Point) -> Frame {
+  Frame { ..self, wellhead: size / 2.0 + (@wellhead - middle) * factor, scale: @scale * factor }
+}
+
+// How far a tap may miss by.
+const reach = 28.0
+
+// The index of the position that's drawn closest to a point, if any is within reach.
+pub fn Frame.nearest(self, positions: [Position], point: Point) -> Size? {
+  gaps = positions.map(position => (@place(position) - point).length())
+  least = try gaps.min()
+  if least <= reach { gaps.find(least) } else { none }
 }
 
 // An SVG path through the positions.
