@@ -82,6 +82,27 @@ main header.row { justify-content: space-between; gap: 4px 6px }
 .opinion h3 { color: var(--tone) }
 .opinion button { margin-top: 2px; background: var(--card) }
 
+/* Inflows */
+
+:root { --water: light-dark(#1663c7, #74b2ff) }
+
+.inflows ul { display: grid; margin-inline: -6px; padding: 0; list-style: none }
+.inflows ul:empty { display: none }
+.inflows li { display: flex; align-items: start; padding: 6px; border-radius: var(--radius) }
+.inflows li:has([aria-current="true"]) { background: var(--selected) }
+.entry { display: flex; flex: 1; gap: 8px; min-width: 0; text-align: start; white-space: normal; overflow-wrap: anywhere }
+.entry:disabled { opacity: 1 }
+.entry small { display: block; color: var(--muted-foreground) }
+.entry small.warning { color: var(--warning) }
+.pin { flex: none; width: 1.25rem; height: 1.25rem; border-radius: 50%; background: var(--water); color: var(--card); font: 600 0.75rem/1.25rem var(--font-sans); text-align: center }
+
+.inflows form { display: grid; grid-template-columns: 6rem minmax(0, 1fr) auto; align-items: end; gap: 6px }
+.inflows input { min-width: 0; width: 100% }
+.complaint { grid-column: 1 / -1 }
+
+.drop path { fill: var(--water); stroke: var(--card) }
+.drop text { fill: var(--card); font-size: 11px; font-weight: 700; text-anchor: middle }
+
 /* The explanation */
 
 .details { position: sticky; top: 14px }
@@ -155,6 +176,7 @@ figcaption { display: grid; margin: 0; color: inherit }
 .legend li::before { content: "" }
 .legend .suspect::before { width: 8px; height: 8px; rotate: 45deg; background: var(--suspect) }
 .legend .sharp::before { width: 14px; height: 4px; border-radius: 2px; background: var(--sharp) }
+.legend .inflow::before { width: 9px; height: 9px; border-radius: 50%; background: var(--water) }
 .legend .section::before { width: 16px; border-top: 1px dashed }
 
 .turner { display: flex; align-items: center; gap: 8px }

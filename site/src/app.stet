@@ -3,6 +3,7 @@ import ./details { Details }
 import ./drawings { Drawings }
 import ./editor { Editor }
 import ./findings { Findings }
+import ./inflow_list { InflowList }
 import ./station_table { StationTable }
 import ./well
 
@@ -15,7 +16,7 @@ view Page() {
       </hgroup>
     </header>
     <main>
-      <div class="inputs"><Editor/></div>
+      <div class="inputs"><Editor/><InflowList/></div>
       if well.course.stations.is_empty() {
         <div class="empty">
           <h2>"No path yet"</h2>

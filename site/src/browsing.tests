@@ -27,3 +27,14 @@ pub fn points_of(tab: BrowserTab, selector: Str, attribute: Str = "d") -> List<(
 pub fn is_near(point: (F64, F64), x: F64, y: F64) -> Bool {
   point.0.is_near(x, 0.05) and point.1.is_near(y, 0.05)
 }
+
+// A level hole that heads east, but for line 3, which says south. The two quarter circles that this
+// makes have a radius of 60/π = 19.10 m. So they go 38.20 m east and as far south, in place of 60 m
+// east, which moves the rest of the well by 43.98 m.
+pub const stray = "0 90 90\n30 90 90\n60 90 180\n90 90 90\n120 90 90"
+
+pub fn add_inflow(tab: BrowserTab, distance: Str, name: Str = "") {
+  tab.type(css("#inflow-distance"), distance)
+  tab.type("Name", name)
+  tab.click("Add")
+}

@@ -2,8 +2,9 @@
 import icons { Icon }
 import ./dials { Dials }
 import ./explain
+import ./inflow { Inflow }
 import ./opinion { Opinion }
-import ./path { Station }
+import ./path { Spot, Station }
 import ./selection
 import ./well
 import ./words
@@ -11,6 +12,9 @@ import ./words
 pub view Details() {
   <section class="details stack" aria-labelledby="details-title">
     if selection.station is some(station) { <StationDetails station={station}/> }
+    if selection.inflow is some(inflow) and selection.spot is some(spot) {
+      <InflowDetails inflow={inflow} spot={spot}/>
+    }
   </section>
 }
 
@@ -56,6 +60,43 @@ view StationDetails(station: Station) {
       why={explain.bend(station.arc, well.unit)}
     />
   </dl>
+}
+
+view InflowDetails(inflow: Inflow, spot: Spot) {
+  below = well.course.stations.get(spot.station) else return
+  shift = well.cleaned.locate(spot.distance)?.position.distance_to(spot.position) else 0.0
+
+  <hgroup aria-live="polite">
+    <h2 id="details-title">{inflow.name}</h2>
+    <p class="hint">
+      "Hot water enters {words.length(F64(spot.distance), well.unit)} along the well"
+    </p>
+  </hgroup>
+  <dl class="facts">
+    <Fact
+      name="True depth"
+      figure={words.length(F64(spot.position.depth), well.unit)}
+      why={explain.whereabouts(spot, below, well.unit)}
+    />
+    <Fact
+      name="Sideways offset"
+      figure={words.length(spot.position.offset(), well.unit)}
+      why={explain.offset(spot.position, well.unit)}
+    />
+    <Fact
+      name="Tilt of the hole"
+      figure="{words.number(spot.heading.tilt(), 1)}°"
+      why={explain.direction_at(spot)}
+    />
+  </dl>
+  if shift >= explain.negligible {
+    <div class="opinion suspect">
+      <h3>"Rests on a suspect reading"</h3>
+      <p>
+        "Without the suspect readings, this inflow would be {words.length(shift, well.unit)} from here."
+      </p>
+    </div>
+  }
 }
 
 view Fact(name: Str, figure: Str, why: Str) {

@@ -1,8 +1,8 @@
 // The well from above and from the side.
 import ./arc { Position }
 import ./backdrop { Axes, Backdrop, SectionLine, Wellhead }
-import ./marks { Kinks, Measure }
-import ./plot { Frame, Viewpoint }
+import ./marks { Inflows, Kinks, Measure }
+import ./plot { Frame, Point, Viewpoint }
 import ./selection
 import ./viewport { Viewport }
 import ./well
@@ -29,6 +29,7 @@ pub view Drawings() {
       <ul class="legend hint">
         <li class="suspect">"Suspect"</li>
         <li class="sharp">"Sharp bend"</li>
+        <li class="inflow">"Inflow"</li>
         <li class="section">"Side view"</li>
       </ul>
     </figure>
@@ -65,11 +66,24 @@ view Drawing(viewpoint: Viewpoint, label: Str) {
   <Viewport
     label={label}
     whole={@whole}
-    focus={selection.station?.position else Position {}}
-    on.tap={if value.0.nearest(@stations, value.1) is some(at) { selection.choose(at) }}
+    focus={selection.position else Position {}}
+    on.tap={choose_near(value.0, value.1)}
   >
     view picture(frame) { <Picture frame={frame}/> }
   </Viewport>
+}
+
+// An inflow's drop stands to the left of the well, so a tap on it is taken before any station's.
+fn choose_near(frame: Frame, point: Point) {
+  for inflow in well.inflows {
+    spot = well.course.locate(inflow.distance) else continue
+    if marks.is_on_drop(point - frame.place(spot.position)) {
+      selection.choose_inflow(inflow)
+      return
+    }
+  }
+
+  if frame.nearest(@stations, point) is some(at) { selection.choose(at) }
 }
 
 view Picture(frame: Frame) {
@@ -83,5 +97,6 @@ view Picture(frame: Frame) {
   }
   <Kinks frame={frame}/>
   <Wellhead frame={frame}/>
-  if selection.station is some(station) { <Measure frame={frame} position={station.position}/> }
+  <Inflows frame={frame}/>
+  if selection.position is some(position) { <Measure frame={frame} position={position}/> }
 }

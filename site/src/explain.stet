@@ -1,13 +1,13 @@
 // The sentences that explain a station.
 import ./arc { Arc, Position }
 import ./kinks { Trial }
-import ./path { Station }
+import ./path { Spot, Station }
 import ./reading { Degrees, Reading }
 import ./unit { Unit }
 import ./words { degrees, length }
 
 // A length under this is shown as 0.0, so a sentence treats it as nothing.
-const negligible = 0.05
+pub const negligible = 0.05
 
 pub fn depth(station: Station, unit: Unit) -> Text {
   if station.distance() == 0 {
@@ -85,4 +85,17 @@ pub fn expected(bypass: Arc, suspect: Reading) -> Text {
   }
 
   "Its neighbours suggest a tilt of {tilt}° and a direction of {direction}°."
+}
+
+// Which readings a point of the hole lies between. `below` is the station that its arc leads to.
+pub fn whereabouts(spot: Spot, below: Station, unit: Unit) -> Text {
+  line = below.reading().line
+  if spot.distance == below.distance() { return "It's right at the reading on line {line}." }
+  along = length(F64(spot.distance - below.arc.from.distance), unit)
+  "It's {along} along the arc from {source(below.arc.from)} to line {line}."
+}
+
+pub fn direction_at(spot: Spot) -> Text {
+  if not (0.05 <= spot.heading.tilt() <= 179.95) { return "The hole is vertical here." }
+  "The hole is heading {words.bearing(spot.heading.azimuth())} here."
 }

@@ -1,12 +1,7 @@
 import test_tabs { css, open_tab }
-import ./browsing { elbow, is_near, open_with, points_of, table_rows }
+import ./browsing { elbow, is_near, open_with, points_of, stray, table_rows }
 
 with test_tabs
-
-// A level hole that heads east, but for line 3, which says south. The two quarter circles that this
-// makes have a radius of 60/π = 19.10 m. So they go 38.20 m east and as far south, in place of 60 m
-// east, which moves the rest of the well by 43.98 m.
-const stray = "0 90 90\n30 90 90\n60 90 180\n90 90 90\n120 90 90"
 
 test "a stray reading is singled out and explained, and stays in the calculation" {
   tab = open_with(stray)

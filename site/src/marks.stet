@@ -49,3 +49,17 @@ fn arcs_where(frame: Frame, is_wanted: fn(Verdict) -> Bool) -> Text {
 
   lines
 }
+
+// A numbered drop whose tip is on each inflow that the path reaches.
+pub view Inflows(frame: Frame) {
+  for at, inflow in well.inflows {
+    spot = well.course.locate(inflow.distance) else continue
+    <g class="drop" transform="translate({frame.place(spot.position).coordinates()})">
+      <path d="M0 0L-13 -7.5a9 9 0 1 0 0 15z"/>
+      <text x="-18" y="4">"{at + 1}"</text>
+    </g>
+  }
+}
+
+// Whether a point, measured from a drop's tip, is on the drop.
+pub fn is_on_drop(point: Point) -> Bool { (point - Point { x: -18.0 }).length() <= 12.0 }

@@ -1,18 +1,32 @@
-// Which station is being explained.
+// Which station or inflow is being explained.
+import ./arc { Position }
+import ./inflow { Inflow }
 import ./kinks
-import ./path { Path, Station }
+import ./path { Path, Spot, Station }
 import ./reading { Distance }
 import ./well
 
-// A station is known by its distance, which stays the same when lines are added above it.
-var chosen: Distance? = none
+// Each is known by its distance, which stays the same when lines are added above it.
+type Choice = nothing | station(Distance) | inflow(Distance)
 
-// The index of the selected station. Until one is chosen, or if that has gone, it's the first
-// suspect, or else the bottom of the well.
-pub live index: Size? =
-  well.course.stations.find_where(it => it.distance() == @chosen) else usual_index()
+var chosen = Choice.nothing
 
+// An inflow is only selected while the path reaches it.
+pub live inflow: Inflow? = well.inflows.first_where(
+  it => @chosen == :inflow(it.distance) and well.course.locate(it.distance) is not none
+)
+
+pub live spot: Spot? = well.course.locate((try @inflow).distance)
+
+// The index of the selected station, which is none while an inflow is selected.
+pub live index: Size? = if @inflow is none { chosen_index() else usual_index() } else { none }
 pub live station: Station? = well.course.stations[try @index]
+
+pub live position: Position? = if @spot is some(found) {
+  found.position
+} else {
+  @station?.position
+}
 
 // The path as it would be without the selected reading, if that's suspect.
 pub live comparison: Path? = if @index is some(at) and well.verdicts[at] == :suspect {
@@ -21,15 +35,26 @@ pub live comparison: Path? = if @index is some(at) and well.verdicts[at] == :sus
   none
 }
 
+fn chosen_index() -> Size? {
+  well.course.stations.find_where(it => @chosen == :station(it.distance()))
+}
+
+// Until something is chosen, or if that has gone, it's the first suspect or else the last station.
 fn usual_index() -> Size? {
   well.suspects.first() else Size.of(well.course.stations.size - 1)
 }
 
 pub fn choose(at: Int) {
-  if well.course.stations.get(at) is some(found) { @chosen = found.distance() }
+  if well.course.stations.get(at) is some(found) { @chosen = :station(found.distance()) }
 }
 
-// Moves down the well, or up it if `by` is negative. It stops at either end.
+pub fn choose_inflow(which: Inflow) { @chosen = :inflow(which.distance) }
+
+// Moves to the next station down the well, or up it if `by` is -1. It stops at either end.
 pub fn step(by: Int) {
-  if @index is some(at) { choose(at + by) }
+  if @spot is some(found) {
+    choose(if by > 0 { found.station } else { found.station - 1 })
+  } else if @index is some(at) {
+    choose(at + by)
+  }
 }

@@ -10,11 +10,18 @@ const most_zoom = 64.0
 
 // `whole` shows all of the well, and the buttons zoom toward `focus`. `on.tap` gets the frame as
 // it's drawn, and the point that was tapped in it.
-pub view Viewport(label: Str, whole: Frame, focus: Position, picture: view(Frame), on.tap: (Frame, Point)) {
+pub view Viewport(
+  label: Str,
+  whole: Frame,
+  focus: Position,
+  picture: view(Frame),
+  on.tap: (Frame, Point),
+) {
   var closeness = Zoom()
   var pointers = gestures.Pointers()
 
-  live frame = whole.enlarged(@closeness.scale, Point { x: @closeness.x * width, y: @closeness.y * height })
+  live frame =
+    whole.enlarged(@closeness.scale, Point { x: @closeness.x * width, y: @closeness.y * height })
 
   fn follow(motion: Motion, across: F64, down: F64) {
     @closeness.follow(motion, Extent(across, across), Extent(down, down), most_zoom)
@@ -35,9 +42,13 @@ pub view Viewport(label: Str, whole: Frame, focus: Position, picture: view(Frame
       tabindex="0"
       aria-label={label}
       on.pointerdown={if event.button == 0 { @pointers.press(event) }}
-      on.pointermove={if @pointers.move(event) is some(motion) { follow(motion, event.width, event.height) }}
+      on.pointermove={
+        if @pointers.move(event) is some(motion) { follow(motion, event.width, event.height) }
+      }
       on.pointerup={
-        if @pointers.lift(event) { on.tap((@frame, Point { x: event.x, y: event.y } * (width / event.width))) }
+        if @pointers.lift(event) {
+          on.tap((@frame, Point { x: event.x, y: event.y } * (width / event.width)))
+        }
       }
       on.pointercancel={@pointers.cancel(event)}
       on.wheel={
@@ -53,6 +64,10 @@ pub view Viewport(label: Str, whole: Frame, focus: Position, picture: view(Frame
     >
       picture(@frame)
     </svg>
-    <buttons.Buttons can_zoom_in={@closeness.scale < most_zoom} can_zoom_out={@closeness.scale > 1.0} on.zoom={zoom_to_focus(value)}/>
+    <buttons.Buttons
+      can_zoom_in={@closeness.scale < most_zoom}
+      can_zoom_out={@closeness.scale > 1.0}
+      on.zoom={zoom_to_focus(value)}
+    />
   </div>
 }
