@@ -23,8 +23,15 @@ h1, h2, h3, p, ul, dl, dd, figure { margin: 0 }
 .masthead hgroup { display: flex; flex-wrap: wrap; align-items: baseline; gap: 0 14px; margin: 0 auto 0 0 }
 .masthead p { color: var(--muted-foreground) }
 
-main { display: grid; grid-template-columns: 290px minmax(0, 1fr) 330px; gap: 14px; align-items: start }
+main { display: grid; grid-template-columns: 290px minmax(0, 1fr); gap: 14px; align-items: start }
 .inputs, .results { display: grid; grid-template-columns: minmax(0, 1fr); gap: 14px }
+
+.results { grid-template: "findings details" auto "drawings details" auto "stations details" 1fr / minmax(0, 1fr) 330px; align-items: start }
+.findings { grid-area: findings }
+.drawings { grid-area: drawings }
+.details { grid-area: details }
+.stations { grid-area: stations }
+main > .empty { align-self: stretch; align-content: center }
 
 main section {
   --gap: 10px;

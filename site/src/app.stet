@@ -1,10 +1,13 @@
 // The page's frame. well.stet has its state, and each panel has a file of its own.
+import icons { Icon }
+import widgets/toasts
 import ./details { Details }
 import ./drawings { Drawings }
 import ./editor { Editor }
 import ./findings { Findings }
 import ./inflow_list { InflowList }
 import ./station_table { StationTable }
+import ./toolbar { Toolbar }
 import ./well
 
 view Page() {
@@ -14,18 +17,29 @@ view Page() {
         <h1>"Well Survey Reader"</h1>
         <p>"See where a well really goes, and which readings to doubt."</p>
       </hgroup>
+      <Toolbar/>
     </header>
     <main>
-      <div class="inputs"><Editor/><InflowList/></div>
+      <div class="inputs"><Editor/><InflowList key={well.opened}/></div>
       if well.course.stations.is_empty() {
-        <div class="empty">
-          <h2>"No path yet"</h2>
-          <p>"The well is drawn as soon as its first row can be read."</p>
-        </div>
+        <NoPath/>
       } else {
-        <div class="results"><Findings/><Drawings/><StationTable/></div>
-        <Details/>
+        <div class="results">
+          <Findings/><Drawings key={well.opened}/><Details/><StationTable key={well.opened}/>
+        </div>
       }
     </main>
+    <toasts.ToastList/>
+  </div>
+}
+
+view NoPath() {
+  <div class="empty">
+    <Icon name={icons.drill}/>
+    <h2>"No path yet"</h2>
+    <p>
+      "Paste three columns from a spreadsheet or a report into the survey box. The well is drawn as soon as its first row can be read."
+    </p>
+    <button on.click={toolbar.show_example(:production)}>"Show an example"</button>
   </div>
 }

@@ -6,6 +6,7 @@ pub const elbow = "0 0 0\n100 0 0\n400 90 90\n500 90 90"
 
 pub fn open_with(survey: Str) -> BrowserTab {
   tab = open_tab("/")
+  tab.click("New survey")
   tab.type("Survey rows", survey)
   tab
 }

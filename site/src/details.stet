@@ -2,7 +2,7 @@
 import icons { Icon }
 import ./dials { Dials }
 import ./explain
-import ./inflow { Inflow }
+import ./project { Inflow }
 import ./opinion { Opinion }
 import ./path { Spot, Station }
 import ./selection

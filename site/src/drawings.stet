@@ -11,21 +11,22 @@ import ./words
 // Dots that are closer than this would run together into a thicker line.
 const least_dot_gap = 4.0
 
-// It's none until the person turns the side view, which meanwhile follows the well.
-var chosen_bearing: Int? = none
-
-live bearing = @chosen_bearing else plot.widest_bearing(well.course)
 live stations = well.course.stations.map(station => station.position)
 live outline = plot.trace_path(well.course)
 live comparison = if selection.comparison is some(without) { plot.trace_path(without) } else { [] }
 
 pub view Drawings() {
+  // It's none until the person turns the side view, which meanwhile follows the well.
+  var chosen_bearing: Int? = none
+
+  live bearing = @chosen_bearing else plot.widest_bearing(well.course)
+
   <section class="drawings" aria-label="Drawings">
     <figure class="from-above">
       <figcaption>
         <h2>"From above"</h2><span class="hint">"{well.unit.name} from the wellhead"</span>
       </figcaption>
-      <Drawing viewpoint={:above} label="The well from above"/>
+      <Drawing bearing={@bearing} viewpoint={:above} label="The well from above"/>
       <ul class="legend hint">
         <li class="suspect">"Suspect"</li>
         <li class="sharp">"Sharp bend"</li>
@@ -37,7 +38,7 @@ pub view Drawings() {
       <figcaption>
         <h2>"From the side"</h2><span class="hint">"true depth in {well.unit.name}"</span>
       </figcaption>
-      <Drawing viewpoint={:side(@bearing)} label="The well from the side"/>
+      <Drawing bearing={@bearing} viewpoint={:side(@bearing)} label="The well from the side"/>
       <div class="turner">
         <input
           type="range"
@@ -60,7 +61,7 @@ pub view Drawings() {
   </section>
 }
 
-view Drawing(viewpoint: Viewpoint, label: Str) {
+view Drawing(bearing: Int, viewpoint: Viewpoint, label: Str) {
   live whole = Frame.around(@outline, viewpoint)
 
   <Viewport
@@ -69,7 +70,7 @@ view Drawing(viewpoint: Viewpoint, label: Str) {
     focus={selection.position else Position {}}
     on.tap={choose_near(value.0, value.1)}
   >
-    view picture(frame) { <Picture frame={frame}/> }
+    view picture(frame) { <Picture frame={frame} bearing={bearing}/> }
   </Viewport>
 }
 
@@ -86,9 +87,9 @@ fn choose_near(frame: Frame, point: Point) {
   if frame.nearest(@stations, point) is some(at) { selection.choose(at) }
 }
 
-view Picture(frame: Frame) {
+view Picture(frame: Frame, bearing: Int) {
   <Backdrop frame={frame}/>
-  if frame.viewpoint == :above { <SectionLine frame={frame} bearing={@bearing}/> }
+  if frame.viewpoint == :above { <SectionLine frame={frame} bearing={bearing}/> }
   <Axes frame={frame}/>
   <path class="comparison" d={frame.line(@comparison)}/>
   <path class="hole" d={frame.line(@outline)}/>

@@ -1,7 +1,7 @@
 // The hot water inflows, each with its place underground, and the form that adds one.
 import icons { Icon }
 import ./explain
-import ./inflow { Inflow }
+import ./project { Inflow }
 import ./selection
 import ./sheet
 import ./well

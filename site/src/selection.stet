@@ -1,6 +1,6 @@
 // Which station or inflow is being explained.
 import ./arc { Position }
-import ./inflow { Inflow }
+import ./project { Inflow }
 import ./kinks
 import ./path { Path, Spot, Station }
 import ./reading { Distance }
@@ -47,6 +47,8 @@ fn usual_index() -> Size? {
 pub fn choose(at: Int) {
   if well.course.stations.get(at) is some(found) { @chosen = :station(found.distance()) }
 }
+
+pub fn clear() { @chosen = :nothing }
 
 pub fn choose_inflow(which: Inflow) { @chosen = :inflow(which.distance) }
 

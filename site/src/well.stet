@@ -1,18 +1,37 @@
 // The survey that's open, and everything that follows from it.
+import storage
 import extra/code_view { CodeField, Mark }
-import ./arc { Sharpness }
-import ./inflow { Inflow }
+import ./examples { Example }
+import ./project { Inflow, Limit, Project }
 import ./kinks { Gauge, Verdict }
 import ./path { Path }
 import ./sheet
 import ./unit { Unit }
 
-const example: Str = embed "examples/production.txt"
+live saved = storage.slot("well", Example.production.project())
 
-pub var text: Text = example
+pub var text = ""
 pub var unit = Unit.metres
-pub var limit: Sharpness = 5
+pub var limit: Limit = 5
 pub var inflows = List<Inflow>()
+
+// It counts the projects that have been opened, so that a view can start over with each.
+pub var opened = 0
+
+pub live current = Project { text: @text, unit: @unit, limit: @limit, inflows: @inflows }
+
+pub fn open(project: Project) {
+  (@text, @unit, @limit, @inflows) = (project.text, project.unit, project.limit, [])
+  for inflow in project.inflows { _ = add_inflow(inflow) }
+  @opened += 1
+}
+
+// Each tab keeps to its own well, so that two can be compared. The last to be changed is saved.
+task remember {
+  restart on @current
+
+  if @opened == 0 { open(@saved.value) } else if @current != @saved.value { @saved.set(@current) }
+}
 
 pub live pasted = sheet.read(@text)
 pub live course = Path(@pasted.survey)
@@ -36,7 +55,7 @@ pub fn judged(wanted: Verdict) -> List<Size> {
   found
 }
 
-pub fn set_limit(chosen: Sharpness) { @limit = chosen }
+pub fn set_limit(chosen: Limit) { @limit = chosen }
 pub fn set_unit(chosen: Unit) { @unit = chosen }
 
 // Keeps them in order down the well. Returns false if there's already one at that distance.
