@@ -11,7 +11,7 @@ import ./toolbar { Toolbar }
 import ./well
 
 view Page() {
-  <div class="page">
+  <div class="page" on.drop={if event.files.first() is some(file) { toolbar.open_file(file) }}>
     <header class="masthead">
       <hgroup>
         <h1>"Well Survey Reader"</h1>

@@ -31,15 +31,8 @@ fn row_for(station: Station, verdict: Verdict) -> Row {
     depth: words.number(F64(station.position.depth), 2),
     offset: words.number(station.position.offset(), 2),
     bend: "{well.gauge.measure(station.arc)}",
-    verdict: label_for(verdict),
+    verdict: words.verdict(verdict),
   }
-}
-
-table label_for(verdict: Verdict) -> Str {
-  :smooth  => ""
-  :sharp   => "Sharp bend"
-  :suspect => "Suspect"
-  :rebound => "Bends back"
 }
 
 fn figures(field: Str, label: Str, width: data_table.Width) -> data_table.Column {

@@ -1,10 +1,13 @@
-// The ways to put another survey in place of the one that's open.
+// The ways to put another survey in place of the one that's open, and to take the results away.
 import icons { Icon }
+import uploads
 import widgets/menus
 import widgets/toasts
 import ./examples { Example }
 import ./project { Project }
+import ./report
 import ./selection
+import ./sheet
 import ./well
 
 // Offers to undo it if that would lose anything of the person's own.
@@ -32,6 +35,56 @@ fn start_afresh() {
 
 pub fn show_example(example: Example) { replace_with(example.project()) }
 
+// A survey with a row for every metre of the longest well is about a third of this.
+const largest_file = 1_000_000
+
+pub action open_file(file: File) {
+  restart if running
+
+  bytes = if Files.size(file) <= largest_file { await Files.read_bytes(file) } else { none }
+
+  // Zero bytes mean a workbook or a picture. Any other bytes that aren't UTF-8 are likely a degree
+  // sign in an old encoding, which is no reason to refuse the file.
+  if bytes is some(content) and not content.has(0) {
+    text = content.utf8_lossy().replace("\r\n", "\n").replace("\r", "\n")
+    replace_with(Project {
+      text,
+      unit: sheet.read(text).layout.unit else well.unit,
+      limit: well.limit,
+    })
+  } else {
+    toasts.show(
+      "{Files.name(file)} couldn't be opened. It has to be text or CSV, of up to 1 MB.",
+      kind: :error,
+    )
+  }
+}
+
+// The mark at the start tells Excel that the file is UTF-8.
+fn download(name: Str, table: Str) {
+  Files.download(Files.from_bytes(name, "text/csv", "\u{feff}{table}"))
+}
+
+view DownloadMenu() {
+  // A file of only the top of the well could be taken for all of it.
+  live is_ready = well.pasted.problems.is_empty() and not well.course.stations.is_empty()
+
+  <menus.Menu class="ghost" disabled={not @is_ready}>
+    view label() { <Icon name={icons.download}/>"Download" }
+    <menus.MenuItem
+      on.click={download("stations.csv", report.stations(well.course, well.gauge, well.unit))}
+    >
+      "Stations as CSV"
+    </menus.MenuItem>
+    <menus.MenuItem
+      disabled={well.inflows.is_empty()}
+      on.click={download("inflows.csv", report.inflows(well.course, well.inflows, well.unit))}
+    >
+      "Inflows as CSV"
+    </menus.MenuItem>
+  </menus.Menu>
+}
+
 pub view Toolbar() {
   <div class="toolbar row">
     <menus.Menu class="ghost">
@@ -40,6 +93,15 @@ pub view Toolbar() {
         <menus.MenuItem on.click={show_example(example)}>{example.title}</menus.MenuItem>
       }
     </menus.Menu>
+    <uploads.FileButton
+      class="ghost"
+      accept=".csv,.tsv,.txt,.dev,text/*"
+      multiple={false}
+      on.files={if value.first() is some(file) { open_file(file) }}
+    >
+      <Icon name={icons.folder_open}/>"Open"
+    </uploads.FileButton>
+    <DownloadMenu/>
     <button class="primary" on.click={start_afresh()}><Icon name={icons.plus}/>"New survey"</button>
   </div>
 }

@@ -1,4 +1,4 @@
-import test_tabs { BrowserTab, css, open_tab }
+import test_tabs { BrowserTab, becomes_true, css, open_tab }
 import ./browsing { add_inflow, elbow, open_with, stray }
 
 with test_tabs
@@ -64,4 +64,53 @@ test "each example shows what its title says, in a view that starts over" {
   expect tab.is_disabled("Widest")
   pick(tab, :muddled)
   expect tab.texts(css(".problems button")) == ["Line 14", "Line 17"]
+}
+
+fn downloaded(tab: BrowserTab, item: Str) -> List<Text> {
+  tab.click("Download")
+  tab.click(item)
+  file = tab.downloads().last() else panic("nothing was downloaded")
+  file.body.utf8_lossy().replace("\u{feff}", "").lines().map(line => Text(line))
+}
+
+test "the stations download with their suspects in, and read back as the same survey" {
+  tab = open_with(stray)
+  lines = downloaded(tab, "Stations as CSV")
+  expect lines == [
+    "MD (m),Inclination (deg),Azimuth (deg),TVD (m),North (m),East (m),Offset (m),Dogleg (deg per 30 m),Finding",
+    "0,90,90,0.00,0.00,0.00,0.00,0.00,",
+    "30,90,90,0.00,0.00,30.00,30.00,0.00,",
+    "60,90,180,0.00,-19.10,49.10,52.68,90.00,Suspect",
+    "90,90,90,0.00,-38.20,68.20,78.17,90.00,Bends back",
+    "120,90,90,0.00,-38.20,98.20,105.36,0.00,",
+  ]
+  tab.type("Survey rows", lines.join("\n"))
+  expect downloaded(tab, "Stations as CSV") == lines
+}
+
+test "the inflows download with their positions, but nothing does while a row needs fixing" {
+  tab = open_with(elbow)
+  add_inflow(tab, "200", "Fault, upper")
+  add_inflow(tab, "600")
+  expect downloaded(tab, "Inflows as CSV")[1..]
+    == [`"Fault, upper",200,195.49,0.00,25.59,25.59`, "Inflow,600,,,,"]
+  tab.type("Survey rows", "{elbow}\n450 90 90")
+  expect tab.is_disabled("Download")
+}
+
+test "a dropped file is opened in its header's unit, and one that isn't text is refused" {
+  tab = open_tab("/")
+  tab.add_file("well.csv", "text/csv", concat([
+    "MD (ft),Inc (",
+    [0xb0],
+    "),Azi\r\n0,0,0\r\n300,90,90",
+  ]))
+  tab.drop_files(css(".page"), ["well.csv"])
+  expect becomes_true(5s, () => tab.is_visible("30.00° per 100 ft"))
+  expect tab.count(css(".entry")) == 0
+
+  tab.add_file("well.xlsx", "application/zip", [80, 75, 3, 4, 0, 0])
+  tab.drop_files(css(".page"), ["well.xlsx"])
+  expect becomes_true(5s, () => tab.has_text(css(".toasts"), "well.xlsx couldn't be opened"))
+  expect tab.is_visible("30.00° per 100 ft")
 }

@@ -1,6 +1,7 @@
 // How numbers and problems are put into words.
 import ./arc { Sharpness }
 import ./columns { Field }
+import ./kinks { Verdict }
 import ./reading { Degrees, Length }
 import ./sheet { Fault, Sheet }
 import ./unit { Unit }
@@ -44,6 +45,13 @@ const compass_points = [
 
 pub fn compass_point(bearing: F64) -> Str {
   compass_points[(bearing / 22.5).round().to_int_clamped(0, 16) % 16]
+}
+
+pub table verdict(which: Verdict) -> Str {
+  :smooth  => ""
+  :sharp   => "Sharp bend"
+  :suspect => "Suspect"
+  :rebound => "Bends back"
 }
 
 pub fn fault(what: Fault) -> Text {
