@@ -8,7 +8,7 @@
   --radius: 8px;
 }
 
-body { background: light-dark(#f6f2ea, #161412) }
+html, body { background: light-dark(#f6f2ea, #161412) }
 
 h1 { font-size: 1.6rem }
 h2 { font-size: 1.15rem }
@@ -23,10 +23,10 @@ h1, h2, h3, p, ul, dl, dd, figure { margin: 0 }
 .masthead hgroup { display: flex; flex-wrap: wrap; align-items: baseline; gap: 0 14px; margin: 0 auto 0 0 }
 .masthead p { color: var(--muted-foreground) }
 
-main { display: grid; grid-template-columns: 290px minmax(0, 1fr); gap: 14px; align-items: start }
+main { display: grid; grid-template-columns: clamp(264px, 20vw, 340px) minmax(0, 1fr); gap: 14px; align-items: start }
 .inputs, .results { display: grid; grid-template-columns: minmax(0, 1fr); gap: 14px }
 
-.results { grid-template: "findings details" auto "drawings details" auto "stations details" 1fr / minmax(0, 1fr) 330px; align-items: start }
+.results { grid-template: "findings details" auto "drawings details" auto "stations details" 1fr / minmax(0, 1fr) clamp(284px, 23vw, 380px); align-items: start }
 .findings { grid-area: findings }
 .drawings { grid-area: drawings }
 .details { grid-area: details }
@@ -55,6 +55,7 @@ main header.row { justify-content: space-between; gap: 4px 6px }
 #station-rows tbody tr { cursor: pointer }
 #station-rows tr:has([aria-current="true"]) { --row-background: var(--selected) }
 
+#station-rows :is(td, th):last-child { padding-inline: 20px 0 }
 #station-rows td.finding { color: var(--tone); font-weight: 600 }
 #station-rows tr.suspect:not(:has([aria-current="true"])) { --row-background: var(--tone-soft) }
 
@@ -66,12 +67,14 @@ main header.row { justify-content: space-between; gap: 4px 6px }
 .sharp { --tone: var(--warning); --tone-soft: var(--warning-soft) }
 .rebound, .smooth { --tone: var(--muted-foreground); --tone-soft: var(--muted) }
 
+.findings header { display: flex; align-items: start; gap: 6px 12px }
+.findings header > .row { flex: 1; min-height: 1.75rem }
 .findings .row { --gap: 6px }
 .findings :is(h2, h3) { margin-right: 4px }
 .flag { background: var(--tone-soft); color: var(--tone) }
 .flag[aria-pressed="true"] { background: var(--tone); color: var(--card) }
-.limit { display: flex; align-items: center; gap: 8px; font-weight: 400; font-variant-numeric: tabular-nums }
-.limit input { width: 7rem }
+.limit { display: flex; flex: none; min-height: 1.75rem; align-items: center; gap: 8px; font-weight: 400; font-variant-numeric: tabular-nums }
+.limit input { width: 5.5rem }
 
 .bend-chart { display: grid; grid-template-columns: auto minmax(0, 1fr); gap: 2px 6px }
 .bend-chart svg { width: 100%; height: 48px; overflow: visible; cursor: pointer }
@@ -97,7 +100,7 @@ main header.row { justify-content: space-between; gap: 4px 6px }
 .inflows ul:empty { display: none }
 .inflows li { display: flex; align-items: start; padding: 6px; border-radius: var(--radius) }
 .inflows li:has([aria-current="true"]) { background: var(--selected) }
-.entry { display: flex; flex: 1; gap: 8px; min-width: 0; text-align: start; white-space: normal; overflow-wrap: anywhere }
+.entry { display: flex; align-items: start; flex: 1; gap: 8px; min-width: 0; text-align: start; white-space: normal; overflow-wrap: anywhere }
 .entry:disabled { opacity: 1 }
 .entry small { display: block; color: var(--muted-foreground) }
 .entry small.warning { color: var(--warning) }
@@ -105,6 +108,7 @@ main header.row { justify-content: space-between; gap: 4px 6px }
 
 .inflows form { display: grid; grid-template-columns: 6rem minmax(0, 1fr) auto; align-items: end; gap: 6px }
 .inflows input { min-width: 0; width: 100% }
+.inflows form > button { align-self: end }
 .complaint { grid-column: 1 / -1 }
 
 .drop path { fill: var(--water); stroke: var(--card) }
@@ -112,7 +116,7 @@ main header.row { justify-content: space-between; gap: 4px 6px }
 
 /* The explanation */
 
-.details { position: sticky; top: 14px }
+.details { position: sticky; top: 14px; max-height: calc(100dvh - 28px); overflow: auto }
 .details hgroup { margin: 0 auto 0 0 }
 
 .dials { display: grid; grid-template-columns: 1fr 1.25fr }
@@ -142,7 +146,7 @@ main header.row { justify-content: space-between; gap: 4px 6px }
 }
 
 .drawings { display: grid; grid-template-columns: repeat(2, minmax(0, 1fr)); gap: 14px }
-.drawings figure { position: relative; display: grid; gap: 8px; align-content: start }
+.drawings figure { container-type: inline-size; position: relative; display: grid; gap: 8px; align-content: start }
 figcaption { display: grid; margin: 0; color: inherit }
 
 .drawings .zoomable-buttons { inset: 2px 0 auto auto }
@@ -150,6 +154,10 @@ figcaption { display: grid; margin: 0; color: inherit }
 .drawing > svg { display: block; width: 100%; border-radius: var(--radius); font-size: 12px; user-select: none; stroke-linejoin: round; stroke-linecap: round }
 .drawing > svg { cursor: crosshair; touch-action: pan-y; outline-offset: -2px }
 .drawing.zoomed > svg { cursor: grab; touch-action: none }
+/* The labels scale with their drawing, so they start larger in a small one and smaller in a large one. */
+@container (width < 370px) { .drawing > svg { font-size: 13px } }
+@container (width < 330px) { .drawing > svg { font-size: 14px } }
+@container (width > 440px) { .drawing > svg { font-size: 10.5px } }
 
 .land { fill: var(--land) }
 .sky { fill: var(--sky) }
@@ -169,7 +177,7 @@ figcaption { display: grid; margin: 0; color: inherit }
 .from-above .wellhead { fill: var(--card) }
 
 .measure { stroke: var(--primary-text); stroke-width: 1.3; stroke-dasharray: 4 4 }
-.measure-label { fill: var(--primary-text); font-size: 1.1em; font-weight: 600 }
+.measure-label { text-anchor: middle; paint-order: stroke; stroke: color-mix(in srgb, var(--card) 70%, transparent); stroke-width: 3; fill: var(--primary-text); font-size: 1.1em; font-weight: 600 }
 .ring { fill: none; stroke: var(--primary-text); stroke-width: 2 }
 
 .sharp-arcs, .suspect-arcs { fill: none; stroke-width: 4.6 }
@@ -178,8 +186,8 @@ figcaption { display: grid; margin: 0; color: inherit }
 .diamond { fill: var(--suspect); stroke: var(--card); stroke-width: 1.4 }
 .comparison { fill: none; stroke: var(--suspect); stroke-width: 1.8; stroke-dasharray: 0 4 }
 
-.legend { display: flex; flex-wrap: wrap; gap: 2px 14px; min-height: 1.75rem; padding: 0; list-style: none }
-.legend li { display: flex; align-items: center; gap: 6px }
+.legend { display: flex; flex-wrap: wrap; gap: 2px 9px; min-height: 1.75rem; padding: 0; list-style: none }
+.legend li { display: flex; align-items: center; gap: 4px }
 .legend li::before { content: "" }
 .legend .suspect::before { width: 8px; height: 8px; rotate: 45deg; background: var(--suspect) }
 .legend .sharp::before { width: 14px; height: 4px; border-radius: 2px; background: var(--sharp) }
@@ -189,3 +197,29 @@ figcaption { display: grid; margin: 0; color: inherit }
 .turner { display: flex; align-items: center; gap: 8px }
 .turner input { flex: 1; min-width: 0 }
 .turner span { min-width: 4.4rem; font-variant-numeric: tabular-nums }
+
+/* Smaller windows */
+
+@media (width < 1240px) {
+  .masthead hgroup { display: grid }
+  .results { grid-template: "findings" "drawings" "stations" "details" / minmax(0, 1fr) }
+  .details { position: static; max-height: none }
+  #station-rows { max-height: 14rem }
+  .facts { grid-template-columns: repeat(auto-fit, minmax(13.5rem, 1fr)); gap: 10px 20px; align-items: start }
+  .dials { max-width: 22rem }
+}
+
+@media (width < 860px) {
+  .page { padding-inline: 10px }
+  main { grid-template-columns: minmax(0, 1fr) }
+  .inputs { display: contents }
+  .inflows { order: 1 }
+  .editor { --code-min-height: 8rem; --code-max-height: 8rem }
+}
+
+@media (width < 560px) {
+  .drawings { grid-template-columns: minmax(0, 1fr) }
+  .findings header { flex-direction: column }
+  .toolbar { --gap: 2px; flex: 1; justify-content: space-between }
+  .toolbar svg { display: none }
+}

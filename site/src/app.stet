@@ -35,7 +35,7 @@ view Page() {
 
 view NoPath() {
   <div class="empty">
-    <Icon name={icons.drill}/>
+    <Icon name={icons.clipboard_paste}/>
     <h2>"No path yet"</h2>
     <p>
       "Paste three columns from a spreadsheet or a report into the survey box. The well is drawn as soon as its first row can be read."

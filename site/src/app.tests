@@ -43,3 +43,11 @@ test "the page opens with a well, and says what to do when there's none" {
   tab.type("Survey rows", "")
   expect tab.is_visible("No path yet")
 }
+
+test "the page fits a phone, a tablet and a laptop" {
+  tab = open_tab("/")
+  for width in [360, 900, 1280] {
+    tab.resize(width, 800)
+    expect not tab.overflows_horizontally(css("html"))
+  }
+}

@@ -26,8 +26,9 @@ view Ground(surface: F64) {
 pub view Axes(frame: Frame) {
   is_plan = frame.viewpoint == :above
   places = (-frame.grid_step().log10().floor()).to_int_clamped(0, 6)
+  stride = if frame.grid_step() * frame.scale < 66.0 { 2 } else { 1 }
 
-  for tick in frame.ticks_across() if 24.0 < tick.at < width - 24.0 {
+  for tick in frame.ticks_across() if 28.0 < tick.at < width - 28.0 and tick.index % stride == 0 {
     <text class="tick across" x={tick.at} y={height - 8.0}>
       if is_plan {
         {words.either_way(tick.value, places, "E", "W")}

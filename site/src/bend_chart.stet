@@ -61,7 +61,7 @@ pub view BendChart() {
     </svg>
     <div class="extent">
       <span>"Wellhead"</span>
-      <span>"Sharpness of bend along the well"</span>
+      <span>"Sharpness of bend"</span>
       <span>{words.length(@total, well.unit)}</span>
     </div>
   </div>

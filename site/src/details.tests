@@ -58,3 +58,11 @@ test "the table scrolls to the selected row, and the page stays where it is" {
     expect tab.bounding_box(css("h1")).y > 0.0
   }
 }
+
+test "a press anywhere on a row selects it" {
+  tab = open_with(elbow)
+  tab.point_at(css(".stations tr:has(#line-2)"), 400.0, 12.0)
+  tab.pointer_down()
+  tab.pointer_up()
+  expect title(tab) == "Line 2"
+}

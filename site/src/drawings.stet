@@ -67,24 +67,20 @@ view Drawing(bearing: Int, viewpoint: Viewpoint, label: Str) {
   <Viewport
     label={label}
     whole={@whole}
-    focus={selection.position else Position {}}
+    focus={selection.spot?.position else Position {}}
     on.tap={choose_near(value.0, value.1)}
   >
     view picture(frame) { <Picture frame={frame} bearing={bearing}/> }
   </Viewport>
 }
 
-// An inflow's drop stands to the left of the well, so a tap on it is taken before any station's.
+// An inflow's drop stands beside the well, so a tap on it is taken before any station's.
 fn choose_near(frame: Frame, point: Point) {
-  for inflow in well.inflows {
-    spot = well.course.locate(inflow.distance) else continue
-    if marks.is_on_drop(point - frame.place(spot.position)) {
-      selection.choose_inflow(inflow)
-      return
-    }
+  if marks.inflow_under(frame, point) is some(inflow) {
+    selection.choose_inflow(inflow)
+  } else if frame.nearest(@stations, point) is some(at) {
+    selection.choose(at)
   }
-
-  if frame.nearest(@stations, point) is some(at) { selection.choose(at) }
 }
 
 view Picture(frame: Frame, bearing: Int) {
@@ -99,5 +95,5 @@ view Picture(frame: Frame, bearing: Int) {
   <Kinks frame={frame}/>
   <Wellhead frame={frame}/>
   <Inflows frame={frame}/>
-  if selection.position is some(position) { <Measure frame={frame} position={position}/> }
+  if selection.spot is some(spot) { <Measure frame={frame} spot={spot}/> }
 }

@@ -1,12 +1,14 @@
 // The box that a survey is pasted into, with its unit and the rows that can't be used.
+import browser
 import extra/code_view { Mark }
-import ./sheet { Problem }
+import ./examples
 import ./unit { Unit }
 import ./well
 import ./words
 
 pub view Editor() {
-  live marks = marks_for(well.text, well.pasted.problems)
+  live marks =
+    marks_for(well.text, well.pasted.problems.map(problem => problem.line) + well.suspect_lines)
 
   <section class="editor stack" aria-labelledby="editor-title">
     <header class="row">
@@ -31,12 +33,13 @@ pub view Editor() {
       </p>
     }
     if not well.text.is_blank() { <p class="hint how-read">{words.how_read(well.pasted)}</p> }
+    if examples.is_example(well.text) { <p class="hint"><b>"This is an invented example."</b></p> }
   </section>
 }
 
-fn marks_for(text: Str, problems: [Problem]) -> List<Mark> {
+fn marks_for(text: Str, marked: [Int]) -> List<Mark> {
   lines = text.lines()
-  problems.map(problem => Mark { line: problem.line, start: 0, end: lines[problem.line - 1].size })
+  marked.map(line => Mark { line, start: 0, end: lines[line - 1].size })
 }
 
 view Problems() {
@@ -53,8 +56,12 @@ view Problems() {
   </div>
 }
 
-// Puts the caret at the start of a line of the survey.
+// Puts the caret at the start of a line of the survey. Taking the focus is what scrolls the box to
+// its caret, so the caret has to move first, which `Window.place_caret` doesn't do.
 pub fn go_to_line(line: Int) {
-  Window.focus("survey")
-  Window.place_caret("survey", well.text.lines()[..line - 1].map(above => "{above}\n").join(""))
+  field = document.get_element_by_id("survey")?.as<HTMLTextAreaElement>() else return
+  caret = well.text.lines()[..line - 1].sum(above => above.utf16_size() + 1)
+  field.blur()
+  field.set_selection_range(caret, caret)
+  field.focus()
 }

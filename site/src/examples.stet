@@ -11,6 +11,8 @@ pub table Example | title: Str {
   muddled         | "A survey with rows out of order"
 }
 
+pub fn is_example(text: Str) -> Bool { Example.all.any(example => example.project().text == text) }
+
 pub fn Example.project(self) -> Project {
   match self {
     :production => Project {

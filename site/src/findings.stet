@@ -15,7 +15,7 @@ pub view Findings() {
         "This is only the top of the well. The path stops above line {problem.line}, which needs fixing."
       </p>
     }
-    <header class="row">
+    <header>
       <div class="row">
         <h2>
           if well.suspects.is_empty() {
@@ -25,13 +25,13 @@ pub view Findings() {
           }
         </h2>
         <Lines stations={well.suspects} verdict={:suspect}/>
+        if not well.sharp_bends.is_empty() {
+          <div class="row">
+            <h3>{well.sharp_bends.size.with_noun("sharp bend", "sharp bends")}</h3>
+            <Lines stations={well.sharp_bends} verdict={:sharp}/>
+          </div>
+        }
       </div>
-      if not well.sharp_bends.is_empty() {
-        <div class="row">
-          <h3>{well.sharp_bends.size.with_noun("sharp bend", "sharp bends")}</h3>
-          <Lines stations={well.sharp_bends} verdict={:sharp}/>
-        </div>
-      }
       <label class="limit">
         <span class="hint">"Sharp over " <b>{words.sharpness(well.limit, well.unit)}</b></span>
         <input

@@ -64,3 +64,14 @@ test "a path that stops at a bad row says so" {
 test "the two readings that were planted in the first example are found" {
   expect open_tab("/").texts(css(".flag")) == ["Line 43", "Line 61"]
 }
+
+test "Edit this line scrolls the survey to the suspect, and puts the caret on it" {
+  tab = open_tab("/")
+  tab.click("Edit this line")
+  box = tab.bounding_box(css(".editor"))
+  line = tab.bounding_box(css(".editor [class*=mark]", text: "1230 40.1 61.0"))
+  expect box.y + 100.0 < line.y < box.y + box.height - 100.0
+  tab.press("#")
+  expect tab.value("Survey rows").lines()[42] == "#1230  40.1  61.0"
+  expect tab.texts(css(".flag")) == ["Line 61"]
+}

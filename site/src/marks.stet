@@ -1,28 +1,24 @@
 // What's drawn on top of the well to point things out.
-import ./arc { Position }
 import ./kinks { Verdict }
+import ./path { Spot }
 import ./plot { Frame, Point }
+import ./project { Inflow }
 import ./well
 import ./words
 
-// Rings a position, and measures its offset on the map or its depth from the side.
-pub view Measure(frame: Frame, position: Position) {
-  point = frame.place(position)
+// Rings a point of the hole, and measures its offset on the map or its depth from the side.
+pub view Measure(frame: Frame, spot: Spot) {
+  point = frame.place(spot.position)
   (start, size) = match frame.viewpoint {
-    :above => (frame.wellhead, position.offset())
-    :side(_) => (Point { x: point.x, y: frame.wellhead.y }, F64(position.depth))
+    :above => (frame.wellhead, spot.position.offset())
+    :side(_) => (Point { x: point.x, y: frame.wellhead.y }, F64(spot.position.depth))
   }
 
   <path class="measure" d="M{start.coordinates()}L{point.coordinates()}"/>
-  if (point - start).length() > 40.0 {
-    <text
-      class="measure-label"
-      transform="translate({((start + point) / 2.0).coordinates()})"
-      x="8"
-      y="4"
-    >
-      {words.length(size, well.unit)}
-    </text>
+  if (point - start).length() > 40.0
+      and well.course.locate(spot.distance.div(2, :down)) is some(halfway) {
+    place = plot.label_place(start, point, frame.place(halfway.position))
+    <text class="measure-label" x={place.x} y={place.y + 4.0}>{words.length(size, well.unit)}</text>
   }
   <circle class="ring" r="10" transform="translate({point.coordinates()})"/>
 }
@@ -54,12 +50,26 @@ fn arcs_where(frame: Frame, is_wanted: fn(Verdict) -> Bool) -> Text {
 pub view Inflows(frame: Frame) {
   for at, inflow in well.inflows {
     spot = well.course.locate(inflow.distance) else continue
+    body = drop_body(frame, spot)
     <g class="drop" transform="translate({frame.place(spot.position).coordinates()})">
-      <path d="M0 0L-13 -7.5a9 9 0 1 0 0 15z"/>
-      <text x="-18" y="4">"{at + 1}"</text>
+      <path
+        d="M0 0L13 -7.5a9 9 0 1 1 0 15z"
+        transform="rotate({body.y.atan2(body.x).to_degrees()})"
+      />
+      <text x={body.x} y={body.y + 4.0}>"{at + 1}"</text>
     </g>
   }
 }
 
-// Whether a point, measured from a drop's tip, is on the drop.
-pub fn is_on_drop(point: Point) -> Bool { (point - Point { x: -18.0 }).length() <= 12.0 }
+// From a drop's tip to its middle. It stands square to the hole, so that it doesn't cover it.
+fn drop_body(frame: Frame, spot: Spot) -> Point {
+  station = well.course.stations[spot.station]
+  (frame.place(station.position) - frame.place(station.start)).square_to() * 18.0
+}
+
+pub fn inflow_under(frame: Frame, point: Point) -> Inflow? {
+  well.inflows.first_where(
+    inflow => well.course.locate(inflow.distance) is some(spot)
+      and (frame.place(spot.position) + drop_body(frame, spot) - point).length() <= 12.0
+  )
+}

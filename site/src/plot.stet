@@ -8,6 +8,11 @@ pub Point is vector
 
 pub fn Point.length(self) -> F64 { @x.hypot(@y) }
 
+// A quarter turn clockwise from this direction, of length 1. If there's no direction, it's left.
+pub fn Point.square_to(self) -> Point {
+  if @length() < 1e-6 { Point { x: -1.0 } } else { Point { x: -@y, y: @x } / @length() }
+}
+
 // From above, north is up. From the side, `bearing` is the compass direction that's to the right.
 pub type Viewpoint = above | side(bearing: Int)
 
@@ -100,6 +105,23 @@ pub fn Frame.dots(self, positions: [Position]) -> Text {
 }
 
 pub fn Point.coordinates(self) -> Text { "{@x.to_fixed(2)} {@y.to_fixed(2)}" }
+
+// Where to centre the label of a line: beside it, on the side that's away from `obstacle`. On a
+// long line it stays near the end, which is the part that's in sight after zooming.
+pub fn label_place(start: Point, end: Point, obstacle: Point) -> Point {
+  back = start - end
+  on_line = end + back * min(0.5, 130.0 / back.length())
+  (square, toward) = (back.square_to(), obstacle - end)
+  side = if square.x * toward.x + square.y * toward.y > 0.0 { -square } else { square }
+  place = on_line + side * (side.x.abs() * 40.0 + side.y.abs() * 14.0)
+
+  // A label that the edge would cut off is moved in, unless its line is out of sight too.
+  if 0.0 <= on_line.x <= width {
+    Point { ..place, x: place.x.clamp(38.0, width - 38.0) }
+  } else {
+    place
+  }
+}
 
 // A line of the grid. `value` is how far it is from the wellhead, and `at` is where it's drawn.
 pub data Tick { key index: Int, value: F64, at: F64 }

@@ -16,17 +16,14 @@ pub live inflow: Inflow? = well.inflows.first_where(
   it => @chosen == :inflow(it.distance) and well.course.locate(it.distance) is not none
 )
 
-pub live spot: Spot? = well.course.locate((try @inflow).distance)
-
 // The index of the selected station, which is none while an inflow is selected.
 pub live index: Size? = if @inflow is none { chosen_index() else usual_index() } else { none }
 pub live station: Station? = well.course.stations[try @index]
 
-pub live position: Position? = if @spot is some(found) {
-  found.position
-} else {
-  @station?.position
-}
+// Where the selected station or inflow is.
+pub live spot: Spot? = well.course.locate(
+  try (if @inflow is some(it) { some(it.distance) } else { @station?.distance() })
+)
 
 // The path as it would be without the selected reading, if that's suspect.
 pub live comparison: Path? = if @index is some(at) and well.verdicts[at] == :suspect {
@@ -54,9 +51,9 @@ pub fn choose_inflow(which: Inflow) { @chosen = :inflow(which.distance) }
 
 // Moves to the next station down the well, or up it if `by` is -1. It stops at either end.
 pub fn step(by: Int) {
-  if @spot is some(found) {
-    choose(if by > 0 { found.station } else { found.station - 1 })
-  } else if @index is some(at) {
+  if @index is some(at) {
     choose(at + by)
+  } else if @spot is some(found) {
+    choose(if by > 0 { found.station } else { found.station - 1 })
   }
 }

@@ -50,14 +50,14 @@ pub view StationTable() {
   live rows =
     List.filled_by(well.verdicts.size, at => row_for(well.course.stations[at], well.verdicts[at]))
   live columns = [
-    figures("line", "Line", 52),
-    figures("distance", "Distance", 88),
-    figures("tilt", "Tilt", 68),
-    figures("direction", "Direction", 80),
-    figures("depth", "True depth", 92),
-    figures("offset", "Offset", 86),
-    figures("bend", "Bend", 70),
-    data_table.column("verdict", "Finding", sortable: false, width: 110, cell_class: "finding"),
+    figures("line", "Line", 48),
+    figures("distance", "Distance", 84),
+    figures("tilt", "Tilt", 66),
+    figures("direction", "Direction", 76),
+    figures("depth", "True depth", 88),
+    figures("offset", "Offset", 80),
+    figures("bend", "Bend", 66),
+    data_table.column("verdict", "Finding", sortable: false, width: 108, cell_class: "finding"),
   ]
   live table = data_table.table(@rows, row => "{row.line}", @columns, is_paged: false)
 
@@ -89,11 +89,10 @@ pub view StationTable() {
           index={index}
           row={row}
           class={well.verdicts.get(index)?.name else ""}
-          on.click={selection.choose(index)}
         >
           view cell(record, field) {
             if field == "line" {
-              <LineButton line={record.line}/>
+              <LineButton line={record.line} on.choose={selection.choose(index)}/>
             } else {
               "{@table.cell_text(record, field)}"
             }
@@ -104,8 +103,8 @@ pub view StationTable() {
   </section>
 }
 
-// Its click goes on to the row. Tab stops only at the selected one, and the arrows reach the rest.
-view LineButton(line: Int) {
+// It covers its whole row. Tab stops only at the selected one, and the arrows reach the rest.
+view LineButton(line: Int, on.choose) {
   live is_selected = selection.station?.reading().line == line
 
   <button
@@ -113,6 +112,7 @@ view LineButton(line: Int) {
     id="line-{line}"
     aria-label="Explain line {line}"
     aria-current={@is_selected}
+    on.click={on.choose()}
     tabindex={if @is_selected { 0 } else { -1 }}
   >
     "{line}"

@@ -2,18 +2,18 @@
 import storage
 import extra/code_view { CodeField, Mark }
 import ./examples { Example }
-import ./project { Inflow, Limit, Project }
 import ./kinks { Gauge, Verdict }
 import ./path { Path }
+import ./project { Inflow, Limit, Project }
 import ./sheet
 import ./unit { Unit }
 
 live saved = storage.slot("well", Example.production.project())
 
-pub var text = ""
-pub var unit = Unit.metres
-pub var limit: Limit = 5
-pub var inflows = List<Inflow>()
+pub var text = @saved.value.text
+pub var unit = @saved.value.unit
+pub var limit: Limit = @saved.value.limit
+pub var inflows = @saved.value.inflows
 
 // It counts the projects that have been opened, so that a view can start over with each.
 pub var opened = 0
@@ -21,8 +21,7 @@ pub var opened = 0
 pub live current = Project { text: @text, unit: @unit, limit: @limit, inflows: @inflows }
 
 pub fn open(project: Project) {
-  (@text, @unit, @limit, @inflows) = (project.text, project.unit, project.limit, [])
-  for inflow in project.inflows { _ = add_inflow(inflow) }
+  (@text, @unit, @limit, @inflows) = (project.text, project.unit, project.limit, project.inflows)
   @opened += 1
 }
 
@@ -30,7 +29,7 @@ pub fn open(project: Project) {
 task remember {
   restart on @current
 
-  if @opened == 0 { open(@saved.value) } else if @current != @saved.value { @saved.set(@current) }
+  if @current != @saved.value { @saved.set(@current) }
 }
 
 pub live pasted = sheet.read(@text)
@@ -42,9 +41,10 @@ pub live verdicts = kinks.judge_all(@course, @gauge)
 pub live suspects = judged(:suspect)
 pub live sharp_bends = judged(:sharp)
 
+pub live suspect_lines = @suspects.map(at => @course.stations[at].reading().line)
+
 // The path as it would be without any of the suspects. It's only ever shown for comparison.
-pub live cleaned =
-  kinks.path_without(@course, @suspects.map(at => @course.stations[at].reading().line))
+pub live cleaned = kinks.path_without(@course, @suspect_lines)
 
 pub fn judged(wanted: Verdict) -> List<Size> {
   var found = List<Size>()
@@ -73,7 +73,7 @@ pub view SurveyField(marks: [Mark]) {
   <CodeField
     id="survey"
     aria-label="Survey rows"
-    placeholder="0    0    0\n300  2.5  48\n330  4.8  51"
+    placeholder="Paste here, such as:\n0    0    0\n300  2.5  48\n330  4.8  51"
     indent="\t"
     marks={marks}
     value={edit @text}
