@@ -1,5 +1,5 @@
 import test_tabs { css, open_tab }
-import ./browsing { elbow, open_with, table_rows }
+import ./browsing { add_inflow, elbow, open_with, table_rows }
 
 with test_tabs
 
@@ -50,4 +50,16 @@ test "the page fits a phone, a tablet and a laptop" {
     tab.resize(width, 800)
     expect not tab.overflows_horizontally(css("html"))
   }
+}
+
+test "a gyro survey with a row for each of 5,000 metres is read to its end" {
+  set_time_limit(120s)
+
+  // The tilt grows steadily to 50°, which is a circle of radius 5,729.58 m, but for one slip.
+  rows = List.filled_by(5001, i => "{i}\t{if i == 100 { 2.0 } else { F64(i) / 100.0 }}\t90")
+  tab = open_with("")
+  tab.paste("Survey rows", rows.join("\n"))
+  expect tab.texts(css(".flag")) == ["Line 101"]
+  add_inflow(tab, "5000")
+  expect tab.texts(css(".facts .amount")) == ["4,389.1 m", "2,046.7 m", "50.0°"]
 }
