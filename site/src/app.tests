@@ -63,3 +63,9 @@ test "a gyro survey with a row for each of 5,000 metres is read to its end" {
   add_inflow(tab, "5000")
   expect tab.texts(css(".facts .amount")) == ["4,389.1 m", "2,046.7 m", "50.0°"]
 }
+
+test "a header that isn't understood is pointed out" {
+  tab = open_with("Teufe;Neigung;Richtung\n30;1,5;45")
+  expect tab.has_text(css(".how-read"), "The page can't tell the columns from that")
+  expect table_rows(tab) == ["2 | 30.00 | 1.50 | 45.00 | 30.00 | 0.39 | 1.50"]
+}

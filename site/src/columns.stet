@@ -6,14 +6,6 @@ pub type Field = distance | tilt | direction
 // Each is a position among a row's cells. `unit` is the one that the header gives for distance.
 pub data Columns { distance: Size = 0, tilt: Size = 1, direction: Size = 2, unit: Unit? = none }
 
-pub fn Columns.of(self, field: Field) -> Size {
-  match field {
-    :distance => @distance
-    :tilt => @tilt
-    :direction => @direction
-  }
-}
-
 // It's none unless the header names all three columns.
 pub fn from_header(cells: [Text]) -> Columns? {
   titles = titles_in(cells)
@@ -21,8 +13,10 @@ pub fn from_header(cells: [Text]) -> Columns? {
   // A plain "Depth" is only taken for the distance if there's no better name, since a survey that
   // has both means the vertical depth by it.
   distance = try (find(titles, ["md", "measured", "distance"]) else find(titles, ["depth", "dept"]))
-  tilt = try find(titles, ["inc", "incl", "inclination", "tilt", "drift"])
-  direction = try find(titles, ["az", "azi", "azm", "azim", "azimuth", "direction", "bearing"])
+  tilt =
+    try find(titles, ["inc", "incl", "inclination", "tilt", "drift", "dev", "devi", "deviation"])
+  direction =
+    try find(titles, ["az", "azi", "azm", "azim", "azimuth", "direction", "dir", "bearing"])
   Columns { distance, tilt, direction, unit: unit_in(titles[distance]) }
 }
 

@@ -15,23 +15,24 @@ pub type Fault =
 pub data Problem { key line: Int, fault: Fault }
 
 // `survey` has the rows above the first problem, since the well's course is unknown from there on.
-// `headers` are the lines above the first row that were taken for titles.
-pub data Sheet { survey: Survey, problems: List<Problem>, headers: List<Int>, layout: Columns }
+// `headers` are the lines above the first row that were taken for titles, and `named` has the
+// columns if one of those names all three.
+pub data Sheet { survey: Survey, problems: List<Problem>, headers: List<Int>, named: Columns? }
 
 pub fn read(text: Str) -> Sheet {
   var readings = List<Reading>(), problems = List<Problem>(), headers = List<Int>()
-  var layout = Columns {}, width: Size? = none
+  var named: Columns? = none, width: Size? = none
   for index, content in text.replace("\u{feff}", "").lines() {
     (line, row) = (index + 1, cells.split(content))
-    if content.trim().starts_with("#") or row.all(cell => cell.is_empty()) { continue }
+    if is_comment(content) or row.all(cell => cell.is_empty()) { continue }
     if readings.is_empty() and problems.is_empty() and is_header(row) {
       headers.push(line)
-      if columns.from_header(row) is some(named) { (layout, width) = (named, row.size) }
+      if columns.from_header(row) is some(found) { (named, width) = (found, row.size) }
       continue
     }
 
     if width is none { width = max(row.size, 3) }
-    readings.push(read_row(line, row, layout, width == 3) catch fault {
+    readings.push(read_row(line, row, named else Columns {}, width == 3) catch fault {
       problems.push(Problem { line, fault })
       continue
     })
@@ -44,7 +45,14 @@ pub fn read(text: Str) -> Sheet {
   }
 
   problems.sort_by(problem => problem.line)
-  Sheet { survey: Survey(usable), problems, headers, layout }
+  Sheet { survey: Survey(usable), problems, headers, named }
+}
+
+// A header may begin with a column of row numbers, whose title is a # too.
+fn is_comment(content: Str) -> Bool {
+  rest = content.trim().strip_prefix("#") else return false
+  rest.bytes.first() is not some('\t' | ',' | ';')
+    or columns.from_header(cells.split(content)) is none
 }
 
 // A title may have a number in it, as "Well 7" has. Two numbers make a row, even a mistyped one.

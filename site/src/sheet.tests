@@ -20,11 +20,12 @@ test "rows read back the same, whatever separates their cells and ends their lin
 test "titles, comments and blank lines aren't rows, but they count as lines" {
   sheet = read("\u{feff}Well 7\nMD (ft),Inc,Azi\n\n0,0,0\n# new tool\n,,\n30,1,45")
   expect sheet.survey.readings.map(reading => reading.line) == [4, 7]
-  expect sheet.headers == [1, 2] and sheet.layout.unit == :feet and sheet.problems.is_empty()
+  expect sheet.headers == [1, 2] and sheet.named?.unit == :feet and sheet.problems.is_empty()
 }
 
 test "a header says which columns to read" {
   expect rows_in("Well\tTVD\tAzimuth\tMD\tInc\nHG-7\t29\t200\t30\t4") == [(30, 4, 200)]
+  expect rows_in("#,MD,Dev,Azi\n1,30,4,200\n#,a note") == [(30, 4, 200)]
 }
 
 test "without a header, columns after the third are ignored" {

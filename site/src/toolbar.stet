@@ -49,7 +49,7 @@ pub action open_file(file: File) {
     text = content.utf8_lossy().replace("\r\n", "\n").replace("\r", "\n")
     replace_with(Project {
       text,
-      unit: sheet.read(text).layout.unit else well.unit,
+      unit: sheet.read(text).named?.unit else well.unit,
       limit: well.limit,
     })
   } else {

@@ -77,8 +77,14 @@ fn shortened(cell: Str) -> Text {
 
 // Says what was made of the text, so that a wrong guess about a header doesn't go unseen.
 pub fn how_read(pasted: Sheet) -> Text {
-  layout = pasted.layout
-  columns = "Distance, tilt and direction are from columns {layout.distance + 1}, {layout.tilt + 1} and {layout.direction + 1}."
+  columns = if pasted.named is some(at) {
+    "Distance, tilt and direction are from columns {at.distance + 1}, {at.tilt + 1} and {at.direction + 1}."
+  } else if pasted.headers.is_empty() {
+    "Distance, tilt and direction are from the first three columns."
+  } else {
+    "The page can't tell the columns from that, so check that distance, tilt and direction come first."
+  }
+
   match pasted.headers[..] {
     [] => columns
     [line] => "Line {line} is a header. {columns}"
