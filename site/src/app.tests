@@ -69,3 +69,8 @@ test "a header that isn't understood is pointed out" {
   expect tab.has_text(css(".how-read"), "The page can't tell the columns from that")
   expect table_rows(tab) == ["2 | 30.00 | 1.50 | 45.00 | 30.00 | 0.39 | 1.50"]
 }
+
+test "pressing and typing at random never breaks the page" {
+  set_time_limit(120s)
+  open_tab("/").run_random_steps(60)
+}

@@ -13,6 +13,9 @@ const least_dot_gap = 4.0
 
 live stations = well.course.stations.map(station => station.position)
 live outline = plot.trace_path(well.course)
+
+// The frame leaves room for a comparison, so that it doesn't jump when a suspect is selected.
+live room_to_compare = well.cleaned.stations.map(station => station.position)
 live comparison = if selection.comparison is some(without) { plot.trace_path(without) } else { [] }
 
 pub view Drawings() {
@@ -62,7 +65,7 @@ pub view Drawings() {
 }
 
 view Drawing(bearing: Int, viewpoint: Viewpoint, label: Str) {
-  live whole = Frame.around(@outline, viewpoint)
+  live whole = Frame.around(@outline + @room_to_compare, viewpoint)
 
   <Viewport
     label={label}

@@ -28,6 +28,7 @@ test "the drawing marks the suspect, and shows the path without it only while it
   // The path without it goes due east, four times as far as the second station.
   without = points_of(tab, ".from-above .comparison")
   expect is_near(without[without.size - 1], dots[0].0 + 4.0 * (dots[1].0 - dots[0].0), dots[0].1)
+  expect without.all(point => point.0 < 350.0)
 
   tab.click("Explain line 4")
   expect tab.texts(css(".opinion h3")) == ["Bends back from a suspect reading"]

@@ -114,3 +114,11 @@ test "a dropped file is opened in its header's unit, and one that isn't text is 
   expect becomes_true(5s, () => tab.has_text(css(".toasts"), "well.xlsx couldn't be opened"))
   expect tab.is_visible("30.00° per 100 ft")
 }
+
+test "pasting over an example drops its invented inflows, and keeps the person's own" {
+  tab = open_tab("/")
+  add_inflow(tab, "200", "Mine")
+  tab.type("Survey rows", "")
+  tab.paste("Survey rows", elbow)
+  expect tab.texts(css(".entry b")) == ["Mine at 200.0 m"] and tab.value("Survey rows") == elbow
+}

@@ -68,6 +68,11 @@ pub fn add_inflow(added: Inflow) -> Bool {
 
 pub fn remove_inflow(removed: Inflow) { @inflows.retain(other => other != removed) }
 
+// Someone who pastes their survey over an example mustn't find its invented inflows in their well.
+fn drop_example_inflows() {
+  @inflows.retain(inflow => not Example.all.any(example => example.project().inflows.has(inflow)))
+}
+
 // This view is here because only a var's own file can tie a field to it.
 pub view SurveyField(marks: [Mark]) {
   <CodeField
@@ -77,5 +82,6 @@ pub view SurveyField(marks: [Mark]) {
     indent="\t"
     marks={marks}
     value={edit @text}
+    on.paste={drop_example_inflows()}
   />
 }
