@@ -66,3 +66,15 @@ test "a press anywhere on a row selects it" {
   tab.pointer_up()
   expect title(tab) == "Line 2"
 }
+
+test "the dials' needles show this reading, and faintly the one above" {
+  tab = open_with("0 10 350\n100 25 20")
+  needles = [
+    ":first-child .earlier",
+    ":first-child .needle:not(.earlier)",
+    ":last-child .earlier",
+    ":last-child .needle:not(.earlier)",
+  ]
+  expect needles.map(needle => tab.attribute(css(".dials > {needle}"), "transform") else "")
+    == ["rotate(-10)", "rotate(-25)", "rotate(350)", "rotate(20)"]
+}

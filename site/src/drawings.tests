@@ -22,6 +22,11 @@ test "from above, a well that heads south-west goes down and to the left" {
   tab = open_with("0 90 225\n400 90 225")
   dots = points_of(tab, ".from-above .dots")
   expect is_near(dots[0], 348.0, 72.0) and is_near(dots[1], 52.0, 368.0)
+
+  // The side view's line runs south-west too.
+  section = points_of(tab, ".section-line")
+  (across, down) = (section[1].0 - section[0].0, section[1].1 - section[0].1)
+  expect down > 0.0 and across.is_near(-down, 0.05)
   expect tab.texts(css(".from-above .tick.across")) == ["300 W", "200 W", "100 W", "0"]
   expect tab.texts(css(".from-above .tick.down")) == ["0", "100 S", "200 S", "300 S"]
 }

@@ -32,6 +32,7 @@ test "the drawing marks the suspect, and shows the path without it only while it
 
   tab.click("Explain line 4")
   expect tab.texts(css(".opinion h3")) == ["Bends back from a suspect reading"]
+  expect tab.has_text(css(".opinion p"), "returns here from line 3.")
   expect points_of(tab, ".from-above .comparison").is_empty()
 }
 
@@ -49,6 +50,8 @@ test "a real bend is sharp and not suspect, until the limit is raised to meet it
   expect tab.is_visible("No suspect readings") and tab.is_visible("1 sharp bend")
   tab.click(css(".flag.sharp"))
   expect tab.texts(css(".opinion h3")) == ["Sharp bend"]
+  (dots, arcs) = (points_of(tab, ".from-side .dots"), points_of(tab, ".from-side .sharp-arcs"))
+  expect arcs.first() == dots[1] and arcs.last() == dots[2]
   tab.type("Limit for a sharp bend", "8.5")
   expect tab.is_visible("1 sharp bend") and tab.is_visible("8.50° per 30 m")
   tab.type("Limit for a sharp bend", "9")

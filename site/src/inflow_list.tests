@@ -75,3 +75,13 @@ test "inflows are listed down the well, and removing the selected one goes back 
   expect tab.texts(css(".entry b")) == ["Deep at 450.0 m"]
   expect tab.texts(css("#details-title")) == ["Line 4"]
 }
+
+test "from an inflow, the arrows go to the stations on either side of it" {
+  tab = open_with(elbow)
+  add_inflow(tab, "200")
+  tab.press_in(css(".bend-chart svg"), "left")
+  expect tab.texts(css("#details-title")) == ["Line 2"]
+  tab.click(css(".entry"))
+  tab.press_in(css(".bend-chart svg"), "right")
+  expect tab.texts(css("#details-title")) == ["Line 3"]
+}

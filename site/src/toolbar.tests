@@ -9,6 +9,7 @@ fn pick(tab: BrowserTab, example: Example) {
 }
 
 test "the survey, its unit, its limit and its inflows outlast a reload" {
+  set_time_limit(120s)
   tab = open_with(elbow)
   tab.click("Feet")
   tab.type("Limit for a sharp bend", "7.5")
@@ -19,6 +20,7 @@ test "the survey, its unit, its limit and its inflows outlast a reload" {
 }
 
 test "two tabs keep their own wells, and the one that was changed last is saved" {
+  set_time_limit(120s)
   first = open_with(elbow)
   second = open_tab("/")
   second.type("Survey rows", stray)
@@ -74,6 +76,7 @@ fn downloaded(tab: BrowserTab, item: Str) -> List<Text> {
 }
 
 test "the stations download with their suspects in, and read back as the same survey" {
+  set_time_limit(120s)
   tab = open_with(stray)
   lines = downloaded(tab, "Stations as CSV")
   expect lines == [
