@@ -53,10 +53,7 @@ pub fn Path.new(survey: Survey) -> Path {
   claim every at in 0..survey.readings.size { result.stations[at].reading() == survey.readings[at] }
 
   var stations = List<Station>()
-  for at, reading in survey.readings {
-    invariant stations.size == at and keeps_depth_rule(stations) and is_joined(stations)
-    invariant every done in 0..at { stations[done].reading() == survey.readings[done] }
-
+  for reading in survey.readings {
     stations.push(match stations.last() {
       some(above) => station_below(above.reading(), above.position, reading)
       none =>
