@@ -20,7 +20,7 @@ It's written in Stet, whose pages are experimental. It has only been tried in Ch
 2. Select a station in the table, a drawing or the chart of bends, to have its true depth, sideways
    offset and sharpness of bend explained. The arrow keys step along the table and the chart.
 3. Select a suspect reading to see what its neighbours suggest, and where the well would go without
-   it. The **+** buttons zoom in on the selection, and so does a pinch or Ctrl with the wheel.
+   it. The **+** buttons zoom in on the selection, and a zoomed drawing can be dragged.
 4. Add an inflow by its distance along the well. **Download** gives the stations or inflows as CSV.
 
 The three examples are invented.

@@ -125,3 +125,10 @@ test "pasting over an example drops its invented inflows, and keeps the person's
   tab.paste("Survey rows", elbow)
   expect tab.texts(css(".entry b")) == ["Mine at 200.0 m"] and tab.value("Survey rows") == elbow
 }
+
+test "a file can be chosen with the Open button" {
+  tab = open_tab("/")
+  tab.add_file("elbow.txt", "text/plain", elbow.bytes)
+  tab.type(css(".toolbar input[type=file]"), "elbow.txt")
+  expect becomes_true(5s, () => tab.value("Survey rows") == elbow)
+}
