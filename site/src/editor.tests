@@ -1,0 +1,56 @@
+import test_tabs { BrowserTab, css }
+import ./browsing { open_with, table_rows }
+
+with test_tabs
+
+const plain_rows = "0 0 0\n100 2 45\n200 5 47"
+const report_rows = """
+  0     0               0     0     0
+  100   100             2     45    99.98
+  200   100             5     47    199.78
+  """
+
+// Every survey here that's read has these stations, on lines 2 to 4.
+fn expect_usual_stations(tab: BrowserTab) {
+  expect tab.texts(css(".problems li")) == []
+  expect table_rows(tab) == [
+    "2 | 0.00 | 0.00 | 0.00 | 0.00 | 0.00 | 0.00",
+    "3 | 100.00 | 2.00 | 45.00 | 99.98 | 1.75 | 0.60",
+    "4 | 200.00 | 5.00 | 47.00 | 199.78 | 7.85 | 0.90",
+  ]
+}
+
+fn expect_refused_header(tab: BrowserTab) {
+  expect tab.texts(css(".problems li button")) == ["Line 1"]
+  expect tab.has_text(css(".problems li"), "The page can't tell which column is which")
+  expect tab.is_visible("No path yet") and tab.is_disabled("Download")
+}
+
+test "titles of several words end at the wide gaps" {
+  tab = open_with("MD    Course Length   Inc   Azi   TVD\n{report_rows}")
+  expect_usual_stations(tab)
+  expect tab.texts(css(".how-read"))
+    == ["Line 1 is a header. Distance, tilt and direction are from columns 1, 3 and 4."]
+
+  for header in [
+    "Meas. Depth   Inclination   Azimuth",
+    "Distance along well   Tilt from vertical   Compass direction",
+  ] {
+    tab.type("Survey rows", "{header}\n{plain_rows}")
+    expect_usual_stations(tab)
+  }
+}
+
+test "a header whose titles can't be matched with the cells is refused, and no row is blamed" {
+  tab = open_with("MD Course Length Inc Azi TVD\n{report_rows}")
+  expect_refused_header(tab)
+  tab.type("Survey rows", "MD m Inc deg Azi deg\n{plain_rows}")
+  expect_refused_header(tab)
+}
+
+test "single spaces will do if the three come first, or if there's a title for each cell" {
+  tab = open_with("MD Inc Azi Vertical Section\n0 0 0 0\n100 2 45 1.7\n200 5 47 7.8")
+  expect_usual_stations(tab)
+  tab.type("Survey rows", "MD TVD Azi Inc\n0 0 0 0\n100 99.98 45 2\n200 199.78 47 5")
+  expect_usual_stations(tab)
+}
