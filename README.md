@@ -25,6 +25,28 @@ It's written in Stet, whose pages are experimental. It has only been tried in Ch
 
 The three examples are invented.
 
+## Headers
+
+The lines of text above the first row are its header. A title is known by its first word, in upper or
+lower case, so `MD (ft)` and `Tilt from vertical` are both understood.
+
+| Column | Titles |
+|-|-|
+| Distance | MD, Measured, Distance. If there's none of those, Depth or Dept |
+| Tilt | Inc, Incl, Inclination, Tilt, Drift, Dev, Devi, Deviation |
+| Direction | Az, Azi, Azm, Azim, Azimuth, Direction, Dir, Bearing |
+
+- **In a header that's separated by spaces,** titles end at gaps of two or more spaces, if that gives
+  as many titles as the first row has cells. Otherwise each word is a title, except that `Measured
+  Depth` is one, and a word that opens with a bracket belongs to the title before it. If the header
+  then names all three columns, it's trusted only where it has as many titles as the first row has
+  cells, or where those three are its first three titles. If not, it's refused.
+- **With tabs, commas or semicolons,** each cell is a title. Cells are only joined in that way if it
+  gives as many titles as the first row has cells. Above a row that's separated by spaces, gaps are
+  tried before commas, so `MD, m` can be one title.
+- **A refused header** is named by its line, with what to change in it. No path is drawn, downloads
+  wait, and no row is read or blamed until it's fixed.
+
 ## The rules, and what's proved
 
 **Distances strictly increase, and offending rows are named without being reordered.** It's proved

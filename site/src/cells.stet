@@ -1,14 +1,25 @@
 // Splits a pasted line into cells, and reads the numbers in them as people write them.
 import csv
 
-// Tabs come from spreadsheets, commas and semicolons from CSV files, and spaces from reports.
 pub fn split(line: Str) -> List<Text> {
-  if line.has('\t') { return split_at(line, '\t') }
-  if line.has(';') { return split_at(line, ';') }
+  if separator_of(line) is some(separator) { split_at(line, separator) } else { words(line) }
+}
+
+// Tabs come from spreadsheets, and commas and semicolons from CSV files. It's none for the spaces
+// of a report.
+pub fn separator_of(line: Str) -> csv.Separator? {
+  if line.has('\t') { return '\t' }
+  if line.has(';') { return ';' }
+  if not line.has(',') { return none }
 
   // In "30,5 1,2 45,0" the commas are decimal marks, and splitting at them leaves "5 1".
   by_commas = split_at(line, ',')
-  if by_commas.size > 1 and not by_commas.any(is_several_numbers) { by_commas } else { words(line) }
+  if by_commas.size > 1 and not by_commas.any(is_several_numbers) { ',' } else { none }
+}
+
+// The parts of a line between its gaps of two or more spaces.
+pub fn split_at_gaps(line: Str) -> List<Text> {
+  line.split_text("  ").map(part => Text(part.trim())).filter(part => not part.is_empty())
 }
 
 fn split_at(line: Str, separator: csv.Separator) -> List<Text> {
@@ -54,6 +65,7 @@ expect split("30, 1.5, 45, lost mud") == ["30", "1.5", "45", "lost mud"]
 expect split("  30,5   1,2 45,0") == ["30,5", "1,2", "45,0"]
 expect split(`"1,250.5",2,3`) == ["1,250.5", "2", "3"]
 expect split(`30,1,45,9" casing`) == ["30", "1", "45", `9" casing`]
+expect split_at_gaps("   MD  Course Length     Inc ") == ["MD", "Course Length", "Inc"]
 
 expect number("12,5°") == 12.5 and number("1,250.5") == 1250.5 and number("1e3") == 1000.0
 expect ["", "x", "1.2.3", "1,2.5", "NaN", "inf", "1e999"].all(cell => number(cell) is none)

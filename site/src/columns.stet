@@ -1,4 +1,5 @@
 // Works out from a survey's header which column holds what.
+import ./cells
 import ./unit { Unit }
 
 pub type Field = distance | tilt | direction
@@ -6,25 +7,100 @@ pub type Field = distance | tilt | direction
 // Each is a position among a row's cells. `unit` is the one that the header gives for distance.
 pub data Columns { distance: Size = 0, tilt: Size = 1, direction: Size = 2, unit: Unit? = none }
 
-// It's none unless the header names all three columns.
-pub fn from_header(cells: [Text]) -> Columns? {
-  titles = titles_in(cells)
+// A line above the rows, and where it puts each column that it names. `width` is how many cells it
+// was split into, of which several may make one title.
+pub data Header {
+  line: Int,
+  distance: Size?,
+  tilt: Size?,
+  direction: Size?,
+  unit: Unit?,
+  title_count: Size,
+  width: Size,
+  is_spaced: Bool,
+}
+
+pub fn Header.new(line: Int, content: Str, first_row: Str?) -> Header {
+  (titles, width) = titles_in(content, first_row)
 
   // A plain "Depth" is only taken for the distance if there's no better name, since a survey that
   // has both means the vertical depth by it.
-  distance = try (find(titles, ["md", "measured", "distance"]) else find(titles, ["depth", "dept"]))
-  tilt =
-    try find(titles, ["inc", "incl", "inclination", "tilt", "drift", "dev", "devi", "deviation"])
-  direction =
-    try find(titles, ["az", "azi", "azm", "azim", "azimuth", "direction", "dir", "bearing"])
-  Columns { distance, tilt, direction, unit: unit_in(titles[distance]) }
+  distance = find(titles, ["md", "measured", "distance"]) else find(titles, ["depth", "dept"])
+  Header {
+    line,
+    distance,
+    tilt: find(titles, ["inc", "incl", "inclination", "tilt", "drift", "dev", "devi", "deviation"]),
+    direction: find(titles, ["az", "azi", "azm", "azim", "azimuth", "direction", "dir", "bearing"]),
+    unit: if distance is some(at) { unit_in(titles[at]) } else { none },
+    title_count: titles.size,
+    width,
+    is_spaced: cells.separator_of(content) is none,
+  }
 }
 
-// Each column's title, as its words in lower case. A header that was split at its spaces has cells
-// such as "(m)" that belong to the title before them.
-fn titles_in(cells: [Text]) -> List<List<Text>> {
+// It's none unless the header names all three columns.
+pub fn Header.columns(self) -> Columns? {
+  Columns { distance: try @distance, tilt: try @tilt, direction: try @direction, unit: @unit }
+}
+
+// Why the page can't tell which column is which.
+pub type Doubt = miscounted(titles: Size, cells: Size)
+
+pub data Refusal { line: Int, doubt: Doubt }
+
+// `named` is the header that says which column is which. If there's none, they're the first three.
+pub type Layout = accepted(named: Header?) | refused(List<Refusal>)
+
+// `cell_count` is that of the first row, if there is one.
+pub fn lay_out(headers: [Header], cell_count: Size?) -> Layout {
+  // Spaces may have cut a title in two, which would shift every column after it.
+  claim if result is :accepted(some(header)) and header.is_spaced and cell_count is some(count) {
+    header.title_count == count
+      or [header.distance, header.tilt, header.direction].all(it => it is some(at) and at < 3)
+  }
+
+  var refusals = List<Refusal>()
+  for header in headers {
+    if header.miscount(cell_count) is some(doubt) {
+      refusals.push(Refusal { line: header.line, doubt })
+    }
+  }
+
+  if not refusals.is_empty() { return :refused(refusals) }
+  :accepted(headers.last_where(header => header.columns() is not none))
+}
+
+fn Header.miscount(self, cell_count: Size?) -> Doubt? {
+  (at, count) = (try @columns(), try cell_count)
+  come_first = at.distance < 3 and at.tilt < 3 and at.direction < 3
+  if not @is_spaced or @title_count == count or come_first { return none }
+  :miscounted(@title_count, count)
+}
+
+// Each column's title, as its words in lower case, and how many cells the line was split into.
+fn titles_in(content: Str, first_row: Str?) -> (List<List<Text>>, Size) {
+  (separator, cell_count) =
+    (cells.separator_of(content), first_row.map(row => cells.split(row).size))
+
+  // Above a row of spaces, a comma may belong to a title, as in "MD, m".
+  may_have_gaps = separator is none
+    or (separator == ',' and first_row is some(row) and cells.separator_of(row) is none)
+  by_gaps = cells.split_at_gaps(content)
+  if may_have_gaps and by_gaps.size == cell_count {
+    return (by_gaps.map(cell => words_in(cell)), by_gaps.size)
+  }
+
+  parts = cells.split(content)
+  joined = join_titles(parts)
+  is_joined = separator is none or joined.size == cell_count
+  (if is_joined { joined } else { parts.map(cell => words_in(cell)) }, parts.size)
+}
+
+// A header that was split at its spaces has cells such as "(m)" that belong to the title before
+// them.
+fn join_titles(parts: [Text]) -> List<List<Text>> {
   var titles = List<List<Text>>()
-  for cell in cells {
+  for cell in parts {
     words = words_in(cell)
     if not titles.is_empty() and continues(titles[titles.size - 1], cell) {
       titles[titles.size - 1].append(words)
@@ -60,11 +136,9 @@ fn unit_in(title: [Text]) -> Unit? {
   if title.any(word => word is "m" | "metres" | "meters") { :metres } else { none }
 }
 
-expect from_header(["Well", "Azimuth", "Inc (deg)", "Depth", "MD_ft"])
+expect Header(1, "Well,Azimuth,Inc (deg),Depth,MD_ft", none).columns()
   == Columns { distance: 4, tilt: 2, direction: 1, unit: :feet }
 
-expect from_header(["Measured", "Depth", "(m)", "Incl.", "[deg]", "Azim"])
-  == Columns { unit: :metres }
-
-expect from_header(["Depth", "Tilt", "Direction"]) == Columns {}
-expect from_header(["MD", "Inc", "Temperature"]) is none
+expect Header(1, "Measured Depth (m) Incl. [deg] Azim", none).columns() == Columns { unit: :metres }
+expect Header(1, "Depth Tilt Direction", none).columns() == Columns {}
+expect Header(1, "MD Inc Temperature", none).columns() is none

@@ -44,6 +44,9 @@ test "titles of several words end at the wide gaps" {
 test "a header whose titles can't be matched with the cells is refused, and no row is blamed" {
   tab = open_with("MD Course Length Inc Azi TVD\n{report_rows}")
   expect_refused_header(tab)
+  expect tab.has_text(css(".problems li"), "reads as 6 titles, but the first row has 5 cells.")
+  expect tab.has_text(css(".problems li"), "two or more spaces between titles")
+  expect tab.texts(css(".how-read")) == ["Line 1 is a header. No rows are read until that's fixed."]
   tab.type("Survey rows", "MD m Inc deg Azi deg\n{plain_rows}")
   expect_refused_header(tab)
 }

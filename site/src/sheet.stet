@@ -1,6 +1,6 @@
 // Reads the pasted text, and names each row that can't be used.
 import ./cells
-import ./columns { Columns, Field }
+import ./columns { Columns, Doubt, Field, Header }
 import ./reading { Azimuth, Degrees, Distance, Length, Reading, Tilt }
 import ./survey { Backstep, Survey }
 
@@ -11,6 +11,7 @@ pub type Fault =
   | ambiguous(cell: Text)
   | extra_number
   | out_of_order(Backstep)
+  | unclear_header(Doubt)
 
 pub data Problem { key line: Int, fault: Fault }
 
@@ -19,21 +20,41 @@ pub data Problem { key line: Int, fault: Fault }
 // columns if one of those names all three.
 pub data Sheet { survey: Survey, problems: List<Problem>, headers: List<Int>, named: Columns? }
 
+data Line { number: Int, content: Str, row: List<Text> }
+
 pub fn read(text: Str) -> Sheet {
-  var readings = List<Reading>(), problems = List<Problem>(), headers = List<Int>()
-  var named: Columns? = none, width: Size? = none
-  for index, content in text.replace("\u{feff}", "").lines() {
-    (line, row) = (index + 1, cells.split(content))
-    if is_comment(content) or row.all(cell => cell.is_empty()) { continue }
-    if readings.is_empty() and problems.is_empty() and is_header(row) {
-      headers.push(line)
-      if columns.from_header(row) is some(found) { (named, width) = (found, row.size) }
-      continue
+  plain = text.replace("\u{feff}", "")
+  var above = List<Line>(), rows = List<Line>()
+  for index, content in plain.lines() {
+    line = Line { number: index + 1, content, row: cells.split(content) }
+    if is_comment(line) or line.row.all(cell => cell.is_empty()) { continue }
+    if rows.is_empty() and is_header(line.row) { above.push(line) } else { rows.push(line) }
+  }
+
+  first: read Line? = rows.first()
+  headers = above.map(line => line.number)
+  titled = above.map(line => Header(line.number, line.content, first?.content))
+  match columns.lay_out(titled, first?.row.size) {
+    :accepted(header) => {
+      named = header?.columns()
+      width = header?.width else max(first?.row.size else 0, 3)
+      (readings, problems) = read_rows(rows, named else Columns {}, width == 3)
+      Sheet { survey: readings, problems, headers, named }
     }
 
-    if width is none { width = max(row.size, 3) }
-    readings.push(read_row(line, row, named else Columns {}, width == 3) catch fault {
-      problems.push(Problem { line, fault })
+    // The rows aren't read at all, so that none is blamed for the header.
+    :refused(refusals) => {
+      problems = refusals.map(it => Problem { line: it.line, fault: :unclear_header(it.doubt) })
+      Sheet { survey: Survey([]), problems, headers, named: none }
+    }
+  }
+}
+
+fn read_rows(rows: [Line], layout: Columns, has_three_columns: Bool) -> (Survey, List<Problem>) {
+  var readings = List<Reading>(), problems = List<Problem>()
+  for line in rows {
+    readings.push(read_row(line.number, line.row, layout, has_three_columns) catch fault {
+      problems.push(Problem { line: line.number, fault })
       continue
     })
   }
@@ -45,14 +66,14 @@ pub fn read(text: Str) -> Sheet {
   }
 
   problems.sort_by(problem => problem.line)
-  Sheet { survey: Survey(usable), problems, headers, named }
+  (Survey(usable), problems)
 }
 
 // A header may begin with a column of row numbers, whose title is a # too.
-fn is_comment(content: Str) -> Bool {
-  rest = content.trim().strip_prefix("#") else return false
+fn is_comment(line: Line) -> Bool {
+  rest = line.content.trim().strip_prefix("#") else return false
   rest.bytes.first() is not some('\t' | ',' | ';')
-    or columns.from_header(cells.split(content)) is none
+    or Header(line.number, line.content, none).columns() is none
 }
 
 // A title may have a number in it, as "Well 7" has. Two numbers make a row, even a mistyped one.

@@ -28,6 +28,29 @@ test "a header says which columns to read" {
   expect rows_in("#,MD,Dev,Azi\n1,30,4,200\n#,a note") == [(30, 4, 200)]
 }
 
+test "a title in brackets keeps its own column, unless the first row has no cell for it" {
+  for header in ["MD,(TVD),Inc,Azi", "MD  (TVD)  Inc  Azi"] {
+    expect rows_in("{header}\n30 29 4 200") == [(30, 4, 200)]
+  }
+
+  expect rows_in("MD,(TVD),Inc,Azi\n30,29,4,200,") == [(30, 4, 200)]
+  for header in ["MD\t(m)\tInc\tAzi", "MD  (m)  Inc  (deg)  Azi  (deg)"] {
+    expect rows_in("{header}\n30 4 200") == [(30, 4, 200)]
+  }
+}
+
+test "a report's titles may have commas in them" {
+  sheet = read("MD, ft   TVD, ft   Inc, deg   Azi, deg\n30 29 4 200")
+  expect sheet.named == Columns { tilt: 2, direction: 3, unit: :feet }
+}
+
+test "titles are counted against the first row, past any comments and other header lines" {
+  header = "Well 7\nMD  Course Length  Inc  Azi\nm  m\n# tool 2\n"
+  expect rows_in("{header}30 30 4 200\n60 30 5 201 shoe") == [(30, 4, 200), (60, 5, 201)]
+  expect faults_in("{header}30 4 200\nx\n20 4 200") == [(2, :unclear_header(:miscounted(5, 3)))]
+  expect faults_in(header).is_empty()
+}
+
 test "without a header, columns after the third are ignored" {
   expect rows_in("0 0 0 0 0\n30 4 200 29.9 1.0") == [(0, 0, 0), (30, 4, 200)]
 }
@@ -39,6 +62,7 @@ test "decimal commas are read, but a distance that could be thousands is refused
 
 test "a number that's cut in two isn't read as two columns" {
   expect faults_in("0,0,0\n30,1,5,45\n60,2,45,casing shoe") == [(2, :extra_number)]
+  expect faults_in("Measured Depth  Inc  Azi\n0 0 0\n30 1 5 45") == [(3, :extra_number)]
 }
 
 test "only a vertical row may leave out its direction" {

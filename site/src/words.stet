@@ -1,6 +1,6 @@
 // How numbers and problems are put into words.
 import ./arc { Sharpness }
-import ./columns { Field }
+import ./columns { Doubt, Field }
 import ./kinks { Verdict }
 import ./reading { Degrees, Length }
 import ./sheet { Fault, Sheet }
@@ -62,6 +62,13 @@ pub fn fault(what: Fault) -> Text {
     :ambiguous(cell) => "“{cell}” could be {cell.replace(",", "")} or {cell.replace(",", ".")}. Write it without the comma."
     :extra_number => "There's a fourth number. Has a comma or a space cut one in two?"
     :out_of_order(step) => "The distance {exact(step.reading.distance)} isn't more than the {exact(step.above.distance)} on line {step.above.line}."
+    :unclear_header(doubt) => "The page can't tell which column is which. {advice(doubt)}"
+  }
+}
+
+fn advice(doubt: Doubt) -> Text {
+  match doubt {
+    :miscounted(titles, cells) => "This header reads as {titles} titles, but the first row has {cells.with_noun("cell", "cells")}. Give each cell one title, with two or more spaces between titles and single spaces within them."
   }
 }
 
@@ -79,6 +86,8 @@ fn shortened(cell: Str) -> Text {
 pub fn how_read(pasted: Sheet) -> Text {
   columns = if pasted.named is some(at) {
     "Distance, tilt and direction are from columns {at.distance + 1}, {at.tilt + 1} and {at.direction + 1}."
+  } else if pasted.problems.any(problem => problem.fault is :unclear_header(_)) {
+    "No rows are read until that's fixed."
   } else if pasted.headers.is_empty() {
     "Distance, tilt and direction are from the first three columns."
   } else {
