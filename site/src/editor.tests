@@ -57,3 +57,22 @@ test "single spaces will do if the three come first, or if there's a title for e
   tab.type("Survey rows", "MD TVD Azi Inc\n0 0 0 0\n100 99.98 45 2\n200 199.78 47 5")
   expect_usual_stations(tab)
 }
+
+const tabbed_rows = "0\t0\t0\t0\n60\t59.99\t2\t45\n120\t119.87\t5\t47"
+
+test "True or Grid may come before the direction, and a direction with neither wins" {
+  tab = open_with("MD\tTVD\tInclination\tGrid Azimuth\n{tabbed_rows}")
+  expect table_rows(tab).last() == "4 | 120.00 | 5.00 | 47.00 | 119.87 | 4.71 | 1.50"
+  tab.type("Survey rows", "MD,True Azimuth,Inclination\n0,0,0\n100,45,2\n200,47,5")
+  expect_usual_stations(tab)
+  tab.type("Survey rows", "MD,Inc,Grid Azimuth,Azimuth\n0,0,0,0\n100,2,43,45\n200,5,45,47")
+  expect_usual_stations(tab)
+}
+
+test "a header that names two columns is refused if the first three would overrule it" {
+  tab = open_with("MD\tTVD\tInclination\tHeading\n{tabbed_rows}")
+  expect_refused_header(tab)
+  tab.type("Survey rows", "MD\tInclination\tHeading\n{plain_rows}")
+  expect_usual_stations(tab)
+  expect tab.has_text(css(".how-read"), "The page can't tell the columns from that")
+}
