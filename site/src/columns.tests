@@ -13,6 +13,8 @@ table Title      | text: Str             | holds: Field? {
   from_vertical  | "Tilt from vertical"  | :tilt
   azi            | "Azi"                 | :direction
   from_north     | "Bearing from north"  | :direction
+  grid           | "Grid Azimuth"        | :direction
+  true_north     | "True Dir (deg)"      | :direction
   tvd            | "TVD"                 | none
   course         | "Course Length"       | none
   true_depth     | "True Vertical Depth" | none
@@ -69,4 +71,50 @@ test "titles with single spaces pick their own columns, or are refused" (drawn: 
   pasted = read_table(titles, " ")
   expect is_read_right(pasted)
     or (is_refused_at(pasted, 1) and titles.any(title => title.text.has(' ')))
+}
+
+// A header line of five titles, in which each of the three columns is named once, or not at all.
+data Naming { distance: Place?, tilt: Place?, direction: Place?, has_row_numbers: Bool }
+type Place = Int where 0 <= it < 5
+
+// A column gives way to an earlier one that was drawn in the same place.
+fn Naming.places(self) -> List<(Field, Place)> {
+  var places = List<(Field, Place)>()
+  for (field, drawn) in [
+    (Field.distance, @distance),
+    (Field.tilt, @tilt),
+    (Field.direction, @direction),
+  ] {
+    if drawn is some(at) and places.all(other => other.1 != at) { places.push((field, at)) }
+  }
+
+  places
+}
+
+fn Naming.text(self, separator: Str) -> Text {
+  var titles: List<Text> = ["No.", "Heading", "Hole Angle", "TVD", "Temp"]
+  if @has_row_numbers and not separator.is_blank() { titles[0] = "#" }
+  for (field, at) in @places() { titles[at] = field.name }
+  titles.join(separator)
+}
+
+test "every header line that names two columns is obeyed, or the header is refused" (
+  upper: Naming,
+  lower: Naming,
+) {
+  separator = each(",", "\t", "  ")
+
+  // Each cell is its own position, so a reading shows where it was taken from.
+  row = ["0", "1", "2", "3", "4"].join(separator)
+  pasted = sheet.read("{upper.text(separator)}\n{lower.text(separator)}\n{row}")
+  naming = [upper, lower].filter(line => line.places().size >= 2)
+  if pasted.survey.readings.first() is some(reading) {
+    taken = [F64(reading.distance), F64(reading.tilt), F64(reading.azimuth)]
+    expect naming.all(line => line.places().all(((field, at)) => taken[Int(field)] == F64(at)))
+  } else {
+    expect not pasted.problems.is_empty() and pasted.problems.all(problem => problem.line <= 2)
+
+    // There's no call to refuse a header that has everything in its usual place.
+    expect naming.any(line => line.places().any(((field, at)) => at != Int(field)))
+  }
 }
