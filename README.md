@@ -34,16 +34,23 @@ lower case, so `MD (ft)` and `Tilt from vertical` are both understood.
 |-|-|
 | Distance | MD, Measured, Distance. If there's none of those, Depth or Dept |
 | Tilt | Inc, Incl, Inclination, Tilt, Drift, Dev, Devi, Deviation |
-| Direction | Az, Azi, Azm, Azim, Azimuth, Direction, Dir, Bearing |
+| Direction | Az, Azi, Azm, Azim, Azimuth, Direction, Dir, Bearing. If there's none of those, True or Grid and then one of them |
 
 - **In a header that's separated by spaces,** titles end at gaps of two or more spaces, if that gives
   as many titles as the first row has cells. Otherwise each word is a title, except that `Measured
   Depth` is one, and a word that opens with a bracket belongs to the title before it. If the header
   then names all three columns, it's trusted only where it has as many titles as the first row has
-  cells, or where those three are its first three titles. If not, it's refused.
+  cells, or where those three are its first three titles. If not, it's refused. So
+  `Grid Azimuth` needs the wider gaps round it.
 - **With tabs, commas or semicolons,** each cell is a title. Cells are only joined in that way if it
   gives as many titles as the first row has cells. Above a row that's separated by spaces, gaps are
   tried before commas, so `MD, m` can be one title.
+- **Where no line names all three columns,** the first three are used, with a note, unless a line
+  names two of them and puts either out of its usual place: distance first, tilt second, direction
+  third. That header is refused.
+- **Where a line does name all three,** any other line that names two or three has to agree with it,
+  or is refused. But one that names only two, and doesn't have a title for each of the first row's
+  cells, is a caption, such as `Depth from rig floor, azimuth from grid north`, and is passed over.
 - **A refused header** is named by its line, with what to change in it. No path is drawn, downloads
   wait, and no row is read or blamed until it's fixed.
 
@@ -65,6 +72,12 @@ the page are rounded separately, so a difference of two of them can be out by on
 **Suspect readings stay in the calculation.** It's proved that every reading of a survey becomes a
 station with its values unchanged. That the page shows this path, and uses one without suspects only
 for comparison, is tested.
+
+**A header that names at least two of the three columns is obeyed or refused, and never overruled.**
+It's proved that the columns which are chosen agree with every such line, captions aside, and that
+a header with its columns in the usual places is never refused. It's also proved that one which is
+separated by spaces is only trusted by the rule above. Splitting a line into titles, knowing them,
+and reading the rows by the chosen columns are only tested.
 
 It's also proved that an inflow has a position exactly when the path reaches it, that a bend over the
 limit is never called smooth, and that a reading is only called suspect if there's a bend over the

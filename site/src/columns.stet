@@ -20,6 +20,8 @@ pub data Header {
   is_spaced: Bool,
 }
 
+const directions: [Str] = ["az", "azi", "azm", "azim", "azimuth", "direction", "dir", "bearing"]
+
 pub fn Header.new(line: Int, content: Str, first_row: Str?) -> Header {
   (titles, width) = titles_in(content, first_row)
 
@@ -30,7 +32,7 @@ pub fn Header.new(line: Int, content: Str, first_row: Str?) -> Header {
     line,
     distance,
     tilt: find(titles, ["inc", "incl", "inclination", "tilt", "drift", "dev", "devi", "deviation"]),
-    direction: find(titles, ["az", "azi", "azm", "azim", "azimuth", "direction", "dir", "bearing"]),
+    direction: find(titles, directions) else titles.find_where(is_true_or_grid_direction),
     unit: if distance is some(at) { unit_in(titles[at]) } else { none },
     title_count: titles.size,
     width,
@@ -43,13 +45,39 @@ pub fn Header.columns(self) -> Columns? {
   Columns { distance: try @distance, tilt: try @tilt, direction: try @direction, unit: @unit }
 }
 
+pub fn Header.names_several(self) -> Bool {
+  (@distance is not none and (@tilt is not none or @direction is not none))
+    or (@tilt is not none and @direction is not none)
+}
+
+fn Header.agrees_with(self, used: Columns) -> Bool {
+  (@distance else used.distance) == used.distance
+    and (@tilt else used.tilt) == used.tilt
+    and (@direction else used.direction) == used.direction
+}
+
 // Why the page can't tell which column is which.
-pub type Doubt = miscounted(titles: Size, cells: Size)
+pub type Doubt = miscounted(titles: Size, cells: Size) | unnamed(Field) | contradicts(line: Int)
 
 pub data Refusal { line: Int, doubt: Doubt }
 
 // `named` is the header that says which column is which. If there's none, they're the first three.
 pub type Layout = accepted(named: Header?) | refused(List<Refusal>)
+
+// Whether the columns that are read are the ones that a header line gives, as far as it gives any.
+spec fn is_obeyed(header: Header, named: Header?) -> Bool {
+  (header.distance is none
+      or header.distance == if named is some(it) { it.distance } else { some(0) })
+    and (header.tilt is none or header.tilt == if named is some(it) { it.tilt } else { some(1) })
+    and (header.direction is none
+      or header.direction == if named is some(it) { it.direction } else { some(2) })
+}
+
+spec fn count_named(header: Header) -> Int {
+  (if header.distance is none { 0 } else { 1 })
+    + (if header.tilt is none { 0 } else { 1 })
+    + (if header.direction is none { 0 } else { 1 })
+}
 
 // `cell_count` is that of the first row, if there is one.
 pub fn lay_out(headers: [Header], cell_count: Size?) -> Layout {
@@ -59,15 +87,35 @@ pub fn lay_out(headers: [Header], cell_count: Size?) -> Layout {
       or [header.distance, header.tilt, header.direction].all(it => it is some(at) and at < 3)
   }
 
+  // No line that names two columns is overruled, unless it's a caption to one that names all three.
+  claim if result is :accepted(named) {
+    (named is not some(it) or count_named(it) == 3) and every header in headers {
+      count_named(header) < 2
+        or is_obeyed(header, named)
+        or (named is not none and count_named(header) == 2 and header.title_count != cell_count)
+    }
+  }
+
+  // Nothing is refused for having its columns in the usual places, or for naming them all clearly.
+  claim if headers.all(header => count_named(header) < 2 or is_obeyed(header, none)) {
+    result is :accepted(_)
+  }
+
+  claim if headers is [only] and count_named(only) == 3 and only.title_count == cell_count {
+    result == :accepted(only)
+  }
+
+  named = headers.last_where(
+    header => header.columns() is not none and header.miscount(cell_count) is none
+  )
   var refusals = List<Refusal>()
   for header in headers {
-    if header.miscount(cell_count) is some(doubt) {
+    if (header.miscount(cell_count) else header.clash(named, cell_count)) is some(doubt) {
       refusals.push(Refusal { line: header.line, doubt })
     }
   }
 
-  if not refusals.is_empty() { return :refused(refusals) }
-  :accepted(headers.last_where(header => header.columns() is not none))
+  if refusals.is_empty() { :accepted(named) } else { :refused(refusals) }
 }
 
 fn Header.miscount(self, cell_count: Size?) -> Doubt? {
@@ -75,6 +123,18 @@ fn Header.miscount(self, cell_count: Size?) -> Doubt? {
   come_first = at.distance < 3 and at.tilt < 3 and at.direction < 3
   if not @is_spaced or @title_count == count or come_first { return none }
   :miscounted(@title_count, count)
+}
+
+// Why this line would be overruled if the rows were read as `named` says.
+fn Header.clash(self, named: Header?, cell_count: Size?) -> Doubt? {
+  if not @names_several() or @agrees_with(named?.columns() else Columns {}) { return none }
+  other = named else return :unnamed(
+    if @distance is none { :distance } else if @tilt is none { :tilt } else { :direction }
+  )
+
+  // A caption such as "Depth from rig floor, azimuth from grid north" doesn't title the columns.
+  is_caption = @columns() is none and @title_count != cell_count
+  if is_caption { none } else { :contradicts(other.line) }
 }
 
 // Each column's title, as its words in lower case, and how many cells the line was split into.
@@ -129,6 +189,10 @@ fn words_in(cell: Str) -> List<Text> {
 
 fn find(titles: [List<Text>], names: [Str]) -> Size? {
   titles.find_where(title => title.first() is some(word) and names.any(name => name == word))
+}
+
+fn is_true_or_grid_direction(title: List<Text>) -> Bool {
+  title is ["true" | "grid", word, ..] and directions.any(name => name == word)
 }
 
 fn unit_in(title: [Text]) -> Unit? {

@@ -72,7 +72,17 @@ test "True or Grid may come before the direction, and a direction with neither w
 test "a header that names two columns is refused if the first three would overrule it" {
   tab = open_with("MD\tTVD\tInclination\tHeading\n{tabbed_rows}")
   expect_refused_header(tab)
+  expect tab.has_text(
+    css(".problems li"),
+    "for the direction. Change that column's title to “Azi”.",
+  )
   tab.type("Survey rows", "MD\tInclination\tHeading\n{plain_rows}")
   expect_usual_stations(tab)
   expect tab.has_text(css(".how-read"), "The page can't tell the columns from that")
+}
+
+test "a header line that disagrees with another is refused" {
+  tab = open_with("MD,Azi,Inc\nMD,Inc,Azi\n{plain_rows}")
+  expect_refused_header(tab)
+  expect tab.has_text(css(".problems li"), "This header disagrees with line 2.")
 }

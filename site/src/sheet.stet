@@ -27,7 +27,7 @@ pub fn read(text: Str) -> Sheet {
   var above = List<Line>(), rows = List<Line>()
   for index, content in plain.lines() {
     line = Line { number: index + 1, content, row: cells.split(content) }
-    if is_comment(line) or line.row.all(cell => cell.is_empty()) { continue }
+    if is_comment(line, rows.is_empty()) or line.row.all(cell => cell.is_empty()) { continue }
     if rows.is_empty() and is_header(line.row) { above.push(line) } else { rows.push(line) }
   }
 
@@ -70,10 +70,11 @@ fn read_rows(rows: [Line], layout: Columns, has_three_columns: Bool) -> (Survey,
 }
 
 // A header may begin with a column of row numbers, whose title is a # too.
-fn is_comment(line: Line) -> Bool {
+fn is_comment(line: Line, is_above_rows: Bool) -> Bool {
   rest = line.content.trim().strip_prefix("#") else return false
-  rest.bytes.first() is not some('\t' | ',' | ';')
-    or Header(line.number, line.content, none).columns() is none
+  if rest.bytes.first() is not some('\t' | ',' | ';') { return true }
+  header = Header(line.number, line.content, none)
+  if is_above_rows { not header.names_several() } else { header.columns() is none }
 }
 
 // A title may have a number in it, as "Well 7" has. Two numbers make a row, even a mistyped one.

@@ -51,6 +51,28 @@ test "titles are counted against the first row, past any comments and other head
   expect faults_in(header).is_empty()
 }
 
+test "a refusal says which column has no known title" {
+  for (header, field) in [
+    ("Teufe,Azi,Inc", Field.distance),
+    ("MD,Azi,Angle", :tilt),
+    ("#,MD,Inc,Heading", :direction),
+    ("MD,TVD,Inc,True Depth", :direction),
+  ] {
+    expect faults_in("{header}\n30,4,200,29\nx") == [(1, :unclear_header(:unnamed(field)))]
+  }
+}
+
+test "with single spaces, Grid is a title of its own" {
+  expect faults_in("MD Inc Grid Azimuth\n30 4 200") == [(1, :unclear_header(:miscounted(4, 3)))]
+  expect rows_in("MD  Inc  Grid Azimuth\n30 4 200") == [(30, 4, 200)]
+}
+
+test "a caption or a comment that mentions two columns doesn't count against the header" {
+  caption = "Depth from rig floor, azimuth from grid north"
+  expect rows_in("{caption}\nMD,Inc,Azi\n30,4,200\n#,depth and,azimuth redone\n60,5,201")
+    == [(30, 4, 200), (60, 5, 201)]
+}
+
 test "without a header, columns after the third are ignored" {
   expect rows_in("0 0 0 0 0\n30 4 200 29.9 1.0") == [(0, 0, 0), (30, 4, 200)]
 }
