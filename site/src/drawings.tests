@@ -1,5 +1,6 @@
 import test_tabs { BrowserTab, css }
-import ./browsing { elbow, is_near, open_with, points_of }
+import ./browsing { add_inflow, elbow, is_near, open_with, points_of }
+import ./helpers { drawn_by, gap_to, pixel }
 
 with test_tabs
 
@@ -77,4 +78,48 @@ test "zooming centres the selected station and refines the grid, and a drag pans
 
   tab.press("0")
   expect is_near(points_of(tab, ".from-side .dots")[3], 348.0, 368.0)
+}
+
+fn line_of(tab: BrowserTab, selector: Str) -> List<Point> {
+  drawn_by(tab.attribute(css(selector), "d") else panic("it isn't a path"))
+}
+
+fn place_of(tab: BrowserTab, selector: Str) -> Point {
+  (x, y) = points_of(tab, selector, "transform")[0]
+  Point { x, y }
+}
+
+// The compass direction in which a line on the map goes on from the corner that's nearest a point,
+// or comes to it if `step` is -1.
+fn heading_at(line: [Point], point: Point, step: Int) -> F64 {
+  by_gap = line.map(corner => (corner - point).length())
+  var at = by_gap.find(by_gap.min() else 0.0) else panic("the line is empty")
+  while by_gap[at] < 1.0 { at += step }
+  along = (line[at] - point) * F64(step)
+  along.x.atan2(-along.y).to_degrees()
+}
+
+test "from above, a near-vertical well curves through its stations and its inflow" {
+  set_time_limit(120s)
+  tab = open_with("0 0.5 0\n1000 0.5 90\n2000 0.5 180")
+  add_inflow(tab, "500")
+
+  // The well spans less than 10 m, so it's drawn at 29.6 units to the metre.
+  (line, wellhead) = (line_of(tab, ".from-above .hole"), place_of(tab, ".from-above .wellhead"))
+  (inflow, second, end) = (
+    wellhead + Point { x: 1.09, y: -3.27 } * 29.6,
+    wellhead + Point { x: 4.36, y: -4.36 } * 29.6,
+    wellhead + Point { x: 8.73 } * 29.6,
+  )
+  expect (place_of(tab, ".from-above .drop") - inflow).length() < pixel
+  expect [inflow, second, end].all(point => gap_to(line, point) < pixel)
+  expect heading_at(line, wellhead, 1).is_near(0.0, 3.0)
+  expect [-1, 1].all(step => heading_at(line, second, step).is_near(90.0, 3.0))
+  expect heading_at(line, end, -1).is_near(180.0, 3.0)
+
+  for figure in [".from-above", ".from-side"] {
+    for _ in 0..6 { tab.click(css("{figure} [aria-label='Zoom in']")) }
+    expect tab.is_disabled(css("{figure} [aria-label='Zoom in']"))
+    expect gap_to(line_of(tab, "{figure} .hole"), place_of(tab, "{figure} .drop")) < pixel
+  }
 }

@@ -1,4 +1,5 @@
 import ./path { Path }
+import ./plot { Point }
 import ./reading { Azimuth, Distance, Reading, Tilt }
 import ./survey { Survey }
 
@@ -27,3 +28,27 @@ pub fn rows_of(legs: [Leg]) -> List<Row> {
 
   rows
 }
+
+// The corners of the line that an SVG path of one stroke draws.
+pub fn drawn_by(svg: Str) -> List<Point> {
+  numbers = svg.replace("M", " ").replace("L", " ").words().list()
+    .map(word => word.to_float() else panic("that isn't a number"))
+  numbers.chunks(2).list().map(pair => Point { x: pair[0], y: pair[1] })
+}
+
+// How far a point is from the nearest part of the line through some others.
+pub fn gap_to(line: [Point], point: Point) -> F64 {
+  var least = (point - line[0]).length()
+  for i in 1..line.size {
+    (along, out) = (line[i] - line[i - 1], point - line[i - 1])
+    square = along.x * along.x + along.y * along.y
+    if square == 0.0 { continue }
+    share = ((out.x * along.x + out.y * along.y) / square).clamp(0.0, 1.0)
+    least = min(least, (out - along * share).length())
+  }
+
+  least
+}
+
+// A drawing is 400 units wide, and the page never shows it wider than 520 pixels.
+pub const pixel = 0.75
