@@ -84,6 +84,10 @@ limit is never called smooth, and that a reading is only called suspect if there
 limit at it which joining its neighbours directly would ease. Those last two take the measuring of
 bends on trust. Finding the suspects is only tested.
 
+**The line that's drawn keeps to the arcs, and every inflow lies on it.** Each arc is drawn as a few
+curves that join without a corner. That they stay within a pixel of it, from the whole well to the
+greatest zoom, is only tested, on generated wells from level to nearly vertical.
+
 The trigonometry is only tested: against circles worked out by hand, and against the drilling
 handbooks' formula on generated wells. Page tests read back the figures, the drawings and the
 downloads, and paste a survey of 5,000 rows. Nothing has been compared with commercial survey software.

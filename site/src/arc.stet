@@ -11,6 +11,8 @@ pub fn Position.plus(self, move: Position) -> Position {
   Position { north: @north + move.north, east: @east + move.east, depth: @depth + move.depth }
 }
 
+pub fn Position.vector(self) -> Vector { Vector { north: @north, east: @east, down: F64(@depth) } }
+
 // How far it is sideways from the wellhead.
 pub fn Position.offset(self) -> F64 { @north.hypot(@east) }
 
@@ -67,10 +69,10 @@ fn Arc.bend_after(self, along: Distance) -> F64 {
   if @length() <= 0 { 0.0 } else { @bend * F64(along) / F64(@length()) }
 }
 
-pub fn Arc.heading_after(self, along: Distance) -> Vector {
-  angle = @bend_after(along)
-  @forward * angle.cos() + @inward * angle.sin()
-}
+pub fn Arc.heading_after(self, along: Distance) -> Vector { @heading_at(@bend_after(along)) }
+
+// The heading where the arc has bent through an angle.
+pub fn Arc.heading_at(self, angle: F64) -> Vector { @forward * angle.cos() + @inward * angle.sin() }
 
 // The move from the start of the arc to the point that's `along` it.
 pub fn Arc.move_after(self, along: Distance) -> Position {

@@ -17,10 +17,10 @@ pub fn table_rows(tab: BrowserTab) -> List<Text> {
   cells.chunks(7).list().map(row => row.join(" | "))
 }
 
-// The points of an SVG path that's made of M and L, or of a transform that's one translate.
+// The points of an SVG path that's made of M, L and Q, or of a transform that's one translate.
 pub fn points_of(tab: BrowserTab, selector: Str, attribute: Str = "d") -> List<(F64, F64)> {
   var text = tab.attribute(css(selector), attribute) else panic("it has no such attribute")
-  for mark in ["translate(", ")", "h0", "M", "L"] { text = text.replace(mark, " ") }
+  for mark in ["translate(", ")", "h0", "M", "L", "Q"] { text = text.replace(mark, " ") }
   numbers = text.words().list().map(word => word.to_float() else panic("that isn't a number"))
   numbers.chunks(2).list().map(pair => (pair[0], pair[1]))
 }

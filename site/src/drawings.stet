@@ -15,7 +15,9 @@ live stations = well.course.stations.map(station => station.position)
 live outline = plot.trace_path(well.course)
 
 // The frame leaves room for a comparison, so that it doesn't jump when a suspect is selected.
-live room_to_compare = well.cleaned.stations.map(station => station.position)
+live in_frame =
+  plot.bounds(@outline) + well.cleaned.stations.map(station => station.position.vector())
+
 live comparison = if selection.comparison is some(without) { plot.trace_path(without) } else { [] }
 
 pub view Drawings() {
@@ -65,7 +67,7 @@ pub view Drawings() {
 }
 
 view Drawing(bearing: Int, viewpoint: Viewpoint, label: Str) {
-  live whole = Frame.around(@outline + @room_to_compare, viewpoint)
+  live whole = Frame.around(@in_frame, viewpoint)
 
   <Viewport
     label={label}

@@ -29,11 +29,24 @@ pub fn rows_of(legs: [Leg]) -> List<Row> {
   rows
 }
 
-// The corners of the line that an SVG path of one stroke draws.
+// Points along an SVG path of one M and its Qs, so close that the line through them is within 0.05
+// of what a browser draws.
 pub fn drawn_by(svg: Str) -> List<Point> {
-  numbers = svg.replace("M", " ").replace("L", " ").words().list()
+  numbers = svg.replace("M", " ").replace("Q", " ").words().list()
     .map(word => word.to_float() else panic("that isn't a number"))
-  numbers.chunks(2).list().map(pair => Point { x: pair[0], y: pair[1] })
+  given = numbers.chunks(2).list().map(pair => Point { x: pair[0], y: pair[1] })
+  var points: List<Point> = [given[0]]
+  for i in 1..given.size by 2 {
+    (start, corner, end) = (given[i - 1], given[i], given[i + 1])
+    bulge = (start + end - corner * 2.0).length() / 4.0
+    steps = (bulge / 0.05).sqrt().ceil().to_int_clamped(1, 1000)
+    for step in 1..=steps {
+      t = F64(step) / F64(steps)
+      points.push(start * (1.0 - t).powi(2) + corner * (2.0 * t * (1.0 - t)) + end * t.powi(2))
+    }
+  }
+
+  points
 }
 
 // How far a point is from the nearest part of the line through some others.

@@ -63,8 +63,7 @@ pub view Inflows(frame: Frame) {
 
 // From a drop's tip to its middle. It stands square to the hole, so that it doesn't cover it.
 fn drop_body(frame: Frame, spot: Spot) -> Point {
-  station = well.course.stations[spot.station]
-  (frame.place(station.position) - frame.place(station.start)).square_to() * 18.0
+  frame.viewpoint.flatten(spot.heading).square_to() * 18.0
 }
 
 pub fn inflow_under(frame: Frame, point: Point) -> Inflow? {

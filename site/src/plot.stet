@@ -1,5 +1,6 @@
 // Flattens the path for a drawing, and fits it to the drawing's frame.
 import ./arc { Position }
+import ./heading { Vector }
 import ./path { Path, Station }
 
 // x runs to the right, and y runs down the screen.
@@ -16,15 +17,12 @@ pub fn Point.square_to(self) -> Point {
 // From above, north is up. From the side, `bearing` is the compass direction that's to the right.
 pub type Viewpoint = above | side(bearing: Int)
 
-pub fn Viewpoint.flatten(self, position: Position) -> Point {
+pub fn Viewpoint.flatten(self, vector: Vector) -> Point {
   match self {
-    :above => Point { x: position.east, y: -position.north }
+    :above => Point { x: vector.east, y: -vector.north }
     :side(bearing) => {
       angle = F64(bearing).to_radians()
-      Point {
-        x: position.north * angle.cos() + position.east * angle.sin(),
-        y: F64(position.depth),
-      }
+      Point { x: vector.north * angle.cos() + vector.east * angle.sin(), y: vector.down }
     }
   }
 }
@@ -35,17 +33,52 @@ pub fn widest_bearing(course: Path) -> Int {
   furthest.position.bearing().round().to_int_clamped(0, 360) % 360
 }
 
-// Points along the arc to a station, from end to end, with one for each degree of bend.
-pub fn trace_arc(station: Station) -> List<Position> {
-  pieces = station.arc.bend.to_degrees().ceil().to_int_clamped(1, 180)
-  List.filled_by(
-    pieces + 1,
-    i => station.position_after((station.arc.length() * i).div(pieces, :down)),
-  )
+// A piece of the hole, drawn as the parabola from `start` to `end` whose headings there meet at
+// `corner`. Pieces join smoothly, and a parabola stays one when it's flattened or enlarged, so the
+// same curves serve every drawing. They're floats, which are much quicker than a Position's depth.
+pub data Curve { start: Vector, corner: Vector, end: Vector }
+
+// How far a curve may be from its arc, in the survey's unit. That's half a unit of the closest
+// drawing there can be, which shows `least_span` at the greatest zoom.
+const most_stray = 0.00025
+
+pub fn trace_arc(station: Station) -> List<Curve> {
+  arc = station.arc
+  length = F64(arc.length())
+
+  // One parabola strays by this much, and n of them by n⁴ times less, if none bends past 45°.
+  stray = length * arc.bend.powi(3) / 128.0
+  needed = max((stray / most_stray).sqrt().sqrt(), arc.bend.to_degrees() / 45.0)
+  pieces = max(needed.ceil().to_int() else panic("an arc is finite"), 1)
+
+  bend = arc.bend / F64(pieces)
+  to_corner = length / F64(pieces) * if bend == 0.0 { 0.5 } else { (bend / 2.0).tan() / bend }
+  var curves = List<Curve>(), start = station.start.vector()
+  for piece in 0..pieces {
+    corner = start + arc.heading_at(bend * F64(piece)) * to_corner
+    end = corner + arc.heading_at(bend * F64(piece + 1)) * to_corner
+    curves.push(Curve { start, corner, end })
+    start = end
+  }
+
+  curves
 }
 
-pub fn trace_path(course: Path) -> List<Position> {
+pub fn trace_path(course: Path) -> List<Curve> {
   course.stations.flat_map(station => trace_arc(station))
+}
+
+// What a frame has to hold, to hold all of a chain of curves from the wellhead. A curve reaches no
+// further than halfway from either of its ends to its corner.
+pub fn bounds(curves: [Curve]) -> List<Vector> {
+  var places = List<Vector>()
+  for curve in curves {
+    places.push((curve.start + curve.corner) / 2.0)
+    places.push((curve.corner + curve.end) / 2.0)
+  }
+
+  if curves.last() is some(last) { places.push(last.end) }
+  places
 }
 
 // A drawing's size, and the room that's kept round the well for labels, in the drawing's units.
@@ -60,11 +93,11 @@ const least_span = 10.0
 // Where things are drawn. The one `scale` serves both ways, so that angles look as they really are.
 pub data Frame { viewpoint: Viewpoint, wellhead: Point, scale: F64 }
 
-// The closest frame that shows the wellhead and all of these positions.
-pub fn Frame.around(positions: [Position], viewpoint: Viewpoint) -> Frame {
+// The closest frame that shows the wellhead and all of these places.
+pub fn Frame.around(places: [Vector], viewpoint: Viewpoint) -> Frame {
   var low = Point {}, high = Point {}
-  for position in positions {
-    point = viewpoint.flatten(position)
+  for place in places {
+    point = viewpoint.flatten(place)
     low = Point { x: min(low.x, point.x), y: min(low.y, point.y) }
     high = Point { x: max(high.x, point.x), y: max(high.y, point.y) }
   }
@@ -74,9 +107,9 @@ pub fn Frame.around(positions: [Position], viewpoint: Viewpoint) -> Frame {
   Frame { viewpoint, wellhead: size / 2.0 - (low + high) * (scale / 2.0), scale }
 }
 
-pub fn Frame.place(self, position: Position) -> Point {
-  @wellhead + @viewpoint.flatten(position) * @scale
-}
+pub fn Frame.place(self, position: Position) -> Point { @project(position.vector()) }
+
+fn Frame.project(self, place: Vector) -> Point { @wellhead + @viewpoint.flatten(place) * @scale }
 
 // Enlarges the drawing by a factor, and brings one point of it to the middle.
 pub fn Frame.enlarged(self, factor: F64, middle: Point) -> Frame {
@@ -93,10 +126,11 @@ pub fn Frame.nearest(self, positions: [Position], point: Point) -> Size? {
   if least <= reach { gaps.find(least) } else { none }
 }
 
-// An SVG path through the positions.
-pub fn Frame.line(self, positions: [Position]) -> Text {
-  if positions.is_empty() { return "" }
-  "M" + positions.map(position => @place(position).coordinates()).join("L")
+// An SVG path along a chain of curves.
+pub fn Frame.line(self, curves: [Curve]) -> Text {
+  first = curves.first() else return ""
+  pieces = curves.map(it => "Q{@project(it.corner).coordinates()} {@project(it.end).coordinates()}")
+  "M{@project(first.start).coordinates()}{pieces.join("")}"
 }
 
 // An SVG path with a stroke of no length at each position, which a round cap shows as a dot.

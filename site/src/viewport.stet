@@ -6,7 +6,7 @@ import extra/zoomable/zoom { Extent, Zoom }
 import ./arc { Position }
 import ./plot { Frame, Point, height, width }
 
-const most_zoom = 64.0
+pub const most_zoom = 64.0
 
 // `whole` shows all of the well, and the buttons zoom toward `focus`. `on.tap` gets the frame as
 // it's drawn, and the point that was tapped in it.
