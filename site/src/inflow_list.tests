@@ -1,4 +1,4 @@
-import test_tabs { css }
+import test_tabs { css, open_tab }
 import ./browsing { add_inflow, elbow, is_near, open_with, points_of, stray }
 
 with test_tabs
@@ -84,4 +84,23 @@ test "from an inflow, the arrows go to the stations on either side of it" {
   tab.click(css(".entry"))
   tab.press_in(css(".bend-chart svg"), "right")
   expect tab.texts(css("#details-title")) == ["Line 3"]
+}
+
+test "inflows a few metres apart share a mark, and can each be selected from the list" {
+  set_time_limit(120s)
+  tab = open_tab("/")
+  add_inflow(tab, "2050")
+  for figure in [".from-above", ".from-side"] {
+    expect tab.texts(css("{figure} .drop text")) == ["1", "2–3"]
+  }
+
+  for (number, depth) in [(2, "1,734.6"), (3, "1,741.2")] {
+    entry = ".inflows li:nth-child({number}) .entry"
+    expect tab.has_text(css(entry), "True depth {depth} m")
+    tab.click(css(entry))
+    expect tab.texts(css(".facts .amount"))[0] == "{depth} m"
+  }
+
+  for _ in 0..5 { tab.click(css(".from-side [aria-label='Zoom in']")) }
+  expect tab.texts(css(".from-side .drop text")) == ["1", "2", "3"]
 }
