@@ -1,4 +1,5 @@
 // What's drawn on top of the well to point things out.
+import ./drops { Drop }
 import ./kinks { Verdict }
 import ./path { Spot }
 import ./plot { Frame, Point }
@@ -48,27 +49,24 @@ fn arcs_where(frame: Frame, is_wanted: fn(Verdict) -> Bool) -> Text {
 
 // A numbered drop whose tip is on each inflow that the path reaches.
 pub view Inflows(frame: Frame) {
-  for at, inflow in well.inflows {
-    spot = well.course.locate(inflow.distance) else continue
-    body = drop_body(frame, spot)
-    <g class="drop" transform="translate({frame.place(spot.position).coordinates()})">
+  for drop in drops_in(frame) key drop.label {
+    tip = drop.pins[0].tip
+    body = drop.middle - tip
+    <g class="drop" transform="translate({tip.coordinates()})">
       <path
         d="M0 0L13 -7.5a9 9 0 1 1 0 15z"
         transform="rotate({body.y.atan2(body.x).to_degrees()})"
       />
-      <text x={body.x} y={body.y + 4.0}>"{at + 1}"</text>
+      <text x={body.x} y={body.y + 4.0}>{drop.label}</text>
     </g>
   }
 }
 
-// From a drop's tip to its middle. It stands square to the hole, so that it doesn't cover it.
-fn drop_body(frame: Frame, spot: Spot) -> Point {
-  frame.viewpoint.flatten(spot.heading).square_to() * 18.0
+fn drops_in(frame: Frame) -> List<Drop> {
+  drops.arrange(drops.pins_for(well.inflows, well.course, frame))
 }
 
 pub fn inflow_under(frame: Frame, point: Point) -> Inflow? {
-  well.inflows.first_where(
-    inflow => well.course.locate(inflow.distance) is some(spot)
-      and (frame.place(spot.position) + drop_body(frame, spot) - point).length() <= 12.0
-  )
+  drop = try drops_in(frame).first_where(it => it.is_under(point))
+  well.inflows[drop.pins[0].number - 1]
 }

@@ -1,0 +1,42 @@
+import ./helpers { Leg, path_of, rows_of }
+import ./plot { Viewpoint }
+import ./reading { Distance }
+
+// The numbers that a person would read in a label such as "1, 3–5".
+fn numbers_in(label: Str) -> List<Int> {
+  label.split_text(", ").flat_map(run => {
+    ends = run.split_text("–").map(end => end.to_int() else panic("that isn't a number"))
+    List.filled_by(ends[ends.size - 1] - ends[0] + 1, i => ends[0] + i)
+  })
+}
+
+// Bold digits are under 7.7 units wide and 9 tall in any likely font.
+fn are_both_readable(a: Drop, b: Drop) -> Bool {
+  apart = a.middle - b.middle
+  apart.y.abs() > 9.0
+    or apart.x.abs() > 7.7 * F64(a.label.char_count() + b.label.char_count()) / 2.0
+}
+
+test "however inflows crowd on any well, each can be read in just one label" (
+  legs: List<Leg>,
+  places: List<u8>,
+) {
+  course = path_of(rows_of(legs[..min(legs.size, 5)]))
+  if course.stations.is_empty() { return }
+  inflows = places[..min(places.size, 40)].sorted().map(place => Inflow {
+    distance: Distance((course.length() * Int(place)).div(255, :down)),
+    name: "",
+  })
+
+  frame =
+    Frame.around(plot.bounds(plot.trace_path(course)), each(Viewpoint.above, Viewpoint.side(40)))
+  drops = arrange(pins_for(inflows, course, frame))
+
+  for at, drop in drops {
+    expect drops[..at].all(other => are_both_readable(drop, other))
+    expect numbers_in(drop.label) == drop.pins.map(pin => pin.number)
+  }
+
+  expect drops.flat_map(drop => drop.pins.map(pin => pin.number)).sorted()
+    == List.filled_by(inflows.size, i => i + 1)
+}
