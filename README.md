@@ -88,6 +88,12 @@ bends on trust. Finding the suspects is only tested.
 curves that join without a corner. That they stay within a pixel of it, from the whole well to the
 greatest zoom, is only tested, on generated wells from level to nearly vertical.
 
+**One inflow's mark never hides another's.** Marks that would overlap become one, such as `2–3` or
+`1, 4–6`, with a tip on each inflow, and zooming parts them. Past three runs of numbers it gives a
+count, such as `5 inflows`. A tap on it selects the first, and the list selects any. It's proved that
+no two marks are placed so that they overlap, and that none of the inflows to be marked is left out.
+Finding those, the labels, and that the marks are drawn as they were placed are only tested.
+
 The trigonometry is only tested: against circles worked out by hand, and against the drilling
 handbooks' formula on generated wells. Page tests read back the figures, the drawings and the
 downloads, and paste a survey of 5,000 rows. Nothing has been compared with commercial survey software.
@@ -121,7 +127,8 @@ It's all in site/src. These files have no vars or views.
 | cells, columns, sheet | Reading pasted text |
 | heading, arc, path | Minimum curvature, and finding a point along the well |
 | kinks | Suspect readings and sharp bends |
-| plot, explain, words, report | Fitting a drawing, the page's sentences, and the CSV files |
+| plot, drops | Tracing and fitting a drawing, and placing the inflows' marks |
+| explain, words, report | The page's sentences, and the CSV files |
 
 well.stet and selection.stet have the state, and app.stet lays out the panels.
 

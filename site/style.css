@@ -111,7 +111,8 @@ main header.row { justify-content: space-between; gap: 4px 6px }
 .inflows form > button { align-self: end }
 .complaint { grid-column: 1 / -1 }
 
-.drop path { fill: var(--water); stroke: var(--card) }
+.tip path { fill: var(--water); stroke: var(--card) }
+.drop path { stroke: var(--water); stroke-width: 17 }
 .drop text { fill: var(--card); font-size: 11px; font-weight: 700; text-anchor: middle }
 
 /* The explanation */

@@ -20,18 +20,71 @@ pub fn pins_for(inflows: [Inflow], course: Path, frame: Frame) -> List<Pin> {
 
 pub const radius = 9.0
 
-// The body of a drop, which carries its label. It stands beside the hole, so as not to cover it.
-pub type Drop { pub readonly pins: List<Pin>, pub readonly label: Text, pub readonly middle: Point }
+// The body of a drop, which stands for one inflow or several. It's a circle that's drawn out by
+// `stretch` to the left and the right, to hold its label.
+pub type Drop {
+  pub readonly pins: List<Pin>,
+  pub readonly label: Text,
+  pub readonly middle: Point,
+  pub readonly stretch: F64,
+}
   claim not @pins.is_empty()
 
-fn Drop.new(pin: Pin) -> Drop {
-  Drop { pins: [pin], label: "{pin.number}", middle: pin.tip + pin.outward * (2.0 * radius) }
+const character_width = 7.7
+
+// It stands beside the hole at its first inflow, so as not to cover it.
+fn Drop.new(take pins: List<Pin>) -> Drop {
+  require not pins.is_empty()
+  claim is_permutation(result.pins, old pins)
+
+  pins.sort_by(pin => pin.number)
+  label = label_for(pins.map(pin => pin.number))
+  stretch = F64(max(label.char_count() - 2, 0)) * character_width / 2.0
+  (tip, outward) = (pins[0].tip, pins[0].outward)
+  var middle = tip + outward * (2.0 * radius) + Point { x: outward.x * stretch }
+
+  // A wide one that the edge would cut off is moved in, unless its inflow is out of sight too.
+  if stretch > 0.0 and 0.0 <= tip.x <= plot.width {
+    middle.x = middle.x.clamp(stretch + radius, plot.width - stretch - radius)
+  }
+
+  Drop { pins, label, middle, stretch }
 }
 
-fn Drop.overlaps(self, other: Drop) -> Bool { (@middle - other.middle).length() < 2.0 * radius }
+// A label with more runs of numbers than this would hide much of the well, so it gives a count.
+const most_runs = 3
+
+// As in "2–3", or "1, 4–6" where the well comes back by itself.
+fn label_for(numbers: [Int]) -> Text {
+  var runs = List<(Int, Int)>()
+  for number in numbers {
+    if runs.last() is some(run) and run.1 + 1 == number {
+      runs[runs.size - 1].1 = number
+    } else {
+      runs.push((number, number))
+    }
+  }
+
+  if runs.size > most_runs { return "{numbers.size} inflows" }
+  runs.map(((first, last)) => if first == last { "{first}" } else { "{first}–{last}" }).join(", ")
+}
+
+fn Drop.overlaps(self, other: Drop) -> Bool {
+  apart = @middle - other.middle
+  max(apart.x.abs() - @stretch - other.stretch, 0.0).hypot(apart.y) < 2.0 * radius
+}
+
+// The middle of the circle that's nearest to a point, of all those that make up the body.
+pub fn Drop.core_near(self, point: Point) -> Point {
+  Point { ..@middle, x: point.x.clamp(@middle.x - @stretch, @middle.x + @stretch) }
+}
 
 // A tap may miss by a little.
-pub fn Drop.is_under(self, point: Point) -> Bool { (@middle - point).length() <= radius + 3.0 }
+pub fn Drop.is_under(self, point: Point) -> Bool {
+  (@core_near(point) - point).length() <= radius + 3.0
+}
+
+spec fn Drop.marks(self, number: Int) -> Bool { @pins.any(pin => pin.number == number) }
 
 pub fn arrange(pins: [Pin]) -> List<Drop> {
   // No drop covers another, and no inflow is left without one.
@@ -40,8 +93,31 @@ pub fn arrange(pins: [Pin]) -> List<Drop> {
   }
 
   claim every pin in pins {
-    any drop in result { drop.pins.any(it => it.number == pin.number) }
+    any drop in result { drop.marks(pin.number) }
   }
 
-  pins.map(pin => Drop(pin))
+  var drops = List<Drop>()
+  for done, pin in pins {
+    invariant every earlier in pins[..done] {
+      any other in drops { other.marks(earlier.number) }
+    }
+
+    // Joining two makes a wider drop, which may then reach a third.
+    var drop = Drop([pin])
+    while drops.find_where(other => other.overlaps(drop)) is some(at) {
+      invariant drop.marks(pin.number)
+      invariant every earlier in pins[..done] {
+        drop.marks(earlier.number) or any other in drops { other.marks(earlier.number) }
+      }
+
+      drop = Drop(drops.remove(at).pins + drop.pins)
+    }
+
+    drops.push(drop)
+  }
+
+  drops
 }
+
+expect label_for([7]) == "7" and label_for([2, 3]) == "2–3" and label_for([1, 4, 5, 6]) == "1, 4–6"
+expect label_for([1, 3, 5]) == "1, 3, 5" and label_for([1, 3, 5, 7, 8]) == "5 inflows"

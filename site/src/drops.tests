@@ -34,9 +34,31 @@ test "however inflows crowd on any well, each can be read in just one label" (
 
   for at, drop in drops {
     expect drops[..at].all(other => are_both_readable(drop, other))
-    expect numbers_in(drop.label) == drop.pins.map(pin => pin.number)
+    expect drop.label == "{drop.pins.size} inflows"
+      or numbers_in(drop.label) == drop.pins.map(pin => pin.number)
+    half_label = 7.7 * F64(drop.label.char_count()) / 2.0
+    expect half_label < drop.middle.x < plot.width - half_label
   }
 
   expect drops.flat_map(drop => drop.pins.map(pin => pin.number)).sorted()
     == List.filled_by(inflows.size, i => i + 1)
+}
+
+fn labels_at(tips: [(F64, F64)]) -> List<Text> {
+  pins = List.filled_by(tips.size, i => Pin {
+    number: i + 1,
+    tip: Point { x: tips[i].0, y: tips[i].1 },
+    outward: Point { y: 1.0 },
+  })
+
+  arrange(pins).map(drop => drop.label).sorted()
+}
+
+test "drops are only joined where they would overlap" {
+  expect labels_at([]).is_empty()
+  expect labels_at([(100.0, 0.0), (118.5, 0.0), (100.0, 18.5)]) == ["1", "2", "3"]
+  expect labels_at([(100.0, 0.0), (200.0, 0.0), (117.5, 0.0)]) == ["1, 3", "2"]
+
+  // The first two are clear of each other, until the second is widened by the third.
+  expect labels_at([(100.0, 0.0), (119.0, 0.0), (125.0, 0.0)]) == ["1–3"]
 }

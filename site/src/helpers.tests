@@ -32,7 +32,11 @@ pub fn rows_of(legs: [Leg]) -> List<Row> {
 // Points along an SVG path of one M and its Qs, so close that the line through them is within 0.05
 // of what a browser draws.
 pub fn drawn_by(svg: Str) -> List<Point> {
-  numbers = svg.replace("M", " ").replace("Q", " ").words().list()
+  numbers = svg
+    .replace("M", " ")
+    .replace("Q", " ")
+    .words()
+    .list()
     .map(word => word.to_float() else panic("that isn't a number"))
   given = numbers.chunks(2).list().map(pair => Point { x: pair[0], y: pair[1] })
   var points: List<Point> = [given[0]]

@@ -92,15 +92,26 @@ test "inflows a few metres apart share a mark, and can each be selected from the
   add_inflow(tab, "2050")
   for figure in [".from-above", ".from-side"] {
     expect tab.texts(css("{figure} .drop text")) == ["1", "2–3"]
+    expect tab.count(css("{figure} .tip")) == 3
   }
 
   for (number, depth) in [(2, "1,734.6"), (3, "1,741.2")] {
     entry = ".inflows li:nth-child({number}) .entry"
-    expect tab.has_text(css(entry), "True depth {depth} m")
+    expect tab.texts(css("{entry} small"))[0].starts_with("True depth {depth} m,")
     tab.click(css(entry))
     expect tab.texts(css(".facts .amount"))[0] == "{depth} m"
   }
 
   for _ in 0..5 { tab.click(css(".from-side [aria-label='Zoom in']")) }
   expect tab.texts(css(".from-side .drop text")) == ["1", "2", "3"]
+}
+
+test "a shared mark has a tip on each of its inflows, and a tap on it selects the first" {
+  tab = open_with(elbow)
+  add_inflow(tab, "90", "Upper")
+  add_inflow(tab, "100", "Lower")
+  expect is_near(points_of(tab, ".from-side .tip:has(+ .tip)", "transform")[0], 52.0, 163.55)
+  expect is_near(points_of(tab, ".from-side .tip + .tip", "transform")[0], 52.0, 173.72)
+  tab.click(css(".from-side .drop text"))
+  expect tab.texts(css("#details-title")) == ["Upper"]
 }

@@ -47,16 +47,27 @@ fn arcs_where(frame: Frame, is_wanted: fn(Verdict) -> Bool) -> Text {
   lines
 }
 
-// A numbered drop whose tip is on each inflow that the path reaches.
+// Numbered drops, with a tip on each inflow that the path reaches. The tips are drawn first, so
+// that none covers a number.
 pub view Inflows(frame: Frame) {
-  for drop in drops_in(frame) key drop.label {
-    tip = drop.pins[0].tip
-    body = drop.middle - tip
-    <g class="drop" transform="translate({tip.coordinates()})">
-      <path
-        d="M0 0L13 -7.5a9 9 0 1 1 0 15z"
-        transform="rotate({body.y.atan2(body.x).to_degrees()})"
-      />
+  live shown = drops_in(frame)
+
+  for drop in @shown key drop.pins[0].number {
+    for pin in drop.pins {
+      body = drop.core_near(pin.tip) - pin.tip
+      <g class="tip" transform="translate({pin.tip.coordinates()})">
+        <path
+          d="M0 0L{body.length() - 5.0} -7.5a9 9 0 1 1 0 15z"
+          transform="rotate({body.y.atan2(body.x).to_degrees()})"
+        />
+      </g>
+    }
+  }
+
+  for drop in @shown key drop.pins[0].number {
+    <g class="drop" transform="translate({drop.pins[0].tip.coordinates()})">
+      body = drop.middle - drop.pins[0].tip
+      <path d="M{body.x - drop.stretch} {body.y}h{2.0 * drop.stretch}"/>
       <text x={body.x} y={body.y + 4.0}>{drop.label}</text>
     </g>
   }
@@ -66,6 +77,7 @@ fn drops_in(frame: Frame) -> List<Drop> {
   drops.arrange(drops.pins_for(well.inflows, well.course, frame))
 }
 
+// A drop that stands for several gives the first of them.
 pub fn inflow_under(frame: Frame, point: Point) -> Inflow? {
   drop = try drops_in(frame).first_where(it => it.is_under(point))
   well.inflows[drop.pins[0].number - 1]

@@ -70,7 +70,8 @@ fn advice(doubt: Doubt) -> Text {
   match doubt {
     :miscounted(titles, cells) => "This header reads as {titles} titles, but the first row has {cells.with_noun("cell", "cells")}. Give each cell one title, with two or more spaces between titles and single spaces within them."
     :unnamed(field) => "It knows none of these titles for the {field.name}. Change that column's title to “{usual_title(field)}”."
-    :contradicts(line) => "This header disagrees with line {line}. Remove whichever is wrong, or make them agree."
+    :contradicts(line) =>
+      "This header disagrees with line {line}. Remove whichever is wrong, or make them agree."
   }
 }
 
