@@ -51,6 +51,8 @@ lower case, so `MD (ft)` and `Tilt from vertical` are both understood.
 - **Where a line does name all three,** any other line that names two or three has to agree with it,
   or is refused. But one that names only two, and doesn't have a title for each of the first row's
   cells, is a caption, such as `Depth from rig floor, azimuth from grid north`, and is passed over.
+- **A line that begins with `#`** is a comment, whatever it names. It's only a header if the `#` is a
+  title of its own before a tab, comma or semicolon, and the line names two columns or more.
 - **A refused header** is named by its line, with what to change in it. No path is drawn, downloads
   wait, and no row is read or blamed until it's fixed.
 
@@ -89,10 +91,10 @@ curves that join without a corner. That they stay within a pixel of it, from the
 greatest zoom, is only tested, on generated wells from level to nearly vertical.
 
 **One inflow's mark never hides another's.** Marks that would overlap become one, such as `2–3` or
-`1, 4–6`, with a tip on each inflow, and zooming parts them. Past three runs of numbers it gives a
+`1, 4–6`, with a tip on each inflow, unless zooming parts them. Past three runs of numbers it gives a
 count, such as `5 inflows`. A tap on it selects the first, and the list selects any. It's proved that
 no two marks are placed so that they overlap, and that none of the inflows to be marked is left out.
-Finding those, the labels, and that the marks are drawn as they were placed are only tested.
+Measuring an overlap, finding those inflows, the labels and the drawing itself are only tested.
 
 The trigonometry is only tested: against circles worked out by hand, and against the drilling
 handbooks' formula on generated wells. Page tests read back the figures, the drawings and the

@@ -74,7 +74,7 @@ test "a header that names two columns is refused if the first three would overru
   expect_refused_header(tab)
   expect tab.has_text(
     css(".problems li"),
-    "for the direction. Change that column's title to “Azi”.",
+    "for the direction. Change that column's title to “Azi”. If this line isn't a header, put a # before it.",
   )
   tab.type("Survey rows", "MD\tInclination\tHeading\n{plain_rows}")
   expect_usual_stations(tab)

@@ -38,8 +38,8 @@ pub fn read(text: Str) -> Sheet {
     :accepted(header) => {
       named = header?.columns()
       width = header?.width else max(first?.row.size else 0, 3)
-      (readings, problems) = read_rows(rows, named else Columns {}, width == 3)
-      Sheet { survey: readings, problems, headers, named }
+      (usable, problems) = read_rows(rows, named else Columns {}, width == 3)
+      Sheet { survey: usable, problems, headers, named }
     }
 
     // The rows aren't read at all, so that none is blamed for the header.
