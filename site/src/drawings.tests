@@ -40,10 +40,10 @@ test "the side view can be turned, and turned back" {
   expect is_near(points_of(tab, ".from-side .dots")[3], 348.0, 368.0)
 }
 
+const side_view = ".from-side .drawing > svg"
+
 // Moves the pointer to a point of the side view, in the drawing's own units.
-fn point_in_side_view(tab: BrowserTab, x: F64, y: F64) {
-  tab.point_at(css(".from-side .drawing > svg"), x, y)
-}
+fn point_in_side_view(tab: BrowserTab, x: F64, y: F64) { tab.point_at(css(side_view), x, y) }
 
 fn tap_side_view(tab: BrowserTab, x: F64, y: F64) {
   point_in_side_view(tab, x, y)
@@ -78,6 +78,57 @@ test "zooming centres the selected station and refines the grid, and a drag pans
 
   tab.press("0")
   expect is_near(points_of(tab, ".from-side .dots")[3], 348.0, 368.0)
+}
+
+// Puts two fingers on the side view, level with each other, and slides them until they're `to`
+// apart. The point halfway between them stays where it is.
+fn pinch(tab: BrowserTab, middle: Point, from: F64, to: F64) {
+  for (finger, side) in [(1, -0.5), (2, 0.5)] {
+    tab.finger_down(css(side_view), middle.x + side * from, middle.y, finger: finger)
+  }
+
+  for (finger, side) in [(1, -0.5), (2, 0.5)] {
+    tab.finger_move(css(side_view), middle.x + side * to, middle.y, finger: finger)
+  }
+
+  for finger in 1..=2 { tab.finger_up(finger) }
+}
+
+test "a pinch zooms one drawing about the fingers, selects nothing, and can be undone" {
+  tab = open_with(elbow)
+  from_above = points_of(tab, ".from-above .dots")
+
+  // The fingers are within reach of the station on line 3, and everything doubles about them.
+  middle = Point { x: 240.0, y: 350.0 }
+  pinch(tab, middle, 40.0, 80.0)
+  dots = points_of(tab, ".from-side .dots")
+  expect is_near(dots[0], -136.0, -206.0) and is_near(dots[3], 456.0, 386.0)
+  expect points_of(tab, ".from-above .dots") == from_above
+  expect tab.texts(css("#details-title")) == ["Line 4"]
+
+  // Closing them further than they opened goes no further out than the whole well.
+  pinch(tab, middle, 200.0, 40.0)
+  whole = points_of(tab, ".from-side .dots")
+  expect is_near(whole[0], 52.0, 72.0) and is_near(whole[3], 348.0, 368.0)
+}
+
+test "pinching stops at the greatest zoom" {
+  tab = open_with(elbow)
+  for _ in 0..3 { pinch(tab, Point { x: 200.0, y: 220.0 }, 40.0, 320.0) }
+  dots = points_of(tab, ".from-side .dots")
+  expect (dots[3].0 - dots[0].0).is_near(296.0 * 64.0, 0.05)
+  expect tab.is_disabled(css(".from-side [aria-label='Zoom in']"))
+}
+
+// A tab's wheel can't be turned with Ctrl held, so test/wheel.py does that.
+test "the wheel alone scrolls the page, and leaves even a zoomed drawing as it is" {
+  tab = open_with(elbow)
+  tab.resize(1280, 700)
+  tab.click(css(".from-side [aria-label='Zoom in']"))
+  (dots, top) = (points_of(tab, ".from-side .dots"), tab.bounding_box(css(side_view)).y)
+  tab.scroll_by(css(side_view), 0.0, 60.0)
+  expect points_of(tab, ".from-side .dots") == dots
+  expect tab.bounding_box(css(side_view)).y < top
 }
 
 fn line_of(tab: BrowserTab, selector: Str) -> List<Point> {
