@@ -40,6 +40,11 @@ pub type Arc {
 const least_sideways = 1e-12
 
 pub fn Arc.new(from: Reading, to: Reading) -> Arc {
+  // It sets out the way that its first reading points, and bends as far as its second one says.
+  claim result.from == from and result.to == to
+  claim identical(result.forward, heading.of(from))
+  claim identical(result.bend, heading.angle_between(from, to))
+
   (forward, end) = (heading.of(from), heading.of(to))
   sideways = end - forward * forward.dot(end)
 

@@ -32,16 +32,32 @@ spec fn keeps_depth_rule(stations: [Station]) -> Bool {
   }
 }
 
-// Each arc begins at the depth and the distance where the one above it ends.
+// Each arc begins at the place where the one above it ends, and from the very reading that that one
+// arrives at, so with the same distance, tilt and direction. The first begins at the wellhead.
 spec fn is_joined(stations: [Station]) -> Bool {
   every at in 0..stations.size {
-    start = (stations[at].start.depth, stations[at].arc.from.distance)
+    station = stations[at]
     if at == 0 {
-      start.0 == 0 and start.1 == 0
+      identical(station.start, Position { north: 0.0, east: 0.0, depth: 0 })
+        and station.arc.from == if station.distance() == 0 { station.reading() } else { wellhead }
     } else {
-      start.0 == stations[at - 1].position.depth and start.1 == stations[at - 1].distance()
+      identical(station.start, stations[at - 1].position)
+        and station.arc.from == stations[at - 1].reading()
     }
   }
+}
+
+// Whether a position is the point that's `along` the arc to a station, give or take `slack` in
+// depth.
+spec fn is_on_arc(position: Position, station: Station, along: Distance, slack: Length) -> Bool {
+  move = station.arc.move_after(along)
+  identical(position.north, station.start.north + move.north)
+    and identical(position.east, station.start.east + move.east)
+    and is_within(position.depth - (station.start.depth + move.depth), slack)
+}
+
+spec fn Station.ends_its_arc(self) -> Bool {
+  @arc.length() >= 0 and is_on_arc(@position, self, @arc.length(), 0)
 }
 
 pub type Path { pub readonly stations: List<Station> }
@@ -51,6 +67,9 @@ pub fn Path.new(survey: Survey) -> Path {
   // Every reading becomes a station, unchanged and in its own place, however suspect it is.
   claim result.stations.size == survey.readings.size
   claim every at in 0..survey.readings.size { result.stations[at].reading() == survey.readings[at] }
+
+  // Each station is where its own arc ends.
+  claim every station in result.stations { station.ends_its_arc() }
 
   var stations = List<Station>()
   for reading in survey.readings {
@@ -65,7 +84,8 @@ pub fn Path.new(survey: Survey) -> Path {
 }
 
 fn station_below(above: Reading, start: Position, reading: Reading) -> Station {
-  claim result.arc.from == above and result.arc.to == reading and result.start.depth == start.depth
+  claim result.arc.from == above and result.arc.to == reading and identical(result.start, start)
+  claim result.ends_its_arc()
   claim is_within(result.position.depth - start.depth, reading.distance - above.distance)
 
   arc = Arc(above, reading)

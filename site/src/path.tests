@@ -73,6 +73,17 @@ test "every station is where the handbook's formula puts it" (legs: List<Leg>) {
   }
 }
 
+// That each arc leaves along its first reading's heading is proved, but for the trigonometry.
+test "each arc arrives heading the way that the next one leaves, so the hole has no corner" (
+  legs: List<Leg>,
+) {
+  stations = path_of(rows_of(legs)).stations
+  for at in 1..stations.size {
+    (above, below) = (stations[at - 1].arc, stations[at].arc)
+    expect (above.heading_after(above.length()) - below.heading_after(0)).length() < 1e-7
+  }
+}
+
 test "turning the compass changes no depth and no bend, wherever north falls" (
   legs: List<Leg>,
   by: u8,
