@@ -46,7 +46,9 @@ pub fn Arc.new(from: Reading, to: Reading) -> Arc {
   claim identical(result.bend, heading.angle_between(from, to))
 
   (forward, end) = (heading.of(from), heading.of(to))
-  sideways = end - forward * forward.dot(end)
+
+  // Where the headings are all but opposite, much of what's left the first time is rounding.
+  sideways = end.without_part_along(forward).without_part_along(forward)
 
   // A straight hole needs no plane. One that turns right round fits any, so it's turned to the
   // right.

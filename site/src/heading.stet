@@ -10,6 +10,9 @@ pub fn Vector.dot(self, other: Vector) -> F64 {
 
 pub fn Vector.length(self) -> F64 { @dot(self).sqrt() }
 
+// The part of it that's square to a heading, which has to be of length 1.
+pub fn Vector.without_part_along(self, heading: Vector) -> Vector { self - heading * @dot(heading) }
+
 // Degrees from straight down.
 pub fn Vector.tilt(self) -> F64 { @north.hypot(@east).atan2(@down).to_degrees() }
 
@@ -33,12 +36,14 @@ pub fn right_of(at: Reading) -> Vector {
 // The angle in radians between two readings' headings, which drillers call the dogleg. This is the
 // haversine formula, which stays accurate for the tiny angles where an arc cosine doesn't.
 pub fn angle_between(from: Reading, to: Reading) -> F64 {
-  lean = F64(from.tilt).to_radians().sin() * F64(to.tilt).to_radians().sin()
-  turn = reading.turn(from.azimuth, to.azimuth)
-  total = haversine(F64(to.tilt) - F64(from.tilt)) + lean * haversine(F64(turn))
+  (from_tilt, to_tilt) = (F64(from.tilt), F64(to.tilt))
+  lean = from_tilt.to_radians().sin() * to_tilt.to_radians().sin()
+  turn = F64(reading.turn(from.azimuth, to.azimuth))
+  bent = haversine(to_tilt - from_tilt) + lean * haversine(turn)
 
-  // Rounding can take the total a hair past 1 when the headings are opposite.
-  2.0 * total.clamp(0.0, 1.0).sqrt().asin()
+  // This is 1 - bent, which a subtraction would lose to rounding when the headings are opposite.
+  unbent = haversine(180.0 - to_tilt - from_tilt) + lean * haversine(180.0 - turn.abs())
+  2.0 * bent.sqrt().atan2(unbent.sqrt())
 }
 
 fn haversine(degrees: F64) -> F64 { (degrees.to_radians() / 2.0).sin().powi(2) }

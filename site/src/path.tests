@@ -80,7 +80,7 @@ test "each arc arrives heading the way that the next one leaves, so the hole has
   stations = path_of(rows_of(legs)).stations
   for at in 1..stations.size {
     (above, below) = (stations[at - 1].arc, stations[at].arc)
-    expect (above.heading_after(above.length()) - below.heading_after(0)).length() < 1e-7
+    expect (above.heading_after(above.length()) - below.heading_after(0)).length() < 1e-11
   }
 }
 
