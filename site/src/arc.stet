@@ -81,16 +81,25 @@ pub fn Arc.heading_after(self, along: Distance) -> Vector { @heading_at(@bend_af
 // The heading where the arc has bent through an angle.
 pub fn Arc.heading_at(self, angle: F64) -> Vector { @forward * angle.cos() + @inward * angle.sin() }
 
+// The chord of an arc points the way that its middle does, and is a little shorter than it.
+fn Arc.chord_after(self, along: Distance) -> Vector {
+  half = @bend_after(along) / 2.0
+  shortening = if half == 0.0 { 1.0 } else { half.sin() / half }
+  @heading_at(half) * (F64(along) * shortening)
+}
+
 // The move from the start of the arc to the point that's `along` it.
 pub fn Arc.move_after(self, along: Distance) -> Position {
   claim -along <= result.depth <= along
 
-  // The chord of an arc points the way that its middle does, and is a little shorter than it.
-  half = @bend_after(along) / 2.0
-  shortening = if half == 0.0 { 1.0 } else { half.sin() / half }
-  chord = (@forward * half.cos() + @inward * half.sin()) * (F64(along) * shortening)
+  // It's the chord, with its depth rounded to a millionth. Nothing is trimmed to fit the rule.
+  spec exact = @chord_after(along)
+  claim identical(result.north, exact.north) and identical(result.east, exact.east)
+  claim Length.from_float(exact.down, :half_even) == result.depth
 
-  // No chord is longer than its arc, so this limit only ever takes away rounding.
-  depth = Length.from_float(chord.down, :half_even) else panic("a chord is no longer than its arc")
-  Position { north: chord.north, east: chord.east, depth: depth.clamp(-along, along) }
+  // A float's error is far under a millionth, so only a slip in the trigonometry could panic here.
+  chord = @chord_after(along)
+  depth = Length.from_float(chord.down, :half_even) else panic("a chord is finite")
+  if depth.abs() > along { panic("a chord is no longer than its arc") }
+  Position { north: chord.north, east: chord.east, depth }
 }

@@ -107,6 +107,16 @@ pub fn Path.locate(self, distance: Distance) -> Spot? {
       and is_within(spot.position.depth, distance)
   }
 
+  // It's on the arc that spans that distance, at the right share of the way along it.
+  claim if result is some(spot) {
+    below = @stations[spot.station]
+    along = distance - below.arc.from.distance
+    0 <= along <= below.arc.length()
+      and (along > 0 or spot.station == 0)
+      and is_on_arc(spot.position, below, along, millionth)
+      and identical(spot.heading, below.arc.heading_after(along))
+  }
+
   // The rule about depth holds between this point and every station too.
   claim if result is some(spot) {
     every station in @stations {
@@ -121,18 +131,26 @@ pub fn Path.locate(self, distance: Distance) -> Spot? {
   Spot { distance, position, heading: station.arc.heading_after(along), station: index }
 }
 
+// The last decimal place of a depth.
+const millionth: Length = 0.000001
+
 // The point that's `along` the arc to this station.
-pub fn Station.position_after(self, along: Distance) -> Position {
+fn Station.position_after(self, along: Distance) -> Position {
   require along <= @arc.length()
 
-  // The point and the station are rounded separately, which could put them a millionth too far
-  // apart.
-  left = @arc.length() - along
   position = @start.plus(@arc.move_after(along))
-  Position {
-    ..position,
-    depth: position.depth.clamp(@position.depth - left, @position.depth + left),
-  }
+  Position { ..position, depth: settled(position.depth, @position.depth, @arc.length() - along) }
+}
+
+// A point and the station that's `left` further on are rounded separately, which could put their
+// depths a millionth too far apart. Any more would be a wrong depth, which mustn't be hidden.
+fn settled(depth: Length, station_depth: Length, left: Length) -> Length {
+  require left >= 0
+  claim is_within(result - station_depth, left) and is_within(result - depth, millionth)
+  claim if is_within(depth - station_depth, left) { result == depth }
+
+  if (depth - station_depth).abs() > left + millionth { panic("a chord is no longer than its arc") }
+  depth.clamp(station_depth - left, station_depth + left)
 }
 
 // Where the last reading is, or the wellhead if there are none.

@@ -1,6 +1,6 @@
 import math { pi }
 import ./helpers { Leg, Row, path_of, rows_of }
-import ./reading { Degrees }
+import ./reading { Degrees, Tilt }
 
 fn is_at(position: Position, north: F64, east: F64, depth: F64) -> Bool {
   position.north.is_near(north, 0.001)
@@ -137,4 +137,49 @@ test "a reading added at a located point doesn't move the well" (
   finer = path_of([rows[0], (distance, tilt, azimuth), rows[1]]).stations
   expect finer[1].position.distance_to(spot.position) < 0.001
   expect finer[2].position.distance_to(path.stations[1].position) < 0.001
+}
+
+test "a depth is moved by a millionth to keep the rule, and is left alone if it keeps it" {
+  expect settled(89.999999, 100, 10) == 90 and settled(110.000001, 100, 10) == 110
+  expect [Length(90), 95.5, 110].all(depth => settled(depth, 100, 10) == depth)
+}
+
+// This hole falls short of vertical by half a millionth at 90,936, so there rounding goes either
+// way.
+test "a point where rounding would break the rule about depth is found all the same" {
+  var moved = 0
+  for step in 0..400 {
+    length = Distance(90_934 + Length.units(step * 10_001))
+    path = path_of([(0, 0.00019, 0), (length, 0.00019, 0)])
+    (station, along) = (path.stations[1], Distance(length - 0.3))
+    spot = path.locate(along) else panic("it's in the well")
+    expect station.position.depth - spot.position.depth <= 0.3
+    if spot.position.depth != station.arc.move_after(along).depth { moved += 1 }
+  }
+
+  expect moved > 0
+}
+
+// A few thousandths of a degree from straight down or up, where depth and distance all but agree.
+fn steepened(tilt: Tilt) -> Tilt {
+  lean = tilt.div(20_000, :down)
+  if tilt > 90 { 180 - lean } else { lean }
+}
+
+// The rule about depth is checked on every call, and no survey may trip that check.
+test "any point of any well is found, however close it is to vertical or to a station" (
+  legs: List<Leg>,
+  is_steep: Bool,
+) {
+  path = path_of(rows_of(legs[..min(legs.size, 3)]).map(row => {
+    (Distance(row.0 * 111), if is_steep { steepened(row.1) } else { row.1 }, row.2)
+  }))
+
+  for station in path.stations {
+    expect path.locate(station.distance())?.position == station.position
+    for gap in [millionth, 0.001, 1, 40] {
+      expect path.locate(Distance(station.distance() - gap)) is not none
+      expect path.locate(Distance(station.arc.from.distance + gap)) is not none
+    }
+  }
 }
