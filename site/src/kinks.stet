@@ -19,6 +19,10 @@ pub data Trial { bypass: Arc, peak: Sharpness, remaining: Sharpness, is_detour: 
 // The hole is on a detour if the bypass bends no more than this share of what the two arcs do.
 const detour_share = 2.0 / 3.0
 
+// Readings in whole degrees often hit that share exactly, and rounding mustn't decide those. This
+// is in radians, and far less than a survey's last decimal.
+const rounding = 1e-12
+
 // It's none for a reading at either end of the well, which has no neighbour on one side.
 pub fn try_without(path: Path, at: Size, gauge: Gauge) -> Trial? {
   stations = path.stations
@@ -37,7 +41,7 @@ pub fn try_without(path: Path, at: Size, gauge: Gauge) -> Trial? {
     bypass,
     peak: max(gauge.measure(into), gauge.measure(out_of)),
     remaining,
-    is_detour: bypass.bend <= (into.bend + out_of.bend) * detour_share,
+    is_detour: bypass.bend <= (into.bend + out_of.bend) * detour_share + rounding,
   }
 }
 

@@ -88,3 +88,55 @@ test "the path for comparison has every other reading, and no kink" {
   expect without.readings().map(reading => reading.line) == [1, 2, 4]
   expect judge_all(without, gauge) == [:smooth, :smooth, :smooth]
 }
+
+// In one vertical plane, a bend is just a change of tilt, so the rule in the README can be worked
+// out in whole numbers. Readings are 30 m apart, and sharpness is counted in half degrees.
+fn sketch_by_hand(values: [Int], limit: Int) -> Text {
+  bends =
+    List.filled_by(values.size, i => if i == 0 { 0 } else { (values[i] - values[i - 1]).abs() })
+  var letters = ""
+  for at in 0..values.size {
+    var is_stray = false
+    if 0 < at < values.size - 1 {
+      (direct, peak) = ((values[at + 1] - values[at - 1]).abs(), 2 * max(bends[at], bends[at + 1]))
+      left = [direct, 2 * bends[at - 1], 2 * (bends.get(at + 2) else 0)]
+      is_stray = peak > 2 * limit
+        and 3 * direct <= 2 * (bends[at] + bends[at + 1])
+        and (left.all(it => it <= 2 * limit) or left.all(it => 3 * it <= peak))
+    }
+
+    letters.add(
+      if is_stray {
+        "S"
+      } else if bends[at] <= limit {
+        "."
+      } else if letters.ends_with("S") {
+        "r"
+      } else {
+        "#"
+      }
+    )
+  }
+
+  letters
+}
+
+type Step = Int where -15 <= it <= 15
+
+test "any well in one plane is judged as the rule is worked out by hand" (
+  start: u8,
+  steps: List<Step>,
+) {
+  var values: List<Int> = [Int(start) % 181]
+  for step in steps[..min(steps.size, 8)] {
+    values.push((values[values.size - 1] + step).clamp(0, 180))
+  }
+
+  expect sketch(tilts(values.map(it => Tilt(it)))) == sketch_by_hand(values, 5)
+}
+
+test "a reading whose removal takes away exactly a third of the bending is suspect, at any tilt" {
+  // The hole bends by 10° and back by 2°, and by 8° without that reading.
+  base = each(0..170)
+  expect sketch(tilts([0, 0, 10, 8, 8].map(it => Tilt(base + it)))) == "..S.."
+}
