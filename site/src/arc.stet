@@ -1,5 +1,6 @@
 // The minimum curvature method: two readings are joined by the one circular arc that leaves along
 // the first one's heading, arrives along the second's, and is as long as the hole between them.
+import math { pi }
 import ./heading { Vector }
 import ./reading { Distance, Length, Reading }
 
@@ -26,12 +27,15 @@ pub fn Position.distance_to(self, other: Position) -> F64 {
 // to what the page shows, so a bend that's shown as equal to the limit is never over it.
 pub type Sharpness = Decimal(2)
 
-// `bend` is in radians. `forward` is the heading at the start, and `inward` points from there to
-// the middle of the circle.
+// An angle between two headings, in radians.
+pub type Bend = F64 where 0.0 <= it <= pi
+
+// `forward` is the heading at the start, and `inward` points from there to the middle of the
+// circle.
 pub type Arc {
   pub readonly from: Reading,
   pub readonly to: Reading,
-  pub readonly bend: F64,
+  pub readonly bend: Bend,
   forward: Vector,
   inward: Vector,
 }

@@ -24,7 +24,7 @@ fn bar(station: Station, height: F64) -> Text {
 }
 
 fn bars(verdict: Verdict) -> Text {
-  stations = well.judged(verdict).map(at => well.course.stations[at])
+  stations = kinks.judged(well.verdicts, verdict).map(at => well.course.stations[at])
   stations.map(station => bar(station, F64(well.gauge.measure(station.arc)))).join("")
 }
 

@@ -1,6 +1,6 @@
 // Tells a reading that's probably wrong from a bend that's probably real. It only reads the path,
 // so a suspect reading always stays in the calculation.
-import ./arc { Arc, Sharpness }
+import ./arc { Arc, Bend, Sharpness }
 import ./path { Path, Station }
 import ./survey { Survey }
 
@@ -25,11 +25,17 @@ const rounding = 1e-12
 
 // It's none for a reading at either end of the well, which has no neighbour on one side.
 pub fn try_without(path: Path, at: Size, gauge: Gauge) -> Trial? {
+  claim if result is some(trial) {
+    (into, out_of) = (path.stations[at].arc, path.stations[at + 1].arc)
+    if trial.bypass.bend <= into.bend and trial.bypass.bend <= out_of.bend { trial.is_detour }
+  }
+
   stations = path.stations
   (into, out_of) = ((try stations.get(at)).arc, (try stations.get(at + 1)).arc)
   if into.length() == 0 { return none }
 
   bypass = Arc(into.from, out_of.to)
+  proof least_bend_is_within_share(bypass.bend, into.bend, out_of.bend)
   var remaining = gauge.measure(bypass)
   if at > 0 {
     remaining = max(remaining, gauge.measure(stations[at - 1].arc))
@@ -59,10 +65,63 @@ fn is_suspect(path: Path, at: Size, gauge: Gauge) -> Bool {
   try_without(path, at, gauge) is some(trial) and trial.erases_kink(gauge.limit)
 }
 
+// The README's rule for a suspect reading, written out apart from the code that applies it.
+spec fn is_stray(stations: [Station], at: Int, gauge: Gauge) -> Bool {
+  has_neighbours = 0 <= at < stations.size - 1 and stations[at].distance() > 0
+  has_neighbours and {
+    (into, out_of) = (stations[at].arc, stations[at + 1].arc)
+    bypass = Arc(into.from, out_of.to)
+    kink = max(gauge.measure(into), gauge.measure(out_of))
+    above = if at == 0 { bypass } else { stations[at - 1].arc }
+    below = if at + 2 == stations.size { bypass } else { stations[at + 2].arc }
+    left = max(gauge.measure(bypass), max(gauge.measure(above), gauge.measure(below)))
+    kink > gauge.limit
+      and bypass.bend <= (into.bend + out_of.bend) * (2.0 / 3.0) + 1e-12
+      and (left <= gauge.limit or left * 3 <= kink)
+  }
+}
+
+spec fn verdict_on(stations: [Station], at: Int, gauge: Gauge) -> Verdict {
+  require 0 <= at < stations.size
+
+  if is_stray(stations, at, gauge) {
+    :suspect
+  } else if gauge.measure(stations[at].arc) <= gauge.limit {
+    :smooth
+  } else if is_stray(stations, at - 1, gauge) {
+    :rebound
+  } else {
+    :sharp
+  }
+}
+
+// Whether the only sharp arcs in a well are at this reading, and its neighbours are joined by a
+// gentle one that bends no more than either of those.
+spec fn is_lone_spike(stations: [Station], at: Int, gauge: Gauge) -> Bool {
+  require 0 < at < stations.size - 1
+
+  (into, out_of) = (stations[at].arc, stations[at + 1].arc)
+  bypass = Arc(into.from, out_of.to)
+  (gauge.measure(into) > gauge.limit or gauge.measure(out_of) > gauge.limit)
+    and gauge.measure(bypass) <= gauge.limit
+    and bypass.bend <= into.bend
+    and bypass.bend <= out_of.bend
+    and every other, station in stations {
+      at <= other <= at + 1 or gauge.measure(station.arc) <= gauge.limit
+    }
+}
+
+proof fn least_bend_is_within_share(least: Bend, first: Bend, second: Bend) {
+  claim if least <= first and least <= second {
+    least <= (first + second) * detour_share + rounding
+  }
+}
+
 pub fn judge(path: Path, at: Size, gauge: Gauge) -> Verdict {
   require at < path.stations.size
 
   spec stations = path.stations
+  claim result == verdict_on(stations, at, gauge)
 
   // A bend that's over the limit is never passed as smooth, and one within it is never called
   // sharp.
@@ -81,17 +140,60 @@ pub fn judge(path: Path, at: Size, gauge: Gauge) -> Verdict {
     }
   }
 
+  // A reading that makes the only kink in a well is never missed.
+  claim if 0 < at < stations.size - 1 and is_lone_spike(stations, at, gauge) { result == :suspect }
+
   if is_suspect(path, at, gauge) { return :suspect }
   if gauge.measure(path.stations[at].arc) <= gauge.limit { return :smooth }
   if at > 0 and is_suspect(path, at - 1, gauge) { :rebound } else { :sharp }
 }
 
 pub fn judge_all(path: Path, gauge: Gauge) -> List<Verdict> {
+  spec stations = path.stations
+  claim result.size == stations.size
+  claim every at, verdict in result { verdict == verdict_on(stations, at, gauge) }
+
+  // No bend over the limit goes unflagged: its row is sharp or suspect, or the row above is
+  // suspect.
+  claim every at, station in stations {
+    gauge.measure(station.arc) <= gauge.limit
+      or result[at] is :sharp | :suspect
+      or (at > 0 and result[at - 1] == :suspect)
+  }
+
+  // Nobody is sent to check a reading in a well that has no sharp bend.
+  claim if stations.all(station => gauge.measure(station.arc) <= gauge.limit) {
+    result.all(verdict => verdict == :smooth)
+  }
+
   List.filled_by(path.stations.size, at => judge(path, at, gauge))
+}
+
+// The indexes of the stations that have one verdict.
+pub fn judged(verdicts: [Verdict], wanted: Verdict) -> List<Size> {
+  claim every at in result { at < verdicts.size and verdicts[at] == wanted }
+  claim every at, verdict in verdicts { verdict != wanted or result.has(at) }
+  claim every i in 1..result.size { result[i - 1] < result[i] }
+
+  var found = List<Size>()
+  for at, verdict in verdicts {
+    if verdict == wanted { found.push(at) }
+  }
+
+  found
 }
 
 // A second path for comparison, as it would be without the readings on some lines.
 pub fn path_without(path: Path, lines: [Int]) -> Path {
+  claim result.readings() == path.readings().filter(reading => not lines.has(reading.line))
+
   left_out = Set.of(lines)
-  Path(Survey(path.readings().filter(reading => not left_out.has(reading.line))))
+  kept = path.readings().filter(reading => not left_out.has(reading.line))
+  prove kept == path.readings().filter(reading => not lines.has(reading.line))
+  prove every later in 0..kept.size {
+    every earlier in 0..later { kept[earlier].distance < kept[later].distance }
+  }
+
+  prove Survey(kept).readings == kept
+  Path(Survey(kept))
 }

@@ -46,12 +46,18 @@ test "a hole that turns right round makes a half circle to its right" {
   expect is_at(bottom([(0, 0, 0), (100, 180, 0)]).position, 0.0, 200.0 / pi, 0.0)
 }
 
+fn handbook_dogleg(from: Row, to: Row) -> F64 {
+  (i1, i2, turned) = (F64(from.1) * pi / 180.0, F64(to.1) * pi / 180.0, F64(to.2) - F64(from.2))
+  cosine = (i2 - i1).cos() - i1.sin() * i2.sin() * (1.0 - (turned * pi / 180.0).cos())
+  cosine.clamp(-1.0, 1.0).acos()
+}
+
 // The method as the drilling handbooks print it, which shares nothing with arc.stet. It gives the
 // move north, east and down, or none for a reversal, where its ratio factor is infinite.
 fn handbook_move(from: Row, to: Row) -> (F64, F64, F64)? {
   (i1, a1) = (F64(from.1) * pi / 180.0, F64(from.2) * pi / 180.0)
   (i2, a2) = (F64(to.1) * pi / 180.0, F64(to.2) * pi / 180.0)
-  dogleg = ((i2 - i1).cos() - i1.sin() * i2.sin() * (1.0 - (a2 - a1).cos())).clamp(-1.0, 1.0).acos()
+  dogleg = handbook_dogleg(from, to)
   if dogleg > pi - 1e-6 { return none }
   ratio = if dogleg < 1e-6 { 1.0 } else { 2.0 / dogleg * (dogleg / 2.0).tan() }
   scale = (F64(to.0) - F64(from.0)) / 2.0 * ratio
@@ -69,6 +75,22 @@ test "every station is where the handbook's formula puts it" (legs: List<Leg>) {
     move = handbook_move(above, rows[i]) else return
     (north, east, depth) = (north + move.0, east + move.1, depth + move.2)
     expect is_at(station.position, north, east, depth)
+    above = rows[i]
+  }
+}
+
+// The claims about suspects take this measure on trust.
+test "every bend is as sharp as the handbook says, to the hundredth that's shown" (
+  legs: List<Leg>,
+) {
+  (rows, standard_length) = (rows_of(legs), each(30, 100))
+  var above: Row = (0, 0, 0)
+  for i, station in path_of(rows).stations {
+    degrees = handbook_dogleg(above, rows[i]) * 180.0 / pi
+    expected = degrees * F64(standard_length) / F64(legs[i].length)
+
+    // An arc cosine is only good to a millionth of a degree or so.
+    expect F64(station.arc.sharpness(standard_length)).is_near(expected, 0.0053)
     above = rows[i]
   }
 }

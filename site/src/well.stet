@@ -2,7 +2,7 @@
 import storage
 import extra/code_view { CodeField, Mark }
 import ./examples { Example }
-import ./kinks { Gauge, Verdict }
+import ./kinks { Gauge }
 import ./path { Path }
 import ./project { Inflow, Limit, Project }
 import ./sheet
@@ -38,22 +38,13 @@ pub live gauge = Gauge { limit: @limit, standard_length: @unit.standard_length }
 pub live verdicts = kinks.judge_all(@course, @gauge)
 
 // These are indexes of stations.
-pub live suspects = judged(:suspect)
-pub live sharp_bends = judged(:sharp)
+pub live suspects = kinks.judged(@verdicts, :suspect)
+pub live sharp_bends = kinks.judged(@verdicts, :sharp)
 
 pub live suspect_lines = @suspects.map(at => @course.stations[at].reading().line)
 
 // The path as it would be without any of the suspects. It's only ever shown for comparison.
 pub live cleaned = kinks.path_without(@course, @suspect_lines)
-
-pub fn judged(wanted: Verdict) -> List<Size> {
-  var found = List<Size>()
-  for at, verdict in @verdicts {
-    if verdict == wanted { found.push(at) }
-  }
-
-  found
-}
 
 pub fn set_limit(chosen: Limit) { @limit = chosen }
 pub fn set_unit(chosen: Unit) { @unit = chosen }
