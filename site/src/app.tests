@@ -28,6 +28,29 @@ test "rows that are out of order are named, and the text is left as it was" {
   expect tab.count(css(".problems")) == 0 and table_rows(tab).size == 4
 }
 
+test "each row that can't be read is told what's wrong with it, and is passed over for the order" {
+  rows = [
+    "30;0;0",
+    "1,250;2;45",
+    "60;2;4;5",
+    "60;2;361",
+    "60;1e300;0",
+    "60;2;the tool stuck in the hole",
+    "20;2;45",
+  ]
+
+  tab = open_with(rows.join("\n"))
+  expect tab.texts(css(".problems li")) == [
+    "Line 2 “1,250” could be 1250 or 1.250. Write it without the comma.",
+    "Line 3 There's a fourth number. Has a comma or a space cut one in two?",
+    "Line 4 The direction 361 isn't from 0° to 360°.",
+    "Line 5 The tilt 1e300 isn't from 0° to 180°.",
+    "Line 6 The direction “the tool stuck i…” isn't a number.",
+    "Line 7 The distance 20 isn't more than the 30 on line 1.",
+  ]
+  expect table_rows(tab).size == 1 and tab.is_disabled("Download")
+}
+
 test "a header in feet is pointed out, and in feet a bend is per 100" {
   tab = open_with("Azi,Inc,MD (ft)\n0,0,0\n90,90,300")
   expect tab.texts(css(".how-read"))

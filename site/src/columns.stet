@@ -87,6 +87,8 @@ pub fn lay_out(headers: [Header], cell_count: Size?) -> Layout {
       or [header.distance, header.tilt, header.direction].all(it => it is some(at) and at < 3)
   }
 
+  claim if result is :accepted(some(header)) { headers.has(header) }
+
   // No line that names two columns is overruled, unless it's a caption to one that names all three.
   claim if result is :accepted(named) {
     (named is not some(it) or count_named(it) == 3) and every header in headers {
@@ -103,6 +105,12 @@ pub fn lay_out(headers: [Header], cell_count: Size?) -> Layout {
 
   claim if headers is [only] and count_named(only) == 3 and only.title_count == cell_count {
     result == :accepted(only)
+  }
+
+  // A refusal always says which line to fix.
+  claim if result is :refused(refusals) {
+    not refusals.is_empty()
+      and refusals.all(refusal => headers.any(header => header.line == refusal.line))
   }
 
   named = headers.last_where(

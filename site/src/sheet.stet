@@ -1,8 +1,10 @@
 // Reads the pasted text, and names each row that can't be used.
 import ./cells
-import ./columns { Columns, Doubt, Field, Header }
+import ./columns { Columns, Doubt, Field, Header, Layout }
 import ./reading { Azimuth, Degrees, Distance, Length, Reading, Tilt }
 import ./survey { Backstep, Survey }
+
+part sheet/rules
 
 pub type Fault =
   | missing(Field)
@@ -22,23 +24,50 @@ pub data Sheet { survey: Survey, problems: List<Problem>, headers: List<Int>, na
 
 data Line { number: Int, content: Str, row: List<Text> }
 
-pub fn read(text: Str) -> Sheet {
-  plain = text.replace("\u{feff}", "")
-  var above = List<Line>(), rows = List<Line>()
-  for index, content in plain.lines() {
-    line = Line { number: index + 1, content, row: cells.split(content) }
-    if is_comment(line, rows.is_empty()) or line.row.all(cell => cell.is_empty()) { continue }
-    if rows.is_empty() and is_header(line.row) { above.push(line) } else { rows.push(line) }
+// The lines of a text that aren't blank or comments. `above` are those before the first row.
+type Table { above: List<Line>, rows: List<Line> }
+  claim every later in 0..@rows.size {
+    every earlier in 0..later { @rows[earlier].number < @rows[later].number }
   }
 
-  first: read Line? = rows.first()
-  headers = above.map(line => line.number)
-  titled = above.map(line => Header(line.number, line.content, first?.content))
+// Which cells of a row are read, and whether a fourth number is a mistake.
+data Format { at: Columns, has_three_columns: Bool }
+
+// The spec functions that these claims name are in sheet/rules.stet.
+pub fn read(text: Str) -> Sheet {
+  spec given = Table(text.replace("\u{feff}", "").lines())
+  spec stations = result.survey.readings
+
+  // The rows are read by the columns that `lay_out` chose, and each is accounted for.
+  claim if layout_of(given) is :accepted(header) {
+    format = format_of(given, header)
+    result.named == (if header is none { none } else { some(format.at) })
+      and names_the_offenders(given.rows, format, result.problems)
+      and stops_at_the_first(given.rows, format, result.problems, stations)
+  }
+
+  // If it refused the header, no row is read and none is blamed.
+  claim if layout_of(given) is :refused(refusals) {
+    stations.is_empty()
+      and result.problems
+        == refusals.map(it => Problem { line: it.line, fault: :unclear_header(it.doubt) })
+  }
+
+  // Part of a well never passes for all of it, and no line is taken for a header in silence.
+  claim if result.problems.is_empty() { stations.size == given.rows.size }
+  claim result.headers == given.above.map(line => line.number)
+
+  plain = text.replace("\u{feff}", "")
+  table = Table(plain.lines())
+  first: read Line? = table.rows.first()
+  headers = table.above.map(line => line.number)
+  titled = table.above.map(line => Header(line.number, line.content, first?.content))
   match columns.lay_out(titled, first?.row.size) {
     :accepted(header) => {
       named = header?.columns()
       width = header?.width else max(first?.row.size else 0, 3)
-      (usable, problems) = read_rows(rows, named else Columns {}, width == 3)
+      format = Format { at: named else Columns {}, has_three_columns: width == 3 }
+      (usable, problems) = table.read_rows(format)
       Sheet { survey: usable, problems, headers, named }
     }
 
@@ -50,23 +79,109 @@ pub fn read(text: Str) -> Sheet {
   }
 }
 
-fn read_rows(rows: [Line], layout: Columns, has_three_columns: Bool) -> (Survey, List<Problem>) {
-  var readings = List<Reading>(), problems = List<Problem>()
-  for line in rows {
-    readings.push(read_row(line.number, line.row, layout, has_three_columns) catch fault {
-      problems.push(Problem { line: line.number, fault })
-      continue
-    })
+fn Table.new(lines: [Str]) -> Table {
+  claim every line in result.above { is_line_of(lines, line) }
+  claim every line in result.rows { is_line_of(lines, line) }
+
+  // Only a blank line or a comment is passed over.
+  claim every index, content in lines {
+    result.rows.any(line => line.number == index + 1)
+      or result.above.any(line => line.number == index + 1)
+      or content.trim().starts_with("#")
+      or cells.split(content).all(cell => cell.is_empty())
   }
 
-  usable =
-    readings.filter(reading => problems.first() is not some(first) or reading.line < first.line)
-  for backstep in survey.backsteps(readings) {
-    problems.push(Problem { line: backstep.reading.line, fault: :out_of_order(backstep) })
+  // No line is taken for a header if it has two numbers, or if there's a row above it.
+  claim every line in result.above {
+    line.row.count(cell => cells.number(cell) is not none) < 2
+      and result.rows.all(row => line.number < row.number)
+  }
+
+  var above = List<Line>(), rows = List<Line>()
+  for index, content in lines {
+    line = Line { number: index + 1, content, row: cells.split(content) }
+    if is_comment(line, rows.is_empty()) or line.row.all(cell => cell.is_empty()) { continue }
+    if rows.is_empty() and is_header(line.row) { above.push(line) } else { rows.push(line) }
+  }
+
+  Table { above, rows }
+}
+
+fn Table.read_rows(self, format: Format) -> (Survey, List<Problem>) {
+  claim names_the_offenders(@rows, format, result.1)
+  claim stops_at_the_first(@rows, format, result.1, result.0.readings)
+
+  (readings, unreadable, usable) = @read_each(format)
+  problems = with_backsteps(unreadable, readings)
+  taken = Survey(readings[..usable])
+  spec kept = taken.readings.size
+  prove every at in 0..kept { reading_on(@rows[at], format) == readings[at] }
+  prove kept == @rows.size or problems.any(problem => problem.line == @rows[kept].number)
+  prove every at in 1..kept { readings[at].distance > readings[at - 1].distance }
+  prove every at in kept..readings.size {
+    kept < @rows.size and readings[at].line >= @rows[kept].number
+  }
+
+  prove every problem in unreadable { kept < @rows.size and problem.line >= @rows[kept].number }
+  prove every problem in problems { kept < @rows.size and problem.line >= @rows[kept].number }
+  prove problems.first()?.line == @rows.get(kept)?.number
+  (taken, problems)
+}
+
+// Gives the readings, the rows that can't be read, and how many readings are above the first of
+// those.
+fn Table.read_each(self, format: Format) -> (List<Reading>, List<Problem>, Size) {
+  claim are_sorted_out(@rows, format, result.0, result.1)
+  claim counts_usable(@rows, format, result.0, result.1, result.2)
+
+  var readings = List<Reading>(), unreadable = List<Problem>(), usable = 0
+  for done, line in @rows {
+    invariant every reading in readings { done > 0 and reading.line <= @rows[done - 1].number }
+    invariant every problem in unreadable { done > 0 and problem.line <= @rows[done - 1].number }
+    invariant are_sorted_out(@rows[..done], format, readings, unreadable)
+    invariant counts_usable(@rows[..done], format, readings, unreadable, usable)
+
+    readings.push(read_row(line, format) catch fault {
+      unreadable.push(Problem { line: line.number, fault })
+      continue
+    })
+
+    if unreadable.is_empty() { usable += 1 }
+  }
+
+  (readings, unreadable, usable)
+}
+
+// Adds the readings that are out of order, each in its place by line.
+fn with_backsteps(unreadable: [Problem], readings: [Reading]) -> List<Problem> {
+  proved require are_in_order(unreadable)
+    and survey.are_in_order(readings)
+    and are_apart(unreadable, readings)
+  claim are_in_order(result)
+  claim every problem in unreadable { result.has(problem) }
+  claim every at in 1..readings.size {
+    readings[at].distance > readings[at - 1].distance
+      or result.has(problem_of(readings[at], readings[at - 1]))
+  }
+
+  claim every problem in result {
+    unreadable.has(problem) or any at in 1..readings.size {
+      readings[at].distance <= readings[at - 1].distance
+        and problem == problem_of(readings[at], readings[at - 1])
+    }
+  }
+
+  steps = survey.backsteps(readings)
+  misplaced = steps.map(step => Problem { line: step.reading.line, fault: :out_of_order(step) })
+  prove are_in_order(misplaced)
+  prove every problem in misplaced { unreadable.all(other => other.line != problem.line) }
+  var problems = unreadable + misplaced
+  prove every i in 0..problems.size {
+    every j in 0..problems.size { i == j or problems[i].line != problems[j].line }
   }
 
   problems.sort_by(problem => problem.line)
-  (Survey(usable), problems)
+  problems
 }
 
 // A header may begin with a column of row numbers, whose title is a # too.
@@ -79,28 +194,33 @@ fn is_comment(line: Line, is_above_rows: Bool) -> Bool {
 
 // A title may have a number in it, as "Well 7" has. Two numbers make a row, even a mistyped one.
 fn is_header(row: [Text]) -> Bool {
-  is_number = row.map(cell => cells.number(cell) is not none)
-  is_number.first() == false and is_number.count(it => it) < 2
+  row.first() is some(first)
+    and cells.number(first) is none
+    and row.count(cell => cells.number(cell) is not none) < 2
 }
 
-fn read_row(line: Int, row: [Text], layout: Columns, has_three_columns: Bool) -> Reading {
+fn read_row(line: Line, format: Format) -> Reading {
+  claim reading_on(line, format) == if succeeds { some(result) } else { none }
+
+  row = line.row
+
   // A fourth number most likely means that a comma or a space has cut one of the three in two.
-  if has_three_columns and row.get(3) is some(cell) and cells.number(cell) is not none {
+  if format.has_three_columns and row.get(3) is some(cell) and cells.number(cell) is not none {
     fail Fault.extra_number
   }
 
-  distance = read_distance(row.get(layout.distance) else "")
-  tilt = read_angle(:tilt, row.get(layout.tilt) else "", 180)
+  distance = read_distance(row.get(format.at.distance) else "")
+  tilt = read_angle(:tilt, row.get(format.at.tilt) else "", 180)
 
   // Surveys often give no direction where the hole is vertical, since it has none.
-  direction = row.get(layout.direction) else ""
+  direction = row.get(format.at.direction) else ""
   azimuth = if tilt == 0 and direction is "" | "-" {
     0
   } else {
     read_angle(:direction, direction, 360)
   }
 
-  Reading { line, distance, tilt, azimuth }
+  Reading { line: line.number, distance, tilt, azimuth }
 }
 
 pub fn read_distance(cell: Str) -> Distance {

@@ -26,6 +26,13 @@ pub fn Survey.new(readings: [Reading]) -> Survey {
 // A reading that's no further along the well than the one above it. Either could be the wrong one.
 pub data Backstep { reading: Reading, above: Reading }
 
+// Whether readings are in the order of their lines, with no line twice.
+pub spec fn are_in_order(readings: [Reading]) -> Bool {
+  every later in 0..readings.size {
+    every earlier in 0..later { readings[earlier].line < readings[later].line }
+  }
+}
+
 pub fn backsteps(readings: [Reading]) -> List<Backstep> {
   // Every offending row is named, and no other is.
   claim every at in 1..readings.size {
@@ -39,8 +46,16 @@ pub fn backsteps(readings: [Reading]) -> List<Backstep> {
     }
   }
 
+  // They're named once each, in the order of their lines.
+  claim if are_in_order(readings) { are_in_order(result.map(found => found.reading)) }
+
   var named = List<Backstep>()
   for at in 1..readings.size {
+    invariant if are_in_order(readings) {
+      are_in_order(named.map(found => found.reading))
+        and named.all(found => found.reading.line <= readings[at - 1].line)
+    }
+
     (above, reading) = (readings[at - 1], readings[at])
     if reading.distance <= above.distance { named.push(Backstep { reading, above }) }
   }

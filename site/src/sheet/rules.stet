@@ -1,0 +1,138 @@
+// What a pasted text has to be read as. This is written apart from the code, which is proved to
+// agree.
+part of sheet
+
+spec fn is_line_of(lines: [Str], line: Line) -> Bool {
+  1 <= line.number <= lines.size
+    and line.content == lines[line.number - 1]
+    and line.row == cells.split(line.content)
+}
+
+// Every line above the rows has a say, and is measured against the first row.
+spec fn layout_of(table: Table) -> Layout {
+  first = table.rows.first()
+  headers = table.above.map(line => Header(line.number, line.content, first?.content))
+  columns.lay_out(headers, first?.row.size)
+}
+
+// The columns are where the chosen header puts them, or else the first three.
+spec fn format_of(table: Table, chosen: Header?) -> Format {
+  at = Columns {
+    distance: chosen?.distance else 0,
+    tilt: chosen?.tilt else 1,
+    direction: chosen?.direction else 2,
+    unit: chosen?.unit,
+  }
+
+  has_three_columns = match chosen {
+    some(header) => header.width == 3
+    none => table.rows.is_empty() or table.rows[0].row.size <= 3
+  }
+
+  Format { at, has_three_columns }
+}
+
+spec fn number_in(row: [Text], column: Size) -> F64? { cells.number(try row.get(column)) }
+
+spec fn angle_in(row: [Text], column: Size) -> Degrees? {
+  Degrees.from_float(try number_in(row, column), :half_even)
+}
+
+// What a row says when it's read by these columns. It's none if the row can't be used.
+spec fn reading_on(line: Line, format: Format) -> Reading? {
+  opaque
+
+  claim result is not some(reading) or reading.line == line.number
+
+  row = line.row
+  if format.has_three_columns and number_in(row, 3) is not none { return none }
+  distance = try Length.from_float(try number_in(row, format.at.distance), :half_even)
+  tilt = try angle_in(row, format.at.tilt)
+  is_left_out = format.at.direction >= row.size or row[format.at.direction] is "" | "-"
+  azimuth = if tilt == 0 and is_left_out { 0 } else { try angle_in(row, format.at.direction) }
+  is_in_range = 0 <= distance <= 100_000 and 0 <= tilt <= 180 and 0 <= azimuth <= 360
+  if cells.is_ambiguous(row[format.at.distance]) or not is_in_range { return none }
+  Reading { line: line.number, distance, tilt, azimuth }
+}
+
+spec fn problem_of(reading: Reading, above: Reading) -> Problem {
+  Problem { line: reading.line, fault: :out_of_order(Backstep { reading, above }) }
+}
+
+// A row is named exactly if it can't be read, or is no further along than the last one that could.
+// Each is named once, in the order of the lines.
+spec fn names_the_offenders(rows: [Line], format: Format, problems: [Problem]) -> Bool {
+  readings = rows.filter_map(row => reading_on(row, format))
+  (every row in rows {
+    reading_on(row, format) is not none or problems.any(problem => problem.line == row.number)
+  })
+    and (every at in 1..readings.size {
+      readings[at].distance > readings[at - 1].distance
+        or problems.has(problem_of(readings[at], readings[at - 1]))
+    })
+    and (every problem in problems {
+      rows.any(row => row.number == problem.line and reading_on(row, format) is none)
+        or any at in 1..readings.size {
+          readings[at].distance <= readings[at - 1].distance
+            and problem == problem_of(readings[at], readings[at - 1])
+        }
+    })
+    and every at in 1..problems.size { problems[at - 1].line < problems[at].line }
+}
+
+// The readings are what the rows say, one for one, down to the first problem or else to the end.
+spec fn stops_at_the_first(
+  rows: [Line],
+  format: Format,
+  problems: [Problem],
+  readings: [Reading],
+) -> Bool {
+  readings.size <= rows.size
+    and (every at, reading in readings { reading_on(rows[at], format) == reading })
+    and problems.first()?.line == rows.get(readings.size)?.number
+}
+
+// The rest say what's known partway through reading the rows.
+
+spec fn are_in_order(problems: [Problem]) -> Bool {
+  every later in 0..problems.size {
+    every earlier in 0..later { problems[earlier].line < problems[later].line }
+  }
+}
+
+spec fn are_apart(problems: [Problem], readings: [Reading]) -> Bool {
+  every problem in problems { readings.all(reading => reading.line != problem.line) }
+}
+
+// Whether each of these rows has gone to the one list that it belongs in, and nothing else has.
+spec fn are_sorted_out(
+  rows: [Line],
+  format: Format,
+  readings: [Reading],
+  unreadable: [Problem],
+) -> Bool {
+  readings == rows.filter_map(row => reading_on(row, format))
+    and survey.are_in_order(readings)
+    and are_in_order(unreadable)
+    and are_apart(unreadable, readings)
+    and (every row in rows {
+      reading_on(row, format) is not none or unreadable.any(problem => problem.line == row.number)
+    })
+    and every problem in unreadable {
+      rows.any(row => row.number == problem.line and reading_on(row, format) is none)
+    }
+}
+
+// Whether `usable` counts the rows above the first that can't be read.
+spec fn counts_usable(
+  rows: [Line],
+  format: Format,
+  readings: [Reading],
+  unreadable: [Problem],
+  usable: Int,
+) -> Bool {
+  0 <= usable <= readings.size <= rows.size
+    and (every at in 0..usable { reading_on(rows[at], format) == readings[at] })
+    and unreadable.first()?.line == rows.get(usable)?.number
+    and every at in usable..readings.size { readings[at].line > rows[usable].number }
+}
