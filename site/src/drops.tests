@@ -62,3 +62,28 @@ test "drops are only joined where they would overlap" {
   // The first two are clear of each other, until the second is widened by the third.
   expect labels_at([(100.0, 0.0), (119.0, 0.0), (125.0, 0.0)]) == ["1–3"]
 }
+
+type Gap = Int where 0 <= it <= 40
+
+test "down a straight hole, an inflow has a new drop just when it's clear of the one above" (
+  gaps: List<Gap>,
+) {
+  var pins = List<Pin>(), expected = List<List<Int>>(), y = 0, last_drop_y = 0
+  for at, gap in gaps[..min(gaps.size, 20)] {
+    y += gap
+    pins.push(Pin {
+      number: at + 1,
+      tip: Point { x: 200.0, y: F64(y) },
+      outward: Point { x: -1.0 },
+    })
+
+    if at == 0 or y - last_drop_y >= 18 {
+      expected.push([])
+      last_drop_y = y
+    }
+
+    expected[expected.size - 1].push(at + 1)
+  }
+
+  expect arrange(pins).map(drop => drop.pins.map(pin => pin.number)) == expected
+}
