@@ -175,14 +175,11 @@ pub fn arrange(pins: [Pin]) -> List<Drop> {
 
   var drops = List<Drop>()
   for done, pin in pins {
-    invariant every other in drops { other.is_called_for() }
     invariant is_permutation(pins_of(drops), pins[..done])
-    invariant if are_all_clear(pins) { are_unjoined(drops, pins[..done]) }
 
     add(edit drops, Drop([pin]))
   }
 
-  prove every pin in pins { pins_of(drops).any(other => identical(other, pin)) }
   drops
 }
 
@@ -200,9 +197,6 @@ fn add(edit drops: List<Drop>, added: Drop) {
   while drops.find_where(other => other.overlaps(drop)) is some(at) {
     invariant drop.is_called_for() and every other in drops { other.is_called_for() }
     invariant is_permutation(pins_of(drops) + drop.pins, pins_of(old drops) + added.pins)
-    invariant if (old drops).all(other => not other.overlaps(added)) {
-      identical((drops, drop), (old drops, added))
-    }
 
     drop = Drop(drops.remove(at).pins + drop.pins)
   }

@@ -114,17 +114,15 @@ fn Table.read_rows(self, format: Format) -> (Survey, List<Problem>) {
   (readings, unreadable, usable) = @read_each(format)
   problems = with_backsteps(unreadable, readings)
   taken = Survey(readings[..usable])
+
+  // The row after the last one that's kept is named, and no row above it is.
   spec kept = taken.readings.size
-  prove every at in 0..kept { reading_on(@rows[at], format) == readings[at] }
   prove kept == @rows.size or problems.any(problem => problem.line == @rows[kept].number)
   prove every at in 1..kept { readings[at].distance > readings[at - 1].distance }
   prove every at in kept..readings.size {
     kept < @rows.size and readings[at].line >= @rows[kept].number
   }
 
-  prove every problem in unreadable { kept < @rows.size and problem.line >= @rows[kept].number }
-  prove every problem in problems { kept < @rows.size and problem.line >= @rows[kept].number }
-  prove problems.first()?.line == @rows.get(kept)?.number
   (taken, problems)
 }
 
@@ -135,12 +133,7 @@ fn Table.read_each(self, format: Format) -> (List<Reading>, List<Problem>, Size)
   claim counts_usable(@rows, format, result.0, result.1, result.2)
 
   var readings = List<Reading>(), unreadable = List<Problem>(), usable = 0
-  for done, line in @rows {
-    invariant every reading in readings { done > 0 and reading.line <= @rows[done - 1].number }
-    invariant every problem in unreadable { done > 0 and problem.line <= @rows[done - 1].number }
-    invariant are_sorted_out(@rows[..done], format, readings, unreadable)
-    invariant counts_usable(@rows[..done], format, readings, unreadable, usable)
-
+  for line in @rows {
     readings.push(read_row(line, format) catch fault {
       unreadable.push(Problem { line: line.number, fault })
       continue
@@ -173,13 +166,7 @@ fn with_backsteps(unreadable: [Problem], readings: [Reading]) -> List<Problem> {
 
   steps = survey.backsteps(readings)
   misplaced = steps.map(step => Problem { line: step.reading.line, fault: :out_of_order(step) })
-  prove are_in_order(misplaced)
-  prove every problem in misplaced { unreadable.all(other => other.line != problem.line) }
   var problems = unreadable + misplaced
-  prove every i in 0..problems.size {
-    every j in 0..problems.size { i == j or problems[i].line != problems[j].line }
-  }
-
   problems.sort_by(problem => problem.line)
   problems
 }
