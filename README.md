@@ -10,6 +10,7 @@ It's written in Stet, whose pages are experimental. It has only been tried in Ch
     stet run --watch    # serves it at http://127.0.0.1:8080
     stet prove          # proves the claims
     stet test           # runs the tests, of which the page's need Chromium
+    stet test --scripts # also runs test/wheel.py, which needs Python
     stet release        # writes the site to site/dist
 
 ## Using it
@@ -20,7 +21,8 @@ It's written in Stet, whose pages are experimental. It has only been tried in Ch
 2. Select a station in the table, a drawing or the chart of bends, to have its true depth, sideways
    offset and sharpness of bend explained. The arrow keys step along the table and the chart.
 3. Select a suspect reading to see what its neighbours suggest, and where the well would go without
-   it. The **+** buttons zoom in on the selection, and a zoomed drawing can be dragged.
+   it. The **+** buttons zoom in on the selection. A pinch zooms too, and so does the wheel with Ctrl
+   or Command held. A zoomed drawing can be dragged.
 4. Add an inflow by its distance along the well. **Download** gives the stations or inflows as CSV.
 
 The three examples are invented.
@@ -58,33 +60,55 @@ lower case, so `MD (ft)` and `Tilt from vertical` are both understood.
 
 ## The rules, and what's proved
 
-**Distances strictly increase, and offending rows are named without being reordered.** It's proved
-that a path is only made from strictly increasing readings, that those are the given ones in their
-given order up to the first that offends, and that a reading is named exactly when it's no further
-along than the one above it. Turning text into readings, and showing the named rows, are only tested.
+The proofs say nothing of a call that panics, and none covers what the page draws. Page tests read
+that back.
+
+**Distances strictly increase, and offending rows are named without being reordered.** For any text,
+it's proved that:
+
+- Every line is a row or is reported as part of the header, unless its cells are all empty or it
+  begins with `#`. No line is taken for a header if it has two numbers, or if there's a row above it.
+- Under an accepted header, or none, a row is named exactly when it can't be read, or is no further
+  along than the last one above it that could. Each is named once, in the order of the lines.
+- The stations are the rows above the first that's named, in their order, with the numbers from the
+  chosen columns. So if nothing is named, every row is a station.
+
+Splitting a line into cells, reading a cell as a number, and saying why a row can't be read are only
+tested. So are telling a title from a mistyped first row, and a comment from a header that begins
+with `#`.
+
+**The arcs join up.** It's proved that the first begins at the wellhead, that each other begins at the
+north, east and depth where the one above ends, and that it's given the heading of that one's reading
+to set out on. That an arc really leaves and arrives along its readings' headings is only tested.
 
 **A turn from 359° to 1° is two degrees.** It's proved that the turn between any two directions is the
 short way round. That the arcs and their sharpness agree with it is only tested.
 
-**Vertical depth never grows by more than the distance drilled.** It's proved, exactly, for any two
-stations, and for an inflow and any station. It holds because depths are exact decimals and each
-step is capped at its length. That the cap removes nothing but rounding is only tested. Figures on
+**Vertical depth never grows by more than the distance drilled.** Within one arc this rests on
+trigonometry, so it's checked on every call, and a depth that broke it would panic and not be shown.
+That no survey trips the check is only tested. From there it's proved, exactly, for any two stations,
+and for an inflow and any station. It's also proved that no depth is trimmed to fit: each arc adds its
+own depth, rounded to a millionth, and an inflow's is moved by at most one millionth more. Figures on
 the page are rounded separately, so a difference of two of them can be out by one in the last place.
 
 **Suspect readings stay in the calculation.** It's proved that every reading of a survey becomes a
-station with its values unchanged. That the page shows this path, and uses one without suspects only
-for comparison, is tested.
+station with its values unchanged, and that a path for comparison lacks just the lines that it's told
+to leave out. That the page shows the first, and uses the second only for comparison, is tested.
+
+**A reading is suspect exactly when it meets the rule below.** That's proved for every station, and so
+is which bends are called sharp. It's also proved that no bend over the limit goes unflagged, and that
+a well without one has no findings. All of this takes the measuring of bends on trust, which is only
+tested.
 
 **A header that names at least two of the three columns is obeyed or refused, and never overruled.**
 It's proved that the columns which are chosen agree with every such line, captions aside, and that
 a header with its columns in the usual places is never refused. It's also proved that one which is
-separated by spaces is only trusted by the rule above. Splitting a line into titles, knowing them,
-and reading the rows by the chosen columns are only tested.
+separated by spaces is only trusted by the rule above. The rows are proved to be read by those columns,
+and a refusal to name a header line and read no row. Splitting a line into titles and knowing them are
+only tested.
 
-It's also proved that an inflow has a position exactly when the path reaches it, that a bend over the
-limit is never called smooth, and that a reading is only called suspect if there's a bend over the
-limit at it which joining its neighbours directly would ease. Those last two take the measuring of
-bends on trust. Finding the suspects is only tested.
+**An inflow has a position exactly when the path reaches it.** That's proved, and so is that the
+position is on the arc which spans its distance.
 
 **The line that's drawn keeps to the arcs, and every inflow lies on it.** Each arc is drawn as a few
 curves that join without a corner. That they stay within a pixel of it, from the whole well to the
@@ -93,12 +117,17 @@ greatest zoom, is only tested, on generated wells from level to nearly vertical.
 **One inflow's mark never hides another's.** Marks that would overlap become one, such as `2–3` or
 `1, 4–6`, with a tip on each inflow, unless zooming parts them. Past three runs of numbers it gives a
 count, such as `5 inflows`. A tap on it selects the first, and the list selects any. It's proved that
-no two marks are placed so that they overlap, and that none of the inflows to be marked is left out.
-Measuring an overlap, finding those inflows, the labels and the drawing itself are only tested.
+no two marks are placed so that they overlap, and that each inflow which the path reaches is in just
+one, with a tip at its position. It's proved too that inflows which all have room get a mark each, and
+that a shared mark only ever stands in for two that would overlap. Marks that are clear of each other
+across or down are proved not to count as overlapping, and those whose numbers would touch to count.
+The labels, a mark's width and place beside its inflow, and the drawing itself are only tested.
 
-The trigonometry is only tested: against circles worked out by hand, and against the drilling
-handbooks' formula on generated wells. Page tests read back the figures, the drawings and the
-downloads, and paste a survey of 5,000 rows. Nothing has been compared with commercial survey software.
+The trigonometry is only tested: against circles worked out by hand, against the drilling handbooks'
+formula on generated wells, and by walking along arcs in small steps, including those that are all but
+straight or all but turn right round. Page tests read back the figures, the drawings and the downloads,
+pinch a drawing, and paste a survey of 5,000 rows. A script turns the wheel with Ctrl and with Command.
+Nothing has been compared with commercial survey software.
 
 ## What was decided where the brief is silent
 
@@ -126,7 +155,7 @@ It's all in site/src. These files have no vars or views.
 | Files | Job |
 |-|-|
 | reading, survey | A row's numbers, the turn between directions, and the rule about order |
-| cells, columns, sheet | Reading pasted text |
+| cells, columns, sheet | Reading pasted text. sheet/rules says what it has to be read as |
 | heading, arc, path | Minimum curvature, and finding a point along the well |
 | kinks | Suspect readings and sharp bends |
 | plot, drops | Tracing and fitting a drawing, and placing the inflows' marks |
