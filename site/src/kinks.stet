@@ -82,11 +82,9 @@ spec fn is_stray(stations: [Station], at: Int, gauge: Gauge) -> Bool {
 }
 
 spec fn verdict_on(stations: [Station], at: Int, gauge: Gauge) -> Verdict {
-  require 0 <= at < stations.size
-
   if is_stray(stations, at, gauge) {
     :suspect
-  } else if gauge.measure(stations[at].arc) <= gauge.limit {
+  } else if stations.get(at) is some(station) and gauge.measure(station.arc) <= gauge.limit {
     :smooth
   } else if is_stray(stations, at - 1, gauge) {
     :rebound
@@ -98,8 +96,7 @@ spec fn verdict_on(stations: [Station], at: Int, gauge: Gauge) -> Verdict {
 // Whether the only sharp arcs in a well are at this reading, and its neighbours are joined by a
 // gentle one that bends no more than either of those.
 spec fn is_lone_spike(stations: [Station], at: Int, gauge: Gauge) -> Bool {
-  require 0 < at < stations.size - 1
-
+  if not (0 < at < stations.size - 1) { return false }
   (into, out_of) = (stations[at].arc, stations[at + 1].arc)
   bypass = Arc(into.from, out_of.to)
   (gauge.measure(into) > gauge.limit or gauge.measure(out_of) > gauge.limit)
@@ -141,7 +138,7 @@ pub fn judge(path: Path, at: Size, gauge: Gauge) -> Verdict {
   }
 
   // A reading that makes the only kink in a well is never missed.
-  claim if 0 < at < stations.size - 1 and is_lone_spike(stations, at, gauge) { result == :suspect }
+  claim if is_lone_spike(stations, at, gauge) { result == :suspect }
 
   if is_suspect(path, at, gauge) { return :suspect }
   if gauge.measure(path.stations[at].arc) <= gauge.limit { return :smooth }
