@@ -125,3 +125,11 @@ test "the lines that are named are just those that don't increase" (distances: L
 }
 
 test "no text makes the reader panic" (text: Text) { _ = read(text) }
+
+test "a comma or a semicolon in a remark doesn't lose its row" {
+  both: List<Row> = [(0, 15, 45), (300, 15, 45)]
+  expect rows_in("0 15 45 tie-in, gyro\n300 15 45") == both
+  expect rows_in("MD,Inc,Azi,Note\n0,15,45,\"tie-in; gyro\"\n300,15,45,") == both
+  expect rows_in("0 15 45\t\n300 15 45") == both
+  expect rows_in("900 3 45\n1,250.5 3 45 shoe") == [(900, 3, 45), (1250.5, 3, 45)]
+}
