@@ -133,3 +133,21 @@ test "a comma or a semicolon in a remark doesn't lose its row" {
   expect rows_in("0 15 45\t\n300 15 45") == both
   expect rows_in("900 3 45\n1,250.5 3 45 shoe") == [(900, 3, 45), (1250.5, 3, 45)]
 }
+
+type Remark = Int where 0 <= it < 8
+
+const remarks = [
+  "", "shoe", "tie-in, gyro", "tie-in; gyro", "lost\tmud", "\t", "run 2, 9\" bit", "a; b, c",
+]
+
+test "rows read back the same, whatever remarks follow their numbers" (drawn: List<(Leg, Remark)>) {
+  separator = each("\t", ",", ", ", ";", " ", "   ")
+  rows = rows_of(drawn.map(it => it.0))
+  lines = List.filled_by(rows.size, at => {
+    (distance, tilt, azimuth) = rows[at]
+    ["{distance}", "{tilt}", "{azimuth}", "{remarks[drawn[at].1]}"].join(separator)
+  })
+
+  text = lines.join("\n")
+  expect rows_in(text) == rows and faults_in(text).is_empty()
+}
