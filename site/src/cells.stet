@@ -1,13 +1,42 @@
 // Splits a pasted line into cells, and reads the numbers in them as people write them.
 import csv
 
-pub fn split(line: Str) -> List<Text> {
-  if separator_of(line) is some(separator) { split_at(line, separator) } else { words(line) }
-}
+pub fn split(line: Str) -> List<Text> { divide(line).1 }
 
 // Tabs come from spreadsheets, and commas and semicolons from CSV files. It's none for the spaces
 // of a report.
-pub fn separator_of(line: Str) -> csv.Separator? {
+pub fn separator_of(line: Str) -> csv.Separator? { divide(line).0 }
+
+fn divide(line: Str) -> (csv.Separator?, List<Text>) {
+  likeliest = likeliest_separator(line)
+  row = split_by(line, likeliest)
+  if row.count(cell => number(cell) is not none) >= 2 { return (likeliest, row) }
+
+  // In "0 15 45 tie-in, gyro" the comma belongs to the remark, and the spaces separate the cells.
+  others: List<csv.Separator?> = [';', ',', none]
+  for other in others {
+    other_row = split_by(line, other)
+    if has_reading(other_row) { return (other, other_row) }
+  }
+
+  (likeliest, row)
+}
+
+// Whether two numbers come just before a third, or before the blank of a vertical row's direction.
+fn has_reading(row: [Text]) -> Bool {
+  for at in 2..row.size {
+    is_direction = row[at] is "" | "-" or number(row[at]) is not none
+    if is_direction and row[at - 2..at].all(cell => number(cell) is not none) { return true }
+  }
+
+  false
+}
+
+fn split_by(line: Str, separator: csv.Separator?) -> List<Text> {
+  if separator is some(it) { split_at(line, it) } else { words(line) }
+}
+
+fn likeliest_separator(line: Str) -> csv.Separator? {
   if line.has('\t') { return '\t' }
   if line.has(';') { return ';' }
   if not line.has(',') { return none }
@@ -65,6 +94,9 @@ expect split("30, 1.5, 45, lost mud") == ["30", "1.5", "45", "lost mud"]
 expect split("  30,5   1,2 45,0") == ["30,5", "1,2", "45,0"]
 expect split(`"1,250.5",2,3`) == ["1,250.5", "2", "3"]
 expect split(`30,1,45,9" casing`) == ["30", "1", "45", `9" casing`]
+expect split("300 0 - vertical, assumed") == ["300", "0", "-", "vertical,", "assumed"]
+expect split("Well 7, rig 12") == ["Well 7", "rig 12"]
+expect split("12 01 2024\t30\t1") == ["12 01 2024", "30", "1"]
 expect split_at_gaps("   MD  Course Length     Inc ") == ["MD", "Course Length", "Inc"]
 
 expect number("12,5°") == 12.5 and number("1,250.5") == 1250.5 and number("1e3") == 1000.0
