@@ -151,3 +151,9 @@ test "rows read back the same, whatever remarks follow their numbers" (drawn: Li
   text = lines.join("\n")
   expect rows_in(text) == rows and faults_in(text).is_empty()
 }
+
+test "a row that can't be read is named, and isn't taken for a comment or a header" {
+  expect faults_in("0\t0\t0\n#N/A\t12\t45\n60\t2\t45") == [(2, :not_a_number(:distance, "#N/A"))]
+  expect faults_in("0m 15deg 45deg\n30 15 45") == [(1, :not_a_number(:distance, "0m"))]
+  expect faults_in("0\u{a0}15\u{a0}45\n30 15 45").map(fault => fault.0) == [1]
+}
