@@ -66,6 +66,11 @@ fn is_several_numbers(cell: Text) -> Bool {
   words(cell).size > 1 and words(cell).all(word => number(word) is not none)
 }
 
+// What a spreadsheet puts in a cell whose formula has failed.
+const errors: [Str] = ["#N/A", "#REF!", "#VALUE!", "#DIV/0!", "#NAME?", "#NUM!", "#NULL!"]
+
+pub fn begins_with_error(line: Str) -> Bool { errors.any(error => line.trim().starts_with(error)) }
+
 // Takes a decimal point or a decimal comma, "1,250.5", and a degree sign.
 pub fn number(cell: Str) -> F64? {
   digits = cell.strip_suffix("°") else cell

@@ -87,7 +87,7 @@ fn Table.new(lines: [Str]) -> Table {
   claim every index, content in lines {
     result.rows.any(line => line.number == index + 1)
       or result.above.any(line => line.number == index + 1)
-      or content.trim().starts_with("#")
+      or (content.trim().starts_with("#") and not cells.begins_with_error(content))
       or cells.split(content).all(cell => cell.is_empty())
   }
 

@@ -157,3 +157,34 @@ test "a row that can't be read is named, and isn't taken for a comment or a head
   expect faults_in("0m 15deg 45deg\n30 15 45") == [(1, :not_a_number(:distance, "0m"))]
   expect faults_in("0\u{a0}15\u{a0}45\n30 15 45").map(fault => fault.0) == [1]
 }
+
+// What can happen to a row on its way from a spreadsheet, a report or a web page.
+fn spoil(row: Row, separator: Str) -> Text {
+  (distance, tilt, azimuth) = ("{row.0}", "{row.1}", "{row.2}")
+  error = each("#N/A", "#REF!", "#VALUE!", "#DIV/0!", "#NAME?", "#NUM!", "#NULL!")
+  spoiled: List<List<Text>> = [
+    [Text(error), tilt, azimuth],
+    [distance, Text(error), Text(error)],
+    ["{distance}m", "{tilt}deg", "{azimuth}deg"],
+    ["{distance}\u{a0}", "{tilt}\u{a0}", azimuth],
+    ["{distance}\u{a0}{tilt}\u{a0}{azimuth}"],
+    ["{distance}|{tilt}|{azimuth}"],
+    ["O{distance}", tilt, azimuth],
+  ]
+
+  spoiled[each(0..7)].join(separator)
+}
+
+test "a spoiled row is named wherever it is, and the well stops above it" (
+  legs: List<Leg>,
+  pick: u8,
+) {
+  set_time_limit(120s)
+  rows = rows_of(legs[..min(legs.size, 3)])
+  if rows.is_empty() { return }
+  (at, separator) = (Int(pick) % rows.size, each("\t", ",", " "))
+  var lines = rows.map(row => "{row.0}{separator}{row.1}{separator}{row.2}")
+  lines[at] = spoil(rows[at], separator)
+  text = lines.join("\n")
+  expect faults_in(text).map(fault => fault.0) == [at + 1] and rows_in(text) == rows[..at]
+}
