@@ -71,6 +71,18 @@ const errors: [Str] = ["#N/A", "#REF!", "#VALUE!", "#DIV/0!", "#NAME?", "#NUM!",
 
 pub fn begins_with_error(line: Str) -> Bool { errors.any(error => line.trim().starts_with(error)) }
 
+// Whether its first three words each begin with a digit, as in "30m 2deg 45deg". A word may end at
+// any kind of space or separator, including those that cells aren't split at.
+pub fn begins_with_figures(line: Str) -> Bool {
+  var spaced = ""
+  for c in line.chars {
+    spaced.push_char(if c.is_space() or c is ',' | ';' | '|' { ' ' } else { c })
+  }
+
+  found = words(spaced)
+  found.size >= 3 and found[..3].all(word => word[0].is_digit())
+}
+
 // Takes a decimal point or a decimal comma, "1,250.5", and a degree sign.
 pub fn number(cell: Str) -> F64? {
   digits = cell.strip_suffix("°") else cell
@@ -103,6 +115,7 @@ expect split("300 0 - vertical, assumed") == ["300", "0", "-", "vertical,", "ass
 expect split("Well 7, rig 12") == ["Well 7", "rig 12"]
 expect split("12 01 2024\t30\t1") == ["12 01 2024", "30", "1"]
 expect split_at_gaps("   MD  Course Length     Inc ") == ["MD", "Course Length", "Inc"]
+expect not ["58-32", "58-32 surveyed 2024-01-05", "Jan 7, 2024 10:30"].any(begins_with_figures)
 
 expect number("12,5°") == 12.5 and number("1,250.5") == 1250.5 and number("1e3") == 1000.0
 expect ["", "x", "1.2.3", "1,2.5", "NaN", "inf", "1e999"].all(cell => number(cell) is none)

@@ -101,7 +101,7 @@ fn Table.new(lines: [Str]) -> Table {
   for index, content in lines {
     line = Line { number: index + 1, content, row: cells.split(content) }
     if is_comment(line, rows.is_empty()) or line.row.all(cell => cell.is_empty()) { continue }
-    if rows.is_empty() and is_header(line.row) { above.push(line) } else { rows.push(line) }
+    if rows.is_empty() and is_header(line) { above.push(line) } else { rows.push(line) }
   }
 
   Table { above, rows }
@@ -174,16 +174,18 @@ fn with_backsteps(unreadable: [Problem], readings: [Reading]) -> List<Problem> {
 // A header may begin with a column of row numbers, whose title is a # too.
 fn is_comment(line: Line, is_above_rows: Bool) -> Bool {
   rest = line.content.trim().strip_prefix("#") else return false
+  if cells.begins_with_error(line.content) { return false }
   if rest.bytes.first() is not some('\t' | ',' | ';') { return true }
   header = Header(line.number, line.content, none)
   if is_above_rows { not header.names_several() } else { header.columns() is none }
 }
 
 // A title may have a number in it, as "Well 7" has. Two numbers make a row, even a mistyped one.
-fn is_header(row: [Text]) -> Bool {
-  row.first() is some(first)
+fn is_header(line: Line) -> Bool {
+  line.row.first() is some(first)
     and cells.number(first) is none
-    and row.count(cell => cells.number(cell) is not none) < 2
+    and line.row.count(cell => cells.number(cell) is not none) < 2
+    and not cells.begins_with_figures(line.content)
 }
 
 fn read_row(line: Line, format: Format) -> Reading {
