@@ -188,3 +188,8 @@ test "a spoiled row is named wherever it is, and the well stops above it" (
   text = lines.join("\n")
   expect faults_in(text).map(fault => fault.0) == [at + 1] and rows_in(text) == rows[..at]
 }
+
+test "a number that's cut in two is named under a header with units, or with more columns" {
+  expect faults_in("MD (m) Inc (deg) Azi (deg)\n0 0 0\n30 1 5 45").map(fault => fault.0) == [3]
+  expect faults_in("MD,Inc,Azi,TVD\n0,0,0,0\n30,1,5,45,29.9").map(fault => fault.0) == [3]
+}
