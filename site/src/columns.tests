@@ -118,3 +118,16 @@ test "every header line that names two columns is obeyed, or the header is refus
     expect naming.any(line => line.places().any(((field, at)) => at != Int(field)))
   }
 }
+
+test "a row with one of its numbers cut in two is named" (drawn: List<Title>, pick: u8) {
+  separator = each(",", " ", "   ")
+
+  // A remark after the spaces of a wider table may have a number of its own.
+  titles = one_of_each(drawn).filter(title => separator == "," or title.holds is not none)
+  whole = "{titles.map(title => title.text).join(separator)}\n{rows_under(titles, separator)}"
+  if not is_read_right(sheet.read(whole)) { return }
+
+  var row = titles.map(_ => Text("30"))
+  row[Int(pick) % row.size] = "30{separator}5"
+  expect sheet.read("{whole}\n{row.join(separator)}").problems.map(problem => problem.line) == [4]
+}
