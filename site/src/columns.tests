@@ -124,8 +124,13 @@ test "a row with one of its numbers cut in two is named" (drawn: List<Title>, pi
 
   // A remark after the spaces of a wider table may have a number of its own.
   titles = one_of_each(drawn).filter(title => separator == "," or title.holds is not none)
+
+  // With single spaces "Inc deg" is two titles, and the row that's cut has a cell for each.
+  is_split = titles.any(it => it.text.has(' ') and it is not :md_in_metres | :measured_depth)
+  if separator == " " and is_split { return }
+
   whole = "{titles.map(title => title.text).join(separator)}\n{rows_under(titles, separator)}"
-  if not is_read_right(sheet.read(whole)) { return }
+  expect is_read_right(sheet.read(whole))
 
   var row = titles.map(_ => Text("30"))
   row[Int(pick) % row.size] = "30{separator}5"

@@ -11,7 +11,7 @@ pub type Fault =
   | not_a_number(Field, cell: Text)
   | out_of_range(Field, cell: Text)
   | ambiguous(cell: Text)
-  | extra_number
+  | extra_number(column_count: Size)
   | out_of_order(Backstep)
   | unclear_header(Doubt)
 
@@ -30,8 +30,9 @@ type Table { above: List<Line>, rows: List<Line> }
     every earlier in 0..later { @rows[earlier].number < @rows[later].number }
   }
 
-// Which cells of a row are read, and whether a fourth number is a mistake.
-data Format { at: Columns, has_three_columns: Bool }
+// Which cells of a row are read, and how many columns there are, if a number after those would be a
+// mistake.
+data Format { at: Columns, column_count: Size? }
 
 // The spec functions that these claims name are in sheet/rules.stet.
 pub fn read(text: Str) -> Sheet {
@@ -65,8 +66,7 @@ pub fn read(text: Str) -> Sheet {
   match columns.lay_out(titled, first?.row.size) {
     :accepted(header) => {
       named = header?.columns()
-      width = header?.width else max(first?.row.size else 0, 3)
-      format = Format { at: named else Columns {}, has_three_columns: width == 3 }
+      format = Format { at: named else Columns {}, column_count: count_columns(header, first) }
       (usable, problems) = table.read_rows(format)
       Sheet { survey: usable, problems, headers, named }
     }
@@ -77,6 +77,16 @@ pub fn read(text: Str) -> Sheet {
       Sheet { survey: Survey([]), problems, headers, named: none }
     }
   }
+}
+
+// A wider table is only counted under a header and between commas. Tabs and semicolons don't cut
+// numbers, and after spaces a remark such as "run 2" would pass for one that was cut.
+fn count_columns(named: Header?, first: read Line?) -> Size? {
+  cell_count = first?.row.size else 0
+  header = named else return if cell_count <= 3 { 3 } else { none }
+  count = if header.width == 3 { 3 } else { max(header.title_count, cell_count) }
+  has_commas = first is some(line) and cells.separator_of(line.content) == ','
+  if count == 3 or has_commas { count } else { none }
 }
 
 fn Table.new(lines: [Str]) -> Table {
@@ -193,9 +203,11 @@ fn read_row(line: Line, format: Format) -> Reading {
 
   row = line.row
 
-  // A fourth number most likely means that a comma or a space has cut one of the three in two.
-  if format.has_three_columns and row.get(3) is some(cell) and cells.number(cell) is not none {
-    fail Fault.extra_number
+  // A number after the last column most likely means that a comma or a space has cut one in two.
+  if format.column_count is some(count)
+      and row.get(count) is some(cell)
+      and cells.number(cell) is not none {
+    fail Fault.extra_number(count)
   }
 
   distance = read_distance(row.get(format.at.distance) else "")

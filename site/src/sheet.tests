@@ -83,8 +83,8 @@ test "decimal commas are read, but a distance that could be thousands is refused
 }
 
 test "a number that's cut in two isn't read as two columns" {
-  expect faults_in("0,0,0\n30,1,5,45\n60,2,45,casing shoe") == [(2, :extra_number)]
-  expect faults_in("Measured Depth  Inc  Azi\n0 0 0\n30 1 5 45") == [(3, :extra_number)]
+  expect faults_in("0,0,0\n30,1,5,45\n60,2,45,casing shoe") == [(2, :extra_number(3))]
+  expect faults_in("Measured Depth  Inc  Azi\n0 0 0\n30 1 5 45") == [(3, :extra_number(3))]
 }
 
 test "only a vertical row may leave out its direction" {
@@ -190,6 +190,11 @@ test "a spoiled row is named wherever it is, and the well stops above it" (
 }
 
 test "a number that's cut in two is named under a header with units, or with more columns" {
-  expect faults_in("MD (m) Inc (deg) Azi (deg)\n0 0 0\n30 1 5 45").map(fault => fault.0) == [3]
-  expect faults_in("MD,Inc,Azi,TVD\n0,0,0,0\n30,1,5,45,29.9").map(fault => fault.0) == [3]
+  expect faults_in("MD (m) Inc (deg) Azi (deg)\n0 0 0\n30 1 5 45") == [(3, :extra_number(3))]
+  expect faults_in("MD,Inc,Azi,TVD\n0,0,0,0\n30,1,5,45,29.9") == [(3, :extra_number(4))]
+}
+
+test "a number in a remark, or in a column that the first row has too, isn't one that was cut" {
+  expect faults_in("MD Inc Azi Remarks\n0 0 0\n30 1 45 run 2").is_empty()
+  expect faults_in("MD,Inc,Azi,TVD\n0,0,0,0,0\n30,1,45,29.9,0.3").is_empty()
 }

@@ -24,12 +24,16 @@ spec fn format_of(table: Table, chosen: Header?) -> Format {
     unit: chosen?.unit,
   }
 
-  has_three_columns = match chosen {
-    some(header) => header.width == 3
-    none => table.rows.is_empty() or table.rows[0].row.size <= 3
+  first_size = table.rows.first()?.row.size else 0
+  has_commas = not table.rows.is_empty() and cells.separator_of(table.rows[0].content) == ','
+  column_count: Size? = match chosen {
+    none if first_size <= 3 => 3
+    some(header) if header.width == 3 or max(header.title_count, first_size) == 3 => 3
+    some(header) if has_commas => max(header.title_count, first_size)
+    else => none
   }
 
-  Format { at, has_three_columns }
+  Format { at, column_count }
 }
 
 spec fn number_in(row: [Text], column: Size) -> F64? { cells.number(try row.get(column)) }
@@ -45,7 +49,7 @@ spec fn reading_on(line: Line, format: Format) -> Reading? {
   claim result is not some(reading) or reading.line == line.number
 
   row = line.row
-  if format.has_three_columns and number_in(row, 3) is not none { return none }
+  if format.column_count is some(count) and number_in(row, count) is not none { return none }
   distance = try Length.from_float(try number_in(row, format.at.distance), :half_even)
   tilt = try angle_in(row, format.at.tilt)
   is_left_out = format.at.direction >= row.size or row[format.at.direction] is "" | "-"
