@@ -198,3 +198,10 @@ test "a number in a remark, or in a column that the first row has too, isn't one
   expect faults_in("MD Inc Azi Remarks\n0 0 0\n30 1 45 run 2").is_empty()
   expect faults_in("MD,Inc,Azi,TVD\n0,0,0,0,0\n30,1,45,29.9,0.3").is_empty()
 }
+
+test "a title that only begins like one of the three doesn't take its place" {
+  expect rows_in("Depth (TVD),Depth (MD),Inc,Azi\n50,100,60,45") == [(100, 60, 45)]
+  expect rows_in("Depth,Inc,Azi,Measured temperature\n100,60,45,26") == [(100, 60, 45)]
+  expect faults_in("MD,Drift Direction,Drift Angle\n100,45,3")
+    == [(1, :unclear_header(:unnamed(:direction)))]
+}
