@@ -136,3 +136,22 @@ test "a row with one of its numbers cut in two is named" (drawn: List<Title>, pi
   row[Int(pick) % row.size] = "30{separator}5"
   expect sheet.read("{whole}\n{row.join(separator)}").problems.map(problem => problem.line) == [4]
 }
+
+const look_alikes = [
+  "Depth (TVD)", "Depth TVDSS", "Depth true vertical", "Distance from vertical", "Measured Temp",
+  "Measured pressure", "Drift Direction", "Tilt azimuth",
+]
+
+test "a column whose title says that it holds something else is never read" (
+  drawn: List<Title>,
+  pick: u8,
+) {
+  set_time_limit(120s)
+  var titles = one_of_each(drawn)
+  distance = each("MD", "Depth", "Depth (MD)", "Measured Depth")
+  var texts = titles.map(title => if title.holds == :distance { distance } else { title.text })
+  at = Int(pick) % (titles.size + 1)
+  titles.insert(at, :tvd)
+  texts.insert(at, look_alikes[each(0..look_alikes.size)])
+  expect is_read_right(sheet.read("{texts.join(",")}\n{rows_under(titles, ",")}"))
+}
