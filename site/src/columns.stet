@@ -21,17 +21,22 @@ pub data Header {
 }
 
 const directions: [Str] = ["az", "azi", "azm", "azim", "azimuth", "direction", "dir", "bearing"]
+const tilts: [Str] = ["inc", "incl", "inclination", "tilt", "drift", "dev", "devi", "deviation"]
+
+// Later in a title, these say that its column isn't the distance, as in "Depth (TVD)".
+const not_distances: [Str] = ["tvd", "tvdss", "vertical", "temp", "temperature", "pressure"]
 
 pub fn Header.new(line: Int, content: Str, first_row: Str?) -> Header {
   (titles, width) = titles_in(content, first_row)
 
   // A plain "Depth" is only taken for the distance if there's no better name, since a survey that
   // has both means the vertical depth by it.
-  distance = find(titles, ["md", "measured", "distance"]) else find(titles, ["depth", "dept"])
+  distance = find(titles, ["md", "measured", "distance"], unless: not_distances)
+    else find(titles, ["depth", "dept"], unless: not_distances)
   Header {
     line,
     distance,
-    tilt: find(titles, ["inc", "incl", "inclination", "tilt", "drift", "dev", "devi", "deviation"]),
+    tilt: find(titles, tilts, unless: directions),
     direction: find(titles, directions) else titles.find_where(is_true_or_grid_direction),
     unit: if distance is some(at) { unit_in(titles[at]) } else { none },
     title_count: titles.size,
@@ -195,12 +200,19 @@ fn words_in(cell: Str) -> List<Text> {
   letters.words().list().map(word => Text(word))
 }
 
-fn find(titles: [List<Text>], names: [Str]) -> Size? {
-  titles.find_where(title => title.first() is some(word) and names.any(name => name == word))
+// The first title that begins with one of the names, and has none of the words in `unless`.
+fn find(titles: [List<Text>], names: [Str], unless: [Str] = []) -> Size? {
+  titles.find_where(
+    title => title.first() is some(first)
+      and is_among(first, names)
+      and not title.any(word => is_among(word, unless))
+  )
 }
 
+fn is_among(word: Str, names: [Str]) -> Bool { names.any(name => name == word) }
+
 fn is_true_or_grid_direction(title: List<Text>) -> Bool {
-  title is ["true" | "grid", word, ..] and directions.any(name => name == word)
+  title is ["true" | "grid", word, ..] and is_among(word, directions)
 }
 
 fn unit_in(title: [Text]) -> Unit? {
