@@ -132,3 +132,10 @@ test "a file can be chosen with the Open button" {
   tab.type(css(".toolbar input[type=file]"), "elbow.txt")
   expect becomes_true(5s, () => tab.value("Survey rows") == elbow)
 }
+
+test "a downloaded depth doesn't outgrow its distance, where that's in thousandths" {
+  // This is a row every 30 ft, in metres.
+  tab = open_with("9.144 0 0\n18.288 0 0")
+  depths = downloaded(tab, "Stations as CSV")[1..].map(line => line.split(',').list()[3].to_float())
+  expect depths == [9.144, 18.288]
+}
