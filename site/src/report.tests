@@ -1,0 +1,37 @@
+import ./helpers { Leg, Row, path_of }
+import ./reading { Azimuth, Distance, Length, Tilt }
+
+// The distance and the depth of each row of a file, exactly as they're written.
+fn figures_in(file: Str, distance_column: Size, depth_column: Size) -> List<(Length, Length)> {
+  csv.rows(file, ',')[1..].map(row => (figure(row[distance_column]), figure(row[depth_column])))
+}
+
+fn figure(cell: Str) -> Length { Length.read(cell) else panic("that isn't a figure") }
+
+test "in both files, depth never changes by more than the distance drilled" (legs: List<Leg>) {
+  // The rule is tightest where the hole is vertical. At 60°, depths fall halfway between
+  // hundredths.
+  (step, tilts) = (each(Length(1), 0.01, 0.3048, 0.000_777), [0, 0, 60, 180])
+  var rows = List<Row>(), distance: Length = 0
+  for leg in legs[..min(legs.size, 20)] {
+    for _ in 0..2 {
+      distance += step * leg.length
+      rows.push((Distance(distance), Tilt(tilts[leg.tilt % 4]), Azimuth(leg.azimuth)))
+    }
+  }
+
+  course = path_of(rows)
+  at_stations = rows.map(row => Inflow { distance: row.0, name: "Inflow" })
+  for written in [
+    figures_in(stations(course, Gauge { limit: 5, standard_length: 30 }, :metres), 0, 3),
+    figures_in(inflows(course, at_stations, :metres), 1, 2),
+  ] {
+    expect written.map(row => row.0) == rows.map(row => Length(row.0))
+    var above: (Length, Length) = (0, 0)
+    for at, row in written {
+      expect (row.1 - above.1).abs() <= row.0 - above.0
+      expect (row.1 - course.stations[at].position.depth).abs() <= 0.005
+      above = row
+    }
+  }
+}
