@@ -4,6 +4,7 @@ import ./arc { Position }
 import ./kinks { Gauge }
 import ./path { Path }
 import ./project { Inflow }
+import ./reading { Length }
 import ./unit { Unit }
 import ./words
 
@@ -16,6 +17,7 @@ pub fn stations(course: Path, gauge: Gauge, unit: Unit) -> Text {
       + ["Dogleg (deg {words.per_length(unit)})", "Finding"]
   )
 
+  is_rounded = course.stations.all(station => is_in_hundredths(station.distance()))
   for at, station in course.stations {
     reading = station.reading()
     out.write_row(
@@ -24,7 +26,7 @@ pub fn stations(course: Path, gauge: Gauge, unit: Unit) -> Text {
         F64(reading.tilt).without_exponent(),
         F64(reading.azimuth).without_exponent(),
       ]
-        + position_cells(station.position)
+        + position_cells(station.position, is_rounded)
         + ["{gauge.measure(station.arc)}", words.verdict(kinks.judge(course, at, gauge))]
     )
   }
@@ -36,9 +38,10 @@ pub fn stations(course: Path, gauge: Gauge, unit: Unit) -> Text {
 pub fn inflows(course: Path, all: [Inflow], unit: Unit) -> Text {
   var out = csv.Writer.for_people(',')
   out.write_row(["Name", "MD ({unit.symbol})"] + position_titles(unit))
+  is_rounded = all.all(inflow => is_in_hundredths(inflow.distance))
   for inflow in all {
     cells: List<Text> = if course.locate(inflow.distance) is some(spot) {
-      position_cells(spot.position)
+      position_cells(spot.position, is_rounded)
     } else {
       ["", "", "", ""]
     }
@@ -53,9 +56,29 @@ fn position_titles(unit: Unit) -> List<Text> {
   ["TVD", "North", "East", "Offset"].map(title => "{title} ({unit.symbol})")
 }
 
+// A depth that was rounded more coarsely than the distances could outgrow them. So it's only
+// rounded in a file whose distances are all in hundredths.
+fn position_cells(position: Position, is_rounded: Bool) -> List<Text> {
+  depth = if is_rounded { figure(F64(to_hundredths(position.depth))) } else { "{position.depth}" }
+  [depth, figure(position.north), figure(position.east), figure(position.offset())]
+}
+
 // Adding zero turns a rounded −0 into a plain 0.
-fn position_cells(position: Position) -> List<Text> {
-  [F64(position.depth), position.north, position.east, position.offset()].map(
-    value => (value.round_to(2) + 0.0).to_fixed(2)
-  )
+fn figure(value: F64) -> Text { (value.round_to(2) + 0.0).to_fixed(2) }
+
+const hundredth: Length = 0.01
+
+fn is_in_hundredths(length: Length) -> Bool { length.units % hundredth.units == 0 }
+
+// A tie always goes deeper, since two that went opposite ways would add a hundredth between them.
+fn to_hundredths(depth: Length) -> Length {
+  claim is_in_hundredths(result) and (result - depth).abs() <= 0.005
+
+  hundredth * (depth + 0.005).units.floor_div(hundredth.units)
+}
+
+pub proof fn rounding_keeps_the_depth_rule(upper: Length, lower: Length, drilled: Length) {
+  require is_in_hundredths(drilled) and (lower - upper).abs() <= drilled
+
+  claim (to_hundredths(lower) - to_hundredths(upper)).abs() <= drilled
 }

@@ -3,10 +3,11 @@ import ./reading { Azimuth, Distance, Length, Tilt }
 
 // The distance and the depth of each row of a file, exactly as they're written.
 fn figures_in(file: Str, distance_column: Size, depth_column: Size) -> List<(Length, Length)> {
-  csv.rows(file, ',')[1..].map(row => (figure(row[distance_column]), figure(row[depth_column])))
+  csv.rows(file, ',')[1..]
+    .map(row => (length_in(row[distance_column]), length_in(row[depth_column])))
 }
 
-fn figure(cell: Str) -> Length { Length.read(cell) else panic("that isn't a figure") }
+fn length_in(cell: Str) -> Length { Length.read(cell) else panic("that isn't a figure") }
 
 test "in both files, depth never changes by more than the distance drilled" (legs: List<Leg>) {
   // The rule is tightest where the hole is vertical. At 60°, depths fall halfway between
