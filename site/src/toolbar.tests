@@ -139,3 +139,13 @@ test "a downloaded depth doesn't outgrow its distance, where that's in thousandt
   depths = downloaded(tab, "Stations as CSV")[1..].map(line => line.split(',').list()[3].to_float())
   expect depths == [9.144, 18.288]
 }
+
+test "a tab's well outlasts a reload after another tab has started a new survey" {
+  set_time_limit(120s)
+  first = open_with(elbow)
+  second = open_tab("/")
+  second.click("New survey")
+  second.close()
+  first.reload()
+  expect first.value("Survey rows") == elbow
+}
