@@ -149,3 +149,27 @@ test "a tab's well outlasts a reload after another tab has started a new survey"
   first.reload()
   expect first.value("Survey rows") == elbow
 }
+
+type TabStep = edit_first | edit_second | reload_first | reload_second
+
+test "a tab only ever shows its own well, and a new one gets the last that was changed" (
+  steps: List<TabStep>,
+) {
+  set_time_limit(120s)
+  tabs = [open_with("Well 0"), open_tab("/")]
+  var wells: List<Text> = ["Well 0", "Well 0"], latest = "Well 0"
+  for count, step in steps[..min(steps.size, 5)] + [TabStep.reload_first, :reload_second] {
+    at = if step is :edit_first | :reload_first { 0 } else { 1 }
+    if step is :edit_first | :edit_second {
+      latest = "Well {count + 1}"
+      wells[at] = latest
+      tabs[at].type("Survey rows", latest)
+    } else {
+      tabs[at].reload()
+    }
+
+    expect tabs.map(tab => tab.value("Survey rows")) == wells
+  }
+
+  expect open_tab("/").value("Survey rows") == latest
+}
