@@ -26,8 +26,7 @@ test "two tabs keep their own wells, and the one that was changed last is saved"
   second.type("Survey rows", stray)
   expect first.value("Survey rows") == elbow
   first.click("Feet")
-  second.reload()
-  expect second.value("Survey rows") == elbow
+  expect open_tab("/").value("Survey rows") == elbow
 }
 
 test "a new survey is empty, and replacing an untouched example needs no Undo" {
@@ -152,13 +151,14 @@ test "a tab's well outlasts a reload after another tab has started a new survey"
 
 type TabStep = edit_first | edit_second | reload_first | reload_second
 
-test "a tab only ever shows its own well, and a new one gets the last that was changed" (
-  steps: List<TabStep>,
-) {
+test "a tab only ever shows its own well, and a new one gets the last that was changed" {
   set_time_limit(120s)
   tabs = [open_with("Well 0"), open_tab("/")]
   var wells: List<Text> = ["Well 0", "Well 0"], latest = "Well 0"
-  for count, step in steps[..min(steps.size, 5)] + [TabStep.reload_first, :reload_second] {
+
+  // Each kind of step comes straight after each kind.
+  steps = TabStep.all.flat_map(step => TabStep.all.flat_map(next => [step, next]))
+  for count, step in steps + [TabStep.edit_first, :reload_second] {
     at = if step is :edit_first | :reload_first { 0 } else { 1 }
     if step is :edit_first | :edit_second {
       latest = "Well {count + 1}"
@@ -172,4 +172,11 @@ test "a tab only ever shows its own well, and a new one gets the last that was c
   }
 
   expect open_tab("/").value("Survey rows") == latest
+}
+
+test "a well that can't be saved stays open, and the page says so" {
+  tab = open_with(elbow)
+  tab.set_storage_full(true)
+  tab.type("Survey rows", stray)
+  expect tab.value("Survey rows") == stray and tab.has_text(css("body"), "saved")
 }

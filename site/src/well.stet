@@ -8,12 +8,17 @@ import ./project { Inflow, Limit, Project }
 import ./sheet
 import ./unit { Unit }
 
-live saved = storage.slot("well", Example.production.project())
+// Each tab keeps to its own well, even through a reload, so that two can be compared. A new tab
+// opens the one that was changed last.
+live last_changed = storage.slot("well", Example.production.project())
+live own = storage.slot("tab-well", Project {}, area: :session, shows_notice: false)
 
-pub var text = @saved.value.text
-pub var unit = @saved.value.unit
-pub var limit: Limit = @saved.value.limit
-pub var inflows = @saved.value.inflows
+var remembered = @own.found else @last_changed.value
+
+pub var text = @remembered.text
+pub var unit = @remembered.unit
+pub var limit: Limit = @remembered.limit
+pub var inflows = @remembered.inflows
 
 // It counts the projects that have been opened, so that a view can start over with each.
 pub var opened = 0
@@ -25,11 +30,14 @@ pub fn open(project: Project) {
   @opened += 1
 }
 
-// Each tab keeps to its own well, so that two can be compared. The last to be changed is saved.
 task remember {
   restart on @current
 
-  if @current != @saved.value { @saved.set(@current) }
+  @own.set(@current)
+  if @current != @remembered {
+    @remembered = @current
+    @last_changed.set(@current)
+  }
 }
 
 pub live pasted = sheet.read(@text)
