@@ -79,3 +79,13 @@ test "Edit this line scrolls the survey to the suspect, and puts the caret on it
   expect tab.value("Survey rows").lines()[42] == "#1230  40.1  61.0"
   expect tab.texts(css(".flag")) == ["Line 61"]
 }
+
+// A vertical well with two stray readings, of which the first leans east.
+fn two_strays(second_direction: Int) -> Text {
+  "0 0 0\n30 0 0\n60 20 90\n90 0 0\n120 0 0\n150 20 {second_direction}\n180 0 0\n210 0 0"
+}
+
+test "the dotted line is in sight where two suspects cancel out" {
+  tab = open_with(two_strays(270))
+  expect points_of(tab, ".from-above .comparison").all(point => point.0 > 0.0)
+}
