@@ -89,3 +89,30 @@ test "the dotted line is in sight where two suspects cancel out" {
   tab = open_with(two_strays(270))
   expect points_of(tab, ".from-above .comparison").all(point => point.0 > 0.0)
 }
+
+test "the well and its dotted line are in both drawings, whichever suspect is selected" {
+  set_time_limit(120s)
+  tab = open_with("")
+  for direction in 0..360 by 45 {
+    tab.type("Survey rows", two_strays(direction))
+    for suspect in ["Line 3", "Line 6"] {
+      tab.click(css(".flag", text: suspect))
+      for line in [
+        ".from-above .comparison",
+        ".from-side .comparison",
+        ".from-above .hole",
+        ".from-side .hole",
+      ] {
+        points = points_of(tab, line)
+        expect not points.is_empty() and points.all(((x, y)) => 0.0 < x < 400.0 and 0.0 < y < 440.0)
+      }
+    }
+  }
+}
+
+test "the drawings stay where they are when a suspect's dotted line already fits" {
+  tab = open_tab("/")
+  before = points_of(tab, ".from-above .hole")
+  tab.click(css(".flag", text: "Line 61"))
+  expect points_of(tab, ".from-above .hole") == before
+}
