@@ -67,7 +67,7 @@ pub view Drawings() {
 }
 
 view Drawing(bearing: Int, viewpoint: Viewpoint, label: Str) {
-  live whole = Frame.around(@in_frame, viewpoint)
+  live whole = frame_for(viewpoint)
 
   <Viewport
     label={label}
@@ -77,6 +77,13 @@ view Drawing(bearing: Int, viewpoint: Viewpoint, label: Str) {
   >
     view picture(frame) { <Picture frame={frame} bearing={bearing}/> }
   </Viewport>
+}
+
+// Where suspects pull opposite ways, the path without just one of them can need more room.
+fn frame_for(viewpoint: Viewpoint) -> Frame {
+  (steady, compared) = (Frame.around(@in_frame, viewpoint), plot.bounds(@comparison))
+  if compared.all(place => steady.shows(place)) { return steady }
+  Frame.around(@in_frame + compared, viewpoint)
 }
 
 // An inflow's drop stands beside the well, so a tap on it is taken before any station's.

@@ -107,6 +107,12 @@ pub fn Frame.around(places: [Vector], viewpoint: Viewpoint) -> Frame {
   Frame { viewpoint, wellhead: size / 2.0 - (low + high) * (scale / 2.0), scale }
 }
 
+// Whether a place is in sight, and clear of the drawing's edges.
+pub fn Frame.shows(self, place: Vector) -> Bool {
+  (point, edge) = (@project(place), margin / 2.0)
+  edge.x <= point.x <= width - edge.x and edge.y <= point.y <= height - edge.y
+}
+
 pub fn Frame.place(self, position: Position) -> Point { @project(position.vector()) }
 
 fn Frame.project(self, place: Vector) -> Point { @wellhead + @viewpoint.flatten(place) * @scale }
