@@ -180,3 +180,11 @@ test "a well that can't be saved stays open, and the page says so" {
   tab.type("Survey rows", stray)
   expect tab.value("Survey rows") == stray and tab.has_text(css("body"), "saved")
 }
+
+test "a file in an old encoding may have degree signs on its numbers" {
+  tab = open_tab("/")
+  tab.add_file("well.csv", "text/csv", concat(["30,1.5", [0xb0], ",45", [0xb0]]))
+  tab.drop_files(css(".page"), ["well.csv"])
+  expect becomes_true(5s, () => tab.value("Survey rows") == "30,1.5°,45°")
+  expect tab.texts(css(".dials b")) == ["1.5°", "45° NE"]
+}
