@@ -46,7 +46,8 @@ pub action open_file(file: File) {
   // Zero bytes mean a workbook or a picture. Any other bytes that aren't UTF-8 are likely a degree
   // sign in an old encoding, which is no reason to refuse the file.
   if bytes is some(content) and not content.has(0) {
-    text = content.utf8_lossy().replace("\r\n", "\n").replace("\r", "\n")
+    decoded = if content.utf8() is some(valid) { Text(valid) } else { Text.from_latin1(content) }
+    text = decoded.replace("\r\n", "\n").replace("\r", "\n")
     replace_with(Project {
       text,
       unit: sheet.read(text).named?.unit else well.unit,
