@@ -116,3 +116,10 @@ test "the drawings stay where they are when a suspect's dotted line already fits
   tab.click(css(".flag", text: "Line 61"))
   expect points_of(tab, ".from-above .hole") == before
 }
+
+test "a sharp bend that one wrong reading made isn't put down to several" {
+  // The well builds by 4° at each reading, so line 4 should say 12°.
+  tab = open_with("0 0 45\n30 4 45\n60 8 45\n90 17 45\n120 16 45\n150 20 45")
+  tab.click(css(".flag.sharp"))
+  expect tab.has_text(css(".opinion p"), "one or more")
+}
