@@ -123,3 +123,19 @@ test "a sharp bend that one wrong reading made isn't put down to several" {
   tab.click(css(".flag.sharp"))
   expect tab.has_text(css(".opinion p"), "one or more")
 }
+
+test "wherever a single reading is wrong, the page allows that it may be" {
+  set_time_limit(120s)
+  tab = open_with("")
+  for wrong in 0..5 {
+    for error in [3, 12] {
+      var tilts = List.filled_by(6, i => 60 - i * 4)
+      tilts[wrong] += error
+      rows = List.filled_by(6, i => "{i * 30} {tilts[i]} 45")
+      tab.type("Survey rows", rows.join("\n"))
+      tab.click(css(".flag"))
+      expect tab.texts(css(".opinion h3")) == ["Suspect reading"]
+        or tab.has_text(css(".opinion p"), "one or more")
+    }
+  }
+}
