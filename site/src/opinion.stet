@@ -30,8 +30,9 @@ pub view Opinion(station: Station, at: Size) {
           if at + 1 == well.course.stations.size {
             "There's no reading below to confirm it."
           } else {
-            "No isolated reading accounts for it, so it may be real, or several readings may be wrong."
+            "No reading stands out as the cause."
           }
+          " It may be real, or one or more readings here may be wrong."
         </p>
       }
     }
