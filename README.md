@@ -13,6 +13,21 @@ It's written in Stet, whose pages are experimental. It has only been tried in Ch
     stet test --scripts # also runs test/wheel.py, which needs Python
     stet release        # writes the site to site/dist
 
+## Open questions for the owner
+
+1. **Should a short row in a table that's separated by spaces be named?** A blank cell there shifts
+   the rest. Under `MD  Course  Inc  Azi  TVD`, the row `30    4  45  29.9` is read as a tilt of 45°.
+   Naming it would also name a good row that leaves off its last columns.
+2. **Should two titles for one column be refused?** The table under Headers decides, and then the
+   first wins. So `Distance from wellhead` beats `Depth`, and a planned `Inc` beats a later one.
+   Refusing would also refuse a file that has both a true and a grid azimuth.
+3. **Should `# MD  TVD  Inc  Azi` be a header?** It's a comment, so the first three columns are read.
+4. **Should the rule for suspects change?** In a zigzag such as tilts 20, 17, 27, 24, two neighbours
+   are both suspect, though leaving out either would do. And on a steady curve such as 4, 8, 17, 16,
+   20, the 17 is only a sharp bend, though leaving it out would erase the kink.
+5. **Should more than one well be kept?** Closing a tab loses its well if another tab's was changed
+   later, and a replaced survey is gone once its Undo has shown for 20 seconds.
+
 ## Using it
 
 1. Press **New survey** and paste rows of distance, tilt and direction, or open or drop a text file.
@@ -30,7 +45,9 @@ The three examples are invented.
 ## Headers
 
 The lines of text above the first row are its header. A title is known by its first word, in upper or
-lower case, so `MD (ft)` and `Tilt from vertical` are both understood.
+lower case, so `MD (ft)` and `Tilt from vertical` are both understood. But one with TVD, TVDSS,
+Vertical, Temp, Temperature or Pressure in it isn't the distance, and one such as `Drift Direction`,
+with a name for the direction in it, isn't the tilt.
 
 | Column | Titles |
 |-|-|
@@ -54,7 +71,8 @@ lower case, so `MD (ft)` and `Tilt from vertical` are both understood.
   or is refused. But one that names only two, and doesn't have a title for each of the first row's
   cells, is a caption, such as `Depth from rig floor, azimuth from grid north`, and is passed over.
 - **A line that begins with `#`** is a comment, whatever it names. It's only a header if the `#` is a
-  title of its own before a tab, comma or semicolon, and the line names two columns or more.
+  title of its own before a tab, comma or semicolon, and the line names two columns or more. A
+  spreadsheet's error, such as `#N/A` or `#REF!`, doesn't begin a comment.
 - **A refused header** is named by its line, with what to change in it. No path is drawn, downloads
   wait, and no row is read or blamed until it's fixed.
 
@@ -67,15 +85,16 @@ that back.
 it's proved that:
 
 - Every line is a row or is reported as part of the header, unless its cells are all empty or it
-  begins with `#`. No line is taken for a header if it has two numbers, or if there's a row above it.
+  begins with a `#` that isn't a spreadsheet's error. No line is taken for a header if two of its
+  cells are numbers, or if there's a row above it.
 - Under an accepted header, or none, a row is named exactly when it can't be read, or is no further
   along than the last one above it that could. Each is named once, in the order of the lines.
 - The stations are the rows above the first that's named, in their order, with the numbers from the
   chosen columns. So if nothing is named, every row is a station.
 
 Splitting a line into cells, reading a cell as a number, and saying why a row can't be read are only
-tested. So are telling a title from a mistyped first row, and a comment from a header that begins
-with `#`.
+tested. So are telling a title from a mistyped first row, knowing a spreadsheet's errors, and telling
+a comment from a header that begins with `#`.
 
 **The arcs join up.** It's proved that the first begins at the wellhead, that each other begins at the
 north, east and depth where the one above ends, and that it's given the heading of that one's reading
@@ -90,6 +109,8 @@ That no survey trips the check is only tested. From there it's proved, exactly, 
 and for an inflow and any station. It's also proved that no depth is trimmed to fit: each arc adds its
 own depth, rounded to a millionth, and an inflow's is moved by at most one millionth more. Figures on
 the page are rounded separately, so a difference of two of them can be out by one in the last place.
+Each download keeps the rule: its depths are in hundredths if all of its distances are, and in full
+otherwise. That rounding is proved to keep the rule, and the files themselves are only tested.
 
 **Suspect readings stay in the calculation.** It's proved that every reading of a survey becomes a
 station with its values unchanged, and that a path for comparison lacks just the lines that it's told
@@ -134,6 +155,11 @@ Nothing has been compared with commercial survey software.
 - **A bad row ends the path.** Every bad row is named, the well is drawn down to the row above the
   first, and downloads wait until all are fixed. A row that's out of order is named along with the
   one above it, since either could be wrong.
+- **A remark may follow a row's numbers,** with punctuation of its own. A line whose first three words
+  begin with digits is a row, even if it can't be read.
+- **A number after the last column is named,** since a comma or a space may have cut one in two. That
+  goes for a table of three columns, and for a wider one with a header and commas. It's missed where
+  the first row is as wide, unless the header is plainly three cells.
 - **A bend is sharp** if it's over the limit, which starts at 5° per 30 m, or per 100 ft.
 - **A reading is suspect** if all three of these hold. An arc into or out of it is sharp. Joining its
   neighbours directly takes away at least a third of the bending, so the hole went out and came
@@ -146,7 +172,8 @@ Nothing has been compared with commercial survey software.
 - **Metres or feet** relabels the numbers, and converts none.
 - Distances run from 0 to 100,000, tilts to 180° and directions to 360°, and each is kept to six
   decimals. A distance such as `1,250` is refused, since the comma could mean two things.
-- Each tab keeps its own well, and the one that was changed last comes back at the next visit.
+- A file that isn't UTF-8 is read as Latin-1. One in UTF-16 is refused.
+- Each tab keeps its own well, even through a reload. A new tab opens the one that was changed last.
 
 ## The code
 
