@@ -61,7 +61,8 @@ pub fn fault(what: Fault) -> Text {
     :out_of_range(field, cell) => "The {field.name} {shortened(cell)} isn't {allowed(field)}."
     :ambiguous(cell) => "“{cell}” could be {cell.replace(",", "")} or {cell.replace(",", ".")}. Write it without the comma."
     :extra_number(3) => "There's a fourth number. Has a comma or a space cut one in two?"
-    :extra_number(count) => "There's a number after the table's {count} columns. Has a comma cut one in two?"
+    :extra_number(count) =>
+      "There's a number after the table's {count} columns. Has a comma cut one in two?"
     :out_of_order(step) => "The distance {exact(step.reading.distance)} isn't more than the {exact(step.above.distance)} on line {step.above.line}."
     :unclear_header(doubt) => "The page can't tell which column is which. {advice(doubt)}"
   }
