@@ -170,9 +170,10 @@ fn spoil(row: Row, separator: Str) -> Text {
     ["{distance}\u{a0}{tilt}\u{a0}{azimuth}"],
     ["{distance}|{tilt}|{azimuth}"],
     ["O{distance}", tilt, azimuth],
+    ["{distance} {tilt} no compass; tool stuck"],
   ]
 
-  spoiled[each(0..7)].join(separator)
+  spoiled[each(0..spoiled.size)].join(separator)
 }
 
 test "a spoiled row is named wherever it is, and the well stops above it" (
