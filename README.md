@@ -155,8 +155,8 @@ Nothing has been compared with commercial survey software.
 - **A bad row ends the path.** Every bad row is named, the well is drawn down to the row above the
   first, and downloads wait until all are fixed. A row that's out of order is named along with the
   one above it, since either could be wrong.
-- **A remark may follow a row's numbers,** with punctuation of its own. A line whose first three words
-  begin with digits is a row, even if it can't be read.
+- **A remark may follow a row's numbers,** with punctuation of its own. A line that opens with two
+  numbers, or with three words that begin with digits, is a row even if it can't be read.
 - **A number after the last column is named,** since a comma or a space may have cut one in two. That
   goes for a table of three columns, and for a wider one with a header and commas. It's missed where
   the first row is as wide, unless the header is plainly three cells.

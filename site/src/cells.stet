@@ -71,8 +71,8 @@ const errors: [Str] = ["#N/A", "#REF!", "#VALUE!", "#DIV/0!", "#NAME?", "#NUM!",
 
 pub fn begins_with_error(line: Str) -> Bool { errors.any(error => line.trim().starts_with(error)) }
 
-// Whether its first three words each begin with a digit, as in "30m 2deg 45deg". A word may end at
-// any kind of space or separator, including those that cells aren't split at.
+// Whether its first two words are numbers, or its first three each begin with a digit, as in
+// "30m 2deg 45deg". A word may end at any kind of space or separator, even one that cells don't.
 pub fn begins_with_figures(line: Str) -> Bool {
   var spaced = ""
   for c in line.chars {
@@ -80,7 +80,8 @@ pub fn begins_with_figures(line: Str) -> Bool {
   }
 
   found = words(spaced)
-  found.size >= 3 and found[..3].all(word => word[0].is_digit())
+  (found.size >= 2 and found[..2].all(word => number(word) is not none))
+    or (found.size >= 3 and found[..3].all(word => word[0].is_digit()))
 }
 
 // Takes a decimal point or a decimal comma, "1,250.5", and a degree sign.
