@@ -10,13 +10,13 @@ const report_rows = """
   200   100             5     47    199.78
   """
 
-// Every survey here that's read has these stations, on lines 2 to 4.
-fn expect_usual_stations(tab: BrowserTab) {
+// Every survey here that's read has these stations, on the lines from `first` on.
+fn expect_usual_stations(tab: BrowserTab, first: Int = 2) {
   expect tab.texts(css(".problems li")) == []
   expect table_rows(tab) == [
-    "2 | 0.00 | 0.00 | 0.00 | 0.00 | 0.00 | 0.00",
-    "3 | 100.00 | 2.00 | 45.00 | 99.98 | 1.75 | 0.60",
-    "4 | 200.00 | 5.00 | 47.00 | 199.78 | 7.85 | 0.90",
+    "{first} | 0.00 | 0.00 | 0.00 | 0.00 | 0.00 | 0.00",
+    "{first + 1} | 100.00 | 2.00 | 45.00 | 99.98 | 1.75 | 0.60",
+    "{first + 2} | 200.00 | 5.00 | 47.00 | 199.78 | 7.85 | 0.90",
   ]
 }
 
@@ -85,4 +85,36 @@ test "a header line that disagrees with another is refused" {
   tab = open_with("MD,Azi,Inc\nMD,Inc,Azi\n{plain_rows}")
   expect_refused_header(tab)
   expect tab.has_text(css(".problems li"), "This header disagrees with line 2.")
+}
+
+fn report_with(line: Str) -> Text {
+  "MD   Course  Inc  Azi  TVD\n0    0       0    0    0\n{line}\n200  100     5    47   199.78"
+}
+
+test "a row that a blank cell has shifted is named, until there's a - in the cell" {
+  tab = open_with(report_with("100          2    45   99.98"))
+  expect tab.texts(css(".problems li button")) == ["Line 3"]
+  expect tab.has_text(css(".problems li"), "the first row, on line 2")
+  expect tab.has_text(css(".problems li"), "Put - in each empty cell.")
+  expect table_rows(tab) == ["2 | 0.00 | 0.00 | 0.00 | 0.00 | 0.00 | 0.00"]
+  expect tab.is_disabled("Download")
+  for mended in ["100 - 2 45 99.98", "100 - 2 45 -"] {
+    tab.type("Survey rows", report_with(mended))
+    expect_usual_stations(tab)
+  }
+
+  tab.type("Survey rows", "0 0 0 0\n100 45 99.98\n200 5 47 199.78")
+  expect tab.texts(css(".problems li button")) == ["Line 2"]
+}
+
+test "a row isn't short for lacking a remark, for being longer than the first, or between commas" {
+  tab = open_with("0 0 0 run 2\n100 2 45 lost mud\n200 5 47")
+  expect_usual_stations(tab, first: 1)
+  for survey in [
+    "MD Inc Azi TVD DLS\n0 0 0 0\n100 2 45 99.98 0.6\n200 5 47 199.78 0.9",
+    "MD,Inc,Azi,TVD\n0,0,0,0\n100,2,45\n200,5,47,199.78",
+  ] {
+    tab.type("Survey rows", survey)
+    expect_usual_stations(tab)
+  }
 }
