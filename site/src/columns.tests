@@ -155,3 +155,18 @@ test "a column whose title says that it holds something else is never read" (
   texts.insert(at, look_alikes[each(0..look_alikes.size)])
   expect is_read_right(sheet.read("{texts.join(",")}\n{rows_under(titles, ",")}"))
 }
+
+test "a spaced row with any cell left blank is named, if a column follows the three" (
+  drawn: List<Title>,
+  pick: u8,
+) {
+  titles = one_of_each(drawn) + [Title.tvd]
+  (separator, remark) = (each(" ", "   "), each("", " run 2", " lost mud, 40 m3"))
+  whole = "{titles.map(title => title.text).join("  ")}\n{rows_under(titles, separator)}"
+  var row = titles.map(_ => Text("30"))
+  expect sheet.read("{whole}\n{row.join(separator)}{remark}").survey.readings.size == 3
+
+  row[Int(pick) % row.size] = ""
+  pasted = sheet.read("{whole}\n{row.join(separator)}{remark}")
+  expect pasted.problems.map(problem => problem.line) == [4] and pasted.survey.readings.size == 2
+}

@@ -47,6 +47,16 @@ pub fn read(text: Str) -> Sheet {
       and stops_at_the_first(given.rows, format, result.problems, stations)
   }
 
+  // A row that a blank cell may have shifted is named, and never becomes a station.
+  claim if layout_of(given) is :accepted(header) {
+    every row in given.rows {
+      if is_short(row, given.rows[0], format_of(given, header).at) {
+        result.problems.any(problem => problem.line == row.number)
+          and stations.all(station => station.line != row.number)
+      }
+    }
+  }
+
   // If it refused the header, no row is read and none is blamed.
   claim if layout_of(given) is :refused(refusals) {
     stations.is_empty()

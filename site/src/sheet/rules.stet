@@ -42,6 +42,21 @@ spec fn angle_in(row: [Text], column: Size) -> Degrees? {
   Degrees.from_float(try number_in(row, column), :half_even)
 }
 
+// How many cells come straight after the last of the three columns, up to the first that's neither
+// a number nor a dash.
+spec fn trailing_in(row: [Text], at: Columns) -> Int {
+  last = max(at.distance, max(at.tilt, at.direction))
+  if last >= row.size { return 0 }
+  after = row[last + 1..]
+  after.find_where(cell => cell != "-" and cells.number(cell) is none) else after.size
+}
+
+spec fn is_short(line: Line, first: Line, at: Columns) -> Bool {
+  cells.separator_of(line.content) is none
+    and line.row.size > 1
+    and trailing_in(line.row, at) < trailing_in(first.row, at)
+}
+
 // What a row says when it's read by these columns. It's none if the row can't be used.
 spec fn reading_on(line: Line, format: Format) -> Reading? {
   opaque
