@@ -13,21 +13,6 @@ It's written in Stet, whose pages are experimental. It has only been tried in Ch
     stet test --scripts # also runs test/wheel.py, which needs Python
     stet release        # writes the site to site/dist
 
-## Open questions for the owner
-
-1. **Should a short row in a table that's separated by spaces be named?** A blank cell there shifts
-   the rest. Under `MD  Course  Inc  Azi  TVD`, the row `30    4  45  29.9` is read as a tilt of 45°.
-   Naming it would also name a good row that leaves off its last columns.
-2. **Should two titles for one column be refused?** The table under Headers decides, and then the
-   first wins. So `Distance from wellhead` beats `Depth`, and a planned `Inc` beats a later one.
-   Refusing would also refuse a file that has both a true and a grid azimuth.
-3. **Should `# MD  TVD  Inc  Azi` be a header?** It's a comment, so the first three columns are read.
-4. **Should the rule for suspects change?** In a zigzag such as tilts 20, 17, 27, 24, two neighbours
-   are both suspect, though leaving out either would do. And on a steady curve such as 4, 8, 17, 16,
-   20, the 17 is only a sharp bend, though leaving it out would erase the kink.
-5. **Should more than one well be kept?** Closing a tab loses its well if another tab's was changed
-   later, and a replaced survey is gone once its Undo has shown for 20 seconds.
-
 ## Using it
 
 1. Press **New survey** and paste rows of distance, tilt and direction, or open or drop a text file.
@@ -96,6 +81,10 @@ Splitting a line into cells, reading a cell as a number, and saying why a row ca
 tested. So are telling a title from a mistyped first row, knowing a spreadsheet's errors, and telling
 a comment from a header that begins with `#`.
 
+**A short row that's separated by spaces never becomes a station.** That's proved for any text, with
+the count given below, and so is that the row is named unless the header is refused. That a blank
+cell makes its row short is only tested.
+
 **The arcs join up.** It's proved that the first begins at the wellhead, that each other begins at the
 north, east and depth where the one above ends, and that it's given the heading of that one's reading
 to set out on. That an arc really leaves and arrives along its readings' headings is only tested.
@@ -157,6 +146,13 @@ Nothing has been compared with commercial survey software.
   one above it, since either could be wrong.
 - **A remark may follow a row's numbers,** with punctuation of its own. A line that opens with two
   numbers, or with three words that begin with digits, is a row even if it can't be read.
+- **A short row is named if it's separated by spaces,** since a blank cell shifts the rest. Count the
+  cells that come straight after the last of the three columns, up to the first that's neither a
+  number nor `-`. A row with fewer than the first row is short, with or without a header, and is told
+  to put `-` in each empty cell. That also names a good row which leaves off its last columns, and
+  every row below a first one that has a number too many. It misses a blank in the first row, and
+  then as many in any other. It also misses one where no number follows the three columns in the
+  first row, or where a remark that opens with a number makes up the count.
 - **A number after the last column is named,** since a comma or a space may have cut one in two. That
   goes for a table of three columns, and for a wider one with a header and commas. It's missed where
   the first row is as wide, unless the header is plainly three cells.

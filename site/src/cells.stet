@@ -7,10 +7,10 @@ pub fn split(line: Str) -> List<Text> { divide(line).1 }
 // of a report.
 pub fn separator_of(line: Str) -> csv.Separator? { divide(line).0 }
 
-fn divide(line: Str) -> (csv.Separator?, List<Text>) {
+pub fn divide(line: Str) -> (csv.Separator?, List<Text>) {
   likeliest = likeliest_separator(line)
   row = split_by(line, likeliest)
-  if row.count(cell => number(cell) is not none) >= 2 { return (likeliest, row) }
+  if has_two_numbers(row) { return (likeliest, row) }
 
   // In "0 15 45 tie-in, gyro" the comma belongs to the remark, and the spaces separate the cells.
   others: List<csv.Separator?> = [';', ',', none]
@@ -20,6 +20,12 @@ fn divide(line: Str) -> (csv.Separator?, List<Text>) {
   }
 
   (likeliest, row)
+}
+
+// It stops at the second, since every row is asked and some are wide.
+fn has_two_numbers(row: [Text]) -> Bool {
+  first = row.find_where(cell => number(cell) is not none) else return false
+  row[first + 1..].any(cell => number(cell) is not none)
 }
 
 // Whether two numbers come just before a third, or before the blank of a vertical row's direction.

@@ -1,4 +1,5 @@
 // Reads the pasted text, and names each row that can't be used.
+import csv
 import ./cells
 import ./columns { Columns, Doubt, Field, Header, Layout }
 import ./reading { Azimuth, Degrees, Distance, Length, Reading, Tilt }
@@ -12,6 +13,7 @@ pub type Fault =
   | out_of_range(Field, cell: Text)
   | ambiguous(cell: Text)
   | extra_number(column_count: Size)
+  | short_row(first_line: Int)
   | out_of_order(Backstep)
   | unclear_header(Doubt)
 
@@ -22,7 +24,7 @@ pub data Problem { key line: Int, fault: Fault }
 // columns if one of those names all three.
 pub data Sheet { survey: Survey, problems: List<Problem>, headers: List<Int>, named: Columns? }
 
-data Line { number: Int, content: Str, row: List<Text> }
+data Line { number: Int, content: Str, separator: csv.Separator?, row: List<Text> }
 
 // The lines of a text that aren't blank or comments. `above` are those before the first row.
 type Table { above: List<Line>, rows: List<Line> }
@@ -31,8 +33,8 @@ type Table { above: List<Line>, rows: List<Line> }
   }
 
 // Which cells of a row are read, and how many columns there are, if a number after those would be a
-// mistake.
-data Format { at: Columns, column_count: Size? }
+// mistake. `trailing` is `count_trailing` of the first row, which is on `first_line`.
+data Format { at: Columns, column_count: Size?, trailing: Size, first_line: Int }
 
 // The spec functions that these claims name are in sheet/rules.stet.
 pub fn read(text: Str) -> Sheet {
@@ -50,7 +52,7 @@ pub fn read(text: Str) -> Sheet {
   // A row that a blank cell may have shifted is named, and never becomes a station.
   claim if layout_of(given) is :accepted(header) {
     every row in given.rows {
-      if is_short(row, given.rows[0], format_of(given, header).at) {
+      if is_short(row, format_of(given, header)) {
         result.problems.any(problem => problem.line == row.number)
           and stations.all(station => station.line != row.number)
       }
@@ -76,7 +78,14 @@ pub fn read(text: Str) -> Sheet {
   match columns.lay_out(titled, first?.row.size) {
     :accepted(header) => {
       named = header?.columns()
-      format = Format { at: named else Columns {}, column_count: count_columns(header, first) }
+      at = named else Columns {}
+      format = Format {
+        at,
+        column_count: count_columns(header, first),
+        trailing: if first is some(line) { count_trailing(line.row, at) } else { 0 },
+        first_line: first?.number else 0,
+      }
+
       (usable, problems) = table.read_rows(format)
       Sheet { survey: usable, problems, headers, named }
     }
@@ -95,8 +104,22 @@ fn count_columns(named: Header?, first: read Line?) -> Size? {
   cell_count = first?.row.size else 0
   header = named else return if cell_count <= 3 { 3 } else { none }
   count = if header.width == 3 { 3 } else { max(header.title_count, cell_count) }
-  has_commas = first is some(line) and cells.separator_of(line.content) == ','
+  has_commas = first?.separator == ','
   if count == 3 or has_commas { count } else { none }
+}
+
+// How many numbers and dashes come straight after the last of the three columns.
+fn count_trailing(row: [Text], at: Columns) -> Size {
+  spec last = max(at.distance, max(at.tilt, at.direction))
+  claim result == 0 or last + result < row.size
+  claim every index, cell in row {
+    if last < index <= last + result + 1 {
+      (cell == "-" or cells.number(cell) is not none) == (index <= last + result)
+    }
+  }
+
+  after = row[min(max(at.distance, max(at.tilt, at.direction)) + 1, row.size)..]
+  after.find_where(cell => cell != "-" and cells.number(cell) is none) else after.size
 }
 
 fn Table.new(lines: [Str]) -> Table {
@@ -119,7 +142,8 @@ fn Table.new(lines: [Str]) -> Table {
 
   var above = List<Line>(), rows = List<Line>()
   for index, content in lines {
-    line = Line { number: index + 1, content, row: cells.split(content) }
+    (separator, row) = cells.divide(content)
+    line = Line { number: index + 1, content, separator, row }
     if is_comment(line, rows.is_empty()) or line.row.all(cell => cell.is_empty()) { continue }
     if rows.is_empty() and is_header(line) { above.push(line) } else { rows.push(line) }
   }
@@ -218,6 +242,12 @@ fn read_row(line: Line, format: Format) -> Reading {
       and row.get(count) is some(cell)
       and cells.number(cell) is not none {
     fail Fault.extra_number(count)
+  }
+
+  // Spaces leave no trace of a blank cell, so the cells after one would be in the wrong columns.
+  is_spaced = line.separator is none and row.size > 1
+  if is_spaced and count_trailing(row, format.at) < format.trailing {
+    fail Fault.short_row(format.first_line)
   }
 
   distance = read_distance(row.get(format.at.distance) else "")

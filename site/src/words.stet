@@ -63,6 +63,8 @@ pub fn fault(what: Fault) -> Text {
     :extra_number(3) => "There's a fourth number. Has a comma or a space cut one in two?"
     :extra_number(count) =>
       "There's a number after the table's {count} columns. Has a comma cut one in two?"
+    :short_row(line) =>
+      "This row has fewer numbers than the first row, on line {line}. Put - in each empty cell."
     :out_of_order(step) => "The distance {exact(step.reading.distance)} isn't more than the {exact(step.above.distance)} on line {step.above.line}."
     :unclear_header(doubt) => "The page can't tell which column is which. {advice(doubt)}"
   }

@@ -5,6 +5,7 @@ part of sheet
 spec fn is_line_of(lines: [Str], line: Line) -> Bool {
   1 <= line.number <= lines.size
     and line.content == lines[line.number - 1]
+    and line.separator == cells.separator_of(line.content)
     and line.row == cells.split(line.content)
 }
 
@@ -25,7 +26,7 @@ spec fn format_of(table: Table, chosen: Header?) -> Format {
   }
 
   first_size = table.rows.first()?.row.size else 0
-  has_commas = not table.rows.is_empty() and cells.separator_of(table.rows[0].content) == ','
+  has_commas = not table.rows.is_empty() and table.rows[0].separator == ','
   column_count: Size? = match chosen {
     none if first_size <= 3 => 3
     some(header) if header.width == 3 or max(header.title_count, first_size) == 3 => 3
@@ -33,7 +34,8 @@ spec fn format_of(table: Table, chosen: Header?) -> Format {
     else => none
   }
 
-  Format { at, column_count }
+  trailing = if table.rows.is_empty() { 0 } else { count_trailing(table.rows[0].row, at) }
+  Format { at, column_count, trailing, first_line: table.rows.first()?.number else 0 }
 }
 
 spec fn number_in(row: [Text], column: Size) -> F64? { cells.number(try row.get(column)) }
@@ -42,19 +44,10 @@ spec fn angle_in(row: [Text], column: Size) -> Degrees? {
   Degrees.from_float(try number_in(row, column), :half_even)
 }
 
-// How many cells come straight after the last of the three columns, up to the first that's neither
-// a number nor a dash.
-spec fn trailing_in(row: [Text], at: Columns) -> Int {
-  last = max(at.distance, max(at.tilt, at.direction))
-  if last >= row.size { return 0 }
-  after = row[last + 1..]
-  after.find_where(cell => cell != "-" and cells.number(cell) is none) else after.size
-}
-
-spec fn is_short(line: Line, first: Line, at: Columns) -> Bool {
-  cells.separator_of(line.content) is none
+spec fn is_short(line: Line, format: Format) -> Bool {
+  line.separator is none
     and line.row.size > 1
-    and trailing_in(line.row, at) < trailing_in(first.row, at)
+    and count_trailing(line.row, format.at) < format.trailing
 }
 
 // What a row says when it's read by these columns. It's none if the row can't be used.
@@ -62,8 +55,10 @@ spec fn reading_on(line: Line, format: Format) -> Reading? {
   opaque
 
   claim result is not some(reading) or reading.line == line.number
+  claim if is_short(line, format) { result is none }
 
   row = line.row
+  if is_short(line, format) { return none }
   if format.column_count is some(count) and number_in(row, count) is not none { return none }
   distance = try Length.from_float(try number_in(row, format.at.distance), :half_even)
   tilt = try angle_in(row, format.at.tilt)
