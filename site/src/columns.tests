@@ -170,3 +170,44 @@ test "a spaced row with any cell left blank is named, if a column follows the th
   pasted = sheet.read("{whole}\n{row.join(separator)}{remark}")
   expect pasted.problems.map(problem => problem.line) == [4] and pasted.survey.readings.size == 2
 }
+
+// Titles that compete for a column. A strong one beats one that isn't.
+table Rival  | text: Str            | field: Field | is_strong: Bool {
+  md         | "MD"                 | :distance    | true
+  measured   | "Measured Depth"     | :distance    | true
+  distance   | "Distance from plan" | :distance    | false
+  depth      | "Depth"              | :distance    | false
+  dept       | "Dept"               | :distance    | false
+  inc        | "Inc"                | :tilt        | true
+  planned    | "Inc (plan)"         | :tilt        | true
+  deviation  | "Deviation"          | :tilt        | true
+  azi        | "Azi"                | :direction   | true
+  second_azi | "Azi 2"              | :direction   | true
+  true_north | "True Azimuth"       | :direction   | false
+  grid       | "Grid Azimuth"       | :direction   | false
+}
+
+test "a column is only read if its title beats every different one for it" (drawn: List<Rival>) {
+  var titles: List<Rival> = drawn[..min(drawn.size, 5)]
+  for usual in [Rival.depth, :inc, :grid] {
+    if titles.all(title => title.field != usual.field) { titles.push(usual) }
+  }
+
+  // Each cell is its own position, so a reading shows where it was taken from.
+  separator = each(",", "\t", "  ")
+  row = List.filled_by(titles.size, at => "{at}").join(separator)
+  pasted = sheet.read("{titles.map(title => title.text).join(separator)}\n{row}")
+  unbeaten = titles.filter(
+    title => title.is_strong
+      or not titles.any(other => other.field == title.field and other.is_strong)
+  )
+  if unbeaten.any(one => unbeaten.any(other => other.field == one.field and other != one)) {
+    expect is_refused_at(pasted, 1)
+    return
+  }
+
+  expect pasted.problems.is_empty()
+  reading = pasted.survey.readings[0]
+  taken = [F64(reading.distance), F64(reading.tilt), F64(reading.azimuth)]
+  expect unbeaten.all(title => taken[Int(title.field)].to_int() == titles.find(title))
+}
