@@ -36,7 +36,7 @@ with a name for the direction in it, isn't the tilt.
 
 | Column | Titles |
 |-|-|
-| Distance | MD, Measured, Distance. If there's none of those, Depth or Dept |
+| Distance | MD, Measured. If there's neither, Distance, Depth or Dept |
 | Tilt | Inc, Incl, Inclination, Tilt, Drift, Dev, Devi, Deviation |
 | Direction | Az, Azi, Azm, Azim, Azimuth, Direction, Dir, Bearing. If there's none of those, True or Grid and then one of them |
 
@@ -49,6 +49,13 @@ with a name for the direction in it, isn't the tilt.
 - **With tabs, commas or semicolons,** each cell is a title. Cells are only joined in that way if it
   gives as many titles as the first row has cells. Above a row that's separated by spaces, gaps are
   tried before commas, so `MD, m` can be one title.
+- **Two titles that tie for a column** get a line that names all three refused. The message quotes
+  both, and says to retitle the unwanted one `Other`. No line is blamed for disagreeing with it until
+  then. There are two exceptions. Of titles that are the same word for word, the first wins: case,
+  spacing, brackets, full stops, commas and underscores make no difference, but digits and units do.
+  And in a spaced header that's trusted only for its first three titles, later ones don't tie. So the
+  wrong column is still read if it's the first in either exception, or if its title is the better one,
+  as `MD (plan)` is beside `Depth`.
 - **Where no line names all three columns,** the first three are used, with a note, unless a line
   names two of them and puts either out of its usual place: distance first, tilt second, direction
   third. That header is refused.
@@ -112,10 +119,11 @@ tested.
 
 **A header that names at least two of the three columns is obeyed or refused, and never overruled.**
 It's proved that the columns which are chosen agree with every such line, captions aside, and that
-a header with its columns in the usual places is never refused. It's also proved that one which is
-separated by spaces is only trusted by the rule above. The rows are proved to be read by those columns,
-and a refusal to name a header line and read no row. Splitting a line into titles and knowing them are
-only tested.
+a header with its columns in the usual places is only refused for a tie. It's also proved that one which
+is separated by spaces is only trusted by the rule above, that a column goes to the first of its best
+titles, and that a tie is refused but for the two exceptions. The rows are proved to be read by those
+columns, and a refusal to name a header line and read no row. Splitting a line into titles, ranking
+them and telling whether two are the same are only tested.
 
 **An inflow has a position exactly when the path reaches it.** That's proved, and so is that the
 position is on the arc which spans its distance.

@@ -7,6 +7,9 @@ pub type Field = distance | tilt | direction
 // Each is a position among a row's cells. `unit` is the one that the header gives for distance.
 pub data Columns { distance: Size = 0, tilt: Size = 1, direction: Size = 2, unit: Unit? = none }
 
+// Two different titles, as they're written, that are equally good for one column.
+pub data Tie { field: Field, first: Text, second: Text }
+
 // A line above the rows, and where it puts each column that it names. `width` is how many cells it
 // was split into, of which several may make one title.
 pub data Header {
@@ -15,6 +18,7 @@ pub data Header {
   tilt: Size?,
   direction: Size?,
   unit: Unit?,
+  tie: Tie?,
   title_count: Size,
   width: Size,
   is_spaced: Bool,
@@ -28,20 +32,54 @@ const not_distances: [Str] = ["tvd", "tvdss", "vertical", "temp", "temperature",
 
 pub fn Header.new(line: Int, content: Str, first_row: Str?) -> Header {
   (titles, width) = titles_in(content, first_row)
-
-  // A plain "Depth" is only taken for the distance if there's no better name, since a survey that
-  // has both means the vertical depth by it.
-  distance = find(titles, ["md", "measured", "distance"], unless: not_distances)
-    else find(titles, ["depth", "dept"], unless: not_distances)
+  (distance, distance_tie) = choose(titles, :distance)
+  (tilt, tilt_tie) = choose(titles, :tilt)
+  (direction, direction_tie) = choose(titles, :direction)
   Header {
     line,
     distance,
-    tilt: find(titles, tilts, unless: directions),
-    direction: find(titles, directions) else titles.find_where(is_true_or_grid_direction),
-    unit: if distance is some(at) { unit_in(titles[at]) } else { none },
+    tilt,
+    direction,
+    unit: if distance is some(at) { unit_in(words_in(titles[at])) } else { none },
+    tie: distance_tie else tilt_tie else direction_tie,
     title_count: titles.size,
     width,
     is_spaced: cells.separator_of(content) is none,
+  }
+}
+
+// Where the first of the best titles for a column is, and whether another ties with it.
+fn choose(titles: [Text], field: Field) -> (Size?, Tie?) {
+  claim (result.0 is none) == titles.all(title => rank(title, field) == 0)
+  claim if result.0 is some(at) {
+    best = rank(titles[at], field)
+    titles.all(title => rank(title, field) <= best)
+      and titles[..at].all(title => rank(title, field) < best)
+      and (result.1 is none)
+        == titles.all(title => rank(title, field) < best or wording(title) == wording(titles[at]))
+  }
+
+  best = if titles.any(title => rank(title, field) == 2) { 2 } else { 1 }
+  at = titles.find_where(title => rank(title, field) == best) else return (none, none)
+  rival =
+    titles.find_where(title => rank(title, field) == best and wording(title) != wording(titles[at]))
+  (at, rival.map(other => Tie { field, first: titles[at], second: titles[other] }))
+}
+
+// A higher rank beats a lower, and 0 is for a title that doesn't name the column.
+type Rank = Int where 0 <= it <= 2
+
+fn rank(title: Str, field: Field) -> Rank {
+  words = words_in(title)
+  match field {
+    :distance if opens_with(words, ["md", "measured"], unless: not_distances) => 2
+
+    // A survey that has an MD as well means something else by these, such as the vertical depth.
+    :distance if opens_with(words, ["distance", "depth", "dept"], unless: not_distances) => 1
+    :tilt if opens_with(words, tilts, unless: directions) => 2
+    :direction if opens_with(words, directions) => 2
+    :direction if words is ["true" | "grid", word, ..] and is_among(word, directions) => 1
+    else => 0
   }
 }
 
@@ -62,7 +100,11 @@ fn Header.agrees_with(self, used: Columns) -> Bool {
 }
 
 // Why the page can't tell which column is which.
-pub type Doubt = miscounted(titles: Size, cells: Size) | unnamed(Field) | contradicts(line: Int)
+pub type Doubt =
+  | miscounted(titles: Size, cells: Size)
+  | tied(Tie)
+  | unnamed(Field)
+  | contradicts(line: Int)
 
 pub data Refusal { line: Int, doubt: Doubt }
 
@@ -84,6 +126,12 @@ spec fn count_named(header: Header) -> Int {
     + (if header.direction is none { 0 } else { 1 })
 }
 
+spec fn is_tied(header: Header, cell_count: Size?) -> Bool {
+  count_named(header) == 3
+    and header.tie is not none
+    and (not header.is_spaced or header.title_count == cell_count)
+}
+
 // `cell_count` is that of the first row, if there is one.
 pub fn lay_out(headers: [Header], cell_count: Size?) -> Layout {
   // Spaces may have cut a title in two, which would shift every column after it.
@@ -103,12 +151,28 @@ pub fn lay_out(headers: [Header], cell_count: Size?) -> Layout {
     }
   }
 
-  // Nothing is refused for having its columns in the usual places, or for naming them all clearly.
-  claim if headers.all(header => count_named(header) < 2 or is_obeyed(header, none)) {
-    result is :accepted(_)
+  // No row is read by a guess between two titles, unless a spaced header is only trusted for its
+  // first three.
+  claim if result is :accepted(_) and cell_count is some(count) {
+    every header in headers {
+      if count_named(header) == 3 and header.tie is not none {
+        header.is_spaced
+          and header.title_count != count
+          and [header.distance, header.tilt, header.direction].all(it => it is some(at) and at < 3)
+      }
+    }
   }
 
-  claim if headers is [only] and count_named(only) == 3 and only.title_count == cell_count {
+  // Ties aside, nothing is refused that has its columns in the usual places, or names them all
+  // clearly.
+  claim if headers.all(header => count_named(header) < 2 or is_obeyed(header, none)) {
+    (result is :refused(_)) == headers.any(header => is_tied(header, cell_count))
+  }
+
+  claim if headers is [only]
+      and count_named(only) == 3
+      and only.title_count == cell_count
+      and only.tie is none {
     result == :accepted(only)
   }
 
@@ -123,9 +187,10 @@ pub fn lay_out(headers: [Header], cell_count: Size?) -> Layout {
   )
   var refusals = List<Refusal>()
   for header in headers {
-    if (header.miscount(cell_count) else header.clash(named, cell_count)) is some(doubt) {
-      refusals.push(Refusal { line: header.line, doubt })
-    }
+    found = header.miscount(cell_count)
+      else header.dilemma(cell_count)
+      else header.clash(named, cell_count)
+    if found is some(doubt) { refusals.push(Refusal { line: header.line, doubt }) }
   }
 
   if refusals.is_empty() { :accepted(named) } else { :refused(refusals) }
@@ -138,6 +203,12 @@ fn Header.miscount(self, cell_count: Size?) -> Doubt? {
   :miscounted(@title_count, count)
 }
 
+// Where spaces may have cut a title, the rival could be just a word of it, as in "Closure Azimuth".
+fn Header.dilemma(self, cell_count: Size?) -> Doubt? {
+  if @columns() is none or (@is_spaced and @title_count != cell_count) { return none }
+  :tied(try @tie)
+}
+
 // Why this line would be overruled if the rows were read as `named` says.
 fn Header.clash(self, named: Header?, cell_count: Size?) -> Doubt? {
   if not @names_several() or @agrees_with(named?.columns() else Columns {}) { return none }
@@ -145,13 +216,16 @@ fn Header.clash(self, named: Header?, cell_count: Size?) -> Doubt? {
     if @distance is none { :distance } else if @tilt is none { :tilt } else { :direction }
   )
 
+  // Until its tie is settled, there's no telling whether the other line disagrees.
+  if other.dilemma(cell_count) is not none { return none }
+
   // A caption such as "Depth from rig floor, azimuth from grid north" doesn't title the columns.
   is_caption = @columns() is none and @title_count != cell_count
   if is_caption { none } else { :contradicts(other.line) }
 }
 
-// Each column's title, as its words in lower case, and how many cells the line was split into.
-fn titles_in(content: Str, first_row: Str?) -> (List<List<Text>>, Size) {
+// Each column's title, and how many cells the line was split into.
+fn titles_in(content: Str, first_row: Str?) -> (List<Text>, Size) {
   (separator, cell_count) =
     (cells.separator_of(content), first_row.map(row => cells.split(row).size))
 
@@ -159,36 +233,33 @@ fn titles_in(content: Str, first_row: Str?) -> (List<List<Text>>, Size) {
   may_have_gaps = separator is none
     or (separator == ',' and first_row is some(row) and cells.separator_of(row) is none)
   by_gaps = cells.split_at_gaps(content)
-  if may_have_gaps and by_gaps.size == cell_count {
-    return (by_gaps.map(cell => words_in(cell)), by_gaps.size)
-  }
+  if may_have_gaps and by_gaps.size == cell_count { return (by_gaps, by_gaps.size) }
 
   parts = cells.split(content)
   joined = join_titles(parts)
   is_joined = separator is none or joined.size == cell_count
-  (if is_joined { joined } else { parts.map(cell => words_in(cell)) }, parts.size)
+  (if is_joined { joined } else { parts }, parts.size)
 }
 
 // A header that was split at its spaces has cells such as "(m)" that belong to the title before
 // them.
-fn join_titles(parts: [Text]) -> List<List<Text>> {
-  var titles = List<List<Text>>()
+fn join_titles(parts: [Text]) -> List<Text> {
+  var titles = List<Text>()
   for cell in parts {
-    words = words_in(cell)
     if not titles.is_empty() and continues(titles[titles.size - 1], cell) {
-      titles[titles.size - 1].append(words)
+      titles[titles.size - 1].add(" {cell}")
     } else {
-      titles.push(words)
+      titles.push(cell)
     }
   }
 
   titles
 }
 
-fn continues(title: [Text], cell: Str) -> Bool {
+fn continues(title: Str, cell: Str) -> Bool {
   cell.starts_with("(")
     or cell.starts_with("[")
-    or (title == ["measured"] and words_in(cell) == ["depth"])
+    or (words_in(cell) == ["depth"] and words_in(title) == ["measured"])
 }
 
 fn words_in(cell: Str) -> List<Text> {
@@ -200,20 +271,22 @@ fn words_in(cell: Str) -> List<Text> {
   letters.words().list().map(word => Text(word))
 }
 
-// The first title that begins with one of the names, and has none of the words in `unless`.
-fn find(titles: [List<Text>], names: [Str], unless: [Str] = []) -> Size? {
-  titles.find_where(
-    title => title.first() is some(first)
-      and is_among(first, names)
-      and not title.any(word => is_among(word, unless))
-  )
+const word_breaks = ascii_set(" \t()[].,_")
+
+// What two titles share if they're the same word for word. Unlike `words_in`, it keeps the digits
+// and signs that tell "Azi 1" from "Azi 2".
+fn wording(title: Str) -> Text {
+  title.split_in(word_breaks).filter(word => not word.is_empty()).join(" ").lower_ascii()
+}
+
+// Whether a title begins with one of the names, and has none of the words in `unless`.
+fn opens_with(title: [Text], names: [Str], unless: [Str] = []) -> Bool {
+  title.first() is some(first)
+    and is_among(first, names)
+    and not title.any(word => is_among(word, unless))
 }
 
 fn is_among(word: Str, names: [Str]) -> Bool { names.any(name => name == word) }
-
-fn is_true_or_grid_direction(title: List<Text>) -> Bool {
-  title is ["true" | "grid", word, ..] and is_among(word, directions)
-}
 
 fn unit_in(title: [Text]) -> Unit? {
   if title.any(word => word is "ft" | "feet" | "usft") { return :feet }

@@ -182,7 +182,7 @@ table Rival  | text: Str            | field: Field | is_strong: Bool {
   planned    | "Inc (plan)"         | :tilt        | true
   deviation  | "Deviation"          | :tilt        | true
   azi        | "Azi"                | :direction   | true
-  second_azi | "Azi 2"              | :direction   | true
+  second_azi | "Azi2"               | :direction   | true
   true_north | "True Azimuth"       | :direction   | false
   grid       | "Grid Azimuth"       | :direction   | false
 }

@@ -1,3 +1,4 @@
+import ./columns { Tie }
 import ./helpers { Leg, Row, rows_of }
 
 fn rows_in(text: Str) -> List<Row> {
@@ -205,4 +206,39 @@ test "a title that only begins like one of the three doesn't take its place" {
   expect rows_in("Depth,Inc,Azi,Measured temperature\n100,60,45,26") == [(100, 60, 45)]
   expect faults_in("MD,Drift Direction,Drift Angle\n100,45,3")
     == [(1, :unclear_header(:unnamed(:direction)))]
+}
+
+fn tie(field: Field, first: Str, second: Str) -> Fault {
+  :unclear_header(:tied(Tie { field, first, second }))
+}
+
+test "titles are the same whatever their case and brackets, but not if a digit or a unit differs" {
+  for header in ["Depth,Inc,Azi,DEPTH", "Depth (m),Inc,Azi,Depth[m]"] {
+    expect rows_in("{header}\n30,4,200,29") == [(30, 4, 200)]
+  }
+
+  expect faults_in("MD,Inc,Azi1,Azi2\n30,4,200,29") == [(1, tie(:direction, "Azi1", "Azi2"))]
+  expect faults_in("MD (m) Inc Azi MD (ft)\n30 4 200 98")
+    == [(1, tie(:distance, "MD (m)", "MD (ft)"))]
+}
+
+test "later words of a spaced header only tie if each has a cell" {
+  expect rows_in("Depth Inc Azi Distance from wellhead\n30 4 200 1") == [(30, 4, 200)]
+  expect faults_in("MD Inc Azi Closure Azimuth\n30 4 200 1 199")
+    == [(1, tie(:direction, "Azi", "Azimuth"))]
+}
+
+test "a line that names only two columns has no ties" {
+  expect rows_in("Depth,Inc,Heading,Distance\n30,4,200,1") == [(30, 4, 200)]
+}
+
+test "no other header line is blamed for a tie" {
+  for other in ["Depth from rig floor, azimuth from grid north", "MD,,Inc,Azi"] {
+    expect faults_in("{other}\nMD,Dev,Inc,Azi\n30,1,4,200") == [(2, tie(:tilt, "Dev", "Inc"))]
+    expect faults_in("MD,Dev,Inc,Azi\n{other}\n30,1,4,200") == [(1, tie(:tilt, "Dev", "Inc"))]
+  }
+}
+
+test "a spaced line of titles with two numbers among them is named as a row" {
+  expect faults_in("MD  Inc  Azi 2  Azi 2\n30 4 200 29") == [(1, :not_a_number(:distance, "MD"))]
 }
