@@ -161,3 +161,23 @@ test "there's no tie with a better title, the same title, or a word of a later o
     expect_usual_stations(tab)
   }
 }
+
+test "a header behind a # is obeyed" {
+  tab = open_with("# MD TVD Inc Azi\n0 0 0 0\n60 59.99 2 45\n120 119.87 5 47")
+  expect table_rows(tab).last() == "4 | 120.00 | 5.00 | 47.00 | 119.87 | 4.71 | 1.50"
+  expect tab.texts(css(".how-read"))
+    == ["Line 1 is a header. Distance, tilt and direction are from columns 1, 3 and 4."]
+  tab.type("Survey rows", "#MD,AZI,INC\n0,0,0\n100,45,2\n200,47,5")
+  expect_usual_stations(tab)
+  expect tab.has_text(css(".how-read"), "Line 1 is a header.")
+}
+
+test "a comment stays one beside a full header, or if it hasn't a title for each cell" {
+  tab = open_with("# MD Azi Inc\nMD Inc Azi\n{plain_rows}")
+  expect_usual_stations(tab, first: 3)
+  expect tab.has_text(css(".how-read"), "Line 2 is a header.")
+  tab.type("Survey rows", "# checked the direction and tilt at each depth\n{plain_rows}")
+  expect_usual_stations(tab)
+  expect tab.texts(css(".how-read"))
+    == ["Distance, tilt and direction are from the first three columns."]
+}
