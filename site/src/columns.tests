@@ -211,3 +211,18 @@ test "a column is only read if its title beats every different one for it" (draw
   taken = [F64(reading.distance), F64(reading.tilt), F64(reading.azimuth)]
   expect unbeaten.all(title => taken[Int(title.field)].to_int() == titles.find(title))
 }
+
+test "a header with a title for each cell is read, or refused, just the same behind a #" (
+  drawn: List<Title>,
+  extra: Title?,
+) {
+  set_time_limit(120s)
+
+  // The extra title may tie with one of the others.
+  var titles = one_of_each(drawn)
+  if extra is some(title) { titles.push(title) }
+  (opening, separator) = (each("#", "# ", " ##  "), each("  ", "\t", ",", "; "))
+  table =
+    "{titles.map(title => title.text).join(separator)}\n# gyro\n{rows_under(titles, separator)}"
+  expect sheet.read("Well 7\n{opening}{table}") == sheet.read("Well 7\n{table}")
+}
