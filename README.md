@@ -17,7 +17,8 @@ It's written in Stet, whose pages are experimental. It has only been tried in Ch
 
 1. Press **New survey** and paste rows of distance, tilt and direction, or open or drop a text file.
    Tabs, commas, semicolons or spaces may separate the cells. A header such as `MD, Inc, Azi` picks
-   those columns out of a wider table, and a line that begins with `#` is a comment.
+   those columns out of a wider table, even from behind a `#`. Any other line that begins with `#` is a
+   comment.
 2. Select a station in the table, a drawing or the chart of bends, to have its true depth, sideways
    offset and sharpness of bend explained. The arrow keys step along the table and the chart.
 3. Select a suspect reading to see what its neighbours suggest, and where the well would go without
@@ -62,9 +63,15 @@ with a name for the direction in it, isn't the tilt.
 - **Where a line does name all three,** any other line that names two or three has to agree with it,
   or is refused. But one that names only two, and doesn't have a title for each of the first row's
   cells, is a caption, such as `Depth from rig floor, azimuth from grid north`, and is passed over.
-- **A line that begins with `#`** is a comment, whatever it names. It's only a header if the `#` is a
-  title of its own before a tab, comma or semicolon, and the line names two columns or more. A
-  spreadsheet's error, such as `#N/A` or `#REF!`, doesn't begin a comment.
+- **A line that begins with `#`** is a comment, unless the `#` is a title of its own before a tab,
+  comma or semicolon, and the line names two columns or more. That `#` then counts as a column, even
+  if the rows have no cell for it. A spreadsheet's error, such as `#N/A` or `#REF!`, doesn't begin a
+  comment.
+- **A comment above the first row is a header line like any other** if no other kind of header line
+  names all three columns, and if, without its opening `#` signs and spaces, it names all three and
+  has as many titles as the first row has cells. Other comments stay comments. So a header behind a
+  `#` is missed, and the first three columns are read, if one of its three titles isn't known, or if a
+  remark, a blank or a cut number gives the first row another number of cells.
 - **A refused header** is named by its line, with what to change in it. No path is drawn, downloads
   wait, and no row is read or blamed until it's fixed.
 
@@ -77,8 +84,8 @@ that back.
 it's proved that:
 
 - Every line is a row or is reported as part of the header, unless its cells are all empty or it
-  begins with a `#` that isn't a spreadsheet's error. No line is taken for a header if two of its
-  cells are numbers, or if there's a row above it.
+  begins with a `#` that isn't a spreadsheet's error. No line is taken for a header if there's a row
+  above it, or if two of its cells are numbers and it isn't behind a `#`.
 - Under an accepted header, or none, a row is named exactly when it can't be read, or is no further
   along than the last one above it that could. Each is named once, in the order of the lines.
 - The stations are the rows above the first that's named, in their order, with the numbers from the
@@ -124,6 +131,10 @@ is separated by spaces is only trusted by the rule above, that a column goes to 
 titles, and that a tie is refused but for the two exceptions. The rows are proved to be read by those
 columns, and a refusal to name a header line and read no row. Splitting a line into titles, ranking
 them and telling whether two are the same are only tested.
+
+All of that covers a header behind a `#`. It's proved that every comment above the first row which
+reads as a header counts as one, unless another header line names all three columns, and that no
+other comment does. Telling whether a comment reads as a header is only tested.
 
 **An inflow has a position exactly when the path reaches it.** That's proved, and so is that the
 position is on the arc which spans its distance.

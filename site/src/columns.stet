@@ -48,6 +48,11 @@ pub fn Header.new(line: Int, content: Str, first_row: Str?) -> Header {
   }
 }
 
+// Any line that names the direction passes this, which is far quicker than reading its titles.
+pub fn may_name_direction(content: Str) -> Bool {
+  words_in(content).any(word => is_among(word, directions))
+}
+
 // Where the first of the best titles for a column is, and whether another ties with it.
 fn choose(titles: [Text], field: Field) -> (Size?, Tie?) {
   claim (result.0 is none) == titles.all(title => rank(title, field) == 0)

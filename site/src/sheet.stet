@@ -26,8 +26,9 @@ pub data Sheet { survey: Survey, problems: List<Problem>, headers: List<Int>, na
 
 data Line { number: Int, content: Str, separator: csv.Separator?, row: List<Text> }
 
-// The lines of a text that aren't blank or comments. `above` are those before the first row.
-type Table { above: List<Line>, rows: List<Line> }
+// A text's rows, and the lines before the first: its `comments`, and `above` for any other that
+// isn't blank.
+type Table { above: List<Line>, comments: List<Line>, rows: List<Line> }
   claim every later in 0..@rows.size {
     every earlier in 0..later { @rows[earlier].number < @rows[later].number }
   }
@@ -66,15 +67,26 @@ pub fn read(text: Str) -> Sheet {
         == refusals.map(it => Problem { line: it.line, fault: :unclear_header(it.doubt) })
   }
 
+  // A line that names all three columns is obeyed, even from behind a #, or no well is drawn.
+  claim every header in given.headers() {
+    if header.columns() is some(wanted) {
+      (stations.is_empty() and not result.problems.is_empty())
+        or (result.named is some(at)
+          and at.distance == wanted.distance
+          and at.tilt == wanted.tilt
+          and at.direction == wanted.direction)
+    }
+  }
+
   // Part of a well never passes for all of it, and no line is taken for a header in silence.
   claim if result.problems.is_empty() { stations.size == given.rows.size }
-  claim result.headers == given.above.map(line => line.number)
+  claim result.headers == given.headers().map(header => header.line)
 
   plain = text.replace("\u{feff}", "")
   table = Table(plain.lines())
   first: read Line? = table.rows.first()
-  headers = table.above.map(line => line.number)
-  titled = table.above.map(line => Header(line.number, line.content, first?.content))
+  titled = table.headers()
+  headers = titled.map(header => header.line)
   match columns.lay_out(titled, first?.row.size) {
     :accepted(header) => {
       named = header?.columns()
@@ -125,30 +137,84 @@ fn count_trailing(row: [Text], at: Columns) -> Size {
 fn Table.new(lines: [Str]) -> Table {
   claim every line in result.above { is_line_of(lines, line) }
   claim every line in result.rows { is_line_of(lines, line) }
+  claim every line in result.comments {
+    is_line_of(lines, line)
+      and begins_comment(line.content)
+      and result.rows.all(row => line.number < row.number)
+  }
 
-  // Only a blank line or a comment is passed over.
+  // Only a blank line, or a comment below a row, is passed over.
   claim every index, content in lines {
     result.rows.any(line => line.number == index + 1)
       or result.above.any(line => line.number == index + 1)
-      or (content.trim().starts_with("#") and not cells.begins_with_error(content))
+      or result.comments.any(line => line.number == index + 1)
+      or (begins_comment(content) and not result.rows.is_empty() and result.rows[0].number <= index)
       or cells.split(content).all(cell => cell.is_empty())
   }
 
-  // No line is taken for a header if it has two numbers, or if there's a row above it.
+  // No other line is taken for a header if it has two numbers, or if there's a row above it.
   claim every line in result.above {
     line.row.count(cell => cells.number(cell) is not none) < 2
       and result.rows.all(row => line.number < row.number)
   }
 
-  var above = List<Line>(), rows = List<Line>()
+  var above = List<Line>(), comments = List<Line>(), rows = List<Line>()
   for index, content in lines {
     (separator, row) = cells.divide(content)
     line = Line { number: index + 1, content, separator, row }
-    if is_comment(line, rows.is_empty()) or line.row.all(cell => cell.is_empty()) { continue }
-    if rows.is_empty() and is_header(line) { above.push(line) } else { rows.push(line) }
+    if line.row.all(cell => cell.is_empty()) { continue }
+    if is_comment(line, rows.is_empty()) {
+      if rows.is_empty() { comments.push(line) }
+    } else if rows.is_empty() and is_header(line) {
+      above.push(line)
+    } else {
+      rows.push(line)
+    }
   }
 
-  Table { above, rows }
+  Table { above, comments, rows }
+}
+
+// The lines that have a say in which column is which, in their order.
+fn Table.headers(self) -> List<Header> {
+  spec is_named = @above.any(line => @header_on(line).columns() is not none)
+  claim every line in @above { result.has(@header_on(line)) }
+  claim every line in @comments {
+    if not is_named and @header_behind(line) is some(header) { result.has(header) }
+  }
+
+  claim every header in result {
+    @above.any(line => @header_on(line) == header)
+      or (not is_named and @comments.any(line => @header_behind(line) == header))
+  }
+
+  var found = @above.map(line => @header_on(line))
+  if found.any(header => header.columns() is not none) { return found }
+  found += @comments.filter_map(line => @header_behind(line))
+  found.sort_by(header => header.line)
+  found
+}
+
+fn Table.header_on(self, line: Line) -> Header {
+  Header(line.number, line.content, @rows.first()?.content)
+}
+
+// It's none unless the comment names all three columns, and has a title for each cell of the first
+// row.
+fn Table.header_behind(self, comment: Line) -> Header? {
+  // Thousands of rows may have been commented out.
+  if not columns.may_name_direction(comment.content) { return none }
+  first = try @rows.first()
+  header = Header(comment.number, uncommented(comment.content), first.content)
+  if header.columns() is not none and header.title_count == first.row.size { header } else { none }
+}
+
+const comment_opening = ascii_set("# ")
+
+// Tabs are kept, since each marks off a cell.
+fn uncommented(comment: Str) -> Text {
+  (indent, rest) = comment.cut('#')
+  "{indent}{(rest else panic("a comment has a #")).trim_start_chars(comment_opening)}"
 }
 
 fn Table.read_rows(self, format: Format) -> (Survey, List<Problem>) {

@@ -242,3 +242,27 @@ test "no other header line is blamed for a tie" {
 test "a spaced line of titles with two numbers among them is named as a row" {
   expect faults_in("MD  Inc  Azi 2  Azi 2\n30 4 200 29") == [(1, :not_a_number(:distance, "MD"))]
 }
+
+test "a header behind a # takes its place among the other header lines, with its unit" {
+  sheet = read("# Well 7\n## MD (ft)  Azi  Inc\nft  deg  deg\n30 200 4")
+  expect sheet.headers == [2, 3] and sheet.named == Columns { tilt: 2, direction: 1, unit: :feet }
+  expect rows_in("\t#MD\tAzi\tInc\t\n\t30\t200\t4\t") == [(30, 4, 200)]
+  expect rows_in("# \"MD, m\",Azi,Inc\n30,200,4") == [(30, 4, 200)]
+}
+
+test "a header behind a # has to agree with the other header lines" {
+  for other in ["# MD Inc Azi", "MD Inc Heading"] {
+    expect faults_in("{other}\n# MD Azi Inc\n30 20 4") == [(1, :unclear_header(:contradicts(2)))]
+  }
+}
+
+test "a comment isn't a header if it names two columns, or isn't above a first row" {
+  for text in ["# MD Azi Angle\n30 4 20", "30 4 20\n# MD Azi Inc", "# MD Azi Inc"] {
+    expect read(text).headers.is_empty() and faults_in(text).is_empty()
+  }
+}
+
+test "a comment doesn't stand in for a header that's refused" {
+  sheet = read("# MD Inc Azi\nMD m Inc deg Azi deg\n30 4 200")
+  expect sheet.headers == [2] and sheet.problems.map(problem => problem.line) == [2]
+}

@@ -9,11 +9,13 @@ spec fn is_line_of(lines: [Str], line: Line) -> Bool {
     and line.row == cells.split(line.content)
 }
 
-// Every line above the rows has a say, and is measured against the first row.
+spec fn begins_comment(content: Str) -> Bool {
+  content.trim().starts_with("#") and not cells.begins_with_error(content)
+}
+
+// Every header line has a say, and is measured against the first row.
 spec fn layout_of(table: Table) -> Layout {
-  first = table.rows.first()
-  headers = table.above.map(line => Header(line.number, line.content, first?.content))
-  columns.lay_out(headers, first?.row.size)
+  columns.lay_out(table.headers(), table.rows.first()?.row.size)
 }
 
 // The columns are where the chosen header puts them, or else the first three.
