@@ -181,3 +181,13 @@ test "a comment stays one beside a full header, or if it hasn't a title for each
   expect tab.texts(css(".how-read"))
     == ["Distance, tilt and direction are from the first three columns."]
 }
+
+test "a number that a comma has cut in the first row is named" {
+  survey = "MD,Inc,Azi,TVD\n30,1,5,45,29.9\n60,2,45,59.9"
+  tab = open_with(survey)
+  expect tab.texts(css(".problems li button")) == ["Line 2"] and table_rows(tab).is_empty()
+  expect tab.has_text(css(".problems li"), "There's a number after the table's 4 columns.")
+  tab.type("Survey rows", survey.replace("1,5", "1.5"))
+  expect table_rows(tab).size == 2
+  expect table_rows(tab)[0] == "2 | 30.00 | 1.50 | 45.00 | 30.00 | 0.39 | 1.50"
+}
