@@ -226,3 +226,22 @@ test "a header with a title for each cell is read, or refused, just the same beh
     "{titles.map(title => title.text).join(separator)}\n# gyro\n{rows_under(titles, separator)}"
   expect sheet.read("Well 7\n{opening}{table}") == sheet.read("Well 7\n{table}")
 }
+
+test "between commas, just the rows with a cut number are named, whichever they are" (
+  drawn: List<Title>,
+  cuts: List<u8?>,
+) {
+  (titles, remark) = (one_of_each(drawn), each("", ",", ",tie-in"))
+  var lines: List<Text> = [titles.map(title => title.text).join(",")], cut_lines = List<Int>()
+  for at, cut in cuts[..min(cuts.size, 4)] {
+    var row = titles.map(_ => "{at + 1}")
+    if cut is some(pick) {
+      row[Int(pick) % row.size].add(",5")
+      cut_lines.push(at + 2)
+    }
+
+    lines.push("{row.join(",")}{remark}")
+  }
+
+  expect sheet.read(lines.join("\n")).problems.map(problem => problem.line) == cut_lines
+}
