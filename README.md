@@ -173,8 +173,11 @@ Nothing has been compared with commercial survey software.
   then as many in any other. It also misses one where no number follows the three columns in the
   first row, or where a remark that opens with a number makes up the count.
 - **A number after the last column is named,** since a comma or a space may have cut one in two. That
-  goes for a table of three columns, and for a wider one with a header and commas. It's missed where
-  the first row is as wide, unless the header is plainly three cells.
+  goes for a table of three columns, and for a wider one with a header and commas. Where commas
+  separate both a row and a header that names all three columns, a number just beyond the header's
+  last cell is named even in the first row, so a column of numbers there needs a title. Elsewhere it's
+  missed if the first row is as wide, unless the header is plainly three cells. It's missed in any row
+  if what the cut pushes past the last column is a blank or a remark.
 - **A bend is sharp** if it's over the limit, which starts at 5° per 30 m, or per 100 ft.
 - **A reading is suspect** if all three of these hold. An arc into or out of it is sharp. Joining its
   neighbours directly takes away at least a third of the bending, so the hole went out and came

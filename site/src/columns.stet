@@ -1,4 +1,5 @@
 // Works out from a survey's header which column holds what.
+import csv
 import ./cells
 import ./unit { Unit }
 
@@ -21,7 +22,7 @@ pub data Header {
   tie: Tie?,
   title_count: Size,
   width: Size,
-  is_spaced: Bool,
+  separator: csv.Separator?,
 }
 
 const directions: [Str] = ["az", "azi", "azm", "azim", "azimuth", "direction", "dir", "bearing"]
@@ -44,7 +45,7 @@ pub fn Header.new(line: Int, content: Str, first_row: Str?) -> Header {
     tie: distance_tie else tilt_tie else direction_tie,
     title_count: titles.size,
     width,
-    is_spaced: cells.separator_of(content) is none,
+    separator: cells.separator_of(content),
   }
 }
 
@@ -98,6 +99,8 @@ pub fn Header.names_several(self) -> Bool {
     or (@tilt is not none and @direction is not none)
 }
 
+fn Header.is_spaced(self) -> Bool { @separator is none }
+
 fn Header.agrees_with(self, used: Columns) -> Bool {
   (@distance else used.distance) == used.distance
     and (@tilt else used.tilt) == used.tilt
@@ -134,13 +137,13 @@ spec fn count_named(header: Header) -> Int {
 spec fn is_tied(header: Header, cell_count: Size?) -> Bool {
   count_named(header) == 3
     and header.tie is not none
-    and (not header.is_spaced or header.title_count == cell_count)
+    and (not header.is_spaced() or header.title_count == cell_count)
 }
 
 // `cell_count` is that of the first row, if there is one.
 pub fn lay_out(headers: [Header], cell_count: Size?) -> Layout {
   // Spaces may have cut a title in two, which would shift every column after it.
-  claim if result is :accepted(some(header)) and header.is_spaced and cell_count is some(count) {
+  claim if result is :accepted(some(header)) and header.is_spaced() and cell_count is some(count) {
     header.title_count == count
       or [header.distance, header.tilt, header.direction].all(it => it is some(at) and at < 3)
   }
@@ -161,7 +164,7 @@ pub fn lay_out(headers: [Header], cell_count: Size?) -> Layout {
   claim if result is :accepted(_) and cell_count is some(count) {
     every header in headers {
       if count_named(header) == 3 and header.tie is not none {
-        header.is_spaced
+        header.is_spaced()
           and header.title_count != count
           and [header.distance, header.tilt, header.direction].all(it => it is some(at) and at < 3)
       }
@@ -204,13 +207,13 @@ pub fn lay_out(headers: [Header], cell_count: Size?) -> Layout {
 fn Header.miscount(self, cell_count: Size?) -> Doubt? {
   (at, count) = (try @columns(), try cell_count)
   come_first = at.distance < 3 and at.tilt < 3 and at.direction < 3
-  if not @is_spaced or @title_count == count or come_first { return none }
+  if not @is_spaced() or @title_count == count or come_first { return none }
   :miscounted(@title_count, count)
 }
 
 // Where spaces may have cut a title, the rival could be just a word of it, as in "Closure Azimuth".
 fn Header.dilemma(self, cell_count: Size?) -> Doubt? {
-  if @columns() is none or (@is_spaced and @title_count != cell_count) { return none }
+  if @columns() is none or (@is_spaced() and @title_count != cell_count) { return none }
   :tied(try @tie)
 }
 

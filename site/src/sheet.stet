@@ -34,8 +34,15 @@ type Table { above: List<Line>, comments: List<Line>, rows: List<Line> }
   }
 
 // Which cells of a row are read, and how many columns there are, if a number after those would be a
-// mistake. `trailing` is `count_trailing` of the first row, which is on `first_line`.
-data Format { at: Columns, column_count: Size?, trailing: Size, first_line: Int }
+// mistake. `comma_titles` is how many titles the header has, if commas separate them. `trailing` is
+// `count_trailing` of the first row, which is on `first_line`.
+data Format {
+  at: Columns,
+  column_count: Size?,
+  comma_titles: Size?,
+  trailing: Size,
+  first_line: Int,
+}
 
 // The spec functions that these claims name are in sheet/rules.stet.
 pub fn read(text: Str) -> Sheet {
@@ -94,6 +101,7 @@ pub fn read(text: Str) -> Sheet {
       format = Format {
         at,
         column_count: count_columns(header, first),
+        comma_titles: if header?.separator == ',' { header?.title_count } else { none },
         trailing: if first is some(line) { count_trailing(line.row, at) } else { 0 },
         first_line: first?.number else 0,
       }
@@ -304,11 +312,10 @@ fn read_row(line: Line, format: Format) -> Reading {
   row = line.row
 
   // A number after the last column most likely means that a comma or a space has cut one in two.
-  if format.column_count is some(count)
-      and row.get(count) is some(cell)
-      and cells.number(cell) is not none {
-    fail Fault.extra_number(count)
-  }
+  refuse_number_after(row, format.column_count)
+
+  // That count grows with the first row, which may have been cut too.
+  if line.separator == ',' { refuse_number_after(row, format.comma_titles) }
 
   // Spaces leave no trace of a blank cell, so the cells after one would be in the wrong columns.
   is_spaced = line.separator is none and row.size > 1
@@ -328,6 +335,13 @@ fn read_row(line: Line, format: Format) -> Reading {
   }
 
   Reading { line: line.number, distance, tilt, azimuth }
+}
+
+fn refuse_number_after(row: [Text], column_count: Size?) {
+  count = column_count else return
+  if row.get(count) is some(cell) and cells.number(cell) is not none {
+    fail Fault.extra_number(count)
+  }
 }
 
 pub fn read_distance(cell: Str) -> Distance {

@@ -198,7 +198,16 @@ test "a number that's cut in two is named under a header with units, or with mor
 
 test "a number in a remark, or in a column that the first row has too, isn't one that was cut" {
   expect faults_in("MD Inc Azi Remarks\n0 0 0\n30 1 45 run 2").is_empty()
-  expect faults_in("MD,Inc,Azi,TVD\n0,0,0,0,0\n30,1,45,29.9,0.3").is_empty()
+  expect faults_in("MD Inc Azi TVD\n0,0,0,0,0\n30,1,45,29.9,0.3").is_empty()
+  expect faults_in("MD;Inc;Azi;TVD\n0;0;0;0;0\n30;1;45;29.9;0.3").is_empty()
+  expect faults_in("MD,Inc,Azi,TVD\n0 0 0 0 0\n30 1 45 29.9 0.3").is_empty()
+}
+
+test "in a CSV, a number just beyond the header is named, and so is one just beyond the first row" {
+  expect faults_in("MD,Inc,Azi,TVD\n0,0,0,0,0\n30,1,45,29.9,0.3")
+    == [(2, :extra_number(4)), (3, :extra_number(4))]
+  expect faults_in("MD,Inc,Azi,Tool\n0,0,0,gyro,run,1\n30,1,5,45,gyro,run,2")
+    == [(3, :extra_number(6))]
 }
 
 test "a title that only begins like one of the three doesn't take its place" {

@@ -36,8 +36,9 @@ spec fn format_of(table: Table, chosen: Header?) -> Format {
     else => none
   }
 
+  comma_titles = if chosen?.separator == ',' { chosen?.title_count } else { none }
   trailing = if table.rows.is_empty() { 0 } else { count_trailing(table.rows[0].row, at) }
-  Format { at, column_count, trailing, first_line: table.rows.first()?.number else 0 }
+  Format { at, column_count, comma_titles, trailing, first_line: table.rows.first()?.number else 0 }
 }
 
 spec fn number_in(row: [Text], column: Size) -> F64? { cells.number(try row.get(column)) }
@@ -62,6 +63,12 @@ spec fn reading_on(line: Line, format: Format) -> Reading? {
   row = line.row
   if is_short(line, format) { return none }
   if format.column_count is some(count) and number_in(row, count) is not none { return none }
+  if line.separator == ','
+      and format.comma_titles is some(count)
+      and number_in(row, count) is not none {
+    return none
+  }
+
   distance = try Length.from_float(try number_in(row, format.at.distance), :half_even)
   tilt = try angle_in(row, format.at.tilt)
   is_left_out = format.at.direction >= row.size or row[format.at.direction] is "" | "-"
