@@ -139,3 +139,25 @@ test "wherever a single reading is wrong, the page allows that it may be" {
     }
   }
 }
+
+test "two neighbours that are both suspect name each other" {
+  tab = open_with("0 20 45\n30 17 45\n60 27 45\n90 24 45")
+  expect tab.texts(css(".flag.suspect")) == ["Line 2", "Line 3"]
+  expect table_rows(tab)[3].starts_with("4 | 90.00 | 24.00 | 45.00 | 83.30 |")
+  for (line, other) in [(2, 3), (3, 2)] {
+    tab.click("Explain line {line}")
+    expect tab.is_visible(
+      "This reading and its neighbour on line {other} are both suspect, but perhaps only one of them is wrong."
+    )
+  }
+}
+
+test "a suspect by itself names no neighbour" {
+  tab = open_with("0 20 45\n30 20 45\n60 30 45\n90 20 45")
+  expect tab.texts(css(".flag.suspect")) == ["Line 3"]
+  expect tab.texts(css(".opinion p")) == [
+    "The hole swings out to this reading and back. Leaving it out would ease the bend from 10.00° to 0.00° per 30 m.",
+    "Its neighbours suggest a tilt of 20.0° and a direction of 45.0°.",
+    "It stays in the calculation. Without it, the path would end 5.2 m away, as the dotted line shows.",
+  ]
+}
