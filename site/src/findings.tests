@@ -161,3 +161,25 @@ test "a suspect by itself names no neighbour" {
     "It stays in the calculation. Without it, the path would end 5.2 m away, as the dotted line shows.",
   ]
 }
+
+test "wherever a zigzag is, each suspect names just the neighbour that's suspect too" {
+  set_time_limit(120s)
+  tab = open_with("")
+  for (zigzag, spike) in [(1, 6), (2, 7), (5, 1), (6, 2)] {
+    var tilts = List.filled_by(9, i => if i <= zigzag { 20 } else { 24 })
+    tilts[zigzag] -= 3
+    tilts[zigzag + 1] += 3
+    tilts[spike] += 10
+
+    // The comments keep a neighbour from being on the next line.
+    tab.type("Survey rows", List.filled_by(9, i => "{i * 30} {tilts[i]} 45").join("\n# ok\n"))
+    (upper, lower, alone) = (zigzag * 2 + 1, zigzag * 2 + 3, spike * 2 + 1)
+    for (line, other) in [(upper, lower), (lower, upper)] {
+      tab.click(css(".flag.suspect", text: "Line {line}"))
+      expect tab.has_text(css(".opinion"), "its neighbour on line {other} are both suspect")
+    }
+
+    tab.click(css(".flag.suspect", text: "Line {alone}"))
+    expect not tab.has_text(css(".opinion"), "both suspect")
+  }
+}
