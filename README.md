@@ -121,8 +121,9 @@ to leave out. That the page shows the first, and uses the second only for compar
 
 **A reading is suspect exactly when it meets the rule below.** That's proved for every station, and so
 is which bends are called sharp. It's also proved that no bend over the limit goes unflagged, and that
-a well without one has no findings. All of this takes the measuring of bends on trust, which is only
-tested.
+a well without one has no findings. And it's proved that a suspect has at most one neighbour that's
+suspect too, and that this is found. That the page names its line is tested. All of this takes the
+measuring of bends on trust, which is only tested.
 
 **A header that names at least two of the three columns is obeyed or refused, and never overruled.**
 It's proved that the columns which are chosen agree with every such line, captions aside, and that
@@ -183,7 +184,9 @@ Nothing has been compared with commercial survey software.
   neighbours directly takes away at least a third of the bending, so the hole went out and came
   back. That new arc and the ones on either side of it are within the limit, or at most a third as
   sharp as the kink. So a real corner, a run of bad readings and a bad last reading show as sharp
-  bends, and not as suspects.
+  bends, and not as suspects. So does the 17 in a steady curve of tilts 4, 8, 17, 16, 20.
+- **Two neighbours can both be suspect,** as in tilts 20, 17, 27, 24. The survey can't say which is
+  wrong, so each one's explanation names the other's line, and says that perhaps only one of them is.
 - **The well starts straight down** at distance 0, unless a row at 0 says otherwise. Depths are from
   that point, and directions are used as given, with no correction for magnetic declination.
 - **An exact reversal** fits a half circle in any plane. The page turns it to the right, and says so.
@@ -191,7 +194,8 @@ Nothing has been compared with commercial survey software.
 - Distances run from 0 to 100,000, tilts to 180° and directions to 360°, and each is kept to six
   decimals. A distance such as `1,250` is refused, since the comma could mean two things.
 - A file that isn't UTF-8 is read as Latin-1. One in UTF-16 is refused.
-- Each tab keeps its own well, even through a reload. A new tab opens the one that was changed last.
+- Each tab keeps its own well, even through a reload. A new tab opens the one that was changed last,
+  which is the only one kept between visits. A replaced survey can be undone for 20 seconds.
 
 ## The code
 

@@ -163,6 +163,11 @@ pub fn judge_all(path: Path, gauge: Gauge) -> List<Verdict> {
     result.all(verdict => verdict == :smooth)
   }
 
+  // A suspect has at most one neighbour that's suspect too.
+  claim every at in 2..result.size {
+    result[at - 2] != :suspect or result[at - 1] != :suspect or result[at] != :suspect
+  }
+
   List.filled_by(path.stations.size, at => judge(path, at, gauge))
 }
 
@@ -178,6 +183,17 @@ pub fn judged(verdicts: [Verdict], wanted: Verdict) -> List<Size> {
   }
 
   found
+}
+
+// The index of a station's neighbour, if that's suspect.
+pub fn suspect_beside(verdicts: [Verdict], at: Size) -> Size? {
+  claim if result is some(other) { (other - at).abs() == 1 and verdicts.get(other) == :suspect }
+  claim every other, verdict in verdicts {
+    if (other - at).abs() == 1 and verdict == :suspect { result is not none }
+  }
+
+  if verdicts.get(at - 1) == :suspect { return at - 1 }
+  if verdicts.get(at + 1) == :suspect { at + 1 } else { none }
 }
 
 // A second path for comparison, as it would be without the readings on some lines.

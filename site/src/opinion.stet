@@ -15,7 +15,7 @@ pub view Opinion(station: Station, at: Size) {
     match verdict {
       :smooth => <p>"The bend above this reading is within the limit of {limit}."</p>
       :suspect => if kinks.try_without(well.course, at, well.gauge) is some(trial) {
-        <Suspicion station={station} trial={trial}/>
+        <Suspicion station={station} at={at} trial={trial}/>
       }
       :rebound => {
         <h3>"Bends back from a suspect reading"</h3>
@@ -39,9 +39,14 @@ pub view Opinion(station: Station, at: Size) {
   </div>
 }
 
-view Suspicion(station: Station, trial: Trial) {
+view Suspicion(station: Station, at: Size, trial: Trial) {
   <h3>"Suspect reading"</h3>
   <p>{explain.kink(trial, well.unit)}</p>
+  if kinks.suspect_beside(well.verdicts, at) is some(other) {
+    <p>
+      "This reading and its neighbour on line {well.course.stations[other].reading().line} are both suspect, but perhaps only one of them is wrong."
+    </p>
+  }
   <p>{explain.expected(trial.bypass, station.reading())}</p>
   if selection.comparison is some(without) {
     <p>
