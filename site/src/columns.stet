@@ -159,6 +159,11 @@ pub fn lay_out(headers: [Header], cell_count: Size?) -> Layout {
     }
   }
 
+  // The first three columns are only assumed if no line names all three.
+  claim if result is :accepted(named) {
+    every header in headers { header.columns() is none or named is not none }
+  }
+
   // No row is read by a guess between two titles, unless a spaced header is only trusted for its
   // first three.
   claim if result is :accepted(_) and cell_count is some(count) {
@@ -194,7 +199,13 @@ pub fn lay_out(headers: [Header], cell_count: Size?) -> Layout {
     header => header.columns() is not none and header.miscount(cell_count) is none
   )
   var refusals = List<Refusal>()
-  for header in headers {
+  for done, header in headers {
+    // A line with a tie lets the others off, but is refused itself.
+    invariant not refusals.is_empty()
+      or headers[..done].all(
+        it => it.dilemma(cell_count) is none and it.clash(named, cell_count) is none
+      )
+
     found = header.miscount(cell_count)
       else header.dilemma(cell_count)
       else header.clash(named, cell_count)
