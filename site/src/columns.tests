@@ -245,3 +245,21 @@ test "between commas, just the rows with a cut number are named, whichever they 
 
   expect sheet.read(lines.join("\n")).problems.map(problem => problem.line) == cut_lines
 }
+
+type Spelling = whole | with_comma | dash_if_unused
+
+test "a spaced row reads the same with any mix of decimal commas and dashes" (
+  drawn: List<Title>,
+  spellings: List<Spelling>,
+) {
+  titles = one_of_each(drawn) + [Title.tvd]
+  rows = rows_under(titles, " ")
+  var last = cells.split(rows.lines()[1]).map(cell => cell.without_trailing_zeros())
+  for at, spelling in spellings[..min(spellings.size, titles.size)] {
+    if spelling == :with_comma { last[at].add(",0") }
+    if spelling == :dash_if_unused and titles[at].holds is none { last[at] = "-" }
+  }
+
+  header = titles.map(title => title.text).join("  ")
+  expect is_read_right(sheet.read("{header}\n{rows.lines()[0]}\n{last.join(" ")}"))
+}
