@@ -45,11 +45,23 @@ fn split_by(line: Str, separator: csv.Separator?) -> List<Text> {
 fn likeliest_separator(line: Str) -> csv.Separator? {
   if line.has('\t') { return '\t' }
   if line.has(';') { return ';' }
-  if not line.has(',') { return none }
+  if not line.has(',') or has_dash_among_decimals(line) { return none }
 
   // In "30,5 1,2 45,0" the commas are decimal marks, and splitting at them leaves "5 1".
   by_commas = split_at(line, ',')
   if by_commas.size > 1 and not by_commas.any(is_several_numbers) { ',' } else { none }
+}
+
+// Whether the numbers that open a line have both a dash and a decimal comma among them, as in
+// "30,5 - 2 45,0". A word such as "30," is from a CSV.
+fn has_dash_among_decimals(line: Str) -> Bool {
+  if not line.contains("- ") and not line.ends_with(" -") { return false }
+  found = words(line)
+  end = found.find_where(
+    word => word != "-" and (number(word) is none or word.starts_with(",") or word.ends_with(","))
+  )
+  opening = found[..(end else found.size)]
+  opening.has("-") and opening.any(word => word.has(','))
 }
 
 // The parts of a line between its gaps of two or more spaces.

@@ -278,7 +278,7 @@ test "a comment doesn't stand in for a header that's refused" {
 
 test "a - may fill a cell between decimal commas, and a range in a CSV is still one cell" {
   expect rows_in("MD Course Inc Azi TVD\n0 0 0 0 0\n100,0 - 2 45 99,0") == [(0, 0, 0), (100, 2, 45)]
-  for row in ["0 - 30,30,2,45", "0 - 30, 30, 2, 45", "0 - 30 , 30 , 2 , 45"] {
+  for row in ["0 - 30,30,2,45", "0 - 30, 30, 2, 45", "0 - 30 , 30 , 2 , 45", "0 - 30 m,30,2,45"] {
     expect rows_in("Interval,MD,Inc,Azi\n{row}") == [(30, 2, 45)]
   }
 }
