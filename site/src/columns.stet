@@ -65,8 +65,9 @@ fn choose(titles: [Text], field: Field) -> (Size?, Tie?) {
         == titles.all(title => rank(title, field) < best or wording(title) == wording(titles[at]))
   }
 
-  best = if titles.any(title => rank(title, field) == 2) { 2 } else { 1 }
-  at = titles.find_where(title => rank(title, field) == best) else return (none, none)
+  ranks = titles.map(title => rank(title, field))
+  best: Rank = if ranks.has(2) { 2 } else { 1 }
+  at = ranks.find(best) else return (none, none)
   rival =
     titles.find_where(title => rank(title, field) == best and wording(title) != wording(titles[at]))
   (at, rival.map(other => Tie { field, first: titles[at], second: titles[other] }))
