@@ -17,8 +17,8 @@ It's written in Stet, whose pages are experimental. It has only been tried in Ch
 
 1. Press **New survey** and paste rows of distance, tilt and direction, or open or drop a text file.
    Tabs, commas, semicolons or spaces may separate the cells. A header such as `MD, Inc, Azi` picks
-   those columns out of a wider table, even from behind a `#`. Any other line that begins with `#` is a
-   comment.
+   those columns out of a wider table, even from behind a `#`. Any other line that begins with `#`
+   is a comment.
 2. Select a station in the table, a drawing or the chart of bends, to have its true depth, sideways
    offset and sharpness of bend explained. The arrow keys step along the table and the chart.
 3. Select a suspect reading to see what its neighbours suggest, and where the well would go without
@@ -131,7 +131,7 @@ a header with its columns in the usual places is only refused for a tie. It's al
 is separated by spaces is only trusted by the rule above, that a column goes to the first of its best
 titles, and that a tie is refused but for the two exceptions. The rows are proved to be read by those
 columns, and a refusal to name a header line and read no row. Splitting a line into titles, ranking
-them and telling whether two are the same are only tested.
+them, telling whether two are the same, and gathering the three columns' ties are only tested.
 
 All of that covers a header behind a `#`. It's proved that every comment above the first row which
 reads as a header counts as one, unless another header line names all three columns, and that no
@@ -171,8 +171,8 @@ Nothing has been compared with commercial survey software.
   number nor `-`. A row with fewer than the first row is short, with or without a header, and is told
   to put `-` in each empty cell. That also names a good row which leaves off its last columns, and
   every row below a first one that has a number too many. It misses a blank in the first row, and
-  then as many in any other. It also misses one where no number follows the three columns in the
-  first row, or where a remark that opens with a number makes up the count.
+  those in any row that has no more blanks than the first. It also misses one where no number follows
+  the three columns in the first row, or where a remark that opens with a number makes up the count.
 - **A number after the last column is named,** since a comma or a space may have cut one in two. That
   goes for a table of three columns, and for a wider one with a header and commas. Where commas
   separate both a row and a header that names all three columns, a number just beyond the header's
