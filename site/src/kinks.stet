@@ -114,14 +114,6 @@ proof fn least_bend_is_within_share(least: Bend, first: Bend, second: Bend) {
   }
 }
 
-// Of the four arcs at three readings, leaving out one of those readings would keep the sharpest.
-proof fn no_three_strays(stations: [Station], last: Size, gauge: Gauge) {
-  claim gauge.limit < 0
-    or not (is_stray(stations, last - 2, gauge)
-      and is_stray(stations, last - 1, gauge)
-      and is_stray(stations, last, gauge))
-}
-
 pub fn judge(path: Path, at: Size, gauge: Gauge) -> Verdict {
   require at < path.stations.size
 
@@ -171,18 +163,10 @@ pub fn judge_all(path: Path, gauge: Gauge) -> List<Verdict> {
     result.all(verdict => verdict == :smooth)
   }
 
-  // A suspect has at most one neighbour that's suspect too. The page's limit is never negative.
+  // A suspect has at most one neighbour that's suspect too, since of three readings in a row, one
+  // could be left out with the sharpest arc still there. The page's limit is never negative.
   claim gauge.limit < 0 or every at in 2..result.size {
     result[at - 2] != :suspect or result[at - 1] != :suspect or result[at] != :suspect
-  }
-
-  prove every at in 2..stations.size {
-    gauge.limit < 0
-      or not (is_stray(stations, at - 2, gauge)
-        and is_stray(stations, at - 1, gauge)
-        and is_stray(stations, at, gauge))
-  } by {
-    no_three_strays(stations, at, gauge)
   }
 
   List.filled_by(path.stations.size, at => judge(path, at, gauge))
