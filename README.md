@@ -25,6 +25,7 @@ It's written in Stet, whose pages are experimental. It has only been tried in Ch
    it. The **+** buttons zoom in on the selection. A pinch zooms too, and so does the wheel with Ctrl
    or Command held. A zoomed drawing can be dragged.
 4. Add an inflow by its distance along the well. **Download** gives the stations or inflows as CSV.
+5. Fill in any part of **Location** to put the well on the map.
 
 The three examples are invented.
 
@@ -74,6 +75,44 @@ with a name for the direction in it, isn't the tilt.
   remark, a blank or a cut number gives the first row another number of cells.
 - **A refused header** is named by its line, with what to change in it. No path is drawn, downloads
   wait, and no row is read or blamed until it's fixed.
+
+## Location
+
+Its four parts are optional, and work alone or together.
+
+- **The wellhead's easting and northing** are each within ±100,000,000. A point's are those plus how
+  far east and north it is, with no projection or scale factor.
+- **The wellhead's elevation** above sea level is within ±100,000. A point's is that less its true
+  depth. The table gains a column for it, and the side view marks sea level where that's in sight.
+  Both of these parts show in the explanations and the list of inflows. The drawings' axes and all
+  offsets are still measured from the wellhead.
+- **A north correction,** from −180° to 180° with east positive, is added to every direction, giving
+  one from 0° to under 360°. Positions, bearings and drawings use that. The survey's text, the table's
+  Direction and what a suspect's neighbours suggest stay uncorrected, and a station's explanation gives
+  both directions.
+- **A tie-in** gives the first row's distance, true depth, north and east, from an earlier survey. The
+  path starts there, and so does every comparison. The correction doesn't move it. Its row has no bend
+  and no finding. The hole above it is unknown, so a thin dashed line joins it to the wellhead, and an
+  inflow up there has no position.
+- **A tie-in is refused** if its distance is 0 or isn't the first row's, if its true depth, up or down,
+  is more than its distance, or if its straight line from the wellhead is over 1 longer than its
+  distance. With none in use, a first row beyond 100 m, or 300 ft, gets a warning.
+- **Numbers are read as a distance is,** but may be negative. A part that's half filled, unreadable,
+  out of range or refused is named beside its fields and by the results. It isn't used, the other parts
+  still are, and downloads wait.
+- **Downloads** keep their columns, with the first three as pasted. For the parts in use they add
+  `Corrected azimuth (deg)`, for stations only, and then `Easting`, `Northing` and `Elevation`.
+- **It's kept with the well,** through reloads and Undo. New survey, Open and Examples clear it, and
+  editing rows doesn't. Metres and Feet only relabel it. A well that was saved without one opens with
+  none.
+
+These must always hold:
+
+- A north correction never changes a true depth, a bend or a finding. The wellhead's coordinates and
+  elevation change no other figure.
+- No position is ever given for hole above a tie-in that's in use.
+- Neither true depth nor elevation changes by more than the distance drilled, from the wellhead or
+  between any two points, downloads included.
 
 ## The rules, and what's proved
 
@@ -187,8 +226,8 @@ Nothing has been compared with commercial survey software.
   bends, and not as suspects. So does the 17 in a steady curve of tilts 4, 8, 17, 16, 20.
 - **Two neighbours can both be suspect,** as in tilts 20, 17, 27, 24. The survey can't say which is
   wrong, so each one's explanation names the other's line, and says that perhaps only one of them is.
-- **The well starts straight down** at distance 0, unless a row at 0 says otherwise. Depths are from
-  that point, and directions are used as given, with no correction for magnetic declination.
+- **The well starts straight down** at distance 0, unless a row at 0 or a tie-in says otherwise. Depths
+  are from distance 0, and directions are used as given unless there's a north correction.
 - **An exact reversal** fits a half circle in any plane. The page turns it to the right, and says so.
 - **Metres or feet** relabels the numbers, and converts none.
 - Distances run from 0 to 100,000, tilts to 180° and directions to 360°, and each is kept to six
