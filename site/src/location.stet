@@ -1,0 +1,30 @@
+// What a person has typed to put the well on the map. It's kept as text, so that a mistake is still
+// there to be fixed after a reload. placement.stet reads it.
+import json { Json }
+
+pub data Location { easting: Text = "", northing: Text = "", elevation: Text = "" }
+pub Location is Json
+
+// Each part is used whole, or not at all.
+pub table Part | title: Str {
+  coordinates  | "wellhead's easting and northing"
+  elevation    | "wellhead's elevation"
+}
+
+pub table Field | within: Part | noun: Str {
+  easting       | :coordinates | "easting"
+  northing      | :coordinates | "northing"
+  elevation     | :elevation   | "elevation"
+}
+
+pub fn Location.typed(self, field: Field) -> edit Text {
+  match field {
+    :easting => @easting
+    :northing => @northing
+    :elevation => @elevation
+  }
+}
+
+pub fn Location.leaves_out(self, which: Part) -> Bool {
+  Field.all.all(field => field.within != which or @typed(field).is_blank())
+}
