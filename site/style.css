@@ -115,6 +115,16 @@ main header.row { justify-content: space-between; gap: 4px 6px }
 .drop path { stroke: var(--water); stroke-width: 17 }
 .drop text { fill: var(--card); font-size: 11px; font-weight: 700; text-anchor: middle }
 
+/* The location */
+
+.location fieldset { display: grid; grid-template-columns: repeat(2, minmax(0, 1fr)); align-items: end; gap: 6px; margin: 0; padding: 0; border: 0 }
+.location legend { margin-bottom: 4px; padding: 0; font-weight: 600 }
+.location label { margin: 0; font-weight: 400 }
+.location input { min-width: 0; width: 100% }
+.mistake { grid-column: 1 / -1; overflow-wrap: anywhere }
+.findings .alert:has(button) { display: flex; align-items: center; justify-content: space-between; gap: 10px }
+.findings .alert button { flex: none }
+
 /* The explanation */
 
 .details { position: sticky; top: 14px; max-height: calc(100dvh - 28px); overflow: auto }
@@ -214,7 +224,7 @@ figcaption { display: grid; margin: 0; color: inherit }
   .page { padding-inline: 10px }
   main { grid-template-columns: minmax(0, 1fr) }
   .inputs { display: contents }
-  .inflows { order: 1 }
+  .inflows, .location { order: 1 }
   .editor { --code-min-height: 8rem; --code-max-height: 8rem }
 }
 

@@ -6,6 +6,7 @@ import ./drawings { Drawings }
 import ./editor { Editor }
 import ./findings { Findings }
 import ./inflow_list { InflowList }
+import ./location_panel { LocationPanel }
 import ./station_table { StationTable }
 import ./toolbar { Toolbar }
 import ./well
@@ -20,7 +21,7 @@ view Page() {
       <Toolbar/>
     </header>
     <main>
-      <div class="inputs"><Editor/><InflowList key={well.opened}/></div>
+      <div class="inputs"><Editor/><InflowList key={well.opened}/><LocationPanel/></div>
       if well.course.stations.is_empty() {
         <NoPath/>
       } else {

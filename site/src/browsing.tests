@@ -1,5 +1,6 @@
 // Helpers for the page's tests.
 import test_tabs { BrowserTab, css, open_tab }
+import ./location { Field }
 
 // Down 100 m, round a quarter circle of radius 600/π = 190.99 m, and then 100 m due east.
 pub const elbow = "0 0 0\n100 0 0\n400 90 90\n500 90 90"
@@ -38,4 +39,15 @@ pub fn add_inflow(tab: BrowserTab, distance: Str, name: Str = "") {
   tab.type(css("#inflow-distance"), distance)
   tab.type("Name", name)
   tab.click("Add")
+}
+
+pub fn set_wellhead(tab: BrowserTab) {
+  tab.type("Easting (m)", "512345.2")
+  tab.type("Northing (m)", "7098765.1")
+  tab.type("Elevation (m)", "212.5")
+}
+
+// What's in each field of the Location panel.
+pub fn location_of(tab: BrowserTab) -> List<Text> {
+  Field.all.map(field => tab.value(css("#location-{field.name}")))
 }

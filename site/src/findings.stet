@@ -1,6 +1,7 @@
 // The headline: which readings are suspect, and which bends are sharp.
 import ./bend_chart { BendChart }
 import ./kinks { Verdict }
+import ./location_panel
 import ./selection
 import ./well
 import ./words
@@ -13,6 +14,12 @@ pub view Findings() {
     if well.pasted.problems.first() is some(problem) {
       <p class="alert danger cut-short">
         "This is only the top of the well. The path stops above line {problem.line}, which needs fixing."
+      </p>
+    }
+    for which, _ in well.placed.mistakes {
+      <p class="alert danger unused">
+        <span>"These results don't use the {which.title}. Downloads wait until that's fixed."</span>
+        <button class="small" on.click={location_panel.go_to(which)}>"Fix it"</button>
       </p>
     }
     <header>

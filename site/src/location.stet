@@ -25,6 +25,8 @@ pub fn Location.typed(self, field: Field) -> edit Text {
   }
 }
 
+pub fn Location.is_blank(self) -> Bool { Part.all.all(which => @leaves_out(which)) }
+
 pub fn Location.leaves_out(self, which: Part) -> Bool {
   Field.all.all(field => field.within != which or @typed(field).is_blank())
 }

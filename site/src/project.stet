@@ -1,6 +1,7 @@
 // Everything that a person has entered about a well. The browser keeps it between visits.
 import json { Json }
 import ./arc { Sharpness }
+import ./location { Location }
 import ./reading { Distance }
 import ./unit { Unit }
 
@@ -16,6 +17,7 @@ pub data Project {
   unit: Unit = :metres,
   limit: Limit = 5,
   inflows: List<Inflow> = [],
+  location: Location = Location {},
 }
 
 pub Project is Json

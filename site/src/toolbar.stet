@@ -24,7 +24,7 @@ action replace_with(next: Project) {
 }
 
 fn is_worth_keeping(project: Project) -> Bool {
-  is_blank = project.text.is_blank() and project.inflows.is_empty()
+  is_blank = project.text.is_blank() and project.inflows.is_empty() and project.location.is_blank()
   not is_blank and not Example.all.any(example => example.project() == project)
 }
 
@@ -67,8 +67,11 @@ fn download(name: Str, table: Str) {
 }
 
 view DownloadMenu() {
-  // A file of only the top of the well could be taken for all of it.
-  live is_ready = well.pasted.problems.is_empty() and not well.course.stations.is_empty()
+  // A file of only the top of the well could be taken for all of it, and one that ignores a part of
+  // the location for one that applies it.
+  live is_ready = well.pasted.problems.is_empty()
+    and well.placed.mistakes.is_empty()
+    and not well.course.stations.is_empty()
 
   <menus.Menu class="ghost" disabled={not @is_ready}>
     view label() { <Icon name={icons.download}/>"Download" }

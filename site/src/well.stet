@@ -3,7 +3,9 @@ import storage
 import extra/code_view { CodeField, Mark }
 import ./examples { Example }
 import ./kinks { Gauge }
+import ./location { Field }
 import ./path { Path }
+import ./placement
 import ./project { Inflow, Limit, Project }
 import ./sheet
 import ./unit { Unit }
@@ -19,14 +21,22 @@ pub var text = @remembered.text
 pub var unit = @remembered.unit
 pub var limit: Limit = @remembered.limit
 pub var inflows = @remembered.inflows
+pub var location = @remembered.location
 
 // It counts the projects that have been opened, so that a view can start over with each.
 pub var opened = 0
 
-pub live current = Project { text: @text, unit: @unit, limit: @limit, inflows: @inflows }
+pub live current = Project {
+  text: @text,
+  unit: @unit,
+  limit: @limit,
+  inflows: @inflows,
+  location: @location,
+}
 
 pub fn open(project: Project) {
   (@text, @unit, @limit, @inflows) = (project.text, project.unit, project.limit, project.inflows)
+  @location = project.location
   @opened += 1
 }
 
@@ -41,6 +51,7 @@ task remember {
 }
 
 pub live pasted = sheet.read(@text)
+pub live placed = placement.read(@location)
 pub live course = Path(@pasted.survey)
 pub live gauge = Gauge { limit: @limit, standard_length: @unit.standard_length }
 pub live verdicts = kinks.judge_all(@course, @gauge)
@@ -56,6 +67,7 @@ pub live cleaned = kinks.path_without(@course, @suspect_lines)
 
 pub fn set_limit(chosen: Limit) { @limit = chosen }
 pub fn set_unit(chosen: Unit) { @unit = chosen }
+pub fn set_location(field: Field, text: Str) { @location.typed(field) = text }
 
 // Keeps them in order down the well. Returns false if there's already one at that distance.
 pub fn add_inflow(added: Inflow) -> Bool {

@@ -2,6 +2,8 @@
 import ./arc { Sharpness }
 import ./columns { Doubt, Field }
 import ./kinks { Verdict }
+import ./location { Part }
+import ./placement { Mistake }
 import ./reading { Degrees, Length }
 import ./sheet { Fault, Sheet }
 import ./unit { Unit }
@@ -90,6 +92,20 @@ table allowed(field: Field) -> Str {
   :distance  => "from 0 to 100,000"
   :tilt      => "from 0° to 180°"
   :direction => "from 0° to 360°"
+}
+
+pub fn mistake(what: Mistake) -> Text {
+  match what {
+    :missing(field) => "The {field.noun} is missing."
+    :not_a_number(field, cell) => "The {field.noun} “{shortened(cell)}” isn't a number."
+    :ambiguous(cell) => fault(:ambiguous(cell))
+    :out_of_range(field, cell) => "The {field.noun} {shortened(cell)} {beyond_range(field.within)}."
+  }
+}
+
+table beyond_range(which: Part) -> Str {
+  :coordinates => "isn't from −100,000,000 to 100,000,000"
+  :elevation   => "isn't from −100,000 to 100,000"
 }
 
 fn shortened(cell: Str) -> Text {

@@ -1,0 +1,52 @@
+// The fields that put the well on the map, each part with its mistake beside it.
+import ./location { Field, Part }
+import ./well
+import ./words
+
+pub view LocationPanel() {
+  unit = well.unit.symbol
+
+  <section class="location stack" aria-labelledby="location-title">
+    <h2 id="location-title">"Location"</h2>
+    <p class="hint">"Fill in any of these to put the well on the map."</p>
+    <Group which={:coordinates} title="Wellhead on the map">
+      <Entry field={:easting} label="Easting ({unit})"/>
+      <Entry field={:northing} label="Northing ({unit})"/>
+    </Group>
+    <Group which={:elevation} title="Wellhead above sea level">
+      <Entry field={:elevation} label="Elevation ({unit})"/>
+      <p class="hint">"At distance 0, such as the rig floor."</p>
+    </Group>
+  </section>
+}
+
+view Group(which: Part, title: Str, children: view()) {
+  <fieldset class="part-{which.name}">
+    <legend>{title}</legend>
+    children()
+    if well.placed.mistakes.get(which) is some(mistake) {
+      <p class="danger mistake" role="alert">{words.mistake(mistake)}</p>
+    }
+  </fieldset>
+}
+
+// It has no `inputmode`, since a phone's keypad for decimals may have no minus sign.
+view Entry(field: Field, label: Str) {
+  <label>
+    {label}
+    <input
+      id="location-{field.name}"
+      autocomplete="off"
+      aria-invalid={well.placed.mistakes.has(field.within)}
+      value={well.location.typed(field)}
+      on.input={well.set_location(field, value)}
+    />
+  </label>
+}
+
+// Moves the focus to the first field of a part.
+pub fn go_to(which: Part) {
+  if Field.all.first_where(it => it.within == which) is some(field) {
+    Window.focus("location-{field.name}")
+  }
+}
