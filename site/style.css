@@ -175,6 +175,8 @@ figcaption { display: grid; margin: 0; color: inherit }
 .shallow { stop-color: var(--shallow-rock) }
 .deep { stop-color: var(--deep-rock) }
 .surface { stroke: light-dark(#8a9a5b, #667545); stroke-width: 2 }
+.sea-level path { stroke: var(--water); stroke-width: 1.2; opacity: 0.7 }
+.sea-level text { fill: var(--water); text-anchor: end }
 .grid { stroke: var(--grid) }
 .tick, .facing, .north { fill: light-dark(#62564a, #b9ad9f); font-variant-numeric: tabular-nums }
 .tick.across, .north { text-anchor: middle }

@@ -15,7 +15,7 @@ pub fn open_with(survey: Str) -> BrowserTab {
 // The table's rows, each with its cells joined by " | ".
 pub fn table_rows(tab: BrowserTab) -> List<Text> {
   cells = tab.texts(css(".stations tbody td.figure"))
-  cells.chunks(7).list().map(row => row.join(" | "))
+  cells.chunks(if tab.has_text(css(".stations thead"), "Elevation") { 8 } else { 7 }).list().map(row => row.join(" | "))
 }
 
 // The points of an SVG path that's made of M, L and Q, or of a transform that's one translate.

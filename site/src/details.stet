@@ -1,10 +1,12 @@
 // The panel that explains the selected station.
 import icons { Icon }
+import ./arc { Position }
 import ./dials { Dials }
 import ./explain
 import ./project { Inflow }
 import ./opinion { Opinion }
 import ./path { Spot, Station }
+import ./placement
 import ./selection
 import ./well
 import ./words
@@ -59,6 +61,7 @@ view StationDetails(station: Station) {
       figure={words.sharpness(well.gauge.measure(station.arc), well.unit)}
       why={explain.bend(station.arc, well.unit)}
     />
+    <MapFacts position={station.position}/>
   </dl>
 }
 
@@ -88,6 +91,7 @@ view InflowDetails(inflow: Inflow, spot: Spot) {
       figure="{words.number(spot.heading.tilt(), 1)}°"
       why={explain.direction_at(spot)}
     />
+    <MapFacts position={spot.position}/>
   </dl>
   if shift >= explain.negligible {
     <div class="opinion suspect">
@@ -96,6 +100,28 @@ view InflowDetails(inflow: Inflow, spot: Spot) {
         "Without the suspect readings, this inflow would be {words.length(shift, well.unit)} from here."
       </p>
     </div>
+  }
+}
+
+view MapFacts(position: Position) {
+  if well.placed.coordinates is some(wellhead) {
+    <Fact
+      name="Easting"
+      figure={words.length(wellhead.easting_of(position), well.unit)}
+      why={explain.coordinate(F64(wellhead.easting), position.east, "east", "west", well.unit)}
+    />
+    <Fact
+      name="Northing"
+      figure={words.length(wellhead.northing_of(position), well.unit)}
+      why={explain.coordinate(F64(wellhead.northing), position.north, "north", "south", well.unit)}
+    />
+  }
+  if well.elevation is some(wellhead) {
+    <Fact
+      name="Elevation"
+      figure={words.length(F64(placement.elevation_at(position.depth, wellhead)), well.unit)}
+      why={explain.elevation(position, wellhead, well.unit)}
+    />
   }
 }
 

@@ -1,6 +1,6 @@
 // The well from above and from the side.
 import ./arc { Position }
-import ./backdrop { Axes, Backdrop, SectionLine, Wellhead }
+import ./backdrop { Axes, Backdrop, SeaLevel, SectionLine, Wellhead }
 import ./marks { Inflows, Kinks, Measure }
 import ./plot { Frame, Point, Viewpoint }
 import ./selection
@@ -98,6 +98,9 @@ fn choose_near(frame: Frame, point: Point) {
 view Picture(frame: Frame, bearing: Int) {
   <Backdrop frame={frame}/>
   if frame.viewpoint == :above { <SectionLine frame={frame} bearing={bearing}/> }
+  if frame.viewpoint != :above and well.elevation is some(elevation) {
+    <SeaLevel frame={frame} depth={F64(elevation)}/>
+  }
   <Axes frame={frame}/>
   <path class="comparison" d={frame.line(@comparison)}/>
   <path class="hole" d={frame.line(@outline)}/>

@@ -2,6 +2,7 @@
 import ./arc { Arc, Position }
 import ./kinks { Trial }
 import ./path { Spot, Station }
+import ./placement { Elevation, Placement }
 import ./reading { Degrees, Reading }
 import ./unit { Unit }
 import ./words { degrees, length }
@@ -36,6 +37,26 @@ pub fn coordinates(position: Position, unit: Unit) -> Text {
   north = "{length(position.north.abs(), unit)} {if position.north > -negligible { "north" } else { "south" }}"
   east = "{length(position.east.abs(), unit)} {if position.east > -negligible { "east" } else { "west" }}"
   "{north} and {east}"
+}
+
+// As in "Easting 512,401.1 m, northing 7,098,765.1 m, elevation −22.5 m", for the parts in use.
+pub fn on_map(position: Position, placed: Placement, unit: Unit) -> Text? {
+  height = placed.elevation.map(it => length(F64(placement.elevation_at(position.depth, it)), unit))
+  wellhead = placed.coordinates else return "Elevation {try height}"
+  across = "Easting {length(wellhead.easting_of(position), unit)}, northing {length(wellhead.northing_of(position), unit)}"
+  if height is some(it) { "{across}, elevation {it}" } else { across }
+}
+
+// How an easting or a northing follows from the wellhead's. `ahead` is the way that it grows.
+pub fn coordinate(wellhead: F64, moved: F64, ahead: Str, behind: Str, unit: Unit) -> Text {
+  (sum, way) = if moved > -negligible { ("plus", ahead) } else { ("less", behind) }
+  "It's the wellhead's {length(wellhead, unit)}, {sum} {length(moved.abs(), unit)} to the {way}."
+}
+
+pub fn elevation(position: Position, wellhead: Elevation, unit: Unit) -> Text {
+  height = F64(placement.elevation_at(position.depth, wellhead))
+  side = if height.abs() < negligible { "at" } else if height > 0.0 { "above" } else { "below" }
+  "It's {side} sea level: the wellhead's {length(F64(wellhead), unit)}, less the true depth."
 }
 
 pub fn bend(arc: Arc, unit: Unit) -> Text {

@@ -38,6 +38,9 @@ view Entry(inflow: Inflow, number: Int) {
           <small>
             "True depth {words.length(F64(spot.position.depth), well.unit)}, {explain.coordinates(spot.position, well.unit)}"
           </small>
+          if explain.on_map(spot.position, well.placed, well.unit) is some(place) {
+            <small>{place}</small>
+          }
         } else {
           <small class="warning">"The path doesn't reach this far, so it has no position."</small>
         }

@@ -1,5 +1,7 @@
 import test_tabs { BrowserTab, becomes_true, css, open_blank_tab, open_tab }
-import ./browsing { elbow, location_of, open_with, set_wellhead, stray, table_rows }
+import ./browsing {
+  add_inflow, elbow, is_near, location_of, open_with, points_of, set_wellhead, stray, table_rows,
+}
 
 with test_tabs
 
@@ -72,4 +74,62 @@ test "a well that was saved before there were locations opens with none" {
   expect tab.value("Survey rows") == elbow and has_no_location(tab)
   expect table_rows(tab)[3] == "4 | 500.00 | 90.00 | 90.00 | 290.99 | 290.99 | 0.00"
   expect tab.texts(css(".entry b")) == ["Fault at 250.0 m"] and tab.is_enabled("Download")
+}
+
+test "the wellhead puts each station and inflow on the map, and changes no other figure" {
+  tab = open_with(elbow)
+  drawn = points_of(tab, ".from-side .dots")
+  set_wellhead(tab)
+  expect table_rows(tab)[0] == "1 | 0.00 | 0.00 | 0.00 | 0.00 | 212.50 | 0.00 | 0.00"
+  expect table_rows(tab)[3] == "4 | 500.00 | 90.00 | 90.00 | 290.99 | −78.49 | 290.99 | 0.00"
+  expect tab.texts(css(".facts dt"))[3..] == ["Easting", "Northing", "Elevation"]
+  expect tab.texts(css(".facts .amount"))
+    == ["291.0 m", "291.0 m", "0.00° per 30 m", "512,636.2 m", "7,098,765.1 m", "−78.5 m"]
+  expect tab.texts(css(".facts .why"))[3..] == [
+    "It's the wellhead's 512,345.2 m, plus 291.0 m to the east.",
+    "It's the wellhead's 7,098,765.1 m, plus 0.0 m to the north.",
+    "It's below sea level: the wellhead's 212.5 m, less the true depth.",
+  ]
+
+  expect points_of(tab, ".from-side .dots") == drawn
+  expect tab.texts(css(".from-side .tick.down")) == ["0", "100", "200", "300"]
+
+  add_inflow(tab, "250")
+  expect tab.texts(css(".facts .amount"))[3..] == ["512,401.1 m", "7,098,765.1 m", "−22.5 m"]
+  expect tab.texts(css(".entry small")) == [
+    "True depth 235.0 m, 0.0 m north and 55.9 m east",
+    "Easting 512,401.1 m, northing 7,098,765.1 m, elevation −22.5 m",
+  ]
+}
+
+test "the coordinates and the elevation each show while the other is at fault" {
+  tab = open_with(elbow)
+  set_wellhead(tab)
+  add_inflow(tab, "250")
+  tab.type("Northing (m)", "")
+  expect tab.texts(css(".entry small"))[1] == "Elevation −22.5 m"
+  expect tab.texts(css(".facts dt"))[3..] == ["Elevation"] and table_rows(tab)[3].contains("−78.49")
+
+  tab.type("Northing (m)", "-10")
+  tab.type("Elevation (m)", "high")
+  expect tab.texts(css(".entry small"))[1] == "Easting 512,401.1 m, northing −10.0 m"
+  expect tab.texts(css(".facts dt"))[3..] == ["Easting", "Northing"]
+  expect table_rows(tab)[3] == "4 | 500.00 | 90.00 | 90.00 | 290.99 | 290.99 | 0.00"
+}
+
+test "the side view marks sea level where it's in sight" {
+  tab = open_with(elbow)
+  expect tab.count(css(".sea-level")) == 0
+
+  // The wellhead is drawn at y = 72, with 1.0172 units to the metre.
+  for (elevation, y) in [("212.5", 288.16), ("-50", 21.14)] {
+    tab.type("Elevation (m)", elevation)
+    expect is_near(points_of(tab, ".from-side .sea-level path")[0], 0.0, y)
+    expect tab.texts(css(".sea-level")) == ["Sea level"]
+  }
+
+  for elevation in ["400", "-80"] {
+    tab.type("Elevation (m)", elevation)
+    expect tab.count(css(".sea-level")) == 0
+  }
 }

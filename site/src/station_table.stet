@@ -4,6 +4,7 @@ import page
 import extra/data_table
 import ./kinks { Verdict }
 import ./path { Station }
+import ./placement
 import ./selection
 import ./well
 import ./words
@@ -14,6 +15,7 @@ data Row {
   tilt: Text,
   direction: Text,
   depth: Text,
+  elevation: Text,
   offset: Text,
   bend: Text,
   verdict: Text,
@@ -29,6 +31,10 @@ fn row_for(station: Station, verdict: Verdict) -> Row {
     tilt: words.number(F64(reading.tilt), 2),
     direction: words.number(F64(reading.azimuth), 2),
     depth: words.number(F64(station.position.depth), 2),
+    elevation: match well.elevation {
+      some(wellhead) => words.number(F64(placement.elevation_at(station.position.depth, wellhead)), 2)
+      none => ""
+    },
     offset: words.number(station.position.offset(), 2),
     bend: "{well.gauge.measure(station.arc)}",
     verdict: words.verdict(verdict),
@@ -55,6 +61,7 @@ pub view StationTable() {
     figures("tilt", "Tilt", 66),
     figures("direction", "Direction", 76),
     figures("depth", "True depth", 88),
+    data_table.Column { ..figures("elevation", "Elevation", 84), hidden: well.elevation is none },
     figures("offset", "Offset", 80),
     figures("bend", "Bend", 66),
     data_table.column("verdict", "Finding", sortable: false, width: 108, cell_class: "finding"),

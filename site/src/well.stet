@@ -52,6 +52,10 @@ task remember {
 
 pub live pasted = sheet.read(@text)
 pub live placed = placement.read(@location)
+
+// A part that every row depends on has a value of its own, so that typing in another redoes no row.
+pub live elevation = @placed.elevation
+
 pub live course = Path(@pasted.survey)
 pub live gauge = Gauge { limit: @limit, standard_length: @unit.standard_length }
 pub live verdicts = kinks.judge_all(@course, @gauge)
