@@ -62,12 +62,18 @@ pub view Axes(frame: Frame) {
 // For the side view. `depth` is the true depth of sea level, which is the wellhead's elevation.
 pub view SeaLevel(frame: Frame, depth: F64) {
   y = frame.wellhead.y + depth * frame.scale
+
   if not (0.0 <= y <= height) { return }
 
   // The label keeps clear of the compass point at the top, and of the axis at the bottom.
   <g class="sea-level">
     <path d="M0 {y}L{width} {y}"/>
-    <text x={width - 10.0} y={if y < 40.0 { max(y + 14.0, 35.0) } else { min(y - 5.0, height - 24.0) }}>"Sea level"</text>
+    <text
+      x={width - 10.0}
+      y={if y < 40.0 { max(y + 14.0, 35.0) } else { min(y - 5.0, height - 24.0) }}
+    >
+      "Sea level"
+    </text>
   </g>
 }
 

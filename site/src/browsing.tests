@@ -15,7 +15,8 @@ pub fn open_with(survey: Str) -> BrowserTab {
 // The table's rows, each with its cells joined by " | ".
 pub fn table_rows(tab: BrowserTab) -> List<Text> {
   cells = tab.texts(css(".stations tbody td.figure"))
-  cells.chunks(if tab.has_text(css(".stations thead"), "Elevation") { 8 } else { 7 }).list().map(row => row.join(" | "))
+  columns = 7 + tab.count(css(".stations th"), showing: "Elevation")
+  cells.chunks(columns).list().map(row => row.join(" | "))
 }
 
 // The points of an SVG path that's made of M, L and Q, or of a transform that's one translate.
@@ -50,4 +51,11 @@ pub fn set_wellhead(tab: BrowserTab) {
 // What's in each field of the Location panel.
 pub fn location_of(tab: BrowserTab) -> List<Text> {
   Field.all.map(field => tab.value(css("#location-{field.name}")))
+}
+
+pub fn downloaded(tab: BrowserTab, item: Str) -> List<Text> {
+  tab.click("Download")
+  tab.click(item)
+  file = tab.downloads().last() else panic("nothing was downloaded")
+  file.body.utf8_lossy().replace("\u{feff}", "").lines().map(line => Text(line))
 }

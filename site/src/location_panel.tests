@@ -1,6 +1,7 @@
 import test_tabs { BrowserTab, becomes_true, css, open_blank_tab, open_tab }
 import ./browsing {
-  add_inflow, elbow, is_near, location_of, open_with, points_of, set_wellhead, stray, table_rows,
+  add_inflow, downloaded, elbow, is_near, location_of, open_with, points_of, set_wellhead, stray,
+  table_rows,
 }
 
 with test_tabs
@@ -132,4 +133,31 @@ test "the side view marks sea level where it's in sight" {
     tab.type("Elevation (m)", elevation)
     expect tab.count(css(".sea-level")) == 0
   }
+}
+
+test "the downloads end with a column for each part that's in use" {
+  set_time_limit(120s)
+  tab = open_with(elbow)
+  set_wellhead(tab)
+  add_inflow(tab, "250")
+  add_inflow(tab, "600")
+  stations = downloaded(tab, "Stations as CSV")
+  expect stations[0].ends_with(",Finding,Easting (m),Northing (m),Elevation (m)")
+  expect stations[4] == "500,90,90,290.99,0.00,290.99,290.99,0.00,,512636.19,7098765.10,-78.49"
+
+  // The inflows' file quotes every cell of a row that has a minus sign in it.
+  expect downloaded(tab, "Inflows as CSV") == [
+    "Name,MD (m),TVD (m),North (m),East (m),Offset (m),Easting (m),Northing (m),Elevation (m)",
+    `"Inflow","250","235.05","0.00","55.94","55.94","512401.14","7098765.10","-22.55"`,
+    "Inflow,600,,,,,,,",
+  ]
+
+  tab.type("Easting (m)", "")
+  tab.type("Northing (m)", "")
+  expect downloaded(tab, "Stations as CSV")[0].ends_with(",Finding,Elevation (m)")
+  expect downloaded(tab, "Inflows as CSV") == [
+    "Name,MD (m),TVD (m),North (m),East (m),Offset (m),Elevation (m)",
+    `"Inflow","250","235.05","0.00","55.94","55.94","-22.55"`,
+    "Inflow,600,,,,,",
+  ]
 }

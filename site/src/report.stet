@@ -3,18 +3,20 @@ import csv
 import ./arc { Position }
 import ./kinks { Gauge }
 import ./path { Path }
+import ./placement { Placement }
 import ./project { Inflow }
 import ./reading { Length }
 import ./unit { Unit }
 import ./words
 
 // Its first three columns are the survey, so the page can open this file again.
-pub fn stations(course: Path, gauge: Gauge, unit: Unit) -> Text {
+pub fn stations(course: Path, placed: Placement, gauge: Gauge, unit: Unit) -> Text {
   var out = csv.Writer.for_programs(',')
   out.write_row(
     ["MD ({unit.symbol})", "Inclination (deg)", "Azimuth (deg)"]
       + position_titles(unit)
       + ["Dogleg (deg {words.per_length(unit)})", "Finding"]
+      + map_titles(placed, unit)
   )
 
   is_rounded = course.stations.all(station => is_in_hundredths(station.distance()))
@@ -28,6 +30,7 @@ pub fn stations(course: Path, gauge: Gauge, unit: Unit) -> Text {
       ]
         + position_cells(station.position, is_rounded)
         + ["{gauge.measure(station.arc)}", words.verdict(kinks.judge(course, at, gauge))]
+        + map_cells(station.position, placed, is_rounded)
     )
   }
 
@@ -35,15 +38,16 @@ pub fn stations(course: Path, gauge: Gauge, unit: Unit) -> Text {
 }
 
 // An inflow that the path doesn't reach has empty cells for its position.
-pub fn inflows(course: Path, all: [Inflow], unit: Unit) -> Text {
+pub fn inflows(course: Path, placed: Placement, all: [Inflow], unit: Unit) -> Text {
   var out = csv.Writer.for_people(',')
-  out.write_row(["Name", "MD ({unit.symbol})"] + position_titles(unit))
+  titles = position_titles(unit) + map_titles(placed, unit)
+  out.write_row(["Name", "MD ({unit.symbol})"] + titles)
   is_rounded = all.all(inflow => is_in_hundredths(inflow.distance))
   for inflow in all {
     cells: List<Text> = if course.locate(inflow.distance) is some(spot) {
-      position_cells(spot.position, is_rounded)
+      position_cells(spot.position, is_rounded) + map_cells(spot.position, placed, is_rounded)
     } else {
-      ["", "", "", ""]
+      List.filled(titles.size, "")
     }
 
     out.write_row([inflow.name, words.exact(inflow.distance)] + cells)
@@ -61,6 +65,33 @@ fn position_titles(unit: Unit) -> List<Text> {
 fn position_cells(position: Position, is_rounded: Bool) -> List<Text> {
   depth = if is_rounded { figure(F64(to_hundredths(position.depth))) } else { "{position.depth}" }
   [depth, figure(position.north), figure(position.east), figure(position.offset())]
+}
+
+fn map_titles(placed: Placement, unit: Unit) -> List<Text> {
+  var titles = List<Text>()
+  if placed.coordinates is not none { titles += ["Easting", "Northing"] }
+  if placed.elevation is not none { titles.push("Elevation") }
+  titles.map(title => "{title} ({unit.symbol})")
+}
+
+fn map_cells(position: Position, placed: Placement, is_rounded: Bool) -> List<Text> {
+  var cells = List<Text>()
+  if placed.coordinates is some(wellhead) {
+    cells += [figure(wellhead.easting_of(position)), figure(wellhead.northing_of(position))]
+  }
+
+  // Rounding could put an elevation too far from the wellhead's, unless that's in hundredths too.
+  if placed.elevation is some(wellhead) {
+    cells.push(
+      if is_rounded and is_in_hundredths(wellhead) {
+        figure(F64(placement.elevation_at(to_hundredths(position.depth), wellhead)))
+      } else {
+        "{placement.elevation_at(position.depth, wellhead)}"
+      }
+    )
+  }
+
+  cells
 }
 
 // Adding zero turns a rounded −0 into a plain 0.

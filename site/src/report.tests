@@ -1,4 +1,5 @@
-import ./helpers { Leg, Row, path_of }
+import ./helpers { Leg, Row, path_of, rows_of }
+import ./placement { Coordinates, Elevation }
 import ./reading { Azimuth, Distance, Length, Tilt }
 
 // The distance and the depth of each row of a file, exactly as they're written.
@@ -9,7 +10,11 @@ fn figures_in(file: Str, distance_column: Size, depth_column: Size) -> List<(Len
 
 fn length_in(cell: Str) -> Length { Length.read(cell) else panic("that isn't a figure") }
 
-test "in both files, depth never changes by more than the distance drilled" (legs: List<Leg>) {
+const gauge = Gauge { limit: 5, standard_length: 30 }
+
+test "in both files, neither depth nor elevation changes by more than the distance drilled" (
+  legs: List<Leg>,
+) {
   // The rule is tightest where the hole is vertical. At 60°, depths fall halfway between
   // hundredths.
   (step, tilts) = (each(Length(1), 0.01, 0.3048, 0.000_777), [0, 0, 60, 180])
@@ -23,9 +28,15 @@ test "in both files, depth never changes by more than the distance drilled" (leg
 
   course = path_of(rows)
   at_stations = rows.map(row => Inflow { distance: row.0, name: "Inflow" })
+  wellhead = each(Elevation(212.5), -3.004, 0.005)
+  placed = Placement { elevation: wellhead }
+  (of_stations, of_inflows) =
+    (stations(course, placed, gauge, :metres), inflows(course, placed, at_stations, :metres))
   for written in [
-    figures_in(stations(course, Gauge { limit: 5, standard_length: 30 }, :metres), 0, 3),
-    figures_in(inflows(course, at_stations, :metres), 1, 2),
+    figures_in(of_stations, 0, 3),
+    figures_in(of_inflows, 1, 2),
+    figures_in(of_stations, 0, 9).map(row => (row.0, wellhead - row.1)),
+    figures_in(of_inflows, 1, 6).map(row => (row.0, wellhead - row.1)),
   ] {
     expect written.map(row => row.0) == rows.map(row => Length(row.0))
     var above: (Length, Length) = (0, 0)
@@ -35,4 +46,19 @@ test "in both files, depth never changes by more than the distance drilled" (leg
       above = row
     }
   }
+}
+
+test "the wellhead's coordinates and elevation only add cells to the end of each row" (
+  legs: List<Leg>,
+  wellhead: Coordinates,
+  elevation: Elevation,
+) {
+  course = path_of(rows_of(legs[..min(legs.size, 5)]))
+  all = [Distance(0), 99.5, 100_000].map(distance => Inflow { distance, name: "Inflow" })
+  files = [Placement {}, Placement { coordinates: wellhead, elevation }].map(placed => {
+    csv.rows(stations(course, placed, gauge, :feet), ',')
+      + csv.rows(inflows(course, placed, all, :feet), ',')
+  })
+
+  expect files[1].map(row => row[..row.size - 3].list()) == files[0]
 }

@@ -32,7 +32,8 @@ fn row_for(station: Station, verdict: Verdict) -> Row {
     direction: words.number(F64(reading.azimuth), 2),
     depth: words.number(F64(station.position.depth), 2),
     elevation: match well.elevation {
-      some(wellhead) => words.number(F64(placement.elevation_at(station.position.depth, wellhead)), 2)
+      some(wellhead) =>
+        words.number(F64(placement.elevation_at(station.position.depth, wellhead)), 2)
       none => ""
     },
     offset: words.number(station.position.offset(), 2),

@@ -76,13 +76,19 @@ view DownloadMenu() {
   <menus.Menu class="ghost" disabled={not @is_ready}>
     view label() { <Icon name={icons.download}/>"Download" }
     <menus.MenuItem
-      on.click={download("stations.csv", report.stations(well.course, well.gauge, well.unit))}
+      on.click={download(
+        "stations.csv",
+        report.stations(well.course, well.placed, well.gauge, well.unit),
+      )}
     >
       "Stations as CSV"
     </menus.MenuItem>
     <menus.MenuItem
       disabled={well.inflows.is_empty()}
-      on.click={download("inflows.csv", report.inflows(well.course, well.inflows, well.unit))}
+      on.click={download(
+        "inflows.csv",
+        report.inflows(well.course, well.placed, well.inflows, well.unit),
+      )}
     >
       "Inflows as CSV"
     </menus.MenuItem>

@@ -1,5 +1,5 @@
 import test_tabs { BrowserTab, becomes_true, css, open_tab }
-import ./browsing { add_inflow, elbow, open_with, stray }
+import ./browsing { add_inflow, downloaded, elbow, open_with, stray }
 
 with test_tabs
 
@@ -65,13 +65,6 @@ test "each example shows what its title says, in a view that starts over" {
   expect tab.is_disabled("Widest")
   pick(tab, :muddled)
   expect tab.texts(css(".problems button")) == ["Line 14", "Line 17"]
-}
-
-fn downloaded(tab: BrowserTab, item: Str) -> List<Text> {
-  tab.click("Download")
-  tab.click(item)
-  file = tab.downloads().last() else panic("nothing was downloaded")
-  file.body.utf8_lossy().replace("\u{feff}", "").lines().map(line => Text(line))
 }
 
 test "the stations download with their suspects in, and read back as the same survey" {
