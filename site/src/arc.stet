@@ -2,7 +2,7 @@
 // the first one's heading, arrives along the second's, and is as long as the hole between them.
 import math { pi }
 import ./heading { Vector }
-import ./reading { Distance, Length, Reading }
+import ./reading { Correction, Distance, Length, Reading }
 
 // A place, or the move from one place to another. Depth is an exact decimal, so that the rule about
 // it holds exactly however many moves are added up.
@@ -63,6 +63,18 @@ pub fn Arc.new(from: Reading, to: Reading) -> Arc {
   }
 
   Arc { from, to, bend: heading.angle_between(from, to), forward, inward }
+}
+
+// The same arc with a correction added to both of its directions, though `from` and `to` stay as
+// they were pasted. It's swung round whole, since working it out afresh would round differently,
+// and that could change a depth or tip a bend over the limit.
+pub fn Arc.corrected(self, by: Correction) -> Arc {
+  claim result.from == @from and result.to == @to and identical(result.bend, @bend)
+  claim if by == 0 { identical(result, self) }
+
+  if by == 0 { return self }
+  angle = F64(by).to_radians()
+  Arc { ..self, forward: @forward.turned(angle), inward: @inward.turned(angle) }
 }
 
 pub fn Arc.length(self) -> Length { @to.distance - @from.distance }

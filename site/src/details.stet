@@ -43,7 +43,7 @@ view StationDetails(station: Station) {
       <Icon name={icons.chevron_down}/>
     </button>
   </header>
-  <Dials arc={station.arc}/>
+  <Dials arc={station.arc} correction={well.correction}/>
   if selection.index is some(at) { <Opinion station={station} at={at}/> }
   <dl class="facts">
     <Fact
@@ -59,7 +59,7 @@ view StationDetails(station: Station) {
     <Fact
       name="Sharpness of bend"
       figure={words.sharpness(well.gauge.measure(station.arc), well.unit)}
-      why={explain.bend(station.arc, well.unit)}
+      why={explain.bend(station.arc, well.unit, well.correction)}
     />
     <MapFacts position={station.position}/>
   </dl>

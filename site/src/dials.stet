@@ -1,8 +1,11 @@
 // Two small instruments that show a reading. The faint needle is the reading above it.
 import ./arc { Arc }
+import ./reading { Correction }
 import ./words
 
-pub view Dials(arc: Arc) {
+pub view Dials(arc: Arc, correction: Correction?) {
+  (earlier, direction) = (arc.from.direction(correction), arc.to.direction(correction))
+
   <div class="dials">
     <div>
       <svg viewBox="-24 -24 48 48" aria-hidden="true">
@@ -18,10 +21,10 @@ pub view Dials(arc: Arc) {
         <circle r="22"/>
         <path class="marks" d="M0 -22v44M-22 0h44"/>
         if not arc.from.is_vertical() {
-          <path class="needle earlier" d="M0 0v-20" transform="rotate({F64(arc.from.azimuth)})"/>
+          <path class="needle earlier" d="M0 0v-20" transform="rotate({F64(earlier)})"/>
         }
         if not arc.to.is_vertical() {
-          <path class="needle" d="M0 0v-20" transform="rotate({F64(arc.to.azimuth)})"/>
+          <path class="needle" d="M0 0v-20" transform="rotate({F64(direction)})"/>
         }
       </svg>
       <p>
@@ -30,9 +33,12 @@ pub view Dials(arc: Arc) {
           if arc.to.is_vertical() {
             "None"
           } else {
-            "{words.degrees(arc.to.azimuth)} {words.compass_point(F64(arc.to.azimuth))}"
+            "{words.degrees(direction)} {words.compass_point(F64(direction))}"
           }
         </b>
+        if correction is not none and not arc.to.is_vertical() {
+          <small class="uncorrected">"corrected from {words.degrees(arc.to.azimuth)}"</small>
+        }
       </p>
     </div>
   </div>

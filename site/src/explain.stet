@@ -3,7 +3,7 @@ import ./arc { Arc, Position }
 import ./kinks { Trial }
 import ./path { Spot, Station }
 import ./placement { Elevation, Placement }
-import ./reading { Degrees, Reading }
+import ./reading { Correction, Degrees, Reading }
 import ./unit { Unit }
 import ./words { degrees, length }
 
@@ -59,7 +59,7 @@ pub fn elevation(position: Position, wellhead: Elevation, unit: Unit) -> Text {
   "It's {side} sea level: the wellhead's {length(F64(wellhead), unit)}, less the true depth."
 }
 
-pub fn bend(arc: Arc, unit: Unit) -> Text {
+pub fn bend(arc: Arc, unit: Unit, correction: Correction? = none) -> Text {
   if arc.length() == 0 { return "There's no hole above it to bend." }
   stretch = "the {length(F64(arc.length()), unit)} from {source(arc.from)}"
   angle = arc.bend.to_degrees()
@@ -67,7 +67,7 @@ pub fn bend(arc: Arc, unit: Unit) -> Text {
 
   radius = length(F64(arc.length()) / arc.bend, unit)
   "The hole bends {words.number(angle, 2)}° in {stretch}, on a circle of radius {radius}."
-    + " {tilt_change(arc.to.tilt - arc.from.tilt)}{direction_change(arc.from, arc.to)}."
+    + " {tilt_change(arc.to.tilt - arc.from.tilt)}{direction_change(arc.from, arc.to, correction)}."
     + (if arc.is_reversal() {
       " It turns right round, so which side it swings to is a guess."
     } else {
@@ -84,11 +84,16 @@ fn tilt_change(change: Degrees) -> Text {
   "Its tilt {if change > 0 { "grows" } else { "eases" }} by {degrees(change.abs())}"
 }
 
-fn direction_change(from: Reading, to: Reading) -> Text {
+fn direction_change(from: Reading, to: Reading, correction: Correction?) -> Text {
   if from.is_vertical() or to.is_vertical() { return "" }
   turn = reading.turn(from.azimuth, to.azimuth)
   if turn == 0 { return ", and its direction holds" }
-  crossing = if from.azimuth + turn == to.azimuth { "" } else { ", across north" }
+  crossing = if from.direction(correction) + turn == to.direction(correction) {
+    ""
+  } else {
+    ", across north"
+  }
+
   ", and it turns {degrees(turn.abs())} to the {if turn > 0 { "right" } else { "left" }}{crossing}"
 }
 
@@ -97,8 +102,9 @@ pub fn kink(trial: Trial, unit: Unit) -> Text {
   "The hole swings out to this reading and back. Leaving it out would ease the bend from {trial.peak}° to {words.sharpness(left, unit)}."
 }
 
-// What a reading would say if it lay on the arc that joins its neighbours.
-pub fn expected(bypass: Arc, suspect: Reading) -> Text {
+// What a reading would say if it lay on the arc that joins its neighbours. It's for checking a row,
+// so the arc is an uncorrected one.
+pub fn expected(bypass: Arc, suspect: Reading, correction: Correction?) -> Text {
   heading = bypass.heading_after(suspect.distance - bypass.from.distance)
   (tilt, direction) = (words.number(heading.tilt(), 1), words.number(heading.azimuth(), 1))
   if tilt == "0.0" {
@@ -106,6 +112,7 @@ pub fn expected(bypass: Arc, suspect: Reading) -> Text {
   }
 
   "Its neighbours suggest a tilt of {tilt}° and a direction of {direction}°."
+    + (if correction is none { "" } else { " That's before the north correction." })
 }
 
 // Which readings a point of the hole lies between. `below` is the station that its arc leads to.

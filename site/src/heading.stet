@@ -13,6 +13,12 @@ pub fn Vector.length(self) -> F64 { @dot(self).sqrt() }
 // The part of it that's square to a heading, which has to be of length 1.
 pub fn Vector.without_part_along(self, heading: Vector) -> Vector { self - heading * @dot(heading) }
 
+// Swung clockwise about the vertical, by an angle in radians.
+pub fn Vector.turned(self, angle: F64) -> Vector {
+  (cos, sin) = (angle.cos(), angle.sin())
+  Vector { north: @north * cos - @east * sin, east: @east * cos + @north * sin, down: @down }
+}
+
 // Degrees from straight down.
 pub fn Vector.tilt(self) -> F64 { @north.hypot(@east).atan2(@down).to_degrees() }
 

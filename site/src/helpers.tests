@@ -1,18 +1,20 @@
 import ./path { Path }
 import ./plot { Point }
-import ./reading { Azimuth, Distance, Reading, Tilt }
+import ./reading { Azimuth, Correction, Distance, Reading, Tilt }
 import ./survey { Survey }
 
 pub type Row = (Distance, Tilt, Azimuth)
 
 // The rows are on lines 1, 2, 3 and so on.
-pub fn path_of(rows: [Row]) -> Path {
-  Path(Survey(List.filled_by(rows.size, i => Reading {
+pub fn path_of(rows: [Row], correction: Correction = 0) -> Path {
+  survey = Survey(List.filled_by(rows.size, i => Reading {
     line: i + 1,
     distance: rows[i].0,
     tilt: rows[i].1,
     azimuth: rows[i].2,
-  })))
+  }))
+
+  Path(survey, correction)
 }
 
 // One generated stretch of hole. Whole degrees make level, vertical and opposite headings common.

@@ -200,6 +200,7 @@ pub fn suspect_beside(verdicts: [Verdict], at: Size) -> Size? {
 // A second path for comparison, as it would be without the readings on some lines.
 pub fn path_without(path: Path, lines: [Int]) -> Path {
   claim result.readings() == path.readings().filter(reading => not lines.has(reading.line))
+  claim result.correction == path.correction
 
   left_out = Set.of(lines)
   kept = path.readings().filter(reading => not left_out.has(reading.line))
@@ -209,5 +210,5 @@ pub fn path_without(path: Path, lines: [Int]) -> Path {
   }
 
   prove Survey(kept).readings == kept
-  Path(Survey(kept))
+  Path(Survey(kept), path.correction)
 }

@@ -1,5 +1,5 @@
 import ./helpers { Row, path_of }
-import ./reading { Azimuth, Distance, Tilt }
+import ./reading { Azimuth, Correction, Distance, Tilt }
 
 const gauge = Gauge { limit: 5, standard_length: 30 }
 
@@ -139,4 +139,14 @@ test "a reading whose removal takes away exactly a third of the bending is suspe
   // The hole bends by 10° and back by 2°, and by 8° without that reading.
   base = each(0..170)
   expect sketch(tilts([0, 0, 10, 8, 8].map(it => Tilt(base + it)))) == "..S.."
+}
+
+test "a north correction changes no finding, even where a bend is a tie in its last place" (
+  by: Correction,
+) {
+  // The first bend is 5.005° per 30 m, which rounding could put on either side of the limit.
+  rows: List<Row> = [
+    (0, 90, 0.1), (30, 90, 5.105), (60, 90, 5), (90, 90, 15), (120, 90, 13), (150, 90, 13),
+  ]
+  expect judge_all(path_of(rows, by), gauge) == judge_all(path_of(rows), gauge)
 }

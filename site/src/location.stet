@@ -2,19 +2,27 @@
 // there to be fixed after a reload. placement.stet reads it.
 import json { Json }
 
-pub data Location { easting: Text = "", northing: Text = "", elevation: Text = "" }
+pub data Location {
+  easting: Text = "",
+  northing: Text = "",
+  elevation: Text = "",
+  correction: Text = "",
+}
+
 pub Location is Json
 
 // Each part is used whole, or not at all.
 pub table Part | title: Str {
   coordinates  | "wellhead's easting and northing"
   elevation    | "wellhead's elevation"
+  correction   | "north correction"
 }
 
 pub table Field | within: Part | noun: Str {
   easting       | :coordinates | "easting"
   northing      | :coordinates | "northing"
   elevation     | :elevation   | "elevation"
+  correction    | :correction  | "correction"
 }
 
 pub fn Location.typed(self, field: Field) -> edit Text {
@@ -22,6 +30,7 @@ pub fn Location.typed(self, field: Field) -> edit Text {
     :easting => @easting
     :northing => @northing
     :elevation => @elevation
+    :correction => @correction
   }
 }
 

@@ -17,6 +17,10 @@ pub view LocationPanel() {
       <Entry field={:elevation} label="Elevation ({unit})"/>
       <p class="hint">"At distance 0, such as the rig floor."</p>
     </Group>
+    <Group which={:correction} title="North correction">
+      <Entry field={:correction} label="Correction (°)"/>
+      <p class="hint">"East is positive. It's added to every direction."</p>
+    </Group>
   </section>
 }
 

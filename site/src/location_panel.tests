@@ -161,3 +161,75 @@ test "the downloads end with a column for each part that's in use" {
     "Inflow,600,,,,,",
   ]
 }
+
+test "a correction turns the well, and leaves the table as it was" {
+  set_time_limit(120s)
+  tab = open_with(elbow)
+  set_wellhead(tab)
+  uncorrected = table_rows(tab)
+  tab.type("Correction (°)", "-100")
+  expect table_rows(tab) == uncorrected and tab.texts(css(".flag.sharp")) == ["Line 3"]
+  expect tab.texts(css(".dials b")) == ["90°", "350° N"] and tab.is_visible("corrected from 90°")
+  expect tab.attribute(css(".dials > :last-child .needle:not(.earlier)"), "transform")
+    == "rotate(350)"
+  expect tab.texts(css(".facts .why"))[1]
+    == "It's 286.6 m north and 50.5 m west of the wellhead, on a bearing of 350° (N)."
+  expect tab.texts(css(".facts .why"))[3]
+    == "It's the wellhead's 512,345.2 m, less 50.5 m to the west."
+  expect tab.is_visible("Along 350°")
+
+  // From above, its 286.57 m to the north fill 340 units.
+  dots = points_of(tab, ".from-above .dots")
+  expect is_near(dots[0], 229.98, 390.0) and is_near(dots[3], 170.02, 50.0)
+  expect points_of(tab, ".from-above .hole").last() == dots[3]
+
+  lines = downloaded(tab, "Stations as CSV")
+  expect lines[0].ends_with(
+    ",Finding,Corrected azimuth (deg),Easting (m),Northing (m),Elevation (m)"
+  )
+  expect lines[4] == "500,90,90,290.99,286.57,-50.53,290.99,0.00,,350,512294.67,7099051.67,-78.49"
+
+  add_inflow(tab, "250")
+  expect tab.is_visible("The hole is heading 350° (N) here.")
+  expect downloaded(tab, "Inflows as CSV")[0]
+    .ends_with(",Offset (m),Easting (m),Northing (m),Elevation (m)")
+
+  tab.add_file("stations.csv", "text/csv", lines.join("\n").bytes)
+  tab.drop_files(css(".page"), ["stations.csv"])
+  expect becomes_true(5s, () => has_no_location(tab))
+  set_wellhead(tab)
+  tab.type("Correction (°)", "-100")
+  expect downloaded(tab, "Stations as CSV") == lines
+}
+
+test "a corrected direction wraps at north, and the turn across north moves with it" {
+  tab = open_with("0 30 358\n30 30 359\n60 30 1")
+  expect downloaded(tab, "Stations as CSV")[3] == "60,30,1,51.96,29.99,-0.39,30.00,1.00,"
+  tab.type("Correction (°)", "1")
+  expect downloaded(tab, "Stations as CSV")[1..] == [
+    "0,30,358,0.00,0.00,0.00,0.00,0.00,,359",
+    "30,30,359,25.98,15.00,-0.13,15.00,0.50,,0",
+    "60,30,1,51.96,29.99,0.13,30.00,1.00,,2",
+  ]
+
+  expect tab.texts(css(".facts .why"))[2].ends_with("it turns 2° to the right.")
+  tab.click("Explain line 2")
+  expect tab.texts(css(".facts .why"))[2].ends_with("it turns 1° to the right, across north.")
+
+  tab.type("Correction (°)", "181")
+  expect tab.texts(css(".part-correction .mistake"))
+    == ["The correction 181 isn't from −180° to 180°."]
+  expect tab.is_disabled("Download") and tab.texts(css(".dials b"))[1] == "359° N"
+}
+
+test "a suspect's neighbours suggest an uncorrected direction, and the path without it is corrected" {
+  tab = open_with(stray)
+  tab.type("Correction (°)", "30")
+  expect tab.texts(css(".flag")) == ["Line 3"]
+  expect tab.texts(css(".opinion p"))[1..] == [
+    "Its neighbours suggest a tilt of 90.0° and a direction of 90.0°. That's before the north correction.",
+    "It stays in the calculation. Without it, the path would end 44.0 m away, as the dotted line shows.",
+  ]
+
+  expect downloaded(tab, "Stations as CSV")[5] == "120,90,90,0.00,-82.18,65.94,105.36,0.00,,120"
+}

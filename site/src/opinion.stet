@@ -47,7 +47,7 @@ view Suspicion(station: Station, at: Size, trial: Trial) {
       "This reading and its neighbour on line {well.course.stations[other].reading().line} are both suspect, but perhaps only one of them is wrong."
     </p>
   }
-  <p>{explain.expected(trial.bypass, station.reading())}</p>
+  <p>{explain.expected(trial.bypass, station.reading(), well.correction)}</p>
   if selection.comparison is some(without) {
     <p>
       "It stays in the calculation. Without it, the path would end {words.length(well.course.end().distance_to(without.end()), well.unit)} away, as the dotted line shows."

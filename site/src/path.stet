@@ -1,7 +1,7 @@
 // A well's path: a chain of arcs from the wellhead through every reading of a survey.
 import ./arc { Arc, Position }
 import ./heading { Vector }
-import ./reading { Distance, Length, Reading }
+import ./reading { Correction, Distance, Length, Reading }
 import ./survey { Survey }
 
 // The well is taken to start straight down. A row at distance 0 overrides that, since the arc to it
@@ -60,35 +60,45 @@ spec fn Station.ends_its_arc(self) -> Bool {
   @arc.length() >= 0 and is_on_arc(@position, self, @arc.length(), 0)
 }
 
-pub type Path { pub readonly stations: List<Station> }
+pub type Path { pub readonly stations: List<Station>, pub readonly correction: Correction }
   claim keeps_depth_rule(@stations) and is_joined(@stations)
 
-pub fn Path.new(survey: Survey) -> Path {
+pub fn Path.new(survey: Survey, correction: Correction = 0) -> Path {
   // Every reading becomes a station, unchanged and in its own place, however suspect it is.
   claim result.stations.size == survey.readings.size
   claim every at in 0..survey.readings.size { result.stations[at].reading() == survey.readings[at] }
 
   // Each station is where its own arc ends.
+  claim result.correction == correction
   claim every station in result.stations { station.ends_its_arc() }
 
   var stations = List<Station>()
   for reading in survey.readings {
     stations.push(match stations.last() {
-      some(above) => station_below(above.reading(), above.position, reading)
-      none =>
-        station_below(if reading.distance == 0 { reading } else { wellhead }, Position {}, reading)
+      some(above) => station_below(above.reading(), above.position, reading, correction)
+      none => station_below(
+        if reading.distance == 0 { reading } else { wellhead },
+        Position {},
+        reading,
+        correction,
+      )
     })
   }
 
-  Path { stations }
+  Path { stations, correction }
 }
 
-fn station_below(above: Reading, start: Position, reading: Reading) -> Station {
+fn station_below(
+  above: Reading,
+  start: Position,
+  reading: Reading,
+  correction: Correction,
+) -> Station {
   claim result.arc.from == above and result.arc.to == reading and identical(result.start, start)
   claim result.ends_its_arc()
   claim is_within(result.position.depth - start.depth, reading.distance - above.distance)
 
-  arc = Arc(above, reading)
+  arc = Arc(above, reading).corrected(correction)
   Station { arc, start, position: start.plus(arc.move_after(arc.length())) }
 }
 

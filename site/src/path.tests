@@ -1,6 +1,6 @@
 import math { pi }
 import ./helpers { Leg, Row, path_of, rows_of }
-import ./reading { Degrees, Tilt }
+import ./reading { Azimuth, Correction, Degrees, Tilt }
 
 fn is_at(position: Position, north: F64, east: F64, depth: F64) -> Bool {
   position.north.is_near(north, 0.001)
@@ -203,5 +203,24 @@ test "any point of any well is found, however close it is to vertical or to a st
       expect path.locate(Distance(station.distance() - gap)) is not none
       expect path.locate(Distance(station.arc.from.distance + gap)) is not none
     }
+  }
+}
+
+test "a corrected well is where it would be if each of its directions had been retyped" (
+  legs: List<Leg>,
+  by: Correction,
+) {
+  rows = [Row((0, 0, 0))] + rows_of(legs[..min(legs.size, 8)])
+  retyped = path_of(rows.map(row => {
+    (row.0, row.1, Azimuth(Degrees.units((row.2 + by).units.floor_mod(360_000_000))))
+  }))
+
+  (plain, turned) = (path_of(rows), path_of(rows, by))
+  for distance in rows.flat_map(row => [row.0, Distance(row.0.div(3, :down))]) {
+    spot = turned.locate(distance) else panic("it's in the well")
+    expected = retyped.locate(distance) else panic("it's in the well")
+    expect spot.position.distance_to(expected.position) < 0.001
+    expect (spot.heading - expected.heading).length() < 1e-9
+    expect spot.position.depth == plain.locate(distance)?.position.depth
   }
 }

@@ -2,7 +2,7 @@
 import ./arc { Position }
 import ./cells
 import ./location { Field, Location, Part }
-import ./reading { Length }
+import ./reading { Correction, Degrees, Length }
 
 pub type Coordinate = Length where -100_000_000 <= it <= 100_000_000
 pub data Coordinates { easting: Coordinate, northing: Coordinate }
@@ -26,6 +26,7 @@ pub type Mistake =
 pub data Placement {
   coordinates: Coordinates? = none,
   elevation: Elevation? = none,
+  correction: Correction? = none,
   mistakes: Map<Part, Mistake> = Map(),
 }
 
@@ -41,7 +42,12 @@ pub fn read(given: Location) -> Placement {
     none
   }
 
-  Placement { coordinates, elevation, mistakes }
+  correction = read_correction(given) catch mistake {
+    mistakes[:correction] = mistake
+    none
+  }
+
+  Placement { coordinates, elevation, correction, mistakes }
 }
 
 fn read_coordinates(given: Location) -> Coordinates? {
@@ -54,6 +60,14 @@ fn read_coordinates(given: Location) -> Coordinates? {
 
 fn read_elevation(given: Location) -> Elevation? {
   if given.leaves_out(:elevation) { none } else { read_within(given, :elevation, 100_000) }
+}
+
+fn read_correction(given: Location) -> Correction? {
+  if given.leaves_out(:correction) {
+    none
+  } else {
+    Degrees.units(read_within(given, :correction, 180).units)
+  }
 }
 
 fn read_within(given: Location, field: Field, most: Length) -> Length {

@@ -58,3 +58,14 @@ test "a part that's half filled isn't used, and the others are" {
   expect placed.coordinates is none and placed.elevation == 212.5
   expect placed.mistakes.values() == [:missing(:northing)]
 }
+
+test "a correction runs from −180° to 180°, and one of 0 is in use" {
+  for (text, expected) in [("-180", Correction(-180)), ("180°", 180), ("0", 0), ("+10,5", 10.5)] {
+    expect read(Location { correction: text }) == Placement { correction: expected }
+  }
+
+  for text in ["180.000001", "-181"] {
+    expect read(Location { correction: text }).mistakes.values()
+      == [:out_of_range(:correction, text)]
+  }
+}

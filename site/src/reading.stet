@@ -20,6 +20,22 @@ pub data Reading { line: Int, distance: Distance, tilt: Tilt, azimuth: Azimuth }
 // A hole that points straight down or up has no compass direction, whatever its row says.
 pub fn Reading.is_vertical(self) -> Bool { @tilt == 0 or @tilt == 180 }
 
+// How far east of the map's north the survey's north is.
+pub type Correction = Degrees where -180 <= it <= 180
+
+pub fn corrected(azimuth: Azimuth, by: Correction) -> Azimuth {
+  claim result < 360
+  claim result == azimuth + by or result == azimuth + by - 360 or result == azimuth + by + 360
+
+  sum: Degrees = azimuth + by
+  if sum < 0 { sum + 360 } else if sum >= 360 { sum - 360 } else { sum }
+}
+
+// Its direction from the map's north.
+pub fn Reading.direction(self, correction: Correction?) -> Azimuth {
+  if correction is some(by) { corrected(@azimuth, by) } else { @azimuth }
+}
+
 // The turn from one compass direction to another, the short way round. Clockwise is positive.
 pub fn turn(from: Azimuth, to: Azimuth) -> Degrees {
   claim -180 < result <= 180
@@ -42,3 +58,4 @@ expect turn(1, 359) == -2
 expect turn(0, 360) == 0
 expect turn(40, 55.5) == 15.5
 expect turn(270, 90) == 180
+expect corrected(359, 1) == 0 and corrected(360, 0) == 0 and corrected(90, -100) == 350

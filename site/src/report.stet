@@ -16,12 +16,19 @@ pub fn stations(course: Path, placed: Placement, gauge: Gauge, unit: Unit) -> Te
     ["MD ({unit.symbol})", "Inclination (deg)", "Azimuth (deg)"]
       + position_titles(unit)
       + ["Dogleg (deg {words.per_length(unit)})", "Finding"]
+      + (if placed.correction is none { [] } else { ["Corrected azimuth (deg)"] })
       + map_titles(placed, unit)
   )
 
   is_rounded = course.stations.all(station => is_in_hundredths(station.distance()))
   for at, station in course.stations {
     reading = station.reading()
+    corrected: List<Text> = if placed.correction is none {
+      []
+    } else {
+      [F64(reading.direction(placed.correction)).without_exponent()]
+    }
+
     out.write_row(
       [
         words.exact(reading.distance),
@@ -30,6 +37,7 @@ pub fn stations(course: Path, placed: Placement, gauge: Gauge, unit: Unit) -> Te
       ]
         + position_cells(station.position, is_rounded)
         + ["{gauge.measure(station.arc)}", words.verdict(kinks.judge(course, at, gauge))]
+        + corrected
         + map_cells(station.position, placed, is_rounded)
     )
   }

@@ -55,8 +55,9 @@ pub live placed = placement.read(@location)
 
 // A part that every row depends on has a value of its own, so that typing in another redoes no row.
 pub live elevation = @placed.elevation
+pub live correction = @placed.correction
 
-pub live course = Path(@pasted.survey)
+pub live course = Path(@pasted.survey, @correction else 0)
 pub live gauge = Gauge { limit: @limit, standard_length: @unit.standard_length }
 pub live verdicts = kinks.judge_all(@course, @gauge)
 

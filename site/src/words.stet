@@ -106,6 +106,7 @@ pub fn mistake(what: Mistake) -> Text {
 table beyond_range(which: Part) -> Str {
   :coordinates => "isn't from −100,000,000 to 100,000,000"
   :elevation   => "isn't from −100,000 to 100,000"
+  :correction  => "isn't from −180° to 180°"
 }
 
 fn shortened(cell: Str) -> Text {
