@@ -2,11 +2,12 @@ import ./path { Path }
 import ./plot { Point }
 import ./reading { Azimuth, Correction, Distance, Reading, Tilt }
 import ./survey { Survey }
+import ./tie_in { TieIn }
 
 pub type Row = (Distance, Tilt, Azimuth)
 
 // The rows are on lines 1, 2, 3 and so on.
-pub fn path_of(rows: [Row], correction: Correction = 0) -> Path {
+pub fn path_of(rows: [Row], correction: Correction = 0, tie_in: TieIn? = none) -> Path {
   survey = Survey(List.filled_by(rows.size, i => Reading {
     line: i + 1,
     distance: rows[i].0,
@@ -14,7 +15,7 @@ pub fn path_of(rows: [Row], correction: Correction = 0) -> Path {
     azimuth: rows[i].2,
   }))
 
-  Path(survey, correction)
+  Path(survey, correction, tie_in)
 }
 
 // One generated stretch of hole. Whole degrees make level, vertical and opposite headings common.

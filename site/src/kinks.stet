@@ -67,7 +67,8 @@ fn is_suspect(path: Path, at: Size, gauge: Gauge) -> Bool {
 
 // The README's rule for a suspect reading, written out apart from the code that applies it.
 spec fn is_stray(stations: [Station], at: Int, gauge: Gauge) -> Bool {
-  has_neighbours = 0 <= at < stations.size - 1 and stations[at].distance() > 0
+  has_neighbours =
+    0 <= at < stations.size - 1 and stations[at].distance() > 0 and not stations[at].is_tie_in()
   has_neighbours and {
     (into, out_of) = (stations[at].arc, stations[at + 1].arc)
     bypass = Arc(into.from, out_of.to)
@@ -137,6 +138,9 @@ pub fn judge(path: Path, at: Size, gauge: Gauge) -> Verdict {
     }
   }
 
+  // A tie-in has no finding. The page's limit is never negative.
+  claim if at == 0 and path.tie_in is not none and gauge.limit >= 0 { result == :smooth }
+
   // A reading that makes the only kink in a well is never missed.
   claim if is_lone_spike(stations, at, gauge) { result == :suspect }
 
@@ -199,8 +203,10 @@ pub fn suspect_beside(verdicts: [Verdict], at: Size) -> Size? {
 
 // A second path for comparison, as it would be without the readings on some lines.
 pub fn path_without(path: Path, lines: [Int]) -> Path {
+  require path.tie_in is none or not lines.has(path.stations[0].reading().line)
+
   claim result.readings() == path.readings().filter(reading => not lines.has(reading.line))
-  claim result.correction == path.correction
+  claim result.correction == path.correction and result.tie_in == path.tie_in
 
   left_out = Set.of(lines)
   kept = path.readings().filter(reading => not left_out.has(reading.line))
@@ -210,5 +216,5 @@ pub fn path_without(path: Path, lines: [Int]) -> Path {
   }
 
   prove Survey(kept).readings == kept
-  Path(Survey(kept), path.correction)
+  Path(Survey(kept), path.correction, path.tie_in)
 }

@@ -1,5 +1,6 @@
-import ./helpers { Row, path_of }
+import ./helpers { Leg, Row, path_of, rows_of }
 import ./reading { Azimuth, Correction, Distance, Tilt }
+import ./tie_in { TieIn }
 
 const gauge = Gauge { limit: 5, standard_length: 30 }
 
@@ -149,4 +150,24 @@ test "a north correction changes no finding, even where a bend is a tie in its l
     (0, 90, 0.1), (30, 90, 5.105), (60, 90, 5), (90, 90, 15), (120, 90, 13), (150, 90, 13),
   ]
   expect judge_all(path_of(rows, by), gauge) == judge_all(path_of(rows), gauge)
+}
+
+test "a tied well is judged as if nothing were above its first row" (
+  first: Leg,
+  others: List<Leg>,
+) {
+  rows = rows_of([first] + others[..min(others.size, 6)])
+  top = rows[0].0
+  from_zero = rows.map(row => (Distance(row.0 - top), row.1, row.2))
+  expect judge_all(path_of(rows, 0, TieIn(top, 0, 0, 0, top)), gauge)
+    == judge_all(path_of(from_zero), gauge)
+}
+
+test "the path for comparison starts from the tie-in too" {
+  tie = TieIn(100, 90, 0, 30, 100)
+  tied = path_of([(100, 40, 90), (130, 50, 90), (160, 40, 90), (190, 40, 90)], 0, tie)
+  expect judge_all(tied, gauge) == [:smooth, :suspect, :rebound, :smooth]
+  without = path_without(tied, [2])
+  expect without.stations[0].position == tie.position()
+  expect without.end().distance_to(tied.end()).is_near(5.2, 0.05)
 }

@@ -1,18 +1,23 @@
-// A well's path: a chain of arcs from the wellhead through every reading of a survey.
+// A well's path: a chain of arcs from the wellhead, or from a tie-in, through every reading of a
+// survey.
 import ./arc { Arc, Position }
 import ./heading { Vector }
 import ./reading { Correction, Distance, Length, Reading }
 import ./survey { Survey }
+import ./tie_in { TieIn }
 
 // The well is taken to start straight down. A row at distance 0 overrides that, since the arc to it
 // has no length.
 const wellhead = Reading { line: 0, distance: 0, tilt: 0, azimuth: 0 }
 
-// A reading in its place underground. `arc` arrives at it from `start`, the station above.
+// A reading in its place underground. `arc` arrives at it from `start`, the station above. A
+// tie-in's arc has no length, since the hole above it is unknown.
 pub data Station { arc: Arc, start: Position, position: Position }
 
 pub fn Station.reading(self) -> Reading { @arc.to }
 pub fn Station.distance(self) -> Distance { @arc.to.distance }
+
+pub fn Station.is_tie_in(self) -> Bool { @arc.from.distance == @distance() and @distance() > 0 }
 
 // Whether a change of depth, down or up, could come of drilling that length of hole.
 spec fn is_within(change: Length, drilled: Length) -> Bool { -drilled <= change <= drilled }
@@ -33,11 +38,20 @@ spec fn keeps_depth_rule(stations: [Station]) -> Bool {
 }
 
 // Each arc begins at the place where the one above it ends, and from the very reading that that one
-// arrives at, so with the same distance, tilt and direction. The first begins at the wellhead.
-spec fn is_joined(stations: [Station]) -> Bool {
+// arrives at, so with the same distance, tilt and direction. The first begins at the tie-in,
+// or else at the wellhead.
+spec fn is_joined(stations: [Station], tie_in: TieIn?) -> Bool {
   every at in 0..stations.size {
     station = stations[at]
-    if at == 0 {
+    if at == 0 and tie_in is some(tie) {
+      identical(station.start, Position {
+        north: F64(tie.north),
+        east: F64(tie.east),
+        depth: tie.depth,
+      })
+        and station.arc.from == station.reading()
+        and station.distance() == tie.distance
+    } else if at == 0 {
       identical(station.start, Position { north: 0.0, east: 0.0, depth: 0 })
         and station.arc.from == if station.distance() == 0 { station.reading() } else { wellhead }
     } else {
@@ -60,32 +74,45 @@ spec fn Station.ends_its_arc(self) -> Bool {
   @arc.length() >= 0 and is_on_arc(@position, self, @arc.length(), 0)
 }
 
-pub type Path { pub readonly stations: List<Station>, pub readonly correction: Correction }
-  claim keeps_depth_rule(@stations) and is_joined(@stations)
+pub type Path {
+  pub readonly stations: List<Station>,
+  pub readonly correction: Correction,
+  pub readonly tie_in: TieIn?,
+}
+  claim keeps_depth_rule(@stations) and is_joined(@stations, @tie_in)
+  claim @tie_in is none or not @stations.is_empty()
 
-pub fn Path.new(survey: Survey, correction: Correction = 0) -> Path {
+pub fn Path.new(survey: Survey, correction: Correction = 0, tie_in: TieIn? = none) -> Path {
+  require tie_in is none or survey.readings.first()?.distance == tie_in?.distance
+
   // Every reading becomes a station, unchanged and in its own place, however suspect it is.
   claim result.stations.size == survey.readings.size
   claim every at in 0..survey.readings.size { result.stations[at].reading() == survey.readings[at] }
 
+  claim result.correction == correction and result.tie_in == tie_in
+
   // Each station is where its own arc ends.
-  claim result.correction == correction
   claim every station in result.stations { station.ends_its_arc() }
 
   var stations = List<Station>()
   for reading in survey.readings {
-    stations.push(match stations.last() {
-      some(above) => station_below(above.reading(), above.position, reading, correction)
-      none => station_below(
-        if reading.distance == 0 { reading } else { wellhead },
-        Position {},
-        reading,
-        correction,
-      )
-    })
+    stations.push(
+      if stations.last() is some(above) {
+        station_below(above.reading(), above.position, reading, correction)
+      } else if tie_in is some(tie) {
+        station_below(reading, tie.position(), reading, correction)
+      } else {
+        station_below(
+          if reading.distance == 0 { reading } else { wellhead },
+          Position {},
+          reading,
+          correction,
+        )
+      }
+    )
   }
 
-  Path { stations, correction }
+  Path { stations, correction, tie_in }
 }
 
 fn station_below(
@@ -108,9 +135,16 @@ pub fn Path.readings(self) -> List<Reading> { @stations.map(station => station.r
 // below.
 pub data Spot { distance: Distance, position: Position, heading: Vector, station: Size }
 
-// Finds the point that's so far along the hole. Nothing is guessed beyond the last reading.
+pub fn Path.is_above_tie_in(self, distance: Distance) -> Bool {
+  @tie_in is some(tie) and distance < tie.distance
+}
+
+// Finds the point that's so far along the hole. Nothing is guessed beyond the last reading, or
+// above a tie-in.
 pub fn Path.locate(self, distance: Distance) -> Spot? {
-  claim (result is none) == @stations.all(station => station.distance() < distance)
+  claim (result is none)
+    == (@stations.all(station => station.distance() < distance)
+      or (@tie_in is some(tie) and distance < tie.distance))
   claim if result is some(spot) {
     spot.distance == distance
       and spot.station < @stations.size
@@ -134,6 +168,7 @@ pub fn Path.locate(self, distance: Distance) -> Spot? {
     }
   }
 
+  if @is_above_tie_in(distance) { return none }
   index = try @stations.find_where(station => station.distance() >= distance)
   station = @stations[index]
   along = distance - station.arc.from.distance

@@ -224,3 +224,24 @@ test "a corrected well is where it would be if each of its directions had been r
     expect spot.position.depth == plain.locate(distance)?.position.depth
   }
 }
+
+test "a tied well is the same well from its first row on, moved to start exactly at the tie-in" (
+  first: Leg,
+  others: List<Leg>,
+  by: Correction,
+) {
+  rows = rows_of([first] + others[..min(others.size, 6)])
+  top = rows[0].0
+  tie = TieIn(top, top.div(each(2, 3), :down) * each(1, -1), -0.1, 0.7, top)
+  tied = path_of(rows, by, tie)
+  expect tied.stations[0].position == Position { north: -0.1, east: 0.7, depth: tie.depth }
+  expect tied.locate(0) is none and tied.locate(Distance(top - millionth)) is none
+
+  from_zero = path_of(rows.map(row => (Distance(row.0 - top), row.1, row.2)), by)
+  for along in rows.flat_map(row => [row.0 - top, (row.0 - top).div(3, :down)]) {
+    expected = from_zero.locate(Distance(along)) else panic("it's in the well")
+    spot = tied.locate(Distance(top + along)) else panic("it's in the well")
+    expect spot.position.distance_to(tie.position().plus(expected.position)) < 1e-9
+    expect spot.heading == expected.heading
+  }
+}
