@@ -121,7 +121,7 @@ main header.row { justify-content: space-between; gap: 4px 6px }
 .location legend { margin-bottom: 4px; padding: 0; font-weight: 600 }
 .location label { margin: 0; font-weight: 400 }
 .location input { min-width: 0; width: 100% }
-.mistake { grid-column: 1 / -1; overflow-wrap: anywhere }
+.location .about, .mistake { grid-column: 1 / -1; overflow-wrap: anywhere }
 .findings .alert:has(button) { display: flex; align-items: center; justify-content: space-between; gap: 10px }
 .findings .alert button { flex: none }
 

@@ -59,3 +59,12 @@ pub fn downloaded(tab: BrowserTab, item: Str) -> List<Text> {
   file = tab.downloads().last() else panic("nothing was downloaded")
   file.body.utf8_lossy().replace("\u{feff}", "").lines().map(line => Text(line))
 }
+
+// A straight hole at 60° that heads east, and has no rows above 1,000 m.
+pub const deep = "1000 60 90\n1100 60 90\n1200 60 90"
+
+// The figures are its distance, true depth, north and east, with a space between each.
+pub fn set_tie_in(tab: BrowserTab, figures: Str) {
+  labels = ["Distance", "True depth", "North", "East"]
+  for at, figure in figures.split(' ').list() { tab.type("Tie-in {labels[at]} (m)", figure) }
+}

@@ -58,8 +58,20 @@ view StationDetails(station: Station) {
     />
     <Fact
       name="Sharpness of bend"
-      figure={words.sharpness(well.gauge.measure(station.arc), well.unit)}
-      why={explain.bend(station.arc, well.unit, well.correction)}
+      figure={
+        if station.is_tie_in() {
+          ""
+        } else {
+          words.sharpness(well.gauge.measure(station.arc), well.unit)
+        }
+      }
+      why={
+        if station.is_tie_in() {
+          "The hole above the tie-in is unknown, so there's no bend to measure."
+        } else {
+          explain.bend(station.arc, well.unit, well.correction)
+        }
+      }
     />
     <MapFacts position={station.position}/>
   </dl>

@@ -16,6 +16,9 @@ pub fn depth(station: Station, unit: Unit) -> Text {
   }
 
   (drilled, reached) = (F64(station.distance()), F64(station.position.depth))
+  ends = "{length(drilled, unit)} of hole ends {length(reached.abs(), unit)} {if reached > -negligible { "below" } else { "above" }} the wellhead"
+  if station.is_tie_in() { return "By the tie-in, {ends}." }
+
   gained = F64(station.position.depth - station.start.depth)
   course = if gained.abs() < negligible {
     "stayed level"
@@ -23,8 +26,7 @@ pub fn depth(station: Station, unit: Unit) -> Text {
     "{if gained > 0.0 { "went down" } else { "climbed" }} {length(gained.abs(), unit)}"
   }
 
-  "{length(drilled, unit)} of hole ends {length(reached.abs(), unit)} {if reached > -negligible { "below" } else { "above" }} the wellhead."
-    + " The last {length(F64(station.arc.length()), unit)} of it {course}."
+  "{ends}. The last {length(F64(station.arc.length()), unit)} of it {course}."
 }
 
 pub fn offset(position: Position, unit: Unit) -> Text {
@@ -118,6 +120,7 @@ pub fn expected(bypass: Arc, suspect: Reading, correction: Correction?) -> Text 
 // Which readings a point of the hole lies between. `below` is the station that its arc leads to.
 pub fn whereabouts(spot: Spot, below: Station, unit: Unit) -> Text {
   line = below.reading().line
+  if below.is_tie_in() { return "It's right at the tie-in, on line {line}." }
   if spot.distance == below.distance() { return "It's right at the reading on line {line}." }
   along = length(F64(spot.distance - below.arc.from.distance), unit)
   "It's {along} along the arc from {source(below.arc.from)} to line {line}."

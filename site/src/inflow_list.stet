@@ -41,6 +41,10 @@ view Entry(inflow: Inflow, number: Int) {
           if explain.on_map(spot.position, well.placed, well.unit) is some(place) {
             <small>{place}</small>
           }
+        } else if well.course.is_above_tie_in(inflow.distance) {
+          <small class="warning">
+            "It's above the tie-in, where the hole is unknown, so it has no position."
+          </small>
         } else {
           <small class="warning">"The path doesn't reach this far, so it has no position."</small>
         }

@@ -7,6 +7,10 @@ pub data Location {
   northing: Text = "",
   elevation: Text = "",
   correction: Text = "",
+  tie_distance: Text = "",
+  tie_depth: Text = "",
+  tie_north: Text = "",
+  tie_east: Text = "",
 }
 
 pub Location is Json
@@ -16,6 +20,7 @@ pub table Part | title: Str {
   coordinates  | "wellhead's easting and northing"
   elevation    | "wellhead's elevation"
   correction   | "north correction"
+  tie_in       | "tie-in"
 }
 
 pub table Field | within: Part | noun: Str {
@@ -23,6 +28,10 @@ pub table Field | within: Part | noun: Str {
   northing      | :coordinates | "northing"
   elevation     | :elevation   | "elevation"
   correction    | :correction  | "correction"
+  tie_distance  | :tie_in      | "distance"
+  tie_depth     | :tie_in      | "true depth"
+  tie_north     | :tie_in      | "figure for north"
+  tie_east      | :tie_in      | "figure for east"
 }
 
 pub fn Location.typed(self, field: Field) -> edit Text {
@@ -31,6 +40,10 @@ pub fn Location.typed(self, field: Field) -> edit Text {
     :northing => @northing
     :elevation => @elevation
     :correction => @correction
+    :tie_distance => @tie_distance
+    :tie_depth => @tie_depth
+    :tie_north => @tie_north
+    :tie_east => @tie_east
   }
 }
 

@@ -21,6 +21,15 @@ pub view LocationPanel() {
       <Entry field={:correction} label="Correction (°)"/>
       <p class="hint">"East is positive. It's added to every direction."</p>
     </Group>
+    <Group which={:tie_in} title="Tie-in">
+      <p class="hint about">
+        "Where an earlier survey puts the first row, from the wellhead and by the map's north."
+      </p>
+      <Entry field={:tie_distance} label="Distance ({unit})"/>
+      <Entry field={:tie_depth} label="True depth ({unit})"/>
+      <Entry field={:tie_north} label="North ({unit})"/>
+      <Entry field={:tie_east} label="East ({unit})"/>
+    </Group>
   </section>
 }
 
@@ -40,6 +49,7 @@ view Entry(field: Field, label: Str) {
     {label}
     <input
       id="location-{field.name}"
+      aria-label={if field.within == :tie_in { "Tie-in {label}" } else { Text(label) }}
       autocomplete="off"
       aria-invalid={well.placed.mistakes.has(field.within)}
       value={well.location.typed(field)}

@@ -1,7 +1,7 @@
 import test_tabs { BrowserTab, becomes_true, css, open_blank_tab, open_tab }
 import ./browsing {
-  add_inflow, downloaded, elbow, is_near, location_of, open_with, points_of, set_wellhead, stray,
-  table_rows,
+  add_inflow, deep, downloaded, elbow, is_near, location_of, open_with, points_of, set_tie_in,
+  set_wellhead, stray, table_rows,
 }
 
 with test_tabs
@@ -232,4 +232,108 @@ test "a suspect's neighbours suggest an uncorrected direction, and the path with
   ]
 
   expect downloaded(tab, "Stations as CSV")[5] == "120,90,90,0.00,-82.18,65.94,105.36,0.00,,120"
+}
+
+test "a tie-in starts the path, and its row has no bend and is explained as the tie-in" {
+  tab = open_with(deep)
+  set_tie_in(tab, "1000 900 100 200")
+  expect table_rows(tab) == [
+    "1 | 1,000.00 | 60.00 | 90.00 | 900.00 | 223.61 | ",
+    "2 | 1,100.00 | 60.00 | 90.00 | 950.00 | 303.55 | 0.00",
+    "3 | 1,200.00 | 60.00 | 90.00 | 1,000.00 | 386.37 | 0.00",
+  ]
+
+  expect downloaded(tab, "Stations as CSV")[1] == "1000,60,90,900.00,100.00,200.00,223.61,,"
+  tab.click("Explain line 1")
+  expect tab.texts(css(".opinion h3")) == ["Tie-in"]
+  expect tab.texts(css(".facts .amount")).join("|") == "900.0 m|223.6 m|"
+  expect tab.texts(css(".facts .why")) == [
+    "By the tie-in, 1,000.0 m of hole ends 900.0 m below the wellhead.",
+    "It's 100.0 m north and 200.0 m east of the wellhead, on a bearing of 63° (ENE).",
+    "The hole above the tie-in is unknown, so there's no bend to measure.",
+  ]
+}
+
+test "an inflow above the tie-in has no position, and says why" {
+  set_time_limit(120s)
+  tab = open_with(deep)
+  set_tie_in(tab, "1000 900 100 200")
+  add_inflow(tab, "999")
+  expect tab.count(css(".drop")) == 0 and tab.is_disabled(css(".entry"))
+  add_inflow(tab, "1050")
+  add_inflow(tab, "1000")
+  expect tab.texts(css(".facts .why"))[0] == "It's right at the tie-in, on line 1."
+  expect tab.texts(css(".entry small"))[0]
+    == "It's above the tie-in, where the hole is unknown, so it has no position."
+  expect downloaded(tab, "Inflows as CSV")[1..] == [
+    "Inflow,999,,,,",
+    "Inflow,1000,900.00,100.00,200.00,223.61",
+    "Inflow,1050,925.00,100.00,243.30,263.05",
+  ]
+}
+
+test "a correction turns the well about its tie-in, and all four parts are kept together" {
+  set_time_limit(120s)
+  tab = open_with(deep)
+  set_tie_in(tab, "1000 900 100 200")
+  set_wellhead(tab)
+  tab.type("Correction (°)", "90")
+  lines = downloaded(tab, "Stations as CSV")
+  expect lines[1] == "1000,60,90,900.00,100.00,200.00,223.61,,,180,512545.20,7098865.10,-687.50"
+  expect lines[3]
+    == "1200,60,90,1000.00,-73.21,200.00,212.98,0.00,,180,512545.20,7098691.89,-787.50"
+
+  typed: List<Text> = ["512345.2", "7098765.1", "212.5", "90", "1000", "900", "100", "200"]
+  tab.reload()
+  expect location_of(tab) == typed and downloaded(tab, "Stations as CSV") == lines
+  tab.click("New survey")
+  expect has_no_location(tab)
+  tab.click("Undo")
+  expect location_of(tab) == typed and downloaded(tab, "Stations as CSV") == lines
+
+  // The file's own blank bend doesn't stop it from being read again.
+  tab.type("Survey rows", lines.join("\n"))
+  tab.click("Feet")
+  in_feet = downloaded(tab, "Stations as CSV")
+  expect in_feet[1..] == lines[1..] and location_of(tab) == typed
+  expect in_feet[0].ends_with(",Easting (ft),Northing (ft),Elevation (ft)")
+}
+
+test "nothing above a tie-in counts in judging the readings below it" {
+  tab = open_with("100 40 90\n130 50 90\n160 40 90\n190 40 90")
+  expect tab.texts(css("td.finding")) == ["Sharp bend", "Sharp bend", "Sharp bend", ""]
+  set_tie_in(tab, "100 90 0 30")
+  expect tab.texts(css("td.finding")) == ["", "Suspect", "Bends back", ""]
+  expect tab.texts(css(".opinion p"))[2].contains("the path would end 5.2 m away")
+  expect points_of(tab, ".from-side .comparison")[0] == points_of(tab, ".from-side .dots")[0]
+  expect downloaded(tab, "Stations as CSV")[4] == "190,40,90,155.35,0.00,91.66,91.66,0.00,"
+}
+
+test "a tie-in that can't be so is refused with its reason, and isn't used" {
+  set_time_limit(120s)
+  tab = open_with(deep)
+  set_tie_in(tab, "1000 1000 3 4")
+  expect tab.count(css(".mistake")) == 0 and tab.texts(css(".facts .amount"))[0] == "1,100.0 m"
+  for (figures, reason) in [
+    ("990 900 100 200", "Its distance has to be the first row's, which is 1000."),
+    ("1000 1000.01 0 0", "Its true depth, up or down, is more than its distance."),
+    ("1000 900 400 200", "Its straight line from the wellhead is over 1 longer than its distance."),
+    ("0 0 0 0", "A distance of 0 is the wellhead, which needs no tie-in."),
+    ("1000 900 100 ", "The figure for east is missing."),
+    ("1000 1e300 0 0", "The true depth 1e300 is too large."),
+  ] {
+    set_tie_in(tab, figures)
+    expect tab.texts(css(".part-tie_in .mistake")) == [reason] and tab.is_disabled("Download")
+    expect tab.has_text(css(".unused"), "These results don't use the tie-in.")
+    expect table_rows(tab)[2].contains("| 926.99 |")
+  }
+
+  set_tie_in(tab, "1000 900 100 200")
+  tab.type("Survey rows", deep.replace("1000 60 90\n", ""))
+  expect tab.texts(css(".mistake")) == ["Its distance has to be the first row's, which is 1100."]
+  tab.type("Survey rows", "")
+  expect tab.texts(css(".mistake"))
+    == ["Its distance has to be the first row's, and no row has been read."]
+  tab.type("Survey rows", deep)
+  expect tab.count(css(".mistake")) == 0 and table_rows(tab)[2].contains("| 1,000.00 |")
 }

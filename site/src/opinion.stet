@@ -13,6 +13,12 @@ pub view Opinion(station: Station, at: Size) {
 
   <div class="opinion {verdict.name}">
     match verdict {
+      :smooth if station.is_tie_in() => {
+        <h3>"Tie-in"</h3>
+        <p>
+          "The path starts here, where an earlier survey puts this row. With nothing above it to go by, its reading isn't judged."
+        </p>
+      }
       :smooth => <p>"The bend above this reading is within the limit of {limit}."</p>
       :suspect => if kinks.try_without(well.course, at, well.gauge) is some(trial) {
         <Suspicion station={station} at={at} trial={trial}/>

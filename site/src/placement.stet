@@ -2,7 +2,8 @@
 import ./arc { Position }
 import ./cells
 import ./location { Field, Location, Part }
-import ./reading { Correction, Degrees, Length }
+import ./reading { Correction, Degrees, Distance, Length }
+import ./tie_in { Refusal, TieIn }
 
 pub type Coordinate = Length where -100_000_000 <= it <= 100_000_000
 pub data Coordinates { easting: Coordinate, northing: Coordinate }
@@ -21,16 +22,19 @@ pub type Mistake =
   | not_a_number(Field, cell: Text)
   | ambiguous(cell: Text)
   | out_of_range(Field, cell: Text)
+  | refused(Refusal)
 
 // The parts of a location that are in use, and what's wrong with any other that was filled in.
 pub data Placement {
   coordinates: Coordinates? = none,
   elevation: Elevation? = none,
   correction: Correction? = none,
+  tie_in: TieIn? = none,
   mistakes: Map<Part, Mistake> = Map(),
 }
 
-pub fn read(given: Location) -> Placement {
+// `first` is the distance of the survey's first row, if it has one.
+pub fn read(given: Location, first: Distance? = none) -> Placement {
   var mistakes = Map<Part, Mistake>()
   coordinates = read_coordinates(given) catch mistake {
     mistakes[:coordinates] = mistake
@@ -47,7 +51,12 @@ pub fn read(given: Location) -> Placement {
     none
   }
 
-  Placement { coordinates, elevation, correction, mistakes }
+  tie_in = read_tie_in(given, first) catch mistake {
+    mistakes[:tie_in] = mistake
+    none
+  }
+
+  Placement { coordinates, elevation, correction, tie_in, mistakes }
 }
 
 fn read_coordinates(given: Location) -> Coordinates? {
@@ -68,6 +77,13 @@ fn read_correction(given: Location) -> Correction? {
   } else {
     Degrees.units(read_within(given, :correction, 180).units)
   }
+}
+
+fn read_tie_in(given: Location, first: Distance?) -> TieIn? {
+  if given.leaves_out(:tie_in) { return none }
+  (distance, depth) = (read_number(given, :tie_distance), read_number(given, :tie_depth))
+  (north, east) = (read_number(given, :tie_north), read_number(given, :tie_east))
+  TieIn(distance, depth, north, east, first) catch refusal { fail Mistake.refused(refusal) }
 }
 
 fn read_within(given: Location, field: Field, most: Length) -> Length {

@@ -36,7 +36,7 @@ pub fn stations(course: Path, placed: Placement, gauge: Gauge, unit: Unit) -> Te
         F64(reading.azimuth).without_exponent(),
       ]
         + position_cells(station.position, is_rounded)
-        + ["{gauge.measure(station.arc)}", words.verdict(kinks.judge(course, at, gauge))]
+        + [words.bend(station, gauge), words.verdict(kinks.judge(course, at, gauge))]
         + corrected
         + map_cells(station.position, placed, is_rounded)
     )

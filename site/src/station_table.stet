@@ -37,7 +37,7 @@ fn row_for(station: Station, verdict: Verdict) -> Row {
       none => ""
     },
     offset: words.number(station.position.offset(), 2),
-    bend: "{well.gauge.measure(station.arc)}",
+    bend: words.bend(station, well.gauge),
     verdict: words.verdict(verdict),
   }
 }

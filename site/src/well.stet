@@ -51,13 +51,14 @@ task remember {
 }
 
 pub live pasted = sheet.read(@text)
-pub live placed = placement.read(@location)
+pub live placed = placement.read(@location, @pasted.survey.readings.first()?.distance)
 
 // A part that every row depends on has a value of its own, so that typing in another redoes no row.
 pub live elevation = @placed.elevation
 pub live correction = @placed.correction
+pub live tie_in = @placed.tie_in
 
-pub live course = Path(@pasted.survey, @correction else 0)
+pub live course = Path(@pasted.survey, @correction else 0, @tie_in)
 pub live gauge = Gauge { limit: @limit, standard_length: @unit.standard_length }
 pub live verdicts = kinks.judge_all(@course, @gauge)
 

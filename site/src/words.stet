@@ -1,11 +1,13 @@
 // How numbers and problems are put into words.
 import ./arc { Sharpness }
 import ./columns { Doubt, Field }
-import ./kinks { Verdict }
+import ./kinks { Gauge, Verdict }
 import ./location { Part }
+import ./path { Station }
 import ./placement { Mistake }
 import ./reading { Degrees, Length }
 import ./sheet { Fault, Sheet }
+import ./tie_in { Refusal }
 import ./unit { Unit }
 
 // With commas between the thousands, and no minus sign before a zero.
@@ -26,6 +28,11 @@ pub fn length(value: F64, unit: Unit) -> Text { "{number(value, 1)}\u{a0}{unit.s
 pub fn per_length(unit: Unit) -> Text { "per {unit.standard_length} {unit.symbol}" }
 
 pub fn sharpness(value: Sharpness, unit: Unit) -> Text { "{value}° {per_length(unit)}" }
+
+// For a table. It's blank at a tie-in, where 0.00 would say that the hole above is straight.
+pub fn bend(station: Station, gauge: Gauge) -> Text {
+  if station.is_tie_in() { "" } else { "{gauge.measure(station.arc)}" }
+}
 
 pub fn degrees(angle: Degrees) -> Text { "{F64(angle).without_exponent()}°" }
 
@@ -100,6 +107,18 @@ pub fn mistake(what: Mistake) -> Text {
     :not_a_number(field, cell) => "The {field.noun} “{shortened(cell)}” isn't a number."
     :ambiguous(cell) => fault(:ambiguous(cell))
     :out_of_range(field, cell) => "The {field.noun} {shortened(cell)} {beyond_range(field.within)}."
+    :refused(why) => refusal(why)
+  }
+}
+
+fn refusal(why: Refusal) -> Text {
+  match why {
+    :at_wellhead => "A distance of 0 is the wellhead, which needs no tie-in."
+    :not_first_row(some(first)) =>
+      "Its distance has to be the first row's, which is {exact(first)}."
+    :not_first_row(none) => "Its distance has to be the first row's, and no row has been read."
+    :too_deep => "Its true depth, up or down, is more than its distance."
+    :too_far => "Its straight line from the wellhead is over 1 longer than its distance."
   }
 }
 
@@ -107,6 +126,7 @@ table beyond_range(which: Part) -> Str {
   :coordinates => "isn't from −100,000,000 to 100,000,000"
   :elevation   => "isn't from −100,000 to 100,000"
   :correction  => "isn't from −180° to 180°"
+  :tie_in      => "is too large"
 }
 
 fn shortened(cell: Str) -> Text {
