@@ -149,6 +149,7 @@ main header.row { justify-content: space-between; gap: 4px 6px }
 
 :root {
   --hole: light-dark(#20302f, #f1ebe0);
+  --unknown: light-dark(#8348c7, #c3a3f5);
   --land: light-dark(#eef0e2, #1e231d);
   --sky: light-dark(#e2f0f4, #17232b);
   --shallow-rock: light-dark(#f5ebd5, #2a241c);
@@ -185,6 +186,7 @@ figcaption { display: grid; margin: 0; color: inherit }
 .section-line { stroke: var(--muted-foreground); stroke-dasharray: 10 5 1 5; opacity: 0.45 }
 
 .hole { fill: none; stroke: var(--hole); stroke-width: 2.2 }
+.unknown-hole { stroke: var(--unknown); stroke-width: 1.4; stroke-dasharray: 7 5; stroke-linecap: butt }
 .dots { stroke: var(--hole); stroke-width: 4.4 }
 .wellhead { fill: none; stroke: var(--hole); stroke-width: 1.4 }
 .from-above .wellhead { fill: var(--card) }
@@ -206,6 +208,7 @@ figcaption { display: grid; margin: 0; color: inherit }
 .legend .sharp::before { width: 14px; height: 4px; border-radius: 2px; background: var(--sharp) }
 .legend .inflow::before { width: 9px; height: 9px; border-radius: 50%; background: var(--water) }
 .legend .section::before { width: 16px; border-top: 1px dashed }
+.legend .unknown::before { width: 16px; height: 2px; background: repeating-linear-gradient(90deg, var(--unknown) 0 6px, transparent 6px 10px) }
 
 .turner { display: flex; align-items: center; gap: 8px }
 .turner input { flex: 1; min-width: 0 }

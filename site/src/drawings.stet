@@ -12,6 +12,7 @@ import ./words
 const least_dot_gap = 4.0
 
 live stations = well.course.stations.map(station => station.position)
+live surveyed = F64(well.course.length() - (well.tie_in?.distance else 0))
 live outline = plot.trace_path(well.course)
 
 // The frame leaves room for a comparison, so that it doesn't jump when a suspect is selected.
@@ -37,6 +38,7 @@ pub view Drawings() {
         <li class="sharp">"Sharp bend"</li>
         <li class="inflow">"Inflow"</li>
         <li class="section">"Side view"</li>
+        if well.tie_in is not none { <li class="unknown">"Unknown hole, to the tie-in"</li> }
       </ul>
     </figure>
     <figure class="from-side">
@@ -102,9 +104,12 @@ view Picture(frame: Frame, bearing: Int) {
     <SeaLevel frame={frame} depth={F64(elevation)}/>
   }
   <Axes frame={frame}/>
+  if well.tie_in is some(tie) {
+    <path class="unknown-hole" d="M{frame.wellhead.coordinates()}L{frame.place(tie.position()).coordinates()}"/>
+  }
   <path class="comparison" d={frame.line(@comparison)}/>
   <path class="hole" d={frame.line(@outline)}/>
-  if F64(well.course.length()) * frame.scale >= least_dot_gap * F64(@stations.size) {
+  if @surveyed * frame.scale >= least_dot_gap * F64(@stations.size) {
     <path class="dots" d={frame.dots(@stations)}/>
   }
   <Kinks frame={frame}/>

@@ -2,6 +2,7 @@
 import ./bend_chart { BendChart }
 import ./kinks { Verdict }
 import ./location_panel
+import ./reading { Length }
 import ./selection
 import ./well
 import ./words
@@ -20,6 +21,14 @@ pub view Findings() {
       <p class="alert danger unused">
         <span>"These results don't use the {which.title}. Downloads wait until that's fixed."</span>
         <button class="small" on.click={location_panel.go_to(which)}>"Fix it"</button>
+      </p>
+    }
+    if well.course.stations.first() is some(first) and not first.is_tie_in() and first.distance() > Length(well.unit.longest_guess) {
+      <p class="alert warning guessed">
+        <span>
+          "The first row is {words.length(F64(first.distance()), well.unit)} along the well. Without a tie-in, the hole above it is a guess, and every position rests on that."
+        </span>
+        <button class="small" on.click={location_panel.go_to(:tie_in)}>"Give a tie-in"</button>
       </p>
     }
     <header>

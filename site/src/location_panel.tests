@@ -337,3 +337,44 @@ test "a tie-in that can't be so is refused with its reason, and isn't used" {
   tab.type("Survey rows", deep)
   expect tab.count(css(".mistake")) == 0 and table_rows(tab)[2].contains("| 1,000.00 |")
 }
+
+test "a first row beyond 100 m or 300 ft is warned of, unless a tie-in is in use" {
+  set_time_limit(120s)
+  tab = open_with(deep)
+  expect tab.texts(css(".findings .guessed span")) == [
+    "The first row is 1,000.0 m along the well. Without a tie-in, the hole above it is a guess, and every position rests on that.",
+  ]
+
+  expect downloaded(tab, "Stations as CSV")[3] == "1200,60,90,926.99,0.00,650.67,650.67,0.00,"
+  tab.click("Give a tie-in")
+  expect tab.is_focused("Tie-in Distance (m)")
+  for (figures, warnings) in [("1000 900 100 200", 0), ("990 900 100 200", 1)] {
+    set_tie_in(tab, figures)
+    expect tab.count(css(".guessed")) == warnings
+  }
+
+  for (unit, most) in [("Metres", 100), ("Feet", 300)] {
+    tab.click(unit)
+    tab.type("Survey rows", "{most} 0 0")
+    expect tab.count(css(".guessed")) == 0
+    tab.type("Survey rows", "{most}.01 0 0")
+    expect tab.count(css(".guessed")) == 1
+  }
+}
+
+test "the hole is drawn from the tie-in, which a line of another kind joins to the wellhead" {
+  tab = open_with(deep)
+  expect tab.count(css(".unknown-hole, .legend .unknown")) == 0
+  set_tie_in(tab, "1000 900 100 200")
+  for figure in [".from-above", ".from-side"] {
+    (wellhead, tie) =
+      (points_of(tab, "{figure} .wellhead", "transform")[0], points_of(tab, "{figure} .dots")[0])
+    expect points_of(tab, "{figure} .unknown-hole") == [wellhead, tie] and wellhead != tie
+    expect points_of(tab, "{figure} .hole")[0] == tie
+  }
+
+  // The side view's 340 units span the 1,000 m from the wellhead to the end.
+  expect points_of(tab, ".from-side .dots")[0].1.is_near(50.0 + 0.34 * 900.0, 0.05)
+  expect tab.texts(css(".legend .unknown")) == ["Unknown hole, to the tie-in"]
+  expect tab.texts(css(".measure-label")) == ["386.4 m", "1,000.0 m"]
+}

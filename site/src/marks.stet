@@ -1,4 +1,5 @@
 // What's drawn on top of the well to point things out.
+import ./arc { Position }
 import ./drops { Drop }
 import ./kinks { Verdict }
 import ./path { Spot }
@@ -16,9 +17,10 @@ pub view Measure(frame: Frame, spot: Spot) {
   }
 
   <path class="measure" d="M{start.coordinates()}L{point.coordinates()}"/>
-  if (point - start).length() > 40.0
-      and well.course.locate(spot.distance.div(2, :down)) is some(halfway) {
-    place = plot.label_place(start, point, frame.place(halfway.position))
+  if (point - start).length() > 40.0 {
+    // Halfway can be above a tie-in, where what's drawn is the line from the wellhead.
+    halfway = well.course.locate(spot.distance.div(2, :down))?.position else Position {}
+    place = plot.label_place(start, point, frame.place(halfway))
     <text class="measure-label" x={place.x} y={place.y + 4.0}>{words.length(size, well.unit)}</text>
   }
   <circle class="ring" r="10" transform="translate({point.coordinates()})"/>
