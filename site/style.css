@@ -55,7 +55,9 @@ main header.row { justify-content: space-between; gap: 4px 6px }
 #station-rows tbody tr { cursor: pointer }
 #station-rows tr:has([aria-current="true"]) { --row-background: var(--selected) }
 
-#station-rows :is(td, th):last-child { padding-inline: 20px 0 }
+/* Figures keep to the right, so they need no padding on the left, and an Elevation column fits too. */
+#station-rows :is(td, th):not(:first-child) { padding-inline: 0 4px }
+#station-rows :is(td, th):last-child { padding-inline: 10px 0 }
 #station-rows td.finding { color: var(--tone); font-weight: 600 }
 #station-rows tr.suspect:not(:has([aria-current="true"])) { --row-background: var(--tone-soft) }
 

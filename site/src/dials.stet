@@ -37,7 +37,7 @@ pub view Dials(arc: Arc, correction: Correction?) {
           }
         </b>
         if correction is not none and not arc.to.is_vertical() {
-          <small class="uncorrected">"corrected from {words.degrees(arc.to.azimuth)}"</small>
+          <small class="hint">"{words.degrees(arc.to.azimuth)} uncorrected"</small>
         }
       </p>
     </div>

@@ -105,7 +105,10 @@ view Picture(frame: Frame, bearing: Int) {
   }
   <Axes frame={frame}/>
   if well.tie_in is some(tie) {
-    <path class="unknown-hole" d="M{frame.wellhead.coordinates()}L{frame.place(tie.position()).coordinates()}"/>
+    <path
+      class="unknown-hole"
+      d="M{frame.wellhead.coordinates()}L{frame.place(tie.position()).coordinates()}"
+    />
   }
   <path class="comparison" d={frame.line(@comparison)}/>
   <path class="hole" d={frame.line(@outline)}/>

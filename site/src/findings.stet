@@ -23,7 +23,9 @@ pub view Findings() {
         <button class="small" on.click={location_panel.go_to(which)}>"Fix it"</button>
       </p>
     }
-    if well.course.stations.first() is some(first) and not first.is_tie_in() and first.distance() > Length(well.unit.longest_guess) {
+    if well.course.stations.first() is some(first)
+        and not first.is_tie_in()
+        and first.distance() > Length(well.unit.longest_guess) {
       <p class="alert warning guessed">
         <span>
           "The first row is {words.length(F64(first.distance()), well.unit)} along the well. Without a tie-in, the hole above it is a guess, and every position rests on that."

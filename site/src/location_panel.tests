@@ -169,7 +169,7 @@ test "a correction turns the well, and leaves the table as it was" {
   uncorrected = table_rows(tab)
   tab.type("Correction (°)", "-100")
   expect table_rows(tab) == uncorrected and tab.texts(css(".flag.sharp")) == ["Line 3"]
-  expect tab.texts(css(".dials b")) == ["90°", "350° N"] and tab.is_visible("corrected from 90°")
+  expect tab.texts(css(".dials b")) == ["90°", "350° N"] and tab.is_visible("90° uncorrected")
   expect tab.attribute(css(".dials > :last-child .needle:not(.earlier)"), "transform")
     == "rotate(350)"
   expect tab.texts(css(".facts .why"))[1]
@@ -377,4 +377,18 @@ test "the hole is drawn from the tie-in, which a line of another kind joins to t
   expect points_of(tab, ".from-side .dots")[0].1.is_near(50.0 + 0.34 * 900.0, 0.05)
   expect tab.texts(css(".legend .unknown")) == ["Unknown hole, to the tie-in"]
   expect tab.texts(css(".measure-label")) == ["386.4 m", "1,000.0 m"]
+}
+
+test "a laptop shows the whole table with its elevations, and a phone fits the page" {
+  tab = open_with("0 0 359\n12000 0 359\n12030 120 359\n12060 0 359\n12090 0 359")
+  set_wellhead(tab)
+  tab.type("Correction (°)", "-10.25")
+  tab.resize(1280, 800)
+  expect not tab.overflows_horizontally(css("#station-rows"))
+  for column in 2..=9 {
+    expect not tab.overflows_horizontally(css(".stations tr:has(#line-4) td:nth-child({column})"))
+  }
+
+  tab.resize(360, 800)
+  expect not tab.overflows_horizontally(css("html"))
 }

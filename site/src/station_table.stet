@@ -58,14 +58,14 @@ pub view StationTable() {
     List.filled_by(well.verdicts.size, at => row_for(well.course.stations[at], well.verdicts[at]))
   live columns = [
     figures("line", "Line", 48),
-    figures("distance", "Distance", 84),
-    figures("tilt", "Tilt", 66),
-    figures("direction", "Direction", 76),
-    figures("depth", "True depth", 88),
-    data_table.Column { ..figures("elevation", "Elevation", 84), hidden: well.elevation is none },
-    figures("offset", "Offset", 80),
-    figures("bend", "Bend", 66),
-    data_table.column("verdict", "Finding", sortable: false, width: 108, cell_class: "finding"),
+    figures("distance", "Distance", 72),
+    figures("tilt", "Tilt", 54),
+    figures("direction", "Direction", 64),
+    figures("depth", "True depth", 74),
+    data_table.Column { ..figures("elevation", "Elevation", 82), hidden: well.elevation is none },
+    figures("offset", "Offset", 72),
+    figures("bend", "Bend", 56),
+    data_table.column("verdict", "Finding", sortable: false, width: 98, cell_class: "finding"),
   ]
   live table = data_table.table(@rows, row => "{row.line}", @columns, is_paged: false)
 
