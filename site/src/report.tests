@@ -62,3 +62,19 @@ test "the wellhead's coordinates and elevation only add cells to the end of each
 
   expect files[1].map(row => row[..row.size - 3].list()) == files[0]
 }
+
+// This hole falls short of vertical by half a millionth at 90,936, so there rounding goes either
+// way.
+test "two inflows on one arc keep the rule about depth, though each is rounded by itself" {
+  course = path_of([(0, 0.00019, 0), (100_000, 0.00019, 0)])
+  all = List.filled_by(400, step => {
+    Inflow { distance: Distance(90_934 + Length.units(step * 10_001)), name: "Inflow" }
+  })
+
+  file = inflows(course, Placement { elevation: 212.5 }, all, :metres)
+  for written in [figures_in(file, 1, 2), figures_in(file, 1, 6)] {
+    for at in 1..written.size {
+      expect (written[at].1 - written[at - 1].1).abs() <= written[at].0 - written[at - 1].0
+    }
+  }
+}
