@@ -176,6 +176,44 @@ pub fn Path.locate(self, distance: Distance) -> Spot? {
   Spot { distance, position, heading: station.arc.heading_after(along), station: index }
 }
 
+// Finds several points, whose depths keep the rule with each other too.
+pub fn Path.locate_each(self, distances: [Distance]) -> List<Position?> {
+  claim result.size == distances.size
+  claim every at, found in result {
+    (found is none) == (@locate(distances[at]) is none)
+      and if found is some(position) and @locate(distances[at]) is some(spot) {
+        identical(position, Position { ..spot.position, depth: position.depth })
+          and is_within(position.depth - spot.position.depth, millionth)
+          and is_within(position.depth, distances[at])
+      }
+  }
+
+  spec go_down = every later in 0..distances.size {
+    every earlier in 0..later { distances[earlier] <= distances[later] }
+  }
+
+  claim not go_down or every later in 0..result.size {
+    every earlier in 0..later {
+      if result[earlier] is some(upper) and result[later] is some(lower) {
+        is_within(lower.depth - upper.depth, distances[later] - distances[earlier])
+      }
+    }
+  }
+
+  var positions = List<Position?>(), above: Distance = 0, depth: Length = 0
+  for distance in distances {
+    if @locate(distance) is some(spot) {
+      depth = settled(spot.position.depth, depth, (distance - above).abs())
+      above = distance
+      positions.push(Position { ..spot.position, depth })
+    } else {
+      positions.push(none)
+    }
+  }
+
+  positions
+}
+
 // The last decimal place of a depth.
 const millionth: Length = 0.000001
 
@@ -187,15 +225,15 @@ fn Station.position_after(self, along: Distance) -> Position {
   Position { ..position, depth: settled(position.depth, @position.depth, @arc.length() - along) }
 }
 
-// A point and the station that's `left` further on are rounded separately, which could put their
-// depths a millionth too far apart. Any more would be a wrong depth, which mustn't be hidden.
-fn settled(depth: Length, station_depth: Length, left: Length) -> Length {
+// A point and another that's `left` away along the hole are rounded separately, which could put
+// their depths a millionth too far apart. Any more would be a wrong depth, which mustn't be hidden.
+fn settled(depth: Length, other_depth: Length, left: Length) -> Length {
   require left >= 0
-  claim is_within(result - station_depth, left) and is_within(result - depth, millionth)
-  claim if is_within(depth - station_depth, left) { result == depth }
+  claim is_within(result - other_depth, left) and is_within(result - depth, millionth)
+  claim if is_within(depth - other_depth, left) { result == depth }
 
-  if (depth - station_depth).abs() > left + millionth { panic("a chord is no longer than its arc") }
-  depth.clamp(station_depth - left, station_depth + left)
+  if (depth - other_depth).abs() > left + millionth { panic("a chord is no longer than its arc") }
+  depth.clamp(other_depth - left, other_depth + left)
 }
 
 // Where the last reading is, or the wellhead if there are none.

@@ -51,9 +51,10 @@ pub fn inflows(course: Path, placed: Placement, all: [Inflow], unit: Unit) -> Te
   titles = position_titles(unit) + map_titles(placed, unit)
   out.write_row(["Name", "MD ({unit.symbol})"] + titles)
   is_rounded = all.all(inflow => is_in_hundredths(inflow.distance))
-  for inflow in all {
-    cells: List<Text> = if course.locate(inflow.distance) is some(spot) {
-      position_cells(spot.position, is_rounded) + map_cells(spot.position, placed, is_rounded)
+  positions = course.locate_each(all.map(inflow => inflow.distance))
+  for at, inflow in all {
+    cells: List<Text> = if positions[at] is some(position) {
+      position_cells(position, is_rounded) + map_cells(position, placed, is_rounded)
     } else {
       List.filled(titles.size, "")
     }
