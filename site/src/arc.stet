@@ -69,7 +69,7 @@ pub fn Arc.new(from: Reading, to: Reading) -> Arc {
 // they were pasted. It's swung round whole, since working it out afresh would round differently,
 // and that could change a depth or tip a bend over the limit.
 pub fn Arc.corrected(self, by: Correction) -> Arc {
-  claim result.from == @from and result.to == @to and identical(result.bend, @bend)
+  claim result.descends_like(self)
   claim if by == 0 { identical(result, self) }
 
   if by == 0 { return self }
@@ -102,6 +102,23 @@ fn Arc.chord_after(self, along: Distance) -> Vector {
   half = @bend_after(along) / 2.0
   shortening = if half == 0.0 { 1.0 } else { half.sin() / half }
   @heading_at(half) * (F64(along) * shortening)
+}
+
+// Whether two arcs bend as much, and go down as far at every point, whichever way they face.
+pub spec fn Arc.descends_like(self, other: Arc) -> Bool {
+  @from == other.from
+    and @to == other.to
+    and identical(@bend, other.bend)
+    and identical(@forward.down, other.forward.down)
+    and identical(@inward.down, other.inward.down)
+}
+
+pub proof fn like_arcs_reach_one_depth(one: Arc, other: Arc, along: Distance) {
+  require one.descends_like(other)
+
+  claim if one.move_after(along) returns first and other.move_after(along) returns second {
+    first.depth == second.depth
+  }
 }
 
 // The move from the start of the arc to the point that's `along` it.

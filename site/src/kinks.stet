@@ -176,6 +176,24 @@ pub fn judge_all(path: Path, gauge: Gauge) -> List<Verdict> {
   List.filled_by(path.stations.size, at => judge(path, at, gauge))
 }
 
+// The two paths may have any corrections.
+pub proof fn correction_changes_no_finding(
+  survey: Survey,
+  one: Path,
+  other: Path,
+  at: Size,
+  gauge: Gauge,
+) {
+  require one.is_made_of(survey) and other.is_made_of(survey) and one.tie_in == other.tie_in
+  require at < survey.readings.size
+
+  claim if judge(one, at, gauge) returns first and judge(other, at, gauge) returns second {
+    first == second
+  }
+
+  path.correction_changes_no_depth_or_bend(survey, one, other, survey.readings.size)
+}
+
 // The indexes of the stations that have one verdict.
 pub fn judged(verdicts: [Verdict], wanted: Verdict) -> List<Size> {
   claim every at in result { at < verdicts.size and verdicts[at] == wanted }

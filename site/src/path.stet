@@ -71,7 +71,13 @@ spec fn is_on_arc(position: Position, station: Station, along: Distance, slack: 
 }
 
 spec fn Station.ends_its_arc(self) -> Bool {
-  @arc.length() >= 0 and is_on_arc(@position, self, @arc.length(), 0)
+  @arc.length() >= 0
+    and @arc.move_after(@arc.length()) returns _
+    and is_on_arc(@position, self, @arc.length(), 0)
+}
+
+spec fn Station.descends_as_pasted(self) -> Bool {
+  Arc(@arc.from, @arc.to) returns _ and @arc.descends_like(Arc(@arc.from, @arc.to))
 }
 
 pub type Path {
@@ -91,11 +97,24 @@ pub fn Path.new(survey: Survey, correction: Correction = 0, tie_in: TieIn? = non
 
   claim result.correction == correction and result.tie_in == tie_in
 
+  // Each arc is the one between its two readings, corrected.
+  claim result.is_made_of(survey)
+
+  // A tied path starts at the tie-in's depth, and has no station above it.
+  claim if tie_in is some(tie) {
+    result.stations[0].position.depth == tie.depth
+      and result.stations.all(station => station.distance() >= tie.distance)
+  }
+
   // Each station is where its own arc ends.
   claim every station in result.stations { station.ends_its_arc() }
 
   var stations = List<Station>()
   for reading in survey.readings {
+    invariant if tie_in is some(tie) and not stations.is_empty() {
+      stations[0].position.depth == tie.depth
+    }
+
     stations.push(
       if stations.last() is some(above) {
         station_below(above.reading(), above.position, reading, correction)
@@ -122,11 +141,70 @@ fn station_below(
   correction: Correction,
 ) -> Station {
   claim result.arc.from == above and result.arc.to == reading and identical(result.start, start)
-  claim result.ends_its_arc()
+  claim result.ends_its_arc() and result.descends_as_pasted()
   claim is_within(result.position.depth - start.depth, reading.distance - above.distance)
 
   arc = Arc(above, reading).corrected(correction)
   Station { arc, start, position: start.plus(arc.move_after(arc.length())) }
+}
+
+// Whether a path is the one that `Path.new` makes of a survey.
+pub spec fn Path.is_made_of(self, survey: Survey) -> Bool {
+  @stations.size == survey.readings.size and every at, station in @stations {
+    station.reading() == survey.readings[at]
+      and station.descends_as_pasted()
+      and station.ends_its_arc()
+  }
+}
+
+// Whether two stations have the same readings, bend and depth.
+pub spec fn Station.is_like(self, other: Station) -> Bool {
+  @arc.descends_like(other.arc)
+    and @start.depth == other.start.depth
+    and @position.depth == other.position.depth
+}
+
+// The two paths may have any corrections. It's proved for their first `count` stations.
+pub proof fn correction_changes_no_depth_or_bend(
+  survey: Survey,
+  one: Path,
+  other: Path,
+  count: Size,
+) {
+  require one.is_made_of(survey) and other.is_made_of(survey) and one.tie_in == other.tie_in
+  require count <= survey.readings.size
+
+  claim every at in 0..count { one.stations[at].is_like(other.stations[at]) }
+
+  if count > 0 {
+    correction_changes_no_depth_or_bend(survey, one, other, count - 1)
+    (first, second) = (one.stations[count - 1], other.stations[count - 1])
+    prove first.arc.from == second.arc.from and first.arc.to == second.arc.to
+    prove first.start.depth == second.start.depth
+    prove first.arc.descends_like(second.arc)
+    arc.like_arcs_reach_one_depth(first.arc, second.arc, first.arc.length())
+    prove first.is_like(second)
+  }
+}
+
+pub proof fn correction_changes_no_inflows_depth(
+  survey: Survey,
+  one: Path,
+  other: Path,
+  distance: Distance,
+) {
+  require one.is_made_of(survey) and other.is_made_of(survey) and one.tie_in == other.tie_in
+
+  claim if one.locate(distance) returns first and other.locate(distance) returns second {
+    first?.position.depth == second?.position.depth
+  }
+
+  correction_changes_no_depth_or_bend(survey, one, other, survey.readings.size)
+  if one.locate(distance) returns some(first) and other.locate(distance) returns some(second) {
+    prove first.station == second.station
+    (above, below) = (one.stations[first.station], other.stations[first.station])
+    arc.like_arcs_reach_one_depth(above.arc, below.arc, distance - above.arc.from.distance)
+  }
 }
 
 pub fn Path.readings(self) -> List<Reading> { @stations.map(station => station.reading()) }
@@ -161,6 +239,14 @@ pub fn Path.locate(self, distance: Distance) -> Spot? {
       and identical(spot.heading, below.arc.heading_after(along))
   }
 
+  // Its depth is the arc's own, unless that's too far from the depth of the station below.
+  claim if result is some(spot) {
+    below = @stations[spot.station]
+    depth = below.start.depth + below.arc.move_after(distance - below.arc.from.distance).depth
+    left = below.distance() - distance
+    spot.position.depth == max(below.position.depth - left, min(depth, below.position.depth + left))
+  }
+
   // The rule about depth holds between this point and every station too.
   claim if result is some(spot) {
     every station in @stations {
@@ -176,32 +262,57 @@ pub fn Path.locate(self, distance: Distance) -> Spot? {
   Spot { distance, position, heading: station.arc.heading_after(along), station: index }
 }
 
+// Whether this is what `locate` finds, give or take a millionth in depth.
+spec fn Path.is_found_at(self, distance: Distance, found: Position?) -> Bool {
+  match found {
+    none => @locate(distance) is none
+    some(position) => @locate(distance) is some(spot)
+      and identical(position, Position { ..spot.position, depth: position.depth })
+      and is_within(position.depth - spot.position.depth, millionth)
+      and @allows(distance, position.depth)
+  }
+}
+
+// Whether a point keeps the rule about depth with the wellhead and with every station.
+spec fn Path.allows(self, distance: Distance, depth: Length) -> Bool {
+  is_within(depth, distance) and every station in @stations {
+    is_within(depth - station.position.depth, (distance - station.distance()).abs())
+  }
+}
+
+spec fn are_close_enough(found: [Position?], distances: [Distance]) -> Bool {
+  every later in 0..found.size {
+    every earlier in 0..later {
+      if found[earlier] is some(upper) and found[later] is some(lower) {
+        is_within(lower.depth - upper.depth, distances[later] - distances[earlier])
+      }
+    }
+  }
+}
+
 // Finds several points, whose depths keep the rule with each other too.
 pub fn Path.locate_each(self, distances: [Distance]) -> List<Position?> {
   claim result.size == distances.size
-  claim every at, found in result {
-    (found is none) == (@locate(distances[at]) is none)
-      and if found is some(position) and @locate(distances[at]) is some(spot) {
-        identical(position, Position { ..spot.position, depth: position.depth })
-          and is_within(position.depth - spot.position.depth, millionth)
-          and is_within(position.depth, distances[at])
-      }
-  }
+  claim every at, found in result { @is_found_at(distances[at], found) }
 
   spec go_down = every later in 0..distances.size {
     every earlier in 0..later { distances[earlier] <= distances[later] }
   }
 
-  claim not go_down or every later in 0..result.size {
-    every earlier in 0..later {
-      if result[earlier] is some(upper) and result[later] is some(lower) {
-        is_within(lower.depth - upper.depth, distances[later] - distances[earlier])
-      }
-    }
-  }
+  claim not go_down or are_close_enough(result, distances)
 
   var positions = List<Position?>(), above: Distance = 0, depth: Length = 0
-  for distance in distances {
+  for done, distance in distances {
+    invariant positions.size == done and @allows(above, depth)
+    invariant every at, found in positions { @is_found_at(distances[at], found) }
+    invariant not go_down or done == 0 or above <= distances[done - 1]
+    invariant done > 0 or above == 0
+    invariant not go_down or every at, found in positions {
+      if found is some(upper) { is_within(depth - upper.depth, above - distances[at]) }
+    }
+
+    invariant not go_down or are_close_enough(positions, distances)
+
     if @locate(distance) is some(spot) {
       depth = settled(spot.position.depth, depth, (distance - above).abs())
       above = distance
@@ -231,6 +342,7 @@ fn settled(depth: Length, other_depth: Length, left: Length) -> Length {
   require left >= 0
   claim is_within(result - other_depth, left) and is_within(result - depth, millionth)
   claim if is_within(depth - other_depth, left) { result == depth }
+  claim result == max(other_depth - left, min(depth, other_depth + left))
 
   if (depth - other_depth).abs() > left + millionth { panic("a chord is no longer than its arc") }
   depth.clamp(other_depth - left, other_depth + left)

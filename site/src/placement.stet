@@ -33,8 +33,34 @@ pub data Placement {
   mistakes: Map<Part, Mistake> = Map(),
 }
 
+spec fn Placement.uses(self, which: Part) -> Bool {
+  match which {
+    :coordinates => @coordinates is not none
+    :elevation => @elevation is not none
+    :correction => @correction is not none
+    :tie_in => @tie_in is not none
+  }
+}
+
 // `first` is the distance of the survey's first row, if it has one.
 pub fn read(given: Location, first: Distance? = none) -> Placement {
+  // A part that's filled in is either used or named, and one that's left out is neither.
+  claim every which: Part {
+    if given.leaves_out(which) {
+      not result.uses(which) and not result.mistakes.has(which)
+    } else {
+      result.uses(which) != result.mistakes.has(which)
+    }
+  }
+
+  // A part that's half filled is never used.
+  claim every field: Field {
+    if given.typed(field).trim().is_empty() { not result.uses(field.within) }
+  }
+
+  // A tie-in is only ever used at the first row.
+  claim if result.tie_in is some(tie) { first == tie.distance }
+
   var mistakes = Map<Part, Mistake>()
   coordinates = read_coordinates(given) catch mistake {
     mistakes[:coordinates] = mistake

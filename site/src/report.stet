@@ -3,7 +3,7 @@ import csv
 import ./arc { Position }
 import ./kinks { Gauge }
 import ./path { Path }
-import ./placement { Placement }
+import ./placement { Elevation, Placement }
 import ./project { Inflow }
 import ./reading { Length }
 import ./unit { Unit }
@@ -121,4 +121,21 @@ pub proof fn rounding_keeps_the_depth_rule(upper: Length, lower: Length, drilled
   require is_in_hundredths(drilled) and (lower - upper).abs() <= drilled
 
   claim (to_hundredths(lower) - to_hundredths(upper)).abs() <= drilled
+}
+
+// A depth of 0 stays 0, so the upper point may be the wellhead.
+pub proof fn rounding_keeps_the_rule_for_elevations(
+  wellhead: Elevation,
+  upper: Length,
+  lower: Length,
+  drilled: Length,
+) {
+  require is_in_hundredths(wellhead)
+    and is_in_hundredths(drilled)
+    and (lower - upper).abs() <= drilled
+
+  spec high = placement.elevation_at(to_hundredths(upper), wellhead)
+  spec low = placement.elevation_at(to_hundredths(lower), wellhead)
+  claim is_in_hundredths(low) and (high - low).abs() <= drilled
+  claim if upper == 0 { high == wellhead }
 }
