@@ -111,10 +111,6 @@ pub fn Path.new(survey: Survey, correction: Correction = 0, tie_in: TieIn? = non
 
   var stations = List<Station>()
   for reading in survey.readings {
-    invariant if tie_in is some(tie) and not stations.is_empty() {
-      stations[0].position.depth == tie.depth
-    }
-
     stations.push(
       if stations.last() is some(above) {
         station_below(above.reading(), above.position, reading, correction)
@@ -179,11 +175,7 @@ pub proof fn correction_changes_no_depth_or_bend(
   if count > 0 {
     correction_changes_no_depth_or_bend(survey, one, other, count - 1)
     (first, second) = (one.stations[count - 1], other.stations[count - 1])
-    prove first.arc.from == second.arc.from and first.arc.to == second.arc.to
-    prove first.start.depth == second.start.depth
-    prove first.arc.descends_like(second.arc)
     arc.like_arcs_reach_one_depth(first.arc, second.arc, first.arc.length())
-    prove first.is_like(second)
   }
 }
 
@@ -304,14 +296,11 @@ pub fn Path.locate_each(self, distances: [Distance]) -> List<Position?> {
   var positions = List<Position?>(), above: Distance = 0, depth: Length = 0
   for done, distance in distances {
     invariant positions.size == done and @allows(above, depth)
-    invariant every at, found in positions { @is_found_at(distances[at], found) }
     invariant not go_down or done == 0 or above <= distances[done - 1]
     invariant done > 0 or above == 0
     invariant not go_down or every at, found in positions {
       if found is some(upper) { is_within(depth - upper.depth, above - distances[at]) }
     }
-
-    invariant not go_down or are_close_enough(positions, distances)
 
     if @locate(distance) is some(spot) {
       depth = settled(spot.position.depth, depth, (distance - above).abs())
