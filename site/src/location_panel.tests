@@ -392,3 +392,24 @@ test "a laptop shows the whole table with its elevations, and a phone fits the p
   tab.resize(360, 800)
   expect not tab.overflows_horizontally(css("html"))
 }
+
+test "any one mistake is enough to make downloads wait" {
+  tab = open_with(deep)
+  for (label, text) in [
+    ("Easting (m)", "512345.2"), ("Correction (°)", "181"), ("Elevation (m)", "1,250"),
+  ] {
+    tab.type(label, text)
+    expect tab.count(css(".mistake")) == 1 and tab.is_disabled("Download")
+    tab.type(label, "")
+    expect tab.is_enabled("Download")
+  }
+}
+
+test "a first row that's selected as a suspect stops being one when it's tied in" {
+  tab = open_with("30 15 0\n60 0 0\n90 0 0")
+  tab.click(css(".flag.suspect", text: "Line 1"))
+  set_tie_in(tab, "30 29 4 0")
+  expect tab.texts(css("td.finding")) == ["", "Sharp bend", ""]
+  expect tab.texts(css(".opinion h3")) == ["Tie-in"]
+  expect points_of(tab, ".from-side .comparison").is_empty()
+}
