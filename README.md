@@ -2,8 +2,8 @@
 
 A web page that turns a pasted drilling survey into a well's path underground. It joins the readings
 with minimum curvature arcs, draws the well from above and from the side, explains each station,
-singles out readings that make suspicious kinks, and finds where each hot water inflow is. It has no
-server, and keeps the survey in the browser.
+singles out readings that make suspicious kinks, and finds where each hot water inflow is. Given a
+location, it puts them on the map. It has no server, and keeps the survey in the browser.
 
 It's written in Stet, whose pages are experimental. It has only been tried in Chromium.
 
@@ -89,19 +89,21 @@ Its four parts are optional, and work alone or together.
 - **A north correction,** from −180° to 180° with east positive, is added to every direction, giving
   one from 0° to under 360°. Positions, bearings and drawings use that. The survey's text, the table's
   Direction and what a suspect's neighbours suggest stay uncorrected, and a station's explanation gives
-  both directions.
+  both directions. A turn is “across north” by the corrected ones.
 - **A tie-in** gives the first row's distance, true depth, north and east, from an earlier survey. The
   path starts there, and so does every comparison. The correction doesn't move it. Its row has no bend
-  and no finding. The hole above it is unknown, so a thin dashed line joins it to the wellhead, and an
+  and no finding. The hole above it is unknown, so a dashed violet line joins it to the wellhead, and an
   inflow up there has no position.
 - **A tie-in is refused** if its distance is 0 or isn't the first row's, if its true depth, up or down,
   is more than its distance, or if its straight line from the wellhead is over 1 longer than its
   distance. With none in use, a first row beyond 100 m, or 300 ft, gets a warning.
-- **Numbers are read as a distance is,** but may be negative. A part that's half filled, unreadable,
-  out of range or refused is named beside its fields and by the results. It isn't used, the other parts
-  still are, and downloads wait.
+- **Numbers are read as a distance is,** but may be negative, with `-` or `−`. So `-1,250` is refused,
+  and `1,250.5` and `7,098,765.1` are read. A part that's half filled, unreadable, out of range or
+  refused is named beside its fields, with its first mistake, and by the results. It isn't used, the
+  other parts still are, and downloads wait. A tie-in is refused while no row has been read.
 - **Downloads** keep their columns, with the first three as pasted. For the parts in use they add
-  `Corrected azimuth (deg)`, for stations only, and then `Easting`, `Northing` and `Elevation`.
+  `Corrected azimuth (deg)`, for stations only, and then `Easting`, `Northing` and `Elevation`. A
+  correction of 0 is in use, and a vertical row's azimuth is corrected like any other.
 - **It's kept with the well,** through reloads and Undo. New survey, Open and Examples clear it, and
   editing rows doesn't. Metres and Feet only relabel it. A well that was saved without one opens with
   none.
@@ -138,9 +140,9 @@ a comment from a header that begins with `#`.
 the count given below, and so is that the row is named unless the header is refused. That a blank
 cell makes its row short is only tested.
 
-**The arcs join up.** It's proved that the first begins at the wellhead, that each other begins at the
-north, east and depth where the one above ends, and that it's given the heading of that one's reading
-to set out on. That an arc really leaves and arrives along its readings' headings is only tested.
+**The arcs join up.** It's proved that the first begins at the tie-in or else the wellhead, that each
+other begins at the north, east and depth where the one above ends, and that it's made from that one's
+reading. That an arc really leaves and arrives along its readings' headings is only tested.
 
 **A turn from 359° to 1° is two degrees.** It's proved that the turn between any two directions is the
 short way round. That the arcs and their sharpness agree with it is only tested.
@@ -151,8 +153,31 @@ That no survey trips the check is only tested. From there it's proved, exactly, 
 and for an inflow and any station. It's also proved that no depth is trimmed to fit: each arc adds its
 own depth, rounded to a millionth, and an inflow's is moved by at most one millionth more. Figures on
 the page are rounded separately, so a difference of two of them can be out by one in the last place.
-Each download keeps the rule: its depths are in hundredths if all of its distances are, and in full
-otherwise. That rounding is proved to keep the rule, and the files themselves are only tested.
+All of that holds below a tie-in too, and from the wellhead.
+
+Each download keeps the rule, for depth and for elevation. Its depths are in hundredths if all of its
+distances are, and in full otherwise. Its elevations are in hundredths only if the wellhead's is too.
+That rounding is proved to keep the rule. So are the depths of any two inflows that are worked out for
+a file, which can take moving one by a further millionth. The files themselves are only tested. The two
+files are rounded separately, so a figure from one that's in hundredths, set against one in full, can
+be out by half a hundredth.
+
+**A north correction never changes a true depth, a bend or a finding.** That's proved for every station
+of any survey, with or without a tie-in, and for every inflow's depth. It's proved too that a corrected
+direction is the sum, from 0° to under 360°. That the well is turned by that angle is only tested,
+against the same well with its directions retyped.
+
+**The wellhead's coordinates and elevation change no other figure.** The path is worked out without
+them. That they only add to the page and the files is tested, and so are the sums.
+
+**A tie-in is accepted exactly when it meets the rules above, and nothing above it has a position.**
+Both are proved. So is that its row is at its true depth and has no finding, and that a path for
+comparison has the same tie-in and correction. That its row is at exactly its north and east, that the
+readings below are judged as if nothing were above, and the reason that's given for a refusal are only
+tested.
+
+**Each part of a location that's filled in is either used or named.** That's proved, and so is that a
+half-filled one is never used. Reading its numbers, and so that a good part is used, is only tested.
 
 **Suspect readings stay in the calculation.** It's proved that every reading of a survey becomes a
 station with its values unchanged, and that a path for comparison lacks just the lines that it's told
@@ -176,8 +201,8 @@ All of that covers a header behind a `#`. It's proved that every comment above t
 reads as a header counts as one, unless another header line names all three columns, and that no
 other comment does. Telling whether a comment reads as a header is only tested.
 
-**An inflow has a position exactly when the path reaches it.** That's proved, and so is that the
-position is on the arc which spans its distance.
+**An inflow has a position exactly when the path reaches it,** so not above a tie-in or beyond the last
+reading. That's proved, and so is that the position is on the arc which spans its distance.
 
 **The line that's drawn keeps to the arcs, and every inflow lies on it.** Each arc is drawn as a few
 curves that join without a corner. That they stay within a pixel of it, from the whole well to the
@@ -244,6 +269,7 @@ It's all in site/src. These files have no vars or views.
 |-|-|
 | reading, survey | A row's numbers, the turn between directions, and the rule about order |
 | cells, columns, sheet | Reading pasted text. sheet/rules says what it has to be read as |
+| location, placement, tie_in | A location as it's typed, the parts of it that are in use, and a tie-in's rules |
 | heading, arc, path | Minimum curvature, and finding a point along the well |
 | kinks | Suspect readings and sharp bends |
 | plot, drops | Tracing and fitting a drawing, and placing the inflows' marks |
