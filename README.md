@@ -24,7 +24,8 @@ It's written in Stet, whose pages are experimental. It has only been tried in Ch
 3. Select a suspect reading to see what its neighbours suggest, and where the well would go without
    it. The **+** buttons zoom in on the selection. A pinch zooms too, and so does the wheel with Ctrl
    or Command held. A zoomed drawing can be dragged.
-4. Add an inflow by its distance along the well. **Download** gives the stations or inflows as CSV.
+4. Add an inflow by its distance along the well. **Download** gives the stations or inflows as CSV,
+   in the page's unit or converted to the other.
 5. Fill in any part of **Location** to put the well on the map.
 
 The three examples are invented.
@@ -115,6 +116,34 @@ These must always hold:
 - No position is ever given for hole above a tie-in that's in use.
 - Neither true depth nor elevation changes by more than the distance drilled, from the wellhead or
   between any two points, downloads included.
+
+## Downloads in the other unit
+
+With the page in metres, **Stations in feet** and **Inflows in feet** save `stations-ft.csv` and
+`inflows-ft.csv`. With it in feet, **Stations in metres** and **Inflows in metres** save
+`stations-m.csv` and `inflows-m.csv`. Each has the rows and columns of the plain download, and is
+available when that is.
+
+- **A foot is exactly 0.3048 m.** That's the international foot. Some map grids use the US survey
+  foot, which is two parts in a million longer, so on those a northing of 7,000,000 m would be out
+  by 46 ft.
+- **Every length is converted,** and written to two decimals. None is more than 0.01 from the exact
+  conversion of the unrounded figure. The limits on what can be typed don't apply.
+- **A depth or an elevation may be rounded the other way,** where the nearest hundredths would change
+  by more than the file's distances do. The wellhead's elevation counts as its nearest hundredth, which
+  is what a row at 0 shows.
+- **The stations' file opens again** in its own unit, if it's within the limits on distances and on a
+  file's size. So stations that would share a hundredth get the fewest decimals that tell their
+  distances apart, and their depths and elevations get more only if they need them. Where even six
+  decimals don't part two stations, the second is put a millionth further on. Inflows always have two
+  decimals, so two may be written at one distance.
+- **The dogleg is per 30 m or per 100 ft,** for the file's unit. Findings are the page's, so a dogleg
+  can be over the limit and have none. Names, tilts, directions and empty cells are unchanged.
+
+These must always hold, and so must the rules above about depth and location:
+
+- A download in the other unit changes nothing in the well that's open.
+- The two plain downloads convert nothing, and aren't affected by any of this.
 
 ## The rules, and what's proved
 
@@ -254,7 +283,7 @@ Nothing has been compared with commercial survey software.
 - **The well starts straight down** at distance 0, unless a row at 0 or a tie-in says otherwise. Depths
   are from distance 0, and directions are used as given unless there's a north correction.
 - **An exact reversal** fits a half circle in any plane. The page turns it to the right, and says so.
-- **Metres or feet** relabels the numbers, and converts none.
+- **Metres or feet** relabels the numbers, and converts none. Only a download converts them.
 - Distances run from 0 to 100,000, tilts to 180° and directions to 360°, and each is kept to six
   decimals. A distance such as `1,250` is refused, since the comma could mean two things.
 - A file that isn't UTF-8 is read as Latin-1. One in UTF-16 is refused.
