@@ -47,3 +47,66 @@ test "rounded distances increase, and are within half a hundredth" (gaps: List<G
     }
   }
 }
+
+// Each row is a distance and a level, in the new unit.
+fn levels_of(wellhead: Length, rows: [(Length, Length)]) -> List<Length> {
+  written = round_apart(rows.map(row => exactly(row.0)))
+  round_levels(
+    exactly(wellhead),
+    List.filled_by(rows.size, at => {
+      Point { distance: exactly(rows[at].0), written: written[at], level: exactly(rows[at].1) }
+    }),
+  )
+}
+
+test "a level is the nearest hundredth, unless that would outgrow the distances" {
+  expect levels_of(0, []).is_empty()
+  expect levels_of(0, [(10.006, 9.004), (20.004, 18.996)]) == [9, 18.99]
+  expect levels_of(0, [(10.006, 9.004), (20.006, 18.996)]) == [9, 19]
+  expect levels_of(100.006, [(10.004, 90.002)]) == [90.01]
+}
+
+test "a level is rounded the other way if one further down needs that" {
+  // After 9.00, the second could be at most 18.99, which is 0.012 short.
+  expect levels_of(0, [(10.006, 9.004), (20.004, 19.002)]) == [9.01, 19]
+  expect levels_of(0, [(10.006, -9.004), (20.004, -19.002)]) == [-9.01, -19]
+}
+
+test "rows between two close pairs in a vertical hole stay in hundredths" {
+  distances: List<Length> = [10, 10.003, 19.998, 29.998, 30.001, 39.998]
+  expect levels_of(0, distances.map(it => (it, it))) == [10, 10.003, 20, 29.99, 29.993, 39.99]
+}
+
+// The rule is tightest where the hole goes straight down or up, so most stretches do.
+data Stretch { gap: Gap, slope: u8 }
+
+test "rounded levels keep the rule, and only crowded rows leave the hundredths" (
+  stretches: List<Stretch>,
+  from: Unit,
+  start: i32,
+) {
+  wellhead = convert(Length.units(start), from)
+  var distances = List<Exact>(), exact = List<Exact>(), distance = 0, level = wellhead
+  for stretch in stretches {
+    drilled = convert(stretch.gap.length(), from)
+    distance += drilled
+    level += [drilled, drilled, -drilled, drilled / 255 * stretch.slope][stretch.slope % 4]
+    distances.push(distance)
+    exact.push(level)
+  }
+
+  written = round_apart(distances)
+  levels = round_levels(wellhead, List.filled_by(exact.size, at => {
+    Point { distance: distances[at], written: written[at], level: exact[at] }
+  }))
+
+  expect levels.size == exact.size
+  var above = (Length(0), nearest(wellhead))
+  for at, rounded in levels {
+    expect (exactly(rounded) - exact[at]).abs() < exactly(0.01)
+    expect (rounded - above.1).abs() <= written[at] - above.0
+    expect is_in_hundredths(rounded)
+      or distances.count(other => nearest(other) == nearest(distances[at])) > 1
+    above = (written[at], rounded)
+  }
+}

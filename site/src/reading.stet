@@ -5,6 +5,10 @@
 pub type Length = Decimal(6)
 pub type Degrees = Decimal(6)
 
+pub const hundredth: Length = 0.01
+
+pub fn is_in_hundredths(length: Length) -> Bool { length.units % hundredth.units == 0 }
+
 // The longest wells are about 15 km, or 50,000 ft, so anything past this limit is a slip.
 pub type Distance = Length where 0 <= it <= 100_000
 

@@ -5,7 +5,7 @@ import ./kinks { Gauge }
 import ./path { Path }
 import ./placement { Elevation, Placement }
 import ./project { Inflow }
-import ./reading { Length }
+import ./reading { Length, hundredth, is_in_hundredths }
 import ./unit { Unit }
 import ./words
 
@@ -105,10 +105,6 @@ fn map_cells(position: Position, placed: Placement, is_rounded: Bool) -> List<Te
 
 // Adding zero turns a rounded −0 into a plain 0.
 fn figure(value: F64) -> Text { (value.round_to(2) + 0.0).to_fixed(2) }
-
-const hundredth: Length = 0.01
-
-fn is_in_hundredths(length: Length) -> Bool { length.units % hundredth.units == 0 }
 
 // A tie always goes deeper, since two that went opposite ways would add a hundredth between them.
 fn to_hundredths(depth: Length) -> Length {
