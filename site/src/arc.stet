@@ -82,9 +82,10 @@ pub fn Arc.length(self) -> Length { @to.distance - @from.distance }
 // Whether the hole ends up pointing back the way that it came.
 pub fn Arc.is_reversal(self) -> Bool { @bend.to_degrees() > 179.9999 }
 
-pub fn Arc.sharpness(self, standard_length: Int) -> Sharpness {
+// `scale` converts the arc's length to the unit that `standard_length` is in.
+pub fn Arc.sharpness(self, standard_length: Int, scale: F64 = 1.0) -> Sharpness {
   if @length() <= 0 { return 0 }
-  degrees = @bend.to_degrees() * F64(standard_length) / F64(@length())
+  degrees = @bend.to_degrees() * F64(standard_length) / (F64(@length()) * scale)
   Sharpness.from_float(degrees, :half_up) else panic("a bend is at most 180 degrees")
 }
 

@@ -1,26 +1,37 @@
 // The results as CSV files, for a spreadsheet or a reservoir model.
 import csv
 import ./arc { Position }
+import ./conversion { Point, convert }
 import ./kinks { Gauge }
 import ./path { Path }
 import ./placement { Elevation, Placement }
 import ./project { Inflow }
-import ./reading { Length, hundredth, is_in_hundredths }
+import ./reading { Distance, Length, hundredth, is_in_hundredths }
 import ./unit { Unit }
 import ./words
 
-// Its first three columns are the survey, so the page can open this file again.
-pub fn stations(course: Path, placed: Placement, gauge: Gauge, unit: Unit) -> Text {
+// Its first three columns are the survey, so the page can open this file again. `unit` is the
+// page's, and `wanted` is the file's.
+pub fn stations(course: Path, placed: Placement, gauge: Gauge, unit: Unit, wanted: Unit) -> Text {
   var out = csv.Writer.for_programs(',')
   out.write_row(
-    ["MD ({unit.symbol})", "Inclination (deg)", "Azimuth (deg)"]
-      + position_titles(unit)
-      + ["Dogleg (deg {words.per_length(unit)})", "Finding"]
+    ["MD ({wanted.symbol})", "Inclination (deg)", "Azimuth (deg)"]
+      + position_titles(wanted)
+      + ["Dogleg (deg {words.per_length(wanted)})", "Finding"]
       + (if placed.correction is none { [] } else { ["Corrected azimuth (deg)"] })
-      + map_titles(placed, unit)
+      + map_titles(placed, wanted)
   )
 
-  is_rounded = course.stations.all(station => is_in_hundredths(station.distance()))
+  distances = course.stations.map(station => station.distance())
+  depths = course.stations.map(station => some(station.position.depth))
+  descents = if wanted == unit {
+    plain(distances, depths, placed)
+  } else {
+    written = conversion.round_apart(distances.map(distance => convert(distance, unit)))
+    converted(distances, written, depths, placed, unit)
+  }
+
+  scale = unit.scale_to(wanted)
   for at, station in course.stations {
     reading = station.reading()
     corrected: List<Text> = if placed.correction is none {
@@ -29,16 +40,22 @@ pub fn stations(course: Path, placed: Placement, gauge: Gauge, unit: Unit) -> Te
       [F64(reading.direction(placed.correction)).without_exponent()]
     }
 
+    bend = if wanted == unit or station.is_tie_in() {
+      words.bend(station, gauge)
+    } else {
+      "{station.arc.sharpness(wanted.standard_length, scale: scale)}"
+    }
+
     out.write_row(
       [
-        words.exact(reading.distance),
+        descents[at].distance,
         F64(reading.tilt).without_exponent(),
         F64(reading.azimuth).without_exponent(),
       ]
-        + position_cells(station.position, is_rounded)
-        + [words.bend(station, gauge), words.verdict(kinks.judge(course, at, gauge))]
+        + position_cells(station.position, descents[at], scale)
+        + [bend, words.verdict(kinks.judge(course, at, gauge))]
         + corrected
-        + map_cells(station.position, placed, is_rounded)
+        + map_cells(station.position, placed, descents[at], scale)
     )
   }
 
@@ -46,34 +63,98 @@ pub fn stations(course: Path, placed: Placement, gauge: Gauge, unit: Unit) -> Te
 }
 
 // An inflow that the path doesn't reach has empty cells for its position.
-pub fn inflows(course: Path, placed: Placement, all: [Inflow], unit: Unit) -> Text {
+pub fn inflows(course: Path, placed: Placement, all: [Inflow], unit: Unit, wanted: Unit) -> Text {
   var out = csv.Writer.for_people(',')
-  titles = position_titles(unit) + map_titles(placed, unit)
-  out.write_row(["Name", "MD ({unit.symbol})"] + titles)
-  is_rounded = all.all(inflow => is_in_hundredths(inflow.distance))
-  positions = course.locate_each(all.map(inflow => inflow.distance))
+  titles = position_titles(wanted) + map_titles(placed, wanted)
+  out.write_row(["Name", "MD ({wanted.symbol})"] + titles)
+  distances = all.map(inflow => inflow.distance)
+  positions = course.locate_each(distances)
+  depths = positions.map(position => position?.depth)
+  descents = if wanted == unit {
+    plain(distances, depths, placed)
+  } else {
+    written = distances.map(distance => conversion.nearest(convert(distance, unit)))
+    converted(distances, written, depths, placed, unit)
+  }
+
+  scale = unit.scale_to(wanted)
   for at, inflow in all {
     cells: List<Text> = if positions[at] is some(position) {
-      position_cells(position, is_rounded) + map_cells(position, placed, is_rounded)
+      position_cells(position, descents[at], scale)
+        + map_cells(position, placed, descents[at], scale)
     } else {
       List.filled(titles.size, "")
     }
 
-    out.write_row([inflow.name, words.exact(inflow.distance)] + cells)
+    out.write_row([inflow.name, descents[at].distance] + cells)
   }
 
   out.take_text()
+}
+
+// The cells of a row that the rule about depth ties together, so that how they're rounded depends
+// on the other rows.
+data Descent { distance: Text, depth: Text = "", elevation: Text = "" }
+
+// A depth that was rounded more coarsely than the distances could outgrow them. So it's only
+// rounded in a file whose distances are all in hundredths.
+fn plain(distances: [Distance], depths: [Length?], placed: Placement) -> List<Descent> {
+  is_rounded = distances.all(distance => is_in_hundredths(distance))
+  var rows = distances.map(distance => Descent { distance: words.exact(distance) })
+  for at, known in depths {
+    depth = known else continue
+    rows[at].depth = if is_rounded { figure(F64(to_hundredths(depth))) } else { "{depth}" }
+
+    // Rounding could put an elevation too far from the wellhead's, unless that's in hundredths too.
+    wellhead = placed.elevation else continue
+    rows[at].elevation = if is_rounded and is_in_hundredths(wellhead) {
+      figure(F64(placement.elevation_at(to_hundredths(depth), wellhead)))
+    } else {
+      "{placement.elevation_at(depth, wellhead)}"
+    }
+  }
+
+  rows
+}
+
+// `written` has the distances, converted and rounded.
+fn converted(
+  distances: [Distance],
+  written: [Length],
+  depths: [Length?],
+  placed: Placement,
+  from: Unit,
+) -> List<Descent> {
+  var rows = written.map(distance => Descent { distance: short_figure(distance) })
+  var reached = List<Size>(), points = List<Point>()
+  for at, known in depths {
+    level = convert(known else continue, from)
+    reached.push(at)
+    points.push(Point { distance: convert(distances[at], from), written: written[at], level })
+  }
+
+  for at, depth in conversion.round_levels(0, points) {
+    rows[reached[at]].depth = short_figure(depth)
+  }
+
+  // These are rounded by themselves. The wellhead's less a rounded depth could be out by 0.015.
+  if placed.elevation is some(elevation) {
+    wellhead = convert(elevation, from)
+    heights = points.map(point => Point { ..point, level: wellhead - point.level })
+    for at, height in conversion.round_levels(wellhead, heights) {
+      rows[reached[at]].elevation = short_figure(height)
+    }
+  }
+
+  rows
 }
 
 fn position_titles(unit: Unit) -> List<Text> {
   ["TVD", "North", "East", "Offset"].map(title => "{title} ({unit.symbol})")
 }
 
-// A depth that was rounded more coarsely than the distances could outgrow them. So it's only
-// rounded in a file whose distances are all in hundredths.
-fn position_cells(position: Position, is_rounded: Bool) -> List<Text> {
-  depth = if is_rounded { figure(F64(to_hundredths(position.depth))) } else { "{position.depth}" }
-  [depth, figure(position.north), figure(position.east), figure(position.offset())]
+fn position_cells(position: Position, descent: Descent, scale: F64) -> List<Text> {
+  [descent.depth] + [position.north, position.east, position.offset()].map(it => figure(it * scale))
 }
 
 fn map_titles(placed: Placement, unit: Unit) -> List<Text> {
@@ -83,28 +164,25 @@ fn map_titles(placed: Placement, unit: Unit) -> List<Text> {
   titles.map(title => "{title} ({unit.symbol})")
 }
 
-fn map_cells(position: Position, placed: Placement, is_rounded: Bool) -> List<Text> {
+fn map_cells(position: Position, placed: Placement, descent: Descent, scale: F64) -> List<Text> {
   var cells = List<Text>()
   if placed.coordinates is some(wellhead) {
-    cells += [figure(wellhead.easting_of(position)), figure(wellhead.northing_of(position))]
-  }
-
-  // Rounding could put an elevation too far from the wellhead's, unless that's in hundredths too.
-  if placed.elevation is some(wellhead) {
-    cells.push(
-      if is_rounded and is_in_hundredths(wellhead) {
-        figure(F64(placement.elevation_at(to_hundredths(position.depth), wellhead)))
-      } else {
-        "{placement.elevation_at(position.depth, wellhead)}"
-      }
+    cells += [wellhead.easting_of(position), wellhead.northing_of(position)].map(
+      it => figure(it * scale)
     )
   }
 
+  if placed.elevation is not none { cells.push(descent.elevation) }
   cells
 }
 
 // Adding zero turns a rounded −0 into a plain 0.
 fn figure(value: F64) -> Text { (value.round_to(2) + 0.0).to_fixed(2) }
+
+// With two decimals, or all that it has if that's more.
+fn short_figure(length: Length) -> Text {
+  if is_in_hundredths(length) { figure(F64(length)) } else { words.exact(length) }
+}
 
 // A tie always goes deeper, since two that went opposite ways would add a hundredth between them.
 fn to_hundredths(depth: Length) -> Length {

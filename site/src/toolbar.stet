@@ -78,7 +78,7 @@ view DownloadMenu() {
     <menus.MenuItem
       on.click={download(
         "stations.csv",
-        report.stations(well.course, well.placed, well.gauge, well.unit),
+        report.stations(well.course, well.placed, well.gauge, well.unit, well.unit),
       )}
     >
       "Stations as CSV"
@@ -87,7 +87,7 @@ view DownloadMenu() {
       disabled={well.inflows.is_empty()}
       on.click={download(
         "inflows.csv",
-        report.inflows(well.course, well.placed, well.inflows, well.unit),
+        report.inflows(well.course, well.placed, well.inflows, well.unit, well.unit),
       )}
     >
       "Inflows as CSV"

@@ -5,3 +5,10 @@ pub table Unit | symbol: Str | label: Str | standard_length: Int | longest_guess
   metres       | "m"         | "Metres"   | 30                   | 100
   feet         | "ft"        | "Feet"     | 100                  | 300
 }
+
+// What a length is multiplied by to put it in another unit. This is the international foot.
+pub table Unit.scale_to(self, wanted: Unit) -> F64 {
+  :feet   | :metres => 0.3048
+  :metres | :feet   => 1.0 / 0.3048
+  _       | _       => 1.0
+}
