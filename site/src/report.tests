@@ -114,8 +114,8 @@ test "in both converted files, depth and elevation keep the rule, and are within
   rows = steep_rows(legs, each(Length(1), 0.01, 0.000_777, 0.000_001))
   (course, placed) = (path_of(rows), Placement { elevation: wellhead })
   at_stations = rows.map(row => Inflow { distance: row.0, name: "Inflow" })
-  of_stations = stations(course, placed, gauge, from, other(from))
-  of_inflows = inflows(course, placed, at_stations, from, other(from))
+  of_stations = stations(course, placed, gauge, from, from.other())
+  of_inflows = inflows(course, placed, at_stations, from, from.other())
   for (written, top, sign) in [
     (figures_in(of_stations, 0, 3), Length(0), 1),
     (figures_in(of_inflows, 1, 2), Length(0), 1),
@@ -143,8 +143,8 @@ test "a converted file of stations opens again in its own unit, however close it
   from: Unit,
 ) {
   rows = steep_rows(legs, each(Length(1), 0.000_777, 0.000_001))
-  opened = sheet.read(stations(path_of(rows), Placement {}, gauge, from, other(from)))
-  expect opened.problems.is_empty() and opened.named?.unit == other(from)
+  opened = sheet.read(stations(path_of(rows), Placement {}, gauge, from, from.other()))
+  expect opened.problems.is_empty() and opened.named?.unit == from.other()
   expect opened.survey.readings.map(it => (it.tilt, it.azimuth)) == rows.map(it => (it.1, it.2))
 }
 
@@ -171,7 +171,7 @@ test "each cell of a converted file is the plain one's, converted or else unchan
   })
 
   on_page = Gauge { limit: 5, standard_length: from.standard_length }
-  files = [from, other(from)].map(wanted => {
+  files = [from, from.other()].map(wanted => {
     [
       stations(course, placed, on_page, from, wanted),
       inflows(course, placed, all, from, wanted),
@@ -188,7 +188,7 @@ test "each cell of a converted file is the plain one's, converted or else unchan
       for column, title in before[0] {
         (old_cell, cell) = (before[at][column], after[at][column])
         if not old_cell.is_empty() and title.ends_with("({from.symbol})") {
-          expect after[0][column] == title.replace("({from.symbol})", "({other(from).symbol})")
+          expect after[0][column] == title.replace("({from.symbol})", "({from.other().symbol})")
           expect has_two_decimals(cell)
           expect F64(length_in(cell)).is_near(exact(F64(length_in(old_cell)), from), slack)
         } else if not old_cell.is_empty() and title.starts_with("Dogleg") {

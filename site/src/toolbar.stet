@@ -8,6 +8,7 @@ import ./project { Project }
 import ./report
 import ./selection
 import ./sheet
+import ./unit { Unit }
 import ./well
 
 // Offers to undo it if that would lose anything of the person's own.
@@ -72,27 +73,34 @@ view DownloadMenu() {
   live is_ready = well.pasted.problems.is_empty()
     and well.placed.mistakes.is_empty()
     and not well.course.stations.is_empty()
+  live other = well.unit.other()
 
   <menus.Menu class="ghost" disabled={not @is_ready}>
     view label() { <Icon name={icons.download}/>"Download" }
-    <menus.MenuItem
-      on.click={download(
-        "stations.csv",
-        report.stations(well.course, well.placed, well.gauge, well.unit, well.unit),
-      )}
-    >
-      "Stations as CSV"
-    </menus.MenuItem>
-    <menus.MenuItem
-      disabled={well.inflows.is_empty()}
-      on.click={download(
-        "inflows.csv",
-        report.inflows(well.course, well.placed, well.inflows, well.unit, well.unit),
-      )}
-    >
-      "Inflows as CSV"
-    </menus.MenuItem>
+    <DownloadItems wanted={well.unit} label="as CSV" suffix=""/>
+    <DownloadItems wanted={@other} label="in {@other.name}" suffix="-{@other.symbol}"/>
   </menus.Menu>
+}
+
+// `label` ends each item's words, and `suffix` its file's name.
+view DownloadItems(wanted: Unit, label: Str, suffix: Str) {
+  <menus.MenuItem
+    on.click={download(
+      "stations{suffix}.csv",
+      report.stations(well.course, well.placed, well.gauge, well.unit, wanted),
+    )}
+  >
+    "Stations {label}"
+  </menus.MenuItem>
+  <menus.MenuItem
+    disabled={well.inflows.is_empty()}
+    on.click={download(
+      "inflows{suffix}.csv",
+      report.inflows(well.course, well.placed, well.inflows, well.unit, wanted),
+    )}
+  >
+    "Inflows {label}"
+  </menus.MenuItem>
 }
 
 pub view Toolbar() {

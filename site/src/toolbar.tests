@@ -1,5 +1,8 @@
 import test_tabs { BrowserTab, becomes_true, css, open_tab }
-import ./browsing { add_inflow, downloaded, elbow, open_with, stray }
+import ./browsing {
+  add_inflow, deep, downloaded, elbow, location_of, open_with, set_tie_in, set_wellhead, stray,
+  table_rows,
+}
 
 with test_tabs
 
@@ -180,4 +183,114 @@ test "a file in an old encoding may have degree signs on its numbers" {
   tab.drop_files(css(".page"), ["well.csv"])
   expect becomes_true(5s, () => tab.value("Survey rows") == "30,1.5°,45°")
   expect tab.texts(css(".dials b")) == ["1.5°", "45° NE"]
+}
+
+fn download_items(tab: BrowserTab) -> List<Text> {
+  tab.click("Download")
+  items = tab.texts(css("[role=menuitem]"))
+  tab.press("escape")
+  items
+}
+
+test "the stations download in feet, and that file opens as the same well in feet" {
+  set_time_limit(120s)
+  tab = open_with(elbow)
+  expect download_items(tab)
+    == ["Stations as CSV", "Inflows as CSV", "Stations in feet", "Inflows in feet"]
+  expect downloaded(tab, "Stations in feet") == [
+    "MD (ft),Inclination (deg),Azimuth (deg),TVD (ft),North (ft),East (ft),Offset (ft),Dogleg (deg per 100 ft),Finding",
+    "0.00,0,0,0.00,0.00,0.00,0.00,0.00,",
+    "328.08,0,0,328.08,0.00,0.00,0.00,0.00,",
+    "1312.34,90,90,954.68,0.00,626.59,626.59,9.14,Sharp bend",
+    "1640.42,90,90,954.68,0.00,954.68,954.68,0.00,",
+  ]
+
+  expect tab.value("Survey rows") == elbow and tab.is_visible("5.00° per 30 m")
+  expect downloaded(tab, "Stations as CSV")[4] == "500,90,90,290.99,0.00,290.99,290.99,0.00,"
+  expect tab.downloads().map(file => file.name) == ["stations-ft.csv", "stations.csv"]
+
+  tab.add_file("stations-ft.csv", "text/csv", tab.downloads()[0].body)
+  tab.drop_files(css(".page"), ["stations-ft.csv"])
+  expect becomes_true(5s, () => tab.is_visible("5.00° per 100 ft"))
+  expect tab.count(css(".problems button")) == 0
+  expect table_rows(tab)[3] == "5 | 1,640.42 | 90.00 | 90.00 | 954.68 | 954.68 | 0.00"
+  expect download_items(tab)[2..] == ["Stations in metres", "Inflows in metres"]
+}
+
+test "the inflows download in feet once there are some" {
+  set_time_limit(120s)
+  tab = open_with(elbow)
+  tab.click("Download")
+  expect tab.is_disabled("Inflows in feet") and tab.is_enabled("Stations in feet")
+  tab.press("escape")
+  add_inflow(tab, "250")
+  add_inflow(tab, "600")
+  expect downloaded(tab, "Inflows in feet") == [
+    "Name,MD (ft),TVD (ft),North (ft),East (ft),Offset (ft)",
+    "Inflow,820.21,771.15,0.00,183.53,183.53",
+    "Inflow,1968.50,,,,",
+  ]
+
+  _ = downloaded(tab, "Inflows as CSV")
+  expect tab.downloads().map(file => file.name) == ["inflows-ft.csv", "inflows.csv"]
+}
+
+test "a well in feet downloads in metres" {
+  set_time_limit(120s)
+  tab = open_with("0 0 0\n1000 30 45\n2500 30 45")
+  tab.click("Feet")
+  add_inflow(tab, "2000")
+  expect downloaded(tab, "Stations in metres") == [
+    "MD (m),Inclination (deg),Azimuth (deg),TVD (m),North (m),East (m),Offset (m),Dogleg (deg per 30 m),Finding",
+    "0.00,0,0,0.00,0.00,0.00,0.00,0.00,",
+    "304.80,30,45,291.06,55.15,55.15,77.99,2.95,",
+    "762.00,30,45,687.01,216.79,216.79,306.59,0.00,",
+  ]
+
+  expect downloaded(tab, "Inflows in metres")[1] == "Inflow,609.60,555.03,162.91,162.91,230.39"
+  expect tab.downloads().map(file => file.name) == ["stations-m.csv", "inflows-m.csv"]
+}
+
+test "a location is converted too, and the well that's open stays as it was" {
+  set_time_limit(120s)
+  tab = open_with(deep)
+  set_tie_in(tab, "1000 900 100 200")
+  set_wellhead(tab)
+  tab.type("Correction (°)", "90")
+  add_inflow(tab, "999")
+  add_inflow(tab, "1200")
+  plain = ["Stations as CSV", "Inflows as CSV"].map(item => downloaded(tab, item))
+  before = (tab.screen(), tab.value("Survey rows"), location_of(tab))
+
+  lines = downloaded(tab, "Stations in feet")
+  expect lines[0].ends_with(",Corrected azimuth (deg),Easting (ft),Northing (ft),Elevation (ft)")
+  expect lines[1]
+    == "3280.84,60,90,2952.76,328.08,656.17,733.62,,,180,1681578.74,23290239.83,-2255.58"
+  expect lines[3]
+    == "3937.01,60,90,3280.84,-240.17,656.17,698.74,0.00,,180,1681578.74,23289671.57,-2583.66"
+  expect downloaded(tab, "Inflows in feet")[1..].map(line => line.replace(`"`, "")) == [
+    "Inflow,3277.56,,,,,,,",
+    "Inflow,3937.01,3280.84,-240.17,656.17,698.74,1681578.74,23289671.57,-2583.66",
+  ]
+
+  expect (tab.screen(), tab.value("Survey rows"), location_of(tab)) == before
+  tab.reload()
+  expect ["Stations as CSV", "Inflows as CSV"].map(item => downloaded(tab, item)) == plain
+  tab.type("Correction (°)", "181")
+  expect tab.is_disabled("Download")
+}
+
+test "a converted dogleg is for the file's unit, and its finding is the page's" {
+  set_time_limit(120s)
+  tab = open_with("0 40 90\n30 44.95 90")
+  expect downloaded(tab, "Stations in feet")[2].ends_with(",5.03,")
+  tab.type("Survey rows", stray)
+  lines = downloaded(tab, "Stations in feet")
+  expect lines.size == 6 and lines[3].ends_with(",91.44,Suspect")
+}
+
+test "a converted distance may be beyond what can be typed" {
+  tab = open_with("0 90 90\n100000 90 90")
+  expect downloaded(tab, "Stations in feet")[2]
+    == "328083.99,90,90,0.00,0.00,328083.99,328083.99,0.00,"
 }
