@@ -1,5 +1,5 @@
 import test_tabs { css, open_tab }
-import ./browsing { add_inflow, elbow, open_with, table_rows }
+import ./browsing { add_inflow, downloaded, elbow, open_with, table_rows }
 
 with test_tabs
 
@@ -85,6 +85,8 @@ test "a gyro survey with a row for each of 5,000 metres is read to its end" {
   expect tab.texts(css(".flag")) == ["Line 101"]
   add_inflow(tab, "5000")
   expect tab.texts(css(".facts .amount")) == ["4,389.1 m", "2,046.7 m", "50.0°"]
+  lines = downloaded(tab, "Stations in feet")
+  expect lines.size == 5002 and lines[5001].starts_with("16404.20,50,90,14399.97,")
 }
 
 test "a header that isn't understood is pointed out" {

@@ -223,3 +223,20 @@ test "two stations that would share a hundredth are the only rows with more deci
     "60.96,0,0,60.96,0.00,0.00,0.00,0.00,",
   ]
 }
+
+test "the largest figures that can be typed are converted" {
+  placed = Placement {
+    coordinates: Coordinates { easting: -100_000_000, northing: 100_000_000 },
+    elevation: -100_000,
+  }
+
+  course = path_of([(0, 0, 0), (100_000, 0, 0)])
+  expect stations(course, placed, gauge, :metres, :feet).lines()[2]
+    == "328083.99,0,0,328083.99,0.00,0.00,0.00,0.00,,-328083989.50,328083989.50,-656167.98"
+
+  // 30,480 m is the longest distance that can be opened again in feet.
+  longest = path_of([(30_479.999, 0, 0), (30_480, 0, 0)])
+  expect sheet.read(stations(longest, placed, gauge, :metres, :feet)).survey.readings
+      .map(it => it.distance)
+    == [99_999.997, 100_000]
+}
