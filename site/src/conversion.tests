@@ -109,4 +109,13 @@ test "rounded levels keep the rule, and only crowded rows leave the hundredths" 
       or distances.count(other => nearest(other) == nearest(distances[at])) > 1
     above = (written[at], rounded)
   }
+
+  // Nothing is rounded the other way without need.
+  plain = [(Length(0), nearest(wellhead))]
+    + List.filled_by(exact.size, at => (written[at], nearest(exact[at])))
+  is_enough = List.filled_by(exact.size, at => {
+    (plain[at + 1].1 - plain[at].1).abs() <= plain[at + 1].0 - plain[at].0
+  })
+
+  if not is_enough.has(false) { expect levels == exact.map(value => nearest(value)) }
 }
