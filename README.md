@@ -102,9 +102,10 @@ Its four parts are optional, and work alone or together.
   and `1,250.5` and `7,098,765.1` are read. A part that's half filled, unreadable, out of range or
   refused is named beside its fields, with its first mistake, and by the results. It isn't used, the
   other parts still are, and downloads wait. A tie-in is refused while no row has been read.
-- **Downloads** keep their columns, with the first three as pasted. For the parts in use they add
-  `Corrected azimuth (deg)`, for stations only, and then `Easting`, `Northing` and `Elevation`. A
-  correction of 0 is in use, and a vertical row's azimuth is corrected like any other.
+- **Downloads** keep their columns, with the first three as pasted unless the distance is converted.
+  For the parts in use they add `Corrected azimuth (deg)`, for stations only, and then `Easting`,
+  `Northing` and `Elevation`. A correction of 0 is in use, and a vertical row's azimuth is corrected
+  like any other.
 - **It's kept with the well,** through reloads and Undo. New survey, Open and Examples clear it, and
   editing rows doesn't. Metres and Feet only relabel it. A well that was saved without one opens with
   none.
@@ -134,9 +135,10 @@ available when that is.
   is what a row at 0 shows.
 - **The stations' file opens again** in its own unit, if it's within the limits on distances and on a
   file's size. So stations that would share a hundredth get the fewest decimals that tell their
-  distances apart, and their depths and elevations get more only if they need them. Where even six
-  decimals don't part two stations, the second is put a millionth further on. Inflows always have two
-  decimals, so two may be written at one distance.
+  distances apart, and their depths and elevations may get more too. Where even six decimals don't
+  part two stations, the second is put a millionth further on. That's never taken past half a
+  hundredth, so a run of some 7,000 rows, each a millionth of a foot from the last, won't open again.
+  Inflows always have two decimals, so two may be written at one distance.
 - **The dogleg is per 30 m or per 100 ft,** for the file's unit. Findings are the page's, so a dogleg
   can be over the limit and have none. Names, tilts, directions and empty cells are unchanged.
 
@@ -184,12 +186,24 @@ own depth, rounded to a millionth, and an inflow's is moved by at most one milli
 the page are rounded separately, so a difference of two of them can be out by one in the last place.
 All of that holds below a tie-in too, and from the wellhead.
 
-Each download keeps the rule, for depth and for elevation. Its depths are in hundredths if all of its
-distances are, and in full otherwise. Its elevations are in hundredths only if the wellhead's is too.
-That rounding is proved to keep the rule. So are the depths of any two inflows that are worked out for
-a file, which can take moving one by a further millionth. The files themselves are only tested. The two
-files are rounded separately, so a figure from one that's in hundredths, set against one in full, can
-be out by half a hundredth.
+Each download keeps the rule, for depth and for elevation. A plain one's depths are in hundredths if
+all of its distances are, and in full otherwise. Its elevations are in hundredths only if the wellhead's
+is too. That rounding is proved to keep the rule. So are the depths of any two inflows that are worked
+out for a file, which can take moving one by a further millionth. The files themselves are only tested.
+The two files are rounded separately, so a figure from one that's in hundredths, set against one in
+full, can be out by half a hundredth. Between two converted files it can be out by a hundredth or two.
+
+**A converted distance, depth or elevation is within 0.01, and keeps the rule about depth.** It's proved
+that these are converted at exactly 0.3048 m to the foot, that a distance is rounded by at most 0.005,
+and a depth or an elevation by less than 0.01. It's proved that neither of those then changes by more
+than the written distances do, from the wellhead or between any two rows of a file, and that they're in
+hundredths if all of the distances are. That the unrounded figures keep the rule is checked on every
+call. It's also proved that a station with a hundredth to itself is written at it, and that the
+stations' distances still increase, unless over 4,000 in a run average less than a millionth apart.
+
+The rest is only tested: converting the other lengths and the dogleg, that nothing is rounded the other
+way without need, that rows away from a crowded pair stay in hundredths, writing the files and opening
+them again, and that a download leaves the well as it was.
 
 **A north correction never changes a true depth, a bend or a finding.** That's proved for every station
 of any survey, with or without a tie-in, and for every inflow's depth. It's proved too that a corrected
@@ -302,6 +316,7 @@ It's all in site/src. These files have no vars or views.
 | heading, arc, path | Minimum curvature, and finding a point along the well |
 | kinks | Suspect readings and sharp bends |
 | plot, drops | Tracing and fitting a drawing, and placing the inflows' marks |
+| conversion | Putting lengths in the other unit, and rounding them for a file |
 | explain, words, report | The page's sentences, and the CSV files |
 
 well.stet and selection.stet have the state, and app.stet lays out the panels.
