@@ -191,7 +191,7 @@ all of its distances are, and in full otherwise. Its elevations are in hundredth
 is too. That rounding is proved to keep the rule. So are the depths of any two inflows that are worked
 out for a file, which can take moving one by a further millionth. The files themselves are only tested.
 The two files are rounded separately, so a figure from one that's in hundredths, set against one in
-full, can be out by half a hundredth. Between two converted files it can be out by a hundredth or two.
+full, can be out by half a hundredth. Between two converted files it can be out by up to 0.03.
 
 **A converted distance, depth or elevation is within 0.01, and keeps the rule about depth.** It's proved
 that these are converted at exactly 0.3048 m to the foot, that a distance is rounded by at most 0.005,

@@ -6,7 +6,9 @@ pub table Unit | symbol: Str | label: Str | standard_length: Int | longest_guess
   feet         | "ft"        | "Feet"     | 100                  | 300
 }
 
-pub fn Unit.other(self) -> Unit { if self == :metres { :feet } else { :metres } }
+pub fn Unit.other(self) -> Unit {
+  if self == :metres { :feet } else { :metres }
+}
 
 // What a length is multiplied by to put it in another unit. This is the international foot.
 pub table Unit.scale_to(self, wanted: Unit) -> F64 {
