@@ -149,61 +149,84 @@ These must always hold, and so must the rules above about depth and location:
 
 ## The rules, and what's proved
 
-The proofs say nothing of a call that panics, and none covers what the page draws. Page tests read
-that back.
+Three gaps apply to all of these rules:
 
-**Distances strictly increase, and offending rows are named without being reordered.** For any text,
-it's proved that:
+- **The proofs start from cells and titles as the page has read them.** Splitting a line, reading a
+  number, and recognising a title, a comment or a unit are only tested. A text that's misread there can
+  give a wrong well with no line named. REVIEWS.md has cases of that.
+- **The proofs end at the calculations.** Passing them the right figures, and showing, drawing or
+  downloading their answers, are only tested. So is that downloads wait for a mistake to be fixed.
+- **The trigonometry is only tested,** so no position or sharpness of bend is proved to be right.
 
-- Every line is a row or is reported as part of the header, unless its cells are all empty or it
-  begins with a `#` that isn't a spreadsheet's error. No line is taken for a header if there's a row
-  above it, or if two of its cells are numbers and it isn't behind a `#`.
-- Under an accepted header, or none, a row is named exactly when it can't be read, or is no further
-  along than the last one above it that could. Each is named once, in the order of the lines.
+A rule that's “checked on every call” isn't proved. A figure that broke it would stop the calculation,
+and not be shown. That no survey trips such a check is only tested.
+
+**Distances strictly increase, and offending rows are named without being reordered.** It's proved
+that:
+
+- Unless the header is refused, a row is named exactly when it can't be read, or is no further along
+  than the last one above it that could. Each is named once, in the order of the lines.
 - The stations are the rows above the first that's named, in their order, with the numbers from the
   chosen columns. So if nothing is named, every row is a station.
+- Every line is a row or is reported as part of the header, unless it's empty or is taken for a
+  comment. No line below a row is taken for a header, and nor is one with two numbers and no opening `#`.
 
-Splitting a line into cells, reading a cell as a number, and saying why a row can't be read are only
-tested. So are telling a title from a mistyped first row, knowing a spreadsheet's errors, and telling
-a comment from a header that begins with `#`.
+A spreadsheet's error shouldn't begin a comment, but that's only proved for `#N/A`, `#REF!`, `#VALUE!`,
+`#DIV/0!`, `#NAME?`, `#NUM!` and `#NULL!`. Today a row that begins with any other is left out without
+being named. The reason that's given for a bad row is only tested.
 
-**A short row that's separated by spaces never becomes a station.** That's proved for any text, with
-the count given below, and so is that the row is named unless the header is refused. That a blank
-cell makes its row short is only tested.
+**A short row that's separated by spaces never becomes a station.** That's proved, and so is that it's
+named unless the header is refused. But not every blank cell makes its row short. “What was decided”,
+below, gives the count and what it misses.
 
-**The arcs join up.** It's proved that the first begins at the tie-in or else the wellhead, that each
-other begins at the north, east and depth where the one above ends, and that it's made from that one's
-reading. That an arc really leaves and arrives along its readings' headings is only tested.
+**A header that names at least two of the three columns is obeyed or refused, and never overruled.**
+That's proved for each line in which the page recognises two or three titles, unless it's a caption or
+a comment. It doesn't cover titles that the page fails to tell apart. Today a header with line breaks
+in its cells, or a spaced one with a stray tab, can be overruled, with only a note to check the columns.
+
+It's also proved that a column goes to the first of its best titles, and that ties, spaced headers and
+headers behind a `#` are trusted only as “Headers” says. A header with its columns in the usual places
+is proved to be refused only for a tie, and a refusal to name a header line and read no row. Which
+titles are best, which are the same, and that a tie is noticed in each of the three columns are only
+tested.
+
+**The arcs join up.** It's proved that the first begins at the tie-in or else the wellhead, and that
+each other begins at the place and the reading where the one above ends. That an arc leaves and arrives
+in the directions that its readings give is only tested.
 
 **A turn from 359° to 1° is two degrees.** It's proved that the turn between any two directions is the
 short way round. That the arcs and their sharpness agree with it is only tested.
 
-**Vertical depth never grows by more than the distance drilled.** Within one arc this rests on
-trigonometry, so it's checked on every call, and a depth that broke it would panic and not be shown.
-That no survey trips the check is only tested. From there it's proved, exactly, for any two stations,
-and for an inflow and any station. It's also proved that no depth is trimmed to fit: each arc adds its
-own depth, rounded to a millionth, and an inflow's is moved by at most one millionth more. Figures on
-the page are rounded separately, so a difference of two of them can be out by one in the last place.
-All of that holds below a tie-in too, and from the wellhead.
+**Vertical depth never grows by more than the distance drilled.** Within one arc, that's checked on
+every call. From there it's proved exactly, between the wellhead and any point, between any two
+stations, and between an inflow and any station, with or without a tie-in.
 
-Each download keeps the rule, for depth and for elevation. A plain one's depths are in hundredths if
-all of its distances are, and in full otherwise. Its elevations are in hundredths only if the wellhead's
-is too. That rounding is proved to keep the rule. So are the depths of any two inflows that are worked
-out for a file, which can take moving one by a further millionth. The files themselves are only tested.
-The two files are rounded separately, so a figure from one that's in hundredths, set against one in
-full, can be out by half a hundredth. Between two converted files it can be out by up to 0.03.
+No station's depth is trimmed to fit, which is proved too. An inflow's may be moved by a millionth, and
+by one more in a file, and that limit is checked on every call. Figures on the page are rounded
+separately, so a difference of two of them can be out by one in the last place.
 
-**A converted distance, depth or elevation is within 0.01, and keeps the rule about depth.** It's proved
-that these are converted at exactly 0.3048 m to the foot, that a distance is rounded by at most 0.005,
-and a depth or an elevation by less than 0.01. It's proved that neither of those then changes by more
-than the written distances do, from the wellhead or between any two rows of a file, and that they're in
-hundredths if all of the distances are. That the unrounded figures keep the rule is checked on every
-call. It's also proved that a station with a hundredth to itself is written at it, and that the
-stations' distances still increase, unless over 4,000 in a run average less than a millionth apart.
+**Each download keeps that rule, for depth and for elevation.** A plain file's depths are in hundredths
+if all of its distances are, and in full otherwise. Its elevations are in hundredths only if the
+wellhead's is too. It's proved that rounding in those cases keeps the rule, and that inflows which are
+in order down the well keep it with each other. Choosing when to round, and putting the inflows in
+order, are only tested.
 
-The rest is only tested: converting the other lengths and the dogleg, that nothing is rounded the other
-way without need, that rows away from a crowded pair stay in hundredths, writing the files and opening
-them again, and that a download leaves the well as it was.
+The stations' and inflows' files are rounded separately, so the rule can be out between them: by half a
+hundredth for plain files, and by up to 0.03 for converted ones.
+
+**A converted distance, depth or elevation is within 0.01, and keeps the rule about depth.** That the
+unrounded figures keep the rule is checked on every call. It's proved that:
+
+- They're converted at exactly 0.3048 m to the foot. A distance is then rounded by at most 0.005, and a
+  depth or an elevation by less than 0.01.
+- No depth or elevation changes by more than the written distances do, from the wellhead or between any
+  two rows of a file. They're in hundredths if all of the distances are.
+- A station's distance is its nearest hundredth, unless a neighbour would share that.
+- The stations' distances still increase, unless over 4,000 in a run average less than a millionth apart.
+
+The rest is only tested: converting the other lengths and the dogleg, that no figure is rounded the
+other way or given more decimals without need, that the stations' file opens again, and that a download
+leaves the well as it was.
 
 **A north correction never changes a true depth, a bend or a finding.** That's proved for every station
 of any survey, with or without a tie-in, and for every inflow's depth. It's proved too that a corrected
@@ -211,60 +234,46 @@ direction is the sum, from 0° to under 360°. That the well is turned by that a
 against the same well with its directions retyped.
 
 **The wellhead's coordinates and elevation change no other figure.** The path is worked out without
-them. That they only add to the page and the files is tested, and so are the sums.
+them. This rule is only tested, and so are the eastings, northings and elevations themselves.
 
-**A tie-in is accepted exactly when it meets the rules above, and nothing above it has a position.**
-Both are proved. So is that its row is at its true depth and has no finding, and that a path for
-comparison has the same tie-in and correction. That its row is at exactly its north and east, that the
-readings below are judged as if nothing were above, and the reason that's given for a refusal are only
-tested.
+**A tie-in is accepted exactly when it meets the rules under “Location”, and nothing above it has a
+position.** Both are proved. So is that its row is at its true depth and has no finding, and that a path
+for comparison has the same tie-in and correction. That its row is at exactly its north and east, that
+the readings below are judged as if nothing were above, and the reason that's given for a refusal are
+only tested.
 
-**Each part of a location that's filled in is either used or named.** That's proved, and so is that a
-half-filled one is never used. Reading its numbers, and so that a good part is used, is only tested.
+**Each part of a location that's filled in is either used or named.** It's proved that each is either
+accepted or given a mistake, and that a half-filled one is never accepted. That a good part is accepted,
+and then applied, is only tested.
 
 **Suspect readings stay in the calculation.** It's proved that every reading of a survey becomes a
 station with its values unchanged, and that a path for comparison lacks just the lines that it's told
-to leave out. That the page shows the first, and uses the second only for comparison, is tested.
+to leave out.
 
-**A reading is suspect exactly when it meets the rule below.** That's proved for every station, and so
-is which bends are called sharp. It's also proved that no bend over the limit goes unflagged, and that
-a well without one has no findings. And it's proved that a suspect has at most one neighbour that's
-suspect too, and that this is found. That the page names its line is tested. All of this takes the
-measuring of bends on trust, which is only tested.
-
-**A header that names at least two of the three columns is obeyed or refused, and never overruled.**
-It's proved that the columns which are chosen agree with every such line, captions aside, and that
-a header with its columns in the usual places is only refused for a tie. It's also proved that one which
-is separated by spaces is only trusted by the rule above, that a column goes to the first of its best
-titles, and that a tie is refused but for the two exceptions. The rows are proved to be read by those
-columns, and a refusal to name a header line and read no row. Splitting a line into titles, ranking
-them, telling whether two are the same, and gathering the three columns' ties are only tested.
-
-All of that covers a header behind a `#`. It's proved that every comment above the first row which
-reads as a header counts as one, unless another header line names all three columns, and that no
-other comment does. Telling whether a comment reads as a header is only tested.
+**A reading is suspect exactly when it meets the rule under “What was decided”.** That's proved for
+every station, and so is which bends are called sharp. It's also proved that no bend over the limit goes
+unflagged, and that a well without one has no findings. And it's proved that a suspect has at most one
+neighbour that's suspect too, and that this is found. A wrong reading needn't meet the rule, so a well
+with no suspects may still have one.
 
 **An inflow has a position exactly when the path reaches it,** so not above a tie-in or beyond the last
 reading. That's proved, and so is that the position is on the arc which spans its distance.
 
-**The line that's drawn keeps to the arcs, and every inflow lies on it.** Each arc is drawn as a few
-curves that join without a corner. That they stay within a pixel of it, from the whole well to the
-greatest zoom, is only tested, on generated wells from level to nearly vertical.
+**The line that's drawn keeps to the arcs, and every inflow lies on it.** This is only tested, to within
+a pixel, from the whole well to the greatest zoom, on generated wells from level to nearly vertical.
 
 **One inflow's mark never hides another's.** Marks that would overlap become one, such as `2–3` or
 `1, 4–6`, with a tip on each inflow, unless zooming parts them. Past three runs of numbers it gives a
 count, such as `5 inflows`. A tap on it selects the first, and the list selects any. It's proved that
-no two marks are placed so that they overlap, and that each inflow which the path reaches is in just
-one, with a tip at its position. It's proved too that inflows which all have room get a mark each, and
-that a shared mark only ever stands in for two that would overlap. Marks that are clear of each other
-across or down are proved not to count as overlapping, and those whose numbers would touch to count.
-The labels, a mark's width and place beside its inflow, and the drawing itself are only tested.
+no two marks' numbers are placed so that they touch, that marks are only joined where they'd be too
+close, and that each inflow which the path reaches is in just one, with a tip at its position. A mark's
+label, its width and its place beside the inflow are only tested.
 
-The trigonometry is only tested: against circles worked out by hand, against the drilling handbooks'
-formula on generated wells, and by walking along arcs in small steps, including those that are all but
-straight or all but turn right round. Page tests read back the figures, the drawings and the downloads,
-pinch a drawing, and paste a survey of 5,000 rows. A script turns the wheel with Ctrl and with Command.
-Nothing has been compared with commercial survey software.
+The trigonometry is tested against circles worked out by hand, against the drilling handbooks' formula
+on generated wells, and by walking along arcs in small steps, including those that are all but straight
+or all but turn right round. Page tests read back the figures, the drawings and the downloads, pinch a
+drawing, and paste a survey of 5,000 rows. A script turns the wheel with Ctrl and with Command. Nothing
+has been compared with commercial survey software.
 
 ## What was decided where the brief is silent
 
