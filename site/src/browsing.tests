@@ -1,5 +1,5 @@
 // Helpers for the page's tests.
-import test_tabs { BrowserTab, css, open_tab }
+import test_tabs { BrowserTab, becomes_true, css, open_tab }
 import ./location { Field }
 
 // Down 100 m, round a quarter circle of radius 600/π = 190.99 m, and then 100 m due east.
@@ -10,6 +10,12 @@ pub fn open_with(survey: Str) -> BrowserTab {
   tab.click("New survey")
   tab.type("Survey rows", survey)
   tab
+}
+
+pub fn drop_file(tab: BrowserTab, survey: Str) {
+  tab.add_file("well.csv", "text/csv", survey.bytes)
+  tab.drop_files(css(".page"), ["well.csv"])
+  expect becomes_true(5s, () => tab.value("Survey rows") == survey)
 }
 
 // The table's rows, each with its cells joined by " | ".

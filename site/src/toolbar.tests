@@ -1,7 +1,7 @@
 import test_tabs { BrowserTab, becomes_true, css, open_tab }
 import ./browsing {
-  add_inflow, deep, downloaded, elbow, location_of, open_with, set_tie_in, set_wellhead, stray,
-  table_rows,
+  add_inflow, deep, downloaded, drop_file, elbow, location_of, open_with, set_tie_in, set_wellhead,
+  stray, table_rows,
 }
 
 with test_tabs
@@ -293,4 +293,18 @@ test "a converted distance may be beyond what can be typed" {
   tab = open_with("0 90 90\n100000 90 90")
   expect downloaded(tab, "Stations in feet")[2]
     == "328083.99,90,90,0.00,0.00,328083.99,328083.99,0.00,"
+}
+
+test "a Download menu that's already open saves nothing once a row or the header needs fixing" {
+  set_time_limit(120s)
+  tab = open_with(elbow)
+  for survey in ["0 0 0\n300 10 45\n200 20 45\n900 30 45", "MD,Azi,Angle\n0,0,0"] {
+    tab.type("Survey rows", elbow)
+    tab.click("Download")
+    drop_file(tab, survey)
+    expect tab.is_disabled("Stations as CSV") and tab.is_disabled("Stations in feet")
+    tab.press("enter")
+    tab.press("escape")
+    expect tab.downloads().is_empty()
+  }
 }
