@@ -2,6 +2,7 @@
 import icons { Icon }
 import widgets/toasts
 import ./details { Details }
+import ./download
 import ./drawings { Drawings }
 import ./editor { Editor }
 import ./findings { Findings }
@@ -10,6 +11,9 @@ import ./location_panel { LocationPanel }
 import ./station_table { StationTable }
 import ./toolbar { Toolbar }
 import ./well
+
+// The rule about when a file may be saved is on `save`, so there's no other way to save one.
+claim never uses Files.download except [download.save]
 
 view Page() {
   <div class="page" on.drop={if event.files.first() is some(file) { toolbar.open_file(file) }}>

@@ -3,6 +3,7 @@ import icons { Icon }
 import uploads
 import widgets/menus
 import widgets/toasts
+import ./download
 import ./examples { Example }
 import ./project { Project }
 import ./report
@@ -62,10 +63,7 @@ pub action open_file(file: File) {
   }
 }
 
-// The mark at the start tells Excel that the file is UTF-8.
-fn download(name: Str, table: Str) {
-  Files.download(Files.from_bytes(name, "text/csv", "\u{feff}{table}"))
-}
+fn save(name: Str, table: Str) { download.save(name, table, well.pasted, well.placed) }
 
 view DownloadMenu() {
   // A file of only the top of the well could be taken for all of it, and one that ignores a part of
@@ -85,7 +83,7 @@ view DownloadMenu() {
 // `label` ends each item's words, and `suffix` its file's name.
 view DownloadItems(wanted: Unit, label: Str, suffix: Str) {
   <menus.MenuItem
-    on.click={download(
+    on.click={save(
       "stations{suffix}.csv",
       report.stations(well.course, well.placed, well.gauge, well.unit, wanted),
     )}
@@ -94,7 +92,7 @@ view DownloadItems(wanted: Unit, label: Str, suffix: Str) {
   </menus.MenuItem>
   <menus.MenuItem
     disabled={well.inflows.is_empty()}
-    on.click={download(
+    on.click={save(
       "inflows{suffix}.csv",
       report.inflows(well.course, well.placed, well.inflows, well.unit, wanted),
     )}
