@@ -63,14 +63,11 @@ pub action open_file(file: File) {
   }
 }
 
+live is_ready = download.is_ready(well.pasted, well.placed)
+
 fn save(name: Str, table: Str) { download.save(name, table, well.pasted, well.placed) }
 
 view DownloadMenu() {
-  // A file of only the top of the well could be taken for all of it, and one that ignores a part of
-  // the location for one that applies it.
-  live is_ready = well.pasted.problems.is_empty()
-    and well.placed.mistakes.is_empty()
-    and not well.course.stations.is_empty()
   live other = well.unit.other()
 
   <menus.Menu class="ghost" disabled={not @is_ready}>
@@ -80,9 +77,11 @@ view DownloadMenu() {
   </menus.Menu>
 }
 
-// `label` ends each item's words, and `suffix` its file's name.
+// `label` ends each item's words, and `suffix` its file's name. The well can change while the menu
+// is open, since a file may be dropped on the page.
 view DownloadItems(wanted: Unit, label: Str, suffix: Str) {
   <menus.MenuItem
+    disabled={not @is_ready}
     on.click={save(
       "stations{suffix}.csv",
       report.stations(well.course, well.placed, well.gauge, well.unit, wanted),
@@ -91,7 +90,7 @@ view DownloadItems(wanted: Unit, label: Str, suffix: Str) {
     "Stations {label}"
   </menus.MenuItem>
   <menus.MenuItem
-    disabled={well.inflows.is_empty()}
+    disabled={not @is_ready or well.inflows.is_empty()}
     on.click={save(
       "inflows{suffix}.csv",
       report.inflows(well.course, well.placed, well.inflows, well.unit, wanted),
