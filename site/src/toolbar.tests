@@ -308,3 +308,39 @@ test "a Download menu that's already open saves nothing once a row or the header
     expect tab.downloads().is_empty()
   }
 }
+
+test "downloads wait while the page's unit isn't the header's" {
+  set_time_limit(120s)
+  survey = "MD (ft),Inc,Azi\n0,0,0\n1000,0,0"
+  tab = open_with(survey)
+  add_inflow(tab, "500")
+  expect table_rows(tab).size == 2 and tab.is_disabled("Download")
+  tab.click("Use feet")
+  expect downloaded(tab, "Stations in metres")[2].starts_with("304.80,0,0,304.80,")
+  expect downloaded(tab, "Inflows in metres")[1].starts_with("Inflow,152.40,152.40,")
+  tab.click("Metres")
+  expect tab.is_disabled("Download")
+  tab.type("Survey rows", survey.replace(" (ft)", ""))
+  expect tab.is_enabled("Download")
+}
+
+test "a file opens in the unit of its distance's title, or else of the line of units below" {
+  set_time_limit(120s)
+  tab = open_with("")
+  rows = "0,0,0\n1000,0,0"
+  for (survey, before, after) in [
+    ("MD,Inc,Azi\n(ft),(deg),(deg)\n{rows}", Unit.metres, Unit.feet),
+    ("MD (ftKB),Inc,Azi\n{rows}", :metres, :feet),
+    ("MD (ft),Angle,Azi\n{rows}", :metres, :feet),
+    ("MD Inc Azi\n(ft) (deg) (deg)\n0 0 0\n1000 0 0", :metres, :feet),
+    ("Rig floor 30 ft\nMD,Inc,Azi\n{rows}", :metres, :metres),
+    ("MD (m),Inc,Azi\n(ft),(deg),(deg)\n{rows}", :metres, :metres),
+    ("MD,Inc,Azi,Elevation (ft)\n0,0,0,700\n1000,0,0,-2581", :metres, :metres),
+    ("MD (mRKB),Inc,Azi\n{rows}", :feet, :metres),
+  ] {
+    tab.click(before.label)
+    drop_file(tab, survey)
+    expect tab.texts(css(".segmented [aria-pressed=true]")) == [after.label]
+    expect tab.count(css(".unit-warning")) == 0 and tab.is_enabled("Download")
+  }
+}
