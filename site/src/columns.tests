@@ -1,6 +1,7 @@
 // Surveys are written out from columns whose meaning is known, and have to read back as that.
 import ./helpers { Row }
 import ./sheet { Sheet }
+import ./unit { Unit }
 
 // `holds` is what the column under the title really has.
 table Title      | text: Str             | holds: Field? {
@@ -262,4 +263,47 @@ test "a spaced row reads the same with any mix of decimal commas and dashes" (
 
   header = titles.map(title => title.text).join("  ")
   expect is_read_right(sheet.read("{header}\n{rows.lines()[0]}\n{last.join(" ")}"))
+}
+
+table Datum | text: Str {
+  bare      | ""
+  kb        | "KB"
+  rkb       | "RKB"
+  rt        | "RT"
+  df        | "DF"
+  gl        | "GL"
+  md        | "MD"
+}
+
+// Where a header gives the distance's unit. Whatever else gives a unit gives the other one.
+data Labelling { unit: Unit, datum: Datum, is_in_title: Bool, is_below: Bool, has_caption: Bool }
+
+test "the header's unit is the distance's, however it's given and whatever else has one" (
+  drawn: List<Title>,
+  labelling: Labelling,
+) {
+  set_time_limit(120s)
+  Labelling { unit, datum, is_in_title, is_below, has_caption } = labelling
+  (right, wrong) = ("({unit.symbol}{datum.text})", "({unit.other().symbol})")
+
+  // With titles that aren't known, the columns have to be in their usual places.
+  (are_known, separator) = (each(true, false), each(",", "\t", "  "))
+  titles = one_of_each(if are_known { drawn } else { [Title.md, :inc, :azi] + drawn })
+  upper = titles.map(title => match title.holds {
+    some(:distance) => if is_in_title { "MD {right}" } else { "MD" }
+    some(_) => if are_known { Text(title.text) } else { "Angle" }
+    none => "{title.text} {wrong}"
+  })
+
+  lower = titles.map(title => match title.holds {
+    some(:distance) => if is_in_title { wrong } else if is_below { right } else { "-" }
+    some(_) => "(deg)"
+    none => wrong
+  })
+
+  caption = if has_caption { "Rig floor 30 {unit.other().symbol}{separator.repeat(2)}" } else { "" }
+  lines = [caption, upper.join(separator), lower.join(separator), rows_under(titles, separator)]
+  pasted = sheet.read(lines.join("\n"))
+  expect is_read_right(pasted)
+  expect pasted.named?.unit == if is_in_title or is_below { some(unit) } else { none }
 }

@@ -65,7 +65,7 @@ pub action open_file(file: File) {
 
 live is_ready = download.is_ready(well.pasted, well.placed)
 
-fn save(name: Str, table: Str) { download.save(name, table, well.pasted, well.placed) }
+fn save(name: Str, table: Str) { download.save(name, table, well.pasted, well.placed, well.unit) }
 
 view DownloadMenu() {
   live other = well.unit.other()
