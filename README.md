@@ -77,6 +77,22 @@ with a name for the direction in it, isn't the tilt.
 - **A refused header** is named by its line, with what to change in it. No path is drawn, downloads
   wait, and no row is read or blamed until it's fixed.
 
+## The header's unit
+
+- **It's taken from the distance's title,** in the lines that name the most columns. If no title is
+  known for the distance, that's the first column's. The units are ft, feet, usft, m, metres and meters,
+  and `ft` and `m` also count with KB, RKB, RT, DF, GL or MD joined on.
+- **Failing that, it's taken from that column in a line of units just below.** The cell has to have no
+  digit, and either open with a bracket or hold only a unit, one of those datums or `Depth`. In a spaced
+  line without a cell for each title, it's the word that lines up under the distance's title.
+- **Open uses that unit.** While the page's differs, a warning offers to change it, and downloads wait.
+- **A unit is missed anywhere else,** and the page's is then used with no warning. That goes for one on
+  the rows, one with another word joined on, as in `ftBRT`, and the `ft` of `MD ft` where each word is
+  a title. It goes for a comment, unless that's the header or the line of units under one that is. And
+  it goes for a caption. A line that names fewer than two columns is taken for one if a cell is a
+  number, if the distance's title has a digit, or if it has neither three titles nor a known one for
+  the distance.
+
 ## Location
 
 Its four parts are optional, and work alone or together.

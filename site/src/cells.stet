@@ -116,6 +116,8 @@ pub fn number(cell: Str) -> F64? {
   if value.is_finite() { value } else { none }
 }
 
+pub fn has_digit(cell: Str) -> Bool { cell.bytes.any(byte => byte.is_digit()) }
+
 // "1,250" is over a thousand in some countries, and one and a quarter in others.
 pub fn is_ambiguous(cell: Str) -> Bool { not cell.has('.') and is_in_thousands(cell) }
 

@@ -1,24 +1,24 @@
 // Works out from a survey's header which column holds what.
 import csv
 import ./cells
-import ./unit { Unit }
 
 pub type Field = distance | tilt | direction
 
-// Each is a position among a row's cells. `unit` is the one that the header gives for distance.
-pub data Columns { distance: Size = 0, tilt: Size = 1, direction: Size = 2, unit: Unit? = none }
+// Each is a position among a row's cells.
+pub data Columns { distance: Size = 0, tilt: Size = 1, direction: Size = 2 }
 
 // Two different titles, as they're written, that are equally good for one column.
 pub data Tie { field: Field, first: Text, second: Text }
 
 // A line above the rows, and where it puts each column that it names. `width` is how many cells it
-// was split into, of which several may make one title.
+// was split into, of which several may make one title. `distance_title` is none if the line doesn't
+// seem to title that column.
 pub data Header {
   line: Int,
   distance: Size?,
   tilt: Size?,
   direction: Size?,
-  unit: Unit?,
+  distance_title: Text?,
   tie: Tie?,
   title_count: Size,
   width: Size,
@@ -36,17 +36,33 @@ pub fn Header.new(line: Int, content: Str, first_row: Str?) -> Header {
   (distance, distance_tie) = choose(titles, :distance)
   (tilt, tilt_tie) = choose(titles, :tilt)
   (direction, direction_tie) = choose(titles, :direction)
-  Header {
+  var header = Header {
     line,
     distance,
     tilt,
     direction,
-    unit: if distance is some(at) { unit_in(words_in(titles[at])) } else { none },
+    distance_title: titles.get(distance else 0),
     tie: distance_tie else tilt_tie else direction_tie,
     title_count: titles.size,
     width,
     separator: cells.separator_of(content),
   }
+
+  if not header.names_several() and not look_like_titles(titles, distance) {
+    header.distance_title = none
+  }
+
+  header
+}
+
+// Whether a line that names one column at most is titles, and not a caption such as "Rig floor 30
+// ft".
+fn look_like_titles(titles: [Text], distance: Size?) -> Bool {
+  title = titles.get(distance else 0) else return false
+  has_three = titles.size >= 3 and titles[..3].all(it => not words_in(it).is_empty())
+  (distance is not none or has_three)
+    and not cells.has_digit(title)
+    and titles.all(it => cells.number(it) is none)
 }
 
 // Any line that names the direction passes this, which is far quicker than reading its titles.
@@ -92,13 +108,12 @@ fn rank(title: Str, field: Field) -> Rank {
 
 // It's none unless the header names all three columns.
 pub fn Header.columns(self) -> Columns? {
-  Columns { distance: try @distance, tilt: try @tilt, direction: try @direction, unit: @unit }
+  Columns { distance: try @distance, tilt: try @tilt, direction: try @direction }
 }
 
-pub fn Header.names_several(self) -> Bool {
-  (@distance is not none and (@tilt is not none or @direction is not none))
-    or (@tilt is not none and @direction is not none)
-}
+pub fn Header.name_count(self) -> Int { [@distance, @tilt, @direction].count(at => at is not none) }
+
+pub fn Header.names_several(self) -> Bool { @name_count() >= 2 }
 
 fn Header.is_spaced(self) -> Bool { @separator is none }
 
@@ -282,7 +297,7 @@ fn continues(title: Str, cell: Str) -> Bool {
     or (words_in(cell) == ["depth"] and words_in(title) == ["measured"])
 }
 
-fn words_in(cell: Str) -> List<Text> {
+pub fn words_in(cell: Str) -> List<Text> {
   var letters = ""
   for c in cell.lower_ascii().chars {
     letters.push_char(if c is 'a'..='z' { c } else { ' ' })
@@ -306,16 +321,11 @@ fn opens_with(title: [Text], names: [Str], unless: [Str] = []) -> Bool {
     and not title.any(word => is_among(word, unless))
 }
 
-fn is_among(word: Str, names: [Str]) -> Bool { names.any(name => name == word) }
-
-fn unit_in(title: [Text]) -> Unit? {
-  if title.any(word => word is "ft" | "feet" | "usft") { return :feet }
-  if title.any(word => word is "m" | "metres" | "meters") { :metres } else { none }
-}
+pub fn is_among(word: Str, names: [Str]) -> Bool { names.any(name => name == word) }
 
 expect Header(1, "Well,Azimuth,Inc (deg),Depth,MD_ft", none).columns()
-  == Columns { distance: 4, tilt: 2, direction: 1, unit: :feet }
+  == Columns { distance: 4, tilt: 2, direction: 1 }
 
-expect Header(1, "Measured Depth (m) Incl. [deg] Azim", none).columns() == Columns { unit: :metres }
+expect Header(1, "Measured Depth (m) Incl. [deg] Azim", none).columns() == Columns {}
 expect Header(1, "Depth Tilt Direction", none).columns() == Columns {}
 expect Header(1, "MD Inc Temperature", none).columns() is none

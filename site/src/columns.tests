@@ -305,5 +305,5 @@ test "the header's unit is the distance's, however it's given and whatever else 
   lines = [caption, upper.join(separator), lower.join(separator), rows_under(titles, separator)]
   pasted = sheet.read(lines.join("\n"))
   expect is_read_right(pasted)
-  expect pasted.named?.unit == if is_in_title or is_below { some(unit) } else { none }
+  expect pasted.unit == if is_in_title or is_below { some(unit) } else { none }
 }

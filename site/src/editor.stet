@@ -26,7 +26,7 @@ pub view Editor() {
     </p>
     <well.SurveyField marks={@marks}/>
     if not well.pasted.problems.is_empty() { <Problems/> }
-    if well.pasted.named?.unit is some(named) and named != well.unit {
+    if well.pasted.unit is some(named) and named != well.unit {
       <p class="alert warning unit-warning">
         <span>"The header says {named.name}, but the page is set to {well.unit.name}."</span>
         <button class="small" on.click={well.set_unit(named)}>"Use {named.name}"</button>

@@ -144,7 +144,7 @@ test "a converted file of stations opens again in its own unit, however close it
 ) {
   rows = steep_rows(legs, each(Length(1), 0.000_777, 0.000_001))
   opened = sheet.read(stations(path_of(rows), Placement {}, gauge, from, from.other()))
-  expect opened.problems.is_empty() and opened.named?.unit == from.other()
+  expect opened.problems.is_empty() and opened.unit == from.other()
   expect opened.survey.readings.map(it => (it.tilt, it.azimuth)) == rows.map(it => (it.1, it.2))
 }
 

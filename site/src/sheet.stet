@@ -2,8 +2,10 @@
 import csv
 import ./cells
 import ./columns { Columns, Doubt, Field, Header, Layout }
+import ./header_unit
 import ./reading { Azimuth, Degrees, Distance, Length, Reading, Tilt }
 import ./survey { Backstep, Survey }
+import ./unit { Unit }
 
 part sheet/rules
 
@@ -21,8 +23,14 @@ pub data Problem { key line: Int, fault: Fault }
 
 // `survey` has the rows above the first problem, since the well's course is unknown from there on.
 // `headers` are the lines above the first row that were taken for titles, and `named` has the
-// columns if one of those names all three.
-pub data Sheet { survey: Survey, problems: List<Problem>, headers: List<Int>, named: Columns? }
+// columns if one of those names all three. `unit` is the one that they give for the distances.
+pub data Sheet {
+  survey: Survey,
+  problems: List<Problem>,
+  headers: List<Int>,
+  named: Columns?,
+  unit: Unit?,
+}
 
 data Line { number: Int, content: Str, separator: csv.Separator?, row: List<Text> }
 
@@ -94,6 +102,7 @@ pub fn read(text: Str) -> Sheet {
   first: read Line? = table.rows.first()
   titled = table.headers()
   headers = titled.map(header => header.line)
+  unit = table.unit(titled)
   match columns.lay_out(titled, first?.row.size) {
     :accepted(header) => {
       named = header?.columns()
@@ -107,13 +116,13 @@ pub fn read(text: Str) -> Sheet {
       }
 
       (usable, problems) = table.read_rows(format)
-      Sheet { survey: usable, problems, headers, named }
+      Sheet { survey: usable, problems, headers, named, unit }
     }
 
     // The rows aren't read at all, so that none is blamed for the header.
     :refused(refusals) => {
       problems = refusals.map(it => Problem { line: it.line, fault: :unclear_header(it.doubt) })
-      Sheet { survey: Survey([]), problems, headers, named: none }
+      Sheet { survey: Survey([]), problems, headers, named: none, unit }
     }
   }
 }
@@ -215,6 +224,25 @@ fn Table.header_behind(self, comment: Line) -> Header? {
   first = try @rows.first()
   header = Header(comment.number, uncommented(comment.content), first.content)
   if header.columns() is not none and header.title_count == first.row.size { header } else { none }
+}
+
+// Only the lines that name the most columns have a say, and the lowest of them comes first.
+fn Table.unit(self, headers: [Header]) -> Unit? {
+  titled = headers.filter(header => header.distance_title is not none)
+  most = try titled.map(header => header.name_count()).max()
+  best = titled.filter(header => header.name_count() == most)
+  best.filter_map(header => header_unit.in_title(try header.distance_title)).last()
+    else @unit_below(try best.last())
+}
+
+// Under a header that's behind a #, the line of units may be behind one too.
+fn Table.unit_below(self, header: Header) -> Unit? {
+  is_behind = @comments.any(line => line.number == header.line)
+  var lines = if is_behind { @above + @comments } else { @above }
+  lines.sort_by(line => line.number)
+  at = try lines.find_where(line => line.number == header.line)
+  below = try lines.get(at + 1)
+  header_unit.in_line_below(header, lines[at].content, below.content.replace("#", " "))
 }
 
 const comment_opening = ascii_set("# ")

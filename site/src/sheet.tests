@@ -21,7 +21,7 @@ test "rows read back the same, whatever separates their cells and ends their lin
 test "titles, comments and blank lines aren't rows, but they count as lines" {
   sheet = read("\u{feff}Well 7\nMD (ft),Inc,Azi\n\n0,0,0\n# new tool\n,,\n30,1,45")
   expect sheet.survey.readings.map(reading => reading.line) == [4, 7]
-  expect sheet.headers == [1, 2] and sheet.named?.unit == :feet and sheet.problems.is_empty()
+  expect sheet.headers == [1, 2] and sheet.unit == :feet and sheet.problems.is_empty()
 }
 
 test "a header says which columns to read" {
@@ -42,7 +42,7 @@ test "a title in brackets keeps its own column, unless the first row has no cell
 
 test "a report's titles may have commas in them" {
   sheet = read("MD, ft   TVD, ft   Inc, deg   Azi, deg\n30 29 4 200")
-  expect sheet.named == Columns { tilt: 2, direction: 3, unit: :feet }
+  expect sheet.named == Columns { tilt: 2, direction: 3 } and sheet.unit == :feet
 }
 
 test "titles are counted against the first row, past any comments and other header lines" {
@@ -254,7 +254,8 @@ test "a spaced line of titles with two numbers among them is named as a row" {
 
 test "a header behind a # takes its place among the other header lines, with its unit" {
   sheet = read("# Well 7\n## MD (ft)  Azi  Inc\nft  deg  deg\n30 200 4")
-  expect sheet.headers == [2, 3] and sheet.named == Columns { tilt: 2, direction: 1, unit: :feet }
+  expect sheet.headers == [2, 3] and sheet.named == Columns { tilt: 2, direction: 1 }
+  expect sheet.unit == :feet
   expect rows_in("\t#MD\tAzi\tInc\t\n\t30\t200\t4\t") == [(30, 4, 200)]
   expect rows_in("# \"MD, m\",Azi,Inc\n30,200,4") == [(30, 4, 200)]
 }
@@ -281,4 +282,47 @@ test "a - may fill a cell between decimal commas, and a range in a CSV is still 
   for row in ["0 - 30,30,2,45", "0 - 30, 30, 2, 45", "0 - 30 , 30 , 2 , 45", "0 - 30 m,30,2,45"] {
     expect rows_in("Interval,MD,Inc,Azi\n{row}") == [(30, 2, 45)]
   }
+}
+
+test "the distance's title gives the unit, whichever titles are known" {
+  for header in [
+    "MD (ft),Angle,Heading",
+    "Length (ft),Inc,Azi",
+    "Teufe (ft),Neigung,Richtung\n---,---,---",
+    "MD (ft),Azi,Angle",
+    "MD (ft),Inc,Azi\nDepth,Tilt,Direction",
+    "Depth of casing (m),500\nMD (ft),Angle,Heading",
+  ] {
+    expect read("{header}\n0,0,0").unit == :feet
+  }
+}
+
+test "a caption gives no unit, above the titles or below them" {
+  for header in [
+    "Rig floor 30 ft",
+    "Rig floor 30 ft,Well 7,Iceland",
+    "Depth to water 30 ft,,",
+    "Elevation (ft),700,KB",
+    "Elevations in ft,by gyro,May\nMD,Angle,Heading",
+    "MD,Inc,Azi\nRig floor 30 ft,,",
+    "MD,Inc,Azi\nElevations in ft,,",
+    "MD,Inc,Azi\n# (ft),(deg),(deg)",
+    "MD,Inc,Azi\nWell 7\n(ft),(deg),(deg)",
+  ] {
+    expect read("{header}\n0,0,0").unit is none
+  }
+}
+
+test "a line of units may be behind a #, or have gaps where it lines up with the titles" {
+  for header in [
+    "# Run MD Inc Azi\n# - ft deg deg",
+    "Run,MD,Inc,Azi\n\n# gyro\n,Depth (ft)",
+    "Run  MD  Inc  Azi\n-  (ft below KB)  (deg)  (deg)",
+    "Run  MD    Inc    Azi\n     (ft)  (deg)  (deg)",
+    "MD Inc Azi Run\n(ft) (deg) (deg)",
+  ] {
+    expect read("{header}\n1 0 0 0").unit == :feet
+  }
+
+  expect read("MD  Inc  Azi  Elevation\n              (ft)\n0 0 0 700").unit is none
 }

@@ -52,7 +52,7 @@ pub action open_file(file: File) {
     text = decoded.replace("\r\n", "\n").replace("\r", "\n")
     replace_with(Project {
       text,
-      unit: sheet.read(text).named?.unit else well.unit,
+      unit: sheet.read(text).unit else well.unit,
       limit: well.limit,
     })
   } else {
@@ -63,7 +63,7 @@ pub action open_file(file: File) {
   }
 }
 
-live is_ready = download.is_ready(well.pasted, well.placed)
+live is_ready = download.is_ready(well.pasted, well.placed, well.unit)
 
 fn save(name: Str, table: Str) { download.save(name, table, well.pasted, well.placed, well.unit) }
 

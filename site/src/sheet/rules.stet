@@ -24,7 +24,6 @@ spec fn format_of(table: Table, chosen: Header?) -> Format {
     distance: chosen?.distance else 0,
     tilt: chosen?.tilt else 1,
     direction: chosen?.direction else 2,
-    unit: chosen?.unit,
   }
 
   first_size = table.rows.first()?.row.size else 0
