@@ -1,5 +1,5 @@
 import test_tabs { BrowserTab, css }
-import ./browsing { open_with, table_rows }
+import ./browsing { drop_file, open_with, table_rows }
 
 with test_tabs
 
@@ -190,4 +190,58 @@ test "a number that a comma has cut in the first row is named" {
   tab.type("Survey rows", survey.replace("1,5", "1.5"))
   expect table_rows(tab).size == 2
   expect table_rows(tab)[0] == "2 | 30.00 | 1.50 | 45.00 | 30.00 | 0.39 | 1.50"
+}
+
+// A tilt of 10° and then 20°, towards 45°, whose rows are written with the direction first.
+const swapped_rows = "0 0 0\n1000 45 10\n2000 45 20"
+
+fn expect_unswapped(tab: BrowserTab, last_line: Int) {
+  expect tab.texts(css(".problems li")) == []
+  expect table_rows(tab).last()
+    == "{last_line} | 2,000.00 | 20.00 | 45.00 | 1,959.63 | 345.54 | 0.30"
+}
+
+test "a line break in a quoted title is a space, and the lines keep their numbers" {
+  set_time_limit(120s)
+  header = "\"MD\n(m)\",\"Azimuth\n(deg)\",\"Inclination\n(deg)\""
+  survey = "{header}\n{swapped_rows.replace(" ", ",")}"
+  tab = open_with(survey)
+  expect_unswapped(tab, 7)
+  expect tab.texts(css(".how-read"))
+    == ["Lines 1 to 4 are a header. Distance, tilt and direction are from columns 1, 3 and 2."]
+  drop_file(tab, survey.replace(",", "\t"))
+  expect_unswapped(tab, 7)
+  drop_file(tab, "{survey.replace("(m)", "(ft)")}\n1500,45,20")
+  expect tab.texts(css(".segmented [aria-pressed=true]")) == ["Feet"]
+  expect tab.texts(css(".problems li"))
+    == ["Line 8 The distance 1500 isn't more than the 2000 on line 7."]
+
+  drop_file(tab, "0,0,0\n300,10,45,9\" casing\n600,30,45,7\" liner\n900,20,45")
+  expect table_rows(tab).size == 4 and table_rows(tab)[3].contains(" | 850.51 | ")
+}
+
+test "a no-break space is a space, in the header and in the rows" {
+  tab = open_with("")
+  for (in_header, in_rows) in [("\u{a0}", " "), (" ", "\u{a0}"), ("\u{a0}", "\u{a0}")] {
+    drop_file(tab, "{"MD Azi Inc".replace(" ", in_header)}\n{swapped_rows.replace(" ", in_rows)}")
+    expect_unswapped(tab, 4)
+  }
+}
+
+test "a spaced header with a stray tab, comma or semicolon is obeyed or refused" {
+  set_time_limit(120s)
+  tab = open_with("")
+  for header in [
+    "MD Azi Inc\t",
+    "\tMD  Azi  Inc",
+    "MD Azi Inc Tool, run",
+    "MD (m; RKB)   Azi   Inc",
+  ] {
+    drop_file(tab, "{header}\n{swapped_rows}")
+    expect_unswapped(tab, 4)
+  }
+
+  drop_file(tab, "MD, m Azi, deg Inc, deg\n{swapped_rows}")
+  expect_refused_header(tab)
+  expect tab.has_text(css(".problems li"), "Separate all of its titles in the same way.")
 }
