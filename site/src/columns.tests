@@ -307,3 +307,91 @@ test "the header's unit is the distance's, however it's given and whatever else 
   expect is_read_right(pasted)
   expect pasted.unit == if is_in_title or is_below { some(unit) } else { none }
 }
+
+test "a header reads the same with line breaks in its quoted titles" (
+  drawn: List<Title>,
+  breaks: u8,
+) {
+  set_time_limit(120s)
+  (titles, separator, ending) =
+    (one_of_each(drawn), each(",", "\t", "; ", "  "), each("\n", "\r\n"))
+  quoted = List.filled_by(titles.size, at => {
+    title = titles[at].text
+    if (breaks >> (at % 8)) & 1 == 0 {
+      Text(title)
+    } else {
+      "\"{title.replace(" ", ending)}{ending}(x)\""
+    }
+  })
+
+  header = "Well 7{ending}{quoted.join(separator)}"
+  pasted = sheet.read("{header}{ending}{rows_under(titles, separator)}")
+  last = header.lines().size
+  expect is_read_right(pasted) and pasted.headers == List.filled_by(last, at => at + 1)
+  expect pasted.survey.readings.map(reading => reading.line) == [last + 1, last + 2]
+}
+
+table Space | text: Str {
+  plain     | " "
+  no_break  | "\u{a0}"
+  narrow    | "\u{202f}"
+  figure    | "\u{2007}"
+}
+
+test "a survey reads the same with no-break spaces for any of its spaces" (
+  drawn: List<Title>,
+  spaces: List<Space>,
+) {
+  (titles, separator) = (one_of_each(drawn), each(" ", "  ", " , "))
+  plain =
+    "# gyro\n{titles.map(title => title.text).join(separator)}\n{rows_under(titles, separator)}"
+  var mixed = ""
+  for at, word in plain.split(' ').list() {
+    if at > 0 {
+      mixed.add(if spaces.is_empty() { " " } else { spaces[at % spaces.size].text })
+    }
+
+    mixed.add(word)
+  }
+
+  expect sheet.read(mixed) == sheet.read(plain)
+}
+
+table Stray | text: Str {
+  tab       | "\t"
+  comma     | ","
+  semicolon | ";"
+  listed    | ", "
+  em_space  | "\u{2003}"
+}
+
+// It goes at either end of the line, or in place of one of the spaces or gaps.
+data Slip { stray: Stray, place: u8 }
+
+test "a spaced header is obeyed or refused, wherever it has a stray separator or two" (
+  drawn: List<Title>,
+  slip: Slip,
+  second: Slip?,
+) {
+  set_time_limit(120s)
+
+  // With one title unknown, the header still names two columns.
+  (titles, gap, is_known) = (one_of_each(drawn), each(" ", "  "), each(true, false))
+  var pieces: List<Text> = [""]
+  for title in titles {
+    text = if title.holds == :tilt and not is_known { "Angle" } else { title.text }
+    for word in text.words() { pieces += [Text(word), " "] }
+    pieces[pieces.size - 1] = gap
+  }
+
+  pieces[pieces.size - 1] = ""
+  for it in [slip, second else slip] {
+    pieces[Int(it.place) % (pieces.size / 2 + 1) * 2] = it.stray.text
+  }
+
+  pasted = sheet.read("{pieces.join("")}\n{rows_under(titles, " ")}")
+  if is_refused_at(pasted, 1) { return }
+  expect pasted.survey.readings.map(it => (it.distance, it.azimuth))
+    == written.map(it => (it.0, it.2))
+  expect is_read_right(pasted) or not is_known
+}
