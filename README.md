@@ -325,6 +325,7 @@ has been compared with commercial survey software.
 - **Metres or feet** relabels the numbers, and converts none. Only a download converts them.
 - Distances run from 0 to 100,000, tilts to 180° and directions to 360°, and each is kept to six
   decimals. A distance such as `1,250` is refused, since the comma could mean two things.
+- A no-break space is a space, in the header and in the rows.
 - A file that isn't UTF-8 is read as Latin-1. One in UTF-16 is refused.
 - Each tab keeps its own well, even through a reload. A new tab opens the one that was changed last,
   which is the only one kept between visits. A replaced survey can be undone for 20 seconds.

@@ -1,6 +1,11 @@
 // Splits a pasted line into cells, and reads the numbers in them as people write them.
 import csv
 
+// Without byte order marks, and with a space for each kind of no-break space.
+pub fn plain(text: Str) -> Text {
+  text.replace("\u{feff}", "").replace("\u{a0}", " ").replace("\u{202f}", " ").replace("\u{2007}", " ")
+}
+
 pub fn split(line: Str) -> List<Text> { divide(line).1 }
 
 // Tabs come from spreadsheets, and commas and semicolons from CSV files. It's none for the spaces

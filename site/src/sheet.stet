@@ -54,7 +54,7 @@ data Format {
 
 // The spec functions that these claims name are in sheet/rules.stet.
 pub fn read(text: Str) -> Sheet {
-  spec given = Table(text.replace("\u{feff}", "").lines())
+  spec given = Table(cells.plain(text).lines())
   spec stations = result.survey.readings
 
   // The rows are read by the columns that `lay_out` chose, and each is accounted for.
@@ -97,7 +97,7 @@ pub fn read(text: Str) -> Sheet {
   claim if result.problems.is_empty() { stations.size == given.rows.size }
   claim result.headers == given.headers().map(header => header.line)
 
-  plain = text.replace("\u{feff}", "")
+  plain = cells.plain(text)
   table = Table(plain.lines())
   first: read Line? = table.rows.first()
   titled = table.headers()

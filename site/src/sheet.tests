@@ -156,7 +156,7 @@ test "rows read back the same, whatever remarks follow their numbers" (drawn: Li
 test "a row that can't be read is named, and isn't taken for a comment or a header" {
   expect faults_in("0\t0\t0\n#N/A\t12\t45\n60\t2\t45") == [(2, :not_a_number(:distance, "#N/A"))]
   expect faults_in("0m 15deg 45deg\n30 15 45") == [(1, :not_a_number(:distance, "0m"))]
-  expect faults_in("0\u{a0}15\u{a0}45\n30 15 45").map(fault => fault.0) == [1]
+  expect faults_in("0\u{2009}15\u{2009}45\n30 15 45").map(fault => fault.0) == [1]
 }
 
 // What can happen to a row on its way from a spreadsheet, a report or a web page.
@@ -167,8 +167,8 @@ fn spoil(row: Row, separator: Str) -> Text {
     [Text(error), tilt, azimuth],
     [distance, Text(error), Text(error)],
     ["{distance}m", "{tilt}deg", "{azimuth}deg"],
-    ["{distance}\u{a0}", "{tilt}\u{a0}", azimuth],
-    ["{distance}\u{a0}{tilt}\u{a0}{azimuth}"],
+    ["{distance}\u{2009}", "{tilt}\u{2009}", azimuth],
+    ["{distance}\u{2009}{tilt}\u{2009}{azimuth}"],
     ["{distance}|{tilt}|{azimuth}"],
     ["O{distance}", tilt, azimuth],
     ["{distance} {tilt} no compass; tool stuck"],
@@ -325,4 +325,9 @@ test "a line of units may be behind a #, or have gaps where it lines up with the
   }
 
   expect read("MD  Inc  Azi  Elevation\n              (ft)\n0 0 0 700").unit is none
+}
+
+test "a no-break space between the thousands doesn't get a distance misread" {
+  expect faults_in("1\u{a0}250\t30\t45") == [(1, :not_a_number(:distance, "1 250"))]
+  expect faults_in("0 0 0\n1\u{202f}250 30 45") == [(2, :extra_number(3))]
 }
