@@ -52,6 +52,10 @@ with a name for the direction in it, isn't the tilt.
 - **With tabs, commas or semicolons,** each cell is a title. Cells are only joined in that way if it
   gives as many titles as the first row has cells. Above a row that's separated by spaces, gaps are
   tried before commas, so `MD, m` can be one title.
+- **A line break inside a quoted title is a space,** and the lines keep their numbers. A quote is taken
+  for a stray, and joins no lines, if it isn't closed above the first row, if it's closed in the middle
+  of a word, or if a line's worth of what it quotes is a header by itself. So a title is left in pieces
+  if one of its lines would pass for a row, and that line is named.
 - **Two titles that tie for a column** get a line that names all three refused. The message quotes
   both, and says to retitle the unwanted one `Other`. No line is blamed for disagreeing with it until
   then. There are two exceptions. Of titles that are the same word for word, the first wins: case,

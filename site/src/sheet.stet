@@ -3,6 +3,7 @@ import csv
 import ./cells
 import ./columns { Columns, Doubt, Field, Header, Layout }
 import ./header_unit
+import ./quotes { Unwrapped }
 import ./reading { Azimuth, Degrees, Distance, Length, Reading, Tilt }
 import ./survey { Backstep, Survey }
 import ./unit { Unit }
@@ -54,7 +55,8 @@ data Format {
 
 // The spec functions that these claims name are in sheet/rules.stet.
 pub fn read(text: Str) -> Sheet {
-  spec given = Table(cells.plain(text).lines())
+  spec unwrapped_text = unwrap(text)
+  spec given = Table(unwrapped_text.lines)
   spec stations = result.survey.readings
 
   // The rows are read by the columns that `lay_out` chose, and each is accounted for.
@@ -95,13 +97,14 @@ pub fn read(text: Str) -> Sheet {
 
   // Part of a well never passes for all of it, and no line is taken for a header in silence.
   claim if result.problems.is_empty() { stations.size == given.rows.size }
-  claim result.headers == given.headers().map(header => header.line)
+  claim result.headers
+    == (given.headers().map(header => header.line) + unwrapped_text.run_on).sorted()
 
-  plain = cells.plain(text)
-  table = Table(plain.lines())
+  unwrapped = unwrap(text)
+  table = Table(unwrapped.lines)
   first: read Line? = table.rows.first()
   titled = table.headers()
-  headers = titled.map(header => header.line)
+  headers = (titled.map(header => header.line) + unwrapped.run_on).sorted()
   unit = table.unit(titled)
   match columns.lay_out(titled, first?.row.size) {
     :accepted(header) => {
@@ -125,6 +128,23 @@ pub fn read(text: Str) -> Sheet {
       Sheet { survey: Survey([]), problems, headers, named: none, unit }
     }
   }
+}
+
+fn unwrap(text: Str) -> Unwrapped {
+  plain = cells.plain(text)
+  lines = plain.lines()
+  quotes.unwrap(lines, lines.find_where(content => begins_rows(Line(0, content))) else lines.size)
+}
+
+fn Line.new(number: Int, content: Str) -> Line {
+  (separator, row) = cells.divide(content)
+  Line { number, content, separator, row }
+}
+
+fn Line.is_empty(self) -> Bool { @row.all(cell => cell.is_empty()) }
+
+fn begins_rows(line: Line) -> Bool {
+  not line.is_empty() and not is_comment(line, true) and not is_header(line)
 }
 
 // A wider table is only counted under a header and between commas. Tabs and semicolons don't cut
@@ -151,7 +171,7 @@ fn count_trailing(row: [Text], at: Columns) -> Size {
   after.find_where(cell => cell != "-" and cells.number(cell) is none) else after.size
 }
 
-fn Table.new(lines: [Str]) -> Table {
+fn Table.new(lines: [Text]) -> Table {
   claim every line in result.above { is_line_of(lines, line) }
   claim every line in result.rows { is_line_of(lines, line) }
   claim every line in result.comments {
@@ -177,9 +197,8 @@ fn Table.new(lines: [Str]) -> Table {
 
   var above = List<Line>(), comments = List<Line>(), rows = List<Line>()
   for index, content in lines {
-    (separator, row) = cells.divide(content)
-    line = Line { number: index + 1, content, separator, row }
-    if line.row.all(cell => cell.is_empty()) { continue }
+    line = Line(index + 1, content)
+    if line.is_empty() { continue }
     if is_comment(line, rows.is_empty()) {
       if rows.is_empty() { comments.push(line) }
     } else if rows.is_empty() and is_header(line) {

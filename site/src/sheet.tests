@@ -331,3 +331,28 @@ test "a no-break space between the thousands doesn't get a distance misread" {
   expect faults_in("1\u{a0}250\t30\t45") == [(1, :not_a_number(:distance, "1 250"))]
   expect faults_in("0 0 0\n1\u{202f}250 30 45") == [(2, :extra_number(3))]
 }
+
+test "a quoted title may have several line breaks, quotes of its own, or a # to begin a line" {
+  for header in [
+    "\"Run\n#\",\"Measured\n\nDepth\n(m)\",Azi,Inc",
+    "\"9\"\"\ncasing\",MD,\"Azi \"\"grid\"\"\n(deg)\",Inc",
+    "#,\"MD\n(m)\",\"Azi\n(deg)\",\"Inc\n(deg)",
+    "# \"Drift Direction\n(deg)\",\"MD\n(m)\",\"Azi\n(deg)\",Inc",
+    "\"Vertical\nDepth\",Depth,Azi,Inc",
+  ] {
+    expect rows_in("{header}\n1,30,200,4") == [(30, 4, 200)]
+  }
+}
+
+test "a stray quote above the rows takes no header and no row with it" {
+  for text in [
+    "\"Well 7\nMD,Azi,Inc\n30,200,4,9\"",
+    "\"Well 7\nMD,Azi,Inc\nCasing 9\"\n30,200,4",
+    "\"Well 7\nMD,Azi,Inc,Casing 9\"\n30,200,4",
+    "\"MD,Azi,Inc\nCasing 9\"\n30,200,4",
+    "Casing 9 \"\n\"MD\",\"Azi\",\"Inc\"\n30,200,4",
+    "MD,Azi,Inc,\"Note\n30,200,4,shoe\"",
+  ] {
+    expect rows_in(text) == [(30, 4, 200)]
+  }
+}

@@ -2,7 +2,7 @@
 // agree.
 part of sheet
 
-spec fn is_line_of(lines: [Str], line: Line) -> Bool {
+spec fn is_line_of(lines: [Text], line: Line) -> Bool {
   1 <= line.number <= lines.size
     and line.content == lines[line.number - 1]
     and line.separator == cells.separator_of(line.content)
