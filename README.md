@@ -52,6 +52,12 @@ with a name for the direction in it, isn't the tilt.
 - **With tabs, commas or semicolons,** each cell is a title. Cells are only joined in that way if it
   gives as many titles as the first row has cells. Above a row that's separated by spaces, gaps are
   tried before commas, so `MD, m` can be one title.
+- **A spaced header with a stray tab, comma or semicolon** is read by its spaces, if that names more
+  columns, or puts as many elsewhere when the stray's cells don't match the first row's. A stray at
+  either end is passed over. With one among its titles, a line that names all three is obeyed if they're
+  its first three titles, and is otherwise refused. But beside a full header it's a caption, unless it
+  has a title for each cell, and over three cells it may name them in the usual order. Strays are missed
+  if they cut the line into three titles or more, and the rows have that same separator.
 - **A line break inside a quoted title is a space,** and the lines keep their numbers. A quote is taken
   for a stray, and joins no lines, if it isn't closed above the first row, if it's closed in the middle
   of a word, or if a line's worth of what it quotes is a header by itself. So a title is left in pieces

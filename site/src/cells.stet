@@ -69,6 +69,16 @@ fn has_dash_among_decimals(line: Str) -> Bool {
   opening.has("-") and opening.any(word => word.has(','))
 }
 
+// The line with only spaces between its words. A tab is as good as a gap of two.
+pub fn respaced(line: Str) -> Text {
+  var spaced = ""
+  for c in line.replace("\t", "  ").replace(", ", " ").replace("; ", " ").chars {
+    spaced.push_char(if c.is_space() or c is ',' | ';' | '|' { ' ' } else { c })
+  }
+
+  spaced
+}
+
 // The parts of a line between its gaps of two or more spaces.
 pub fn split_at_gaps(line: Str) -> List<Text> {
   line.split_text("  ").map(part => Text(part.trim())).filter(part => not part.is_empty())
@@ -97,12 +107,7 @@ pub fn begins_with_error(line: Str) -> Bool { errors.any(error => line.trim().st
 // Whether its first two words are numbers, or its first three each begin with a digit, as in
 // "30m 2deg 45deg". A word may end at any kind of space or separator, even one that cells don't.
 pub fn begins_with_figures(line: Str) -> Bool {
-  var spaced = ""
-  for c in line.chars {
-    spaced.push_char(if c.is_space() or c is ',' | ';' | '|' { ' ' } else { c })
-  }
-
-  found = words(spaced)
+  found = words(respaced(line))
   (found.size >= 2 and found[..2].all(word => number(word) is not none))
     or (found.size >= 3 and found[..3].all(word => word[0].is_digit()))
 }

@@ -12,7 +12,8 @@ pub data Tie { field: Field, first: Text, second: Text }
 
 // A line above the rows, and where it puts each column that it names. `width` is how many cells it
 // was split into, of which several may make one title. `distance_title` is none if the line doesn't
-// seem to title that column.
+// seem to title that column. `is_mixed` is for a spaced line with another separator among its
+// titles.
 pub data Header {
   line: Int,
   distance: Size?,
@@ -23,6 +24,7 @@ pub data Header {
   title_count: Size,
   width: Size,
   separator: csv.Separator?,
+  is_mixed: Bool = false,
 }
 
 const directions: [Str] = ["az", "azi", "azm", "azim", "azimuth", "direction", "dir", "bearing"]
@@ -63,6 +65,38 @@ fn look_like_titles(titles: [Text], distance: Size?) -> Bool {
   (distance is not none or has_three)
     and not cells.has_digit(title)
     and titles.all(it => cells.number(it) is none)
+}
+
+// A stray tab, comma or semicolon gets a spaced header split in the wrong places. So this reads the
+// line by its spaces too, and keeps that if it shows the first reading to be wrong. `full_count` is
+// how many of the header's lines name all three columns at the first reading.
+pub fn Header.despite_strays(line: Int, content: Str, first_row: Str?, full_count: Int) -> Header {
+  written = Header(line, content, first_row)
+  (row_separator, row) = cells.divide(first_row else return written)
+  filled = cells.split(content).count(cell => not cell.is_empty())
+  if not written.is_spaced() and written.separator == row_separator and filled >= 3 {
+    return written
+  }
+
+  is_mixed = not written.is_spaced() and filled > 1
+  spaced = Header { ..Header(line, cells.respaced(content), first_row), is_mixed }
+  if not spaced.corrects(written, row.size) { return written }
+
+  // Beside a full header, a sentence that mentions the columns is only a caption.
+  is_beside_full = full_count > if written.columns() is none { 0 } else { 1 }
+  is_caption = is_beside_full and spaced.title_count != row.size and not spaced.names_first_three()
+  if is_caption { written } else { spaced }
+}
+
+fn Header.corrects(self, written: Header, cell_count: Size) -> Bool {
+  is_same = (@distance, @tilt, @direction) == (written.distance, written.tilt, written.direction)
+  if is_same or not @names_several() { return false }
+
+  // Three cells can be read in only one way under "Depth, tilt and direction".
+  is_in_order = @columns() is some(at) and at.distance < at.tilt < at.direction
+  if is_in_order and cell_count == 3 and not @names_first_three() { return false }
+  fits_row = not written.is_spaced() and written.title_count == cell_count
+  @name_count() > written.name_count() or (@name_count() == written.name_count() and not fits_row)
 }
 
 // Any line that names the direction passes this, which is far quicker than reading its titles.
@@ -115,6 +149,10 @@ pub fn Header.name_count(self) -> Int { [@distance, @tilt, @direction].count(at 
 
 pub fn Header.names_several(self) -> Bool { @name_count() >= 2 }
 
+fn Header.names_first_three(self) -> Bool {
+  @columns() is some(at) and at.distance < 3 and at.tilt < 3 and at.direction < 3
+}
+
 fn Header.is_spaced(self) -> Bool { @separator is none }
 
 fn Header.agrees_with(self, used: Columns) -> Bool {
@@ -126,6 +164,7 @@ fn Header.agrees_with(self, used: Columns) -> Bool {
 // Why the page can't tell which column is which.
 pub type Doubt =
   | miscounted(titles: Size, cells: Size)
+  | mixed
   | tied(Tie)
   | unnamed(Field)
   | contradicts(line: Int)
@@ -158,9 +197,10 @@ spec fn is_tied(header: Header, cell_count: Size?) -> Bool {
 
 // `cell_count` is that of the first row, if there is one.
 pub fn lay_out(headers: [Header], cell_count: Size?) -> Layout {
-  // Spaces may have cut a title in two, which would shift every column after it.
+  // Spaces may have cut a title in two, which would shift every column after it. With another
+  // separator among them, even the right number of titles may be chance.
   claim if result is :accepted(some(header)) and header.is_spaced() and cell_count is some(count) {
-    header.title_count == count
+    (header.title_count == count and not header.is_mixed)
       or [header.distance, header.tilt, header.direction].all(it => it is some(at) and at < 3)
   }
 
@@ -201,6 +241,7 @@ pub fn lay_out(headers: [Header], cell_count: Size?) -> Layout {
   claim if headers is [only]
       and count_named(only) == 3
       and only.title_count == cell_count
+      and not only.is_mixed
       and only.tie is none {
     result == :accepted(only)
   }
@@ -232,10 +273,10 @@ pub fn lay_out(headers: [Header], cell_count: Size?) -> Layout {
 }
 
 fn Header.miscount(self, cell_count: Size?) -> Doubt? {
-  (at, count) = (try @columns(), try cell_count)
-  come_first = at.distance < 3 and at.tilt < 3 and at.direction < 3
-  if not @is_spaced() or @title_count == count or come_first { return none }
-  :miscounted(@title_count, count)
+  count = try cell_count
+  if @columns() is none or not @is_spaced() or @names_first_three() { return none }
+  if @is_mixed { return :mixed }
+  if @title_count == count { none } else { :miscounted(@title_count, count) }
 }
 
 // Where spaces may have cut a title, the rival could be just a word of it, as in "Closure Azimuth".

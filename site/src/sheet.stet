@@ -213,26 +213,34 @@ fn Table.new(lines: [Text]) -> Table {
 
 // The lines that have a say in which column is which, in their order.
 fn Table.headers(self) -> List<Header> {
-  spec is_named = @above.any(line => @header_on(line).columns() is not none)
-  claim every line in @above { result.has(@header_on(line)) }
+  spec full_count = @count_full()
+  spec is_named = @above.any(line => @header_on(line, full_count).columns() is not none)
+  claim every line in @above { result.has(@header_on(line, full_count)) }
   claim every line in @comments {
     if not is_named and @header_behind(line) is some(header) { result.has(header) }
   }
 
   claim every header in result {
-    @above.any(line => @header_on(line) == header)
+    @above.any(line => @header_on(line, full_count) == header)
       or (not is_named and @comments.any(line => @header_behind(line) == header))
   }
 
-  var found = @above.map(line => @header_on(line))
+  count = @count_full()
+  var found = @above.map(line => @header_on(line, count))
   if found.any(header => header.columns() is not none) { return found }
   found += @comments.filter_map(line => @header_behind(line))
   found.sort_by(header => header.line)
   found
 }
 
-fn Table.header_on(self, line: Line) -> Header {
-  Header(line.number, line.content, @rows.first()?.content)
+fn Table.count_full(self) -> Int {
+  @above.count(
+    line => Header(line.number, line.content, @rows.first()?.content).columns() is not none
+  )
+}
+
+fn Table.header_on(self, line: Line, full_count: Int) -> Header {
+  Header.despite_strays(line.number, line.content, @rows.first()?.content, full_count)
 }
 
 // It's none unless the comment names all three columns, and has a title for each cell of the first
@@ -241,7 +249,7 @@ fn Table.header_behind(self, comment: Line) -> Header? {
   // Thousands of rows may have been commented out.
   if not columns.may_name_direction(comment.content) { return none }
   first = try @rows.first()
-  header = Header(comment.number, uncommented(comment.content), first.content)
+  header = Header.despite_strays(comment.number, uncommented(comment.content), first.content, 0)
   if header.columns() is not none and header.title_count == first.row.size { header } else { none }
 }
 

@@ -356,3 +356,31 @@ test "a stray quote above the rows takes no header and no row with it" {
     expect rows_in(text) == [(30, 4, 200)]
   }
 }
+
+test "a stray is passed over at either end of a spaced header, or if the three come first" {
+  expect rows_in("\tMD TVD Azi Inc,\n30 29 200 4") == [(30, 4, 200)]
+  for header in ["MD Azi\tInc", "# MD Azi Inc\t", "MD Azi Inc,,", "MD,Azi,Inc\t", "MD|Azi|Inc"] {
+    expect rows_in("{header}\n30,200,4") == [(30, 4, 200)]
+  }
+
+  for header in ["MD TVD\tAzi\tInc", "Depth, inclination and azimuth", "# MD TVD; Azi Inc"] {
+    expect faults_in("{header}\n30 29 200 4") == [(1, :unclear_header(:mixed))]
+  }
+}
+
+test "a header with a stray has to agree with the other header lines" {
+  expect faults_in("MD Azi Inc\t\nMD Inc Azi\n30 20 4") == [(1, :unclear_header(:contradicts(2)))]
+}
+
+test "a caption's commas, or those between titles that aren't known, aren't strays" {
+  for header in [
+    "Depth from rig floor, tilt and azimuth by gyro\nMD,Inc,Azi",
+    "Depth, tilt and direction",
+    "Hole Depth,Hole Inclination,Hole Azimuth",
+    "Meas. Depth\tInclination\tAzimuth",
+  ] {
+    expect rows_in("{header}\n{each("30,4,200", "30 4 200")}") == [(30, 4, 200)]
+  }
+
+  expect rows_in("MD,Angle,Heading,Closure Azimuth\n30,4,200,199") == [(30, 4, 200)]
+}

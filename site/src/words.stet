@@ -82,6 +82,7 @@ pub fn fault(what: Fault) -> Text {
 fn advice(doubt: Doubt) -> Text {
   match doubt {
     :miscounted(titles, cells) => "This header reads as {titles} titles, but the first row has {cells.with_noun("cell", "cells")}. Give each cell one title, with two or more spaces between titles and single spaces within them."
+    :mixed => "This header has spaces between some titles, and a tab, comma or semicolon as well. Separate all of its titles in the same way. If this line isn't a header, remove it."
     :tied(tie) => "“{tie.first}” and “{tie.second}” could both be the {tie.field.name}. Change the title of the one you don't want to “Other”."
     :unnamed(field) => "It knows none of these titles for the {field.name}. Change that column's title to “{usual_title(field)}”. If this line isn't a header, put a # before it."
     :contradicts(line) =>
