@@ -384,3 +384,12 @@ test "a caption's commas, or those between titles that aren't known, aren't stra
 
   expect rows_in("MD,Angle,Heading,Closure Azimuth\n30,4,200,199") == [(30, 4, 200)]
 }
+
+test "a spaced header isn't overruled because its gaps or its words fall in step by chance" {
+  expect rows_in("MD Azi  Inc  Tool\n30 200 4") == [(30, 4, 200)]
+  for header in ["MD Grid Azimuth Angle", "MD ft Azi Angle"] {
+    expect faults_in("{header}\n30 20 4") == [(1, :unclear_header(:unnamed(:tilt)))]
+  }
+
+  expect rows_in("MD Angle Azi Remarks\n30 4 200") == [(30, 4, 200)]
+}
