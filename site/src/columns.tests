@@ -357,6 +357,14 @@ test "a survey reads the same with no-break spaces for any of its spaces" (
   expect sheet.read(mixed) == sheet.read(plain)
 }
 
+// If the tilt's title isn't known, the header only speaks for the other two columns.
+fn is_obeyed_or_refused(pasted: Sheet, is_tilt_known: Bool) -> Bool {
+  others = pasted.survey.readings.map(it => (it.distance, it.azimuth))
+  is_read_right(pasted)
+    or is_refused_at(pasted, 1)
+    or (not is_tilt_known and others == written.map(it => (it.0, it.2)))
+}
+
 table Stray | text: Str {
   tab       | "\t"
   comma     | ","
@@ -389,9 +397,19 @@ test "a spaced header is obeyed or refused, wherever it has a stray separator or
     pieces[Int(it.place) % (pieces.size / 2 + 1) * 2] = it.stray.text
   }
 
-  pasted = sheet.read("{pieces.join("")}\n{rows_under(titles, " ")}")
-  if is_refused_at(pasted, 1) { return }
-  expect pasted.survey.readings.map(it => (it.distance, it.azimuth))
-    == written.map(it => (it.0, it.2))
-  expect is_read_right(pasted) or not is_known
+  expect is_obeyed_or_refused(sheet.read("{pieces.join("")}\n{rows_under(titles, " ")}"), is_known)
+}
+
+test "three titles are obeyed or refused, in any order and whichever of their gaps are wide" {
+  set_time_limit(120s)
+  usual = [Title.md, :inc, :azi]
+  titles = one_of_each([usual[each(0..3)], usual[each(0..3)]])
+
+  // The rows have no cells for the last titles, as with remarks.
+  var header = ""
+  for text in titles.map(title => title.text) + List.filled(each(0..3), "Note") {
+    header.add("{text}{each(" ", "  ", "\t")}")
+  }
+
+  expect is_obeyed_or_refused(sheet.read("{header}\n{rows_under(titles, " ")}"), true)
 }
