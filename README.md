@@ -49,11 +49,15 @@ with a name for the direction in it, isn't the tilt.
   then names all three columns, it's trusted only where it has as many titles as the first row has
   cells, or where those three are its first three titles. If not, it's refused. So
   `Grid Azimuth` needs the wider gaps round it.
+- **Gaps or words can fall in step with the cells by chance.** That's caught where one of the first two
+  titles opens with the names of two columns, as in `MD Azi  Inc  Tool`, and where True, Grid, Closure,
+  `m` or `ft` would be taken for the tilt's title, as in `MD Grid Azimuth Angle`. It's missed otherwise,
+  as in `MD  TVD Inc  Azi  Tool` over four cells, and the first three columns are read, with a note.
 - **With tabs, commas or semicolons,** each cell is a title. Cells are only joined in that way if it
   gives as many titles as the first row has cells. Above a row that's separated by spaces, gaps are
   tried before commas, so `MD, m` can be one title.
-- **A spaced header with a stray tab, comma or semicolon** is read by its spaces, if that names more
-  columns, or puts as many elsewhere when the stray's cells don't match the first row's. A stray at
+- **A spaced header with a stray tab, comma or semicolon** is read by its spaces, if that names as many
+  columns or more, unless its separators give all three and a title for each cell. A stray at
   either end is passed over. With one among its titles, a line that names all three is obeyed if they're
   its first three titles, and is otherwise refused. But beside a full header it's a caption, unless it
   has a title for each cell, and over three cells it may name them in the usual order. Strays are missed

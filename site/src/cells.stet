@@ -69,11 +69,11 @@ fn has_dash_among_decimals(line: Str) -> Bool {
   opening.has("-") and opening.any(word => word.has(','))
 }
 
-// The line with only spaces between its words. A tab is as good as a gap of two.
+// The line with only spaces between its words. The space after a comma doesn't make a wide gap.
 pub fn respaced(line: Str) -> Text {
   var spaced = ""
-  for c in line.replace("\t", "  ").replace(", ", " ").replace("; ", " ").chars {
-    spaced.push_char(if c.is_space() or c is ',' | ';' | '|' { ' ' } else { c })
+  for c in line.replace(", ", " ").replace("; ", " ").chars {
+    spaced.push_char(if c.is_space() or c is ',' | ';' { ' ' } else { c })
   }
 
   spaced
@@ -107,7 +107,7 @@ pub fn begins_with_error(line: Str) -> Bool { errors.any(error => line.trim().st
 // Whether its first two words are numbers, or its first three each begin with a digit, as in
 // "30m 2deg 45deg". A word may end at any kind of space or separator, even one that cells don't.
 pub fn begins_with_figures(line: Str) -> Bool {
-  found = words(respaced(line))
+  found = words(respaced(line.replace("|", " ")))
   (found.size >= 2 and found[..2].all(word => number(word) is not none))
     or (found.size >= 3 and found[..3].all(word => word[0].is_digit()))
 }

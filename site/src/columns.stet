@@ -38,16 +38,20 @@ pub fn Header.new(line: Int, content: Str, first_row: Str?) -> Header {
   (distance, distance_tie) = choose(titles, :distance)
   (tilt, tilt_tie) = choose(titles, :tilt)
   (direction, direction_tie) = choose(titles, :direction)
+  separator = cells.separator_of(content)
+  is_shifted = separator is none
+    and (distance, tilt, direction) is (some(0), none, some(2))
+    and has_false_second(titles, first_row.map(row => cells.split(row).size))
   var header = Header {
     line,
     distance,
     tilt,
-    direction,
+    direction: if is_shifted { 1 } else { direction },
     distance_title: titles.get(distance else 0),
     tie: distance_tie else tilt_tie else direction_tie,
     title_count: titles.size,
     width,
-    separator: cells.separator_of(content),
+    separator,
   }
 
   if not header.names_several() and not look_like_titles(titles, distance) {
@@ -90,13 +94,14 @@ pub fn Header.despite_strays(line: Int, content: Str, first_row: Str?, full_coun
 
 fn Header.corrects(self, written: Header, cell_count: Size) -> Bool {
   is_same = (@distance, @tilt, @direction) == (written.distance, written.tilt, written.direction)
-  if is_same or not @names_several() { return false }
+  if (is_same and not written.is_spaced()) or not @names_several() { return false }
 
   // Three cells can be read in only one way under "Depth, tilt and direction".
   is_in_order = @columns() is some(at) and at.distance < at.tilt < at.direction
   if is_in_order and cell_count == 3 and not @names_first_three() { return false }
-  fits_row = not written.is_spaced() and written.title_count == cell_count
-  @name_count() > written.name_count() or (@name_count() == written.name_count() and not fits_row)
+  is_clear =
+    not written.is_spaced() and written.name_count() == 3 and written.title_count == cell_count
+  not is_clear and @name_count() >= written.name_count()
 }
 
 // Any line that names the direction passes this, which is far quicker than reading its titles.
@@ -309,12 +314,34 @@ fn titles_in(content: Str, first_row: Str?) -> (List<Text>, Size) {
   may_have_gaps = separator is none
     or (separator == ',' and first_row is some(row) and cells.separator_of(row) is none)
   by_gaps = cells.split_at_gaps(content)
-  if may_have_gaps and by_gaps.size == cell_count { return (by_gaps, by_gaps.size) }
+  if may_have_gaps and by_gaps.size == cell_count and not run_together(by_gaps) {
+    return (by_gaps, by_gaps.size)
+  }
 
   parts = cells.split(content)
   joined = join_titles(parts)
   is_joined = separator is none or joined.size == cell_count
   (if is_joined { joined } else { parts }, parts.size)
+}
+
+// Gaps can give a title for each cell by chance, as in "MD Azi  Inc  Tool". That only does harm if
+// those titles would get the first three columns read.
+fn run_together(titles: [Text]) -> Bool {
+  named = Field.all.filter_map(field => some((Int(field), try choose(titles, field).0)))
+  is_unheeded = named.size < 2 or (named.size == 2 and named.all(((usual, at)) => at == usual))
+  is_unheeded and titles[..min(titles.size, 2)].any(title => {
+    opening = title.words().list()
+    opening.size >= 2
+      and Field.all.count(field => opening[..2].any(word => rank(word, field) > 0)) == 2
+  })
+}
+
+// In "MD Grid Azimuth Angle" or "MD ft Azi Angle", the second word is no title, and the direction
+// only seems to be third.
+fn has_false_second(titles: [Text], cell_count: Size?) -> Bool {
+  cell_count is some(count)
+    and titles.size > count
+    and words_in(titles.get(1) else "") is ["true" | "grid" | "closure" | "m" | "ft"]
 }
 
 // A header that was split at its spaces has cells such as "(m)" that belong to the title before

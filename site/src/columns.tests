@@ -358,11 +358,16 @@ test "a survey reads the same with no-break spaces for any of its spaces" (
 }
 
 // If the tilt's title isn't known, the header only speaks for the other two columns.
-fn is_obeyed_or_refused(pasted: Sheet, is_tilt_known: Bool) -> Bool {
-  others = pasted.survey.readings.map(it => (it.distance, it.azimuth))
-  is_read_right(pasted)
-    or is_refused_at(pasted, 1)
-    or (not is_tilt_known and others == written.map(it => (it.0, it.2)))
+fn is_obeyed_or_refused(header: Str, titles: [Title], is_tilt_known: Bool) -> Bool {
+  pasted = sheet.read("{header}\n{rows_under(titles, " ")}")
+  if is_refused_at(pasted, 1) { return true }
+
+  // Two strays can make a header of plainly three cells, under which a fourth number is named.
+  at = pasted.named else Columns {}
+  pasted.problems.all(problem => problem.fault == :extra_number(3) and titles.size > 3)
+    and titles[at.distance].holds == :distance
+    and (titles[at.tilt].holds == :tilt or not is_tilt_known)
+    and titles[at.direction].holds == :direction
 }
 
 table Stray | text: Str {
@@ -397,7 +402,7 @@ test "a spaced header is obeyed or refused, wherever it has a stray separator or
     pieces[Int(it.place) % (pieces.size / 2 + 1) * 2] = it.stray.text
   }
 
-  expect is_obeyed_or_refused(sheet.read("{pieces.join("")}\n{rows_under(titles, " ")}"), is_known)
+  expect is_obeyed_or_refused(pieces.join(""), titles, is_known)
 }
 
 test "three titles are obeyed or refused, in any order and whichever of their gaps are wide" {
@@ -411,5 +416,5 @@ test "three titles are obeyed or refused, in any order and whichever of their ga
     header.add("{text}{each(" ", "  ", "\t")}")
   }
 
-  expect is_obeyed_or_refused(sheet.read("{header}\n{rows_under(titles, " ")}"), true)
+  expect is_obeyed_or_refused(header, titles, true)
 }

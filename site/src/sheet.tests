@@ -359,7 +359,7 @@ test "a stray quote above the rows takes no header and no row with it" {
 
 test "a stray is passed over at either end of a spaced header, or if the three come first" {
   expect rows_in("\tMD TVD Azi Inc,\n30 29 200 4") == [(30, 4, 200)]
-  for header in ["MD Azi\tInc", "# MD Azi Inc\t", "MD Azi Inc,,", "MD,Azi,Inc\t", "MD|Azi|Inc"] {
+  for header in ["MD Azi\tInc", "# MD Azi Inc\t", "MD Azi Inc,,", "MD,Azi,Inc\t"] {
     expect rows_in("{header}\n30,200,4") == [(30, 4, 200)]
   }
 
@@ -382,6 +382,7 @@ test "a caption's commas, or those between titles that aren't known, aren't stra
     expect rows_in("{header}\n{each("30,4,200", "30 4 200")}") == [(30, 4, 200)]
   }
 
+  expect rows_in("MD | Azi | Inc\n30 | 200 | 4") == [(30, 4, 200)]
   expect rows_in("MD,Angle,Heading,Closure Azimuth\n30,4,200,199") == [(30, 4, 200)]
 }
 
@@ -392,4 +393,15 @@ test "a spaced header isn't overruled because its gaps or its words fall in step
   }
 
   expect rows_in("MD Angle Azi Remarks\n30 4 200") == [(30, 4, 200)]
+}
+
+test "a spaced header is refused where its strays make titles of the right number by chance" {
+  for text in [
+    "Grid\tAzimuth  Angle\u{2003}Measured Depth\n200 4 30",
+    "Distance, along well, Grid Azimuth Angle\n30 20 4",
+    "MD  Azi\tInc  Note\t\n30 20 4",
+    "Closure Direction TVD Inc MD\u{2003}Azi\n199 29 4 30 200",
+  ] {
+    expect rows_in(text).is_empty() and faults_in(text).map(fault => fault.0) == [1]
+  }
 }
