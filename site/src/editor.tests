@@ -245,3 +245,27 @@ test "a spaced header with a stray tab, comma or semicolon is obeyed or refused"
   expect_refused_header(tab)
   expect tab.has_text(css(".problems li"), "Separate all of its titles in the same way.")
 }
+
+test "a row that a cell of two words has shifted is named, until they're joined" {
+  set_time_limit(120s)
+  survey = "MD  Tool  Inc  Azi  TVD\n0  Gyro  0  0  0\n1000  Gyro 2  30  45  954.9"
+  tab = open_with(survey)
+  expect tab.texts(css(".problems li")) == [
+    "Line 3 This row has more numbers than the first row, on line 2. If a cell has two words, join them, or separate the cells with tabs or commas.",
+  ]
+  expect tab.is_disabled("Download")
+  drop_file(tab, survey.replace("Gyro 2", "Gyro2"))
+  expect table_rows(tab).last() == "3 | 1,000.00 | 30.00 | 45.00 | 954.93 | 255.87 | 0.90"
+  drop_file(
+    tab,
+    "MD  Tool  CL  Inc  Azi\n0  MWD  0  0  0\n30  MWD  30  2  45\n60  Drop gyro  30  4  45",
+  )
+  expect tab.texts(css(".problems li button")) == ["Line 4"]
+  for good in [
+    "MD Inc Azi TVD DLS\n0 0 0 0\n1000 30 45 954.9 0.9",
+    "MD Tool Inc Azi\n0 Gyro 0 0\n1000 Gyro 30 45 run 2",
+  ] {
+    drop_file(tab, good)
+    expect tab.texts(css(".problems li")) == [] and table_rows(tab).size == 2
+  }
+}
