@@ -418,3 +418,21 @@ test "three titles are obeyed or refused, in any order and whichever of their ga
 
   expect is_obeyed_or_refused(header, titles, true)
 }
+
+test "a spaced row with a cell of several words is read right or named" (
+  drawn: List<Title>,
+  pick: u8,
+) {
+  set_time_limit(120s)
+  var titles = one_of_each(drawn)
+  at = Int(pick) % (titles.size + 1)
+  titles.insert(at, :tvd)
+  (separator, cell) = (each(" ", "   "), each("Gyro 2", "Drop gyro", "2 7", "Run 2 of 3", "1 - 2"))
+  rows = rows_under(titles, separator).lines().map(line => Text(line))
+  var last = cells.split(rows[1])
+  last[at] = cell
+  header = titles.map(title => title.text).join("  ")
+  pasted = sheet.read("{header}\n{rows[0]}\n{last.join(separator)}")
+  expect is_read_right(pasted)
+    or (pasted.problems.map(problem => problem.line) == [3] and pasted.survey.readings.size == 1)
+}

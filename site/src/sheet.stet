@@ -67,10 +67,10 @@ pub fn read(text: Str) -> Sheet {
       and stops_at_the_first(given.rows, format, result.problems, stations)
   }
 
-  // A row that a blank cell may have shifted is named, and never becomes a station.
+  // A row that a blank cell or one of two words may have shifted is named, and is never a station.
   claim if layout_of(given) is :accepted(header) {
     every row in given.rows {
-      if is_short(row, format_of(given, header)) {
+      if is_short(row, format_of(given, header)) or is_long(row, format_of(given, header)) {
         result.problems.any(problem => problem.line == row.number)
           and stations.all(station => station.line != row.number)
       }

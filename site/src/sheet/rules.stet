@@ -52,6 +52,13 @@ spec fn is_short(line: Line, format: Format) -> Bool {
     and count_trailing(line.row, format.at) < format.trailing
 }
 
+// A cell of two words can only shift the three columns if there's another column before one of them.
+spec fn is_long(line: Line, format: Format) -> Bool {
+  line.separator is none
+    and not (format.at.distance < 3 and format.at.tilt < 3 and format.at.direction < 3)
+    and count_trailing(line.row, format.at) > format.trailing
+}
+
 // What a row says when it's read by these columns. It's none if the row can't be used.
 spec fn reading_on(line: Line, format: Format) -> Reading? {
   opaque
