@@ -205,9 +205,9 @@ A spreadsheet's error shouldn't begin a comment, but that's only proved for `#N/
 `#DIV/0!`, `#NAME?`, `#NUM!` and `#NULL!`. Today a row that begins with any other is left out without
 being named. The reason that's given for a bad row is only tested.
 
-**A short row that's separated by spaces never becomes a station.** That's proved, and so is that it's
-named unless the header is refused. But not every blank cell makes its row short. “What was decided”,
-below, gives the count and what it misses.
+**A short or long row that's separated by spaces never becomes a station.** That's proved, and so is
+that it's named unless the header is refused. But not every blank cell makes its row short, nor every
+cell of two words makes it long. “What was decided”, below, gives the count and what it misses.
 
 **A header that names at least two of the three columns is obeyed or refused, and never overruled.**
 That's proved for each line in which the page recognises two or three titles, unless it's a caption or
@@ -319,6 +319,12 @@ has been compared with commercial survey software.
   every row below a first one that has a number too many. It misses a blank in the first row, and
   those in any row that has no more blanks than the first. It also misses one where no number follows
   the three columns in the first row, or where a remark that opens with a number makes up the count.
+- **A long row is named too, unless the three columns are the table's first three,** since a cell of
+  two words shifts the rest. It has more by that count than the first row, and is told to join the
+  cell's words, or to use tabs or commas. That also names a good row which fills a column that the first
+  row leaves off, or whose remark opens with a number. It misses two words in the first row if the
+  header's titles still match its cells, and in any row where a blank cell makes up for them. It can miss
+  a cell such as `Run 2 of 3`, whose `of` passes for the start of a remark.
 - **A number after the last column is named,** since a comma or a space may have cut one in two. That
   goes for a table of three columns, and for a wider one with a header and commas. Where commas
   separate both a row and a header that names all three columns, a number just beyond the header's

@@ -7,6 +7,8 @@ pub type Field = distance | tilt | direction
 // Each is a position among a row's cells.
 pub data Columns { distance: Size = 0, tilt: Size = 1, direction: Size = 2 }
 
+pub fn Columns.come_first(self) -> Bool { @distance < 3 and @tilt < 3 and @direction < 3 }
+
 // Two different titles, as they're written, that are equally good for one column.
 pub data Tie { field: Field, first: Text, second: Text }
 
@@ -154,9 +156,7 @@ pub fn Header.name_count(self) -> Int { [@distance, @tilt, @direction].count(at 
 
 pub fn Header.names_several(self) -> Bool { @name_count() >= 2 }
 
-fn Header.names_first_three(self) -> Bool {
-  @columns() is some(at) and at.distance < 3 and at.tilt < 3 and at.direction < 3
-}
+fn Header.names_first_three(self) -> Bool { @columns() is some(at) and at.come_first() }
 
 fn Header.is_spaced(self) -> Bool { @separator is none }
 

@@ -427,7 +427,7 @@ test "a spaced row with a cell of several words is read right or named" (
   var titles = one_of_each(drawn)
   at = Int(pick) % (titles.size + 1)
   titles.insert(at, :tvd)
-  (separator, cell) = (each(" ", "   "), each("Gyro 2", "Drop gyro", "2 7", "Run 2 of 3", "1 - 2"))
+  (separator, cell) = (each(" ", "   "), each("Gyro 2", "Drop gyro", "2 7", "Drop gyro 2", "1 - 2"))
   rows = rows_under(titles, separator).lines().map(line => Text(line))
   var last = cells.split(rows[1])
   last[at] = cell

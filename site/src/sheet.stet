@@ -17,6 +17,7 @@ pub type Fault =
   | ambiguous(cell: Text)
   | extra_number(column_count: Size)
   | short_row(first_line: Int)
+  | long_row(first_line: Int)
   | out_of_order(Backstep)
   | unclear_header(Doubt)
 
@@ -372,10 +373,14 @@ fn read_row(line: Line, format: Format) -> Reading {
   // That count grows with the first row, which may have been cut too.
   if line.separator == ',' { refuse_number_after(row, format.comma_titles) }
 
-  // Spaces leave no trace of a blank cell, so the cells after one would be in the wrong columns.
-  is_spaced = line.separator is none and row.size > 1
-  if is_spaced and count_trailing(row, format.at) < format.trailing {
-    fail Fault.short_row(format.first_line)
+  // Spaces leave no trace of a blank cell, and make two of one that has two words. The cells after
+  // either would be in the wrong columns.
+  if line.separator is none and row.size > 1 {
+    trailing = count_trailing(row, format.at)
+    if trailing < format.trailing { fail Fault.short_row(format.first_line) }
+    if trailing > format.trailing and not format.at.come_first() {
+      fail Fault.long_row(format.first_line)
+    }
   }
 
   distance = read_distance(row.get(format.at.distance) else "")

@@ -52,7 +52,8 @@ spec fn is_short(line: Line, format: Format) -> Bool {
     and count_trailing(line.row, format.at) < format.trailing
 }
 
-// A cell of two words can only shift the three columns if there's another column before one of them.
+// A cell of two words can only shift the three columns if there's another column before one of
+// them.
 spec fn is_long(line: Line, format: Format) -> Bool {
   line.separator is none
     and not (format.at.distance < 3 and format.at.tilt < 3 and format.at.direction < 3)
@@ -64,10 +65,10 @@ spec fn reading_on(line: Line, format: Format) -> Reading? {
   opaque
 
   claim result is not some(reading) or reading.line == line.number
-  claim if is_short(line, format) { result is none }
+  claim if is_short(line, format) or is_long(line, format) { result is none }
 
   row = line.row
-  if is_short(line, format) { return none }
+  if is_short(line, format) or is_long(line, format) { return none }
   if format.column_count is some(count) and number_in(row, count) is not none { return none }
   if line.separator == ','
       and format.comma_titles is some(count)
