@@ -269,3 +269,35 @@ test "a row that a cell of two words has shifted is named, until they're joined"
     expect tab.texts(css(".problems li")) == [] and table_rows(tab).size == 2
   }
 }
+
+fn with_line_4(line: Str) -> Text { "MD,Inc,Azi\n0,0,0\n300,10,45\n{line}\n900,20,45" }
+
+test "a row that begins with # is named, unless that opens a comment" {
+  set_time_limit(120s)
+  tab = open_with("")
+  errors = ["#SPILL!", "#NV", "#WERT!", "#¡REF!", "######"].map(error => "{error},30,45")
+  for line in errors + [Text("#NV,#NV,#NV"), "#tool changed"] {
+    drop_file(tab, with_line_4(line))
+    expect tab.texts(css(".problems li")) == [
+      "Line 4 This line begins with #, as a spreadsheet's errors do. If it's a comment, put a space after the #.",
+    ]
+    expect table_rows(tab).size == 2 and tab.is_disabled("Download")
+  }
+
+  drop_file(tab, "MD,Inc,Azi\n#CALC!,0,0\n300,10,45")
+  expect tab.texts(css(".problems li button")) == ["Line 2"]
+  drop_file(tab, "Tool,MD,Inc,Azi\nKB,0,0,0\n#MWD,300,10,45")
+  expect tab.texts(css(".problems li button")) == ["Line 3"] and table_rows(tab).size == 1
+}
+
+test "a # opens a comment before a space, a digit or nothing, and above the rows before words" {
+  set_time_limit(120s)
+  tab = open_with("")
+  for line in ["#600,30,45", "# 600,30,45", "# tool changed", "#"] {
+    drop_file(tab, with_line_4(line))
+    expect tab.texts(css(".problems li")) == [] and table_rows(tab)[2].contains(" | 877.30 | ")
+  }
+
+  drop_file(tab, "#Well 7\n#=====\n#MD Azi Inc\n{swapped_rows}")
+  expect_unswapped(tab, 6)
+}
