@@ -3,7 +3,11 @@ import csv
 
 // Without byte order marks, and with a space for each kind of no-break space.
 pub fn plain(text: Str) -> Text {
-  text.replace("\u{feff}", "").replace("\u{a0}", " ").replace("\u{202f}", " ").replace("\u{2007}", " ")
+  text
+    .replace("\u{feff}", "")
+    .replace("\u{a0}", " ")
+    .replace("\u{202f}", " ")
+    .replace("\u{2007}", " ")
 }
 
 pub fn split(line: Str) -> List<Text> { divide(line).1 }

@@ -6,7 +6,10 @@ import ./unit { Unit }
 // A file of only the top of the well could be taken for all of it, and one that ignores a part of
 // the location for one that applies it. `unit` is the page's, which its figures are taken to be in.
 pub fn is_ready(pasted: Sheet, placed: Placement, unit: Unit) -> Bool {
-  pasted.problems.is_empty() and placed.mistakes.is_empty() and (pasted.unit else unit) == unit and not pasted.survey.readings.is_empty()
+  pasted.problems.is_empty()
+    and placed.mistakes.is_empty()
+    and (pasted.unit else unit) == unit
+    and not pasted.survey.readings.is_empty()
 }
 
 // The mark at the start tells Excel that the file is UTF-8.

@@ -177,7 +177,8 @@ fn Table.new(lines: [Text]) -> Table {
   claim every line in result.rows { is_line_of(lines, line) }
   claim every line in result.comments {
     is_line_of(lines, line)
-      and begins_comment(line.content)
+      and (begins_comment(line.content)
+        or (begins_with_hash(line.content) and count_numbers(line) < 2))
       and result.rows.all(row => line.number < row.number)
   }
 
@@ -192,8 +193,7 @@ fn Table.new(lines: [Text]) -> Table {
 
   // No other line is taken for a header if it has two numbers, or if there's a row above it.
   claim every line in result.above {
-    line.row.count(cell => cells.number(cell) is not none) < 2
-      and result.rows.all(row => line.number < row.number)
+    count_numbers(line) < 2 and result.rows.all(row => line.number < row.number)
   }
 
   var above = List<Line>(), comments = List<Line>(), rows = List<Line>()

@@ -405,3 +405,29 @@ test "a spaced header is refused where its strays make titles of the right numbe
     expect rows_in(text).is_empty() and faults_in(text).map(fault => fault.0) == [1]
   }
 }
+
+test "whatever follows a row's opening #, it's named unless that opens a comment" (
+  error: Text,
+  pick: u8,
+) {
+  rest = error.replace("\n", "").replace("\r", "").replace("\"", "")
+  opening = rest.chars.first() else return
+  if opening.is_space() or opening is ',' | ';' | '0'..='9' | '\u{feff}' { return }
+
+  // The cell is the distance, or else one that isn't read.
+  (at, separator, is_extra) = (Int(pick) % 3, each("\t", ",", ";", " "), each(true, false))
+  var lines: List<List<Text>> = [
+    ["MD", "Inc", "Azi"],
+    ["0", "0", "0"],
+    ["30", "2", "45"],
+    ["60", "4", "45"],
+  ]
+  if is_extra {
+    for edit line in lines { line.insert(0, "Tool") }
+  }
+
+  lines[at + 1][0] = "#{rest}"
+  text = lines.map(line => line.join(separator)).join("\n")
+  if is_extra and cells.begins_with_error("#{rest}") { return }
+  expect faults_in(text).map(fault => fault.0) == [at + 2] and rows_in(text).size == at
+}

@@ -50,11 +50,7 @@ pub action open_file(file: File) {
   if bytes is some(content) and not content.has(0) {
     decoded = if content.utf8() is some(valid) { Text(valid) } else { Text.from_latin1(content) }
     text = decoded.replace("\r\n", "\n").replace("\r", "\n")
-    replace_with(Project {
-      text,
-      unit: sheet.read(text).unit else well.unit,
-      limit: well.limit,
-    })
+    replace_with(Project { text, unit: sheet.read(text).unit else well.unit, limit: well.limit })
   } else {
     toasts.show(
       "{Files.name(file)} couldn't be opened. It has to be text or CSV, of up to 1 MB.",
@@ -65,7 +61,9 @@ pub action open_file(file: File) {
 
 live is_ready = download.is_ready(well.pasted, well.placed, well.unit)
 
-fn save(name: Str, table: Str) { download.save(name, table, well.pasted, well.placed, well.unit) }
+fn save(name: Str, table: Str) {
+  download.save(name, table, well.pasted, well.placed, well.unit)
+}
 
 view DownloadMenu() {
   live other = well.unit.other()

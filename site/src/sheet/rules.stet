@@ -9,9 +9,16 @@ spec fn is_line_of(lines: [Text], line: Line) -> Bool {
     and line.row == cells.split(line.content)
 }
 
-spec fn begins_comment(content: Str) -> Bool {
+spec fn begins_with_hash(content: Str) -> Bool {
   content.trim().starts_with("#") and not cells.begins_with_error(content)
 }
+
+spec fn begins_comment(content: Str) -> Bool {
+  line = content.trim()
+  begins_with_hash(content) and (line.size == 1 or line[1] is ' ' | '\t' | ',' | ';' | '0'..='9')
+}
+
+spec fn count_numbers(line: Line) -> Int { line.row.count(cell => cells.number(cell) is not none) }
 
 // Every header line has a say, and is measured against the first row.
 spec fn layout_of(table: Table) -> Layout {
