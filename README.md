@@ -18,7 +18,7 @@ It's written in Stet, whose pages are experimental. It has only been tried in Ch
 1. Press **New survey** and paste rows of distance, tilt and direction, or open or drop a text file.
    Tabs, commas, semicolons or spaces may separate the cells. A header such as `MD, Inc, Azi` picks
    those columns out of a wider table, even from behind a `#`. Any other line that begins with `#`
-   is a comment.
+   and a space is a comment.
 2. Select a station in the table, a drawing or the chart of bends, to have its true depth, sideways
    offset and sharpness of bend explained. The arrow keys step along the table and the chart.
 3. Select a suspect reading to see what its neighbours suggest, and where the well would go without
@@ -81,8 +81,14 @@ with a name for the direction in it, isn't the tilt.
   cells, is a caption, such as `Depth from rig floor, azimuth from grid north`, and is passed over.
 - **A line that begins with `#`** is a comment, unless the `#` is a title of its own before a tab,
   comma or semicolon, and the line names two columns or more. That `#` then counts as a column, even
-  if the rows have no cell for it. A spreadsheet's error, such as `#N/A` or `#REF!`, doesn't begin a
-  comment.
+  if the rows have no cell for it.
+- **A comment's `#` has to be followed by a space, tab, comma, semicolon, digit or nothing.** Any other
+  line that begins with `#`, such as `#SPILL!` or `######`, is named and told to put a space there. Above
+  the first row, that goes only for a line with two numbers or more, and such a line
+  doesn't count as the first row. `#N/A`, `#REF!`, `#VALUE!`, `#DIV/0!`, `#NAME?`, `#NUM!` and `#NULL!`
+  are cells like any other. So a row is still left out in silence if its first cell is a lone `#` or
+  begins like `#1 feed zone`, or if it's above the first row and has fewer than two numbers, as
+  `#NV,#NV,#NV` has.
 - **A comment above the first row is a header line like any other** if no other kind of header line
   names all three columns, and if, without its opening `#` signs and spaces, it names all three and
   has as many titles as the first row has cells. Other comments stay comments. So a header behind a
@@ -199,11 +205,13 @@ that:
 - The stations are the rows above the first that's named, in their order, with the numbers from the
   chosen columns. So if nothing is named, every row is a station.
 - Every line is a row or is reported as part of the header, unless it's empty or is taken for a
-  comment. No line below a row is taken for a header, and nor is one with two numbers and no opening `#`.
+  comment. No line below the first row is taken for a header, and nor is one with two numbers and no
+  opening `#`.
+- A line is only taken for a comment if its `#` is followed as “Headers” says, or if it's above the first
+  row and has fewer than two numbers. Any other that begins with `#` is never a station, and is named
+  unless the header is refused. That leaves out the seven errors that are read as cells.
 
-A spreadsheet's error shouldn't begin a comment, but that's only proved for `#N/A`, `#REF!`, `#VALUE!`,
-`#DIV/0!`, `#NAME?`, `#NUM!` and `#NULL!`. Today a row that begins with any other is left out without
-being named. The reason that's given for a bad row is only tested.
+The reason that's given for a bad row is only tested.
 
 **A short or long row that's separated by spaces never becomes a station.** That's proved, and so is
 that it's named unless the header is refused. But not every blank cell makes its row short, nor every

@@ -37,6 +37,16 @@ fn has_two_numbers(row: [Text]) -> Bool {
   row[first + 1..].any(cell => number(cell) is not none)
 }
 
+// A row whose distance is an error has too few numbers for `divide` to be sure of its separator.
+pub fn splits_into_two_numbers(line: Str) -> Bool {
+  claim result or split(line).count(cell => number(cell) is not none) < 2
+
+  separators: List<csv.Separator?> = ['\t', ';', ',', none]
+  separators.any(
+    separator => split_by(line, separator).count(cell => number(cell) is not none) >= 2
+  )
+}
+
 // Whether two numbers come just before a third, or before the blank of a vertical row's direction.
 fn has_reading(row: [Text]) -> Bool {
   for at in 2..row.size {
@@ -107,6 +117,15 @@ fn is_several_numbers(cell: Text) -> Bool {
 const errors: [Str] = ["#N/A", "#REF!", "#VALUE!", "#DIV/0!", "#NAME?", "#NUM!", "#NULL!"]
 
 pub fn begins_with_error(line: Str) -> Bool { errors.any(error => line.trim().starts_with(error)) }
+
+// Whether it opens with a # that's followed by what no comment's is. There are too many errors to
+// list, such as "#SPILL!", "#WERT!" and "######".
+pub fn may_be_error(line: Str) -> Bool {
+  rest = line.trim().strip_prefix("#") else return false
+  rest.bytes.first() is some(next)
+    and next is not ' ' | '\t' | ',' | ';' | '0'..='9'
+    and not begins_with_error(line)
+}
 
 // Whether its first two words are numbers, or its first three each begin with a digit, as in
 // "30m 2deg 45deg". A word may end at any kind of space or separator, even one that cells don't.

@@ -18,6 +18,7 @@ pub type Fault =
   | extra_number(column_count: Size)
   | short_row(first_line: Int)
   | long_row(first_line: Int)
+  | opening_hash
   | out_of_order(Backstep)
   | unclear_header(Doubt)
 
@@ -37,8 +38,9 @@ pub data Sheet {
 data Line { number: Int, content: Str, separator: csv.Separator?, row: List<Text> }
 
 // A text's rows, and the lines before the first: its `comments`, and `above` for any other that
-// isn't blank.
-type Table { above: List<Line>, comments: List<Line>, rows: List<Line> }
+// isn't blank. A row that may be a spreadsheet's error may be a caption too, so it's never `first`,
+// which ends the header and is what the other rows are measured against.
+type Table { above: List<Line>, comments: List<Line>, rows: List<Line>, first: Line? }
   claim every later in 0..@rows.size {
     every earlier in 0..later { @rows[earlier].number < @rows[later].number }
   }
@@ -78,6 +80,16 @@ pub fn read(text: Str) -> Sheet {
     }
   }
 
+  // So is a row that opens with a #, which may be a spreadsheet's error.
+  claim if layout_of(given) is :accepted(_) {
+    every row in given.rows {
+      if is_doubtful(row) {
+        result.problems.any(problem => problem.line == row.number)
+          and stations.all(station => station.line != row.number)
+      }
+    }
+  }
+
   // If it refused the header, no row is read and none is blamed.
   claim if layout_of(given) is :refused(refusals) {
     stations.is_empty()
@@ -103,7 +115,7 @@ pub fn read(text: Str) -> Sheet {
 
   unwrapped = unwrap(text)
   table = Table(unwrapped.lines)
-  first: read Line? = table.rows.first()
+  first = table.first
   titled = table.headers()
   headers = (titled.map(header => header.line) + unwrapped.run_on).sorted()
   unit = table.unit(titled)
@@ -150,7 +162,7 @@ fn begins_rows(line: Line) -> Bool {
 
 // A wider table is only counted under a header and between commas. Tabs and semicolons don't cut
 // numbers, and after spaces a remark such as "run 2" would pass for one that was cut.
-fn count_columns(named: Header?, first: read Line?) -> Size? {
+fn count_columns(named: Header?, first: Line?) -> Size? {
   cell_count = first?.row.size else 0
   header = named else return if cell_count <= 3 { 3 } else { none }
   count = if header.width == 3 { 3 } else { max(header.title_count, cell_count) }
@@ -173,13 +185,14 @@ fn count_trailing(row: [Text], at: Columns) -> Size {
 }
 
 fn Table.new(lines: [Text]) -> Table {
+  claim result.first == result.rows.first_where(row => not is_doubtful(row))
   claim every line in result.above { is_line_of(lines, line) }
   claim every line in result.rows { is_line_of(lines, line) }
   claim every line in result.comments {
     is_line_of(lines, line)
       and (begins_comment(line.content)
         or (begins_with_hash(line.content) and count_numbers(line) < 2))
-      and result.rows.all(row => line.number < row.number)
+      and (result.first is not some(first) or line.number < first.number)
   }
 
   // Only a blank line, or a comment below a row, is passed over.
@@ -187,29 +200,31 @@ fn Table.new(lines: [Text]) -> Table {
     result.rows.any(line => line.number == index + 1)
       or result.above.any(line => line.number == index + 1)
       or result.comments.any(line => line.number == index + 1)
-      or (begins_comment(content) and not result.rows.is_empty() and result.rows[0].number <= index)
+      or (begins_comment(content) and result.first is some(first) and first.number <= index)
       or cells.split(content).all(cell => cell.is_empty())
   }
 
-  // No other line is taken for a header if it has two numbers, or if there's a row above it.
+  // No other line is taken for a header if it has two numbers, or if it's below the first row.
   claim every line in result.above {
-    count_numbers(line) < 2 and result.rows.all(row => line.number < row.number)
+    count_numbers(line) < 2 and (result.first is not some(first) or line.number < first.number)
   }
 
   var above = List<Line>(), comments = List<Line>(), rows = List<Line>()
+  var first: Line? = none
   for index, content in lines {
     line = Line(index + 1, content)
     if line.is_empty() { continue }
-    if is_comment(line, rows.is_empty()) {
-      if rows.is_empty() { comments.push(line) }
-    } else if rows.is_empty() and is_header(line) {
+    if is_comment(line, first is none) {
+      if first is none { comments.push(line) }
+    } else if first is none and is_header(line) {
       above.push(line)
     } else {
+      if first is none and not cells.may_be_error(content) { first = line }
       rows.push(line)
     }
   }
 
-  Table { above, comments, rows }
+  Table { above, comments, rows, first }
 }
 
 // The lines that have a say in which column is which, in their order.
@@ -235,13 +250,11 @@ fn Table.headers(self) -> List<Header> {
 }
 
 fn Table.count_full(self) -> Int {
-  @above.count(
-    line => Header(line.number, line.content, @rows.first()?.content).columns() is not none
-  )
+  @above.count(line => Header(line.number, line.content, @first?.content).columns() is not none)
 }
 
 fn Table.header_on(self, line: Line, full_count: Int) -> Header {
-  Header.despite_strays(line.number, line.content, @rows.first()?.content, full_count)
+  Header.despite_strays(line.number, line.content, @first?.content, full_count)
 }
 
 // It's none unless the comment names all three columns, and has a title for each cell of the first
@@ -249,7 +262,7 @@ fn Table.header_on(self, line: Line, full_count: Int) -> Header {
 fn Table.header_behind(self, comment: Line) -> Header? {
   // Thousands of rows may have been commented out.
   if not columns.may_name_direction(comment.content) { return none }
-  first = try @rows.first()
+  first = try @first
   header = Header.despite_strays(comment.number, uncommented(comment.content), first.content, 0)
   if header.columns() is not none and header.title_count == first.row.size { header } else { none }
 }
@@ -349,6 +362,10 @@ fn with_backsteps(unreadable: [Problem], readings: [Reading]) -> List<Problem> {
 fn is_comment(line: Line, is_above_rows: Bool) -> Bool {
   rest = line.content.trim().strip_prefix("#") else return false
   if cells.begins_with_error(line.content) { return false }
+  if cells.may_be_error(line.content) {
+    return is_above_rows and not cells.splits_into_two_numbers(line.content)
+  }
+
   if rest.bytes.first() is not some('\t' | ',' | ';') { return true }
   header = Header(line.number, line.content, none)
   if is_above_rows { not header.names_several() } else { header.columns() is none }
@@ -360,12 +377,14 @@ fn is_header(line: Line) -> Bool {
     and cells.number(first) is none
     and line.row.count(cell => cells.number(cell) is not none) < 2
     and not cells.begins_with_figures(line.content)
+    and not cells.may_be_error(line.content)
 }
 
 fn read_row(line: Line, format: Format) -> Reading {
   claim reading_on(line, format) == if succeeds { some(result) } else { none }
 
   row = line.row
+  if cells.may_be_error(line.content) { fail Fault.opening_hash }
 
   // A number after the last column most likely means that a comma or a space has cut one in two.
   refuse_number_after(row, format.column_count)

@@ -18,11 +18,15 @@ spec fn begins_comment(content: Str) -> Bool {
   begins_with_hash(content) and (line.size == 1 or line[1] is ' ' | '\t' | ',' | ';' | '0'..='9')
 }
 
+spec fn is_doubtful(line: Line) -> Bool {
+  begins_with_hash(line.content) and not begins_comment(line.content)
+}
+
 spec fn count_numbers(line: Line) -> Int { line.row.count(cell => cells.number(cell) is not none) }
 
 // Every header line has a say, and is measured against the first row.
 spec fn layout_of(table: Table) -> Layout {
-  columns.lay_out(table.headers(), table.rows.first()?.row.size)
+  columns.lay_out(table.headers(), table.first?.row.size)
 }
 
 // The columns are where the chosen header puts them, or else the first three.
@@ -33,8 +37,8 @@ spec fn format_of(table: Table, chosen: Header?) -> Format {
     direction: chosen?.direction else 2,
   }
 
-  first_size = table.rows.first()?.row.size else 0
-  has_commas = not table.rows.is_empty() and table.rows[0].separator == ','
+  first_size = table.first?.row.size else 0
+  has_commas = table.first?.separator == ','
   column_count: Size? = match chosen {
     none if first_size <= 3 => 3
     some(header) if header.width == 3 or max(header.title_count, first_size) == 3 => 3
@@ -43,8 +47,8 @@ spec fn format_of(table: Table, chosen: Header?) -> Format {
   }
 
   comma_titles = if chosen?.separator == ',' { chosen?.title_count } else { none }
-  trailing = if table.rows.is_empty() { 0 } else { count_trailing(table.rows[0].row, at) }
-  Format { at, column_count, comma_titles, trailing, first_line: table.rows.first()?.number else 0 }
+  trailing = if table.first is some(line) { count_trailing(line.row, at) } else { 0 }
+  Format { at, column_count, comma_titles, trailing, first_line: table.first?.number else 0 }
 }
 
 spec fn number_in(row: [Text], column: Size) -> F64? { cells.number(try row.get(column)) }
@@ -72,10 +76,10 @@ spec fn reading_on(line: Line, format: Format) -> Reading? {
   opaque
 
   claim result is not some(reading) or reading.line == line.number
-  claim if is_short(line, format) or is_long(line, format) { result is none }
+  claim if is_short(line, format) or is_long(line, format) or is_doubtful(line) { result is none }
 
   row = line.row
-  if is_short(line, format) or is_long(line, format) { return none }
+  if is_short(line, format) or is_long(line, format) or is_doubtful(line) { return none }
   if format.column_count is some(count) and number_in(row, count) is not none { return none }
   if line.separator == ','
       and format.comma_titles is some(count)
