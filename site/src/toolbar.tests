@@ -344,3 +344,43 @@ test "a file opens in the unit of its distance's title, or else of the line of u
     expect tab.count(css(".unit-warning")) == 0 and tab.is_enabled("Download")
   }
 }
+
+const first_well = "0,0,0\n500,10,45\n1000,20,45\n"
+const second_well = "MD,Inc,Azi\n0,0,0\n300,5,100\n600,15,100\n900,25,100\n"
+
+// The browser can undo the deleting of this well's last row.
+fn open_with_row_deleted() -> BrowserTab {
+  tab = open_with("{first_well}1500,30,45")
+  tab.press("shift+home")
+  tab.press("backspace")
+  expect tab.value("Survey rows") == first_well
+  tab
+}
+
+fn choose_file(tab: BrowserTab, survey: Str) {
+  tab.add_file("well.csv", "text/csv", survey.bytes)
+  tab.type(css(".toolbar input[type=file]"), "well.csv")
+  expect becomes_true(5s, () => tab.value("Survey rows") == survey)
+}
+
+const undo_and_redo = ["ctrl+z", "ctrl+z", "ctrl+z", "ctrl+shift+z", "ctrl+shift+z", "ctrl+shift+z"]
+
+test "the undo keys reach back only to when a file was opened, and the button to the last well" {
+  set_time_limit(120s)
+  tab = open_with_row_deleted()
+  choose_file(tab, second_well)
+  for focused in ["Metres", "Survey rows"] {
+    tab.focus(focused)
+    for key in undo_and_redo {
+      tab.press(key)
+      expect tab.value("Survey rows") == second_well and table_rows(tab)[3].contains(" | 876.24 | ")
+    }
+  }
+
+  tab.press("7")
+  expect tab.value("Survey rows").size == second_well.size + 1
+  tab.press("ctrl+z")
+  expect tab.value("Survey rows") == second_well
+  tab.click("Undo")
+  expect tab.value("Survey rows") == first_well
+}
