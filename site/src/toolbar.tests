@@ -384,3 +384,51 @@ test "the undo keys reach back only to when a file was opened, and the button to
   tab.click("Undo")
   expect tab.value("Survey rows") == first_well
 }
+
+type Replacement = open | drop | example | new_survey | undo_button
+
+// What's in each of the fields that can be typed in.
+fn typed_in(tab: BrowserTab) -> List<Text> {
+  [tab.value("Survey rows"), tab.value(css("#inflow-distance")), tab.value("Name")]
+    + location_of(tab)
+}
+
+test "however a well is replaced, the undo keys bring nothing of it into any field" {
+  set_time_limit(120s)
+  tab = open_with(elbow)
+  replacement = Replacement.all[each(0..Replacement.all.size)]
+  if replacement == :undo_button { drop_file(tab, stray) }
+
+  // Each field's last edit is a deletion, and the very last is undone, so that it can be redone.
+  fields = [css("#inflow-distance"), "Name", "Tie-in East (m)", "Correction (°)", "Survey rows"]
+  for field in fields {
+    tab.type(field, "12")
+    tab.press("left")
+    tab.press("backspace")
+  }
+
+  tab.press("5")
+  tab.press("ctrl+z")
+  match replacement {
+    :open => choose_file(tab, second_well)
+    :drop => drop_file(tab, second_well)
+    :example => pick(tab, :muddled)
+    :new_survey => tab.click("New survey")
+    :undo_button => tab.click("Undo")
+  }
+
+  replaced = typed_in(tab)
+  for key in ["ctrl+shift+z"] + List.filled(12, "ctrl+z") + List.filled(12, "ctrl+shift+z") {
+    tab.press(key)
+    expect typed_in(tab) == replaced
+  }
+}
+
+test "a field keeps the focus when a file is dropped" {
+  tab = open_with(elbow)
+  for (field, survey) in [("Survey rows", stray), ("Easting (m)", deep)] {
+    tab.focus(field)
+    drop_file(tab, survey)
+    expect tab.is_focused(field)
+  }
+}
