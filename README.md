@@ -357,6 +357,10 @@ has been compared with commercial survey software.
 - A file that isn't UTF-8 is read as Latin-1. One in UTF-16 is refused.
 - Each tab keeps its own well, even through a reload. A new tab opens the one that was changed last,
   which is the only one kept between visits. A replaced survey can be undone for 20 seconds.
+- **The undo and redo keys reach back only to when the survey was last replaced,** by Open, a dropped
+  file, an example, New survey or the Undo button. That goes for the location's fields too. The button
+  brings back the whole of the last well. Pasting over the rows is an edit, and not a replacement, so it
+  keeps the location and any inflows of the person's own.
 
 ## The code
 

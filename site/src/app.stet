@@ -25,7 +25,7 @@ view Page() {
       <Toolbar/>
     </header>
     <main>
-      <div class="inputs"><Editor/><InflowList key={well.opened}/><LocationPanel/></div>
+      <div class="inputs"><Editor/><InflowList key={well.opened}/><LocationPanel key={well.opened}/></div>
       if well.course.stations.is_empty() {
         <NoPath/>
       } else {

@@ -24,7 +24,7 @@ pub view Editor() {
     <p class="hint">
       "Paste a row for each station: distance along the well, tilt from vertical, compass direction."
     </p>
-    <well.SurveyField marks={@marks}/>
+    <well.SurveyField key={well.opened} marks={@marks}/>
     if not well.pasted.problems.is_empty() { <Problems/> }
     if well.pasted.unit is some(named) and named != well.unit {
       <p class="alert warning unit-warning">

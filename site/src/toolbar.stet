@@ -1,4 +1,5 @@
 // The ways to put another survey in place of the one that's open, and to take the results away.
+import browser
 import icons { Icon }
 import uploads
 import widgets/menus
@@ -17,12 +18,18 @@ action replace_with(next: Project) {
   overlap if running
 
   before = well.current
+  keep_focus()
   well.open(next)
   selection.clear()
   if before == next or not is_worth_keeping(before) { return }
   if await toasts.show_with_button("Your survey was replaced.", "Undo", duration: 20s) {
     replace_with(before)
   }
+}
+
+// The fields are drawn afresh for each well, so one that has the focus hands it to its successor.
+fn keep_focus() {
+  if document.query_selector(".inputs [id]:focus") is some(field) { Window.focus(field.id) }
 }
 
 fn is_worth_keeping(project: Project) -> Bool {

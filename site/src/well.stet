@@ -23,7 +23,8 @@ pub var limit: Limit = @remembered.limit
 pub var inflows = @remembered.inflows
 pub var location = @remembered.location
 
-// It counts the projects that have been opened, so that a view can start over with each.
+// It counts the projects that have been opened, so that a view can start over with each. Any field
+// that's typed in has to, or the browser's undo keys would replay the last well's edits in it.
 pub var opened = 0
 
 pub live current = Project {
