@@ -59,8 +59,9 @@ with a name for the direction in it, isn't the tilt.
 - **A spaced header with a stray tab, comma or semicolon** is read by its spaces, if that names as many
   columns or more, unless its separators give all three and a title for each cell. A stray at
   either end is passed over. With one among its titles, a line that names all three is obeyed if they're
-  its first three titles, and is otherwise refused. But beside a full header it's a caption, unless it
-  has a title for each cell, and over three cells it may name them in the usual order. Strays are missed
+  its first three titles, and is otherwise refused. But over three cells it may name them in the usual
+  order, and beside a full header it's a caption unless it names all three and has a title for each
+  cell. So with no full header, a sentence with a comma that mentions two columns can be refused. Strays are missed
   if they cut the line into three titles or more, and the rows have that same separator.
 - **A line break inside a quoted title is a space,** and the lines keep their numbers. A quote is taken
   for a stray, and joins no lines, if it isn't closed above the first row, if it's closed in the middle

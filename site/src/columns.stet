@@ -90,8 +90,8 @@ pub fn Header.despite_strays(line: Int, content: Str, first_row: Str?, full_coun
 
   // Beside a full header, a sentence that mentions the columns is only a caption.
   is_beside_full = full_count > if written.columns() is none { 0 } else { 1 }
-  is_caption = is_beside_full and spaced.title_count != row.size and not spaced.names_first_three()
-  if is_caption { written } else { spaced }
+  fits_row = spaced.title_count == row.size and (spaced.name_count() == 3 or not is_mixed)
+  if is_beside_full and not fits_row and not spaced.names_first_three() { written } else { spaced }
 }
 
 fn Header.corrects(self, written: Header, cell_count: Size) -> Bool {

@@ -450,3 +450,8 @@ test "a first row that begins with # is named, whatever separators its remark ha
 
   expect faults_in("#KB 1,250.5 ft\n300,10,45").is_empty()
 }
+
+test "a caption with a comma is still one over a table with a column for each of its words" {
+  caption = "Depth from rig floor, azimuth from grid north"
+  expect rows_in("{caption}\nMD,Inc,Azi,TVD,N,E,VS,DLS\n30,4,200,29,1,1,1,1") == [(30, 4, 200)]
+}
