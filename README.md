@@ -101,7 +101,7 @@ with a name for the direction in it, isn't the tilt.
 ## The header's unit
 
 - **It's taken from the distance's title,** in the lines that name the most columns. If no title is
-  known for the distance, that's the first column's. The units are ft, feet, usft, m, metres and meters,
+  known for the distance, that's the first column's, and if none is known at all, it needs brackets. The units are ft, feet, usft, m, metres and meters,
   and `ft` and `m` also count with KB, RKB, RT, DF, GL or MD joined on.
 - **Failing that, it's taken from that column in a line of units just below.** The cell has to have no
   digit, and either open with a bracket or hold only a unit, one of those datums or `Depth`. In a spaced

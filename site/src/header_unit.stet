@@ -6,7 +6,13 @@ import ./unit { Unit }
 // What a depth is measured from, or along, as in "ftKB".
 const datums: [Str] = ["kb", "rkb", "rt", "df", "gl", "md"]
 
-pub fn in_title(title: Str) -> Unit? {
+// In a line that names no column, only brackets tell a unit from the start of "M Smith".
+pub fn in_header(header: Header) -> Unit? {
+  title = try header.distance_title
+  if header.name_count() > 0 or title.has('(') or title.has('[') { in_title(title) } else { none }
+}
+
+fn in_title(title: Str) -> Unit? {
   found = words_in(title).filter_map(word => named_by(word))
   if found.has(:feet) { :feet } else { found.first() }
 }

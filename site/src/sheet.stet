@@ -272,8 +272,8 @@ fn Table.unit(self, headers: [Header]) -> Unit? {
   titled = headers.filter(header => header.distance_title is not none)
   most = try titled.map(header => header.name_count()).max()
   best = titled.filter(header => header.name_count() == most)
-  best.filter_map(header => header_unit.in_title(try header.distance_title)).last()
-    else @unit_below(try best.last())
+  best.filter_map(header => header_unit.in_header(header)).last()
+    else best.filter_map(header => @unit_below(header)).last()
 }
 
 // Under a header that's behind a #, the line of units may be behind one too.

@@ -289,6 +289,7 @@ test "the distance's title gives the unit, whichever titles are known" {
     "MD (ft),Angle,Heading",
     "Length (ft),Inc,Azi",
     "Teufe (ft),Neigung,Richtung\n---,---,---",
+    "Teufe,Neigung,Richtung\nft,Grad,Grad",
     "MD (ft),Azi,Angle",
     "MD (ft),Inc,Azi\nDepth,Tilt,Direction",
     "Depth of casing (m),500\nMD (ft),Angle,Heading",
@@ -302,6 +303,7 @@ test "a caption gives no unit, above the titles or below them" {
     "Rig floor 30 ft",
     "Rig floor 30 ft,Well 7,Iceland",
     "Depth to water 30 ft,,",
+    "M Smith surveyor",
     "Elevation (ft),700,KB",
     "Elevations in ft,by gyro,May\nMD,Angle,Heading",
     "MD,Inc,Azi\nRig floor 30 ft,,",
