@@ -63,8 +63,7 @@ pub fn Header.new(line: Int, content: Str, first_row: Str?) -> Header {
   header
 }
 
-// Whether a line that names one column at most is titles, and not a caption such as "Rig floor 30
-// ft".
+// A line that names one column at most may be a caption, such as "Rig floor 30 ft".
 fn look_like_titles(titles: [Text], distance: Size?) -> Bool {
   title = titles.get(distance else 0) else return false
   has_three = titles.size >= 3 and titles[..3].all(it => not words_in(it).is_empty())
@@ -78,6 +77,8 @@ fn look_like_titles(titles: [Text], distance: Size?) -> Bool {
 // how many of the header's lines name all three columns at the first reading.
 pub fn Header.despite_strays(line: Int, content: Str, first_row: Str?, full_count: Int) -> Header {
   written = Header(line, content, first_row)
+  respaced = cells.respaced(content)
+  if respaced == content { return written }
   (row_separator, row) = cells.divide(first_row else return written)
   filled = cells.split(content).count(cell => not cell.is_empty())
   if not written.is_spaced() and written.separator == row_separator and filled >= 3 {
@@ -85,7 +86,7 @@ pub fn Header.despite_strays(line: Int, content: Str, first_row: Str?, full_coun
   }
 
   is_mixed = not written.is_spaced() and filled > 1
-  spaced = Header { ..Header(line, cells.respaced(content), first_row), is_mixed }
+  spaced = Header { ..Header(line, respaced, first_row), is_mixed }
   if not spaced.corrects(written, row.size) { return written }
 
   // Beside a full header, a sentence that mentions the columns is only a caption.

@@ -272,8 +272,10 @@ fn Table.unit(self, headers: [Header]) -> Unit? {
   titled = headers.filter(header => header.distance_title is not none)
   most = try titled.map(header => header.name_count()).max()
   best = titled.filter(header => header.name_count() == most)
-  best.filter_map(header => header_unit.in_header(header)).last()
-    else best.filter_map(header => @unit_below(header)).last()
+  if best.filter_map(header => header_unit.in_header(header)).last() is some(unit) { return unit }
+
+  // Where no title is known, the last of these may be the line of units itself.
+  best[max(best.size - 2, 0)..].filter_map(header => @unit_below(header)).last()
 }
 
 // Under a header that's behind a #, the line of units may be behind one too.

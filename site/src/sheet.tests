@@ -457,3 +457,8 @@ test "a caption with a comma is still one over a table with a column for each of
   caption = "Depth from rig floor, azimuth from grid north"
   expect rows_in("{caption}\nMD,Inc,Azi,TVD,N,E,VS,DLS\n30,4,200,29,1,1,1,1") == [(30, 4, 200)]
 }
+
+test "a megabyte of header lines is read in good time" {
+  set_time_limit(60s)
+  expect rows_in("{"MD Inc Azi\n".repeat(90_000)}30 4 200") == [(30, 4, 200)]
+}
