@@ -25,7 +25,9 @@ view Page() {
       <Toolbar/>
     </header>
     <main>
-      <div class="inputs"><Editor/><InflowList key={well.opened}/><LocationPanel key={well.opened}/></div>
+      <div class="inputs">
+        <Editor/><InflowList key={well.opened}/><LocationPanel key={well.opened}/>
+      </div>
       if well.course.stations.is_empty() {
         <NoPath/>
       } else {

@@ -13,6 +13,11 @@ pub fn unwrap(lines: [Str], top: Size) -> Unwrapped {
   claim result.lines.size == lines.size
   claim every at in top..lines.size { result.lines[at] == lines[at] }
 
+  // No line is blanked in silence.
+  claim every at, line in lines {
+    line.is_empty() or not result.lines[at].is_empty() or result.run_on.has(at + 1)
+  }
+
   var unwrapped = lines.map(line => Text(line)), run_on = List<Int>(), start = 0
   while start < top {
     end = start + count_wrapped(lines[start..top])
