@@ -57,12 +57,13 @@ with a name for the direction in it, isn't the tilt.
   gives as many titles as the first row has cells. Above a row that's separated by spaces, gaps are
   tried before commas, so `MD, m` can be one title.
 - **A spaced header with a stray tab, comma or semicolon** is read by its spaces, if that names as many
-  columns or more, unless its separators give all three and a title for each cell. A stray at
-  either end is passed over. With one among its titles, a line that names all three is obeyed if they're
-  its first three titles, and is otherwise refused. But over three cells it may name them in the usual
-  order, and beside a full header it's a caption unless it names all three and has a title for each
-  cell. So with no full header, a sentence with a comma that mentions two columns can be refused. Strays are missed
-  if they cut the line into three titles or more, and the rows have that same separator.
+  columns or more, unless its separators give all three and a title for each cell. A stray at either end
+  is passed over. With one among its titles, a line that names all three is obeyed if they're its first
+  three titles, and is otherwise refused. But over three cells it may name them in the usual order, and
+  beside a full header it's a caption unless it names all three and has a title for each cell. So with
+  no full header, a sentence with a comma that mentions two columns can be refused. Strays are missed if
+  they cut the line into three titles or more, and the rows have that same separator. A `|` is no
+  separator or stray, so `MD|Azi|Inc` names only the distance.
 - **A line break inside a quoted title is a space,** and the lines keep their numbers. A quote is taken
   for a stray, and joins no lines, if it isn't closed above the first row, if it's closed in the middle
   of a word, or if a line's worth of what it quotes is a header by itself. So a title is left in pieces
@@ -101,8 +102,9 @@ with a name for the direction in it, isn't the tilt.
 ## The header's unit
 
 - **It's taken from the distance's title,** in the lines that name the most columns. If no title is
-  known for the distance, that's the first column's, and if none is known at all, it needs brackets. The units are ft, feet, usft, m, metres and meters,
-  and `ft` and `m` also count with KB, RKB, RT, DF, GL or MD joined on.
+  known for the distance, that's the first column's, and if none is known at all, it needs brackets. The
+  units are ft, feet, usft, m, metres and meters, and `ft` and `m` also count with KB, RKB, RT, DF, GL
+  or MD joined on.
 - **Failing that, it's taken from that column in a line of units just below.** The cell has to have no
   digit, and either open with a bracket or hold only a unit, one of those datums or `Depth`. In a spaced
   line without a cell for each title, it's the word that lines up under the distance's title.
@@ -146,6 +148,8 @@ Its four parts are optional, and work alone or together.
 - **It's kept with the well,** through reloads and Undo. New survey, Open and Examples clear it, and
   editing rows doesn't. Metres and Feet only relabel it. A well that was saved without one opens with
   none.
+- **Opening a stations' file doesn't restore its location.** Only its first three columns are read, so a
+  well that had a north correction or a tie-in takes another path until those are typed in again.
 
 These must always hold:
 
@@ -189,14 +193,23 @@ These must always hold, and so must the rules above about depth and location:
 Three gaps apply to all of these rules:
 
 - **The proofs start from cells and titles as the page has read them.** Splitting a line, reading a
-  number, and recognising a title, a comment or a unit are only tested. A text that's misread there can
-  give a wrong well with no line named. REVIEWS.md has cases of that.
+  number, and recognising a title or a unit are only tested. A text that's misread there can give a
+  wrong well with no line named. This page gives the known limits, and REVIEWS.md has more, for the
+  owner to decide.
 - **The proofs end at the calculations.** Passing them the right figures, and showing, drawing or
-  downloading their answers, are only tested. So is that downloads wait for a mistake to be fixed.
+  downloading their answers, are only tested.
 - **The trigonometry is only tested,** so no position or sharpness of bend is proved to be right.
 
 A rule that's “checked on every call” isn't proved. A figure that broke it would stop the calculation,
 and not be shown. That no survey trips such a check is only tested.
+
+**No file is ever saved while a row, the header, the unit or the location needs fixing.** It's proved
+that the page has just one way to save a file, and that this saves nothing if the survey and location
+that it's given have a line or a mistake named, or a header in the other unit. That it's given the ones
+that are open, that it does save once they're right, and finding the header's unit are only tested.
+
+**Undoing never gives a mixture of two wells.** This is only tested, in Chromium, with the undo and redo
+keys after each way of replacing a well.
 
 **Distances strictly increase, and offending rows are named without being reordered.** It's proved
 that:
@@ -220,8 +233,11 @@ cell of two words makes it long. “What was decided”, below, gives the count 
 
 **A header that names at least two of the three columns is obeyed or refused, and never overruled.**
 That's proved for each line in which the page recognises two or three titles, unless it's a caption or
-a comment. It doesn't cover titles that the page fails to tell apart. Today a header with line breaks
-in its cells, or a spaced one with a stray tab, can be overruled, with only a note to check the columns.
+a comment. It doesn't cover titles that the page fails to tell apart, and “Headers” says when that can
+happen. Reading titles that have line breaks, no-break spaces or strays is only tested, on generated
+headers, and so is taking a line with a stray for a caption. It's proved that joining a quoted title's
+lines reports each that it takes, and changes none from a given line on. That this line is the first row
+is only tested.
 
 It's also proved that a column goes to the first of its best titles, and that ties, spaced headers and
 headers behind a `#` are trusted only as “Headers” says. A header with its columns in the usual places
@@ -350,6 +366,8 @@ has been compared with commercial survey software.
   wrong, so each one's explanation names the other's line, and says that perhaps only one of them is.
 - **The well starts straight down** at distance 0, unless a row at 0 or a tie-in says otherwise. Depths
   are from distance 0, and directions are used as given unless there's a north correction.
+- **Angles are always read as degrees, with tilt from vertical.** That's so even under a title such as
+  `Inc (rad)`, `Inc (gon)` or `Inclination from horizontal`, and there's no warning.
 - **An exact reversal** fits a half circle in any plane. The page turns it to the right, and says so.
 - **Metres or feet** relabels the numbers, and converts none. Only a download converts them.
 - Distances run from 0 to 100,000, tilts to 180° and directions to 360°, and each is kept to six
@@ -370,13 +388,14 @@ It's all in site/src. These files have no vars or views.
 | Files | Job |
 |-|-|
 | reading, survey | A row's numbers, the turn between directions, and the rule about order |
-| cells, columns, sheet | Reading pasted text. sheet/rules says what it has to be read as |
+| cells, quotes, columns, header_unit, sheet | Reading pasted text. sheet/rules says what it has to be read as |
 | location, placement, tie_in | A location as it's typed, the parts of it that are in use, and a tie-in's rules |
 | heading, arc, path | Minimum curvature, and finding a point along the well |
 | kinks | Suspect readings and sharp bends |
 | plot, drops | Tracing and fitting a drawing, and placing the inflows' marks |
 | conversion | Putting lengths in the other unit, and rounding them for a file |
 | explain, words, report | The page's sentences, and the CSV files |
+| download | When a file may be saved, and saving it |
 
 well.stet and selection.stet have the state, and app.stet lays out the panels.
 
