@@ -294,6 +294,8 @@ test "a correction turns the well about its tie-in, and all four parts are kept 
   // The file's own blank bend doesn't stop it from being read again.
   tab.type("Survey rows", lines.join("\n"))
   tab.click("Feet")
+  expect tab.is_disabled("Download")
+  tab.type("Survey rows", lines.join("\n").replace("MD (m)", "MD"))
   in_feet = downloaded(tab, "Stations as CSV")
   expect in_feet[1..] == lines[1..] and location_of(tab) == typed
   expect in_feet[0].ends_with(",Easting (ft),Northing (ft),Elevation (ft)")
