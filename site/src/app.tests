@@ -99,3 +99,18 @@ test "pressing and typing at random never breaks the page" {
   set_time_limit(120s)
   open_tab("/").run_random_steps(60)
 }
+
+test "README.md's example runs as it's shown" {
+  set_time_limit(120s)
+  tab = open_with("MD (m),Inc,Azi\n0,0,0\n300,10,45\n330,11,45\n360,21,45\n390,13,45\n420,14,45")
+  expect table_rows(tab).last() == "7 | 420.00 | 14.00 | 45.00 | 414.61 | 55.61 | 1.00"
+  expect tab.texts(css(".findings h2")) == ["1 suspect reading"]
+  expect tab.texts(css(".flag")) == ["Line 5"]
+  expect tab.texts(css(".opinion p"))[1..] == [
+    "Its neighbours suggest a tilt of 12.0° and a direction of 45.0°.",
+    "It stays in the calculation. Without it, the path would end 4.7 m away, as the dotted line shows.",
+  ]
+
+  add_inflow(tab, "400")
+  expect tab.texts(css(".entry small")) == ["True depth 395.2 m, 36.0 m north and 36.0 m east"]
+}

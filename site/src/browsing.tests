@@ -1,6 +1,7 @@
 // Helpers for the page's tests.
 import test_tabs { BrowserTab, becomes_true, css, open_tab }
 import ./location { Field }
+import ./unit { Unit }
 
 // Down 100 m, round a quarter circle of radius 600/π = 190.99 m, and then 100 m due east.
 pub const elbow = "0 0 0\n100 0 0\n400 90 90\n500 90 90"
@@ -70,7 +71,9 @@ pub fn downloaded(tab: BrowserTab, item: Str) -> List<Text> {
 pub const deep = "1000 60 90\n1100 60 90\n1200 60 90"
 
 // The figures are its distance, true depth, north and east, with a space between each.
-pub fn set_tie_in(tab: BrowserTab, figures: Str) {
+pub fn set_tie_in(tab: BrowserTab, figures: Str, unit: Unit = :metres) {
   labels = ["Distance", "True depth", "North", "East"]
-  for at, figure in figures.split(' ').list() { tab.type("Tie-in {labels[at]} (m)", figure) }
+  for at, figure in figures.split(' ').list() {
+    tab.type("Tie-in {labels[at]} ({unit.symbol})", figure)
+  }
 }

@@ -301,3 +301,50 @@ test "a # opens a comment before a space, a digit or nothing, and above the rows
   drop_file(tab, "#Well 7\n#=====\n#MD Azi Inc\n{swapped_rows}")
   expect_unswapped(tab, 6)
 }
+
+test "a report's three lines of titles and units open in feet" {
+  tab = open_with("")
+  header = "Measured  Vertical\nDepth  Inclination  Azimuth  Depth\n(usft)  (°)  (°)  (usft)"
+  drop_file(tab, "{header}\n0  0  0  0\n300  10  45  298.48")
+  expect tab.texts(css(".segmented [aria-pressed=true]")) == ["Feet"]
+  expect tab.has_text(css(".how-read"), "Lines 1 to 3 are a header.")
+  expect tab.texts(css(".problems li")) == []
+  expect table_rows(tab).last() == "5 | 300.00 | 10.00 | 45.00 | 298.48 | 26.11 | 3.33"
+}
+
+test "a second word that's no title gets its header refused for the tilt" {
+  set_time_limit(120s)
+  tab = open_with("")
+  for header in ["MD m Azi Angle", "MD True Azimuth Angle", "MD Closure Azimuth Angle"] {
+    tab.type("Survey rows", "{header}\n0 0 0\n300 45 10")
+    expect_refused_header(tab)
+    expect tab.has_text(css(".problems li"), "It knows none of these titles for the tilt.")
+  }
+}
+
+test "a caption with a comma is refused, until there's a full header beside it" {
+  (caption, rows) = ("Depth from rig floor, tilt from vertical", "0 0 0\n300 10 45")
+  tab = open_with("{caption}\n{rows}")
+  expect_refused_header(tab)
+  expect tab.has_text(css(".problems li"), "It knows none of these titles for the direction.")
+  tab.type("Survey rows", "{caption}\nMD Inc Azi\n{rows}")
+  expect tab.texts(css(".problems li")) == []
+  expect table_rows(tab).last() == "4 | 300.00 | 10.00 | 45.00 | 298.48 | 26.11 | 1.00"
+}
+
+test "a bare # is only a comment above the rows, and with fewer than two numbers" {
+  set_time_limit(120s)
+  survey = "MD,Inc,Azi\n0,0,0\n300,10,45"
+  tab = open_with("#--------\n{survey}")
+  expect tab.texts(css(".problems li")) == []
+  expect tab.has_text(css(".how-read"), "Line 2 is a header.")
+
+  tab.type("Survey rows", "{survey}\n#--------")
+  expect tab.texts(css(".problems li button")) == ["Line 4"] and tab.is_disabled("Download")
+  expect table_rows(tab).last() == "3 | 300.00 | 10.00 | 45.00 | 298.48 | 26.11 | 1.00"
+
+  tab.type("Survey rows", "#Wellhead 318123.4 374123.1\n{survey}")
+  expect tab.texts(css(".problems li button")) == ["Line 1"] and tab.is_visible("No path yet")
+  tab.type("Survey rows", "# Wellhead 318123.4 374123.1\n{survey}")
+  expect tab.texts(css(".problems li")) == [] and table_rows(tab).size == 2
+}

@@ -183,3 +183,11 @@ test "wherever a zigzag is, each suspect names just the neighbour that's suspect
     expect not tab.has_text(css(".opinion"), "both suspect")
   }
 }
+
+test "eight suspects have buttons, and the rest are counted" {
+  rows = List.filled_by(41, at => "{at * 30} {if at % 4 == 2 { 30 } else { 20 }} 45")
+  tab = open_with(rows.join("\n"))
+  expect tab.texts(css(".findings h2")) == ["10 suspect readings"]
+  expect tab.texts(css(".flag")) == List.filled_by(8, at => "Line {3 + at * 4}")
+  expect tab.is_visible("and 2 more in the table")
+}

@@ -432,3 +432,41 @@ test "a field keeps the focus when a file is dropped" {
     expect tab.is_focused(field)
   }
 }
+
+test "a well in feet with a tie-in, a correction and an elevation downloads in metres" {
+  set_time_limit(120s)
+  tab = open_with("")
+  drop_file(tab, "MD (ft),Inc,Azi\n1000,30,45\n1100,33,45")
+  set_tie_in(tab, "1000 950 100 200", :feet)
+  tab.type("Correction (°)", "−50")
+  tab.type("Elevation (ft)", "500")
+  add_inflow(tab, "1050")
+  expect downloaded(tab, "Stations in metres")[1..] == [
+    "304.80,30,45,289.56,30.48,60.96,68.16,,,355,-137.16",
+    "335.28,33,45,315.55,46.34,59.57,75.48,2.95,,355,-163.15",
+  ]
+
+  expect downloaded(tab, "Inflows in metres")[1..]
+    == [`"Inflow","320.04","302.66","38.24","60.28","71.39","-150.26"`]
+}
+
+test "a file of 1,000,000 bytes opens, and one with a byte more leaves the well as it was" {
+  set_time_limit(120s)
+  tab = open_with("")
+  largest = "0,0,0\n300,10,45\n# ".pad_end(1_000_000, 'x')
+  drop_file(tab, largest)
+  expect table_rows(tab).last() == "2 | 300.00 | 10.00 | 45.00 | 298.48 | 26.11 | 1.00"
+
+  tab.add_file("larger.csv", "text/csv", "{largest.replace("300", "600")}x".bytes)
+  tab.drop_files(css(".page"), ["larger.csv"])
+  expect becomes_true(5s, () => tab.has_text(css(".toasts"), "larger.csv couldn't be opened"))
+  expect table_rows(tab).last() == "2 | 300.00 | 10.00 | 45.00 | 298.48 | 26.11 | 1.00"
+}
+
+test "a file's lines may end with a carriage return alone" {
+  tab = open_with("")
+  tab.add_file("well.csv", "text/csv", "MD,Inc,Azi\r0,0,0\r300,10,45".bytes)
+  tab.drop_files(css(".page"), ["well.csv"])
+  expect becomes_true(5s, () => table_rows(tab).size == 2)
+  expect table_rows(tab)[1] == "3 | 300.00 | 10.00 | 45.00 | 298.48 | 26.11 | 1.00"
+}
