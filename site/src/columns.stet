@@ -2,7 +2,7 @@
 import csv
 import ./cells
 
-pub type Field = distance | tilt | direction
+pub type Column = distance | tilt | direction
 
 // Each is a position among a row's cells.
 pub data Columns { distance: Size = 0, tilt: Size = 1, direction: Size = 2 }
@@ -10,7 +10,7 @@ pub data Columns { distance: Size = 0, tilt: Size = 1, direction: Size = 2 }
 pub fn Columns.come_first(self) -> Bool { @distance < 3 and @tilt < 3 and @direction < 3 }
 
 // Two different titles, as they're written, that are equally good for one column.
-pub data Tie { field: Field, first: Text, second: Text }
+pub data Tie { column: Column, first: Text, second: Text }
 
 // A line above the rows, and where it puts each column that it names. `width` is how many cells it
 // was split into, of which several may make one title. `distance_title` is none if the line doesn't
@@ -113,30 +113,30 @@ pub fn may_name_direction(content: Str) -> Bool {
 }
 
 // Where the first of the best titles for a column is, and whether another ties with it.
-fn choose(titles: [Text], field: Field) -> (Size?, Tie?) {
-  claim (result.0 is none) == titles.all(title => rank(title, field) == 0)
+fn choose(titles: [Text], column: Column) -> (Size?, Tie?) {
+  claim (result.0 is none) == titles.all(title => rank(title, column) == 0)
   claim if result.0 is some(at) {
-    best = rank(titles[at], field)
-    titles.all(title => rank(title, field) <= best)
-      and titles[..at].all(title => rank(title, field) < best)
+    best = rank(titles[at], column)
+    titles.all(title => rank(title, column) <= best)
+      and titles[..at].all(title => rank(title, column) < best)
       and (result.1 is none)
-        == titles.all(title => rank(title, field) < best or wording(title) == wording(titles[at]))
+        == titles.all(title => rank(title, column) < best or wording(title) == wording(titles[at]))
   }
 
-  ranks = titles.map(title => rank(title, field))
+  ranks = titles.map(title => rank(title, column))
   best: Rank = if ranks.has(2) { 2 } else { 1 }
   at = ranks.find(best) else return (none, none)
   rival =
-    titles.find_where(title => rank(title, field) == best and wording(title) != wording(titles[at]))
-  (at, rival.map(other => Tie { field, first: titles[at], second: titles[other] }))
+    titles.find_where(title => rank(title, column) == best and wording(title) != wording(titles[at]))
+  (at, rival.map(other => Tie { column, first: titles[at], second: titles[other] }))
 }
 
 // A higher rank beats a lower, and 0 is for a title that doesn't name the column.
 type Rank = Int where 0 <= it <= 2
 
-fn rank(title: Str, field: Field) -> Rank {
+fn rank(title: Str, column: Column) -> Rank {
   words = words_in(title)
-  match field {
+  match column {
     :distance if opens_with(words, ["md", "measured"], unless: not_distances) => 2
 
     // A survey that has an MD as well means something else by these, such as the vertical depth.
@@ -172,13 +172,13 @@ pub type Doubt =
   | miscounted(titles: Size, cells: Size)
   | mixed
   | tied(Tie)
-  | unnamed(Field)
+  | unnamed(Column)
   | contradicts(line: Int)
 
-pub data Refusal { line: Int, doubt: Doubt }
+pub data Objection { line: Int, doubt: Doubt }
 
 // `named` is the header that says which column is which. If there's none, they're the first three.
-pub type Layout = accepted(named: Header?) | refused(List<Refusal>)
+pub type Layout = accepted(named: Header?) | refused(List<Objection>)
 
 // Whether the columns that are read are the ones that a header line gives, as far as it gives any.
 spec fn is_obeyed(header: Header, named: Header?) -> Bool {
@@ -253,18 +253,18 @@ pub fn lay_out(headers: [Header], cell_count: Size?) -> Layout {
   }
 
   // A refusal always says which line to fix.
-  claim if result is :refused(refusals) {
-    not refusals.is_empty()
-      and refusals.all(refusal => headers.any(header => header.line == refusal.line))
+  claim if result is :refused(objections) {
+    not objections.is_empty()
+      and objections.all(objection => headers.any(header => header.line == objection.line))
   }
 
   named = headers.last_where(
     header => header.columns() is not none and header.miscount(cell_count) is none
   )
-  var refusals = List<Refusal>()
+  var objections = List<Objection>()
   for done, header in headers {
     // A line with a tie lets the others off, but is refused itself.
-    invariant not refusals.is_empty()
+    invariant not objections.is_empty()
       or headers[..done].all(
         it => it.dilemma(cell_count) is none and it.clash(named, cell_count) is none
       )
@@ -272,10 +272,10 @@ pub fn lay_out(headers: [Header], cell_count: Size?) -> Layout {
     found = header.miscount(cell_count)
       else header.dilemma(cell_count)
       else header.clash(named, cell_count)
-    if found is some(doubt) { refusals.push(Refusal { line: header.line, doubt }) }
+    if found is some(doubt) { objections.push(Objection { line: header.line, doubt }) }
   }
 
-  if refusals.is_empty() { :accepted(named) } else { :refused(refusals) }
+  if objections.is_empty() { :accepted(named) } else { :refused(objections) }
 }
 
 fn Header.miscount(self, cell_count: Size?) -> Doubt? {
@@ -328,12 +328,12 @@ fn titles_in(content: Str, first_row: Str?) -> (List<Text>, Size) {
 // Gaps can give a title for each cell by chance, as in "MD Azi  Inc  Tool". That only does harm if
 // those titles would get the first three columns read.
 fn run_together(titles: [Text]) -> Bool {
-  named = Field.all.filter_map(field => some((Int(field), try choose(titles, field).0)))
+  named = Column.all.filter_map(column => some((Int(column), try choose(titles, column).0)))
   is_unheeded = named.size < 2 or (named.size == 2 and named.all(((usual, at)) => at == usual))
   is_unheeded and titles[..min(titles.size, 2)].any(title => {
     opening = title.words().list()
     opening.size >= 2
-      and Field.all.count(field => opening[..2].any(word => rank(word, field) > 0)) == 2
+      and Column.all.count(column => opening[..2].any(word => rank(word, column) > 0)) == 2
   })
 }
 

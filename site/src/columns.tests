@@ -4,7 +4,7 @@ import ./sheet { Sheet }
 import ./unit { Unit }
 
 // `holds` is what the column under the title really has.
-table Title      | text: Str             | holds: Field? {
+table Title      | text: Str             | holds: Column? {
   md             | "MD"                  | :distance
   md_in_metres   | "MD (m)"              | :distance
   measured_depth | "Measured Depth"      | :distance
@@ -79,14 +79,14 @@ data Naming { distance: Place?, tilt: Place?, direction: Place?, has_row_numbers
 type Place = Int where 0 <= it < 5
 
 // A column gives way to an earlier one that was drawn in the same place.
-fn Naming.places(self) -> List<(Field, Place)> {
-  var places = List<(Field, Place)>()
-  for (field, drawn) in [
-    (Field.distance, @distance),
-    (Field.tilt, @tilt),
-    (Field.direction, @direction),
+fn Naming.places(self) -> List<(Column, Place)> {
+  var places = List<(Column, Place)>()
+  for (column, drawn) in [
+    (Column.distance, @distance),
+    (Column.tilt, @tilt),
+    (Column.direction, @direction),
   ] {
-    if drawn is some(at) and places.all(other => other.1 != at) { places.push((field, at)) }
+    if drawn is some(at) and places.all(other => other.1 != at) { places.push((column, at)) }
   }
 
   places
@@ -95,7 +95,7 @@ fn Naming.places(self) -> List<(Field, Place)> {
 fn Naming.text(self, separator: Str) -> Text {
   var titles: List<Text> = ["No.", "Heading", "Hole Angle", "TVD", "Temp"]
   if @has_row_numbers and not separator.is_blank() { titles[0] = "#" }
-  for (field, at) in @places() { titles[at] = field.name }
+  for (column, at) in @places() { titles[at] = column.name }
   titles.join(separator)
 }
 
@@ -111,12 +111,12 @@ test "every header line that names two columns is obeyed, or the header is refus
   naming = [upper, lower].filter(line => line.places().size >= 2)
   if pasted.survey.readings.first() is some(reading) {
     taken = [F64(reading.distance), F64(reading.tilt), F64(reading.azimuth)]
-    expect naming.all(line => line.places().all(((field, at)) => taken[Int(field)] == F64(at)))
+    expect naming.all(line => line.places().all(((column, at)) => taken[Int(column)] == F64(at)))
   } else {
     expect not pasted.problems.is_empty() and pasted.problems.all(problem => problem.line <= 2)
 
     // There's no call to refuse a header that has everything in its usual place.
-    expect naming.any(line => line.places().any(((field, at)) => at != Int(field)))
+    expect naming.any(line => line.places().any(((column, at)) => at != Int(column)))
   }
 }
 
@@ -173,25 +173,25 @@ test "a spaced row with any cell left blank is named, if a column follows the th
 }
 
 // Titles that compete for a column. A strong one beats one that isn't.
-table Rival  | text: Str            | field: Field | is_strong: Bool {
-  md         | "MD"                 | :distance    | true
-  measured   | "Measured Depth"     | :distance    | true
-  distance   | "Distance from plan" | :distance    | false
-  depth      | "Depth"              | :distance    | false
-  dept       | "Dept"               | :distance    | false
-  inc        | "Inc"                | :tilt        | true
-  planned    | "Inc (plan)"         | :tilt        | true
-  deviation  | "Deviation"          | :tilt        | true
-  azi        | "Azi"                | :direction   | true
-  second_azi | "Azi2"               | :direction   | true
-  true_north | "True Azimuth"       | :direction   | false
-  grid       | "Grid Azimuth"       | :direction   | false
+table Rival  | text: Str            | column: Column | is_strong: Bool {
+  md         | "MD"                 | :distance     | true
+  measured   | "Measured Depth"     | :distance     | true
+  distance   | "Distance from plan" | :distance     | false
+  depth      | "Depth"              | :distance     | false
+  dept       | "Dept"               | :distance     | false
+  inc        | "Inc"                | :tilt         | true
+  planned    | "Inc (plan)"         | :tilt         | true
+  deviation  | "Deviation"          | :tilt         | true
+  azi        | "Azi"                | :direction    | true
+  second_azi | "Azi2"               | :direction    | true
+  true_north | "True Azimuth"       | :direction    | false
+  grid       | "Grid Azimuth"       | :direction    | false
 }
 
 test "a column is only read if its title beats every different one for it" (drawn: List<Rival>) {
   var titles: List<Rival> = drawn[..min(drawn.size, 5)]
   for usual in [Rival.depth, :inc, :grid] {
-    if titles.all(title => title.field != usual.field) { titles.push(usual) }
+    if titles.all(title => title.column != usual.column) { titles.push(usual) }
   }
 
   // Each cell is its own position, so a reading shows where it was taken from.
@@ -200,9 +200,9 @@ test "a column is only read if its title beats every different one for it" (draw
   pasted = sheet.read("{titles.map(title => title.text).join(separator)}\n{row}")
   unbeaten = titles.filter(
     title => title.is_strong
-      or not titles.any(other => other.field == title.field and other.is_strong)
+      or not titles.any(other => other.column == title.column and other.is_strong)
   )
-  if unbeaten.any(one => unbeaten.any(other => other.field == one.field and other != one)) {
+  if unbeaten.any(one => unbeaten.any(other => other.column == one.column and other != one)) {
     expect is_refused_at(pasted, 1)
     return
   }
@@ -210,7 +210,7 @@ test "a column is only read if its title beats every different one for it" (draw
   expect pasted.problems.is_empty()
   reading = pasted.survey.readings[0]
   taken = [F64(reading.distance), F64(reading.tilt), F64(reading.azimuth)]
-  expect unbeaten.all(title => taken[Int(title.field)].to_int() == titles.find(title))
+  expect unbeaten.all(title => taken[Int(title.column)].to_int() == titles.find(title))
 }
 
 test "a header with a title for each cell is read, or refused, just the same behind a #" (

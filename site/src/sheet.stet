@@ -1,7 +1,7 @@
 // Reads the pasted text, and names each row that can't be used.
 import csv
 import ./cells
-import ./columns { Columns, Doubt, Field, Header, Layout }
+import ./columns { Columns, Doubt, Column, Header, Layout }
 import ./header_unit
 import ./quotes { Unwrapped }
 import ./reading { Azimuth, Degrees, Distance, Length, Reading, Tilt }
@@ -11,9 +11,9 @@ import ./unit { Unit }
 part sheet/rules
 
 pub type Fault =
-  | missing(Field)
-  | not_a_number(Field, cell: Text)
-  | out_of_range(Field, cell: Text)
+  | missing(Column)
+  | not_a_number(Column, cell: Text)
+  | out_of_range(Column, cell: Text)
   | ambiguous(cell: Text)
   | extra_number(column_count: Size)
   | short_row(first_line: Int)
@@ -91,10 +91,10 @@ pub fn read(text: Str) -> Sheet {
   }
 
   // If it refused the header, no row is read and none is blamed.
-  claim if layout_of(given) is :refused(refusals) {
+  claim if layout_of(given) is :refused(objections) {
     stations.is_empty()
       and result.problems
-        == refusals.map(it => Problem { line: it.line, fault: :unclear_header(it.doubt) })
+        == objections.map(it => Problem { line: it.line, fault: :unclear_header(it.doubt) })
   }
 
   // A line that names all three columns is obeyed, even from behind a #, or no well is drawn.
@@ -136,8 +136,8 @@ pub fn read(text: Str) -> Sheet {
     }
 
     // The rows aren't read at all, so that none is blamed for the header.
-    :refused(refusals) => {
-      problems = refusals.map(it => Problem { line: it.line, fault: :unclear_header(it.doubt) })
+    :refused(objections) => {
+      problems = objections.map(it => Problem { line: it.line, fault: :unclear_header(it.doubt) })
       Sheet { survey: Survey([]), problems, headers, named: none, unit }
     }
   }
@@ -432,14 +432,14 @@ pub fn read_distance(cell: Str) -> Distance {
   Distance.of(length) else fail Fault.out_of_range(:distance, cell)
 }
 
-fn read_angle(field: Field, cell: Str, most: Degrees) -> Degrees {
-  angle = Degrees.from_float(read_number(field, cell), :half_even)
-    else fail Fault.out_of_range(field, cell)
-  if angle < 0 or angle > most { fail Fault.out_of_range(field, cell) }
+fn read_angle(column: Column, cell: Str, most: Degrees) -> Degrees {
+  angle = Degrees.from_float(read_number(column, cell), :half_even)
+    else fail Fault.out_of_range(column, cell)
+  if angle < 0 or angle > most { fail Fault.out_of_range(column, cell) }
   angle
 }
 
-fn read_number(field: Field, cell: Str) -> F64 {
-  if cell.is_empty() { fail Fault.missing(field) }
-  cells.number(cell) else fail Fault.not_a_number(field, cell)
+fn read_number(column: Column, cell: Str) -> F64 {
+  if cell.is_empty() { fail Fault.missing(column) }
+  cells.number(cell) else fail Fault.not_a_number(column, cell)
 }

@@ -53,13 +53,13 @@ test "titles are counted against the first row, past any comments and other head
 }
 
 test "a refusal says which column has no known title" {
-  for (header, field) in [
-    ("Teufe,Azi,Inc", Field.distance),
+  for (header, column) in [
+    ("Teufe,Azi,Inc", Column.distance),
     ("MD,Azi,Angle", :tilt),
     ("#,MD,Inc,Heading", :direction),
     ("MD,TVD,Inc,True Depth", :direction),
   ] {
-    expect faults_in("{header}\n30,4,200,29\nx") == [(1, :unclear_header(:unnamed(field)))]
+    expect faults_in("{header}\n30,4,200,29\nx") == [(1, :unclear_header(:unnamed(column)))]
   }
 }
 
@@ -217,8 +217,8 @@ test "a title that only begins like one of the three doesn't take its place" {
     == [(1, :unclear_header(:unnamed(:direction)))]
 }
 
-fn tie(field: Field, first: Str, second: Str) -> Fault {
-  :unclear_header(:tied(Tie { field, first, second }))
+fn tie(column: Column, first: Str, second: Str) -> Fault {
+  :unclear_header(:tied(Tie { column, first, second }))
 }
 
 test "titles are the same whatever their case and brackets, but not if a digit or a unit differs" {

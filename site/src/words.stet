@@ -1,6 +1,6 @@
 // How numbers and problems are put into words.
 import ./arc { Sharpness }
-import ./columns { Doubt, Field }
+import ./columns { Doubt, Column }
 import ./kinks { Gauge, Verdict }
 import ./location { Part }
 import ./path { Station }
@@ -65,9 +65,9 @@ pub table verdict(which: Verdict) -> Str {
 
 pub fn fault(what: Fault) -> Text {
   match what {
-    :missing(field) => "The {field.name} is missing."
-    :not_a_number(field, cell) => "The {field.name} “{shortened(cell)}” isn't a number."
-    :out_of_range(field, cell) => "The {field.name} {shortened(cell)} isn't {allowed(field)}."
+    :missing(column) => "The {column.name} is missing."
+    :not_a_number(column, cell) => "The {column.name} “{shortened(cell)}” isn't a number."
+    :out_of_range(column, cell) => "The {column.name} {shortened(cell)} isn't {allowed(column)}."
     :ambiguous(cell) => "“{cell}” could be {cell.replace(",", "")} or {cell.replace(",", ".")}. Write it without the comma."
     :extra_number(3) => "There's a fourth number. Has a comma or a space cut one in two?"
     :extra_number(count) =>
@@ -85,20 +85,20 @@ fn advice(doubt: Doubt) -> Text {
   match doubt {
     :miscounted(titles, cells) => "This header reads as {titles} titles, but the first row has {cells.with_noun("cell", "cells")}. Give each cell one title, with two or more spaces between titles and single spaces within them."
     :mixed => "This header has spaces between some titles, and a tab, comma or semicolon as well. Separate all of its titles in the same way. If this line isn't a header, remove it."
-    :tied(tie) => "“{tie.first}” and “{tie.second}” could both be the {tie.field.name}. Change the title of the one you don't want to “Other”."
-    :unnamed(field) => "It knows none of these titles for the {field.name}. Change that column's title to “{usual_title(field)}”. If this line isn't a header, put a # before it."
+    :tied(tie) => "“{tie.first}” and “{tie.second}” could both be the {tie.column.name}. Change the title of the one you don't want to “Other”."
+    :unnamed(column) => "It knows none of these titles for the {column.name}. Change that column's title to “{usual_title(column)}”. If this line isn't a header, put a # before it."
     :contradicts(line) =>
       "This header disagrees with line {line}. Remove whichever is wrong, or make them agree."
   }
 }
 
-table usual_title(field: Field) -> Str {
+table usual_title(column: Column) -> Str {
   :distance  => "MD"
   :tilt      => "Inc"
   :direction => "Azi"
 }
 
-table allowed(field: Field) -> Str {
+table allowed(column: Column) -> Str {
   :distance  => "from 0 to 100,000"
   :tilt      => "from 0° to 180°"
   :direction => "from 0° to 360°"
