@@ -109,6 +109,16 @@ fn split_at(line: Str, separator: csv.Separator) -> List<Text> {
 
 fn words(line: Str) -> List<Text> { line.words().list().map(word => Text(word)) }
 
+// Its runs of letters, in lower case, so "MD_ft (2)" has "md" and "ft".
+pub fn words_in(cell: Str) -> List<Text> {
+  var letters = ""
+  for c in cell.lower_ascii().chars {
+    letters.push_char(if c is 'a'..='z' { c } else { ' ' })
+  }
+
+  letters.words().list().map(word => Text(word))
+}
+
 fn is_several_numbers(cell: Text) -> Bool {
   words(cell).size > 1 and words(cell).all(word => number(word) is not none)
 }

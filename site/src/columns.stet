@@ -1,6 +1,6 @@
 // Works out from a survey's header which column holds what.
 import csv
-import ./cells
+import ./cells { words_in }
 
 pub type Column = distance | tilt | direction
 
@@ -109,7 +109,7 @@ fn Header.corrects(self, written: Header, cell_count: Size) -> Bool {
 
 // Any line that names the direction passes this, which is far quicker than reading its titles.
 pub fn may_name_direction(content: Str) -> Bool {
-  words_in(content).any(word => is_among(word, directions))
+  words_in(content).any(word => directions.has(word))
 }
 
 // Where the first of the best titles for a column is, and whether another ties with it.
@@ -126,8 +126,9 @@ fn choose(titles: [Text], column: Column) -> (Size?, Tie?) {
   ranks = titles.map(title => rank(title, column))
   best: Rank = if ranks.has(2) { 2 } else { 1 }
   at = ranks.find(best) else return (none, none)
-  rival =
-    titles.find_where(title => rank(title, column) == best and wording(title) != wording(titles[at]))
+  rival = titles.find_where(
+    title => rank(title, column) == best and wording(title) != wording(titles[at])
+  )
   (at, rival.map(other => Tie { column, first: titles[at], second: titles[other] }))
 }
 
@@ -143,7 +144,7 @@ fn rank(title: Str, column: Column) -> Rank {
     :distance if opens_with(words, ["distance", "depth", "dept"], unless: not_distances) => 1
     :tilt if opens_with(words, tilts, unless: directions) => 2
     :direction if opens_with(words, directions) => 2
-    :direction if words is ["true" | "grid", word, ..] and is_among(word, directions) => 1
+    :direction if words is ["true" | "grid", word, ..] and directions.has(word) => 1
     else => 0
   }
 }
@@ -157,153 +158,14 @@ pub fn Header.name_count(self) -> Int { [@distance, @tilt, @direction].count(at 
 
 pub fn Header.names_several(self) -> Bool { @name_count() >= 2 }
 
-fn Header.names_first_three(self) -> Bool { @columns() is some(at) and at.come_first() }
+pub fn Header.names_first_three(self) -> Bool { @columns() is some(at) and at.come_first() }
 
-fn Header.is_spaced(self) -> Bool { @separator is none }
+pub fn Header.is_spaced(self) -> Bool { @separator is none }
 
-fn Header.agrees_with(self, used: Columns) -> Bool {
+pub fn Header.agrees_with(self, used: Columns) -> Bool {
   (@distance else used.distance) == used.distance
     and (@tilt else used.tilt) == used.tilt
     and (@direction else used.direction) == used.direction
-}
-
-// Why the page can't tell which column is which.
-pub type Doubt =
-  | miscounted(titles: Size, cells: Size)
-  | mixed
-  | tied(Tie)
-  | unnamed(Column)
-  | contradicts(line: Int)
-
-pub data Objection { line: Int, doubt: Doubt }
-
-// `named` is the header that says which column is which. If there's none, they're the first three.
-pub type Layout = accepted(named: Header?) | refused(List<Objection>)
-
-// Whether the columns that are read are the ones that a header line gives, as far as it gives any.
-spec fn is_obeyed(header: Header, named: Header?) -> Bool {
-  (header.distance is none
-      or header.distance == if named is some(it) { it.distance } else { some(0) })
-    and (header.tilt is none or header.tilt == if named is some(it) { it.tilt } else { some(1) })
-    and (header.direction is none
-      or header.direction == if named is some(it) { it.direction } else { some(2) })
-}
-
-spec fn count_named(header: Header) -> Int {
-  (if header.distance is none { 0 } else { 1 })
-    + (if header.tilt is none { 0 } else { 1 })
-    + (if header.direction is none { 0 } else { 1 })
-}
-
-spec fn is_tied(header: Header, cell_count: Size?) -> Bool {
-  count_named(header) == 3
-    and header.tie is not none
-    and (not header.is_spaced() or header.title_count == cell_count)
-}
-
-// `cell_count` is that of the first row, if there is one.
-pub fn lay_out(headers: [Header], cell_count: Size?) -> Layout {
-  // Spaces may have cut a title in two, which would shift every column after it. With another
-  // separator among them, even the right number of titles may be chance.
-  claim if result is :accepted(some(header)) and header.is_spaced() and cell_count is some(count) {
-    (header.title_count == count and not header.is_mixed)
-      or [header.distance, header.tilt, header.direction].all(it => it is some(at) and at < 3)
-  }
-
-  claim if result is :accepted(some(header)) { headers.has(header) }
-
-  // No line that names two columns is overruled, unless it's a caption to one that names all three.
-  claim if result is :accepted(named) {
-    (named is not some(it) or count_named(it) == 3) and every header in headers {
-      count_named(header) < 2
-        or is_obeyed(header, named)
-        or (named is not none and count_named(header) == 2 and header.title_count != cell_count)
-    }
-  }
-
-  // The first three columns are only assumed if no line names all three.
-  claim if result is :accepted(named) {
-    every header in headers { header.columns() is none or named is not none }
-  }
-
-  // No row is read by a guess between two titles, unless a spaced header is only trusted for its
-  // first three.
-  claim if result is :accepted(_) and cell_count is some(count) {
-    every header in headers {
-      if count_named(header) == 3 and header.tie is not none {
-        header.is_spaced()
-          and header.title_count != count
-          and [header.distance, header.tilt, header.direction].all(it => it is some(at) and at < 3)
-      }
-    }
-  }
-
-  // Ties aside, nothing is refused that has its columns in the usual places, or names them all
-  // clearly.
-  claim if headers.all(header => count_named(header) < 2 or is_obeyed(header, none)) {
-    (result is :refused(_)) == headers.any(header => is_tied(header, cell_count))
-  }
-
-  claim if headers is [only]
-      and count_named(only) == 3
-      and only.title_count == cell_count
-      and not only.is_mixed
-      and only.tie is none {
-    result == :accepted(only)
-  }
-
-  // A refusal always says which line to fix.
-  claim if result is :refused(objections) {
-    not objections.is_empty()
-      and objections.all(objection => headers.any(header => header.line == objection.line))
-  }
-
-  named = headers.last_where(
-    header => header.columns() is not none and header.miscount(cell_count) is none
-  )
-  var objections = List<Objection>()
-  for done, header in headers {
-    // A line with a tie lets the others off, but is refused itself.
-    invariant not objections.is_empty()
-      or headers[..done].all(
-        it => it.dilemma(cell_count) is none and it.clash(named, cell_count) is none
-      )
-
-    found = header.miscount(cell_count)
-      else header.dilemma(cell_count)
-      else header.clash(named, cell_count)
-    if found is some(doubt) { objections.push(Objection { line: header.line, doubt }) }
-  }
-
-  if objections.is_empty() { :accepted(named) } else { :refused(objections) }
-}
-
-fn Header.miscount(self, cell_count: Size?) -> Doubt? {
-  count = try cell_count
-  if @columns() is none or not @is_spaced() or @names_first_three() { return none }
-  if @is_mixed { return :mixed }
-  if @title_count == count { none } else { :miscounted(@title_count, count) }
-}
-
-// Where spaces may have cut a title, the rival could be just a word of it, as in "Closure Azimuth".
-fn Header.dilemma(self, cell_count: Size?) -> Doubt? {
-  if @columns() is none or (@is_spaced() and @title_count != cell_count) { return none }
-  :tied(try @tie)
-}
-
-// Why this line would be overruled if the rows were read as `named` says.
-fn Header.clash(self, named: Header?, cell_count: Size?) -> Doubt? {
-  if not @names_several() or @agrees_with(named?.columns() else Columns {}) { return none }
-  other = named else return :unnamed(
-    if @distance is none { :distance } else if @tilt is none { :tilt } else { :direction }
-  )
-
-  // Until its tie is settled, there's no telling whether the other line disagrees.
-  if other.dilemma(cell_count) is not none { return none }
-
-  // A caption such as "Depth from rig floor, azimuth from grid north" doesn't title the columns.
-  is_caption = @columns() is none and @title_count != cell_count
-  if is_caption { none } else { :contradicts(other.line) }
 }
 
 // Each column's title, and how many cells the line was split into.
@@ -366,15 +228,6 @@ fn continues(title: Str, cell: Str) -> Bool {
     or (words_in(cell) == ["depth"] and words_in(title) == ["measured"])
 }
 
-pub fn words_in(cell: Str) -> List<Text> {
-  var letters = ""
-  for c in cell.lower_ascii().chars {
-    letters.push_char(if c is 'a'..='z' { c } else { ' ' })
-  }
-
-  letters.words().list().map(word => Text(word))
-}
-
 const word_breaks = ascii_set(" \t()[].,_")
 
 // What two titles share if they're the same word for word. Unlike `words_in`, it keeps the digits
@@ -385,12 +238,8 @@ fn wording(title: Str) -> Text {
 
 // Whether a title begins with one of the names, and has none of the words in `unless`.
 fn opens_with(title: [Text], names: [Str], unless: [Str] = []) -> Bool {
-  title.first() is some(first)
-    and is_among(first, names)
-    and not title.any(word => is_among(word, unless))
+  title.first() is some(first) and names.has(first) and not title.any(word => unless.has(word))
 }
-
-pub fn is_among(word: Str, names: [Str]) -> Bool { names.any(name => name == word) }
 
 expect Header(1, "Well,Azimuth,Inc (deg),Depth,MD_ft", none).columns()
   == Columns { distance: 4, tilt: 2, direction: 1 }

@@ -174,18 +174,18 @@ test "a spaced row with any cell left blank is named, if a column follows the th
 
 // Titles that compete for a column. A strong one beats one that isn't.
 table Rival  | text: Str            | column: Column | is_strong: Bool {
-  md         | "MD"                 | :distance     | true
-  measured   | "Measured Depth"     | :distance     | true
-  distance   | "Distance from plan" | :distance     | false
-  depth      | "Depth"              | :distance     | false
-  dept       | "Dept"               | :distance     | false
-  inc        | "Inc"                | :tilt         | true
-  planned    | "Inc (plan)"         | :tilt         | true
-  deviation  | "Deviation"          | :tilt         | true
-  azi        | "Azi"                | :direction    | true
-  second_azi | "Azi2"               | :direction    | true
-  true_north | "True Azimuth"       | :direction    | false
-  grid       | "Grid Azimuth"       | :direction    | false
+  md         | "MD"                 | :distance      | true
+  measured   | "Measured Depth"     | :distance      | true
+  distance   | "Distance from plan" | :distance      | false
+  depth      | "Depth"              | :distance      | false
+  dept       | "Dept"               | :distance      | false
+  inc        | "Inc"                | :tilt          | true
+  planned    | "Inc (plan)"         | :tilt          | true
+  deviation  | "Deviation"          | :tilt          | true
+  azi        | "Azi"                | :direction     | true
+  second_azi | "Azi2"               | :direction     | true
+  true_north | "True Azimuth"       | :direction     | false
+  grid       | "Grid Azimuth"       | :direction     | false
 }
 
 test "a column is only read if its title beats every different one for it" (drawn: List<Rival>) {

@@ -1,6 +1,6 @@
 // Reads the unit that a header gives for the distances.
-import ./cells
-import ./columns { Header, is_among, words_in }
+import ./cells { words_in }
+import ./columns { Header }
 import ./unit { Unit }
 
 // What a depth is measured from, or along, as in "ftKB".
@@ -34,8 +34,8 @@ pub fn in_line_below(header: Header, above: Str, below: Str) -> Unit? {
 
 // A caption such as "Rig floor 30 ft" isn't a line of units.
 fn is_only_a_unit(cell: Str) -> Bool {
-  is_known = words_in(cell)
-    .all(word => named_by(word) is not none or is_among(word, datums) or word == "depth")
+  is_known =
+    words_in(cell).all(word => named_by(word) is not none or datums.has(word) or word == "depth")
   not cells.has_digit(cell) and (is_known or cell.starts_with("(") or cell.starts_with("["))
 }
 

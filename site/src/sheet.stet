@@ -1,8 +1,9 @@
 // Reads the pasted text, and names each row that can't be used.
 import csv
 import ./cells
-import ./columns { Columns, Doubt, Column, Header, Layout }
+import ./columns { Column, Columns, Header }
 import ./header_unit
+import ./layout { Doubt, Layout }
 import ./quotes { Unwrapped }
 import ./reading { Azimuth, Degrees, Distance, Length, Reading, Tilt }
 import ./survey { Backstep, Survey }
@@ -119,7 +120,7 @@ pub fn read(text: Str) -> Sheet {
   titled = table.headers()
   headers = (titled.map(header => header.line) + unwrapped.run_on).sorted()
   unit = table.unit(titled)
-  match columns.lay_out(titled, first?.row.size) {
+  match layout.lay_out(titled, first?.row.size) {
     :accepted(header) => {
       named = header?.columns()
       at = named else Columns {}

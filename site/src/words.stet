@@ -1,7 +1,8 @@
 // How numbers and problems are put into words.
 import ./arc { Sharpness }
-import ./columns { Doubt, Column }
+import ./columns { Column }
 import ./kinks { Gauge, Verdict }
+import ./layout { Doubt }
 import ./location { Part }
 import ./path { Station }
 import ./placement { Mistake }

@@ -25,9 +25,7 @@ spec fn is_doubtful(line: Line) -> Bool {
 spec fn count_numbers(line: Line) -> Int { line.row.count(cell => cells.number(cell) is not none) }
 
 // Every header line has a say, and is measured against the first row.
-spec fn layout_of(table: Table) -> Layout {
-  columns.lay_out(table.headers(), table.first?.row.size)
-}
+spec fn layout_of(table: Table) -> Layout { layout.lay_out(table.headers(), table.first?.row.size) }
 
 // The columns are where the chosen header puts them, or else the first three.
 spec fn format_of(table: Table, chosen: Header?) -> Format {
