@@ -1,5 +1,6 @@
 // Judges the lines of a header together, and either chooses the columns to read or refuses it.
-import ./columns { Column, Columns, Header, Tie }
+import ./columns { Column, Columns, Tie }
+import ./header { Header }
 
 // Why the page can't tell which column is which.
 pub type Doubt =
@@ -32,7 +33,7 @@ spec fn count_named(header: Header) -> Int {
 spec fn is_tied(header: Header, cell_count: Size?) -> Bool {
   count_named(header) == 3
     and header.tie is not none
-    and (not header.is_spaced() or header.title_count == cell_count)
+    and (not header.is_spaced() or header.titles.size == cell_count)
 }
 
 // `cell_count` is that of the first row, if there is one.
@@ -40,7 +41,7 @@ pub fn lay_out(headers: [Header], cell_count: Size?) -> Layout {
   // Spaces may have cut a title in two, which would shift every column after it. With another
   // separator among them, even the right number of titles may be chance.
   claim if result is :accepted(some(header)) and header.is_spaced() and cell_count is some(count) {
-    (header.title_count == count and not header.is_mixed)
+    (header.titles.size == count and not header.is_mixed)
       or [header.distance, header.tilt, header.direction].all(it => it is some(at) and at < 3)
   }
 
@@ -51,7 +52,7 @@ pub fn lay_out(headers: [Header], cell_count: Size?) -> Layout {
     (named is not some(it) or count_named(it) == 3) and every header in headers {
       count_named(header) < 2
         or is_obeyed(header, named)
-        or (named is not none and count_named(header) == 2 and header.title_count != cell_count)
+        or (named is not none and count_named(header) == 2 and header.titles.size != cell_count)
     }
   }
 
@@ -66,7 +67,7 @@ pub fn lay_out(headers: [Header], cell_count: Size?) -> Layout {
     every header in headers {
       if count_named(header) == 3 and header.tie is not none {
         header.is_spaced()
-          and header.title_count != count
+          and header.titles.size != count
           and [header.distance, header.tilt, header.direction].all(it => it is some(at) and at < 3)
       }
     }
@@ -80,7 +81,7 @@ pub fn lay_out(headers: [Header], cell_count: Size?) -> Layout {
 
   claim if headers is [only]
       and count_named(only) == 3
-      and only.title_count == cell_count
+      and only.titles.size == cell_count
       and not only.is_mixed
       and only.tie is none {
     result == :accepted(only)
@@ -92,7 +93,7 @@ pub fn lay_out(headers: [Header], cell_count: Size?) -> Layout {
       and objections.all(objection => headers.any(header => header.line == objection.line))
   }
 
-  named = headers.last_where(
+  named = copy headers.last_where(
     header => header.columns() is not none and miscount(header, cell_count) is none
   )
   var objections = List<Objection>()
@@ -119,12 +120,12 @@ fn miscount(header: Header, cell_count: Size?) -> Doubt? {
   }
 
   if header.is_mixed { return :mixed }
-  if header.title_count == count { none } else { :miscounted(header.title_count, count) }
+  if header.titles.size == count { none } else { :miscounted(header.titles.size, count) }
 }
 
 // Where spaces may have cut a title, the rival could be just a word of it, as in "Closure Azimuth".
 fn dilemma(header: Header, cell_count: Size?) -> Doubt? {
-  if header.columns() is none or (header.is_spaced() and header.title_count != cell_count) {
+  if header.columns() is none or (header.is_spaced() and header.titles.size != cell_count) {
     return none
   }
 
@@ -151,6 +152,6 @@ fn clash(header: Header, named: Header?, cell_count: Size?) -> Doubt? {
   if dilemma(other, cell_count) is not none { return none }
 
   // A caption such as "Depth from rig floor, azimuth from grid north" doesn't title the columns.
-  is_caption = header.columns() is none and header.title_count != cell_count
+  is_caption = header.columns() is none and header.titles.size != cell_count
   if is_caption { none } else { :contradicts(other.line) }
 }

@@ -1,5 +1,6 @@
 // A spreadsheet puts a title in quotes if it has a line break. This reads the break as a space.
-import ./columns { Header }
+import ./header { Header }
+import ./line { Line }
 
 // A line that a title has run on to is left blank, so the others keep their numbers. `run_on` has
 // the numbers of those lines.
@@ -82,6 +83,6 @@ fn is_separator(byte: u8) -> Bool { byte is ' ' | '\t' | ',' | ';' }
 
 // Stray quotes mustn't make one title of a whole header. But "Drift Direction" is one title.
 fn is_header(quoted: Str) -> Bool {
-  header = Header(0, quoted, none)
-  header.name_count() >= if header.separator is none { 3 } else { 2 }
+  header = Header(Line(0, quoted))
+  header.name_count() >= if header.is_spaced() { 3 } else { 2 }
 }

@@ -1,9 +1,10 @@
 // Reads the pasted text, and names each row that can't be used.
-import csv
 import ./cells
-import ./columns { Column, Columns, Header }
+import ./columns { Column, Columns }
+import ./header { Header }
 import ./header_unit
 import ./layout { Doubt, Layout }
+import ./line { Line }
 import ./quotes { Unwrapped }
 import ./reading { Azimuth, Degrees, Distance, Length, Reading, Tilt }
 import ./survey { Backstep, Survey }
@@ -35,8 +36,6 @@ pub data Sheet {
   named: Columns?,
   unit: Unit?,
 }
-
-data Line { number: Int, content: Str, separator: csv.Separator?, row: List<Text> }
 
 // A text's rows, and the lines before the first: its `comments`, and `above` for any other that
 // isn't blank. A row that may be a spreadsheet's error may be a caption too, so it's never `first`,
@@ -119,16 +118,16 @@ pub fn read(text: Str) -> Sheet {
   first = table.first
   titled = table.headers()
   headers = (titled.map(header => header.line) + unwrapped.run_on).sorted()
-  unit = table.unit(titled)
-  match layout.lay_out(titled, first?.row.size) {
+  unit = header_unit.find(titled, table.above, table.comments)
+  match layout.lay_out(titled, first?.cells.size) {
     :accepted(header) => {
       named = header?.columns()
       at = named else Columns {}
       format = Format {
         at,
         column_count: count_columns(header, first),
-        comma_titles: if header?.separator == ',' { header?.title_count } else { none },
-        trailing: if first is some(line) { count_trailing(line.row, at) } else { 0 },
+        comma_titles: if header?.separator == ',' { header?.titles.size } else { none },
+        trailing: if first is some(line) { count_trailing(line.cells, at) } else { 0 },
         first_line: first?.number else 0,
       }
 
@@ -150,13 +149,6 @@ fn unwrap(text: Str) -> Unwrapped {
   quotes.unwrap(lines, lines.find_where(content => begins_rows(Line(0, content))) else lines.size)
 }
 
-fn Line.new(number: Int, content: Str) -> Line {
-  (separator, row) = cells.divide(content)
-  Line { number, content, separator, row }
-}
-
-fn Line.is_empty(self) -> Bool { @row.all(cell => cell.is_empty()) }
-
 fn begins_rows(line: Line) -> Bool {
   not line.is_empty() and not is_comment(line, true) and not is_header(line)
 }
@@ -164,9 +156,9 @@ fn begins_rows(line: Line) -> Bool {
 // A wider table is only counted under a header and between commas. Tabs and semicolons don't cut
 // numbers, and after spaces a remark such as "run 2" would pass for one that was cut.
 fn count_columns(named: Header?, first: Line?) -> Size? {
-  cell_count = first?.row.size else 0
+  cell_count = first?.cells.size else 0
   header = named else return if cell_count <= 3 { 3 } else { none }
-  count = if header.width == 3 { 3 } else { max(header.title_count, cell_count) }
+  count = if header.width == 3 { 3 } else { max(header.titles.size, cell_count) }
   has_commas = first?.separator == ','
   if count == 3 or has_commas { count } else { none }
 }
@@ -230,71 +222,23 @@ fn Table.new(lines: [Text]) -> Table {
 
 // The lines that have a say in which column is which, in their order.
 fn Table.headers(self) -> List<Header> {
-  spec full_count = @count_full()
-  spec is_named = @above.any(line => @header_on(line, full_count).columns() is not none)
-  claim every line in @above { result.has(@header_on(line, full_count)) }
+  spec on_lines = header.read_each(@above, @first)
+  spec is_named = on_lines.any(it => it.columns() is not none)
+  claim every it in on_lines { result.has(it) }
   claim every line in @comments {
-    if not is_named and @header_behind(line) is some(header) { result.has(header) }
+    if not is_named and header.read_comment(line, @first) is some(it) { result.has(it) }
   }
 
-  claim every header in result {
-    @above.any(line => @header_on(line, full_count) == header)
-      or (not is_named and @comments.any(line => @header_behind(line) == header))
+  claim every it in result {
+    on_lines.has(it)
+      or (not is_named and @comments.any(line => header.read_comment(line, @first) == it))
   }
 
-  count = @count_full()
-  var found = @above.map(line => @header_on(line, count))
-  if found.any(header => header.columns() is not none) { return found }
-  found += @comments.filter_map(line => @header_behind(line))
-  found.sort_by(header => header.line)
+  var found = header.read_each(@above, @first)
+  if found.any(it => it.columns() is not none) { return found }
+  found += @comments.filter_map(line => header.read_comment(line, @first))
+  found.sort_by(it => it.line)
   found
-}
-
-fn Table.count_full(self) -> Int {
-  @above.count(line => Header(line.number, line.content, @first?.content).columns() is not none)
-}
-
-fn Table.header_on(self, line: Line, full_count: Int) -> Header {
-  Header.despite_strays(line.number, line.content, @first?.content, full_count)
-}
-
-// It's none unless the comment names all three columns, and has a title for each cell of the first
-// row.
-fn Table.header_behind(self, comment: Line) -> Header? {
-  // Thousands of rows may have been commented out.
-  if not columns.may_name_direction(comment.content) { return none }
-  first = try @first
-  header = Header.despite_strays(comment.number, uncommented(comment.content), first.content, 0)
-  if header.columns() is not none and header.title_count == first.row.size { header } else { none }
-}
-
-// Only the lines that name the most columns have a say, and the lowest of them comes first.
-fn Table.unit(self, headers: [Header]) -> Unit? {
-  titled = headers.filter(header => header.distance_title is not none)
-  most = try titled.map(header => header.name_count()).max()
-  best = titled.filter(header => header.name_count() == most)
-  if best.filter_map(header => header_unit.in_header(header)).last() is some(unit) { return unit }
-
-  // Where no title is known, the last of these may be the line of units itself.
-  best[max(best.size - 2, 0)..].filter_map(header => @unit_below(header)).last()
-}
-
-// Under a header that's behind a #, the line of units may be behind one too.
-fn Table.unit_below(self, header: Header) -> Unit? {
-  is_behind = @comments.any(line => line.number == header.line)
-  var lines = if is_behind { @above + @comments } else { @above }
-  lines.sort_by(line => line.number)
-  at = try lines.find_where(line => line.number == header.line)
-  below = try lines.get(at + 1)
-  header_unit.in_line_below(header, lines[at].content, below.content.replace("#", " "))
-}
-
-const comment_opening = ascii_set("# ")
-
-// Tabs are kept, since each marks off a cell.
-fn uncommented(comment: Str) -> Text {
-  (indent, rest) = comment.cut('#')
-  "{indent}{(rest else panic("a comment has a #")).trim_start_chars(comment_opening)}"
 }
 
 fn Table.read_rows(self, format: Format) -> (Survey, List<Problem>) {
@@ -370,15 +314,15 @@ fn is_comment(line: Line, is_above_rows: Bool) -> Bool {
   }
 
   if rest.bytes.first() is not some('\t' | ',' | ';') { return true }
-  header = Header(line.number, line.content, none)
+  header = Header(line)
   if is_above_rows { not header.names_several() } else { header.columns() is none }
 }
 
 // A title may have a number in it, as "Well 7" has. Two numbers make a row, even a mistyped one.
 fn is_header(line: Line) -> Bool {
-  line.row.first() is some(first)
+  line.cells.first() is some(first)
     and cells.number(first) is none
-    and line.row.count(cell => cells.number(cell) is not none) < 2
+    and line.cells.count(cell => cells.number(cell) is not none) < 2
     and not cells.begins_with_figures(line.content)
     and not cells.may_be_error(line.content)
 }
@@ -386,7 +330,7 @@ fn is_header(line: Line) -> Bool {
 fn read_row(line: Line, format: Format) -> Reading {
   claim reading_on(line, format) == if succeeds { some(result) } else { none }
 
-  row = line.row
+  row = line.cells
   if cells.may_be_error(line.content) { fail Fault.opening_hash }
 
   // A number after the last column most likely means that a comma or a space has cut one in two.

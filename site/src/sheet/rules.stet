@@ -6,7 +6,7 @@ spec fn is_line_of(lines: [Text], line: Line) -> Bool {
   1 <= line.number <= lines.size
     and line.content == lines[line.number - 1]
     and line.separator == cells.separator_of(line.content)
-    and line.row == cells.split(line.content)
+    and line.cells == cells.split(line.content)
 }
 
 spec fn begins_with_hash(content: Str) -> Bool {
@@ -22,10 +22,14 @@ spec fn is_doubtful(line: Line) -> Bool {
   begins_with_hash(line.content) and not begins_comment(line.content)
 }
 
-spec fn count_numbers(line: Line) -> Int { line.row.count(cell => cells.number(cell) is not none) }
+spec fn count_numbers(line: Line) -> Int {
+  line.cells.count(cell => cells.number(cell) is not none)
+}
 
 // Every header line has a say, and is measured against the first row.
-spec fn layout_of(table: Table) -> Layout { layout.lay_out(table.headers(), table.first?.row.size) }
+spec fn layout_of(table: Table) -> Layout {
+  layout.lay_out(table.headers(), table.first?.cells.size)
+}
 
 // The columns are where the chosen header puts them, or else the first three.
 spec fn format_of(table: Table, chosen: Header?) -> Format {
@@ -35,17 +39,17 @@ spec fn format_of(table: Table, chosen: Header?) -> Format {
     direction: chosen?.direction else 2,
   }
 
-  first_size = table.first?.row.size else 0
+  first_size = table.first?.cells.size else 0
   has_commas = table.first?.separator == ','
   column_count: Size? = match chosen {
     none if first_size <= 3 => 3
-    some(header) if header.width == 3 or max(header.title_count, first_size) == 3 => 3
-    some(header) if has_commas => max(header.title_count, first_size)
+    some(header) if header.width == 3 or max(header.titles.size, first_size) == 3 => 3
+    some(header) if has_commas => max(header.titles.size, first_size)
     else => none
   }
 
-  comma_titles = if chosen?.separator == ',' { chosen?.title_count } else { none }
-  trailing = if table.first is some(line) { count_trailing(line.row, at) } else { 0 }
+  comma_titles = if chosen?.separator == ',' { chosen?.titles.size } else { none }
+  trailing = if table.first is some(line) { count_trailing(line.cells, at) } else { 0 }
   Format { at, column_count, comma_titles, trailing, first_line: table.first?.number else 0 }
 }
 
@@ -57,8 +61,8 @@ spec fn angle_in(row: [Text], column: Size) -> Degrees? {
 
 spec fn is_short(line: Line, format: Format) -> Bool {
   line.separator is none
-    and line.row.size > 1
-    and count_trailing(line.row, format.at) < format.trailing
+    and line.cells.size > 1
+    and count_trailing(line.cells, format.at) < format.trailing
 }
 
 // A cell of two words can only shift the three columns if there's another column before one of
@@ -66,7 +70,7 @@ spec fn is_short(line: Line, format: Format) -> Bool {
 spec fn is_long(line: Line, format: Format) -> Bool {
   line.separator is none
     and not (format.at.distance < 3 and format.at.tilt < 3 and format.at.direction < 3)
-    and count_trailing(line.row, format.at) > format.trailing
+    and count_trailing(line.cells, format.at) > format.trailing
 }
 
 // What a row says when it's read by these columns. It's none if the row can't be used.
@@ -76,7 +80,7 @@ spec fn reading_on(line: Line, format: Format) -> Reading? {
   claim result is not some(reading) or reading.line == line.number
   claim if is_short(line, format) or is_long(line, format) or is_doubtful(line) { result is none }
 
-  row = line.row
+  row = line.cells
   if is_short(line, format) or is_long(line, format) or is_doubtful(line) { return none }
   if format.column_count is some(count) and number_in(row, count) is not none { return none }
   if line.separator == ','
