@@ -10,10 +10,16 @@ pub fn plain(text: Str) -> Text {
     .replace("\u{2007}", " ")
 }
 
+// Tabs come from spreadsheets, and semicolons and commas from CSV files.
+const separators: [csv.Separator] = ['\t', ';', ',']
+
+pub fn is_separator(c: Char) -> Bool { separators.any(separator => Char(separator) == c) }
+
+// A line that has no separator is split at its spaces, as a report's is.
+const ways_to_split: List<csv.Separator?> = separators.map(separator => some(separator)) + [none]
+
 pub fn split(line: Str) -> List<Text> { divide(line).1 }
 
-// Tabs come from spreadsheets, and commas and semicolons from CSV files. It's none for the spaces
-// of a report.
 pub fn separator_of(line: Str) -> csv.Separator? { divide(line).0 }
 
 pub fn divide(line: Str) -> (csv.Separator?, List<Text>) {
@@ -22,8 +28,8 @@ pub fn divide(line: Str) -> (csv.Separator?, List<Text>) {
   if has_two_numbers(row) { return (likeliest, row) }
 
   // In "0 15 45 tie-in, gyro" the comma belongs to the remark, and the spaces separate the cells.
-  others: List<csv.Separator?> = [';', ',', none]
-  for other in others {
+  // A tab is always the likeliest, so that's been tried.
+  for other in ways_to_split[1..] {
     other_row = split_by(line, other)
     if has_reading(other_row) { return (other, other_row) }
   }
@@ -41,8 +47,7 @@ fn has_two_numbers(row: [Text]) -> Bool {
 pub fn splits_into_two_numbers(line: Str) -> Bool {
   claim result or split(line).count(cell => number(cell) is not none) < 2
 
-  separators: List<csv.Separator?> = ['\t', ';', ',', none]
-  separators.any(
+  ways_to_split.any(
     separator => split_by(line, separator).count(cell => number(cell) is not none) >= 2
   )
 }
@@ -87,7 +92,7 @@ fn has_dash_among_decimals(line: Str) -> Bool {
 pub fn respaced(line: Str) -> Text {
   var spaced = ""
   for c in line.replace(", ", " ").replace("; ", " ").chars {
-    spaced.push_char(if c.is_space() or c is ',' | ';' { ' ' } else { c })
+    spaced.push_char(if c.is_space() or is_separator(c) { ' ' } else { c })
   }
 
   spaced
@@ -121,28 +126,6 @@ pub fn words_in(cell: Str) -> List<Text> {
 
 fn is_several_numbers(cell: Text) -> Bool {
   words(cell).size > 1 and words(cell).all(word => number(word) is not none)
-}
-
-// What a spreadsheet puts in a cell whose formula has failed.
-const errors: [Str] = ["#N/A", "#REF!", "#VALUE!", "#DIV/0!", "#NAME?", "#NUM!", "#NULL!"]
-
-pub fn begins_with_error(line: Str) -> Bool { errors.any(error => line.trim().starts_with(error)) }
-
-// Whether it opens with a # that's followed by what no comment's is. There are too many errors to
-// list, such as "#SPILL!", "#WERT!" and "######".
-pub fn may_be_error(line: Str) -> Bool {
-  rest = line.trim().strip_prefix("#") else return false
-  rest.bytes.first() is some(next)
-    and next is not ' ' | '\t' | ',' | ';' | '0'..='9'
-    and not begins_with_error(line)
-}
-
-// Whether its first two words are numbers, or its first three each begin with a digit, as in
-// "30m 2deg 45deg". A word may end at any kind of space or separator, even one that cells don't.
-pub fn begins_with_figures(line: Str) -> Bool {
-  found = words(respaced(line.replace("|", " ")))
-  (found.size >= 2 and found[..2].all(word => number(word) is not none))
-    or (found.size >= 3 and found[..3].all(word => word[0].is_digit()))
 }
 
 // Takes a decimal point or a decimal comma, "1,250.5", and a degree sign.
@@ -179,7 +162,6 @@ expect split("300 0 - vertical, assumed") == ["300", "0", "-", "vertical,", "ass
 expect split("Well 7, rig 12") == ["Well 7", "rig 12"]
 expect split("12 01 2024\t30\t1") == ["12 01 2024", "30", "1"]
 expect split_at_gaps("   MD  Course Length     Inc ") == ["MD", "Course Length", "Inc"]
-expect not ["58-32", "58-32 surveyed 2024-01-05", "Jan 7, 2024 10:30"].any(begins_with_figures)
 
 expect number("12,5°") == 12.5 and number("1,250.5") == 1250.5 and number("1e3") == 1000.0
 expect ["", "x", "1.2.3", "1,2.5", "NaN", "inf", "1e999"].all(cell => number(cell) is none)

@@ -1,4 +1,5 @@
 // A spreadsheet puts a title in quotes if it has a line break. This reads the break as a space.
+import ./cells
 import ./header { Header }
 import ./line { Line }
 
@@ -47,7 +48,7 @@ fn count_wrapped(lines: [Str]) -> Size {
     rest = after else continue
 
     // Anything else after the quote shows that it, or the one above, is a stray.
-    if rest.bytes.first() is some(next) and not is_separator(next) { break }
+    if rest.bytes.first() is some(next) and not parts_titles(next) { break }
     (count, title) = (at + 1, left_open(rest))
   }
 
@@ -62,7 +63,7 @@ fn left_open(line: Str) -> Str? {
     rest = try quoted
 
     // In the middle of a word, it means inches.
-    if before.bytes.last() is some(last) and not is_separator(last) and last != '#' { continue }
+    if before.bytes.last() is some(last) and not parts_titles(last) and last != '#' { continue }
     rest = cut_at_closing(rest).1 else return rest
   }
 }
@@ -79,7 +80,7 @@ fn cut_at_closing(text: Str) -> (Str, Str?) {
   (text, none)
 }
 
-fn is_separator(byte: u8) -> Bool { byte is ' ' | '\t' | ',' | ';' }
+fn parts_titles(byte: u8) -> Bool { byte == ' ' or cells.is_separator(Char(byte)) }
 
 // Stray quotes mustn't make one title of a whole header. But "Drift Direction" is one title.
 fn is_header(quoted: Str) -> Bool {

@@ -20,7 +20,7 @@ pub type Fault =
   | extra_number(column_count: Size)
   | short_row(first_line: Int)
   | long_row(first_line: Int)
-  | opening_hash
+  | bare_hash
   | out_of_order(Backstep)
   | unclear_header(Doubt)
 
@@ -38,8 +38,7 @@ pub data Sheet {
 }
 
 // A text's rows, and the lines before the first: its `comments`, and `above` for any other that
-// isn't blank. A row that may be a spreadsheet's error may be a caption too, so it's never `first`,
-// which ends the header and is what the other rows are measured against.
+// isn't blank. `first` ends the header, and is what the other rows are measured against.
 type Table { above: List<Line>, comments: List<Line>, rows: List<Line>, first: Line? }
   claim every later in 0..@rows.size {
     every earlier in 0..later { @rows[earlier].number < @rows[later].number }
@@ -83,7 +82,7 @@ pub fn read(text: Str) -> Sheet {
   // So is a row that opens with a #, which may be a spreadsheet's error.
   claim if layout_of(given) is :accepted(_) {
     every row in given.rows {
-      if is_doubtful(row) {
+      if has_bare_hash(row) {
         result.problems.any(problem => problem.line == row.number)
           and stations.all(station => station.line != row.number)
       }
@@ -146,11 +145,8 @@ pub fn read(text: Str) -> Sheet {
 fn unwrap(text: Str) -> Unwrapped {
   plain = cells.plain(text)
   lines = plain.lines()
-  quotes.unwrap(lines, lines.find_where(content => begins_rows(Line(0, content))) else lines.size)
-}
-
-fn begins_rows(line: Line) -> Bool {
-  not line.is_empty() and not is_comment(line, true) and not is_header(line)
+  top = lines.find_where(content => Line(0, content).kind(:before_first_row) is :row | :bare_hash)
+  quotes.unwrap(lines, top else lines.size)
 }
 
 // A wider table is only counted under a header and between commas. Tabs and semicolons don't cut
@@ -178,7 +174,7 @@ fn count_trailing(row: [Text], at: Columns) -> Size {
 }
 
 fn Table.new(lines: [Text]) -> Table {
-  claim result.first == result.rows.first_where(row => not is_doubtful(row))
+  claim result.first == result.rows.first_where(row => not has_bare_hash(row))
   claim every line in result.above { is_line_of(lines, line) }
   claim every line in result.rows { is_line_of(lines, line) }
   claim every line in result.comments {
@@ -206,14 +202,15 @@ fn Table.new(lines: [Text]) -> Table {
   var first: Line? = none
   for index, content in lines {
     line = Line(index + 1, content)
-    if line.is_empty() { continue }
-    if is_comment(line, first is none) {
-      if first is none { comments.push(line) }
-    } else if first is none and is_header(line) {
-      above.push(line)
-    } else {
-      if first is none and not cells.may_be_error(content) { first = line }
-      rows.push(line)
+    match line.kind(if first is none { :before_first_row } else { :after_first_row }) {
+      :blank => continue
+      :comment => if first is none { comments.push(line) }
+      :header => above.push(line)
+      :bare_hash => rows.push(line)
+      :row => {
+        if first is none { first = line }
+        rows.push(line)
+      }
     }
   }
 
@@ -305,33 +302,11 @@ fn with_backsteps(unreadable: [Problem], readings: [Reading]) -> List<Problem> {
   problems
 }
 
-// A header may begin with a column of row numbers, whose title is a # too.
-fn is_comment(line: Line, is_above_rows: Bool) -> Bool {
-  rest = line.content.trim().strip_prefix("#") else return false
-  if cells.begins_with_error(line.content) { return false }
-  if cells.may_be_error(line.content) {
-    return is_above_rows and not cells.splits_into_two_numbers(line.content)
-  }
-
-  if rest.bytes.first() is not some('\t' | ',' | ';') { return true }
-  header = Header(line)
-  if is_above_rows { not header.names_several() } else { header.columns() is none }
-}
-
-// A title may have a number in it, as "Well 7" has. Two numbers make a row, even a mistyped one.
-fn is_header(line: Line) -> Bool {
-  line.cells.first() is some(first)
-    and cells.number(first) is none
-    and line.cells.count(cell => cells.number(cell) is not none) < 2
-    and not cells.begins_with_figures(line.content)
-    and not cells.may_be_error(line.content)
-}
-
 fn read_row(line: Line, format: Format) -> Reading {
   claim reading_on(line, format) == if succeeds { some(result) } else { none }
 
   row = line.cells
-  if cells.may_be_error(line.content) { fail Fault.opening_hash }
+  if line.kind(:after_first_row) == :bare_hash { fail Fault.bare_hash }
 
   // A number after the last column most likely means that a comma or a space has cut one in two.
   refuse_number_after(row, format.column_count)

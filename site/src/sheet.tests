@@ -430,13 +430,13 @@ test "whatever follows a row's opening #, it's named unless that opens a comment
 
   lines[at + 1][0] = "#{rest}"
   text = lines.map(line => line.join(separator)).join("\n")
-  if is_extra and cells.begins_with_error("#{rest}") { return }
+  if is_extra and line.begins_with_known_error("#{rest}") { return }
   expect faults_in(text).map(fault => fault.0) == [at + 2] and rows_in(text).size == at
 }
 
 test "a caption with two numbers behind a bare # is named, and no other line is blamed for it" {
   for header in ["MD  Tool  Azi  Inc", "#====\n#MD Tool Azi Inc"] {
-    expect faults_in("#Well 7 run 2 of 3\n{header}\n30 Gyro 200 4") == [(1, :opening_hash)]
+    expect faults_in("#Well 7 run 2 of 3\n{header}\n30 Gyro 200 4") == [(1, :bare_hash)]
   }
 }
 
@@ -447,7 +447,7 @@ test "an error that's known is still read as a cell, and is no comment above the
 
 test "a first row that begins with # is named, whatever separators its remark has" {
   for row in ["#CALC!,0,0,tie-in; gyro", "#CALC! 0 0 tie-in, gyro", "#a;,0,0"] {
-    expect faults_in("MD,Inc,Azi\n{row}\n300,10,45") == [(2, :opening_hash)]
+    expect faults_in("MD,Inc,Azi\n{row}\n300,10,45") == [(2, :bare_hash)]
   }
 
   expect faults_in("#KB 1,250.5 ft\n300,10,45").is_empty()

@@ -76,7 +76,7 @@ pub fn fault(what: Fault) -> Text {
     :short_row(line) =>
       "This row has fewer numbers than the first row, on line {line}. Put - in each empty cell."
     :long_row(line) => "This row has more numbers than the first row, on line {line}. If a cell has two words, join them, or separate the cells with tabs or commas."
-    :opening_hash => "This line begins with #, as a spreadsheet's errors do. If it's a comment, put a space after the #."
+    :bare_hash => "This line begins with #, as a spreadsheet's errors do. If it's a comment, put a space after the #."
     :out_of_order(step) => "The distance {exact(step.reading.distance)} isn't more than the {exact(step.above.distance)} on line {step.above.line}."
     :unclear_header(doubt) => "The page can't tell which column is which. {advice(doubt)}"
   }

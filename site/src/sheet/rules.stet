@@ -10,7 +10,7 @@ spec fn is_line_of(lines: [Text], line: Line) -> Bool {
 }
 
 spec fn begins_with_hash(content: Str) -> Bool {
-  content.trim().starts_with("#") and not cells.begins_with_error(content)
+  content.trim().starts_with("#") and not line.begins_with_known_error(content)
 }
 
 spec fn begins_comment(content: Str) -> Bool {
@@ -18,7 +18,7 @@ spec fn begins_comment(content: Str) -> Bool {
   begins_with_hash(content) and (line.size == 1 or line[1] is ' ' | '\t' | ',' | ';' | '0'..='9')
 }
 
-spec fn is_doubtful(line: Line) -> Bool {
+spec fn has_bare_hash(line: Line) -> Bool {
   begins_with_hash(line.content) and not begins_comment(line.content)
 }
 
@@ -78,10 +78,10 @@ spec fn reading_on(line: Line, format: Format) -> Reading? {
   opaque
 
   claim result is not some(reading) or reading.line == line.number
-  claim if is_short(line, format) or is_long(line, format) or is_doubtful(line) { result is none }
+  claim if is_short(line, format) or is_long(line, format) or has_bare_hash(line) { result is none }
 
   row = line.cells
-  if is_short(line, format) or is_long(line, format) or is_doubtful(line) { return none }
+  if is_short(line, format) or is_long(line, format) or has_bare_hash(line) { return none }
   if format.column_count is some(count) and number_in(row, count) is not none { return none }
   if line.separator == ','
       and format.comma_titles is some(count)
