@@ -1,6 +1,9 @@
 // Helpers for the page's tests.
 import test_tabs { BrowserTab, becomes_true, css, open_tab }
+import ./examples { Example }
+import ./helpers { points_in }
 import ./location { Field }
+import ./plot { Point }
 import ./unit { Unit }
 
 // Down 100 m, round a quarter circle of radius 600/π = 190.99 m, and then 100 m due east.
@@ -13,10 +16,27 @@ pub fn open_with(survey: Str) -> BrowserTab {
   tab
 }
 
+// It doesn't wait, since the page may change the file's text or refuse it.
+pub fn drop_bytes(tab: BrowserTab, name: Str, content: [u8], kind: Str = "text/csv") {
+  tab.add_file(name, kind, content)
+  tab.drop_files(css(".page"), [name])
+}
+
 pub fn drop_file(tab: BrowserTab, survey: Str) {
-  tab.add_file("well.csv", "text/csv", survey.bytes)
-  tab.drop_files(css(".page"), ["well.csv"])
+  drop_bytes(tab, "well.csv", survey.bytes)
   expect becomes_true(5s, () => tab.value("Survey rows") == survey)
+}
+
+// Opens it with the Open button.
+pub fn choose_file(tab: BrowserTab, survey: Str, name: Str = "well.csv", kind: Str = "text/csv") {
+  tab.add_file(name, kind, survey.bytes)
+  tab.type(css(".toolbar input[type=file]"), name)
+  expect becomes_true(5s, () => tab.value("Survey rows") == survey)
+}
+
+pub fn pick_example(tab: BrowserTab, example: Example) {
+  tab.click("Examples")
+  tab.click(example.title)
 }
 
 // The table's rows, each with its cells joined by " | ".
@@ -26,16 +46,21 @@ pub fn table_rows(tab: BrowserTab) -> List<Text> {
   cells.chunks(columns).list().map(row => row.join(" | "))
 }
 
-// The points of an SVG path that's made of M, L and Q, or of a transform that's one translate.
-pub fn points_of(tab: BrowserTab, selector: Str, attribute: Str = "d") -> List<(F64, F64)> {
-  var text = tab.attribute(css(selector), attribute) else panic("it has no such attribute")
-  for mark in ["translate(", ")", "h0", "M", "L", "Q"] { text = text.replace(mark, " ") }
-  numbers = text.words().list().map(word => word.to_float() else panic("that isn't a number"))
-  numbers.chunks(2).list().map(pair => (pair[0], pair[1]))
+pub fn points_of(tab: BrowserTab, selector: Str, attribute: Str = "d") -> List<Point> {
+  points_in(tab.attribute(css(selector), attribute) else panic("it has no such attribute"))
 }
 
-pub fn is_near(point: (F64, F64), x: F64, y: F64) -> Bool {
-  point.0.is_near(x, 0.05) and point.1.is_near(y, 0.05)
+pub fn is_near(point: Point, x: F64, y: F64) -> Bool {
+  point.x.is_near(x, 0.05) and point.y.is_near(y, 0.05)
+}
+
+pub const side_view = ".from-side .drawing > svg"
+
+// Presses and lets go at a point of an element, which in a drawing is in its own units.
+pub fn tap(tab: BrowserTab, selector: Str, x: F64, y: F64) {
+  tab.point_at(css(selector), x, y)
+  tab.pointer_down()
+  tab.pointer_up()
 }
 
 // A level hole that heads east, but for line 3, which says south. The two quarter circles that this

@@ -1,5 +1,5 @@
 import test_tabs { BrowserTab, css, open_tab }
-import ./browsing { elbow, is_near, open_with, points_of }
+import ./browsing { elbow, is_near, open_with, points_of, tap }
 
 with test_tabs
 
@@ -61,9 +61,7 @@ test "the table scrolls to the selected row, and the page stays where it is" {
 
 test "a press anywhere on a row selects it" {
   tab = open_with(elbow)
-  tab.point_at(css(".stations tr:has(#line-2)"), 400.0, 12.0)
-  tab.pointer_down()
-  tab.pointer_up()
+  tap(tab, ".stations tr:has(#line-2)", 400.0, 12.0)
   expect title(tab) == "Line 2"
 }
 

@@ -1,5 +1,5 @@
 import test_tabs { BrowserTab, css }
-import ./browsing { add_inflow, elbow, is_near, open_with, points_of }
+import ./browsing { add_inflow, elbow, is_near, open_with, points_of, side_view, tap }
 import ./helpers { drawn_by, gap_to, pixel }
 
 with test_tabs
@@ -26,7 +26,7 @@ test "from above, a well that heads south-west goes down and to the left" {
 
   // The side view's line runs south-west too.
   section = points_of(tab, ".section-line")
-  (across, down) = (section[1].0 - section[0].0, section[1].1 - section[0].1)
+  (across, down) = (section[1].x - section[0].x, section[1].y - section[0].y)
   expect down > 0.0 and across.is_near(-down, 0.05)
   expect tab.texts(css(".from-above .tick.across")) == ["300 W", "200 W", "100 W", "0"]
   expect tab.texts(css(".from-above .tick.down")) == ["0", "100 S", "200 S", "300 S"]
@@ -40,22 +40,11 @@ test "the side view can be turned, and turned back" {
   expect is_near(points_of(tab, ".from-side .dots")[3], 348.0, 368.0)
 }
 
-const side_view = ".from-side .drawing > svg"
-
-// Moves the pointer to a point of the side view, in the drawing's own units.
-fn point_in_side_view(tab: BrowserTab, x: F64, y: F64) { tab.point_at(css(side_view), x, y) }
-
-fn tap_side_view(tab: BrowserTab, x: F64, y: F64) {
-  point_in_side_view(tab, x, y)
-  tab.pointer_down()
-  tab.pointer_up()
-}
-
 test "a tap selects the station near it, and a tap on bare rock selects nothing" {
   tab = open_with(elbow)
-  tap_side_view(tab, 60.0, 180.0)
+  tap(tab, side_view, 60.0, 180.0)
   expect tab.texts(css("#details-title")) == ["Line 2"]
-  tap_side_view(tab, 250.0, 200.0)
+  tap(tab, side_view, 250.0, 200.0)
   expect tab.texts(css("#details-title")) == ["Line 2"]
 }
 
@@ -67,13 +56,13 @@ test "zooming centres the selected station and refines the grid, and a drag pans
   expect is_near(dots[2], 200.0, 220.0) and is_near(dots[3], 606.89, 220.0)
   expect tab.texts(css(".from-side .tick.down")) == ["260", "280", "300", "320"]
 
-  point_in_side_view(tab, 380.0, 220.0)
+  tab.point_at(css(side_view), 380.0, 220.0)
   tab.pointer_down()
-  point_in_side_view(tab, 30.0, 220.0)
+  tab.point_at(css(side_view), 30.0, 220.0)
   tab.pointer_up()
-  expect points_of(tab, ".from-side .dots")[3].0.is_near(256.89, 2.0)
+  expect points_of(tab, ".from-side .dots")[3].x.is_near(256.89, 2.0)
   expect tab.texts(css("#details-title")) == ["Line 3"]
-  tap_side_view(tab, 257.0, 220.0)
+  tap(tab, side_view, 257.0, 220.0)
   expect tab.texts(css("#details-title")) == ["Line 4"]
 
   tab.press("0")
@@ -116,7 +105,7 @@ test "pinching stops at the greatest zoom" {
   tab = open_with(elbow)
   for _ in 0..3 { pinch(tab, Point { x: 200.0, y: 220.0 }, 40.0, 320.0) }
   dots = points_of(tab, ".from-side .dots")
-  expect (dots[3].0 - dots[0].0).is_near(296.0 * 64.0, 0.05)
+  expect (dots[3].x - dots[0].x).is_near(296.0 * 64.0, 0.05)
   expect tab.is_disabled(css(".from-side [aria-label='Zoom in']"))
 }
 
@@ -135,10 +124,7 @@ fn line_of(tab: BrowserTab, selector: Str) -> List<Point> {
   drawn_by(tab.attribute(css(selector), "d") else panic("it isn't a path"))
 }
 
-fn place_of(tab: BrowserTab, selector: Str) -> Point {
-  (x, y) = points_of(tab, selector, "transform")[0]
-  Point { x, y }
-}
+fn place_of(tab: BrowserTab, selector: Str) -> Point { points_of(tab, selector, "transform")[0] }
 
 // The compass direction in which a line on the map goes on from the corner that's nearest a point,
 // or comes to it if `step` is -1.

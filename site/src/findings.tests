@@ -27,8 +27,8 @@ test "the drawing marks the suspect, and shows the path without it only while it
 
   // The path without it goes due east, four times as far as the second station.
   without = points_of(tab, ".from-above .comparison")
-  expect is_near(without[without.size - 1], dots[0].0 + 4.0 * (dots[1].0 - dots[0].0), dots[0].1)
-  expect without.all(point => point.0 < 350.0)
+  expect is_near(without[without.size - 1], dots[0].x + 4.0 * (dots[1].x - dots[0].x), dots[0].y)
+  expect without.all(point => point.x < 350.0)
 
   tab.click("Explain line 4")
   expect tab.texts(css(".opinion h3")) == ["Bends back from a suspect reading"]
@@ -87,7 +87,7 @@ fn two_strays(second_direction: Int) -> Text {
 
 test "the dotted line is in sight where two suspects cancel out" {
   tab = open_with(two_strays(270))
-  expect points_of(tab, ".from-above .comparison").all(point => point.0 > 0.0)
+  expect points_of(tab, ".from-above .comparison").all(point => point.x > 0.0)
 }
 
 test "the well and its dotted line are in both drawings, whichever suspect is selected" {
@@ -104,7 +104,7 @@ test "the well and its dotted line are in both drawings, whichever suspect is se
         ".from-side .hole",
       ] {
         points = points_of(tab, line)
-        expect not points.is_empty() and points.all(((x, y)) => 0.0 < x < 400.0 and 0.0 < y < 440.0)
+        expect not points.is_empty() and points.all(it => 0.0 < it.x < 400.0 and 0.0 < it.y < 440.0)
       }
     }
   }

@@ -1,4 +1,4 @@
-import ./path { Path }
+import ./path { Path, Station }
 import ./plot { Point }
 import ./reading { Azimuth, Correction, Distance, Reading, Tilt }
 import ./survey { Survey }
@@ -18,6 +18,8 @@ pub fn path_of(rows: [Row], correction: Correction = 0, tie_in: TieIn? = none) -
   Path(survey, correction, tie_in)
 }
 
+pub fn last_station(rows: [Row]) -> Station { path_of(rows).stations[rows.size - 1] }
+
 // One generated stretch of hole. Whole degrees make level, vertical and opposite headings common.
 pub data Leg { length: Int, tilt: Int, azimuth: Int }
   where 1 <= length <= 300 and 0 <= tilt <= 180 and 0 <= azimuth <= 360
@@ -32,16 +34,18 @@ pub fn rows_of(legs: [Leg]) -> List<Row> {
   rows
 }
 
+// The points of an SVG path that's made of M, L and Q, or of a transform that's one translate.
+pub fn points_in(svg: Str) -> List<Point> {
+  var text = Text(svg)
+  for mark in ["translate(", ")", "h0", "M", "L", "Q"] { text = text.replace(mark, " ") }
+  numbers = text.words().list().map(word => word.to_float() else panic("that isn't a number"))
+  numbers.chunks(2).list().map(pair => Point { x: pair[0], y: pair[1] })
+}
+
 // Points along an SVG path of one M and its Qs, so close that the line through them is within 0.05
 // of what a browser draws.
 pub fn drawn_by(svg: Str) -> List<Point> {
-  numbers = svg
-    .replace("M", " ")
-    .replace("Q", " ")
-    .words()
-    .list()
-    .map(word => word.to_float() else panic("that isn't a number"))
-  given = numbers.chunks(2).list().map(pair => Point { x: pair[0], y: pair[1] })
+  given = points_in(svg)
   var points: List<Point> = [given[0]]
   for i in 1..given.size by 2 {
     (start, corner, end) = (given[i - 1], given[i], given[i + 1])

@@ -1,5 +1,5 @@
 import test_tabs { css, open_tab }
-import ./browsing { add_inflow, elbow, is_near, open_with, points_of, stray }
+import ./browsing { add_inflow, elbow, is_near, open_with, points_of, side_view, stray, tap }
 
 with test_tabs
 
@@ -24,9 +24,7 @@ test "an inflow is selected by a tap on its drop" {
   tab = open_with(elbow)
   add_inflow(tab, "100")
   tab.click("Explain line 4")
-  tab.point_at(css(".from-side .drawing > svg"), 34.0, 174.0)
-  tab.pointer_down()
-  tab.pointer_up()
+  tap(tab, side_view, 34.0, 174.0)
   expect tab.texts(css(".facts .why"))[0] == "It's right at the reading on line 2."
 }
 

@@ -1,7 +1,7 @@
 import test_tabs { BrowserTab, becomes_true, css, open_blank_tab, open_tab }
 import ./browsing {
-  add_inflow, deep, downloaded, elbow, is_near, location_of, open_with, points_of, set_tie_in,
-  set_wellhead, stray, table_rows,
+  add_inflow, deep, downloaded, drop_bytes, elbow, is_near, location_of, open_with, pick_example,
+  points_of, set_tie_in, set_wellhead, stray, table_rows,
 }
 
 with test_tabs
@@ -52,14 +52,8 @@ test "New survey, an example and Open each clear the location, and Undo brings i
   typed = location_of(tab)
   match each("New survey", "Examples", "Open") {
     "New survey" => tab.click("New survey")
-    "Examples" => {
-      tab.click("Examples")
-      tab.click("A survey with rows out of order")
-    }
-    else => {
-      tab.add_file("elbow.txt", "text/plain", elbow.bytes)
-      tab.drop_files(css(".page"), ["elbow.txt"])
-    }
+    "Examples" => pick_example(tab, :muddled)
+    else => drop_bytes(tab, "elbow.txt", elbow.bytes, "text/plain")
   }
 
   expect becomes_true(5s, () => has_no_location(tab))
@@ -194,8 +188,7 @@ test "a correction turns the well, and leaves the table as it was" {
   expect downloaded(tab, "Inflows as CSV")[0]
     .ends_with(",Offset (m),Easting (m),Northing (m),Elevation (m)")
 
-  tab.add_file("stations.csv", "text/csv", lines.join("\n").bytes)
-  tab.drop_files(css(".page"), ["stations.csv"])
+  drop_bytes(tab, "stations.csv", lines.join("\n").bytes)
   expect becomes_true(5s, () => has_no_location(tab))
   set_wellhead(tab)
   tab.type("Correction (°)", "-100")
@@ -376,7 +369,7 @@ test "the hole is drawn from the tie-in, which a line of another kind joins to t
   }
 
   // The side view's 340 units span the 1,000 m from the wellhead to the end.
-  expect points_of(tab, ".from-side .dots")[0].1.is_near(50.0 + 0.34 * 900.0, 0.05)
+  expect points_of(tab, ".from-side .dots")[0].y.is_near(50.0 + 0.34 * 900.0, 0.05)
   expect tab.texts(css(".legend .unknown")) == ["Unknown hole, to the tie-in"]
   expect tab.texts(css(".measure-label")) == ["386.4 m", "1,000.0 m"]
 }

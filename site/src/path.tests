@@ -1,5 +1,5 @@
 import math { pi }
-import ./helpers { Leg, Row, path_of, rows_of }
+import ./helpers { Leg, Row, last_station, path_of, rows_of }
 import ./reading { Azimuth, Correction, Degrees, Tilt }
 
 fn is_at(position: Position, north: F64, east: F64, depth: F64) -> Bool {
@@ -8,42 +8,40 @@ fn is_at(position: Position, north: F64, east: F64, depth: F64) -> Bool {
     and F64(position.depth).is_near(depth, 0.001)
 }
 
-fn bottom(rows: [Row]) -> Station { path_of(rows).stations[rows.size - 1] }
-
 test "a vertical well is exactly as deep as it's long, whatever its compass says" {
-  position = bottom([(0, 0, 0), (0.1, 0, 200), (1234.5, 0, 77)]).position
+  position = last_station([(0, 0, 0), (0.1, 0, 200), (1234.5, 0, 77)]).position
   expect position.depth == 1234.5 and position.offset() == 0.0
 }
 
 test "a straight slanted well is the long side of a triangle" {
-  expect is_at(bottom([(0, 60, 90), (200, 60, 90)]).position, 0.0, 173.205, 100.0)
+  expect is_at(last_station([(0, 60, 90), (200, 60, 90)]).position, 0.0, 173.205, 100.0)
 }
 
 test "a bend from vertical to level is a quarter of a circle" {
-  station = bottom([(0, 0, 0), (300, 90, 180)])
+  station = last_station([(0, 0, 0), (300, 90, 180)])
   expect is_at(station.position, -600.0 / pi, 0.0, 600.0 / pi)
   expect station.arc.sharpness(30) == 9 and station.arc.sharpness(100) == 30
 }
 
 test "a survey that begins underground is joined to a vertical wellhead" {
-  expect is_at(bottom([(300, 90, 90)]).position, 0.0, 600.0 / pi, 600.0 / pi)
+  expect is_at(last_station([(300, 90, 90)]).position, 0.0, 600.0 / pi, 600.0 / pi)
 }
 
 test "from 359 degrees to 1 is a bend of two degrees, and heads north" {
-  station = bottom([(0, 90, 359), (30, 90, 1)])
+  station = last_station([(0, 90, 359), (30, 90, 1)])
   expect station.arc.sharpness(30) == 2
   expect is_at(station.position, 29.998, 0.0, 0.0)
 }
 
 test "a well that's tilted past level climbs" {
-  expect is_at(bottom([(0, 120, 0), (100, 120, 0)]).position, 86.603, 0.0, -50.0)
+  expect is_at(last_station([(0, 120, 0), (100, 120, 0)]).position, 86.603, 0.0, -50.0)
 }
 
 test "a hole that turns right round makes a half circle to its right" {
-  station = bottom([(0, 90, 0), (100, 90, 180)])
+  station = last_station([(0, 90, 0), (100, 90, 180)])
   expect station.arc.is_reversal()
   expect is_at(station.position, 0.0, 200.0 / pi, 0.0)
-  expect is_at(bottom([(0, 0, 0), (100, 180, 0)]).position, 0.0, 200.0 / pi, 0.0)
+  expect is_at(last_station([(0, 0, 0), (100, 180, 0)]).position, 0.0, 200.0 / pi, 0.0)
 }
 
 fn handbook_dogleg(from: Row, to: Row) -> F64 {

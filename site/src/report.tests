@@ -14,20 +14,24 @@ fn length_in(cell: Str) -> Length { Length.read(cell) else panic("that isn't a f
 
 const gauge = Gauge { limit: 5, standard_length: 30 }
 
-test "in both files, neither depth nor elevation changes by more than the distance drilled" (
-  legs: List<Leg>,
-) {
-  // The rule is tightest where the hole is vertical. At 60°, depths fall halfway between
-  // hundredths.
-  (step, tilts) = (each(Length(1), 0.01, 0.3048, 0.000_777), [0, 0, 60, 180])
+// A hole with rows at multiples of `step`. It's mostly straight down or up, where the rule about
+// depth is tightest. At 60°, depths fall halfway between hundredths.
+fn steep_rows(legs: [Leg], step: Length) -> List<Row> {
   var rows = List<Row>(), distance: Length = 0
   for leg in legs[..min(legs.size, 20)] {
-    for _ in 0..2 {
+    for _ in 0..3 {
       distance += step * leg.length
-      rows.push((Distance(distance), Tilt(tilts[leg.tilt % 4]), Azimuth(leg.azimuth)))
+      rows.push((Distance(distance), Tilt([0, 0, 60, 180][leg.tilt % 4]), Azimuth(leg.azimuth)))
     }
   }
 
+  rows
+}
+
+test "in both files, neither depth nor elevation changes by more than the distance drilled" (
+  legs: List<Leg>,
+) {
+  rows = steep_rows(legs, each(Length(1), 0.01, 0.3048, 0.000_777))
   course = path_of(rows)
   at_stations = rows.map(row => Inflow { distance: row.0, name: "Inflow" })
   wellhead = each(Elevation(212.5), -3.004, 0.005)
@@ -87,23 +91,6 @@ test "two inflows on one arc keep the rule about depth, though each is rounded b
 // It's worked out apart from the code that's tested.
 fn exact(value: F64, from: Unit) -> F64 {
   if from == :feet { value * 0.3048 } else { value / 0.3048 }
-}
-
-fn other(unit: Unit) -> Unit {
-  if unit == :feet { :metres } else { :feet }
-}
-
-// A hole that's mostly straight down or up, with rows at multiples of `step`.
-fn steep_rows(legs: [Leg], step: Length) -> List<Row> {
-  var rows = List<Row>(), distance: Length = 0
-  for leg in legs[..min(legs.size, 12)] {
-    for _ in 0..3 {
-      distance += step * leg.length
-      rows.push((Distance(distance), Tilt([0, 0, 60, 180][leg.tilt % 4]), Azimuth(leg.azimuth)))
-    }
-  }
-
-  rows
 }
 
 test "in both converted files, depth and elevation keep the rule, and are within 0.01" (

@@ -1,15 +1,10 @@
 import test_tabs { BrowserTab, becomes_true, css, open_tab }
 import ./browsing {
-  add_inflow, deep, downloaded, drop_file, elbow, location_of, open_with, set_tie_in, set_wellhead,
-  stray, table_rows,
+  add_inflow, choose_file, deep, downloaded, drop_bytes, drop_file, elbow, location_of, open_with,
+  pick_example, set_tie_in, set_wellhead, stray, table_rows,
 }
 
 with test_tabs
-
-fn pick(tab: BrowserTab, example: Example) {
-  tab.click("Examples")
-  tab.click(example.title)
-}
 
 test "the survey, its unit, its limit and its inflows outlast a reload" {
   set_time_limit(120s)
@@ -43,8 +38,8 @@ test "a new survey is empty, and replacing an untouched example needs no Undo" {
 test "Undo brings back a survey and its inflows, even after two examples" {
   tab = open_with(elbow)
   add_inflow(tab, "200")
-  pick(tab, :horizontal)
-  pick(tab, :muddled)
+  pick_example(tab, :horizontal)
+  pick_example(tab, :muddled)
   tab.click("Undo")
   expect tab.value("Survey rows") == elbow and tab.texts(css(".entry b")) == ["Inflow at 200.0 m"]
 }
@@ -62,11 +57,11 @@ test "an Undo that would lose a newly pasted survey can itself be undone" {
 test "each example shows what its title says, in a view that starts over" {
   tab = open_tab("/")
   tab.type("Turn the side view", "270")
-  pick(tab, :horizontal)
+  pick_example(tab, :horizontal)
   expect tab.texts(css(".flag.suspect")) == ["Line 74"]
     and tab.texts(css(".flag.sharp")) == ["Line 45"]
   expect tab.is_disabled("Widest")
-  pick(tab, :muddled)
+  pick_example(tab, :muddled)
   expect tab.texts(css(".problems button")) == ["Line 14", "Line 17"]
 }
 
@@ -98,17 +93,11 @@ test "the inflows download with their positions, but nothing does while a row ne
 
 test "a dropped file is opened in its header's unit, and one that isn't text is refused" {
   tab = open_tab("/")
-  tab.add_file("well.csv", "text/csv", concat([
-    "MD (ft),Inc (",
-    [0xb0],
-    "),Azi\r\n0,0,0\r\n300,90,90",
-  ]))
-  tab.drop_files(css(".page"), ["well.csv"])
+  drop_bytes(tab, "well.csv", concat(["MD (ft),Inc (", [0xb0], "),Azi\r\n0,0,0\r\n300,90,90"]))
   expect becomes_true(5s, () => tab.is_visible("30.00° per 100 ft"))
   expect tab.count(css(".entry")) == 0
 
-  tab.add_file("well.xlsx", "application/zip", [80, 75, 3, 4, 0, 0])
-  tab.drop_files(css(".page"), ["well.xlsx"])
+  drop_bytes(tab, "well.xlsx", [80, 75, 3, 4, 0, 0], "application/zip")
   expect becomes_true(5s, () => tab.has_text(css(".toasts"), "well.xlsx couldn't be opened"))
   expect tab.is_visible("30.00° per 100 ft")
 }
@@ -123,9 +112,8 @@ test "pasting over an example drops its invented inflows, and keeps the person's
 
 test "a file can be chosen with the Open button" {
   tab = open_tab("/")
-  tab.add_file("elbow.txt", "text/plain", elbow.bytes)
-  tab.type(css(".toolbar input[type=file]"), "elbow.txt")
-  expect becomes_true(5s, () => tab.value("Survey rows") == elbow)
+  choose_file(tab, elbow, "elbow.txt", "text/plain")
+  expect tab.value("Survey rows") == elbow
 }
 
 test "a downloaded depth doesn't outgrow its distance, where that's in thousandths" {
@@ -179,8 +167,7 @@ test "a well that can't be saved stays open, and the page says so" {
 
 test "a file in an old encoding may have degree signs on its numbers" {
   tab = open_tab("/")
-  tab.add_file("well.csv", "text/csv", concat(["30,1.5", [0xb0], ",45", [0xb0]]))
-  tab.drop_files(css(".page"), ["well.csv"])
+  drop_bytes(tab, "well.csv", concat(["30,1.5", [0xb0], ",45", [0xb0]]))
   expect becomes_true(5s, () => tab.value("Survey rows") == "30,1.5°,45°")
   expect tab.texts(css(".dials b")) == ["1.5°", "45° NE"]
 }
@@ -209,8 +196,7 @@ test "the stations download in feet, and that file opens as the same well in fee
   expect downloaded(tab, "Stations as CSV")[4] == "500,90,90,290.99,0.00,290.99,290.99,0.00,"
   expect tab.downloads().map(file => file.name) == ["stations-ft.csv", "stations.csv"]
 
-  tab.add_file("stations-ft.csv", "text/csv", tab.downloads()[0].body)
-  tab.drop_files(css(".page"), ["stations-ft.csv"])
+  drop_bytes(tab, "stations-ft.csv", tab.downloads()[0].body)
   expect becomes_true(5s, () => tab.is_visible("5.00° per 100 ft"))
   expect tab.count(css(".problems button")) == 0
   expect table_rows(tab)[3] == "5 | 1,640.42 | 90.00 | 90.00 | 954.68 | 954.68 | 0.00"
@@ -357,12 +343,6 @@ fn open_with_row_deleted() -> BrowserTab {
   tab
 }
 
-fn choose_file(tab: BrowserTab, survey: Str) {
-  tab.add_file("well.csv", "text/csv", survey.bytes)
-  tab.type(css(".toolbar input[type=file]"), "well.csv")
-  expect becomes_true(5s, () => tab.value("Survey rows") == survey)
-}
-
 const undo_and_redo = ["ctrl+z", "ctrl+z", "ctrl+z", "ctrl+shift+z", "ctrl+shift+z", "ctrl+shift+z"]
 
 test "the undo keys reach back only to when a file was opened, and the button to the last well" {
@@ -412,7 +392,7 @@ test "however a well is replaced, the undo keys bring nothing of it into any fie
   match replacement {
     :open => choose_file(tab, second_well)
     :drop => drop_file(tab, second_well)
-    :example => pick(tab, :muddled)
+    :example => pick_example(tab, :muddled)
     :new_survey => tab.click("New survey")
     :undo_button => tab.click("Undo")
   }
@@ -457,16 +437,14 @@ test "a file of 1,000,000 bytes opens, and one with a byte more leaves the well 
   drop_file(tab, largest)
   expect table_rows(tab).last() == "2 | 300.00 | 10.00 | 45.00 | 298.48 | 26.11 | 1.00"
 
-  tab.add_file("larger.csv", "text/csv", "{largest.replace("300", "600")}x".bytes)
-  tab.drop_files(css(".page"), ["larger.csv"])
+  drop_bytes(tab, "larger.csv", "{largest.replace("300", "600")}x".bytes)
   expect becomes_true(5s, () => tab.has_text(css(".toasts"), "larger.csv couldn't be opened"))
   expect table_rows(tab).last() == "2 | 300.00 | 10.00 | 45.00 | 298.48 | 26.11 | 1.00"
 }
 
 test "a file's lines may end with a carriage return alone" {
   tab = open_with("")
-  tab.add_file("well.csv", "text/csv", "MD,Inc,Azi\r0,0,0\r300,10,45".bytes)
-  tab.drop_files(css(".page"), ["well.csv"])
+  drop_bytes(tab, "well.csv", "MD,Inc,Azi\r0,0,0\r300,10,45".bytes)
   expect becomes_true(5s, () => table_rows(tab).size == 2)
   expect table_rows(tab)[1] == "3 | 300.00 | 10.00 | 45.00 | 298.48 | 26.11 | 1.00"
 }
