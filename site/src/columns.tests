@@ -1,67 +1,7 @@
 // Surveys are written out from columns whose meaning is known, and have to read back as that.
-import ./helpers { Row }
-import ./sheet { Sheet }
+import ./pasting { Title, is_read_right, is_refused_at, one_of_each, read_table, rows_under }
+import ./sheet
 import ./unit { Unit }
-
-// `holds` is what the column under the title really has.
-table Title      | text: Str             | holds: Column? {
-  md             | "MD"                  | :distance
-  md_in_metres   | "MD (m)"              | :distance
-  measured_depth | "Measured Depth"      | :distance
-  along          | "Distance along well" | :distance
-  inc            | "Inc"                 | :tilt
-  inc_in_degrees | "Inc deg"             | :tilt
-  from_vertical  | "Tilt from vertical"  | :tilt
-  azi            | "Azi"                 | :direction
-  from_north     | "Bearing from north"  | :direction
-  grid           | "Grid Azimuth"        | :direction
-  true_north     | "True Dir (deg)"      | :direction
-  tvd            | "TVD"                 | none
-  course         | "Course Length"       | none
-  true_depth     | "True Vertical Depth" | none
-  closure        | "Closure Direction"   | none
-}
-
-// Keeps one title for each of the three columns, and adds any that's lacking.
-fn one_of_each(drawn: [Title]) -> List<Title> {
-  var titles = List<Title>()
-  for title in drawn[..min(drawn.size, 6)] + [Title.md, :inc, :azi] {
-    if title.holds is none or titles.all(other => other.holds != title.holds) { titles.push(title) }
-  }
-
-  titles
-}
-
-// Every cell would pass for any of the three, so a wrong column gives a wrong well and no error.
-const written: List<Row> = [(10, 2, 45), (20, 5, 47)]
-
-fn rows_under(titles: [Title], separator: Str) -> Text {
-  written
-    .map(
-      row => titles
-        .map(title => match title.holds {
-          some(:distance) => "{row.0}"
-          some(:tilt) => "{row.1}"
-          some(:direction) => "{row.2}"
-          none => "{row.0 + 1}"
-        })
-        .join(separator)
-    )
-    .join("\n")
-}
-
-fn read_table(titles: [Title], separator: Str) -> Sheet {
-  sheet.read("{titles.map(title => title.text).join(separator)}\n{rows_under(titles, separator)}")
-}
-
-fn is_read_right(pasted: Sheet) -> Bool {
-  pasted.problems.is_empty()
-    and pasted.survey.readings.map(it => (it.distance, it.tilt, it.azimuth)) == written
-}
-
-fn is_refused_at(pasted: Sheet, line: Int) -> Bool {
-  pasted.survey.readings.is_empty() and pasted.problems.map(problem => problem.line) == [line]
-}
 
 test "titles that are clearly apart pick their own columns" (drawn: List<Title>) {
   expect is_read_right(read_table(one_of_each(drawn), each("  ", "     ", "\t", ",", "; ")))

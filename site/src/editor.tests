@@ -1,30 +1,16 @@
-import test_tabs { BrowserTab, css }
+import test_tabs { css }
 import ./browsing { drop_file, open_with, table_rows }
+import ./pasting {
+  expect_refused_header, expect_unswapped, expect_usual_stations, plain_rows, swapped_rows,
+}
 
 with test_tabs
 
-const plain_rows = "0 0 0\n100 2 45\n200 5 47"
 const report_rows = """
   0     0               0     0     0
   100   100             2     45    99.98
   200   100             5     47    199.78
   """
-
-// Every survey here that's read has these stations, on the lines from `first` on.
-fn expect_usual_stations(tab: BrowserTab, first: Int = 2) {
-  expect tab.texts(css(".problems li")) == []
-  expect table_rows(tab) == [
-    "{first} | 0.00 | 0.00 | 0.00 | 0.00 | 0.00 | 0.00",
-    "{first + 1} | 100.00 | 2.00 | 45.00 | 99.98 | 1.75 | 0.60",
-    "{first + 2} | 200.00 | 5.00 | 47.00 | 199.78 | 7.85 | 0.90",
-  ]
-}
-
-fn expect_refused_header(tab: BrowserTab) {
-  expect tab.texts(css(".problems li button")) == ["Line 1"]
-  expect tab.has_text(css(".problems li"), "The page can't tell which column is which")
-  expect tab.is_visible("No path yet") and tab.is_disabled("Download")
-}
 
 test "titles of several words end at the wide gaps" {
   tab = open_with("MD    Course Length   Inc   Azi   TVD\n{report_rows}")
@@ -190,15 +176,6 @@ test "a number that a comma has cut in the first row is named" {
   tab.type("Survey rows", survey.replace("1,5", "1.5"))
   expect table_rows(tab).size == 2
   expect table_rows(tab)[0] == "2 | 30.00 | 1.50 | 45.00 | 30.00 | 0.39 | 1.50"
-}
-
-// A tilt of 10° and then 20°, towards 45°, whose rows are written with the direction first.
-const swapped_rows = "0 0 0\n1000 45 10\n2000 45 20"
-
-fn expect_unswapped(tab: BrowserTab, last_line: Int) {
-  expect tab.texts(css(".problems li")) == []
-  expect table_rows(tab).last()
-    == "{last_line} | 2,000.00 | 20.00 | 45.00 | 1,959.63 | 345.54 | 0.30"
 }
 
 test "a line break in a quoted title is a space, and the lines keep their numbers" {

@@ -1,13 +1,6 @@
 import ./columns { Tie }
 import ./helpers { Leg, Row, rows_of }
-
-fn rows_in(text: Str) -> List<Row> {
-  read(text).survey.readings.map(reading => (reading.distance, reading.tilt, reading.azimuth))
-}
-
-fn faults_in(text: Str) -> List<(Int, Fault)> {
-  read(text).problems.map(problem => (problem.line, problem.fault))
-}
+import ./pasting { faults_in, rows_in }
 
 test "rows read back the same, whatever separates their cells and ends their lines" (
   legs: List<Leg>,
