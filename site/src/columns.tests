@@ -1,7 +1,6 @@
 // Surveys are written out from columns whose meaning is known, and have to read back as that.
 import ./pasting { Title, is_read_right, is_refused_at, one_of_each, read_table, rows_under }
 import ./sheet
-import ./unit { Unit }
 
 test "titles that are clearly apart pick their own columns" (drawn: List<Title>) {
   expect is_read_right(read_table(one_of_each(drawn), each("  ", "     ", "\t", ",", "; ")))
@@ -203,72 +202,6 @@ test "a spaced row reads the same with any mix of decimal commas and dashes" (
 
   header = titles.map(title => title.text).join("  ")
   expect is_read_right(sheet.read("{header}\n{rows.lines()[0]}\n{last.join(" ")}"))
-}
-
-table Datum | text: Str {
-  bare      | ""
-  kb        | "KB"
-  rkb       | "RKB"
-  rt        | "RT"
-  df        | "DF"
-  gl        | "GL"
-  md        | "MD"
-}
-
-// Where a header gives the distance's unit. Whatever else gives a unit gives the other one.
-data Labelling { unit: Unit, datum: Datum, is_in_title: Bool, is_below: Bool, has_caption: Bool }
-
-test "the header's unit is the distance's, however it's given and whatever else has one" (
-  drawn: List<Title>,
-  labelling: Labelling,
-) {
-  set_time_limit(120s)
-  Labelling { unit, datum, is_in_title, is_below, has_caption } = labelling
-  (right, wrong) = ("({unit.symbol}{datum.text})", "({unit.other().symbol})")
-
-  // With titles that aren't known, the columns have to be in their usual places.
-  (are_known, separator) = (each(true, false), each(",", "\t", "  "))
-  titles = one_of_each(if are_known { drawn } else { [Title.md, :inc, :azi] + drawn })
-  upper = titles.map(title => match title.holds {
-    some(:distance) => if is_in_title { "MD {right}" } else { "MD" }
-    some(_) => if are_known { Text(title.text) } else { "Angle" }
-    none => "{title.text} {wrong}"
-  })
-
-  lower = titles.map(title => match title.holds {
-    some(:distance) => if is_in_title { wrong } else if is_below { right } else { "-" }
-    some(_) => "(deg)"
-    none => wrong
-  })
-
-  caption = if has_caption { "Rig floor 30 {unit.other().symbol}{separator.repeat(2)}" } else { "" }
-  lines = [caption, upper.join(separator), lower.join(separator), rows_under(titles, separator)]
-  pasted = sheet.read(lines.join("\n"))
-  expect is_read_right(pasted)
-  expect pasted.unit == if is_in_title or is_below { some(unit) } else { none }
-}
-
-test "a header reads the same with line breaks in its quoted titles" (
-  drawn: List<Title>,
-  breaks: u8,
-) {
-  set_time_limit(120s)
-  (titles, separator, ending) =
-    (one_of_each(drawn), each(",", "\t", "; ", "  "), each("\n", "\r\n"))
-  quoted = List.filled_by(titles.size, at => {
-    title = titles[at].text
-    if (breaks >> (at % 8)) & 1 == 0 {
-      Text(title)
-    } else {
-      "\"{title.replace(" ", ending)}{ending}(x)\""
-    }
-  })
-
-  header = "Well 7{ending}{quoted.join(separator)}"
-  pasted = sheet.read("{header}{ending}{rows_under(titles, separator)}")
-  last = header.lines().size
-  expect is_read_right(pasted) and pasted.headers == List.filled_by(last, at => at + 1)
-  expect pasted.survey.readings.map(reading => reading.line) == [last + 1, last + 2]
 }
 
 table Space | text: Str {

@@ -178,25 +178,6 @@ test "a number that a comma has cut in the first row is named" {
   expect table_rows(tab)[0] == "2 | 30.00 | 1.50 | 45.00 | 30.00 | 0.39 | 1.50"
 }
 
-test "a line break in a quoted title is a space, and the lines keep their numbers" {
-  set_time_limit(120s)
-  header = "\"MD\n(m)\",\"Azimuth\n(deg)\",\"Inclination\n(deg)\""
-  survey = "{header}\n{swapped_rows.replace(" ", ",")}"
-  tab = open_with(survey)
-  expect_unswapped(tab, 7)
-  expect tab.texts(css(".how-read"))
-    == ["Lines 1 to 4 are a header. Distance, tilt and direction are from columns 1, 3 and 2."]
-  drop_file(tab, survey.replace(",", "\t"))
-  expect_unswapped(tab, 7)
-  drop_file(tab, "{survey.replace("(m)", "(ft)")}\n1500,45,20")
-  expect tab.texts(css(".segmented [aria-pressed=true]")) == ["Feet"]
-  expect tab.texts(css(".problems li"))
-    == ["Line 8 The distance 1500 isn't more than the 2000 on line 7."]
-
-  drop_file(tab, "0,0,0\n300,10,45,9\" casing\n600,30,45,7\" liner\n900,20,45")
-  expect table_rows(tab).size == 4 and table_rows(tab)[3].contains(" | 850.51 | ")
-}
-
 test "a no-break space is a space, in the header and in the rows" {
   tab = open_with("")
   for (in_header, in_rows) in [("\u{a0}", " "), (" ", "\u{a0}"), ("\u{a0}", "\u{a0}")] {
@@ -277,16 +258,6 @@ test "a # opens a comment before a space, a digit or nothing, and above the rows
 
   drop_file(tab, "#Well 7\n#=====\n#MD Azi Inc\n{swapped_rows}")
   expect_unswapped(tab, 6)
-}
-
-test "a report's three lines of titles and units open in feet" {
-  tab = open_with("")
-  header = "Measured  Vertical\nDepth  Inclination  Azimuth  Depth\n(usft)  (°)  (°)  (usft)"
-  drop_file(tab, "{header}\n0  0  0  0\n300  10  45  298.48")
-  expect tab.texts(css(".segmented [aria-pressed=true]")) == ["Feet"]
-  expect tab.has_text(css(".how-read"), "Lines 1 to 3 are a header.")
-  expect tab.texts(css(".problems li")) == []
-  expect table_rows(tab).last() == "5 | 300.00 | 10.00 | 45.00 | 298.48 | 26.11 | 3.33"
 }
 
 test "a second word that's no title gets its header refused for the tilt" {

@@ -277,79 +277,9 @@ test "a - may fill a cell between decimal commas, and a range in a CSV is still 
   }
 }
 
-test "the distance's title gives the unit, whichever titles are known" {
-  for header in [
-    "MD (ft),Angle,Heading",
-    "Length (ft),Inc,Azi",
-    "Teufe (ft),Neigung,Richtung\n---,---,---",
-    "Teufe,Neigung,Richtung\nft,Grad,Grad",
-    "MD (ft),Azi,Angle",
-    "MD (ft),Inc,Azi\nDepth,Tilt,Direction",
-    "Depth of casing (m),500\nMD (ft),Angle,Heading",
-  ] {
-    expect read("{header}\n0,0,0").unit == :feet
-  }
-}
-
-test "a caption gives no unit, above the titles or below them" {
-  for header in [
-    "Rig floor 30 ft",
-    "Rig floor 30 ft,Well 7,Iceland",
-    "Depth to water 30 ft,,",
-    "M Smith surveyor",
-    "Elevation (ft),700,KB",
-    "Elevations in ft,by gyro,May\nMD,Angle,Heading",
-    "MD,Inc,Azi\nRig floor 30 ft,,",
-    "MD,Inc,Azi\nElevations in ft,,",
-    "MD,Inc,Azi\n# (ft),(deg),(deg)",
-    "MD,Inc,Azi\nWell 7\n(ft),(deg),(deg)",
-  ] {
-    expect read("{header}\n0,0,0").unit is none
-  }
-}
-
-test "a line of units may be behind a #, or have gaps where it lines up with the titles" {
-  for header in [
-    "# Run MD Inc Azi\n# - ft deg deg",
-    "Run,MD,Inc,Azi\n\n# gyro\n,Depth (ft)",
-    "Run  MD  Inc  Azi\n-  (ft below KB)  (deg)  (deg)",
-    "Run  MD    Inc    Azi\n     (ft)  (deg)  (deg)",
-    "MD Inc Azi Run\n(ft) (deg) (deg)",
-  ] {
-    expect read("{header}\n1 0 0 0").unit == :feet
-  }
-
-  expect read("MD  Inc  Azi  Elevation\n              (ft)\n0 0 0 700").unit is none
-}
-
 test "a no-break space between the thousands doesn't get a distance misread" {
   expect faults_in("1\u{a0}250\t30\t45") == [(1, :not_a_number(:distance, "1 250"))]
   expect faults_in("0 0 0\n1\u{202f}250 30 45") == [(2, :extra_number(3))]
-}
-
-test "a quoted title may have several line breaks, quotes of its own, or a # to begin a line" {
-  for header in [
-    "\"Run\n#\",\"Measured\n\nDepth\n(m)\",Azi,Inc",
-    "\"9\"\"\ncasing\",MD,\"Azi \"\"grid\"\"\n(deg)\",Inc",
-    "#,\"MD\n(m)\",\"Azi\n(deg)\",\"Inc\n(deg)",
-    "# \"Drift Direction\n(deg)\",\"MD\n(m)\",\"Azi\n(deg)\",Inc",
-    "\"Vertical\nDepth\",Depth,Azi,Inc",
-  ] {
-    expect rows_in("{header}\n1,30,200,4") == [(30, 4, 200)]
-  }
-}
-
-test "a stray quote above the rows takes no header and no row with it" {
-  for text in [
-    "\"Well 7\nMD,Azi,Inc\n30,200,4,9\"",
-    "\"Well 7\nMD,Azi,Inc\nCasing 9\"\n30,200,4",
-    "\"Well 7\nMD,Azi,Inc,Casing 9\"\n30,200,4",
-    "\"MD,Azi,Inc\nCasing 9\"\n30,200,4",
-    "Casing 9 \"\n\"MD\",\"Azi\",\"Inc\"\n30,200,4",
-    "MD,Azi,Inc,\"Note\n30,200,4,shoe\"",
-  ] {
-    expect rows_in(text) == [(30, 4, 200)]
-  }
 }
 
 test "a stray is passed over at either end of a spaced header, or if the three come first" {

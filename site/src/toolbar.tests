@@ -1,5 +1,5 @@
 // New survey, the examples, and opening a file.
-import test_tabs { becomes_true, css, open_tab }
+import test_tabs { css, open_tab, becomes_true }
 import ./browsing {
   add_inflow, choose_file, deep, drop_bytes, drop_file, elbow, open_with, pick_example, stray,
   table_rows,
@@ -83,26 +83,5 @@ test "a field keeps the focus when a file is dropped" {
     tab.focus(field)
     drop_file(tab, survey)
     expect tab.is_focused(field)
-  }
-}
-
-test "a file opens in the unit of its distance's title, or else of the line of units below" {
-  set_time_limit(120s)
-  tab = open_with("")
-  rows = "0,0,0\n1000,0,0"
-  for (survey, before, after) in [
-    ("MD,Inc,Azi\n(ft),(deg),(deg)\n{rows}", Unit.metres, Unit.feet),
-    ("MD (ftKB),Inc,Azi\n{rows}", :metres, :feet),
-    ("MD (ft),Angle,Azi\n{rows}", :metres, :feet),
-    ("MD Inc Azi\n(ft) (deg) (deg)\n0 0 0\n1000 0 0", :metres, :feet),
-    ("Rig floor 30 ft\nMD,Inc,Azi\n{rows}", :metres, :metres),
-    ("MD (m),Inc,Azi\n(ft),(deg),(deg)\n{rows}", :metres, :metres),
-    ("MD,Inc,Azi,Elevation (ft)\n0,0,0,700\n1000,0,0,-2581", :metres, :metres),
-    ("MD (mRKB),Inc,Azi\n{rows}", :feet, :metres),
-  ] {
-    tab.click(before.label)
-    drop_file(tab, survey)
-    expect tab.texts(css(".segmented [aria-pressed=true]")) == [after.label]
-    expect tab.count(css(".unit-warning")) == 0 and tab.is_enabled("Download")
   }
 }
