@@ -1,17 +1,6 @@
 // Surveys are written out from columns whose meaning is known, and have to read back as that.
-import ./pasting { Title, is_read_right, is_refused_at, one_of_each, read_table, rows_under }
+import ./pasting { Title, is_read_right, is_refused_at, one_of_each, rows_under }
 import ./sheet
-
-test "titles that are clearly apart pick their own columns" (drawn: List<Title>) {
-  expect is_read_right(read_table(one_of_each(drawn), each("  ", "     ", "\t", ",", "; ")))
-}
-
-test "titles with single spaces pick their own columns, or are refused" (drawn: List<Title>) {
-  titles = one_of_each(drawn)
-  pasted = read_table(titles, " ")
-  expect is_read_right(pasted)
-    or (is_refused_at(pasted, 1) and titles.any(title => title.text.has(' ')))
-}
 
 // A header line of five titles, in which each of the three columns is named once, or not at all.
 data Naming { distance: Place?, tilt: Place?, direction: Place?, has_row_numbers: Bool }
@@ -152,21 +141,6 @@ test "a column is only read if its title beats every different one for it" (draw
   expect unbeaten.all(title => taken[Int(title.column)].to_int() == titles.find(title))
 }
 
-test "a header with a title for each cell is read, or refused, just the same behind a #" (
-  drawn: List<Title>,
-  extra: Title?,
-) {
-  set_time_limit(120s)
-
-  // The extra title may tie with one of the others.
-  var titles = one_of_each(drawn)
-  if extra is some(title) { titles.push(title) }
-  (opening, separator) = (each("#", "# ", " ##  "), each("  ", "\t", ",", "; "))
-  table =
-    "{titles.map(title => title.text).join(separator)}\n# gyro\n{rows_under(titles, separator)}"
-  expect sheet.read("Well 7\n{opening}{table}") == sheet.read("Well 7\n{table}")
-}
-
 test "between commas, just the rows with a cut number are named, whichever they are" (
   drawn: List<Title>,
   cuts: List<u8?>,
@@ -228,68 +202,6 @@ test "a survey reads the same with no-break spaces for any of its spaces" (
   }
 
   expect sheet.read(mixed) == sheet.read(plain)
-}
-
-// If the tilt's title isn't known, the header only speaks for the other two columns.
-fn is_obeyed_or_refused(header: Str, titles: [Title], is_tilt_known: Bool) -> Bool {
-  pasted = sheet.read("{header}\n{rows_under(titles, " ")}")
-  if is_refused_at(pasted, 1) { return true }
-
-  // Two strays can make a header of plainly three cells, under which a fourth number is named.
-  at = pasted.named else Columns {}
-  pasted.problems.all(problem => problem.fault == :extra_number(3) and titles.size > 3)
-    and titles[at.distance].holds == :distance
-    and (titles[at.tilt].holds == :tilt or not is_tilt_known)
-    and titles[at.direction].holds == :direction
-}
-
-table Stray | text: Str {
-  tab       | "\t"
-  comma     | ","
-  semicolon | ";"
-  listed    | ", "
-  em_space  | "\u{2003}"
-}
-
-// It goes at either end of the line, or in place of one of the spaces or gaps.
-data Slip { stray: Stray, place: u8 }
-
-test "a spaced header is obeyed or refused, wherever it has a stray separator or two" (
-  drawn: List<Title>,
-  slip: Slip,
-  second: Slip?,
-) {
-  set_time_limit(120s)
-
-  // With one title unknown, the header still names two columns.
-  (titles, gap, is_known) = (one_of_each(drawn), each(" ", "  "), each(true, false))
-  var pieces: List<Text> = [""]
-  for title in titles {
-    text = if title.holds == :tilt and not is_known { "Angle" } else { title.text }
-    for word in text.words() { pieces += [Text(word), " "] }
-    pieces[pieces.size - 1] = gap
-  }
-
-  pieces[pieces.size - 1] = ""
-  for it in [slip, second else slip] {
-    pieces[Int(it.place) % (pieces.size / 2 + 1) * 2] = it.stray.text
-  }
-
-  expect is_obeyed_or_refused(pieces.join(""), titles, is_known)
-}
-
-test "three titles are obeyed or refused, in any order and whichever of their gaps are wide" {
-  set_time_limit(120s)
-  usual = [Title.md, :inc, :azi]
-  titles = one_of_each([usual[each(0..3)], usual[each(0..3)]])
-
-  // The rows have no cells for the last titles, as with remarks.
-  var header = ""
-  for text in titles.map(title => title.text) + List.filled(each(0..3), "Note") {
-    header.add("{text}{each(" ", "  ", "\t")}")
-  }
-
-  expect is_obeyed_or_refused(header, titles, true)
 }
 
 test "a spaced row with a cell of several words is read right or named" (

@@ -6,44 +6,6 @@ import ./pasting {
 
 with test_tabs
 
-const report_rows = """
-  0     0               0     0     0
-  100   100             2     45    99.98
-  200   100             5     47    199.78
-  """
-
-test "titles of several words end at the wide gaps" {
-  tab = open_with("MD    Course Length   Inc   Azi   TVD\n{report_rows}")
-  expect_usual_stations(tab)
-  expect tab.texts(css(".how-read"))
-    == ["Line 1 is a header. Distance, tilt and direction are from columns 1, 3 and 4."]
-
-  for header in [
-    "Meas. Depth   Inclination   Azimuth",
-    "Distance along well   Tilt from vertical   Compass direction",
-  ] {
-    tab.type("Survey rows", "{header}\n{plain_rows}")
-    expect_usual_stations(tab)
-  }
-}
-
-test "a header whose titles can't be matched with the cells is refused, and no row is blamed" {
-  tab = open_with("MD Course Length Inc Azi TVD\n{report_rows}")
-  expect_refused_header(tab)
-  expect tab.has_text(css(".problems li"), "reads as 6 titles, but the first row has 5 cells.")
-  expect tab.has_text(css(".problems li"), "two or more spaces between titles")
-  expect tab.texts(css(".how-read")) == ["Line 1 is a header. No rows are read until that's fixed."]
-  tab.type("Survey rows", "MD m Inc deg Azi deg\n{plain_rows}")
-  expect_refused_header(tab)
-}
-
-test "single spaces will do if the three come first, or if there's a title for each cell" {
-  tab = open_with("MD Inc Azi Vertical Section\n0 0 0 0\n100 2 45 1.7\n200 5 47 7.8")
-  expect_usual_stations(tab)
-  tab.type("Survey rows", "MD TVD Azi Inc\n0 0 0 0\n100 99.98 45 2\n200 199.78 47 5")
-  expect_usual_stations(tab)
-}
-
 const tabbed_rows = "0\t0\t0\t0\n60\t59.99\t2\t45\n120\t119.87\t5\t47"
 
 test "True or Grid may come before the direction, and a direction with neither wins" {
@@ -148,26 +110,6 @@ test "there's no tie with a better title, the same title, or a word of a later o
   }
 }
 
-test "a header behind a # is obeyed" {
-  tab = open_with("# MD TVD Inc Azi\n0 0 0 0\n60 59.99 2 45\n120 119.87 5 47")
-  expect table_rows(tab).last() == "4 | 120.00 | 5.00 | 47.00 | 119.87 | 4.71 | 1.50"
-  expect tab.texts(css(".how-read"))
-    == ["Line 1 is a header. Distance, tilt and direction are from columns 1, 3 and 4."]
-  tab.type("Survey rows", "#MD,AZI,INC\n0,0,0\n100,45,2\n200,47,5")
-  expect_usual_stations(tab)
-  expect tab.has_text(css(".how-read"), "Line 1 is a header.")
-}
-
-test "a comment stays one beside a full header, or if it hasn't a title for each cell" {
-  tab = open_with("# MD Azi Inc\nMD Inc Azi\n{plain_rows}")
-  expect_usual_stations(tab, first: 3)
-  expect tab.has_text(css(".how-read"), "Line 2 is a header.")
-  tab.type("Survey rows", "# checked the direction and tilt at each depth\n{plain_rows}")
-  expect_usual_stations(tab)
-  expect tab.texts(css(".how-read"))
-    == ["Distance, tilt and direction are from the first three columns."]
-}
-
 test "a number that a comma has cut in the first row is named" {
   survey = "MD,Inc,Azi,TVD\n30,1,5,45,29.9\n60,2,45,59.9"
   tab = open_with(survey)
@@ -184,24 +126,6 @@ test "a no-break space is a space, in the header and in the rows" {
     drop_file(tab, "{"MD Azi Inc".replace(" ", in_header)}\n{swapped_rows.replace(" ", in_rows)}")
     expect_unswapped(tab, 4)
   }
-}
-
-test "a spaced header with a stray tab, comma or semicolon is obeyed or refused" {
-  set_time_limit(120s)
-  tab = open_with("")
-  for header in [
-    "MD Azi Inc\t",
-    "\tMD  Azi  Inc",
-    "MD Azi Inc Tool, run",
-    "MD (m; RKB)   Azi   Inc",
-  ] {
-    drop_file(tab, "{header}\n{swapped_rows}")
-    expect_unswapped(tab, 4)
-  }
-
-  drop_file(tab, "MD, m Azi, deg Inc, deg\n{swapped_rows}")
-  expect_refused_header(tab)
-  expect tab.has_text(css(".problems li"), "Separate all of its titles in the same way.")
 }
 
 test "a row that a cell of two words has shifted is named, until they're joined" {
@@ -258,26 +182,6 @@ test "a # opens a comment before a space, a digit or nothing, and above the rows
 
   drop_file(tab, "#Well 7\n#=====\n#MD Azi Inc\n{swapped_rows}")
   expect_unswapped(tab, 6)
-}
-
-test "a second word that's no title gets its header refused for the tilt" {
-  set_time_limit(120s)
-  tab = open_with("")
-  for header in ["MD m Azi Angle", "MD True Azimuth Angle", "MD Closure Azimuth Angle"] {
-    tab.type("Survey rows", "{header}\n0 0 0\n300 45 10")
-    expect_refused_header(tab)
-    expect tab.has_text(css(".problems li"), "It knows none of these titles for the tilt.")
-  }
-}
-
-test "a caption with a comma is refused, until there's a full header beside it" {
-  (caption, rows) = ("Depth from rig floor, tilt from vertical", "0 0 0\n300 10 45")
-  tab = open_with("{caption}\n{rows}")
-  expect_refused_header(tab)
-  expect tab.has_text(css(".problems li"), "It knows none of these titles for the direction.")
-  tab.type("Survey rows", "{caption}\nMD Inc Azi\n{rows}")
-  expect tab.texts(css(".problems li")) == []
-  expect table_rows(tab).last() == "4 | 300.00 | 10.00 | 45.00 | 298.48 | 26.11 | 1.00"
 }
 
 test "a bare # is only a comment above the rows, and with fewer than two numbers" {

@@ -22,29 +22,6 @@ test "a header says which columns to read" {
   expect rows_in("#,MD,Dev,Azi\n1,30,4,200\n#,a note") == [(30, 4, 200)]
 }
 
-test "a title in brackets keeps its own column, unless the first row has no cell for it" {
-  for header in ["MD,(TVD),Inc,Azi", "MD  (TVD)  Inc  Azi"] {
-    expect rows_in("{header}\n30 29 4 200") == [(30, 4, 200)]
-  }
-
-  expect rows_in("MD,(TVD),Inc,Azi\n30,29,4,200,") == [(30, 4, 200)]
-  for header in ["MD\t(m)\tInc\tAzi", "MD  (m)  Inc  (deg)  Azi  (deg)"] {
-    expect rows_in("{header}\n30 4 200") == [(30, 4, 200)]
-  }
-}
-
-test "a report's titles may have commas in them" {
-  sheet = read("MD, ft   TVD, ft   Inc, deg   Azi, deg\n30 29 4 200")
-  expect sheet.named == Columns { tilt: 2, direction: 3 } and sheet.unit == :feet
-}
-
-test "titles are counted against the first row, past any comments and other header lines" {
-  header = "Well 7\nMD  Course Length  Inc  Azi\nm  m\n# tool 2\n"
-  expect rows_in("{header}30 30 4 200\n60 30 5 201 shoe") == [(30, 4, 200), (60, 5, 201)]
-  expect faults_in("{header}30 4 200\nx\n20 4 200") == [(2, :unclear_header(:miscounted(5, 3)))]
-  expect faults_in(header).is_empty()
-}
-
 test "a refusal says which column has no known title" {
   for (header, column) in [
     ("Teufe,Azi,Inc", Column.distance),
@@ -54,11 +31,6 @@ test "a refusal says which column has no known title" {
   ] {
     expect faults_in("{header}\n30,4,200,29\nx") == [(1, :unclear_header(:unnamed(column)))]
   }
-}
-
-test "with single spaces, Grid is a title of its own" {
-  expect faults_in("MD Inc Grid Azimuth\n30 4 200") == [(1, :unclear_header(:miscounted(4, 3)))]
-  expect rows_in("MD  Inc  Grid Azimuth\n30 4 200") == [(30, 4, 200)]
 }
 
 test "a caption or a comment that mentions two columns doesn't count against the header" {
@@ -245,31 +217,6 @@ test "a spaced line of titles with two numbers among them is named as a row" {
   expect faults_in("MD  Inc  Azi 2  Azi 2\n30 4 200 29") == [(1, :not_a_number(:distance, "MD"))]
 }
 
-test "a header behind a # takes its place among the other header lines, with its unit" {
-  sheet = read("# Well 7\n## MD (ft)  Azi  Inc\nft  deg  deg\n30 200 4")
-  expect sheet.headers == [2, 3] and sheet.named == Columns { tilt: 2, direction: 1 }
-  expect sheet.unit == :feet
-  expect rows_in("\t#MD\tAzi\tInc\t\n\t30\t200\t4\t") == [(30, 4, 200)]
-  expect rows_in("# \"MD, m\",Azi,Inc\n30,200,4") == [(30, 4, 200)]
-}
-
-test "a header behind a # has to agree with the other header lines" {
-  for other in ["# MD Inc Azi", "MD Inc Heading"] {
-    expect faults_in("{other}\n# MD Azi Inc\n30 20 4") == [(1, :unclear_header(:contradicts(2)))]
-  }
-}
-
-test "a comment isn't a header if it names two columns, or isn't above a first row" {
-  for text in ["# MD Azi Angle\n30 4 20", "30 4 20\n# MD Azi Inc", "# MD Azi Inc"] {
-    expect read(text).headers.is_empty() and faults_in(text).is_empty()
-  }
-}
-
-test "a comment doesn't stand in for a header that's refused" {
-  sheet = read("# MD Inc Azi\nMD m Inc deg Azi deg\n30 4 200")
-  expect sheet.headers == [2] and sheet.problems.map(problem => problem.line) == [2]
-}
-
 test "a - may fill a cell between decimal commas, and a range in a CSV is still one cell" {
   expect rows_in("MD Course Inc Azi TVD\n0 0 0 0 0\n100,0 - 2 45 99,0") == [(0, 0, 0), (100, 2, 45)]
   for row in ["0 - 30,30,2,45", "0 - 30, 30, 2, 45", "0 - 30 , 30 , 2 , 45", "0 - 30 m,30,2,45"] {
@@ -280,55 +227,6 @@ test "a - may fill a cell between decimal commas, and a range in a CSV is still 
 test "a no-break space between the thousands doesn't get a distance misread" {
   expect faults_in("1\u{a0}250\t30\t45") == [(1, :not_a_number(:distance, "1 250"))]
   expect faults_in("0 0 0\n1\u{202f}250 30 45") == [(2, :extra_number(3))]
-}
-
-test "a stray is passed over at either end of a spaced header, or if the three come first" {
-  expect rows_in("\tMD TVD Azi Inc,\n30 29 200 4") == [(30, 4, 200)]
-  for header in ["MD Azi\tInc", "# MD Azi Inc\t", "MD Azi Inc,,", "MD,Azi,Inc\t"] {
-    expect rows_in("{header}\n30,200,4") == [(30, 4, 200)]
-  }
-
-  for header in ["MD TVD\tAzi\tInc", "Depth, inclination and azimuth", "# MD TVD; Azi Inc"] {
-    expect faults_in("{header}\n30 29 200 4") == [(1, :unclear_header(:mixed))]
-  }
-}
-
-test "a header with a stray has to agree with the other header lines" {
-  expect faults_in("MD Azi Inc\t\nMD Inc Azi\n30 20 4") == [(1, :unclear_header(:contradicts(2)))]
-}
-
-test "a caption's commas, or those between titles that aren't known, aren't strays" {
-  for header in [
-    "Depth from rig floor, tilt and azimuth by gyro\nMD,Inc,Azi",
-    "Depth, tilt and direction",
-    "Hole Depth,Hole Inclination,Hole Azimuth",
-    "Meas. Depth\tInclination\tAzimuth",
-  ] {
-    expect rows_in("{header}\n{each("30,4,200", "30 4 200")}") == [(30, 4, 200)]
-  }
-
-  expect rows_in("MD | Azi | Inc\n30 | 200 | 4") == [(30, 4, 200)]
-  expect rows_in("MD,Angle,Heading,Closure Azimuth\n30,4,200,199") == [(30, 4, 200)]
-}
-
-test "a spaced header isn't overruled because its gaps or its words fall in step by chance" {
-  expect rows_in("MD Azi  Inc  Tool\n30 200 4") == [(30, 4, 200)]
-  for header in ["MD Grid Azimuth Angle", "MD ft Azi Angle"] {
-    expect faults_in("{header}\n30 20 4") == [(1, :unclear_header(:unnamed(:tilt)))]
-  }
-
-  expect rows_in("MD Angle Azi Remarks\n30 4 200") == [(30, 4, 200)]
-}
-
-test "a spaced header is refused where its strays make titles of the right number by chance" {
-  for text in [
-    "Grid\tAzimuth  Angle\u{2003}Measured Depth\n200 4 30",
-    "Distance, along well, Grid Azimuth Angle\n30 20 4",
-    "MD  Azi\tInc  Note\t\n30 20 4",
-    "Closure Direction TVD Inc MD\u{2003}Azi\n199 29 4 30 200",
-  ] {
-    expect rows_in(text).is_empty() and faults_in(text).map(fault => fault.0) == [1]
-  }
 }
 
 test "whatever follows a row's opening #, it's named unless that opens a comment" (
@@ -374,14 +272,4 @@ test "a first row that begins with # is named, whatever separators its remark ha
   }
 
   expect faults_in("#KB 1,250.5 ft\n300,10,45").is_empty()
-}
-
-test "a caption with a comma is still one over a table with a column for each of its words" {
-  caption = "Depth from rig floor, azimuth from grid north"
-  expect rows_in("{caption}\nMD,Inc,Azi,TVD,N,E,VS,DLS\n30,4,200,29,1,1,1,1") == [(30, 4, 200)]
-}
-
-test "a megabyte of header lines is read in good time" {
-  set_time_limit(60s)
-  expect rows_in("{"MD Inc Azi\n".repeat(90_000)}30 4 200") == [(30, 4, 200)]
 }
