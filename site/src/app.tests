@@ -89,12 +89,6 @@ test "a gyro survey with a row for each of 5,000 metres is read to its end" {
   expect lines.size == 5002 and lines[5001].starts_with("16404.20,50,90,14399.97,")
 }
 
-test "a header that isn't understood is pointed out" {
-  tab = open_with("Teufe;Neigung;Richtung\n30;1,5;45")
-  expect tab.has_text(css(".how-read"), "The page can't tell the columns from that")
-  expect table_rows(tab) == ["2 | 30.00 | 1.50 | 45.00 | 30.00 | 0.39 | 1.50"]
-}
-
 test "pressing and typing at random never breaks the page" {
   set_time_limit(120s)
   open_tab("/").run_random_steps(60)

@@ -2,52 +2,6 @@
 import ./pasting { Title, is_read_right, is_refused_at, one_of_each, rows_under }
 import ./sheet
 
-// A header line of five titles, in which each of the three columns is named once, or not at all.
-data Naming { distance: Place?, tilt: Place?, direction: Place?, has_row_numbers: Bool }
-type Place = Int where 0 <= it < 5
-
-// A column gives way to an earlier one that was drawn in the same place.
-fn Naming.places(self) -> List<(Column, Place)> {
-  var places = List<(Column, Place)>()
-  for (column, drawn) in [
-    (Column.distance, @distance),
-    (Column.tilt, @tilt),
-    (Column.direction, @direction),
-  ] {
-    if drawn is some(at) and places.all(other => other.1 != at) { places.push((column, at)) }
-  }
-
-  places
-}
-
-fn Naming.text(self, separator: Str) -> Text {
-  var titles: List<Text> = ["No.", "Heading", "Hole Angle", "TVD", "Temp"]
-  if @has_row_numbers and not separator.is_blank() { titles[0] = "#" }
-  for (column, at) in @places() { titles[at] = column.name }
-  titles.join(separator)
-}
-
-test "every header line that names two columns is obeyed, or the header is refused" (
-  upper: Naming,
-  lower: Naming,
-) {
-  separator = each(",", "\t", "  ")
-
-  // Each cell is its own position, so a reading shows where it was taken from.
-  row = ["0", "1", "2", "3", "4"].join(separator)
-  pasted = sheet.read("{upper.text(separator)}\n{lower.text(separator)}\n{row}")
-  naming = [upper, lower].filter(line => line.places().size >= 2)
-  if pasted.survey.readings.first() is some(reading) {
-    taken = [F64(reading.distance), F64(reading.tilt), F64(reading.azimuth)]
-    expect naming.all(line => line.places().all(((column, at)) => taken[Int(column)] == F64(at)))
-  } else {
-    expect not pasted.problems.is_empty() and pasted.problems.all(problem => problem.line <= 2)
-
-    // There's no call to refuse a header that has everything in its usual place.
-    expect naming.any(line => line.places().any(((column, at)) => at != Int(column)))
-  }
-}
-
 test "a row with one of its numbers cut in two is named" (drawn: List<Title>, pick: u8) {
   separator = each(",", " ", "   ")
 

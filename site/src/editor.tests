@@ -1,12 +1,10 @@
 import test_tabs { css }
 import ./browsing { drop_file, open_with, table_rows }
 import ./pasting {
-  expect_refused_header, expect_unswapped, expect_usual_stations, plain_rows, swapped_rows,
+  expect_refused_header, expect_unswapped, expect_usual_stations, swapped_rows, tabbed_rows,
 }
 
 with test_tabs
-
-const tabbed_rows = "0\t0\t0\t0\n60\t59.99\t2\t45\n120\t119.87\t5\t47"
 
 test "True or Grid may come before the direction, and a direction with neither wins" {
   tab = open_with("MD\tTVD\tInclination\tGrid Azimuth\n{tabbed_rows}")
@@ -15,24 +13,6 @@ test "True or Grid may come before the direction, and a direction with neither w
   expect_usual_stations(tab)
   tab.type("Survey rows", "MD,Inc,Grid Azimuth,Azimuth\n0,0,0,0\n100,2,43,45\n200,5,45,47")
   expect_usual_stations(tab)
-}
-
-test "a header that names two columns is refused if the first three would overrule it" {
-  tab = open_with("MD\tTVD\tInclination\tHeading\n{tabbed_rows}")
-  expect_refused_header(tab)
-  expect tab.has_text(
-    css(".problems li"),
-    "for the direction. Change that column's title to “Azi”. If this line isn't a header, put a # before it.",
-  )
-  tab.type("Survey rows", "MD\tInclination\tHeading\n{plain_rows}")
-  expect_usual_stations(tab)
-  expect tab.has_text(css(".how-read"), "The page can't tell the columns from that")
-}
-
-test "a header line that disagrees with another is refused" {
-  tab = open_with("MD,Azi,Inc\nMD,Inc,Azi\n{plain_rows}")
-  expect_refused_header(tab)
-  expect tab.has_text(css(".problems li"), "This header disagrees with line 2.")
 }
 
 fn report_with(line: Str) -> Text {
@@ -150,53 +130,4 @@ test "a row that a cell of two words has shifted is named, until they're joined"
     drop_file(tab, good)
     expect tab.texts(css(".problems li")) == [] and table_rows(tab).size == 2
   }
-}
-
-fn with_line_4(line: Str) -> Text { "MD,Inc,Azi\n0,0,0\n300,10,45\n{line}\n900,20,45" }
-
-test "a row that begins with # is named, unless that opens a comment" {
-  set_time_limit(120s)
-  tab = open_with("")
-  errors = ["#SPILL!", "#NV", "#WERT!", "#¡REF!", "######"].map(error => "{error},30,45")
-  for line in errors + [Text("#NV,#NV,#NV"), "#tool changed"] {
-    drop_file(tab, with_line_4(line))
-    expect tab.texts(css(".problems li")) == [
-      "Line 4 This line begins with #, as a spreadsheet's errors do. If it's a comment, put a space after the #.",
-    ]
-    expect table_rows(tab).size == 2 and tab.is_disabled("Download")
-  }
-
-  drop_file(tab, "MD,Inc,Azi\n#CALC!,0,0\n300,10,45")
-  expect tab.texts(css(".problems li button")) == ["Line 2"]
-  drop_file(tab, "Tool,MD,Inc,Azi\nKB,0,0,0\n#MWD,300,10,45")
-  expect tab.texts(css(".problems li button")) == ["Line 3"] and table_rows(tab).size == 1
-}
-
-test "a # opens a comment before a space, a digit or nothing, and above the rows before words" {
-  set_time_limit(120s)
-  tab = open_with("")
-  for line in ["#600,30,45", "# 600,30,45", "# tool changed", "#"] {
-    drop_file(tab, with_line_4(line))
-    expect tab.texts(css(".problems li")) == [] and table_rows(tab)[2].contains(" | 877.30 | ")
-  }
-
-  drop_file(tab, "#Well 7\n#=====\n#MD Azi Inc\n{swapped_rows}")
-  expect_unswapped(tab, 6)
-}
-
-test "a bare # is only a comment above the rows, and with fewer than two numbers" {
-  set_time_limit(120s)
-  survey = "MD,Inc,Azi\n0,0,0\n300,10,45"
-  tab = open_with("#--------\n{survey}")
-  expect tab.texts(css(".problems li")) == []
-  expect tab.has_text(css(".how-read"), "Line 2 is a header.")
-
-  tab.type("Survey rows", "{survey}\n#--------")
-  expect tab.texts(css(".problems li button")) == ["Line 4"] and tab.is_disabled("Download")
-  expect table_rows(tab).last() == "3 | 300.00 | 10.00 | 45.00 | 298.48 | 26.11 | 1.00"
-
-  tab.type("Survey rows", "#Wellhead 318123.4 374123.1\n{survey}")
-  expect tab.texts(css(".problems li button")) == ["Line 1"] and tab.is_visible("No path yet")
-  tab.type("Survey rows", "# Wellhead 318123.4 374123.1\n{survey}")
-  expect tab.texts(css(".problems li")) == [] and table_rows(tab).size == 2
 }

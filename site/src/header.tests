@@ -1,6 +1,6 @@
 // How a line is split into titles.
 import test_tabs { css }
-import ./browsing { drop_file, open_with, stray, table_rows }
+import ./browsing { drop_file, open_with, table_rows }
 import ./pasting {
   Title, expect_refused_header, expect_unswapped, expect_usual_stations, faults_in, is_read_right,
   is_refused_at, one_of_each, plain_rows, read_table, rows_in, rows_under, swapped_rows,

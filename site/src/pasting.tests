@@ -73,6 +73,7 @@ pub fn is_refused_at(pasted: Sheet, line: Int) -> Bool {
   pasted.survey.readings.is_empty() and pasted.problems.map(problem => problem.line) == [line]
 }
 
+pub const tabbed_rows = "0\t0\t0\t0\n60\t59.99\t2\t45\n120\t119.87\t5\t47"
 pub const plain_rows = "0 0 0\n100 2 45\n200 5 47"
 
 // Every survey here that's read has these stations, on the lines from `first` on.

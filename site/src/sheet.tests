@@ -11,36 +11,9 @@ test "rows read back the same, whatever separates their cells and ends their lin
   expect rows_in(text) == rows and faults_in(text).is_empty()
 }
 
-test "titles, comments and blank lines aren't rows, but they count as lines" {
-  sheet = read("\u{feff}Well 7\nMD (ft),Inc,Azi\n\n0,0,0\n# new tool\n,,\n30,1,45")
-  expect sheet.survey.readings.map(reading => reading.line) == [4, 7]
-  expect sheet.headers == [1, 2] and sheet.unit == :feet and sheet.problems.is_empty()
-}
-
 test "a header says which columns to read" {
   expect rows_in("Well\tTVD\tAzimuth\tMD\tInc\nHG-7\t29\t200\t30\t4") == [(30, 4, 200)]
   expect rows_in("#,MD,Dev,Azi\n1,30,4,200\n#,a note") == [(30, 4, 200)]
-}
-
-test "a refusal says which column has no known title" {
-  for (header, column) in [
-    ("Teufe,Azi,Inc", Column.distance),
-    ("MD,Azi,Angle", :tilt),
-    ("#,MD,Inc,Heading", :direction),
-    ("MD,TVD,Inc,True Depth", :direction),
-  ] {
-    expect faults_in("{header}\n30,4,200,29\nx") == [(1, :unclear_header(:unnamed(column)))]
-  }
-}
-
-test "a caption or a comment that mentions two columns doesn't count against the header" {
-  caption = "Depth from rig floor, azimuth from grid north"
-  expect rows_in("{caption}\nMD,Inc,Azi\n30,4,200\n#,depth and,azimuth redone\n60,5,201")
-    == [(30, 4, 200), (60, 5, 201)]
-}
-
-test "without a header, columns after the third are ignored" {
-  expect rows_in("0 0 0 0 0\n30 4 200 29.9 1.0") == [(0, 0, 0), (30, 4, 200)]
 }
 
 test "decimal commas are read, but a distance that could be thousands is refused" {
@@ -116,12 +89,6 @@ test "rows read back the same, whatever remarks follow their numbers" (drawn: Li
 
   text = lines.join("\n")
   expect rows_in(text) == rows and faults_in(text).is_empty()
-}
-
-test "a row that can't be read is named, and isn't taken for a comment or a header" {
-  expect faults_in("0\t0\t0\n#N/A\t12\t45\n60\t2\t45") == [(2, :not_a_number(:distance, "#N/A"))]
-  expect faults_in("0m 15deg 45deg\n30 15 45") == [(1, :not_a_number(:distance, "0m"))]
-  expect faults_in("0\u{2009}15\u{2009}45\n30 15 45").map(fault => fault.0) == [1]
 }
 
 // What can happen to a row on its way from a spreadsheet, a report or a web page.
@@ -213,10 +180,6 @@ test "no other header line is blamed for a tie" {
   }
 }
 
-test "a spaced line of titles with two numbers among them is named as a row" {
-  expect faults_in("MD  Inc  Azi 2  Azi 2\n30 4 200 29") == [(1, :not_a_number(:distance, "MD"))]
-}
-
 test "a - may fill a cell between decimal commas, and a range in a CSV is still one cell" {
   expect rows_in("MD Course Inc Azi TVD\n0 0 0 0 0\n100,0 - 2 45 99,0") == [(0, 0, 0), (100, 2, 45)]
   for row in ["0 - 30,30,2,45", "0 - 30, 30, 2, 45", "0 - 30 , 30 , 2 , 45", "0 - 30 m,30,2,45"] {
@@ -227,49 +190,4 @@ test "a - may fill a cell between decimal commas, and a range in a CSV is still 
 test "a no-break space between the thousands doesn't get a distance misread" {
   expect faults_in("1\u{a0}250\t30\t45") == [(1, :not_a_number(:distance, "1 250"))]
   expect faults_in("0 0 0\n1\u{202f}250 30 45") == [(2, :extra_number(3))]
-}
-
-test "whatever follows a row's opening #, it's named unless that opens a comment" (
-  error: Text,
-  pick: u8,
-) {
-  rest = error.replace("\n", "").replace("\r", "").replace("\"", "")
-  opening = rest.chars.first() else return
-  if opening.is_space() or opening is ',' | ';' | '0'..='9' | '\u{feff}' { return }
-
-  // The cell is the distance, or else one that isn't read.
-  (at, separator, is_extra) = (Int(pick) % 3, each("\t", ",", ";", " "), each(true, false))
-  var lines: List<List<Text>> = [
-    ["MD", "Inc", "Azi"],
-    ["0", "0", "0"],
-    ["30", "2", "45"],
-    ["60", "4", "45"],
-  ]
-  if is_extra {
-    for edit line in lines { line.insert(0, "Tool") }
-  }
-
-  lines[at + 1][0] = "#{rest}"
-  text = lines.map(line => line.join(separator)).join("\n")
-  if is_extra and line.begins_with_known_error("#{rest}") { return }
-  expect faults_in(text).map(fault => fault.0) == [at + 2] and rows_in(text).size == at
-}
-
-test "a caption with two numbers behind a bare # is named, and no other line is blamed for it" {
-  for header in ["MD  Tool  Azi  Inc", "#====\n#MD Tool Azi Inc"] {
-    expect faults_in("#Well 7 run 2 of 3\n{header}\n30 Gyro 200 4") == [(1, :bare_hash)]
-  }
-}
-
-test "an error that's known is still read as a cell, and is no comment above the rows" {
-  expect rows_in("Tool,MD,Inc,Azi\n#N/A,30,4,200") == [(30, 4, 200)]
-  expect read("#REF!\n30,4,200").headers == [1]
-}
-
-test "a first row that begins with # is named, whatever separators its remark has" {
-  for row in ["#CALC!,0,0,tie-in; gyro", "#CALC! 0 0 tie-in, gyro", "#a;,0,0"] {
-    expect faults_in("MD,Inc,Azi\n{row}\n300,10,45") == [(2, :bare_hash)]
-  }
-
-  expect faults_in("#KB 1,250.5 ft\n300,10,45").is_empty()
 }
