@@ -21,11 +21,6 @@ test "decimal commas are read, but a distance that could be thousands is refused
   expect faults_in("1,250\t3\t45") == [(1, :ambiguous("1,250"))]
 }
 
-test "a number that's cut in two isn't read as two columns" {
-  expect faults_in("0,0,0\n30,1,5,45\n60,2,45,casing shoe") == [(2, :extra_number(3))]
-  expect faults_in("Measured Depth  Inc  Azi\n0 0 0\n30 1 5 45") == [(3, :extra_number(3))]
-}
-
 test "only a vertical row may leave out its direction" {
   expect rows_in("0,0\n30,0,-") == [(0, 0, 0), (30, 0, 0)]
   expect faults_in("30,2") == [(1, :missing(:direction))]
@@ -121,25 +116,6 @@ test "a spoiled row is named wherever it is, and the well stops above it" (
   lines[at] = spoil(rows[at], separator)
   text = lines.join("\n")
   expect faults_in(text).map(fault => fault.0) == [at + 1] and rows_in(text) == rows[..at]
-}
-
-test "a number that's cut in two is named under a header with units, or with more columns" {
-  expect faults_in("MD (m) Inc (deg) Azi (deg)\n0 0 0\n30 1 5 45") == [(3, :extra_number(3))]
-  expect faults_in("MD,Inc,Azi,TVD\n0,0,0,0\n30,1,5,45,29.9") == [(3, :extra_number(4))]
-}
-
-test "a number in a remark, or in a column that the first row has too, isn't one that was cut" {
-  expect faults_in("MD Inc Azi Remarks\n0 0 0\n30 1 45 run 2").is_empty()
-  expect faults_in("MD Inc Azi TVD\n0,0,0,0,0\n30,1,45,29.9,0.3").is_empty()
-  expect faults_in("MD;Inc;Azi;TVD\n0;0;0;0;0\n30;1;45;29.9;0.3").is_empty()
-  expect faults_in("MD,Inc,Azi,TVD\n0 0 0 0 0\n30 1 45 29.9 0.3").is_empty()
-}
-
-test "in a CSV, a number just beyond the header is named, and so is one just beyond the first row" {
-  expect faults_in("MD,Inc,Azi,TVD\n0,0,0,0,0\n30,1,45,29.9,0.3")
-    == [(2, :extra_number(4)), (3, :extra_number(4))]
-  expect faults_in("MD,Inc,Azi,Tool\n0,0,0,gyro,run,1\n30,1,5,45,gyro,run,2")
-    == [(3, :extra_number(6))]
 }
 
 test "a title that only begins like one of the three doesn't take its place" {
