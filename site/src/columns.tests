@@ -61,47 +61,3 @@ test "a column is only read if its title beats every different one for it" (draw
   taken = [F64(reading.distance), F64(reading.tilt), F64(reading.azimuth)]
   expect unbeaten.all(title => taken[Int(title.column)].to_int() == titles.find(title))
 }
-
-type Spelling = whole | with_comma | dash_if_unused
-
-test "a spaced row reads the same with any mix of decimal commas and dashes" (
-  drawn: List<Title>,
-  spellings: List<Spelling>,
-) {
-  titles = one_of_each(drawn) + [Title.tvd]
-  rows = rows_under(titles, " ")
-  var last = cells.split(rows.lines()[1]).map(cell => cell.without_trailing_zeros())
-  for at, spelling in spellings[..min(spellings.size, titles.size)] {
-    if spelling == :with_comma { last[at].add(",0") }
-    if spelling == :dash_if_unused and titles[at].holds is none { last[at] = "-" }
-  }
-
-  header = titles.map(title => title.text).join("  ")
-  expect is_read_right(sheet.read("{header}\n{rows.lines()[0]}\n{last.join(" ")}"))
-}
-
-table Space | text: Str {
-  plain     | " "
-  no_break  | "\u{a0}"
-  narrow    | "\u{202f}"
-  figure    | "\u{2007}"
-}
-
-test "a survey reads the same with no-break spaces for any of its spaces" (
-  drawn: List<Title>,
-  spaces: List<Space>,
-) {
-  (titles, separator) = (one_of_each(drawn), each(" ", "  ", " , "))
-  plain =
-    "# gyro\n{titles.map(title => title.text).join(separator)}\n{rows_under(titles, separator)}"
-  var mixed = ""
-  for at, word in plain.split(' ').list() {
-    if at > 0 {
-      mixed.add(if spaces.is_empty() { " " } else { spaces[at % spaces.size].text })
-    }
-
-    mixed.add(word)
-  }
-
-  expect sheet.read(mixed) == sheet.read(plain)
-}

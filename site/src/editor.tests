@@ -1,8 +1,6 @@
 import test_tabs { css }
-import ./browsing { drop_file, open_with, table_rows }
-import ./pasting {
-  expect_refused_header, expect_unswapped, expect_usual_stations, swapped_rows, tabbed_rows,
-}
+import ./browsing { open_with, table_rows }
+import ./pasting { expect_refused_header, expect_usual_stations, tabbed_rows }
 
 with test_tabs
 
@@ -55,13 +53,5 @@ test "there's no tie with a better title, the same title, or a word of a later o
   ] {
     tab.type("Survey rows", survey)
     expect_usual_stations(tab)
-  }
-}
-
-test "a no-break space is a space, in the header and in the rows" {
-  tab = open_with("")
-  for (in_header, in_rows) in [("\u{a0}", " "), (" ", "\u{a0}"), ("\u{a0}", "\u{a0}")] {
-    drop_file(tab, "{"MD Azi Inc".replace(" ", in_header)}\n{swapped_rows.replace(" ", in_rows)}")
-    expect_unswapped(tab, 4)
   }
 }

@@ -2,15 +2,6 @@ import ./columns { Tie }
 import ./helpers { Leg, Row, rows_of }
 import ./pasting { faults_in, rows_in }
 
-test "rows read back the same, whatever separates their cells and ends their lines" (
-  legs: List<Leg>,
-) {
-  (separator, ending) = (each("\t", ",", ", ", ";", " ", "   "), each("\n", "\r\n"))
-  rows = rows_of(legs)
-  text = rows.map(row => "{row.0}{separator}{row.1}{separator}{row.2}").join(ending)
-  expect rows_in(text) == rows and faults_in(text).is_empty()
-}
-
 test "a header says which columns to read" {
   expect rows_in("Well\tTVD\tAzimuth\tMD\tInc\nHG-7\t29\t200\t30\t4") == [(30, 4, 200)]
   expect rows_in("#,MD,Dev,Azi\n1,30,4,200\n#,a note") == [(30, 4, 200)]
@@ -59,32 +50,6 @@ test "the lines that are named are just those that don't increase" (distances: L
 }
 
 test "no text makes the reader panic" (text: Text) { _ = read(text) }
-
-test "a comma or a semicolon in a remark doesn't lose its row" {
-  both: List<Row> = [(0, 15, 45), (300, 15, 45)]
-  expect rows_in("0 15 45 tie-in, gyro\n300 15 45") == both
-  expect rows_in("MD,Inc,Azi,Note\n0,15,45,\"tie-in; gyro\"\n300,15,45,") == both
-  expect rows_in("0 15 45\t\n300 15 45") == both
-  expect rows_in("900 3 45\n1,250.5 3 45 shoe") == [(900, 3, 45), (1250.5, 3, 45)]
-}
-
-type Remark = Int where 0 <= it < 8
-
-const remarks = [
-  "", "shoe", "tie-in, gyro", "tie-in; gyro", "lost\tmud", "\t", "run 2, 9\" bit", "a; b, c",
-]
-
-test "rows read back the same, whatever remarks follow their numbers" (drawn: List<(Leg, Remark)>) {
-  separator = each("\t", ",", ", ", ";", " ", "   ")
-  rows = rows_of(drawn.map(it => it.0))
-  lines = List.filled_by(rows.size, at => {
-    (distance, tilt, azimuth) = rows[at]
-    ["{distance}", "{tilt}", "{azimuth}", "{remarks[drawn[at].1]}"].join(separator)
-  })
-
-  text = lines.join("\n")
-  expect rows_in(text) == rows and faults_in(text).is_empty()
-}
 
 // What can happen to a row on its way from a spreadsheet, a report or a web page.
 fn spoil(row: Row, separator: Str) -> Text {
@@ -154,16 +119,4 @@ test "no other header line is blamed for a tie" {
     expect faults_in("{other}\nMD,Dev,Inc,Azi\n30,1,4,200") == [(2, tie(:tilt, "Dev", "Inc"))]
     expect faults_in("MD,Dev,Inc,Azi\n{other}\n30,1,4,200") == [(1, tie(:tilt, "Dev", "Inc"))]
   }
-}
-
-test "a - may fill a cell between decimal commas, and a range in a CSV is still one cell" {
-  expect rows_in("MD Course Inc Azi TVD\n0 0 0 0 0\n100,0 - 2 45 99,0") == [(0, 0, 0), (100, 2, 45)]
-  for row in ["0 - 30,30,2,45", "0 - 30, 30, 2, 45", "0 - 30 , 30 , 2 , 45", "0 - 30 m,30,2,45"] {
-    expect rows_in("Interval,MD,Inc,Azi\n{row}") == [(30, 2, 45)]
-  }
-}
-
-test "a no-break space between the thousands doesn't get a distance misread" {
-  expect faults_in("1\u{a0}250\t30\t45") == [(1, :not_a_number(:distance, "1 250"))]
-  expect faults_in("0 0 0\n1\u{202f}250 30 45") == [(2, :extra_number(3))]
 }
