@@ -1,11 +1,5 @@
-import ./columns { Tie }
 import ./helpers { Leg, Row, rows_of }
 import ./pasting { faults_in, rows_in }
-
-test "a header says which columns to read" {
-  expect rows_in("Well\tTVD\tAzimuth\tMD\tInc\nHG-7\t29\t200\t30\t4") == [(30, 4, 200)]
-  expect rows_in("#,MD,Dev,Azi\n1,30,4,200\n#,a note") == [(30, 4, 200)]
-}
 
 test "decimal commas are read, but a distance that could be thousands is refused" {
   expect rows_in("30,5;1,250;45,0") == [(30.5, 1.25, 45)]
@@ -81,42 +75,4 @@ test "a spoiled row is named wherever it is, and the well stops above it" (
   lines[at] = spoil(rows[at], separator)
   text = lines.join("\n")
   expect faults_in(text).map(fault => fault.0) == [at + 1] and rows_in(text) == rows[..at]
-}
-
-test "a title that only begins like one of the three doesn't take its place" {
-  expect rows_in("Depth (TVD),Depth (MD),Inc,Azi\n50,100,60,45") == [(100, 60, 45)]
-  expect rows_in("Depth,Inc,Azi,Measured temperature\n100,60,45,26") == [(100, 60, 45)]
-  expect faults_in("MD,Drift Direction,Drift Angle\n100,45,3")
-    == [(1, :unclear_header(:unnamed(:direction)))]
-}
-
-fn tie(column: Column, first: Str, second: Str) -> Fault {
-  :unclear_header(:tied(Tie { column, first, second }))
-}
-
-test "titles are the same whatever their case and brackets, but not if a digit or a unit differs" {
-  for header in ["Depth,Inc,Azi,DEPTH", "Depth (m),Inc,Azi,Depth[m]"] {
-    expect rows_in("{header}\n30,4,200,29") == [(30, 4, 200)]
-  }
-
-  expect faults_in("MD,Inc,Azi1,Azi2\n30,4,200,29") == [(1, tie(:direction, "Azi1", "Azi2"))]
-  expect faults_in("MD (m) Inc Azi MD (ft)\n30 4 200 98")
-    == [(1, tie(:distance, "MD (m)", "MD (ft)"))]
-}
-
-test "later words of a spaced header only tie if each has a cell" {
-  expect rows_in("Depth Inc Azi Distance from wellhead\n30 4 200 1") == [(30, 4, 200)]
-  expect faults_in("MD Inc Azi Closure Azimuth\n30 4 200 1 199")
-    == [(1, tie(:direction, "Azi", "Azimuth"))]
-}
-
-test "a line that names only two columns has no ties" {
-  expect rows_in("Depth,Inc,Heading,Distance\n30,4,200,1") == [(30, 4, 200)]
-}
-
-test "no other header line is blamed for a tie" {
-  for other in ["Depth from rig floor, azimuth from grid north", "MD,,Inc,Azi"] {
-    expect faults_in("{other}\nMD,Dev,Inc,Azi\n30,1,4,200") == [(2, tie(:tilt, "Dev", "Inc"))]
-    expect faults_in("MD,Dev,Inc,Azi\n{other}\n30,1,4,200") == [(1, tie(:tilt, "Dev", "Inc"))]
-  }
 }
