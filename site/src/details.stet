@@ -56,25 +56,19 @@ view StationDetails(station: Station) {
       figure={words.length(station.position.offset(), well.unit)}
       why={explain.offset(station.position, well.unit)}
     />
-    <Fact
-      name="Sharpness of bend"
-      figure={
-        if station.is_tie_in() {
-          ""
-        } else {
-          words.sharpness(well.gauge.measure(station.arc), well.unit)
-        }
-      }
-      why={
-        if station.is_tie_in() {
-          "The hole above the tie-in is unknown, so there's no bend to measure."
-        } else {
-          explain.bend(station.arc, well.unit, well.correction)
-        }
-      }
-    />
+    <BendFact station={station}/>
     <MapFacts position={station.position}/>
   </dl>
+}
+
+view BendFact(station: Station) {
+  (figure, why): (Text, Text) = match station.bend(well.unit.standard_length) {
+    some(bend) =>
+      (words.sharpness(bend, well.unit), explain.bend(station.arc, well.unit, well.correction))
+    none => ("", "The hole above the tie-in is unknown, so there's no bend to measure.")
+  }
+
+  <Fact name="Sharpness of bend" figure={figure} why={why}/>
 }
 
 view InflowDetails(inflow: Inflow, spot: Spot) {

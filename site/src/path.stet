@@ -1,6 +1,6 @@
 // A well's path: a chain of arcs from the wellhead, or from a tie-in, through every reading of a
 // survey.
-import ./arc { Arc, Position }
+import ./arc { Arc, Position, Sharpness }
 import ./heading { Vector }
 import ./reading { Correction, Distance, Length, Reading }
 import ./survey { Survey }
@@ -18,6 +18,12 @@ pub fn Station.reading(self) -> Reading { @arc.to }
 pub fn Station.distance(self) -> Distance { @arc.to.distance }
 
 pub fn Station.is_tie_in(self) -> Bool { @arc.from.distance == @distance() and @distance() > 0 }
+
+// The sharpness of the bend above it, as `Arc.sharpness` gives that. A tie-in has none, since 0.00
+// would say that the unknown hole above it is straight.
+pub fn Station.bend(self, standard_length: Int, scale: F64 = 1.0) -> Sharpness? {
+  if @is_tie_in() { none } else { @arc.sharpness(standard_length, scale: scale) }
+}
 
 // Whether a change of depth, down or up, could come of drilling that length of hole.
 spec fn is_within(change: Length, drilled: Length) -> Bool { -drilled <= change <= drilled }

@@ -40,12 +40,7 @@ pub fn stations(course: Path, placed: Placement, gauge: Gauge, unit: Unit, wante
       [F64(reading.direction(placed.correction)).without_exponent()]
     }
 
-    bend = if wanted == unit or station.is_tie_in() {
-      words.bend(station, gauge)
-    } else {
-      "{station.arc.sharpness(wanted.standard_length, scale: scale)}"
-    }
-
+    bend = words.bend(station.bend(wanted.standard_length, scale: scale))
     out.write_row(
       [
         descents[at].distance,

@@ -37,7 +37,7 @@ fn row_for(station: Station, verdict: Verdict) -> Row {
       none => ""
     },
     offset: words.number(station.position.offset(), 2),
-    bend: words.bend(station, well.gauge),
+    bend: words.bend(station.bend(well.unit.standard_length)),
     verdict: words.verdict(verdict),
   }
 }

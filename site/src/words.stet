@@ -1,10 +1,9 @@
 // How numbers and problems are put into words.
 import ./arc { Sharpness }
 import ./columns { Column }
-import ./kinks { Gauge, Verdict }
+import ./kinks { Verdict }
 import ./layout { Doubt }
 import ./location { Part }
-import ./path { Station }
 import ./placement { Mistake }
 import ./reading { Degrees, Length }
 import ./sheet { Fault, Sheet }
@@ -30,9 +29,9 @@ pub fn per_length(unit: Unit) -> Text { "per {unit.standard_length} {unit.symbol
 
 pub fn sharpness(value: Sharpness, unit: Unit) -> Text { "{value}° {per_length(unit)}" }
 
-// For a table. It's blank at a tie-in, where 0.00 would say that the hole above is straight.
-pub fn bend(station: Station, gauge: Gauge) -> Text {
-  if station.is_tie_in() { "" } else { "{gauge.measure(station.arc)}" }
+// For a cell of a table or a file.
+pub fn bend(value: Sharpness?) -> Text {
+  if value is some(known) { "{known}" } else { "" }
 }
 
 pub fn degrees(angle: Degrees) -> Text { "{F64(angle).without_exponent()}°" }
