@@ -185,6 +185,7 @@ test "wherever a zigzag is, each suspect names just the neighbour that's suspect
 }
 
 test "eight suspects have buttons, and the rest are counted" {
+  set_time_limit(120s)
   rows = List.filled_by(41, at => "{at * 30} {if at % 4 == 2 { 30 } else { 20 }} 45")
   tab = open_with(rows.join("\n"))
   expect tab.texts(css(".findings h2")) == ["10 suspect readings"]

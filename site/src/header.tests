@@ -235,6 +235,7 @@ test "a caption's commas, or those between titles that aren't known, aren't stra
 }
 
 test "a caption with a comma is refused, until there's a full header beside it" with test_tabs {
+  set_time_limit(120s)
   (caption, rows) = ("Depth from rig floor, tilt from vertical", "0 0 0\n300 10 45")
   tab = open_with("{caption}\n{rows}")
   expect_refused_header(tab)

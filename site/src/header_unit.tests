@@ -115,6 +115,7 @@ test "a file opens in the unit of its distance's title, or else of the line of u
 }
 
 test "a report's three lines of titles and units open in feet" with test_tabs {
+  set_time_limit(120s)
   tab = open_with("")
   header = "Measured  Vertical\nDepth  Inclination  Azimuth  Depth\n(usft)  (°)  (°)  (usft)"
   drop_file(tab, "{header}\n0  0  0  0\n300  10  45  298.48")

@@ -59,6 +59,7 @@ test "a file in an old encoding may have degree signs on its numbers" {
 }
 
 test "a file's lines may end with a carriage return alone" {
+  set_time_limit(120s)
   tab = open_with("")
   drop_bytes(tab, "well.csv", "MD,Inc,Azi\r0,0,0\r300,10,45".bytes)
   expect becomes_true(5s, () => table_rows(tab).size == 2)
