@@ -1,3 +1,4 @@
+import ./conversion { convert }
 import ./helpers { Leg, Row, path_of, rows_of }
 import ./placement { Coordinates, Elevation }
 import ./reading { Azimuth, Correction, Distance, Length, Tilt }
