@@ -1,6 +1,6 @@
 // Converts lengths to the other unit, and rounds them for a file without breaking the rules about
 // distance and depth.
-import ./reading { Length, hundredth, is_in_hundredths }
+import ./reading { Length, half_hundredth, hundredth, is_in_hundredths, millionth }
 import ./unit { Unit }
 
 // A converted length that hasn't been rounded. A foot is 381/1250 of a metre, so whichever way it
@@ -26,8 +26,6 @@ pub fn convert(length: Length, from: Unit) -> Exact {
 // For a length that's in the new unit already.
 fn exactly(length: Length) -> Exact { length.units * parts }
 
-const millionth: Length = 0.000001
-
 // Rounds down to a millionth.
 fn floor(value: Exact) -> Length { Length.units(value.floor_div(parts)) }
 
@@ -38,7 +36,7 @@ pub fn nearest(value: Exact, step: Length = hundredth) -> Length {
 
 // Whether a length is within half a hundredth of a value, and not on the wrong side of a tie.
 fn is_near(length: Length, value: Exact) -> Bool {
-  -exactly(0.005) < exactly(length) - value <= exactly(0.005)
+  -exactly(half_hundredth) < exactly(length) - value <= exactly(half_hundredth)
 }
 
 // An inflow's distance is rounded in this way, and so is a wellhead's elevation.
@@ -47,11 +45,20 @@ pub proof fn nearest_is_a_hundredth_and_keeps_order(value: Exact, greater: Exact
   claim if value <= greater { nearest(value) <= nearest(greater) }
 }
 
-// Whether no run of over 4,000 rows is so dense that there isn't a millionth for each.
+// A row that would share its hundredth gets three decimals or more, so rounding moves it this far
+// at most.
+const half_thousandth: Length = 0.0005
+
+// From there, each row of a dense run is pushed a millionth on, as far as half a hundredth. That
+// leaves room for 4,500, and this is a round number within it.
+const longest_dense_run = 4000
+
+// Whether no longer run of rows is so dense that there isn't a millionth for each.
 spec fn has_room(distances: [Exact]) -> Bool {
   every later in 0..distances.size {
     every earlier in 0..later {
-      later - earlier < 4000 or distances[later] - distances[earlier] >= (later - earlier) * parts
+      later - earlier < longest_dense_run
+        or distances[later] - distances[earlier] >= (later - earlier) * parts
     }
   }
 }
@@ -87,7 +94,8 @@ pub fn round_apart(distances: [Exact]) -> List<Length> {
     // The last row is short of this one, or has been pushed on from a row of its own run.
     invariant if go_down and 0 < at < distances.size {
       written[at - 1].units * parts < distances[at] or any first in 0..at {
-        written[at - 1].units * parts <= distances[first] + (500 + at - 1 - first) * parts
+        written[at - 1].units * parts
+          <= distances[first] + (half_thousandth.units + at - 1 - first) * parts
       }
     }
 
@@ -95,7 +103,7 @@ pub fn round_apart(distances: [Exact]) -> List<Length> {
 
     // Rows that are a millionth of a foot apart can share a millionth of a metre. Thousands of them
     // together would be pushed too far from where they are, and that matters more than reopening.
-    furthest = floor(distance) + 0.005
+    furthest = floor(distance) + half_hundredth
     written.push(
       if written.last() is some(above) { max(own, min(above + millionth, furthest)) } else { own }
     )
@@ -107,7 +115,7 @@ pub fn round_apart(distances: [Exact]) -> List<Length> {
 // With the fewest decimals, from two to six, that tell it from its neighbours.
 fn round_between(above: Exact?, distance: Exact, below: Exact?) -> Length {
   claim if shares(distance, above, hundredth) or shares(distance, below, hundredth) {
-    (result.units * parts - distance).abs() <= 500 * parts
+    (result.units * parts - distance).abs() <= half_thousandth.units * parts
   } else {
     result == nearest(distance)
   }
@@ -127,10 +135,10 @@ fn shares(distance: Exact, neighbour: Exact?, step: Length) -> Bool {
 
 // A point of the hole. `level` is its depth or its elevation, and `written` is its distance as the
 // file gives it.
-pub data Point { distance: Exact, written: Length, level: Exact }
+pub data Waypoint { distance: Exact, written: Length, level: Exact }
 
 // Whether it's the next point down the hole, and keeps the rule about depth before it's rounded.
-fn Point.follows(self, above: Point) -> Bool {
+fn Waypoint.follows(self, above: Waypoint) -> Bool {
   is_near(@written, @distance)
     and @written >= above.written
     and (@level - above.level).abs() <= @distance - above.distance
@@ -138,8 +146,9 @@ fn Point.follows(self, above: Point) -> Bool {
 
 // Rounds the levels of points that go down the hole, so that none changes by more than the written
 // distances do. `wellhead` is the level at distance 0.
-pub fn round_levels(wellhead: Exact, points: [Point]) -> List<Length> {
-  require points.is_empty() or points[0].follows(Point { distance: 0, written: 0, level: wellhead })
+pub fn round_levels(wellhead: Exact, points: [Waypoint]) -> List<Length> {
+  require points.is_empty()
+    or points[0].follows(Waypoint { distance: 0, written: 0, level: wellhead })
   require every at in 1..points.size { points[at].follows(points[at - 1]) }
 
   claim result.size == points.size
@@ -186,7 +195,7 @@ pub fn round_levels(wellhead: Exact, points: [Point]) -> List<Length> {
 // The levels that each point may be given, and still leave every point below it one that's close
 // enough. Without looking ahead, the nearest hundredth at the top of a vertical stretch could force
 // one further down to be out by 0.015.
-fn room_for_each(points: [Point]) -> List<Span> {
+fn room_for_each(points: [Waypoint]) -> List<Span> {
   proved require every at in 1..points.size { points[at].follows(points[at - 1]) }
   proved require points.all(point => is_near(point.written, point.distance))
   claim result.size == points.size
@@ -209,7 +218,7 @@ fn room_for_each(points: [Point]) -> List<Span> {
 }
 
 // `onward` has the levels from which the rest of the hole can be rounded.
-fn Point.room(self, onward: Span) -> Span {
+fn Waypoint.room(self, onward: Span) -> Span {
   claim if is_near(@written, @distance) and onward.low <= onward.high and onward.is_wide_at(self) {
     stays_rounded =
       is_in_hundredths(@written) and (onward.is_rounded() or onward == close_to(@level))
@@ -223,7 +232,7 @@ fn Point.room(self, onward: Span) -> Span {
   if is_in_hundredths(@written) { room.in_hundredths() } else { room }
 }
 
-spec fn are_linked(room: [Span], points: [Point], first: Int) -> Bool {
+spec fn are_linked(room: [Span], points: [Waypoint], first: Int) -> Bool {
   is_rounded = points.all(point => is_in_hundredths(point.written))
   every at in first..points.size {
     room[at].suits(points[at])
@@ -237,21 +246,25 @@ spec fn are_linked(room: [Span], points: [Point], first: Int) -> Bool {
 
 spec fn Span.is_rounded(self) -> Bool { is_in_hundredths(@low) and is_in_hundredths(@high) }
 
-spec fn Span.suits(self, point: Point) -> Bool {
-  point.level < (@low.units + 10_000) * parts
+spec fn Span.suits(self, point: Waypoint) -> Bool {
+  point.level < (@low.units + hundredth.units) * parts
     and @low <= @high
-    and (@high.units - 10_000) * parts < point.level
+    and (@high.units - hundredth.units) * parts < point.level
     and @is_wide_at(point)
 }
 
 // Distance less level never falls on the way down, and nor does their sum. So these two bounds
 // carry up the hole, and they're why no point is left without room.
-spec fn Span.is_wide_at(self, point: Point) -> Bool {
-  (point.written - @low).units >= 10_000 * hundredths_in(point.distance - point.level)
-    and (point.written + @high).units >= 10_000 * hundredths_in(point.distance + point.level)
+spec fn Span.is_wide_at(self, point: Waypoint) -> Bool {
+  (point.written - @low).units >= hundredth.units * hundredths_in(point.distance - point.level)
+    and (point.written + @high).units
+      >= hundredth.units * hundredths_in(point.distance + point.level)
 }
 
-spec fn hundredths_in(value: Exact) -> Int { (value + 5000 * parts).floor_div(10_000 * parts) }
+// How many hundredths a value is, to the nearest.
+spec fn hundredths_in(value: Exact) -> Int {
+  (value + half_hundredth.units * parts).floor_div(hundredth.units * parts)
+}
 
 // It includes both of its ends.
 data Span { low: Length, high: Length }

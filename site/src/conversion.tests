@@ -54,7 +54,7 @@ fn levels_of(wellhead: Length, rows: [(Length, Length)]) -> List<Length> {
   round_levels(
     exactly(wellhead),
     List.filled_by(rows.size, at => {
-      Point { distance: exactly(rows[at].0), written: written[at], level: exactly(rows[at].1) }
+      Waypoint { distance: exactly(rows[at].0), written: written[at], level: exactly(rows[at].1) }
     }),
   )
 }
@@ -97,7 +97,7 @@ test "rounded levels keep the rule, and only crowded rows leave the hundredths" 
 
   written = round_apart(distances)
   levels = round_levels(wellhead, List.filled_by(exact.size, at => {
-    Point { distance: distances[at], written: written[at], level: exact[at] }
+    Waypoint { distance: distances[at], written: written[at], level: exact[at] }
   }))
 
   expect levels.size == exact.size

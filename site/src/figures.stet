@@ -1,9 +1,9 @@
 // Writes where each row of a file is, in the file's unit. How one row is rounded depends on the
 // others, so they're written together.
 import ./arc { Position }
-import ./conversion { Point, convert }
+import ./conversion { Waypoint, convert }
 import ./placement { Elevation, Placement }
-import ./reading { Distance, Length, hundredth, is_in_hundredths }
+import ./reading { Distance, Length, half_hundredth, hundredth, is_in_hundredths }
 import ./unit { Unit }
 import ./words
 
@@ -95,12 +95,12 @@ fn converted(
   }
 
   // Only the rows that the path reaches have a level to round.
-  var rows = List<Descent>(), reached = List<Size>(), points = List<Point>()
+  var rows = List<Descent>(), reached = List<Size>(), points = List<Waypoint>()
   for at, place in places {
     rows.push(Descent { position: place.position, distance: two_decimals_or_more(written[at]) })
     depth = place.position?.depth else continue
     reached.push(at)
-    points.push(Point { distance: exact[at], written: written[at], level: convert(depth, from) })
+    points.push(Waypoint { distance: exact[at], written: written[at], level: convert(depth, from) })
   }
 
   for at, depth in conversion.round_levels(0, points) {
@@ -109,7 +109,7 @@ fn converted(
 
   // These are rounded by themselves. The wellhead's less a rounded depth could be out by 0.015.
   wellhead = convert(elevation else return rows, from)
-  heights = points.map(point => Point { ..point, level: wellhead - point.level })
+  heights = points.map(point => Waypoint { ..point, level: wellhead - point.level })
   for at, height in conversion.round_levels(wellhead, heights) {
     rows[reached[at]].elevation = two_decimals_or_more(height)
   }
@@ -128,7 +128,7 @@ fn two_decimals_or_more(length: Length) -> Text {
 fn to_hundredths(depth: Length) -> Length {
   claim is_in_hundredths(result) and (result - depth).abs() <= 0.005
 
-  hundredth * (depth + 0.005).units.floor_div(hundredth.units)
+  hundredth * (depth + half_hundredth).units.floor_div(hundredth.units)
 }
 
 pub proof fn rounding_keeps_the_depth_rule(upper: Length, lower: Length, drilled: Length) {

@@ -2,7 +2,7 @@
 // survey.
 import ./arc { Arc, Position, Sharpness }
 import ./heading { Vector }
-import ./reading { Correction, Distance, Length, Reading }
+import ./reading { Correction, Distance, Length, Reading, millionth }
 import ./survey { Survey }
 import ./tie_in { TieIn }
 
@@ -319,9 +319,6 @@ pub fn Path.locate_each(self, distances: [Distance]) -> List<Position?> {
 
   positions
 }
-
-// The last decimal place of a depth.
-const millionth: Length = 0.000001
 
 // The point that's `along` the arc to this station.
 fn Station.position_after(self, along: Distance) -> Position {

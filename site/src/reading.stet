@@ -7,6 +7,12 @@ pub type Degrees = Decimal(6)
 
 pub const hundredth: Length = 0.01
 
+// The most that rounding to the nearest hundredth moves a length.
+pub const half_hundredth: Length = 0.005
+
+// The last decimal place of a length, which is what its `units` count.
+pub const millionth: Length = 0.000001
+
 pub fn is_in_hundredths(length: Length) -> Bool { length.units % hundredth.units == 0 }
 
 // The longest wells are about 15 km, or 50,000 ft, so anything past this limit is a slip.
