@@ -76,7 +76,7 @@ test "a no-break space is a space, in the header and in the rows" with test_tabs
 }
 
 test "a no-break space between the thousands doesn't get a distance misread" {
-  expect faults_in("1\u{a0}250\t30\t45") == [(1, :not_a_number(:distance, "1 250"))]
+  expect faults_in("1\u{a0}250\t30\t45") == [(1, :bad_number(:distance, :not_a_number("1 250")))]
   expect faults_in("0 0 0\n1\u{202f}250 30 45") == [(2, :extra_number(3))]
 }
 

@@ -3,7 +3,7 @@ import icons { Icon }
 import ./explain
 import ./project { Inflow }
 import ./selection
-import ./sheet
+import ./typed_number
 import ./well
 import ./words
 
@@ -66,8 +66,8 @@ view InflowForm() {
   var complaint = ""
 
   fn add() {
-    distance = sheet.read_distance(@typed_distance.trim()) catch fault {
-      @complaint = words.fault(fault)
+    distance = typed_number.distance(@typed_distance.trim()) catch flaw {
+      @complaint = words.fault(:bad_number(:distance, flaw))
       return
     }
 

@@ -11,13 +11,15 @@ test "titles, comments and blank lines aren't rows, but they count as lines" {
 }
 
 test "a row that can't be read is named, and isn't taken for a comment or a header" {
-  expect faults_in("0\t0\t0\n#N/A\t12\t45\n60\t2\t45") == [(2, :not_a_number(:distance, "#N/A"))]
-  expect faults_in("0m 15deg 45deg\n30 15 45") == [(1, :not_a_number(:distance, "0m"))]
+  expect faults_in("0\t0\t0\n#N/A\t12\t45\n60\t2\t45")
+    == [(2, :bad_number(:distance, :not_a_number("#N/A")))]
+  expect faults_in("0m 15deg 45deg\n30 15 45") == [(1, :bad_number(:distance, :not_a_number("0m")))]
   expect faults_in("0\u{2009}15\u{2009}45\n30 15 45").map(fault => fault.0) == [1]
 }
 
 test "a spaced line of titles with two numbers among them is named as a row" {
-  expect faults_in("MD  Inc  Azi 2  Azi 2\n30 4 200 29") == [(1, :not_a_number(:distance, "MD"))]
+  expect faults_in("MD  Inc  Azi 2  Azi 2\n30 4 200 29")
+    == [(1, :bad_number(:distance, :not_a_number("MD")))]
 }
 
 fn with_line_4(line: Str) -> Text { "MD,Inc,Azi\n0,0,0\n300,10,45\n{line}\n900,20,45" }

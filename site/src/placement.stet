@@ -1,11 +1,14 @@
 // Reads a location, and names each part of it that can't be used.
 import ./arc { Position }
-import ./cells
 import ./location { Field, Location, Part }
 import ./reading { Correction, Degrees, Distance, Length }
 import ./tie_in { Refusal, TieIn }
+import ./typed_number { Flaw }
 
-pub type Coordinate = Length where -100_000_000 <= it <= 100_000_000
+pub const largest_coordinate: Length = 100_000_000
+pub const largest_elevation: Length = 100_000
+
+pub type Coordinate = Length where -largest_coordinate <= it <= largest_coordinate
 pub data Coordinates { easting: Coordinate, northing: Coordinate }
 
 // These two are a point's, where `self` is the wellhead's.
@@ -13,16 +16,11 @@ pub fn Coordinates.easting_of(self, point: Position) -> F64 { F64(@easting) + po
 pub fn Coordinates.northing_of(self, point: Position) -> F64 { F64(@northing) + point.north }
 
 // The wellhead's height above sea level.
-pub type Elevation = Length where -100_000 <= it <= 100_000
+pub type Elevation = Length where -largest_elevation <= it <= largest_elevation
 
 pub fn elevation_at(depth: Length, wellhead: Elevation) -> Length { wellhead - depth }
 
-pub type Mistake =
-  | missing(Field)
-  | not_a_number(Field, cell: Text)
-  | ambiguous(cell: Text)
-  | out_of_range(Field, cell: Text)
-  | refused(Refusal)
+pub type Mistake = bad_number(Field, Flaw) | refused(Refusal)
 
 // The parts of a location that are in use, and what's wrong with any other that was filled in.
 pub data Placement {
@@ -88,61 +86,39 @@ pub fn read(given: Location, first: Distance? = none) -> Placement {
 fn read_coordinates(given: Location) -> Coordinates? {
   if given.leaves_out(:coordinates) { return none }
   Coordinates {
-    easting: read_within(given, :easting, 100_000_000),
-    northing: read_within(given, :northing, 100_000_000),
+    easting: read_coordinate(given, :easting),
+    northing: read_coordinate(given, :northing),
   }
+}
+
+fn read_coordinate(given: Location, field: Field) -> Coordinate {
+  Coordinate.of(read_field<Length>(given, field)) else fail out_of_range(given, field)
 }
 
 fn read_elevation(given: Location) -> Elevation? {
-  if given.leaves_out(:elevation) { none } else { read_within(given, :elevation, 100_000) }
+  if given.leaves_out(:elevation) { return none }
+  Elevation.of(read_field<Length>(given, :elevation)) else fail out_of_range(given, :elevation)
 }
 
 fn read_correction(given: Location) -> Correction? {
-  if given.leaves_out(:correction) {
-    none
-  } else {
-    Degrees.units(read_within(given, :correction, 180).units)
-  }
+  if given.leaves_out(:correction) { return none }
+  Correction.of(read_field<Degrees>(given, :correction)) else fail out_of_range(given, :correction)
 }
 
 fn read_tie_in(given: Location, first: Distance?) -> TieIn? {
   if given.leaves_out(:tie_in) { return none }
-  (distance, depth) = (read_number(given, :tie_distance), read_number(given, :tie_depth))
-  (north, east) = (read_number(given, :tie_north), read_number(given, :tie_east))
+  (distance, depth) =
+    (read_field<Length>(given, :tie_distance), read_field<Length>(given, :tie_depth))
+  (north, east) = (read_field<Length>(given, :tie_north), read_field<Length>(given, :tie_east))
   TieIn(distance, depth, north, east, first) catch refusal { fail Mistake.refused(refusal) }
 }
 
-fn read_within(given: Location, field: Field, most: Length) -> Length {
-  value = read_number(given, field)
-  if not (-most <= value <= most) { fail Mistake.out_of_range(field, given.typed(field).trim()) }
-  value
-}
-
-fn read_number(given: Location, field: Field) -> Length {
-  cell = given.typed(field).trim()
-  if cell.is_empty() { fail Mistake.missing(field) }
-
-  // The sign comes off first, or it would count as a digit and "-125,000" would pass for -125.
-  (sign, digits) = split_sign(cell)
-  if cells.is_ambiguous(digits) { fail Mistake.ambiguous(cell) }
-  size = cells.number(without_millions(digits)) else fail Mistake.not_a_number(field, cell)
-  Length.from_float(sign * size, :half_even) else fail Mistake.out_of_range(field, cell)
-}
-
-// The page's own minus sign counts too. Two signs are left on, since they make no number.
-fn split_sign(cell: Str) -> (F64, Str) {
-  (sign, rest) = if (cell.strip_prefix("-") else cell.strip_prefix("−")) is some(digits) {
-    (-1.0, digits)
-  } else {
-    (1.0, cell.strip_prefix("+") else cell)
+fn read_field<D: Decimal>(given: Location, field: Field) -> D {
+  typed_number.read<D>(given.typed(field).trim(), :location) catch flaw {
+    fail Mistake.bad_number(field, flaw)
   }
-
-  if rest.bytes.first() is some('-' | '+') { (1.0, cell) } else { (sign, rest) }
 }
 
-// A northing is long enough for a second comma, as in "7,098,765.1", which no distance has.
-fn without_millions(digits: Str) -> Text {
-  groups = digits.cut('.').0.split(',').list()
-  is_grouped = groups.size == 3 and 1 <= groups[0].size <= 3 and groups[1..].all(it => it.size == 3)
-  if is_grouped and digits.split(',').list().size == 3 { digits.replace(",", "") } else { digits }
+fn out_of_range(given: Location, field: Field) -> Mistake {
+  :bad_number(field, :out_of_range(given.typed(field).trim()))
 }

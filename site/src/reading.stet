@@ -30,8 +30,10 @@ pub data Reading { line: Int, distance: Distance, tilt: Tilt, azimuth: Azimuth }
 // A hole that points straight down or up has no compass direction, whatever its row says.
 pub fn Reading.is_vertical(self) -> Bool { @tilt == 0 or @tilt == 180 }
 
+pub const largest_correction: Degrees = 180
+
 // How far east of the map's north the survey's north is.
-pub type Correction = Degrees where -180 <= it <= 180
+pub type Correction = Degrees where -largest_correction <= it <= largest_correction
 
 pub fn corrected(azimuth: Azimuth, by: Correction) -> Azimuth {
   claim result < 360

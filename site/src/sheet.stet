@@ -8,15 +8,13 @@ import ./line { Line }
 import ./quotes { Unwrapped }
 import ./reading { Azimuth, Degrees, Distance, Length, Reading, Tilt }
 import ./survey { Backstep, Survey }
+import ./typed_number { Flaw }
 import ./unit { Unit }
 
 part sheet/rules
 
 pub type Fault =
-  | missing(Column)
-  | not_a_number(Column, cell: Text)
-  | out_of_range(Column, cell: Text)
-  | ambiguous(cell: Text)
+  | bad_number(Column, Flaw)
   | extra_number(column_count: Size)
   | short_row(first_line: Int)
   | long_row(first_line: Int)
@@ -324,15 +322,20 @@ fn read_row(line: Line, format: Format) -> Reading {
     }
   }
 
-  distance = read_distance(row.get(format.at.distance) else "")
-  tilt = read_angle(:tilt, row.get(format.at.tilt) else "", 180)
+  distance = typed_number.distance(row.get(format.at.distance) else "") catch flaw {
+    fail Fault.bad_number(:distance, flaw)
+  }
+
+  tilt = typed_number.tilt(row.get(format.at.tilt) else "") catch flaw {
+    fail Fault.bad_number(:tilt, flaw)
+  }
 
   // Surveys often give no direction where the hole is vertical, since it has none.
   direction = row.get(format.at.direction) else ""
   azimuth = if tilt == 0 and direction is "" | "-" {
     0
   } else {
-    read_angle(:direction, direction, 360)
+    typed_number.azimuth(direction) catch flaw { fail Fault.bad_number(:direction, flaw) }
   }
 
   Reading { line: line.number, distance, tilt, azimuth }
@@ -343,23 +346,4 @@ fn refuse_number_after(row: [Text], column_count: Size?) {
   if row.get(count) is some(cell) and cells.number(cell) is not none {
     fail Fault.extra_number(count)
   }
-}
-
-pub fn read_distance(cell: Str) -> Distance {
-  if cells.is_ambiguous(cell) { fail Fault.ambiguous(cell) }
-  length = Length.from_float(read_number(:distance, cell), :half_even)
-    else fail Fault.out_of_range(:distance, cell)
-  Distance.of(length) else fail Fault.out_of_range(:distance, cell)
-}
-
-fn read_angle(column: Column, cell: Str, most: Degrees) -> Degrees {
-  angle = Degrees.from_float(read_number(column, cell), :half_even)
-    else fail Fault.out_of_range(column, cell)
-  if angle < 0 or angle > most { fail Fault.out_of_range(column, cell) }
-  angle
-}
-
-fn read_number(column: Column, cell: Str) -> F64 {
-  if cell.is_empty() { fail Fault.missing(column) }
-  cells.number(cell) else fail Fault.not_a_number(column, cell)
 }

@@ -3,23 +3,23 @@ import ./pasting { faults_in, rows_in }
 
 test "decimal commas are read, but a distance that could be thousands is refused" {
   expect rows_in("30,5;1,250;45,0") == [(30.5, 1.25, 45)]
-  expect faults_in("1,250\t3\t45") == [(1, :ambiguous("1,250"))]
+  expect faults_in("1,250\t3\t45") == [(1, :bad_number(:distance, :ambiguous("1,250")))]
 }
 
 test "only a vertical row may leave out its direction" {
   expect rows_in("0,0\n30,0,-") == [(0, 0, 0), (30, 0, 0)]
-  expect faults_in("30,2") == [(1, :missing(:direction))]
+  expect faults_in("30,2") == [(1, :bad_number(:direction, :missing))]
 }
 
 test "every bad row is named, in the order of the lines" {
   expect faults_in("O 0 0\n30\n-5 0 0\n60 181 0\n90 5 360.1\n1e300 0 0\nend") == [
-    (1, :not_a_number(:distance, "O")),
-    (2, :missing(:tilt)),
-    (3, :out_of_range(:distance, "-5")),
-    (4, :out_of_range(:tilt, "181")),
-    (5, :out_of_range(:direction, "360.1")),
-    (6, :out_of_range(:distance, "1e300")),
-    (7, :not_a_number(:distance, "end")),
+    (1, :bad_number(:distance, :not_a_number("O"))),
+    (2, :bad_number(:tilt, :missing)),
+    (3, :bad_number(:distance, :out_of_range("-5"))),
+    (4, :bad_number(:tilt, :out_of_range("181"))),
+    (5, :bad_number(:direction, :out_of_range("360.1"))),
+    (6, :bad_number(:distance, :out_of_range("1e300"))),
+    (7, :bad_number(:distance, :not_a_number("end"))),
   ]
 }
 

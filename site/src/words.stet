@@ -8,6 +8,7 @@ import ./placement { Mistake }
 import ./reading { Degrees, Length }
 import ./sheet { Fault, Sheet }
 import ./tie_in { Refusal }
+import ./typed_number { Flaw }
 import ./unit { Unit }
 
 // With commas between the thousands, and no minus sign before a zero.
@@ -65,10 +66,7 @@ pub table verdict(which: Verdict) -> Str {
 
 pub fn fault(what: Fault) -> Text {
   match what {
-    :missing(column) => "The {column.name} is missing."
-    :not_a_number(column, cell) => "The {column.name} “{shortened(cell)}” isn't a number."
-    :out_of_range(column, cell) => "The {column.name} {shortened(cell)} isn't {allowed(column)}."
-    :ambiguous(cell) => "“{cell}” could be {cell.replace(",", "")} or {cell.replace(",", ".")}. Write it without the comma."
+    :bad_number(column, flaw) => bad_number(column.name, flaw, "isn't {allowed(column)}")
     :extra_number(3) => "There's a fourth number. Has a comma or a space cut one in two?"
     :extra_number(count) =>
       "There's a number after the table's {count} columns. Has a comma cut one in two?"
@@ -106,10 +104,7 @@ table allowed(column: Column) -> Str {
 
 pub fn mistake(what: Mistake) -> Text {
   match what {
-    :missing(field) => "The {field.noun} is missing."
-    :not_a_number(field, cell) => "The {field.noun} “{shortened(cell)}” isn't a number."
-    :ambiguous(cell) => fault(:ambiguous(cell))
-    :out_of_range(field, cell) => "The {field.noun} {shortened(cell)} {beyond_range(field.within)}."
+    :bad_number(field, flaw) => bad_number(field.noun, flaw, beyond_range(field.within))
     :refused(why) => refusal(why)
   }
 }
@@ -125,11 +120,27 @@ fn refusal(why: Refusal) -> Text {
   }
 }
 
-table beyond_range(which: Part) -> Str {
-  :coordinates => "isn't from −100,000,000 to 100,000,000"
-  :elevation   => "isn't from −100,000 to 100,000"
-  :correction  => "isn't from −180° to 180°"
-  :tie_in      => "is too large"
+fn beyond_range(which: Part) -> Text {
+  match which {
+    :coordinates => beyond(F64(placement.largest_coordinate))
+    :elevation => beyond(F64(placement.largest_elevation))
+    :correction => beyond(F64(reading.largest_correction), symbol: "°")
+    :tie_in => "is too large"
+  }
+}
+
+fn beyond(largest: F64, symbol: Str = "") -> Text {
+  "isn't from {number(-largest, 0)}{symbol} to {number(largest, 0)}{symbol}"
+}
+
+// `out_of_range` ends the sentence about a number that's beyond its limits.
+fn bad_number(noun: Str, flaw: Flaw, out_of_range: Str) -> Text {
+  match flaw {
+    :missing => "The {noun} is missing."
+    :not_a_number(cell) => "The {noun} “{shortened(cell)}” isn't a number."
+    :ambiguous(cell) => "“{cell}” could be {cell.replace(",", "")} or {cell.replace(",", ".")}. Write it without the comma."
+    :out_of_range(cell) => "The {noun} {shortened(cell)} {out_of_range}."
+  }
 }
 
 fn shortened(cell: Str) -> Text {
