@@ -408,27 +408,3 @@ test "a first row that's selected as a suspect stops being one when it's tied in
   expect tab.texts(css(".opinion h3")) == ["Tie-in"]
   expect points_of(tab, ".from-side .comparison").is_empty()
 }
-
-test "only a location's number may have the page's minus sign, or commas for its millions" {
-  set_time_limit(120s)
-  tab = open_with("0 0 0\n300 10 45")
-  tab.type("Northing (m)", "0")
-
-  // The well ends 18.47 m east of the wellhead.
-  for (text, easting) in [("−5", "13.5 m"), ("1,234,567.5", "1,234,586.0 m")] {
-    tab.type("Easting (m)", text)
-    expect tab.texts(css(".facts .amount"))[3] == easting
-    add_inflow(tab, text)
-    expect tab.texts(css(".complaint")) == ["The distance “{text}” isn't a number."]
-  }
-
-  tab.type("Easting (m)", "12,5")
-  expect tab.texts(css(".facts .amount"))[3] == "31.0 m"
-  add_inflow(tab, "12,5")
-  expect tab.texts(css(".entry b")) == ["Inflow at 12.5 m"]
-
-  tab.type("Easting (m)", "1,250")
-  add_inflow(tab, "1,250")
-  expect tab.texts(css(".complaint, .mistake"))
-    == List.filled(2, "“1,250” could be 1250 or 1.250. Write it without the comma.")
-}

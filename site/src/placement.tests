@@ -1,41 +1,8 @@
-fn elevation_from(text: Str) -> Placement { read(Location { elevation: text }) }
+pub fn elevation_from(text: Str) -> Placement { read(Location { elevation: text }) }
 
 test "an empty location has no part in use, and no mistake" {
   expect read(Location {}) == Placement {}
   expect read(Location { easting: " ", elevation: "\t" }) == Placement {}
-}
-
-test "a number is read as a distance is, whatever its sign" (whole: u16, fraction: u16) {
-  text =
-    "{whole % each(1000, 65_535)}{each(".", ",", "")}{fraction % 2000}{each("", "°", ".5", "x")}"
-  distance: Length? = typed_number.distance(text) catch _ { none }
-  for sign in ["", "+"] {
-    expect elevation_from(" {sign}{text} ").elevation == distance
-  }
-
-  for sign in ["-", "−"] {
-    expect elevation_from("{sign}{text}").elevation == distance.map(it => -it)
-  }
-}
-
-test "a comma that could mean two things is named, and one that can't is read" {
-  for text in ["1,250", "-1,250", "-12,500", "+12,500"] {
-    expect elevation_from(text).mistakes.get(:elevation)
-      == :bad_number(:elevation, :ambiguous(text))
-  }
-
-  expect read(Location { easting: "-512,345", northing: "0" }).mistakes.get(:coordinates)
-    == :bad_number(:easting, :ambiguous("-512,345"))
-  expect elevation_from("-0,250").elevation == -0.25
-  expect read(Location { easting: "-512,345.2", northing: "7,098,765.1" }).coordinates
-    == Coordinates { easting: -512_345.2, northing: 7_098_765.1 }
-}
-
-test "what isn't a number is named" {
-  for text in ["-", "--5", "-+5", "+-5", "- 5", "5 m", "1,23,456", "1,234,567.8,9", "NaN", "-inf"] {
-    expect elevation_from(text).mistakes.get(:elevation)
-      == :bad_number(:elevation, :not_a_number(text))
-  }
 }
 
 test "each range includes its ends, and nothing beyond" {

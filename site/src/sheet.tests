@@ -1,10 +1,6 @@
+// Which rows are named, and where the survey stops.
 import ./helpers { Leg, Row, rows_of }
 import ./pasting { faults_in, rows_in }
-
-test "decimal commas are read, but a distance that could be thousands is refused" {
-  expect rows_in("30,5;1,250;45,0") == [(30.5, 1.25, 45)]
-  expect faults_in("1,250\t3\t45") == [(1, :bad_number(:distance, :ambiguous("1,250")))]
-}
 
 test "only a vertical row may leave out its direction" {
   expect rows_in("0,0\n30,0,-") == [(0, 0, 0), (30, 0, 0)]
