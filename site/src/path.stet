@@ -97,23 +97,17 @@ pub type Path {
 pub fn Path.new(survey: Survey, correction: Correction = 0, tie_in: TieIn? = none) -> Path {
   require tie_in is none or survey.readings.first()?.distance == tie_in?.distance
 
-  // Every reading becomes a station, unchanged and in its own place, however suspect it is.
-  claim result.stations.size == survey.readings.size
-  claim every at in 0..survey.readings.size { result.stations[at].reading() == survey.readings[at] }
-
-  claim result.correction == correction and result.tie_in == tie_in
-
-  // Each arc is the one between its two readings, corrected.
+  // Every reading becomes a station, unchanged and in its own place, however suspect it is. Each
+  // station is where its arc ends, and that arc bends and descends as its two readings say. That
+  // it's turned by the correction is only tested.
   claim result.is_made_of(survey)
+  claim result.correction == correction and result.tie_in == tie_in
 
   // A tied path starts at the tie-in's depth, and has no station above it.
   claim if tie_in is some(tie) {
     result.stations[0].position.depth == tie.depth
       and result.stations.all(station => station.distance() >= tie.distance)
   }
-
-  // Each station is where its own arc ends.
-  claim every station in result.stations { station.ends_its_arc() }
 
   var stations = List<Station>()
   for reading in survey.readings {
@@ -150,7 +144,7 @@ fn station_below(
   Station { arc, start, position: start.plus(arc.move_after(arc.length())) }
 }
 
-// Whether a path is the one that `Path.new` makes of a survey.
+// Whether a path has a survey's readings, bends and depths, whichever way its arcs face.
 pub spec fn Path.is_made_of(self, survey: Survey) -> Bool {
   @stations.size == survey.readings.size and every at, station in @stations {
     station.reading() == survey.readings[at]

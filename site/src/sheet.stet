@@ -67,20 +67,12 @@ pub fn read(text: Str) -> Sheet {
       and stops_at_the_first(given.rows, format, result.problems, stations)
   }
 
-  // A row that a blank cell or one of two words may have shifted is named, and is never a station.
+  // A row is named, and is never a station, if a blank cell or one of two words may have shifted
+  // it, or if it opens with a # that may be a spreadsheet's error.
   claim if layout_of(given) is :accepted(header) {
+    format = format_of(given, header)
     every row in given.rows {
-      if is_short(row, format_of(given, header)) or is_long(row, format_of(given, header)) {
-        result.problems.any(problem => problem.line == row.number)
-          and stations.all(station => station.line != row.number)
-      }
-    }
-  }
-
-  // So is a row that opens with a #, which may be a spreadsheet's error.
-  claim if layout_of(given) is :accepted(_) {
-    every row in given.rows {
-      if has_bare_hash(row) {
+      if is_short(row, format) or is_long(row, format) or has_bare_hash(row) {
         result.problems.any(problem => problem.line == row.number)
           and stations.all(station => station.line != row.number)
       }
