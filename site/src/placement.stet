@@ -92,29 +92,29 @@ fn read_coordinates(given: Location) -> Coordinates? {
 }
 
 fn read_coordinate(given: Location, field: Field) -> Coordinate {
-  Coordinate.of(read_field<Length>(given, field)) else fail out_of_range(given, field)
+  Coordinate.of(read_field(given, field)) else fail out_of_range(given, field)
 }
 
 fn read_elevation(given: Location) -> Elevation? {
   if given.leaves_out(:elevation) { return none }
-  Elevation.of(read_field<Length>(given, :elevation)) else fail out_of_range(given, :elevation)
+  Elevation.of(read_field(given, :elevation)) else fail out_of_range(given, :elevation)
 }
 
 fn read_correction(given: Location) -> Correction? {
   if given.leaves_out(:correction) { return none }
-  Correction.of(read_field<Degrees>(given, :correction)) else fail out_of_range(given, :correction)
+  angle = Degrees.units(read_field(given, :correction).units)
+  Correction.of(angle) else fail out_of_range(given, :correction)
 }
 
 fn read_tie_in(given: Location, first: Distance?) -> TieIn? {
   if given.leaves_out(:tie_in) { return none }
-  (distance, depth) =
-    (read_field<Length>(given, :tie_distance), read_field<Length>(given, :tie_depth))
-  (north, east) = (read_field<Length>(given, :tie_north), read_field<Length>(given, :tie_east))
+  (distance, depth) = (read_field(given, :tie_distance), read_field(given, :tie_depth))
+  (north, east) = (read_field(given, :tie_north), read_field(given, :tie_east))
   TieIn(distance, depth, north, east, first) catch refusal { fail Mistake.refused(refusal) }
 }
 
-fn read_field<D: Decimal>(given: Location, field: Field) -> D {
-  typed_number.read<D>(given.typed(field).trim(), :location) catch flaw {
+fn read_field(given: Location, field: Field) -> Length {
+  typed_number.length(given.typed(field).trim(), :location) catch flaw {
     fail Mistake.bad_number(field, flaw)
   }
 }

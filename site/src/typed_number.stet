@@ -17,7 +17,7 @@ pub table Notation | has_thousands: Bool | has_sign_and_millions: Bool {
   location         | true                | true
 }
 
-pub fn read<D: Decimal>(cell: Str, notation: Notation) -> D {
+fn read(cell: Str, notation: Notation) -> F64 {
   if cell.is_empty() { fail Flaw.missing }
 
   // A sign comes off first, or it would count as a digit and "-125,000" would pass for -125.
@@ -35,20 +35,24 @@ pub fn read<D: Decimal>(cell: Str, notation: Notation) -> D {
   }
 
   size = found else fail Flaw.not_a_number(cell)
-  D.from_float(if is_negative { -size } else { size }, :half_even) else fail Flaw.out_of_range(cell)
+  if is_negative { -size } else { size }
+}
+
+pub fn length(cell: Str, notation: Notation) -> Length {
+  Length.from_float(read(cell, notation), :half_even) else fail Flaw.out_of_range(cell)
+}
+
+fn degrees(cell: Str) -> Degrees {
+  Degrees.from_float(read(cell, :angle), :half_even) else fail Flaw.out_of_range(cell)
 }
 
 pub fn distance(cell: Str) -> Distance {
-  Distance.of(read<Length>(cell, :distance)) else fail Flaw.out_of_range(cell)
+  Distance.of(length(cell, :distance)) else fail Flaw.out_of_range(cell)
 }
 
-pub fn tilt(cell: Str) -> Tilt {
-  Tilt.of(read<Degrees>(cell, :angle)) else fail Flaw.out_of_range(cell)
-}
+pub fn tilt(cell: Str) -> Tilt { Tilt.of(degrees(cell)) else fail Flaw.out_of_range(cell) }
 
-pub fn azimuth(cell: Str) -> Azimuth {
-  Azimuth.of(read<Degrees>(cell, :angle)) else fail Flaw.out_of_range(cell)
-}
+pub fn azimuth(cell: Str) -> Azimuth { Azimuth.of(degrees(cell)) else fail Flaw.out_of_range(cell) }
 
 // The page's own minus sign counts too. Two signs are left on, since they make no number.
 fn split_sign(cell: Str) -> (Bool, Str) {
