@@ -192,7 +192,10 @@ fn Table.new(lines: [Text]) -> Table {
   var first: Line? = none
   for index, content in lines {
     line = Line(index + 1, content)
-    match line.kind(if first is none { :before_first_row } else { :after_first_row }) {
+    kind = line.kind(if first is none { :before_first_row } else { :after_first_row })
+    prove kind != :blank or cells.split(content).all(cell => cell.is_empty())
+    prove kind != :comment or first is none or begins_comment(content)
+    match kind {
       :blank => continue
       :comment => if first is none { comments.push(line) }
       :header => above.push(line)
