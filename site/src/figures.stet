@@ -28,7 +28,9 @@ pub fn write(
     converted(places, placed.elevation, unit, keeps_apart)
   }
 
-  descents.map(descent => descent.figures(placed, unit.scale_to(wanted)))
+  var rows = List<Figures>()
+  for descent in take descents { rows.push(descent.figures(placed, unit.scale_to(wanted))) }
+  rows
 }
 
 pub fn position_titles(unit: Unit) -> List<Text> {
@@ -46,18 +48,21 @@ pub fn map_titles(placed: Placement, unit: Unit) -> List<Text> {
 data Descent { position: Position?, distance: Text, depth: Text = "", elevation: Text = "" }
 
 // Adds the cells that are each rounded by themselves.
-fn Descent.figures(self, placed: Placement, scale: F64) -> Figures {
-  at = @position else return Figures { distance: @distance }
-  sideways = [at.north, at.east, at.offset()].map(it => two_decimals(it * scale))
-  var on_map = List<Text>()
-  if placed.coordinates is some(wellhead) {
-    on_map += [wellhead.easting_of(at), wellhead.northing_of(at)].map(
-      it => two_decimals(it * scale)
-    )
+fn Descent.figures(take self, placed: Placement, scale: F64) -> Figures {
+  Descent { position, distance, depth, elevation } = take self
+  at = position else return Figures { distance }
+  var from_wellhead: List<Text> = [depth], on_map = List<Text>()
+  for length in [at.north, at.east, at.offset()] {
+    from_wellhead.push(two_decimals(length * scale))
   }
 
-  if placed.elevation is not none { on_map.push(@elevation) }
-  Figures { distance: @distance, position: [@depth] + sideways, on_map }
+  if placed.coordinates is some(wellhead) {
+    on_map.push(two_decimals(wellhead.easting_of(at) * scale))
+    on_map.push(two_decimals(wellhead.northing_of(at) * scale))
+  }
+
+  if placed.elevation is not none { on_map.push(elevation) }
+  Figures { distance, position: from_wellhead, on_map }
 }
 
 // A depth that was rounded more coarsely than the distances could outgrow them. So it's only

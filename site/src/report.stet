@@ -1,6 +1,6 @@
 // The results as CSV files, for a spreadsheet or a reservoir model.
 import csv
-import ./figures { Place, map_titles, position_titles }
+import ./figures { Figures, Place, map_titles, position_titles }
 import ./kinks { Gauge }
 import ./path { Path }
 import ./placement { Placement }
@@ -21,7 +21,8 @@ pub fn stations(course: Path, placed: Placement, gauge: Gauge, unit: Unit, wante
   )
 
   places = course.stations.map(it => Place { distance: it.distance(), position: it.position })
-  for at, row in figures.write(places, placed, unit, wanted, keeps_apart: true) {
+  for at, row in take figures.write(places, placed, unit, wanted, keeps_apart: true) {
+    Figures { distance, position, on_map } = take row
     station = course.stations[at]
     reading = station.reading()
     bend = station.bend(wanted.standard_length, scale: unit.scale_to(wanted))
@@ -32,11 +33,11 @@ pub fn stations(course: Path, placed: Placement, gauge: Gauge, unit: Unit, wante
     }
 
     out.write_row(
-      [row.distance, F64(reading.tilt).without_exponent(), F64(reading.azimuth).without_exponent()]
-        + row.position
+      [distance, F64(reading.tilt).without_exponent(), F64(reading.azimuth).without_exponent()]
+        + position
         + [words.bend(bend), words.verdict(kinks.judge(course, at, gauge))]
         + corrected
-        + row.on_map
+        + on_map
     )
   }
 

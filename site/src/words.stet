@@ -66,7 +66,7 @@ pub table verdict(which: Verdict) -> Str {
 
 pub fn fault(what: Fault) -> Text {
   match what {
-    :bad_number(column, flaw) => bad_number(column.name, flaw, "isn't {allowed(column)}")
+    :bad_number(column, flaw) => bad_number(column.name, flaw, beyond_column(column))
     :extra_number(3) => "There's a fourth number. Has a comma or a space cut one in two?"
     :extra_number(count) =>
       "There's a number after the table's {count} columns. Has a comma cut one in two?"
@@ -96,15 +96,15 @@ table usual_title(column: Column) -> Str {
   :direction => "Azi"
 }
 
-table allowed(column: Column) -> Str {
-  :distance  => "from 0 to 100,000"
-  :tilt      => "from 0° to 180°"
-  :direction => "from 0° to 360°"
+table beyond_column(column: Column) -> Str {
+  :distance  => "isn't from 0 to 100,000"
+  :tilt      => "isn't from 0° to 180°"
+  :direction => "isn't from 0° to 360°"
 }
 
 pub fn mistake(what: Mistake) -> Text {
   match what {
-    :bad_number(field, flaw) => bad_number(field.noun, flaw, beyond_range(field.within))
+    :bad_number(field, flaw) => bad_number(field.noun, flaw, beyond_part(field.within))
     :refused(why) => refusal(why)
   }
 }
@@ -120,7 +120,7 @@ fn refusal(why: Refusal) -> Text {
   }
 }
 
-fn beyond_range(which: Part) -> Text {
+fn beyond_part(which: Part) -> Text {
   match which {
     :coordinates => beyond(F64(placement.largest_coordinate))
     :elevation => beyond(F64(placement.largest_elevation))
